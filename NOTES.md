@@ -1,0 +1,17 @@
+# Notes
+
+## Open questions about the spec
+- **How long after an offer must the reserve hold?** An offer on Monday can empty Friday's shelf. We
+  look seven days past each day of an offer. A store with rarer flights may want longer.
+- **Does the manager approve replacement offers?** We assume not, since a flight can slip at night.
+  A replacement never goes beyond the days, amounts and substitute that the manager published.
+- **What is a limit?** We take it as a number of deals a day for the whole store. Nobody enters how
+  many households there are, so a limit for each household couldn't be projected.
+
+## Rules that must always hold
+1. An offer is on the flyer only if projected stock covers it without touching the store's reserve.
+2. No unit is counted toward two offers.
+3. No unit is counted after its expiry, or before its flight has come.
+4. An offer that has been published, started or not, is never changed or removed without a notice.
+5. Only the manager publishes, and what's published is the plan that they looked at.
+6. Shoppers see only the flyer and its notices, and can change nothing.
