@@ -1,0 +1,28 @@
+// The stored data, and the rules that every change to it has to pass.
+import server/saved_state { Tx }
+import server/store
+import ./product { Product }
+
+const max_products = 20_000
+
+pub type State {
+  pub products: store.Table<Text, Product> = store.Table(),  // by SKU
+}
+
+pub State is store.Tables
+
+pub const database = saved_state.Database<State>.new()
+
+pub State is saved_state.Stored {
+  keeps_members = true
+
+  fn rules(_before: State, after: State, edit tx: Tx) {
+    State { products } = after  // A new table won't compile until it's listed here.
+
+    tx.guard_rule(
+      "the number of products is limited",
+      products.size() <= max_products,
+      message: "The store has too many products.",
+    )
+  }
+}
