@@ -3,6 +3,9 @@ import server/saved_state { Tx }
 import server/store
 import ./product { Product }
 
+// A clerk has role 0.
+pub const manager_role = 1
+
 const max_products = 20_000
 
 pub type State {
