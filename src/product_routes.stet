@@ -2,7 +2,8 @@
 import json { Json }
 import server/http { Request, Response, SignedIn }
 import server/verbs { Verbs }
-import ./product { Name, Product, Sku, Units, UsualSales }
+import ./product { Name, Product, Sku }
+import ./shelf { Units, UsualSales }
 import ./state { database }
 
 pub fn add_routes(edit router: http.Router<Text>) { router.write("PUT /products/:sku", save) }

@@ -1,0 +1,18 @@
+// Days on the store's calendar. They're counted from 1970-01-01, so that projections can use plain
+// arithmetic, and are dates only in requests and replies.
+import time { Date }
+
+pub type Day = Int
+
+pub fn date_of(day: Day) -> Date { Date.from_day_number(day) }
+
+// Returns 0 for a Monday and 6 for a Sunday. Day 0 was a Thursday.
+pub fn weekday(day: Day) -> Int {
+  claim 0 <= result < 7
+
+  (day + 3).floor_mod(7)
+}
+
+test "weekdays agree with the calendar" (day: time.DayNumber) {
+  expect weekday(day) + 1 == date_of(day).weekday()
+}
