@@ -25,12 +25,34 @@ pub fn Lot.units_on(self, day: Day) -> Int {
   if @ready <= day <= @expires { @units } else { 0 }
 }
 
-pub fn stock_on(lots: [Lot], day: Day) -> Int { lots.sum(lot => lot.units_on(day)) }
+pub fn stock_on(lots: [Lot], day: Day) -> Int {
+  claim result == supply(lots, day, day)
+
+  lots.sum(lot => lot.units_on(day))
+}
+
+// The units that are fit to sell at some time from `first` through `last`, each counted once.
+spec fn supply(lots: [Lot], first: Day, last: Day) -> Int {
+  lots.sum(lot => if lot.ready <= last and lot.expires >= first { lot.units } else { 0 })
+}
 
 // Takes units from the first lots that can be sold on `day`, and returns how many were missing.
 fn take_units(edit lots: List<Lot>, day: Day, wanted: Size) -> Size {
+  claim wanted - result == min(wanted, supply(old lots, day, day))
+  claim every first: Day, last: Day {
+    supply(old lots, first, last) - supply(lots, first, last)
+      >= if first <= day <= last { wanted - result } else { 0 }
+  }
+
   var missing = wanted
   for at in 0..lots.size {
+    invariant lots.size == (old lots).size and lots[at..] == (old lots)[at..]
+    invariant wanted - missing == min(wanted, supply((old lots)[..at], day, day))
+    invariant every first: Day, last: Day {
+      supply(old lots, first, last) - supply(lots, first, last)
+        >= if first <= day <= last { wanted - missing } else { 0 }
+    }
+
     taken = min(missing, lots[at].units_on(day))
     lots[at].units -= taken
     missing -= taken
@@ -42,6 +64,11 @@ fn take_units(edit lots: List<Lot>, day: Day, wanted: Size) -> Size {
 // Takes a day's sales from lots that are in order of expiry. Cargo isn't ready until the day after
 // its flight, but if the shelf is bare, shoppers buy it as soon as it's unloaded.
 pub fn sell(edit lots: List<Lot>, day: Day, wanted: Size) {
+  claim every first: Day, last: Day {
+    supply(old lots, first, last) - supply(lots, first, last)
+      >= if first <= day <= last { min(wanted, supply(old lots, day, day)) } else { 0 }
+  }
+
   missing = take_units(edit lots, day, wanted)
   if missing > 0 { _ = take_units(edit lots, day + 1, missing) }
 }
@@ -68,14 +95,51 @@ pub fn Shelf.new(first_day: Day, lots: [Lot], usual_sales: UsualSales, reserve: 
   Shelf { first_day, lots: sorted, usual, reserve, stock_without_offers }
 }
 
+// The units on offer from `first` up to, but not including, `end`.
+spec fn total(offered: Offered, first: Int, end: Int) -> Int {
+  if first < end and 0 < end <= horizon {
+    total(offered, first, end - 1) + offered[end - 1]
+  } else {
+    0
+  }
+}
+
+// Says that a run of days that ends with an offer has a separate unit, delivered and in date, for
+// all that's on offer in that run, and for the last day's usual sales and reserve too.
+spec fn Shelf.has_enough(self, offered: Offered, first: Int, last: Int) -> Bool {
+  require 0 <= first <= last < horizon
+
+  offered[last] == 0
+    or total(offered, first, last + 1) + @usual[last] + @reserve
+      <= supply(@lots, @first_day + first, @first_day + last)
+}
+
 // Returns the first day on which the offers aren't covered, or none if they always are.
 //
 // On a day with offers, the morning's stock has to cover them, the usual sales and the reserve. On
 // the days after, usual sales and the reserve have to get all that they'd have had with no offers.
 // So milk that would expire anyway may go on offer, even if the shelf will be bare afterward.
 pub fn Shelf.first_shortage(self, offered: Offered) -> Day? {
+  // However shoppers pick, nothing is promised twice, too early or too late, or from the reserve.
+  claim if result is none {
+    every last in 0..horizon {
+      every first in 0..=last { @has_enough(offered, first, last) }
+    }
+  }
+
   var lots = copy @lots, watched_through = -1
   for at in 0..horizon {
+    invariant every last in 0..at {
+      every first in 0..=last { @has_enough(offered, first, last) }
+    }
+
+    invariant every first: Day, last: Day {
+      if first >= @first_day and last >= @first_day + at {
+        supply(lots, first, last) + total(offered, first - @first_day, at)
+          <= supply(@lots, first, last)
+      }
+    }
+
     day = @first_day + at
     stock = stock_on(lots, day)
     needed = @usual[at] + @reserve
@@ -86,6 +150,8 @@ pub fn Shelf.first_shortage(self, offered: Offered) -> Day? {
       return day
     }
 
+    prove every first in 0..=at { stock <= supply(lots, @first_day + first, day) }
+    prove offered[at] <= min(@usual[at] + offered[at], supply(lots, day, day))
     sell(edit lots, day, @usual[at] + offered[at])
   }
 
