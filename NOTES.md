@@ -15,3 +15,11 @@
 4. An offer that has been published, started or not, is never changed or removed without a notice.
 5. Only the manager publishes, and what's published is the plan that they looked at.
 6. Shoppers see only the flyer and its notices, and can change nothing.
+
+## Other rules
+- A count is taken as the morning's stock, so the whole day's sales are still to come off it, unless
+  it says `after_closing`. A count at noon therefore errs on the low side.
+- Between counts, stock is assumed to sell as projected, soonest expiry first. Sales that a bare
+  shelf missed aren't made up later.
+- If the clock goes back by one day, the store stays on the later day. If it goes back further, the
+  store follows it, but stock that was written off meanwhile has to be counted again.

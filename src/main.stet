@@ -4,6 +4,7 @@
 import cores
 import settings
 import system
+import zone
 import server/auth
 import server/config
 import server/http
@@ -27,6 +28,7 @@ fn main() {
   system.private_file_modes()  // so that this machine's other users can't read what it saves
   host = settings.host("HOST") else "127.0.0.1"
   port = settings.port("PORT") else 8080
+  store_zone = zone.local(system.time_zone())
   http_config = http.Config {
     max_body: 65_536,
     staff_role: manager_role,
@@ -35,7 +37,7 @@ fn main() {
 
   // Check the settings first, since opening the data may upgrade it, and that can't be undone.
   http_config.validate(host)
-  with saved_state.Store = database.open() {
+  with saved_state.Store = database.open(), settings.Given = settings.give(store_zone) {
     members.add_admin_from_env("MANAGER_NAME", "MANAGER_PASSWORD", database, manager_role)
     cores.each(config.core_count(port), _ => {
       http.serve(

@@ -1,5 +1,7 @@
-// What the store sells.
-import ./shelf { Units, UsualSales }
+// What the store sells, and how much of it should be on the shelf.
+import server/store
+import ./days { Day, weekday }
+import ./shelf { Lot, Shelf, Units, UsualSales }
 
 pub type Sku = Text
   where 1 <= it.size <= 40 and it.bytes.all(byte => byte is 'a'..='z' | '0'..='9' | '-'),
@@ -7,4 +9,67 @@ pub type Sku = Text
 
 pub type Name = Text where not it.is_blank() and it.size <= 200, "must be 1 to 200 bytes of text"
 
-pub data Product { name: Name, usual_sales: UsualSales, reserve: Units }
+pub const max_lots = 50
+
+// The stock is as it stood on the morning of `as_of`. It's only brought up to date when it's used,
+// so that a new day doesn't have to rewrite every product.
+pub type Product {
+  pub name: Name,
+  pub usual_sales: UsualSales,
+  pub reserve: Units,
+  pub readonly lots: List<Lot> = [],  // in order of expiry
+  as_of: Day,
+  is_counted_after_closing: Bool = false,
+}
+
+pub Product is store.Row
+
+pub fn Product.new(name: Name, usual_sales: UsualSales, reserve: Units, today: Day) -> Product {
+  Product { name, usual_sales, reserve, as_of: today }
+}
+
+// The units that have yet to come off the shelf for the sales of `as_of`.
+pub fn Product.still_to_sell(self) -> Size {
+  if @is_counted_after_closing { 0 } else { @usual_sales[weekday(@as_of)] }
+}
+
+// Returns the product as it should stand on the morning of `day`. If that's before `as_of`, the
+// clock has been put right, and what was taken off the shelf stays off until it's counted again.
+pub fn Product.on(take self, day: Day) -> Product {
+  while @as_of != day {
+    wanted = @still_to_sell()
+    shelf.sell(edit @lots, @as_of, wanted)
+    next = if @lots.is_empty() or day < @as_of { day } else { @as_of + 1 }
+    @lots.retain(lot => lot.units > 0 and lot.expires >= next)
+    @as_of = next
+    @is_counted_after_closing = false
+  }
+
+  self
+}
+
+// Replaces the stock with what a clerk found.
+pub fn Product.count(edit self, lots: [Lot], is_after_closing: Bool) {
+  @lots = lots.sorted_by(lot => lot.expires)
+  @is_counted_after_closing = is_after_closing
+}
+
+// Returns the shelf from the morning after `as_of`.
+pub fn Product.shelf_from_tomorrow(self) -> Shelf {
+  var lots = copy @lots
+  shelf.sell(edit lots, @as_of, @still_to_sell())
+  Shelf(@as_of + 1, lots, @usual_sales, @reserve)
+}
+
+test "usual sales and expiry wear the stock down between counts" {
+  monday = 4
+  var milk = Product("Milk", [1, 2, 3, 4, 5, 6, 0], 0, monday)
+  milk.count(
+    [Lot { units: 30, ready: monday, expires: 99 }, Lot { units: 9, ready: monday, expires: 5 }],
+    is_after_closing: false,
+  )
+
+  expect shelf.stock_on(milk.on(monday + 1).lots, monday + 1) == 38
+  expect shelf.stock_on(milk.on(monday + 7).lots, monday + 7) == 12
+  expect milk.on(2_000_000).lots.is_empty()
+}

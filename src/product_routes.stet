@@ -1,29 +1,112 @@
-// The routes with which clerks enter products.
+// The routes with which clerks enter products and count their stock.
+import error
 import json { Json }
+import time { Date }
 import server/http { Request, Response, SignedIn }
 import server/verbs { Verbs }
-import ./product { Name, Product, Sku }
-import ./shelf { Units, UsualSales }
-import ./state { database }
+import ./books
+import ./days { date_of }
+import ./product { Name, Product, Sku, max_lots }
+import ./shelf { Lot, Units, UsualSales }
 
-pub fn add_routes(edit router: http.Router<Text>) { router.write("PUT /products/:sku", save) }
+pub fn add_routes(edit router: http.Router<Text>) {
+  router.read("GET /products", list)
+  router.read("GET /products/:sku", show)
+  router.write("PUT /products/:sku", save)
+  router.write("PUT /products/:sku/stock", count)
+  router.read("GET /products/:sku/projection", project)
+}
 
-data ProductForm is Json { name: Name, usual_sales: UsualSales, reserve: Units }
-data ProductView is Json { sku: Text, name: Text, usual_sales: UsualSales, reserve: Int }
+data LotView is Json { units: Int, expires: Date? }
+
+data ProductView is Json {
+  sku: Text,
+  name: Text,
+  usual_sales: UsualSales,
+  reserve: Int,
+  lots: List<LotView>,
+}
 
 fn view(sku: Str, product: Product) -> ProductView {
+  lots = product.lots.map(lot => LotView { units: lot.units, expires: lot.expiry_date() })
   ProductView {
     sku,
     name: product.name,
     usual_sales: product.usual_sales,
     reserve: product.reserve,
+    lots,
   }
 }
 
+data Page is http.Query { from: Text = "" }
+data ProductList is Json { products: List<ProductView>, next: Text? }
+
+fn list(_: SignedIn<Text>, request: Request, wanted: Page) -> ProductList {
+  books.read(request, state => {
+    page = state.products.all()
+      .page(wanted.from, 200, (sku, product) => { view(sku, product.on(state.today)) })
+
+    ProductList { products: page.items, next: page.next }
+  })
+}
+
+fn show(_: SignedIn<Text>, request: Request, sku: Sku) -> ProductView {
+  books.read(request, state => view(sku, error.found(state.product(sku))))
+}
+
+data ProductForm is Json { name: Name, usual_sales: UsualSales, reserve: Units }
+
 fn save(caller: SignedIn<Text>, request: Request, sku: Sku, form: ProductForm) -> Response {
-  database.write(request, caller, (state, _) => {
-    product = Product { name: form.name, usual_sales: form.usual_sales, reserve: form.reserve }
+  books.write(request, caller, (state, _) => {
+    var product =
+      state.product(sku) else Product(form.name, form.usual_sales, form.reserve, state.today)
+    product.name = form.name
+    product.usual_sales = form.usual_sales
+    product.reserve = form.reserve
     state.products.put(sku, product)
     http.json_of(200, view(sku, product))
+  })
+}
+
+data LotForm is Json { units: Units, expires: Date? }
+type LotForms = List<LotForm> where it.size <= max_lots, "may have at most 50 lots"
+data CountForm is Json { lots: LotForms, after_closing: Bool = false }
+
+fn count(caller: SignedIn<Text>, request: Request, sku: Sku, form: CountForm) -> Response {
+  books.write(request, caller, (state, _) => {
+    var product = error.found(state.product(sku))
+    lots = form.lots.map(lot => Lot(lot.units, state.today, lot.expires))
+    product.count(lots, form.after_closing)
+    state.products.put(sku, product)
+    http.json_of(200, view(sku, product))
+  })
+}
+
+data DayView is Json {
+  date: Date,
+  arrived: Int,
+  opening: Int,
+  usual_sales: Int,
+  offered: Int,
+  left: Int,
+  expiring: Int,
+}
+
+data Projection is Json { sku: Text, reserve: Int, days: List<DayView> }
+
+fn project(_: SignedIn<Text>, request: Request, sku: Sku) -> Projection {
+  books.read(request, state => {
+    product = error.found(state.product(sku))
+    days = product.shelf_from_tomorrow().project([0; shelf.horizon]).map(day => DayView {
+      date: date_of(day.day),
+      arrived: day.arrived,
+      opening: day.opening,
+      usual_sales: day.usual_sales,
+      offered: day.offered,
+      left: day.left,
+      expiring: day.expiring,
+    })
+
+    Projection { sku, reserve: product.reserve, days }
   })
 }

@@ -1,5 +1,6 @@
 // Projects one product's shelf day by day, and decides whether it covers what's on offer.
-import ./days { Day, weekday }
+import time { Date }
+import ./days { Day, date_of, weekday }
 
 pub type Units = Int where 0 <= it <= 1_000_000
 
@@ -19,7 +20,19 @@ pub type Offered = [Size; horizon]
 pub data Lot { units: Units, ready: Day, expires: Day }
 
 // The `expires` of goods that keep. It's later than any date.
-pub const no_expiry: Day = 10_000_000
+const no_expiry: Day = 10_000_000
+
+pub fn Lot.new(units: Units, ready: Day, expiry_date: Date?) -> Lot {
+  Lot {
+    units,
+    ready,
+    expires: if expiry_date is some(date) { date.day_number() } else { no_expiry },
+  }
+}
+
+pub fn Lot.expiry_date(self) -> Date? {
+  if @expires == no_expiry { none } else { date_of(@expires) }
+}
 
 pub fn Lot.units_on(self, day: Day) -> Int {
   if @ready <= day <= @expires { @units } else { 0 }
