@@ -23,3 +23,5 @@
   shelf missed aren't made up later.
 - If the clock goes back by one day, the store stays on the later day. If it goes back further, the
   store follows it, but stock that was written off meanwhile has to be counted again.
+- Cargo is counted on from the morning after its flight, even once it has landed. A count replaces
+  all stock, so mark a flight as landed before counting shelves that hold its cargo.

@@ -11,12 +11,14 @@ import server/http
 import server/members
 import server/saved_state
 import ./accounts
+import ./flight_routes
 import ./product_routes
 import ./state { database, manager_role }
 
 fn add_routes(edit router: http.Router<Text>) {
   accounts.add_routes(edit router)
   product_routes.add_routes(edit router)
+  flight_routes.add_routes(edit router)
   router.health("/healthz", () => true)
 }
 

@@ -1,6 +1,7 @@
 // These tests run the real server on a simulated network, disk and clock. Each starts on Monday
 // 2027-03-01, just after 09:00 UTC.
 import json
+import tasks
 import server/scenarios { TestClient, anonymous, as_user, day, hour, move_clock, wait }
 
 // The store is five hours behind UTC, so it's 04:00 there.
@@ -120,5 +121,93 @@ test "the books follow a clock that's put right" with scenarios {
     projection = clerk.get("/products/rice/projection")
     expect projection.text_at("days.0.date") == "2027-03-02"
       and projection.int_at("days.0.left") == 30
+  })
+}
+
+// Dates in these tests are days of March 2027.
+fn march(day_of_month: Int) -> Text { "2027-03-{day_of_month.zero_pad(2)}" }
+
+fn cargo_of(sku: Str, units: Int) -> Text { "[\{\"sku\":\"{sku}\",\"units\":{units}}]" }
+
+fn flight_form(due: Int, cargo: Str) -> Text {
+  "\{\"name\":\"Freighter\",\"due\":\"{march(due)}\",\"cargo\":{cargo}}"
+}
+
+// Returns the new flight's path.
+fn expect_flight(clerk: TestClient, due: Int, sku: Str, units: Int) -> Text {
+  "/flights/{clerk.post("/flights", flight_form(due, cargo_of(sku, units))).text_at("id")}"
+}
+
+fn move_flight(clerk: TestClient, flight: Str, due: Int) {
+  expect clerk.patch(flight, json.object().put("due", march(due)).finish()).status() == 200
+}
+
+// The projected stock on each of the next five mornings.
+fn openings(clerk: TestClient, sku: Str) -> List<Int> {
+  projection = clerk.get("/products/{sku}/projection")
+  List.filled_by(5, at => projection.int_at("days.{at}.opening"))
+}
+
+test "cargo counts from the day after its flight, until that's canceled" with scenarios {
+  with_server(() => {
+    clerk = log_in("mary")
+    stock(clerk, "flour", 5)
+    flight = expect_flight(clerk, 2, "flour", 40)
+    expect openings(clerk, "flour") == [5, 45, 45, 45, 45]
+    move_flight(clerk, flight, 4)
+    expect openings(clerk, "flour") == [5, 5, 5, 45, 45]
+
+    expect clerk.post("{flight}/cancel", "").text_at("status") == "canceled"
+    expect openings(clerk, "flour") == [5, 5, 5, 5, 5]
+    expect clerk.post("{flight}/land", `{}`).text_at("error") == "flight_closed"
+    expect clerk.get("/flights").int_at("flights.size") == 0
+  })
+}
+
+test "an overdue flight counts for nothing until it lands" with scenarios {
+  with_server(() => {
+    clerk = log_in("mary")
+    stock(clerk, "flour", 5)
+    flight = expect_flight(clerk, 1, "flour", 40)
+    wait(day)
+    expect clerk.get("/flights").text_at("flights.0.status") == "overdue"
+    expect openings(clerk, "flour") == [5, 5, 5, 5, 5]
+
+    expect clerk.post("{flight}/land", "\{\"cargo\":{cargo_of("flour", 30)}}").status() == 200
+    expect openings(clerk, "flour") == [35, 35, 35, 35, 35]
+    expect clerk.get(flight).int_at("cargo.0.units") == 30
+  })
+}
+
+test "when two clerks land the same flight, its cargo is shelved once" with scenarios {
+  with_server(() => {
+    clerk = log_in("mary")
+    stock(clerk, "flour", 0)
+    flight = expect_flight(clerk, 1, "flour", 40)
+    statuses =
+      simulate(only: [], () => tasks.map_index(2, _ => clerk.post("{flight}/land", `{}`).status()))
+    expect statuses.sorted() == [200, 409] and openings(clerk, "flour")[0] == 40
+  })
+}
+
+test "a flight needs a date to come, known products and room for its lots" with scenarios {
+  with_server(() => {
+    clerk = log_in("mary")
+    stock(clerk, "flour", 1)
+    wait(day)
+    expect clerk.post("/flights", flight_form(1, "[]")).text_at("error") == "past_date"
+    expect clerk.post("/flights", flight_form(2, cargo_of("tea", 1))).text_at("error")
+      == "unknown_product"
+
+    line = `{"sku":"flour","units":1}`
+    full = clerk.post("/flights", flight_form(2, "[{List.filled(50, line).join(",")}]"))
+    expect clerk.post("/flights", flight_form(3, "[{line}]")).status() == 409
+    expect clerk.post("/flights/{full.text_at("id")}/land", `{}`).status() == 409
+
+    for _ in 1..50 {
+      expect clerk.post("/flights", flight_form(3, "[]")).status() == 201
+    }
+
+    expect clerk.post("/flights", flight_form(3, "[]")).status() == 409
   })
 }

@@ -54,9 +54,16 @@ pub fn Product.count(edit self, lots: [Lot], is_after_closing: Bool) {
   @is_counted_after_closing = is_after_closing
 }
 
-// Returns the shelf from the morning after `as_of`.
-pub fn Product.shelf_from_tomorrow(self) -> Shelf {
+pub fn Product.receive(edit self, lot: Lot) {
+  @lots.push(lot)
+  @lots.sort_by(each => each.expires)
+}
+
+// Returns the shelf from the morning after `as_of`, given the lots that flights will bring.
+pub fn Product.shelf_from_tomorrow(self, incoming: [Lot]) -> Shelf {
   var lots = copy @lots
+  lots.extend(incoming)
+  lots.sort_by(lot => lot.expires)
   shelf.sell(edit lots, @as_of, @still_to_sell())
   Shelf(@as_of + 1, lots, @usual_sales, @reserve)
 }

@@ -97,15 +97,18 @@ data Projection is Json { sku: Text, reserve: Int, days: List<DayView> }
 fn project(_: SignedIn<Text>, request: Request, sku: Sku) -> Projection {
   books.read(request, state => {
     product = error.found(state.product(sku))
-    days = product.shelf_from_tomorrow().project([0; shelf.horizon]).map(day => DayView {
-      date: date_of(day.day),
-      arrived: day.arrived,
-      opening: day.opening,
-      usual_sales: day.usual_sales,
-      offered: day.offered,
-      left: day.left,
-      expiring: day.expiring,
-    })
+    incoming = state.incoming(state.today)
+    days = product.shelf_from_tomorrow(incoming.get(sku) else [])
+      .project([0; shelf.horizon])
+      .map(day => DayView {
+        date: date_of(day.day),
+        arrived: day.arrived,
+        opening: day.opening,
+        usual_sales: day.usual_sales,
+        offered: day.offered,
+        left: day.left,
+        expiring: day.expiring,
+      })
 
     Projection { sku, reserve: product.reserve, days }
   })

@@ -2,16 +2,20 @@
 import server/saved_state { Tx }
 import server/store
 import ./days { Day }
-import ./product { Product }
+import ./flight { Flight, FlightIndexes }
+import ./product { Product, max_lots }
+import ./shelf { Lot }
 
 // A clerk has role 0.
 pub const manager_role = 1
 
 const max_products = 20_000
+const max_awaited_flights = 50
 
 pub type State {
   pub today: Day = 0,                                        // books.stet keeps this up to date.
   pub products: store.Table<Text, Product> = store.Table(),  // by SKU
+  pub flights: store.Table<Text, Flight, store.InMemory, FlightIndexes> = store.Table(),
 }
 
 pub State is store.Tables
@@ -21,16 +25,61 @@ pub const database = saved_state.Database<State>.new()
 // Returns the product as it stands today.
 pub fn State.product(self, sku: Str) -> Product? { (try @products.get(sku)).on(@today) }
 
+pub fn State.known_product(self, sku: Str) -> Product {
+  @product(sku) else panic("a SKU is checked when it's entered, and no product is ever removed")
+}
+
+// Returns the lots on the awaited flights that are due on `first_due` or later, by SKU.
+pub fn State.incoming(self, first_due: Day) -> Map<Text, List<Lot>> {
+  var lots = Map<Text, List<Lot>>()
+  for row in @flights.all_by(it => it.expected).from(first_due) {
+    flight = row.value()
+    for line in flight.cargo { lots.get_or_insert(line.sku, []).push(line.lot(flight.due)) }
+  }
+
+  lots
+}
+
 pub State is saved_state.Stored {
   keeps_members = true
 
-  fn rules(_before: State, after: State, edit tx: Tx) {
-    State { today: _, products } = after  // A new table won't compile until it's listed here.
+  fn rules(before: State, after: State, edit tx: Tx) {
+    // A new table won't compile until it's listed here.
+    State { today: _, products: _, flights } = after
 
-    tx.guard_rule(
-      "the number of products is limited",
-      products.size() <= max_products,
-      message: "The store has too many products.",
-    )
+    // Otherwise its cargo could be put on the shelf twice.
+    only_awaited = flights.all_old_rows(before.flights, flight => flight.status is :expected)
+    tx.guard_rule("a flight that has landed or been canceled never changes", only_awaited)
+
+    guard_quotas(before, after, edit tx)
   }
+}
+
+// These bound the work of projecting the shelves. An honest request can break one, and gets 409.
+fn guard_quotas(before: State, after: State, edit tx: Tx) {
+  tx.guard_rule(
+    "the number of products is limited",
+    after.products.size() <= max_products,
+    message: "The store has too many products.",
+  )
+  tx.guard_rule(
+    "a product's lots are limited",
+    after.products.all_new_values(
+      before.products,
+      product => product.lots.size,
+      n => n <= max_lots,
+    ),
+    message: "A product would have too many lots on the shelf. Count it again, in fewer lots.",
+  )
+  tx.guard_rule(
+    "the number of awaited flights is limited",
+    after.flights.all_by(it => it.expected).count() <= max_awaited_flights,
+    message: "Too many flights are awaited. Mark those that have landed or been canceled.",
+  )
+  tx.guard_rule(
+    "a product's incoming lots are limited",
+    after.flights.all_changes(before.flights, (_, _, _) => false)
+      or after.incoming(after.today).all((_, lots) => lots.size <= max_lots),
+    message: "A product would have too many lots on awaited flights.",
+  )
 }

@@ -1,0 +1,30 @@
+// Freight flights and their cargo.
+import json { Json }
+import time { Date }
+import server/store
+import ./days { Day }
+import ./product { Name, Sku }
+import ./shelf { Lot, Units }
+
+pub data CargoLine is Json { sku: Sku, units: Units, expires: Date? }
+pub type Cargo = List<CargoLine> where it.size <= 2_000, "may have at most 2,000 lines"
+
+pub type FlightStatus = expected | landed | canceled
+
+// Once a flight has landed, `due` is the day that it did.
+pub data Flight { name: Name, due: Day, cargo: Cargo, status: FlightStatus = :expected }
+
+pub data FlightIndexes { expected: store.Index<Int> }
+
+pub FlightIndexes is store.Indexes<Text, Flight> {
+  fn add_keys(edit self, _id: Text, flight: Flight) {
+    if flight.status is :expected { @expected.add(flight.due) }
+  }
+}
+
+// Nobody knows when in the day a plane will come, so its cargo is counted on from the next morning.
+pub fn CargoLine.lot(self, landing_day: Day) -> Lot {
+  claim result.ready > landing_day and result.units == @units
+
+  Lot(@units, landing_day + 1, @expires)
+}
