@@ -1,5 +1,6 @@
 // Days on the store's calendar. They're counted from 1970-01-01, so that projections can use plain
 // arithmetic, and are dates only in requests and replies.
+import error
 import time { Date }
 
 pub type Day = Int
@@ -11,6 +12,14 @@ pub fn weekday(day: Day) -> Int {
   claim 0 <= result < 7
 
   (day + 3).floor_mod(7)
+}
+
+pub fn monday_of(day: Day) -> Day { day - weekday(day) }
+
+// A path names a flyer by its Monday.
+pub fn week_named(date: Date) -> Day {
+  if date.weekday() != 1 { fail error.not_found("a flyer's week starts on a Monday") }
+  date.day_number()
 }
 
 test "weekdays agree with the calendar" (day: time.DayNumber) {

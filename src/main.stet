@@ -11,6 +11,7 @@ import server/http
 import server/members
 import server/saved_state
 import ./accounts
+import ./draft_routes
 import ./flight_routes
 import ./product_routes
 import ./state { database, manager_role }
@@ -19,6 +20,7 @@ fn add_routes(edit router: http.Router<Text>) {
   accounts.add_routes(edit router)
   product_routes.add_routes(edit router)
   flight_routes.add_routes(edit router)
+  draft_routes.add_routes(edit router)
   router.health("/healthz", () => true)
 }
 
@@ -34,7 +36,7 @@ fn main() {
   http_config = http.Config {
     max_body: 65_536,
     staff_role: manager_role,
-    logged_params: ["sku", "id"],
+    logged_params: ["sku", "week", "id"],
   }
 
   // Check the settings first, since opening the data may upgrade it, and that can't be undone.

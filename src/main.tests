@@ -211,3 +211,62 @@ test "a flight needs a date to come, known products and room for its lots" with 
     expect clerk.post("/flights", flight_form(3, "[]")).status() == 409
   })
 }
+
+// The flyer for Monday the 8th to Sunday the 14th.
+const next_week = "/flyers/2027-03-08"
+
+// A deal with one unit of each product.
+fn deal(title: Str, skus: [Str], extra_demand: Int) -> Text {
+  goods = skus.map(sku => json.object().put("sku", sku).put("units", 1).finish()).join(",")
+  "\{\"title\":\"{title}\",\"price\":9.50,\"goods\":[{goods}],\"extra_demand\":{extra_demand}}"
+}
+
+// `more` has any other fields, each after a comma.
+fn draft_form(main_deal: Str, more: Str = "") -> Text { "\{\"deal\":{main_deal}{more}}" }
+
+// Adds a draft to next week's flyer, and returns its id.
+fn draft(clerk: TestClient, main_deal: Str, more: Str = "") -> Text {
+  clerk.post("{next_week}/drafts", draft_form(main_deal, more)).text_at("id")
+}
+
+test "clerks write, rewrite and discard drafts" with scenarios {
+  with_server(() => {
+    clerk = hire(log_in("mary"), "carl")
+    stock(clerk, "flour", 0)
+    flour = deal("Flour", ["flour"], 10)
+    path = "{next_week}/drafts/{draft(clerk, flour)}"
+    expect clerk.get("{next_week}/drafts").text_at("drafts.0.ends") == "2027-03-14"
+
+    expect clerk.put(path, draft_form(flour, `,"starts":"2027-03-10"`)).status() == 200
+    expect clerk.get("{next_week}/drafts").text_at("drafts.0.starts") == "2027-03-10"
+    expect clerk.delete(path).status() == 204
+    expect clerk.put(path, draft_form(flour)).status() == 404
+  })
+}
+
+test "a draft needs an open week with room, dates in that week, and known goods" with scenarios {
+  with_server(() => {
+    clerk = log_in("mary")
+    stock(clerk, "flour", 0)
+    flour = deal("Flour", ["flour"], 10)
+    for (week, more, code) in [
+      ("2027-03-09", "", "not_found"),
+      ("2027-02-22", "", "week_closed"),
+      ("2027-03-29", "", "week_closed"),
+      ("9999-12-27", "", "week_closed"),
+      ("2027-03-08", `,"ends":"2027-03-15"`, "bad_dates"),
+      ("2027-03-08", `,"starts":"2027-03-10","ends":"2027-03-09"`, "bad_dates"),
+      ("2027-03-08", `,"daily_limit":10`, "bad_limit"),
+    ] {
+      expect clerk.post("/flyers/{week}/drafts", draft_form(flour, more)).text_at("error") == code
+    }
+
+    tea = deal("Tea", ["flour", "tea"], 1)
+    for form in [draft_form(tea), draft_form(flour, ",\"substitute\":{tea}")] {
+      expect clerk.post("{next_week}/drafts", form).text_at("error") == "unknown_product"
+    }
+
+    for _ in 0..100 { _ = draft(clerk, flour) }
+    expect clerk.post("{next_week}/drafts", draft_form(flour)).status() == 409
+  })
+}

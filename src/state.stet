@@ -1,8 +1,10 @@
 // The stored data, and the rules that every change to it has to pass.
+import error
 import server/saved_state { Tx }
 import server/store
-import ./days { Day }
+import ./days { Day, monday_of }
 import ./flight { Flight, FlightIndexes }
+import ./offer { Draft }
 import ./product { Product, max_lots }
 import ./shelf { Lot }
 
@@ -11,11 +13,16 @@ pub const manager_role = 1
 
 const max_products = 20_000
 const max_awaited_flights = 50
+const max_offers_in_flyer = 100
+
+// The projection has to reach `shelf.days_watched` past the end of the last of these.
+const open_weeks = 4
 
 pub type State {
   pub today: Day = 0,                                        // books.stet keeps this up to date.
   pub products: store.Table<Text, Product> = store.Table(),  // by SKU
   pub flights: store.Table<Text, Flight, store.InMemory, FlightIndexes> = store.Table(),
+  pub drafts: store.Table<(Day, Text), Draft> = store.Table(),  // by Monday and id
 }
 
 pub State is store.Tables
@@ -40,12 +47,23 @@ pub fn State.incoming(self, first_due: Day) -> Map<Text, List<Lot>> {
   lots
 }
 
+// The Mondays of the flyers that can be worked on, beginning with this week's.
+pub fn State.open_weeks(self) -> List<Day> {
+  List.filled_by(open_weeks, at => monday_of(@today) + 7 * at)
+}
+
+pub fn State.check_open(self, monday: Day) {
+  if not @open_weeks().has(monday) {
+    fail error.conflict("only this week's flyer and the next three are open", code: "week_closed")
+  }
+}
+
 pub State is saved_state.Stored {
   keeps_members = true
 
   fn rules(before: State, after: State, edit tx: Tx) {
     // A new table won't compile until it's listed here.
-    State { today: _, products: _, flights } = after
+    State { today: _, products: _, flights, drafts: _ } = after
 
     // Otherwise its cargo could be put on the shelf twice.
     only_awaited = flights.all_old_rows(before.flights, flight => flight.status is :expected)
@@ -81,5 +99,10 @@ fn guard_quotas(before: State, after: State, edit tx: Tx) {
     after.flights.all_changes(before.flights, (_, _, _) => false)
       or after.incoming(after.today).all((_, lots) => lots.size <= max_lots),
     message: "A product would have too many lots on awaited flights.",
+  )
+  tx.guard_rule(
+    "a flyer's offers are limited",
+    after.open_weeks().all(monday => after.drafts.count_under(monday) <= max_offers_in_flyer),
+    message: "That flyer has too many offers.",
   )
 }
