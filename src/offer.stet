@@ -1,5 +1,6 @@
-// Offers, as clerks draft them.
+// Offers, and what they put on sale on each day of their week.
 import json { Json }
+import ./days { Day }
 import ./product { Name, Sku }
 
 pub type Price = Decimal(2) where 0 <= it <= 1_000_000
@@ -18,3 +19,62 @@ pub type Weekday = Int where 0 <= it < 7
 // `substitute` may stand in on days that the deal loses after it's published.
 pub data Draft { deal: Deal, substitute: Deal?, first: Weekday, last: Weekday, daily_limit: Deals? }
   where first <= last and (daily_limit else 0) < deal.extra_demand
+
+// What an offer has on sale on one day, and how many deals stock is set aside for.
+pub type Slot = off | deal(Deals) | substitute(Deals)
+pub type Schedule = [Slot; 7]
+
+pub const no_days: Schedule = [:off; 7]
+
+pub fn Slot.deals(self) -> Size {
+  match self {
+    :off => 0
+    :deal(deals) | :substitute(deals) => deals
+  }
+}
+
+pub fn Slot.limited_to(self, limit: Deals) -> Slot {
+  match self {
+    :off => :off
+    :deal(deals) => :deal(min(deals, limit))
+    :substitute(deals) => :substitute(min(deals, limit))
+  }
+}
+
+pub fn Draft.schedule(self) -> Schedule {
+  var schedule = no_days
+  for at in @first..=@last { schedule[at] = :deal(@daily_limit else @deal.extra_demand) }
+  schedule
+}
+
+// What a schedule's days and slots stand for.
+pub data Terms { monday: Day, deal: Deal, substitute: Deal? }
+
+pub fn Draft.terms(self, monday: Day) -> Terms {
+  Terms { monday, deal: @deal, substitute: @substitute }
+}
+
+pub fn Terms.on_sale(self, slot: Slot) -> read Deal? {
+  match slot {
+    :off => none
+    :deal(_) => @deal
+    :substitute(_) => @substitute
+  }
+}
+
+// The products in the deal or its substitute, each listed once.
+pub fn Terms.skus(self) -> List<Text> {
+  var skus = List<Text>()
+  for good in @deal.goods { skus.push_unique(good.sku) }
+  if @substitute is some(substitute) {
+    for good in substitute.goods { skus.push_unique(good.sku) }
+  }
+
+  skus
+}
+
+// The units of one product that a slot takes.
+pub fn Terms.units(self, slot: Slot, sku: Str) -> Size {
+  deal = @on_sale(slot) else return 0
+  slot.deals() * deal.goods.sum(good => if good.sku == sku { good.units } else { 0 })
+}
