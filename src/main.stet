@@ -13,6 +13,7 @@ import server/saved_state
 import ./accounts
 import ./draft_routes
 import ./flight_routes
+import ./plan_routes
 import ./product_routes
 import ./state { database, manager_role }
 
@@ -21,6 +22,7 @@ fn add_routes(edit router: http.Router<Text>) {
   product_routes.add_routes(edit router)
   flight_routes.add_routes(edit router)
   draft_routes.add_routes(edit router)
+  plan_routes.add_routes(edit router)
   router.health("/healthz", () => true)
 }
 

@@ -2,7 +2,8 @@
 // 2027-03-01, just after 09:00 UTC.
 import json
 import tasks
-import server/scenarios { TestClient, anonymous, as_user, day, hour, move_clock, wait }
+import server/scenarios { Reply, TestClient, anonymous, as_user, day, hour, move_clock, wait }
+import ./flyer
 
 // The store is five hours behind UTC, so it's 04:00 there.
 fn with_server(scene: fn()) {
@@ -268,5 +269,54 @@ test "a draft needs an open week with room, dates in that week, and known goods"
 
     for _ in 0..100 { _ = draft(clerk, flour) }
     expect clerk.post("{next_week}/drafts", draft_form(flour)).status() == 409
+  })
+}
+
+// Sums up a list of sale days, as in "8 Flour/5, 9 Flour" for a limit of 5 on the 8th.
+fn days_at(reply: Reply, path: Str) -> Text {
+  days = json.try_decode<List<flyer.SaleDay>>(reply.json_at(path)) else panic("those aren't days")
+  days
+    .map(sale => {
+      limit = if sale.daily_limit is some(deals) { "/{deals}" } else { "" }
+      "{sale.date.day} {sale.title}{limit}"
+    })
+    .join(", ")
+}
+
+const to_wednesday = `,"ends":"2027-03-10"`
+
+test "the plan proposes limits and later starts, and holds what can't be covered" with scenarios {
+  with_server(() => {
+    clerk = log_in("mary")
+    stock(clerk, "rice", 55, reserve: 10)
+    stock(clerk, "flour", 0)
+    _ = expect_flight(clerk, 9, "flour", 10)
+    for (title, skus) in [
+      ("Curry", ["rice"]),
+      ("Pilaf", ["rice"]),
+      ("Flour", ["flour"]),
+      ("Cake", ["flour"]),
+    ] {
+      _ = draft(clerk, deal(title, skus, 10), to_wednesday)
+    }
+
+    plan = clerk.get("{next_week}/plan")
+    expect List.filled_by(4, at => plan.text_at("proposals.{at}.verdict"))
+      == ["as_drafted", "reduced", "reduced", "held"]
+    expect days_at(plan, "proposals.0.days") == "8 Curry, 9 Curry, 10 Curry"
+    expect days_at(plan, "proposals.1.days") == "8 Pilaf/5, 9 Pilaf/5, 10 Pilaf/5"
+    expect plan.json_at("proposals.1.advice")
+      == `{"short_of":"rice","short_on":"2027-03-10","daily_limit":5,"later_start":"2027-03-10"}`
+    expect days_at(plan, "proposals.2.days") == "10 Flour"
+  })
+}
+
+test "a draft keeps its own limit, and starts tomorrow at the earliest" with scenarios {
+  with_server(() => {
+    clerk = log_in("mary")
+    stock(clerk, "rice", 99)
+    form = draft_form(deal("Rice", ["rice"], 10), `,"ends":"2027-03-03","daily_limit":4`)
+    expect clerk.post("/flyers/2027-03-01/drafts", form).status() == 201
+    expect days_at(clerk.get("/flyers/2027-03-01/plan"), "proposals.0.days") == "2 Rice/4, 3 Rice/4"
   })
 }

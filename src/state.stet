@@ -4,9 +4,10 @@ import server/saved_state { Tx }
 import server/store
 import ./days { Day, monday_of }
 import ./flight { Flight, FlightIndexes }
+import ./ledger { Ledger }
 import ./offer { Draft }
 import ./product { Product, max_lots }
-import ./shelf { Lot }
+import ./shelf { Lot, Shelf }
 
 // A clerk has role 0.
 pub const manager_role = 1
@@ -45,6 +46,17 @@ pub fn State.incoming(self, first_due: Day) -> Map<Text, List<Lot>> {
   }
 
   lots
+}
+
+// Returns a ledger of these products from tomorrow on.
+pub fn State.ledger(self, skus: [Text]) -> Ledger {
+  incoming = @incoming(@today)
+  var shelves = Map<Text, Shelf>()
+  for sku in Set.of(skus) {
+    shelves[sku] = @known_product(sku).shelf_from_tomorrow(incoming.get(sku) else [])
+  }
+
+  Ledger(@today + 1, shelves)
 }
 
 // The Mondays of the flyers that can be worked on, beginning with this week's.
