@@ -2,10 +2,11 @@
 import error
 import settings
 import zone
-import server/http { Request, Response, SignedIn }
+import server/http { Request, Response }
+import server/jobs
 import server/saved_state
-import ./days { Day }
-import ./state { database, State }
+import ./days { Day, monday_of, weekday }
+import ./state { database, open_week_count, State }
 
 fn day_at(moment: Moment) -> Day {
   settings.Given<zone.Zone>.get().to_local(moment).date.day_number()
@@ -15,8 +16,35 @@ fn day_at(moment: Moment) -> Day {
 // being put right, and the books follow it.
 fn is_up_to_date(state: State, today: Day) -> Bool { today <= state.today <= today + 1 }
 
-fn catch_up(edit state: State, today: Day) {
-  if not is_up_to_date(state, today) { state.today = today }
+// Moves on a day, and counts that day's offers as sold.
+fn open_next_day(edit state: State) {
+  state.today += 1
+  for offer in state.offers.all().under(monday_of(state.today)).values() {
+    slot = offer.schedule()[weekday(state.today)]
+    if slot is :off { continue }
+    for sku in offer.terms.skus() {
+      var product = state.known_product(sku)
+      product.put_on_offer(offer.terms.units(slot, sku))
+      state.products.put(sku, product)
+    }
+  }
+}
+
+pub fn catch_up(edit state: State, today: Day) {
+  if is_up_to_date(state, today) { return }
+
+  // On any days that the server missed, the offers ran as the flyer had them.
+  end_of_flyers = monday_of(state.today) + 7 * open_week_count
+  while state.today < min(today - 1, end_of_flyers) { open_next_day(edit state) }
+  state.today = today - 1
+  open_next_day(edit state)
+}
+
+// Opens each day at the store's midnight. Until that's saved, reads have to do it on a copy.
+pub fn open_each_day() {
+  jobs.daily(database, "open the day", settings.Given<zone.Zone>.get(), (state, tx) => {
+    catch_up(edit state, day_at(tx.now))
+  })
 }
 
 pub fn read<T: Copy + Owned>(request: Request, look: pure fn(State) -> T fails error.Error) -> T {
@@ -33,7 +61,7 @@ pub fn read<T: Copy + Owned>(request: Request, look: pure fn(State) -> T fails e
 
 pub fn write(
   request: Request,
-  caller: SignedIn<Text>,
+  caller: any saved_state.Author,
   change: saved_state.Edit<State, Response>,
 ) -> Response {
   database.write(request, caller, (state, tx) => {

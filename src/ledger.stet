@@ -2,7 +2,7 @@
 // judged together.
 import ./days { Day }
 import ./offer { Schedule, Terms }
-import ./shelf { Offered, Shelf, horizon }
+import ./shelf { Offered, Shelf, ShelfDay, horizon }
 
 data Account { shelf: Shelf, offered: Offered = [0; horizon] }
 
@@ -62,4 +62,9 @@ pub fn Ledger.rebook(edit self, terms: Terms, booked: Schedule, wanted: Schedule
     offered = @offered_after(sku, terms, booked, wanted)
     @account(sku).offered = offered
   }
+}
+
+pub fn Ledger.project(self, sku: Str) -> List<ShelfDay> {
+  account = @account(sku)
+  account.shelf.project(account.offered)
 }

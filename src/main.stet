@@ -11,8 +11,10 @@ import server/http
 import server/members
 import server/saved_state
 import ./accounts
+import ./books
 import ./draft_routes
 import ./flight_routes
+import ./flyer_routes
 import ./plan_routes
 import ./product_routes
 import ./state { database, manager_role }
@@ -23,6 +25,8 @@ fn add_routes(edit router: http.Router<Text>) {
   flight_routes.add_routes(edit router)
   draft_routes.add_routes(edit router)
   plan_routes.add_routes(edit router)
+  flyer_routes.add_routes(edit router)
+  router.background(() => books.open_each_day())
   router.health("/healthz", () => true)
 }
 

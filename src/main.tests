@@ -2,7 +2,9 @@
 // 2027-03-01, just after 09:00 UTC.
 import json
 import tasks
-import server/scenarios { Reply, TestClient, anonymous, as_user, day, hour, move_clock, wait }
+import server/scenarios {
+  Reply, TestClient, anonymous, as_user, day, hour, kill, move_clock, start, wait,
+}
 import ./flyer
 
 // The store is five hours behind UTC, so it's 04:00 there.
@@ -318,5 +320,96 @@ test "a draft keeps its own limit, and starts tomorrow at the earliest" with sce
     form = draft_form(deal("Rice", ["rice"], 10), `,"ends":"2027-03-03","daily_limit":4`)
     expect clerk.post("/flyers/2027-03-01/drafts", form).status() == 201
     expect days_at(clerk.get("/flyers/2027-03-01/plan"), "proposals.0.days") == "2 Rice/4, 3 Rice/4"
+  })
+}
+
+fn approval(manager: TestClient) -> Text {
+  json.object().put("plan", manager.get("{next_week}/plan").text_at("plan")).finish()
+}
+
+fn publish(manager: TestClient) {
+  expect manager.post("{next_week}/publish", approval(manager)).status() == 200
+}
+
+// The days of one offer, as a shopper sees them.
+fn on_flyer(at: Int) -> Text { days_at(anonymous().get(next_week), "offers.{at}.days") }
+
+test "the manager publishes what's covered, and the rest stays a draft" with scenarios {
+  with_server(() => {
+    manager = log_in("mary")
+    clerk = hire(manager, "carl")
+    stock(clerk, "rice", 45)
+    for title in ["Curry", "Pilaf", "Risotto"] {
+      _ = draft(clerk, deal(title, ["rice"], 10), to_wednesday)
+    }
+
+    expect anonymous().get(next_week).int_at("offers.size") == 0
+    expect clerk.post("{next_week}/publish", approval(clerk)).status() == 403
+
+    publish(manager)
+    expect anonymous().get(next_week).int_at("offers.size") == 2
+    expect on_flyer(1) == "8 Pilaf/5, 9 Pilaf/5, 10 Pilaf/5"
+    expect clerk.get("/products/rice/projection").int_at("days.6.offered") == 15
+    expect manager.post("{next_week}/publish", approval(manager)).text_at("error")
+      == "nothing_to_publish"
+
+    recount(clerk, "rice", 75)
+    publish(manager)
+    expect on_flyer(2) == "8 Risotto, 9 Risotto, 10 Risotto"
+  })
+}
+
+test "a plan that has changed since the manager looked isn't published" with scenarios {
+  with_server(() => {
+    manager = log_in("mary")
+    stock(manager, "rice", 99)
+    id = draft(manager, deal("Rice", ["rice"], 10))
+
+    before_edit = approval(manager)
+    cheaper = draft_form(deal("Rice", ["rice"], 10).replace("9.50", "0.95"))
+    expect manager.put("{next_week}/drafts/{id}", cheaper).status() == 200
+    expect manager.post("{next_week}/publish", before_edit).text_at("error") == "plan_changed"
+
+    before_count = approval(manager)
+    recount(manager, "rice", 69)
+    expect manager.post("{next_week}/publish", before_count).text_at("error") == "plan_changed"
+    recount(manager, "rice", 70)
+    expect manager.post("{next_week}/publish", before_count).status() == 200
+  })
+}
+
+test "two flyers that are published at once don't get the same units" with scenarios {
+  with_server(() => {
+    manager = log_in("mary")
+    stock(manager, "rice", 70)
+    weeks = ["/flyers/2027-03-08", "/flyers/2027-03-15"]
+    plans = weeks.map(week => {
+      _ = manager.post("{week}/drafts", draft_form(deal("Rice", ["rice"], 10)))
+      json.object().put("plan", manager.get("{week}/plan").text_at("plan")).finish()
+    })
+
+    statuses = simulate(only: [], () => {
+      tasks.map_index(2, at => manager.post("{weeks[at]}/publish", plans[at]).status())
+    })
+
+    expect statuses.sorted() == [200, 409]
+  })
+}
+
+test "an offer's sales come off the shelf, even on days when the server is down" with scenarios {
+  with_server(() => {
+    manager = log_in("mary")
+    stock(manager, "rice", 100, usual: 1)
+    _ = draft(manager, deal("Rice", ["rice"], 10))
+    publish(manager)
+
+    wait(7 * day)
+    expect anonymous().get("/flyer").text_at("offers.0.today.date") == "2027-03-08"
+    expect manager.get("/products/rice").int_at("on_offer_today") == 10
+
+    kill()
+    wait(3 * day)
+    start([])
+    expect manager.get("/products/rice").int_at("lots.0.units") == 100 - 10 - 30
   })
 }

@@ -78,3 +78,8 @@ pub fn Terms.units(self, slot: Slot, sku: Str) -> Size {
   deal = @on_sale(slot) else return 0
   slot.deals() * deal.goods.sum(good => if good.sku == sku { good.units } else { 0 })
 }
+
+// An offer that the manager has published.
+pub data Offer { terms: Terms, published: Schedule }
+
+pub fn Offer.schedule(self) -> Schedule { @published }

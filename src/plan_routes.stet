@@ -1,16 +1,22 @@
-// The plan for a flyer: what each of its drafts would become if it were published now.
+// The plan for a flyer says what each draft would become, and the manager publishes that plan.
+import codec
+import error
 import json { Json }
+import sha256
 import time { Date }
-import server/http { Request, SignedIn }
+import server/http { Request, Response, SignedIn, Staff }
 import server/verbs { Verbs }
 import ./books
 import ./days { Day, date_of, week_named }
-import ./flyer { SaleDay }
-import ./offer { Deal, Schedule, Terms, no_days }
+import ./flyer { Flyer, SaleDay }
+import ./offer { Deal, Offer, Schedule, Terms, no_days }
 import ./planner { Proposal }
 import ./state { State }
 
-pub fn add_routes(edit router: http.Router<Text>) { router.read("GET /flyers/:week/plan", show) }
+pub fn add_routes(edit router: http.Router<Text>) {
+  router.read("GET /flyers/:week/plan", show)
+  router.write("POST /flyers/:week/publish", publish)
+}
 
 data PlannedDraft { id: Text, terms: Terms, drafted: Schedule, proposal: Proposal }
 
@@ -42,7 +48,7 @@ data ProposalView is Json {
   advice: AdviceView?,
 }
 
-data PlanView is Json { proposals: List<ProposalView> }
+data PlanView is Json { plan: Text, proposals: List<ProposalView> }
 
 fn view(planned: PlannedDraft) -> ProposalView {
   PlannedDraft { id, terms, drafted, proposal } = planned
@@ -65,7 +71,45 @@ fn view(planned: PlannedDraft) -> ProposalView {
   ProposalView { id, deal: terms.deal, substitute: terms.substitute, verdict, days, advice }
 }
 
+// Names a plan by all that it would publish. A change of stock that only alters the advice doesn't
+// make the manager look again.
+fn fingerprint(planned: [PlannedDraft]) -> Text {
+  proposals = planned.map(each => ProposalView { ..view(each), advice: none })
+  codec.hex(sha256.sha256(json.encode(proposals)))
+}
+
 fn show(_: SignedIn<Text>, request: Request, week: Date) -> PlanView {
   monday = week_named(week)
-  books.read(request, state => PlanView { proposals: plan(state, monday).map(each => view(each)) })
+  books.read(request, state => {
+    planned = plan(state, monday)
+    PlanView { plan: fingerprint(planned), proposals: planned.map(each => view(each)) }
+  })
+}
+
+data Approval is Json { plan: Text }
+
+// Drafts that are held stay as drafts, and can be published later.
+fn publish(manager: Staff<Text>, request: Request, week: Date, approval: Approval) -> Response {
+  monday = week_named(week)
+  books.write(request, manager, (state, _) => {
+    planned = plan(state, monday)
+    if approval.plan != fingerprint(planned) {
+      fail error.conflict("the plan has changed, so look at it again", code: "plan_changed")
+    }
+
+    released = planned.filter(each => each.proposal.schedule != no_days)
+    if released.is_empty() {
+      fail error.conflict("there's no draft that stock covers", code: "nothing_to_publish")
+    }
+
+    for each in released {
+      state.drafts.remove((monday, each.id))
+      state.offers.insert((monday, each.id), Offer {
+        terms: each.terms,
+        published: each.proposal.schedule,
+      })
+    }
+
+    http.json_of(200, Flyer(state, monday))
+  })
 }

@@ -19,6 +19,7 @@ pub type Product {
   pub reserve: Units,
   pub readonly lots: List<Lot> = [],  // in order of expiry
   as_of: Day,
+  pub readonly on_offer: Size = 0,  // the units that offers take on that day
   is_counted_after_closing: Bool = false,
 }
 
@@ -30,7 +31,7 @@ pub fn Product.new(name: Name, usual_sales: UsualSales, reserve: Units, today: D
 
 // The units that have yet to come off the shelf for the sales of `as_of`.
 pub fn Product.still_to_sell(self) -> Size {
-  if @is_counted_after_closing { 0 } else { @usual_sales[weekday(@as_of)] }
+  if @is_counted_after_closing { 0 } else { @usual_sales[weekday(@as_of)] + @on_offer }
 }
 
 // Returns the product as it should stand on the morning of `day`. If that's before `as_of`, the
@@ -42,11 +43,16 @@ pub fn Product.on(take self, day: Day) -> Product {
     next = if @lots.is_empty() or day < @as_of { day } else { @as_of + 1 }
     @lots.retain(lot => lot.units > 0 and lot.expires >= next)
     @as_of = next
+    @on_offer = 0
     @is_counted_after_closing = false
   }
 
   self
 }
+
+// Counts these units as sold today. They aren't given back if their offer is stopped, since nobody
+// knows how many have already gone.
+pub fn Product.put_on_offer(edit self, units: Size) { @on_offer += units }
 
 // Replaces the stock with what a clerk found.
 pub fn Product.count(edit self, lots: [Lot], is_after_closing: Bool) {

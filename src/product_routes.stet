@@ -25,6 +25,7 @@ data ProductView is Json {
   usual_sales: UsualSales,
   reserve: Int,
   lots: List<LotView>,
+  on_offer_today: Int,
 }
 
 fn view(sku: Str, product: Product) -> ProductView {
@@ -35,6 +36,7 @@ fn view(sku: Str, product: Product) -> ProductView {
     usual_sales: product.usual_sales,
     reserve: product.reserve,
     lots,
+    on_offer_today: product.on_offer,
   }
 }
 
@@ -97,18 +99,15 @@ data Projection is Json { sku: Text, reserve: Int, days: List<DayView> }
 fn project(_: SignedIn<Text>, request: Request, sku: Sku) -> Projection {
   books.read(request, state => {
     product = error.found(state.product(sku))
-    incoming = state.incoming(state.today)
-    days = product.shelf_from_tomorrow(incoming.get(sku) else [])
-      .project([0; shelf.horizon])
-      .map(day => DayView {
-        date: date_of(day.day),
-        arrived: day.arrived,
-        opening: day.opening,
-        usual_sales: day.usual_sales,
-        offered: day.offered,
-        left: day.left,
-        expiring: day.expiring,
-      })
+    days = state.ledger([sku]).project(sku).map(day => DayView {
+      date: date_of(day.day),
+      arrived: day.arrived,
+      opening: day.opening,
+      usual_sales: day.usual_sales,
+      offered: day.offered,
+      left: day.left,
+      expiring: day.expiring,
+    })
 
     Projection { sku, reserve: product.reserve, days }
   })

@@ -5,7 +5,7 @@ import server/store
 import ./days { Day, monday_of }
 import ./flight { Flight, FlightIndexes }
 import ./ledger { Ledger }
-import ./offer { Draft }
+import ./offer { Draft, Offer, no_days }
 import ./product { Product, max_lots }
 import ./shelf { Lot, Shelf }
 
@@ -17,13 +17,14 @@ const max_awaited_flights = 50
 const max_offers_in_flyer = 100
 
 // The projection has to reach `shelf.days_watched` past the end of the last of these.
-const open_weeks = 4
+pub const open_week_count = 4
 
 pub type State {
   pub today: Day = 0,                                        // books.stet keeps this up to date.
   pub products: store.Table<Text, Product> = store.Table(),  // by SKU
   pub flights: store.Table<Text, Flight, store.InMemory, FlightIndexes> = store.Table(),
   pub drafts: store.Table<(Day, Text), Draft> = store.Table(),  // by Monday and id
+  pub offers: store.Table<(Day, Text), Offer> = store.Table(),  // by the same key as its draft
 }
 
 pub State is store.Tables
@@ -48,9 +49,16 @@ pub fn State.incoming(self, first_due: Day) -> Map<Text, List<Lot>> {
   lots
 }
 
-// Returns a ledger of these products from tomorrow on.
-pub fn State.ledger(self, skus: [Text]) -> Ledger {
-  incoming = @incoming(@today)
+// The offers in the open weeks with their ids, by week and then in the order they were drafted.
+pub fn State.open_offers(self) -> List<(Text, Offer)> {
+  @open_weeks().flat_map(
+    monday => @offers.all().under(monday).to_list().map((((_, id), offer)) => (id, offer))
+  )
+}
+
+// Returns a ledger from tomorrow on with nothing booked, which ignores flights before `first_due`.
+pub fn State.empty_ledger(self, skus: [Text], first_due: Day) -> Ledger {
+  incoming = @incoming(first_due)
   var shelves = Map<Text, Shelf>()
   for sku in Set.of(skus) {
     shelves[sku] = @known_product(sku).shelf_from_tomorrow(incoming.get(sku) else [])
@@ -59,9 +67,19 @@ pub fn State.ledger(self, skus: [Text]) -> Ledger {
   Ledger(@today + 1, shelves)
 }
 
+// Returns a ledger with every published offer booked, and with shelves for `other_skus` too.
+pub fn State.ledger(self, other_skus: [Text]) -> Ledger {
+  offers = @open_offers()
+  var skus = offers.flat_map(((_, offer)) => offer.terms.skus())
+  skus.extend(other_skus)
+  var ledger = @empty_ledger(skus, first_due: @today)
+  for (_, offer) in offers { ledger.rebook(offer.terms, no_days, offer.schedule()) }
+  ledger
+}
+
 // The Mondays of the flyers that can be worked on, beginning with this week's.
 pub fn State.open_weeks(self) -> List<Day> {
-  List.filled_by(open_weeks, at => monday_of(@today) + 7 * at)
+  List.filled_by(open_week_count, at => monday_of(@today) + 7 * at)
 }
 
 pub fn State.check_open(self, monday: Day) {
@@ -72,14 +90,18 @@ pub fn State.check_open(self, monday: Day) {
 
 pub State is saved_state.Stored {
   keeps_members = true
+  keeps_jobs = true
 
   fn rules(before: State, after: State, edit tx: Tx) {
     // A new table won't compile until it's listed here.
-    State { today: _, products: _, flights, drafts: _ } = after
+    State { today: _, products: _, flights, drafts: _, offers } = after
 
     // Otherwise its cargo could be put on the shelf twice.
     only_awaited = flights.all_old_rows(before.flights, flight => flight.status is :expected)
     tx.guard_rule("a flight that has landed or been canceled never changes", only_awaited)
+
+    adds_no_offer = offers.all_changes(before.offers, (_, was, _) => was is not none)
+    tx.guard_rule("only the manager publishes", adds_no_offer or tx.role >= manager_role)
 
     guard_quotas(before, after, edit tx)
   }
@@ -114,7 +136,9 @@ fn guard_quotas(before: State, after: State, edit tx: Tx) {
   )
   tx.guard_rule(
     "a flyer's offers are limited",
-    after.open_weeks().all(monday => after.drafts.count_under(monday) <= max_offers_in_flyer),
+    after.open_weeks().all(monday => {
+      after.drafts.count_under(monday) + after.offers.count_under(monday) <= max_offers_in_flyer
+    }),
     message: "That flyer has too many offers.",
   )
 }
