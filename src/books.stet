@@ -6,6 +6,7 @@ import server/http { Request, Response }
 import server/jobs
 import server/saved_state
 import ./days { Day, monday_of, weekday }
+import ./redraft
 import ./state { database, open_week_count, State }
 
 fn day_at(moment: Moment) -> Day {
@@ -37,7 +38,9 @@ pub fn catch_up(edit state: State, today: Day) {
   end_of_flyers = monday_of(state.today) + 7 * open_week_count
   while state.today < min(today - 1, end_of_flyers) { open_next_day(edit state) }
   state.today = today - 1
+  redraft.overnight(edit state)
   open_next_day(edit state)
+  redraft.after_change(edit state, :low_stock)
 }
 
 // Opens each day at the store's midnight. Until that's saved, reads have to do it on a copy.

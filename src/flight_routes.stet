@@ -8,6 +8,7 @@ import ./books
 import ./days { Day, date_of }
 import ./flight { Cargo, CargoLine, Flight }
 import ./product { Name }
+import ./redraft
 import ./state { State }
 
 pub fn add_routes(edit router: http.Router<Text>) {
@@ -87,6 +88,7 @@ fn add(caller: SignedIn<Text>, request: Request, form: FlightForm) -> Response {
     }
 
     state.flights.insert(id, flight)
+    redraft.after_change(edit state, :delivery_changed)
     Created(view(id, flight, state.today)).respond()
   })
 }
@@ -96,9 +98,14 @@ data Amendment is Json { due: Date?, cargo: Cargo? }
 fn amend(caller: SignedIn<Text>, request: Request, id: Str, form: Amendment) -> Response {
   books.write(request, caller, (state, _) => {
     var flight = awaited_flight(state, id)
+    was_due = flight.due
     if form.due is some(due) { flight.due = checked_due(state, due) }
     if form.cargo is some(cargo) { flight.cargo = checked_cargo(state, cargo) }
     state.flights.put(id, flight)
+    redraft.after_change(
+      edit state,
+      if flight.due > was_due { :flight_delayed } else { :delivery_changed },
+    )
     http.json_of(200, view(id, flight, state.today))
   })
 }
@@ -107,6 +114,7 @@ fn cancel(caller: SignedIn<Text>, request: Request, id: Str) -> Response {
   books.write(request, caller, (state, _) => {
     flight = Flight { ..awaited_flight(state, id), status: :canceled }
     state.flights.put(id, flight)
+    redraft.after_change(edit state, :flight_canceled)
     http.json_of(200, view(id, flight, state.today))
   })
 }
@@ -126,6 +134,7 @@ fn land(caller: SignedIn<Text>, request: Request, id: Str, form: Landing) -> Res
       state.products.put(line.sku, product)
     }
 
+    redraft.after_change(edit state, :delivery_changed)
     http.json_of(200, view(id, flight, state.today))
   })
 }

@@ -2,16 +2,12 @@
 import json { Json }
 import time { Date }
 import ./days { Day, date_of }
-import ./offer { Price, Schedule, Slot, Terms }
+import ./notice
+import ./offer { Notice, Offer, Price, Schedule, Terms }
 import ./state { State }
 
 // `daily_limit` is how many deals the store will sell that day.
 pub data SaleDay is Json { date: Date, title: Text, price: Price, daily_limit: Int? }
-
-// Stock that's set aside for all of the estimated demand needs no limit.
-fn daily_limit(terms: Terms, slot: Slot) -> Int? {
-  if slot.deals() < (try terms.on_sale(slot)).extra_demand { slot.deals() } else { none }
-}
 
 pub fn sale_days(terms: Terms, schedule: Schedule) -> List<SaleDay> {
   var days = List<SaleDay>()
@@ -21,7 +17,7 @@ pub fn sale_days(terms: Terms, schedule: Schedule) -> List<SaleDay> {
       date: date_of(terms.monday + at),
       title: deal.title,
       price: deal.price,
-      daily_limit: daily_limit(terms, slot),
+      daily_limit: terms.daily_limit(slot),
     })
   }
 
@@ -37,11 +33,20 @@ pub data FlyerOffer is Json {
   days: List<SaleDay>,
 }
 
-pub data Flyer is Json { week: Date, offers: List<FlyerOffer> }
+pub data NoticeView is Json { offer: Text, posted: Date, text: Text }
+
+pub fn NoticeView.new(id: Str, offer: Offer, shown: Notice) -> NoticeView {
+  NoticeView { offer: id, posted: date_of(shown.posted), text: notice.text(offer, shown) }
+}
+
+// `notices` has the latest for each offer that has changed. An offer stays listed even if it has
+// lost all of its days.
+pub data Flyer is Json { week: Date, notices: List<NoticeView>, offers: List<FlyerOffer> }
 
 pub fn Flyer.new(state: State, monday: Day) -> Flyer {
-  var offers = List<FlyerOffer>()
+  var offers = List<FlyerOffer>(), notices = List<NoticeView>()
   for ((_, id), offer) in state.offers.all().under(monday).to_list() {
+    if offer.notices.last() is some(latest) { notices.push(NoticeView(id, offer, latest)) }
     days = sale_days(offer.terms, offer.schedule())
     today = days.first_where(sale => sale.date.day_number() == state.today)
     offers.push(FlyerOffer {
@@ -53,5 +58,5 @@ pub fn Flyer.new(state: State, monday: Day) -> Flyer {
     })
   }
 
-  Flyer { week: date_of(monday), offers }
+  Flyer { week: date_of(monday), notices, offers }
 }

@@ -68,3 +68,7 @@ pub fn Ledger.project(self, sku: Str) -> List<ShelfDay> {
   account = @account(sku)
   account.shelf.project(account.offered)
 }
+
+pub fn Ledger.is_covered(self) -> Bool {
+  @accounts.all((_, account) => account.shelf.first_shortage(account.offered) is none)
+}

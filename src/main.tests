@@ -3,7 +3,7 @@
 import json
 import tasks
 import server/scenarios {
-  Reply, TestClient, anonymous, as_user, day, hour, kill, move_clock, start, wait,
+  Reply, TestClient, anonymous, as_user, day, hour, kill, move_clock, set_disk_fault, start, wait,
 }
 import ./flyer
 
@@ -411,5 +411,123 @@ test "an offer's sales come off the shelf, even on days when the server is down"
     wait(3 * day)
     start([])
     expect manager.get("/products/rice").int_at("lots.0.units") == 100 - 10 - 30
+  })
+}
+
+fn notice(at: Int) -> Text { anonymous().get(next_week).text_at("notices.{at}.text") }
+
+// Publishes ten bags of flour a day through next week, all to come on Sunday the 7th's flight.
+// Returns the flight's path.
+fn publish_flour(manager: TestClient, more: Str = "") -> Text {
+  stock(manager, "flour", 5, reserve: 5)
+  flight = expect_flight(manager, 7, "flour", 70)
+  _ = draft(manager, deal("Flour", ["flour"], 10), more)
+  publish(manager)
+  flight
+}
+
+test "a delayed flight gives an offer a later start, and shoppers a notice" with scenarios {
+  with_server(() => {
+    manager = log_in("mary")
+    flight = publish_flour(manager)
+    move_flight(manager, flight, 6)
+    expect anonymous().get(next_week).int_at("notices.size") == 0
+
+    move_flight(manager, flight, 11)
+    expect on_flyer(0) == "12 Flour, 13 Flour, 14 Flour"
+    expect notice(0)
+      == "The freight flight is delayed, so our offer of Flour has changed. "
+        + "Mon 8 Mar to Thu 11 Mar: not on offer. Fri 12 Mar to Sun 14 Mar: Flour at 9.50."
+
+    expect manager.post("{flight}/cancel", "").status() == 200
+    expect on_flyer(0) == ""
+    expect notice(0)
+      == "The freight flight is canceled, so our offer of Flour has changed. "
+        + "Mon 8 Mar to Sun 14 Mar: not on offer."
+
+    id = anonymous().get(next_week).text_at("offers.0.id")
+    expect anonymous().get("{next_week}/offers/{id}/notices").int_at("notices.size") == 2
+  })
+}
+
+test "an offer doesn't open if its flight never came, though nobody said so" with scenarios {
+  with_server(() => {
+    _ = publish_flour(log_in("mary"))
+    wait(6 * day + 19 * hour)
+    expect on_flyer(0).starts_with("8 Flour")
+    wait(2 * hour)
+    expect on_flyer(0) == "" and notice(0).starts_with("The freight flight is delayed")
+  })
+}
+
+test "shoppers get that notice even when the disk is too full to save it" with scenarios {
+  with_server(() => {
+    _ = publish_flour(log_in("mary"))
+    wait(6 * day)
+    set_disk_fault(:full)
+    wait(day)
+    expect on_flyer(0) == "" and notice(0).starts_with("The freight flight is delayed")
+  })
+}
+
+test "a flight that lands on time changes nothing, and one that lands short sets a limit"
+    with scenarios {
+  units = each(70, 42)
+  with_server(() => {
+    manager = log_in("mary")
+    flight = publish_flour(manager)
+    wait(6 * day)
+    expect manager.post("{flight}/land", "\{\"cargo\":{cargo_of("flour", units)}}").status() == 200
+    wait(7 * day)
+
+    expect anonymous().get("/flyer").int_at("notices.size") == if units == 70 { 0 } else { 1 }
+    if units == 42 {
+      expect notice(0).ends_with("Sun 14 Mar: Flour at 9.50, first 6 sold each day.")
+    }
+  })
+}
+
+test "an offer that has started gets stock before one that hasn't" with scenarios {
+  with_server(() => {
+    manager = log_in("mary")
+    stock(manager, "rice", 40)
+    _ = draft(manager, deal("Pilaf", ["rice"], 10), `,"starts":"2027-03-10","ends":"2027-03-10"`)
+    _ = draft(manager, deal("Curry", ["rice"], 10), to_wednesday)
+    publish(manager)
+    wait(7 * day)
+
+    recount(manager, "rice", 36)
+    expect on_flyer(0) == "10 Pilaf/6" and on_flyer(1) == "8 Curry, 9 Curry, 10 Curry"
+  })
+}
+
+test "an offer stops at once, with a notice, if today's shelf can't meet it" with scenarios {
+  with_server(() => {
+    manager = log_in("mary")
+    stock(manager, "rice", 40, reserve: 5)
+    _ = draft(manager, deal("Curry", ["rice"], 10), to_wednesday)
+    publish(manager)
+    wait(8 * day)
+
+    recount(manager, "rice", 15)
+    expect on_flyer(0) == "8 Curry, 9 Curry"
+    recount(manager, "rice", 14)
+    expect on_flyer(0) == "8 Curry"
+    expect notice(0)
+      == "Stock is lower than we need, so our offer of Curry has changed. "
+        + "Tue 9 Mar to Wed 10 Mar: not on offer."
+  })
+}
+
+test "whatever fails, a delay and its notice are saved together" with scenarios {
+  with_server(() => {
+    manager = log_in("mary")
+    flight = publish_flour(manager)
+    reply = simulate(() => manager.patch(flight, `{"due":"2027-03-13"}`))
+
+    is_delayed = manager.get(flight).text_at("due") == "2027-03-13"
+    if reply.end is :status(200) { expect is_delayed }
+    expect (on_flyer(0) == "14 Flour") == is_delayed
+    expect anonymous().get(next_week).int_at("notices.size") == if is_delayed { 1 } else { 0 }
   })
 }

@@ -1,5 +1,6 @@
 // Offers, and what they put on sale on each day of their week.
 import json { Json }
+import server/store
 import ./days { Day }
 import ./product { Name, Sku }
 
@@ -79,7 +80,45 @@ pub fn Terms.units(self, slot: Slot, sku: Str) -> Size {
   slot.deals() * deal.goods.sum(good => if good.sku == sku { good.units } else { 0 })
 }
 
-// An offer that the manager has published.
-pub data Offer { terms: Terms, published: Schedule }
+// Stock that's set aside for all of the estimated demand needs no limit.
+pub fn Terms.daily_limit(self, slot: Slot) -> Int? {
+  if slot.deals() < (try @on_sale(slot)).extra_demand { slot.deals() } else { none }
+}
 
-pub fn Offer.schedule(self) -> Schedule { @published }
+pub type Cause = flight_delayed | flight_canceled | delivery_changed | low_stock
+
+// Tells shoppers that an offer now runs by `schedule`.
+pub data Notice { posted: Day, cause: Cause, schedule: Schedule }
+
+// An offer that the manager has published. It has no schedule but the published one and those in
+// its notices, so there's no way to change it without posting one.
+pub type Offer {
+  pub readonly terms: Terms,
+  pub readonly published: Schedule,
+  pub readonly notices: List<Notice> = [],  // oldest first
+}
+
+pub Offer is store.Row, Equal
+
+pub fn Offer.new(terms: Terms, published: Schedule) -> Offer { Offer { terms, published } }
+
+pub fn Offer.schedule(self) -> Schedule { @notices.last()?.schedule else @published }
+
+pub fn Offer.revise(edit self, schedule: Schedule, cause: Cause, posted: Day) {
+  @notices.push(Notice { posted, cause, schedule })
+}
+
+pub fn Offer.slot_on(self, day: Day) -> Slot { @schedule().get(day - @terms.monday) else :off }
+
+pub fn Offer.has_started(self, today: Day) -> Bool {
+  @schedule().find_where(slot => slot is not :off) is some(first) and @terms.monday + first <= today
+}
+
+// Returns whether this is `earlier` with all of its notices, and a new one if its days have
+// changed.
+pub fn Offer.follows(self, earlier: Offer) -> Bool {
+  @terms == earlier.terms
+    and @published == earlier.published
+    and @notices.first_items(earlier.notices.size) == earlier.notices
+    and (@schedule() == earlier.schedule() or @notices.size > earlier.notices.size)
+}

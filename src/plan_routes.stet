@@ -104,10 +104,7 @@ fn publish(manager: Staff<Text>, request: Request, week: Date, approval: Approva
 
     for each in released {
       state.drafts.remove((monday, each.id))
-      state.offers.insert((monday, each.id), Offer {
-        terms: each.terms,
-        published: each.proposal.schedule,
-      })
+      state.offers.insert((monday, each.id), Offer(each.terms, each.proposal.schedule))
     }
 
     http.json_of(200, Flyer(state, monday))

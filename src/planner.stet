@@ -1,6 +1,6 @@
 // Finds the limits and dates with which stock covers an offer.
 import ./ledger { Ledger, Shortage }
-import ./offer { Deals, Schedule, Terms, no_days }
+import ./offer { Deals, Offer, Schedule, Terms, no_days }
 
 // The days on which a schedule has something on sale, and that can still be changed.
 fn days_on_sale(ledger: Ledger, terms: Terms, schedule: Schedule) -> List<Int> {
@@ -89,4 +89,17 @@ pub fn propose(edit ledger: Ledger, terms: Terms, drafted: Schedule) -> Proposal
 
   ledger.rebook(terms, no_days, proposal.schedule)
   proposal
+}
+
+// Books published offers in an empty ledger, and returns a schedule for each. The earlier in the
+// list get stock first, but none takes more on any day than it already had.
+pub fn refit(edit ledger: Ledger, offers: [Offer]) -> List<Schedule> {
+  var schedules = List<Schedule>()
+  for offer in offers {
+    schedule = fit(ledger, offer.terms, offer.schedule())
+    ledger.rebook(offer.terms, no_days, schedule)
+    schedules.push(schedule)
+  }
+
+  schedules
 }

@@ -50,6 +50,11 @@ pub fn Product.on(take self, day: Day) -> Product {
   self
 }
 
+// Returns whether the shelf holds the rest of the day's sales, and the reserve too.
+pub fn Product.has_stock_today(self) -> Bool {
+  shelf.stock_on(@lots, @as_of) >= @still_to_sell() + @reserve
+}
+
 // Counts these units as sold today. They aren't given back if their offer is stopped, since nobody
 // knows how many have already gone.
 pub fn Product.put_on_offer(edit self, units: Size) { @on_offer += units }

@@ -7,6 +7,7 @@ import server/verbs { Verbs }
 import ./books
 import ./days { date_of }
 import ./product { Name, Product, Sku, max_lots }
+import ./redraft
 import ./shelf { Lot, Units, UsualSales }
 
 pub fn add_routes(edit router: http.Router<Text>) {
@@ -66,6 +67,7 @@ fn save(caller: SignedIn<Text>, request: Request, sku: Sku, form: ProductForm) -
     product.usual_sales = form.usual_sales
     product.reserve = form.reserve
     state.products.put(sku, product)
+    redraft.after_change(edit state, :low_stock)
     http.json_of(200, view(sku, product))
   })
 }
@@ -80,6 +82,7 @@ fn count(caller: SignedIn<Text>, request: Request, sku: Sku, form: CountForm) ->
     lots = form.lots.map(lot => Lot(lot.units, state.today, lot.expires))
     product.count(lots, form.after_closing)
     state.products.put(sku, product)
+    redraft.after_change(edit state, :low_stock)
     http.json_of(200, view(sku, product))
   })
 }

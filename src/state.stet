@@ -77,6 +77,16 @@ pub fn State.ledger(self, other_skus: [Text]) -> Ledger {
   ledger
 }
 
+// Returns whether the goods for whatever the offer has on sale today are in the store.
+pub fn State.has_stock_today(self, offer: Offer) -> Bool {
+  deal = offer.terms.on_sale(offer.slot_on(@today)) else return true
+  deal.goods.all(good => @known_product(good.sku).has_stock_today())
+}
+
+fn State.covers_its_offers(self) -> Bool {
+  @ledger([]).is_covered() and @open_offers().all(((_, offer)) => @has_stock_today(offer))
+}
+
 // The Mondays of the flyers that can be worked on, beginning with this week's.
 pub fn State.open_weeks(self) -> List<Day> {
   List.filled_by(open_week_count, at => monday_of(@today) + 7 * at)
@@ -94,7 +104,21 @@ pub State is saved_state.Stored {
 
   fn rules(before: State, after: State, edit tx: Tx) {
     // A new table won't compile until it's listed here.
-    State { today: _, products: _, flights, drafts: _, offers } = after
+    State { today, products, flights, drafts: _, offers } = after
+
+    // This projects the shelves afresh, so it holds whatever the planner did, or a route forgot.
+    is_unchanged = today == before.today
+      and products.all_changes(before.products, (_, _, _) => false)
+      and flights.all_changes(before.flights, (_, _, _) => false)
+      and offers.all_changes(before.offers, (_, _, _) => false)
+    tx.guard_rule("stock covers every published offer", is_unchanged or after.covers_its_offers())
+
+    has_notices = offers.all_changes(before.offers, (_, was, now) => {
+      earlier = was else return true
+      now is some(offer) and offer.follows(earlier)
+    })
+
+    tx.guard_rule("an offer is never removed, and changes only by a notice", has_notices)
 
     // Otherwise its cargo could be put on the shelf twice.
     only_awaited = flights.all_old_rows(before.flights, flight => flight.status is :expected)

@@ -1,0 +1,48 @@
+// Brings the published offers back in line with the stock, and posts a notice for each that
+// changes.
+import ./days { Day }
+import ./offer { Cause, Offer, Schedule }
+import ./planner
+import ./state { State }
+
+fn post(edit state: State, id: Str, offer: Offer, schedule: Schedule, cause: Cause, posted: Day) {
+  if schedule == offer.schedule() { return }
+  _ = state.offers.update(
+    (offer.terms.monday, id),
+    stored => stored.revise(schedule, cause, posted),
+  )
+}
+
+// Returns a new schedule for each offer, in which only the days after today may differ.
+fn refit(state: State, offers: [Offer], first_due: Day) -> List<Schedule> {
+  var ledger = state.empty_ledger(offers.flat_map(offer => offer.terms.skus()), first_due)
+  planner.refit(edit ledger, offers)
+}
+
+// Offers that have started get stock first.
+fn by_priority(state: State) -> List<(Text, Offer)> {
+  state.open_offers().sorted_by(((_, offer)) => not offer.has_started(state.today))
+}
+
+// Call this after any change to stock or flights. Some of today's deals may have been sold already,
+// so today's terms stand unless the shelf can't meet them, and then they stop.
+pub fn after_change(edit state: State, cause: Cause) {
+  offers = by_priority(state)
+  schedules = refit(state, offers.map(((_, offer)) => offer), first_due: state.today)
+  for at, (id, offer) in offers {
+    var schedule = copy schedules[at]
+    if not state.has_stock_today(offer) { schedule[state.today - offer.terms.monday] = :off }
+    post(edit state, id, offer, schedule, cause, posted: state.today)
+  }
+}
+
+// Call this as a day ends. A flight that was due and hasn't landed now counts for nothing, so no
+// offer opens tomorrow on the strength of its cargo.
+pub fn overnight(edit state: State) {
+  tomorrow = state.today + 1
+  offers = by_priority(state)
+  schedules = refit(state, offers.map(((_, offer)) => offer), first_due: tomorrow)
+  for at, (id, offer) in offers {
+    post(edit state, id, offer, schedules[at], :flight_delayed, posted: tomorrow)
+  }
+}
