@@ -25,3 +25,9 @@
   store follows it, but stock that was written off meanwhile has to be counted again.
 - Cargo is counted on from the morning after its flight, even once it has landed. A count replaces
   all stock, so mark a flight as landed before counting shelves that hold its cargo.
+- When stock is short, offers that have started get it first, then those of earlier weeks, and then
+  those drafted first. No offer is cut to restore another or to supply a substitute.
+- A day that an offer lost or had limited is put back only when stock covers all that was published
+  for it. A substitute needs stock for at least half of its demand, and ignores the draft's limit.
+- Once a day has opened, its offers' units count as sold, even if an offer is then stopped. If today's
+  shelf is short of a product, every offer with that product stops for the day.

@@ -531,3 +531,37 @@ test "whatever fails, a delay and its notice are saved together" with scenarios 
     expect anonymous().get(next_week).int_at("notices.size") == if is_delayed { 1 } else { 0 }
   })
 }
+
+test "a substitute stands in until the late flight has come" with scenarios {
+  with_server(() => {
+    manager = log_in("mary")
+    stock(manager, "oats", 14)
+    flight = publish_flour(manager, ",\"substitute\":{deal("Oats", ["oats"], 8)}")
+    move_flight(manager, flight, 10)
+    expect on_flyer(0) == "8 Oats, 9 Oats/6, 11 Flour, 12 Flour, 13 Flour, 14 Flour"
+    expect notice(0)
+      == "The freight flight is delayed, so our offer of Flour has changed. "
+        + "Mon 8 Mar: Oats at 9.50 instead. Tue 9 Mar: Oats at 9.50 instead, first 6 sold each day. "
+        + "Wed 10 Mar: not on offer. Thu 11 Mar to Sun 14 Mar: Flour at 9.50."
+
+    wait(7 * day)
+    expect anonymous().get("/flyer").text_at("offers.0.today.title") == "Oats"
+    expect manager.get("/products/oats").int_at("on_offer_today") == 8
+    expect manager.get("/products/flour").int_at("on_offer_today") == 0
+  })
+}
+
+test "an offer comes back the day after its overdue flight lands" with scenarios {
+  with_server(() => {
+    manager = log_in("mary")
+    flight = publish_flour(manager)
+    wait(11 * day)
+    expect on_flyer(0) == ""
+
+    expect manager.post("{flight}/land", `{}`).status() == 200
+    expect on_flyer(0) == "13 Flour, 14 Flour"
+    expect notice(0)
+      == "We now expect more stock, so our offer of Flour has changed. "
+        + "Fri 12 Mar: not on offer. Sat 13 Mar to Sun 14 Mar: Flour at 9.50."
+  })
+}

@@ -9,6 +9,7 @@ fn reason(cause: Cause) -> Str {
     :flight_canceled => "The freight flight is canceled"
     :delivery_changed => "A freight delivery has changed"
     :low_stock => "Stock is lower than we need"
+    :more_stock => "We now expect more stock"
   }
 }
 
@@ -17,7 +18,8 @@ fn day_name(day: Day) -> Text { zone.format("%a %-d %b", date_of(day).start_of_d
 fn describe(terms: Terms, slot: Slot) -> Text {
   deal = terms.on_sale(slot) else return "not on offer"
   limit = if terms.daily_limit(slot) is some(deals) { ", first {deals} sold each day" } else { "" }
-  "{deal.title} at {deal.price}{limit}"
+  instead = if slot is :substitute(_) { " instead" } else { "" }
+  "{deal.title} at {deal.price}{instead}{limit}"
 }
 
 // A notice gives every advertised day that's left, so it makes sense without the earlier ones.

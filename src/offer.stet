@@ -42,6 +42,15 @@ pub fn Slot.limited_to(self, limit: Deals) -> Slot {
   }
 }
 
+// Returns whether a shopper would be as glad of this as of `other`.
+pub table is_as_good(slot: Slot, other: Slot) -> Bool {
+  _              | :off           => true
+  :deal(a)       | :deal(b)       => a >= b
+  :deal(_)       | :substitute(_) => true
+  :substitute(a) | :substitute(b) => a >= b
+  _              | _              => false
+}
+
 pub fn Draft.schedule(self) -> Schedule {
   var schedule = no_days
   for at in @first..=@last { schedule[at] = :deal(@daily_limit else @deal.extra_demand) }
@@ -85,7 +94,7 @@ pub fn Terms.daily_limit(self, slot: Slot) -> Int? {
   if slot.deals() < (try @on_sale(slot)).extra_demand { slot.deals() } else { none }
 }
 
-pub type Cause = flight_delayed | flight_canceled | delivery_changed | low_stock
+pub type Cause = flight_delayed | flight_canceled | delivery_changed | low_stock | more_stock
 
 // Tells shoppers that an offer now runs by `schedule`.
 pub data Notice { posted: Day, cause: Cause, schedule: Schedule }
@@ -105,7 +114,12 @@ pub fn Offer.new(terms: Terms, published: Schedule) -> Offer { Offer { terms, pu
 pub fn Offer.schedule(self) -> Schedule { @notices.last()?.schedule else @published }
 
 pub fn Offer.revise(edit self, schedule: Schedule, cause: Cause, posted: Day) {
-  @notices.push(Notice { posted, cause, schedule })
+  // Nothing goes on sale beyond what the manager published.
+  require every at in 0..7 { is_as_good(@published[at], schedule[at]) }
+
+  current = @schedule()
+  is_good_news = every at in 0..7 { is_as_good(schedule[at], current[at]) }
+  @notices.push(Notice { posted, cause: if is_good_news { :more_stock } else { cause }, schedule })
 }
 
 pub fn Offer.slot_on(self, day: Day) -> Slot { @schedule().get(day - @terms.monday) else :off }

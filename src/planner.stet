@@ -1,6 +1,6 @@
 // Finds the limits and dates with which stock covers an offer.
 import ./ledger { Ledger, Shortage }
-import ./offer { Deals, Offer, Schedule, Terms, no_days }
+import ./offer { Deals, Offer, Schedule, Slot, Terms, no_days }
 
 // The days on which a schedule has something on sale, and that can still be changed.
 fn days_on_sale(ledger: Ledger, terms: Terms, schedule: Schedule) -> List<Int> {
@@ -91,8 +91,62 @@ pub fn propose(edit ledger: Ledger, terms: Terms, drafted: Schedule) -> Proposal
   proposal
 }
 
+// Books `slot` for one day of an offer if that's covered, and returns whether it was.
+fn try_slot(
+  edit ledger: Ledger,
+  terms: Terms,
+  edit schedule: Schedule,
+  at: Int,
+  slot: Slot,
+) -> Bool {
+  wanted = with_slot(schedule, at, slot)
+  if ledger.shortage(terms, schedule, wanted) is not none { return false }
+  ledger.rebook(terms, schedule, wanted)
+  schedule = wanted
+  true
+}
+
+fn with_slot(schedule: Schedule, at: Int, slot: Slot) -> Schedule {
+  var changed = schedule
+  changed[at] = slot
+  changed
+}
+
+// Puts back each day that spare stock covers just as it was published, and returns whether there
+// were any. Putting back part of a day would post a notice for every few units that turned up.
+fn restore(edit ledger: Ledger, offer: Offer, edit schedule: Schedule) -> Bool {
+  var has_restored = false
+  for at in days_on_sale(ledger, offer.terms, offer.published) {
+    published = offer.published[at]
+    if schedule[at] != published
+        and try_slot(edit ledger, offer.terms, edit schedule, at, published) {
+      has_restored = true
+    }
+  }
+
+  has_restored
+}
+
+// Offers the substitute on the days that the deal has lost, with a limit of no less than half.
+fn substitute(edit ledger: Ledger, offer: Offer, edit schedule: Schedule) {
+  terms = offer.terms
+  demand = terms.substitute?.extra_demand else return
+  for at in days_on_sale(ledger, terms, offer.published) {
+    if schedule[at] is :deal(_) { continue }
+    least = if schedule[at] is :off { demand.ceil_div(2) } else { demand }
+    highest = highest_limit(least, demand, limit => {
+      ledger.shortage(terms, schedule, with_slot(schedule, at, :substitute(limit))) is none
+    })
+
+    if highest is some(limit) {
+      _ = try_slot(edit ledger, terms, edit schedule, at, :substitute(limit))
+    }
+  }
+}
+
 // Books published offers in an empty ledger, and returns a schedule for each. The earlier in the
-// list get stock first, but none takes more on any day than it already had.
+// list get stock first. Every offer keeps what it can of its days before any is given more, so no
+// offer is cut to restore another, or to supply a substitute.
 pub fn refit(edit ledger: Ledger, offers: [Offer]) -> List<Schedule> {
   var schedules = List<Schedule>()
   for offer in offers {
@@ -100,6 +154,17 @@ pub fn refit(edit ledger: Ledger, offers: [Offer]) -> List<Schedule> {
     ledger.rebook(offer.terms, no_days, schedule)
     schedules.push(schedule)
   }
+
+  // A deal that comes back frees its substitute's goods, which may be what another was waiting for.
+  var has_restored = true
+  while has_restored {
+    has_restored = false
+    for at, offer in offers {
+      if restore(edit ledger, offer, edit schedules[at]) { has_restored = true }
+    }
+  }
+
+  for at, offer in offers { substitute(edit ledger, offer, edit schedules[at]) }
 
   schedules
 }

@@ -77,3 +77,29 @@ test "days that have begun aren't proposed" {
   expect deals(propose(edit ledger, terms_of([("rice", 1)]), all_week).schedule)
     == [0, 0, 0, 0, 0, 10, 10]
 }
+
+// A week of `sku`, for which `other` may stand in.
+fn offer_of(sku: Str, other: Str? = none) -> Offer {
+  Offer(Terms { ..terms_of([(sku, 1)]), substitute: other.map(it => deal_of([(it, 1)])) }, all_week)
+}
+
+test "a limit lasts only until the late cargo comes" {
+  var ledger = ledger_of([("flour", [keeps(12), keeps(99, ready: 2)])])
+  expect deals(refit(edit ledger, [offer_of("flour")])[0]) == [6, 6, 10, 10, 10, 10, 10]
+}
+
+test "a substitute gets only what other offers leave" {
+  var ledger = ledger_of([("flour", []), ("rice", [keeps(86)])])
+  schedules = refit(edit ledger, [offer_of("flour", "rice"), offer_of("rice")])
+  expect schedules[0] == [:substitute(10), :substitute(6), :off, :off, :off, :off, :off]
+  expect schedules[1] == all_week
+}
+
+test "a deal that comes back frees its substitute's goods for an earlier offer" {
+  var rice = offer_of("rice"), flour = offer_of("flour", "rice")
+  rice.revise(no_days, :low_stock, 0)
+  flour.revise([:substitute(10); 7], :flight_delayed, 0)
+
+  var ledger = ledger_of([("flour", [keeps(70)]), ("rice", [keeps(70)])])
+  expect refit(edit ledger, [rice, flour]) == [all_week, all_week]
+}
