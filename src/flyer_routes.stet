@@ -1,17 +1,20 @@
-// The published flyer, which anyone may read.
+// The published flyer, which anyone may read, and from which the manager may withdraw an offer.
 import error
 import json { Json }
 import time { Date }
-import server/http { Anyone, Request }
+import server/http { Anyone, Request, Response, Staff }
 import server/verbs { Verbs }
 import ./books
 import ./days { monday_of, week_named }
 import ./flyer { Flyer, NoticeView }
+import ./offer { Reason }
+import ./redraft
 
 pub fn add_routes(edit router: http.Router<Text>) {
   router.read("GET /flyer", show_current)
   router.read("GET /flyers/:week", show)
   router.read("GET /flyers/:week/offers/:id/notices", list_notices)
+  router.write("POST /flyers/:week/offers/:id/withdraw", withdraw)
 }
 
 fn show_current(_: Anyone, request: Request) -> Flyer {
@@ -30,5 +33,29 @@ fn list_notices(_: Anyone, request: Request, week: Date, id: Str) -> NoticeList 
   books.read(request, state => {
     offer = error.found(state.offers.get((monday, id)))
     NoticeList { notices: offer.notices.map(notice => NoticeView(id, offer, notice)) }
+  })
+}
+
+// Shoppers are shown the reason.
+data Withdrawal is Json { reason: Reason }
+
+fn withdraw(
+  manager: Staff<Text>,
+  request: Request,
+  week: Date,
+  id: Str,
+  form: Withdrawal,
+) -> Response {
+  monday = week_named(week)
+  books.write(request, manager, (state, _) => {
+    var offer = error.found(state.offers.get((monday, id)))
+    if offer.is_over(state.today) {
+      fail error.conflict("that offer is over", code: "offer_over")
+    }
+
+    offer.withdraw(form.reason, state.today)
+    state.offers.put((monday, id), offer)
+    redraft.after_change(edit state, :more_stock)
+    http.json_of(200, Flyer(state, monday))
   })
 }

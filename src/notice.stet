@@ -3,14 +3,17 @@ import zone
 import ./days { Day, date_of }
 import ./offer { Cause, Notice, Offer, Slot, Terms }
 
-fn reason(cause: Cause) -> Str {
-  match cause {
+fn headline(title: Str, cause: Cause) -> Text {
+  why = match cause {
     :flight_delayed => "The freight flight is delayed"
     :flight_canceled => "The freight flight is canceled"
     :delivery_changed => "A freight delivery has changed"
     :low_stock => "Stock is lower than we need"
     :more_stock => "We now expect more stock"
+    :withdrawn(reason) => return "We have withdrawn our offer of {title} ({reason})."
   }
+
+  "{why}, so our offer of {title} has changed."
 }
 
 fn day_name(day: Day) -> Text { zone.format("%a %-d %b", date_of(day).start_of_day()) }
@@ -29,7 +32,7 @@ pub fn text(offer: Offer, notice: Notice) -> Text {
     terms.monday + at >= notice.posted and offer.published[at] is not :off
   })
 
-  var words = "{reason(notice.cause)}, so our offer of {terms.deal.title} has changed."
+  var words = headline(terms.deal.title, notice.cause)
   for run in days_left.chunks_by(at => notice.schedule[at]) {
     (first, last) = (terms.monday + run[0], terms.monday + run[run.size - 1])
     dates = if first == last { day_name(first) } else { "{day_name(first)} to {day_name(last)}" }

@@ -94,7 +94,15 @@ pub fn Terms.daily_limit(self, slot: Slot) -> Int? {
   if slot.deals() < (try @on_sale(slot)).extra_demand { slot.deals() } else { none }
 }
 
-pub type Cause = flight_delayed | flight_canceled | delivery_changed | low_stock | more_stock
+pub type Reason = Text where not it.is_blank() and it.size <= 500, "must be 1 to 500 bytes of text"
+
+pub type Cause =
+  | flight_delayed
+  | flight_canceled
+  | delivery_changed
+  | low_stock
+  | more_stock
+  | withdrawn(Reason)
 
 // Tells shoppers that an offer now runs by `schedule`.
 pub data Notice { posted: Day, cause: Cause, schedule: Schedule }
@@ -120,6 +128,22 @@ pub fn Offer.revise(edit self, schedule: Schedule, cause: Cause, posted: Day) {
   current = @schedule()
   is_good_news = every at in 0..7 { is_as_good(schedule[at], current[at]) }
   @notices.push(Notice { posted, cause: if is_good_news { :more_stock } else { cause }, schedule })
+}
+
+// Ends the offer for good, from today on.
+pub fn Offer.withdraw(edit self, reason: Reason, today: Day) {
+  var schedule = @schedule()
+  for at in 0..7 {
+    if @terms.monday + at >= today { schedule[at] = :off }
+  }
+
+  @notices.push(Notice { posted: today, cause: :withdrawn(reason), schedule })
+}
+
+pub fn Offer.is_withdrawn(self) -> Bool { @notices.any(notice => notice.cause is :withdrawn(_)) }
+
+pub fn Offer.is_over(self, today: Day) -> Bool {
+  @is_withdrawn() or every at in 0..7 { @published[at] is :off or @terms.monday + at < today }
 }
 
 pub fn Offer.slot_on(self, day: Day) -> Slot { @schedule().get(day - @terms.monday) else :off }

@@ -112,11 +112,16 @@ fn with_slot(schedule: Schedule, at: Int, slot: Slot) -> Schedule {
   changed
 }
 
+// The days to come on which the manager wants the offer to run.
+fn days_to_fill(ledger: Ledger, offer: Offer) -> List<Int> {
+  if offer.is_withdrawn() { [] } else { days_on_sale(ledger, offer.terms, offer.published) }
+}
+
 // Puts back each day that spare stock covers just as it was published, and returns whether there
 // were any. Putting back part of a day would post a notice for every few units that turned up.
 fn restore(edit ledger: Ledger, offer: Offer, edit schedule: Schedule) -> Bool {
   var has_restored = false
-  for at in days_on_sale(ledger, offer.terms, offer.published) {
+  for at in days_to_fill(ledger, offer) {
     published = offer.published[at]
     if schedule[at] != published
         and try_slot(edit ledger, offer.terms, edit schedule, at, published) {
@@ -131,7 +136,7 @@ fn restore(edit ledger: Ledger, offer: Offer, edit schedule: Schedule) -> Bool {
 fn substitute(edit ledger: Ledger, offer: Offer, edit schedule: Schedule) {
   terms = offer.terms
   demand = terms.substitute?.extra_demand else return
-  for at in days_on_sale(ledger, terms, offer.published) {
+  for at in days_to_fill(ledger, offer) {
     if schedule[at] is :deal(_) { continue }
     least = if schedule[at] is :off { demand.ceil_div(2) } else { demand }
     highest = highest_limit(least, demand, limit => {
