@@ -2,6 +2,8 @@
 // 2027-03-01, just after 09:00 UTC.
 import json
 import tasks
+import server/access_test { Customer }
+import server/request_search
 import server/scenarios {
   Reply, TestClient, anonymous, as_user, day, hour, kill, move_clock, set_disk_fault, start, wait,
 }
@@ -604,4 +606,55 @@ test "an offer that's withdrawn while it waits for its flight doesn't come back"
     move_flight(manager, flight, 7)
     expect on_flyer(0) == "" and notice(0).starts_with("We have withdrawn")
   })
+}
+
+// There's one store, whose staff share everything. This sends each route a request that works.
+fn set_up_staff(name: Str) -> Customer {
+  manager = log_in("mary")
+  (clerk, leaver) = (hire(manager, name), hire(manager, "{name}2"))
+  _ = leaver.post("/logout", "")
+  passwords =
+    json.object().put("old_password", "{name}3 password").put("new_password", "a better one")
+  _ = hire(manager, "{name}3").post("/password", passwords.finish())
+
+  stock(clerk, name, 9, usual: 1, reserve: 2)
+  (landed, canceled) = (expect_flight(clerk, 1, name, 20), expect_flight(clerk, 9, name, 20))
+  _ = expect_flight(clerk, 10, name, 20)
+
+  offer = draft(clerk, deal(name, [name], 2), ",\"substitute\":{deal(name, [name], 1)}")
+  _ = draft(clerk, deal(name, [name], 1))
+  publish(manager)
+  _ = draft(clerk, deal(name, [name], 3))
+
+  _ = clerk.post("{landed}/land", `{}`)
+  move_flight(clerk, canceled, 12)
+  _ = clerk.post("{canceled}/cancel", "")
+  _ = manager.post("{next_week}/offers/{offer}/withdraw", `{"reason":"a recall"}`)
+  _ = anonymous().get("{next_week}/offers/{offer}/notices")
+
+  Customer {
+    people: [manager, clerk],
+    refused: [
+      (leaver, "/* except /flyer /flyers/:week /flyers/:week/offers/:id/notices /login /healthz"),
+      (clerk, "/clerks/*"),
+      (clerk, "POST /flyers/:week/publish"),
+      (clerk, "POST /flyers/:week/offers/*"),
+    ],
+  }
+}
+
+test "clerks can't do the manager's work, and strangers can't do theirs" with scenarios {
+  set_time_limit(5m)
+  access_test.run(with_server, set_up_staff, [
+    :shared("/*"),
+    :shared_reply("GET /flyer"),  // The flyer and its notices are for everyone.
+    :shared_reply("GET /flyers/:week"),
+    :shared_reply("GET /flyers/:week/offers/:id/notices"),
+  ])
+}
+
+// This sends generated requests, and fails if one breaks a rule, causes a panic or gets a 500.
+test "no sequence of requests breaks a rule" (seed: request_search.Seed) with scenarios {
+  set_time_limit(5m)
+  request_search.run(with_server, seed, set_up_staff)
 }

@@ -1,0 +1,99 @@
+// These tests break each rule in `State.rules` on purpose. The routes never do, so nothing else
+// would notice if a rule were weakened or removed.
+import ./flight { CargoLine }
+import ./offer { Deal, Good, Terms }
+
+const monday = 4
+
+// Ten bags of flour a day, all week.
+fn flour_offer(week: Day) -> Offer {
+  deal = Deal {
+    title: "Flour",
+    price: 5,
+    goods: [Good { sku: "flour", units: 1 }],
+    extra_demand: 10,
+  }
+
+  Offer(Terms { monday: week, deal, substitute: none }, [:deal(10); 7])
+}
+
+fn count_flour(edit state: State, units: Int) {
+  var flour = Product("Flour", [0; 7], 5, monday)
+  flour.count([Lot(units, monday, none)], is_after_closing: false)
+  flour.put_on_offer(10)
+  state.products.put("flour", flour)
+}
+
+fn flight_with(units: Int) -> Flight {
+  Flight {
+    name: "Freighter",
+    due: monday,
+    cargo: [CargoLine { sku: "flour", units, expires: none }],
+  }
+}
+
+// Returns the rule that an edit breaks. Before it, an offer has just started, and the shelf and a
+// flight hold exactly what that and the reserve need.
+fn broken_by(make_edit: fn(edit State), role: Int = manager_role) -> Text? {
+  var before = State { today: monday }
+  count_flour(edit before, 15)
+  before.flights.put("coming", flight_with(60))
+  before.flights.put("gone", Flight { ..flight_with(0), status: :landed })
+  before.offers.put((monday, "flour"), flour_offer(monday))
+
+  var after = copy before, tx = saved_state.fake_tx("mary", Moment.epoch(), role)
+  make_edit(edit after)
+  saved_state.run_rules(before, after, edit tx)
+  "{try tx.broken_rule}"
+}
+
+fn breaks(rule: Str, make_edit: fn(edit State), role: Int = manager_role) -> Bool {
+  broken_by(make_edit, role) is some(broken) and broken.contains(rule)
+}
+
+fn add_next_week(edit state: State) {
+  state.offers.put((monday + 7, "more"), flour_offer(monday + 7))
+}
+
+test "stock covers every published offer" {
+  expect broken_by(state => state.flights.put("coming", flight_with(61))) is none
+  expect breaks("stock covers", state => state.flights.put("coming", flight_with(59)))
+  expect breaks("stock covers", state => state.flights.put("coming", Flight {
+    ..flight_with(60),
+    due: monday + 1,
+  }))
+
+  expect breaks("stock covers", state => state.today += 1)
+  expect breaks("stock covers", state => add_next_week(edit state))
+
+  // Tomorrow's cargo can't make up for today's shelf.
+  expect breaks("stock covers", state => {
+    count_flour(edit state, 14)
+    state.flights.put("coming", flight_with(99))
+  })
+}
+
+test "an offer is never removed, and changes only by a notice" {
+  key: (Day, Text) = (monday, "flour")
+  expect broken_by(state => _ = state.offers.update(key, offer => offer.withdraw("why", monday)))
+    is none
+  expect breaks("never removed", state => state.offers.remove(key))
+  expect breaks(
+    "never removed",
+    state => state.offers.put(key, Offer(flour_offer(monday).terms, no_days)),
+  )
+}
+
+test "a flight that has landed never changes" {
+  expect breaks("has landed", state => state.flights.put("gone", flight_with(0)))
+}
+
+fn stock_and_publish(edit state: State) {
+  count_flour(edit state, 85)
+  add_next_week(edit state)
+}
+
+test "only the manager publishes" {
+  expect broken_by(state => stock_and_publish(edit state)) is none
+  expect breaks("only the manager", state => stock_and_publish(edit state), role: 0)
+}
