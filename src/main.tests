@@ -8,6 +8,7 @@ import server/scenarios {
   Reply, TestClient, anonymous, as_user, day, hour, kill, move_clock, set_disk_fault, start, wait,
 }
 import ./flyer
+import ./town { Batch, Meal, Step, Town }
 
 // The store is five hours behind UTC, so it's 04:00 there.
 fn with_server(scene: fn()) {
@@ -624,7 +625,9 @@ fn set_up_staff(name: Str) -> Customer {
   offer = draft(clerk, deal(name, [name], 2), ",\"substitute\":{deal(name, [name], 1)}")
   _ = draft(clerk, deal(name, [name], 1))
   publish(manager)
-  _ = draft(clerk, deal(name, [name], 3))
+  form = draft_form(deal(name, [name], 3), `,"starts":"2027-03-09","ends":"2027-03-12"`)
+  unpublished = clerk.post("{next_week}/drafts", form).text_at("id")
+  _ = clerk.put("{next_week}/drafts/{unpublished}", form)
 
   _ = clerk.post("{landed}/land", `{}`)
   move_flight(clerk, canceled, 12)
@@ -657,4 +660,26 @@ test "clerks can't do the manager's work, and strangers can't do theirs" with sc
 test "no sequence of requests breaks a rule" (seed: request_search.Seed) with scenarios {
   set_time_limit(5m)
   request_search.run(with_server, seed, set_up_staff)
+}
+
+test "whatever happens, shoppers find what the flyer promises" (steps: [Step; 14]) with scenarios {
+  set_time_limit(5m)
+  with_server(() => {
+    // Start with offers that compete for the shelves, and that lean on a flight.
+    var store = Town()
+    for item in 0..3 {
+      store.take_step(:count(Batch { item, units: 70, life: none }))
+    }
+
+    store.take_step(:book_flight(Batch { item: 2, units: 60, life: 9 }, 2))
+    store.take_step(
+      :publish(Meal { items: [1, 2], demand: 4 }, Meal { items: [0, 1], demand: 3 }, false)
+    )
+    store.take_step(:publish(Meal { items: [0, 2], demand: 3 }, none, false))
+    store.take_step(:pass_days(2))
+    expect store.deals_sold == 7
+
+    for step in steps { store.take_step(step) }
+    for _ in 0..3 { store.take_step(:pass_days(4)) }
+  })
 }
