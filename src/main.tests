@@ -208,9 +208,10 @@ test "a flight needs a date to come, known products and room for its lots" with 
     line = `{"sku":"flour","units":1}`
     full = clerk.post("/flights", flight_form(2, "[{List.filled(50, line).join(",")}]"))
     expect clerk.post("/flights", flight_form(3, "[{line}]")).status() == 409
-    expect clerk.post("/flights/{full.text_at("id")}/land", `{}`).status() == 409
+    expect clerk.post("/flights/{full.text_at("id")}/land", `{}`).status() == 200
+    expect clerk.get("/products/flour").int_at("lots.size") == 51
 
-    for _ in 1..50 {
+    for _ in 0..50 {
       expect clerk.post("/flights", flight_form(3, "[]")).status() == 201
     }
 

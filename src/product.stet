@@ -9,6 +9,7 @@ pub type Sku = Text
 
 pub type Name = Text where not it.is_blank() and it.size <= 200, "must be 1 to 200 bytes of text"
 
+// For one count, and for all awaited flights together. A landing is never refused for adding more.
 pub const max_lots = 50
 
 // The stock is as it stood on the morning of `as_of`. It's only brought up to date when it's used,

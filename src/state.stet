@@ -139,15 +139,6 @@ fn guard_quotas(before: State, after: State, edit tx: Tx) {
     message: "The store has too many products.",
   )
   tx.guard_rule(
-    "a product's lots are limited",
-    after.products.all_new_values(
-      before.products,
-      product => product.lots.size,
-      n => n <= max_lots,
-    ),
-    message: "A product would have too many lots on the shelf. Count it again, in fewer lots.",
-  )
-  tx.guard_rule(
     "the number of awaited flights is limited",
     after.flights.all_by(it => it.expected).count() <= max_awaited_flights,
     message: "Too many flights are awaited. Mark those that have landed or been canceled.",
