@@ -10,10 +10,13 @@ import ./flyer { Flyer, NoticeView }
 import ./offer { Reason }
 import ./redraft
 
-pub fn add_routes(edit router: http.Router<Text>) {
+pub fn add_public_routes(edit router: http.Router<Text>) {
   router.read("GET /flyer", show_current)
   router.read("GET /flyers/:week", show)
   router.read("GET /flyers/:week/offers/:id/notices", list_notices)
+}
+
+pub fn add_manager_routes(edit router: http.Router<Text>) {
   router.write("POST /flyers/:week/offers/:id/withdraw", withdraw)
 }
 

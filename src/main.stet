@@ -21,11 +21,17 @@ import ./state { database, manager_role }
 
 fn add_routes(edit router: http.Router<Text>) {
   accounts.add_routes(edit router)
-  product_routes.add_routes(edit router)
-  flight_routes.add_routes(edit router)
-  draft_routes.add_routes(edit router)
-  plan_routes.add_routes(edit router)
-  flyer_routes.add_routes(edit router)
+  flyer_routes.add_public_routes(edit router)
+
+  // Redrafting four full flyers takes about a second, and a delay must never be refused for that.
+  router.with(http.Options { cpu: 20s }, group => {
+    product_routes.add_routes(edit group)
+    flight_routes.add_routes(edit group)
+    draft_routes.add_routes(edit group)
+    plan_routes.add_routes(edit group)
+    flyer_routes.add_manager_routes(edit group)
+  })
+
   router.background(() => books.open_each_day())
   router.health("/healthz", () => true)
 }

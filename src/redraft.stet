@@ -7,6 +7,8 @@ import ./state { State }
 
 fn post(edit state: State, id: Str, offer: Offer, schedule: Schedule, cause: Cause, posted: Day) {
   if schedule == offer.schedule() { return }
+
+  // allow(slow-guard): it only compares seven days
   _ = state.offers.update(
     (offer.terms.monday, id),
     stored => stored.revise(schedule, cause, posted),

@@ -1,0 +1,182 @@
+// Fills the built server to all of its limits, delays the flight that every offer depends on, and
+// checks that the notices outlast a kill. It prints how long the heaviest requests took.
+//
+// It runs in an empty folder, with the program's path in PROGRAM and its address in URL.
+import exec
+import json { Json }
+import settings
+import tasks
+import time { Date }
+import web
+
+const product_count = 20_000
+const week_count = 4
+const offers_in_week = 100
+const flight_count = 50
+const lot_count = 50
+
+// Each offer has sixteen products of its own: eight in the deal and eight in its substitute. The
+// deal's last is the scarce one, so the planner has to project the other seven before it fails.
+const goods_in_deal = 8
+const offer_count = week_count * offers_in_week
+
+fn sku(offer: Int, good: Int) -> Text { "p{offer * 2 * goods_in_deal + good}" }
+
+data Lot is Json { units: Int, expires: Date }
+data CargoLine is Json { sku: Text, units: Int }
+data Good is Json { sku: Text, units: Int }
+data Deal is Json { title: Text, price: Int, goods: List<Good>, extra_demand: Int }
+data Draft is Json { deal: Deal, substitute: Deal }
+
+fn start(store_zone: Str) -> exec.Child {
+  program = settings.program("PROGRAM") else panic("PROGRAM isn't set")
+  options = exec.Start {
+    output: :pipe,
+    env: [
+      exec.Variable { name: "MANAGER_NAME", value: "mary" },
+      exec.Variable { name: "MANAGER_PASSWORD", value: "a long password" },
+      exec.Variable { name: "TZ", value: store_zone },
+    ],
+    overrides: exec.any_environment(),
+  }
+
+  :started(server) = exec.start(program, options) else panic("the server didn't start")
+  if Exec.stream(server, :output)?.next() is none { panic("the server didn't start") }
+  server
+}
+
+// A time zone in which `today` will end after `wait`.
+fn zone_with_midnight_in(wait: Duration, today: Date) -> Text {
+  ahead = (later(today, 1).start_of_day() - Clock.now() - wait).seconds()
+  (sign, seconds) = (if ahead < 0 { "+" } else { "-" }, ahead.abs())
+  "AAA{sign}{seconds / 3_600}:{(seconds / 60 % 60).zero_pad(2)}:{(seconds % 60).zero_pad(2)}"
+}
+
+fn call(api: web.Client, method: Literal, path: Url, body: Str = "") -> json.Doc {
+  request = web.Request { method, body: if body == "" { :empty } else { :json(body) } }
+  json.parse(api.request(path, request).body)
+}
+
+fn timed(api: web.Client, method: Literal, path: Url, body: Str = "") -> json.Doc {
+  began = Clock.monotonic()
+  reply = call(api, method, path, body)
+  Console.print("{(Clock.monotonic() - began).ms()} ms: {method} {Str(path)}")
+  reply
+}
+
+fn later(date: Date, days: Int) -> Date { date.plus_days(days) else panic("that's a date") }
+
+fn count_form(today: Date, units: Int) -> Text {
+  json.object()
+    .put("lots", List.filled_by(lot_count, at => Lot { units, expires: later(today, 100 - at) }))
+    .finish()
+}
+
+fn enter_products(api: web.Client, today: Date) {
+  product = json.object()
+    .put("name", "n".repeat(200))
+    .put("usual_sales", List.filled(7, 1))
+    .put("reserve", 5)
+    .finish()
+  _ = tasks.map_index(16, worker => {
+    for at in worker..product_count by 16 {
+      _ = call(api, "PUT", "/products/p{at}", product)
+      if at >= offer_count * 2 * goods_in_deal { continue }
+      is_scarce = at % (2 * goods_in_deal) == goods_in_deal - 1
+      _ = call(
+        api,
+        "PUT",
+        "/products/p{at}/stock",
+        count_form(today, if is_scarce { 1 } else { 1_000_000 }),
+      )
+    }
+  })
+}
+
+// Each flight has 2,000 lines. Returns the path of the first, which has nearly all of the units.
+fn enter_flights(api: web.Client, today: Date) -> Url {
+  var paths = List<Url>()
+  for flight in 0..flight_count {
+    cargo = List.filled_by(offer_count * 5, at => CargoLine {
+      sku: sku(at / 5, 3 + at % 5),
+      units: if flight == 0 { 1_000_000 } else { 1 },
+    })
+
+    form =
+      json.object().put("name", "Freighter").put("due", later(today, flight)).put("cargo", cargo)
+    paths.push("/flights/{call(api, "POST", "/flights", form.finish()).at("id").text()}")
+  }
+
+  paths[0]
+}
+
+fn deal(offer: Int, first_good: Int) -> Deal {
+  goods = List.filled_by(goods_in_deal, at => Good { sku: sku(offer, first_good + at), units: 1 })
+  Deal { title: "t".repeat(200), price: 1_000_000, goods, extra_demand: 100_000 }
+}
+
+fn enter_drafts(api: web.Client, flyers: [Url]) {
+  for offer in 0..offer_count {
+    draft = Draft { deal: deal(offer, 0), substitute: deal(offer, goods_in_deal) }
+    _ = call(api, "POST", "{flyers[offer / offers_in_week]}/drafts", json.encode(draft))
+  }
+}
+
+fn move_flight(api: web.Client, flight: Url, due: Date) {
+  _ = timed(api, "PATCH", flight, json.object().put("due", due).finish())
+}
+
+fn expect_notices(api: web.Client, flyer: Url, beginning: Str) {
+  var count = 0
+  for notice in timed(api, "GET", flyer).at("notices").items() {
+    if notice.at("text").text().starts_with(beginning) { count += 1 }
+  }
+
+  if count != offers_in_week { panic("a notice is missing") }
+}
+
+fn main() {
+  url = settings.url("URL") else panic("URL isn't set")
+  today = time.date(Clock.now())
+  var api = web.Client { site: web.site(url) }, server = start(zone_with_midnight_in(12h, today))
+  login = call(api, "POST", "/login", `{"name":"mary","password":"a long password"}`)
+  api.auth = web.bearer_from_secret(login.at("token").text(), url)
+
+  flyers: List<Url> = List.filled_by(week_count, at => "/flyers/{later(today.monday(), 7 * at)}")
+  enter_products(api, today)
+  flight = enter_flights(api, today)
+  enter_drafts(api, flyers)
+
+  // The plan is slowest when no draft fits.
+  move_flight(api, flight, later(today, 60))
+  _ = timed(api, "GET", "{flyers[1]}/plan")
+  move_flight(api, flight, today)
+
+  // On a Sunday, this week has no days left to publish.
+  for flyer in flyers[if today.weekday() == 7 { 1 } else { 0 }..] {
+    plan = timed(api, "GET", "{flyer}/plan").at("plan").text()
+    _ = timed(api, "POST", "{flyer}/publish", json.object().put("plan", plan).finish())
+  }
+
+  _ = timed(api, "GET", "/products")
+  _ = timed(api, "GET", "/products/p7/projection")
+  _ = timed(api, "GET", "/flights")
+  _ = timed(api, "PUT", "/products/p0/stock", count_form(today, 999_999))
+  move_flight(api, flight, later(today, 60))
+
+  _ = exec.stop(server, :kill, 0s)
+  server = start(zone_with_midnight_in(12h, today))
+  expect_notices(api, flyers[3], "The freight flight is delayed")
+  move_flight(api, flight, today)
+  expect_notices(api, flyers[3], "We now expect more stock")
+
+  // Midnight comes, and the flight hasn't.
+  _ = exec.stop(server, :kill, 0s)
+  server = start(zone_with_midnight_in(3s, today))
+  _ = tasks.sleep(6s)
+  expect_notices(api, flyers[3], "The freight flight is delayed")
+  _ = timed(api, "POST", "{flight}/land", `{}`)
+  expect_notices(api, flyers[3], "We now expect more stock")
+
+  if exec.stop(server, :term, 10s) is not :exited(0) { panic("the server didn't stop cleanly") }
+}
