@@ -51,13 +51,13 @@ fn withdraw(
 ) -> Response {
   monday = week_named(week)
   books.write(request, manager, (state, _) => {
-    var offer = error.found(state.offers.get((monday, id)))
+    offer = error.found(state.offers.get((monday, id)))
     if offer.is_over(state.today) {
       fail error.conflict("that offer is over", code: "offer_over")
     }
 
-    offer.withdraw(form.reason, state.today)
-    state.offers.put((monday, id), offer)
+    today = state.today
+    _ = state.offers.update((monday, id), stored => stored.withdraw(form.reason, today))
     redraft.after_change(edit state, :more_stock)
     http.json_of(200, Flyer(state, monday))
   })

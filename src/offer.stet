@@ -124,6 +124,10 @@ pub fn Offer.schedule(self) -> Schedule { @notices.last()?.schedule else @publis
 pub fn Offer.revise(edit self, schedule: Schedule, cause: Cause, posted: Day) {
   // Nothing goes on sale beyond what the manager published.
   require every at in 0..7 { is_as_good(@published[at], schedule[at]) }
+  claim @schedule() == schedule and @follows(old self)
+  claim every earlier: Offer {
+    if (old self).follows(earlier) { @follows(earlier) }
+  }
 
   current = @schedule()
   is_good_news = every at in 0..7 { is_as_good(schedule[at], current[at]) }
@@ -132,6 +136,11 @@ pub fn Offer.revise(edit self, schedule: Schedule, cause: Cause, posted: Day) {
 
 // Ends the offer for good, from today on.
 pub fn Offer.withdraw(edit self, reason: Reason, today: Day) {
+  claim @follows(old self)
+  claim every earlier: Offer {
+    if (old self).follows(earlier) { @follows(earlier) }
+  }
+
   var schedule = @schedule()
   for at in 0..7 {
     if @terms.monday + at >= today { schedule[at] = :off }

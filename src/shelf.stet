@@ -96,6 +96,11 @@ pub type Shelf {
 }
 
 pub fn Shelf.new(first_day: Day, lots: [Lot], usual_sales: UsualSales, reserve: Units) -> Shelf {
+  claim is_permutation(result.lots, lots)
+    and result.first_day == first_day
+    and result.reserve == reserve
+  claim every at in 0..horizon { result.usual[at] == usual_sales[weekday(first_day + at)] }
+
   sorted = lots.sorted_by(lot => lot.expires)
   var usual: [Units; horizon] = [0; horizon], stock_without_offers = [0; horizon]
   var left = copy sorted

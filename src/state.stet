@@ -118,11 +118,15 @@ pub State is saved_state.Stored {
       now is some(offer) and offer.follows(earlier)
     })
 
-    tx.guard_rule("an offer is never removed, and changes only by a notice", has_notices)
+    kept_notices =
+      tx.keeps_rule("an offer is never removed, and changes only by a notice", has_notices)
+    proved require kept_notices
 
     // Otherwise its cargo could be put on the shelf twice.
     only_awaited = flights.all_old_rows(before.flights, flight => flight.status is :expected)
-    tx.guard_rule("a flight that has landed or been canceled never changes", only_awaited)
+    kept_flights =
+      tx.keeps_rule("a flight that has landed or been canceled never changes", only_awaited)
+    proved require kept_flights
 
     adds_no_offer = offers.all_changes(before.offers, (_, was, _) => was is not none)
     tx.guard_rule("only the manager publishes", adds_no_offer or tx.role >= manager_role)
