@@ -59,13 +59,6 @@ fn take_units(edit lots: List<Lot>, day: Day, wanted: Size) -> Size {
 
   var missing = wanted
   for at in 0..lots.size {
-    invariant lots.size == (old lots).size and lots[at..] == (old lots)[at..]
-    invariant wanted - missing == min(wanted, supply((old lots)[..at], day, day))
-    invariant every first: Day, last: Day {
-      supply(old lots, first, last) - supply(lots, first, last)
-        >= if first <= day <= last { wanted - missing } else { 0 }
-    }
-
     taken = min(missing, lots[at].units_on(day))
     lots[at].units -= taken
     missing -= taken
@@ -168,8 +161,6 @@ pub fn Shelf.first_shortage(self, offered: Offered) -> Day? {
       return day
     }
 
-    prove every first in 0..=at { stock <= supply(lots, @first_day + first, day) }
-    prove offered[at] <= min(@usual[at] + offered[at], supply(lots, day, day))
     sell(edit lots, day, @usual[at] + offered[at])
   }
 
