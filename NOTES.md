@@ -7,6 +7,9 @@
   A replacement never goes beyond the days, amounts and substitute that the manager published.
 - **What is a limit?** We take it as a number of deals a day for the whole store. Nobody enters how
   many households there are, so a limit for each household couldn't be projected.
+- **May a delay cut an offer on the same day?** We let today's terms stand while today's shelf holds
+  them and the reserve, since shoppers may be on their way. So a delay can leave a later day's
+  reserve short by up to today's deals.
 
 ## Rules that must always hold
 1. An offer is on the flyer only if projected stock covers it without touching the store's reserve.
@@ -31,3 +34,6 @@
   for it. A substitute needs stock for at least half of its demand, and ignores the draft's limit.
 - Once a day has opened, its offers' units count as sold, even if an offer is then stopped. If today's
   shelf is short of a product, every offer with that product stops for the day.
+- A withdrawn offer never comes back, and still counts toward its flyer's 100.
+- A draft's `daily_limit` must be below its extra demand. Usual sales are still counted in full.
+- On days when the server was down, offers are taken to have run as the flyer had them.

@@ -2,3 +2,115 @@
 
 An HTTP service that releases an Arctic store's weekly offers only when stock should cover them, and
 redrafts the flyer when a freight flight slips.
+
+Clerks enter products, stock and flights, and draft offers. The service projects each shelf day by
+day and proposes limits or later starts. The manager publishes that plan. From then on, any change
+to stock or flights redrafts the flyer at once, with a notice for shoppers.
+
+## Running it
+
+    stet build
+    MANAGER_NAME=mary MANAGER_PASSWORD='a long password' TZ=America/Iqaluit tmp/main
+
+It listens on 127.0.0.1:8080 (`HOST`, `PORT`) and keeps its data in data/ (`DATA`). `TZ` says when
+the store's day ends. The manager's account is made on the first start.
+
+This publishes flour for next week, and then delays its flight. It needs curl 7.82 and GNU date.
+
+```sh
+api() { curl -s -X "$1" "127.0.0.1:8080$2" -H "Authorization: Bearer $token" ${3:+--json "$3"}; echo; }
+field() { grep -o "\"$1\":\"[^\"]*" | head -1 | cut -d'"' -f4; }
+week=$(TZ=America/Iqaluit date -d 'next monday' +%F)
+
+token=$(curl -s 127.0.0.1:8080/login --json '{"name":"mary","password":"a long password"}' | field token)
+api PUT /products/flour '{"name":"Flour, 10 kg","usual_sales":[1,1,1,1,2,2,0],"reserve":5}'
+api PUT /products/flour/stock '{"lots":[{"units":15}]}'
+flight=$(api POST /flights '{"name":"Sunday freighter","due":"'$(date -d "$week -1 day" +%F)'",
+  "cargo":[{"sku":"flour","units":100}]}' | field id)
+api POST /flyers/$week/drafts '{"deal":{"title":"Flour","price":24.99,
+  "goods":[{"sku":"flour","units":1}],"extra_demand":10}}'
+
+plan=$(api GET /flyers/$week/plan | field plan)
+api POST /flyers/$week/publish '{"plan":"'$plan'"}'
+api PATCH /flights/$flight '{"due":"'$(date -d "$week +2 days" +%F)'"}'
+curl -s 127.0.0.1:8080/flyers/$week
+```
+
+The flyer now has a notice like this one:
+
+> The freight flight is delayed, so our offer of Flour has changed. Mon 11 Jan to Wed 13 Jan: not on
+> offer. Thu 14 Jan to Sun 17 Jan: Flour at 24.99.
+
+## How it decides
+
+- **An offer is covered** if, on each of its days, that morning's stock of each of its goods holds
+  the usual sales, every offer's extra demand and the reserve. For seven days afterward, usual sales
+  and the reserve must also get all that they'd have had with no offers.
+- **Stock** counts through its expiry date. Cargo counts from the morning after its flight is due. A
+  flight that isn't marked as landed by midnight is overdue, and counts for nothing until it lands
+  or is given a new date.
+- **A draft that doesn't fit** gets the longest run of its days on which at least half of its demand
+  is covered, with the highest limit that fits. Failing that it gets a lower limit, or is held.
+  Drafts get stock in the order they were written, and start tomorrow at the earliest.
+- **A published offer that no longer fits** is cut in the same way, and its substitute, if it has
+  one, fills the days that it lost. Days are put back when stock returns. Today's terms change only
+  if today's shelf can't meet them, or the manager withdraws the offer.
+
+## The API
+
+Bodies are JSON, and dates are like `2027-03-08`. `:week` is a Monday, and a `?` marks an optional
+field. An error is `{"error": code, "message": …}`. To make a write safe to retry, send an
+`Idempotency-Key` header.
+
+| Who | Route | Body or reply |
+|-|-|-|
+| Anyone | `GET /flyer`, `GET /flyers/:week` | The offers, with their `days` and what applies `today`, and each one's latest notice |
+| | `GET /flyers/:week/offers/:id/notices` | All of an offer's notices, oldest first |
+| | `POST /login` | `{name, password}`, which gives a bearer `token` |
+| | `GET /healthz` | |
+| Staff | `PUT /products/:sku` | `{name, usual_sales, reserve}`, with seven days of sales from Monday |
+| | `PUT /products/:sku/stock` | `{lots: [{units, expires?}], after_closing?}`, which replaces the stock |
+| | `GET /products`, `GET /products/:sku` | For the list's next page, pass its `next` as `?from=` |
+| | `GET /products/:sku/projection` | The next 35 days, with the published offers |
+| | `POST /flights` | `{name, due, cargo: [{sku, units, expires?}]}` |
+| | `PATCH /flights/:id` | `{due?, cargo?}` |
+| | `POST /flights/:id/land` | `{cargo?}`, which is what really came |
+| | `POST /flights/:id/cancel` | |
+| | `GET /flights`, `GET /flights/:id` | The list has those that are still awaited |
+| | `POST /flyers/:week/drafts`, `PUT /flyers/:week/drafts/:id` | `{deal, substitute?, starts?, ends?, daily_limit?}` |
+| | `GET /flyers/:week/drafts`, `DELETE /flyers/:week/drafts/:id` | |
+| | `GET /flyers/:week/plan` | A `plan` id, and each draft's `verdict`, proposed `days` and `advice` |
+| | `POST /password`, `POST /logout` | `{old_password, new_password}` for the first |
+| Manager | `POST /flyers/:week/publish` | `{plan}`. It gets 409 `plan_changed` if the proposals are no longer the same |
+| | `POST /flyers/:week/offers/:id/withdraw` | `{reason}`, which shoppers see |
+| | `POST /clerks`, `GET /clerks`, `DELETE /clerks/:id` | `{name, password}` for the first |
+
+A deal or a substitute is `{title, price, goods: [{sku, units}], extra_demand}`, and `extra_demand`
+is deals a day on top of usual sales. `advice` names a product that runs short and when, with a
+`daily_limit` and a `later_start` if either alone would do. To take one in place of the proposal,
+put it in the draft. A draft that's held stays a draft, and can be published later.
+
+This week's flyer and the next three are open, with up to 100 offers each and 8 goods in a deal.
+There may be 20,000 products, and 50 awaited flights of 2,000 lines. A product may have 50 lots in
+a count, and 50 on flights. With all of that in use, a delay that hits every offer takes about a
+second.
+
+## What's proved, and what's tested
+
+**Proved:**
+- If the check of a product's shelf passes, then each run of days that ends in an offer has a
+  separate unit for everything on offer in it, and for the last day's usual sales and reserve too.
+  That counts only lots that are ready by the run's end and haven't expired before its start.
+  Working out a product's lots and what's on offer of it, which feed this check, is only tested.
+- No route or job removes a published offer, alters its terms or its past notices, or changes its
+  days without adding a notice. The wording of notices, and showing them, are only tested.
+- A flight that has landed or been canceled never changes.
+
+**Checked at every change,** which isn't saved if it fails: the shelves are projected afresh and must
+cover every published offer, only the manager publishes, and a redraft gives no day more of a deal
+than was published for it.
+
+**Only tested:** the seven days after an offer, the choice of limits, dates and substitutes, the turn
+of the day, who may call each route, that the plan published is the one that was read, races and
+crashes. src/town.tests plays random weeks against a model of the real shelves, and checks that
+shoppers find all that the flyer promises. test/largest.stet runs the built server at its limits.
