@@ -1,24 +1,24 @@
-// How offers read to a shopper.
+// How offers read to a shopper. privacy.stet proves what these replies can't give away.
+import error
 import json { Json }
 import time { Date }
 import ./days { Day, date_of }
 import ./notice
-import ./offer { Notice, Offer, Price, Schedule, Terms }
+import ./offer { Notice, Offer, Price, Sale, Schedule, Terms }
 import ./state { State }
 
 // `daily_limit` is how many deals the store will sell that day.
 pub data SaleDay is Json { date: Date, title: Text, price: Price, daily_limit: Int? }
 
 pub fn sale_days(terms: Terms, schedule: Schedule) -> List<SaleDay> {
+  with_dates(terms.monday, terms.sales(schedule))
+}
+
+fn with_dates(monday: Day, sales: [Sale?]) -> List<SaleDay> {
   var days = List<SaleDay>()
-  for at, slot in schedule {
-    deal = terms.on_sale(slot) else continue
-    days.push(SaleDay {
-      date: date_of(terms.monday + at),
-      title: deal.title,
-      price: deal.price,
-      daily_limit: terms.daily_limit(slot),
-    })
+  for at, sale in sales {
+    Sale { title, price, daily_limit } = sale else continue
+    days.push(SaleDay { date: date_of(monday + at), title, price, daily_limit })
   }
 
   days
@@ -31,6 +31,17 @@ pub data FlyerOffer is Json {
   price: Price,
   today: SaleDay?,
   days: List<SaleDay>,
+}
+
+pub fn FlyerOffer.new(id: Str, offer: Offer, today: Day) -> FlyerOffer {
+  days = sale_days(offer.terms, offer.schedule())
+  FlyerOffer {
+    id,
+    title: offer.terms.deal.title,
+    price: offer.terms.deal.price,
+    today: days.first_where(sale => sale.date.day_number() == today),
+    days,
+  }
 }
 
 pub data NoticeView is Json { offer: Text, posted: Date, text: Text }
@@ -47,16 +58,15 @@ pub fn Flyer.new(state: State, monday: Day) -> Flyer {
   var offers = List<FlyerOffer>(), notices = List<NoticeView>()
   for ((_, id), offer) in state.offers.all().under(monday).to_list() {
     if offer.notices.last() is some(latest) { notices.push(NoticeView(id, offer, latest)) }
-    days = sale_days(offer.terms, offer.schedule())
-    today = days.first_where(sale => sale.date.day_number() == state.today)
-    offers.push(FlyerOffer {
-      id,
-      title: offer.terms.deal.title,
-      price: offer.terms.deal.price,
-      today,
-      days,
-    })
+    offers.push(FlyerOffer(id, offer, state.today))
   }
 
   Flyer { week: date_of(monday), notices, offers }
+}
+
+pub data NoticeList is Json { notices: List<NoticeView> }
+
+pub fn NoticeList.new(state: State, monday: Day, id: Str) -> NoticeList {
+  offer = error.found(state.offers.get((monday, id)))
+  NoticeList { notices: offer.notices.map(notice => NoticeView(id, offer, notice)) }
 }

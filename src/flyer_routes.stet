@@ -6,7 +6,7 @@ import server/http { Anyone, Request, Response, Staff }
 import server/verbs { Verbs }
 import ./books
 import ./days { monday_of, week_named }
-import ./flyer { Flyer, NoticeView }
+import ./flyer { Flyer, NoticeList }
 import ./offer { Reason }
 import ./redraft
 
@@ -29,14 +29,9 @@ fn show(_: Anyone, request: Request, week: Date) -> Flyer {
   books.read(request, state => Flyer(state, monday))
 }
 
-data NoticeList is Json { notices: List<NoticeView> }
-
 fn list_notices(_: Anyone, request: Request, week: Date, id: Str) -> NoticeList {
   monday = week_named(week)
-  books.read(request, state => {
-    offer = error.found(state.offers.get((monday, id)))
-    NoticeList { notices: offer.notices.map(notice => NoticeView(id, offer, notice)) }
-  })
+  books.read(request, state => NoticeList(state, monday, id))
 }
 
 // Shoppers are shown the reason.

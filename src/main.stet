@@ -16,10 +16,30 @@ import ./draft_routes
 import ./flight_routes
 import ./flyer_routes
 import ./plan_routes
+import ./privacy
 import ./product_routes
 import ./state { database, manager_role }
 
 fn add_routes(edit router: http.Router<Text>) {
+  // A shopper can reach only these. privacy.stet has to cover each that reads the books.
+  claim before http.Router.adds(_, route, _) {
+    route.entry is :credential | :staff
+      or route.text == "POST /login"
+      or (not route.writes
+        and (route.text == "GET /flyer"
+          or route.text == "GET /flyers/:week"
+          or route.text == "GET /flyers/:week/offers/:id/notices"
+          or route.text == "GET /healthz"))
+  }
+
+  // Only the manager can reach these.
+  claim before http.Router.adds(_, route, _) {
+    if route.text == "POST /flyers/:week/publish"
+        or route.text == "POST /flyers/:week/offers/:id/withdraw" {
+      route.entry is :staff
+    }
+  }
+
   accounts.add_routes(edit router)
   flyer_routes.add_public_routes(edit router)
 

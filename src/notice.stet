@@ -1,7 +1,7 @@
 // Puts a change to an offer in words for shoppers.
 import zone
 import ./days { Day, date_of }
-import ./offer { Cause, Notice, Offer, Slot, Terms }
+import ./offer { Cause, Notice, Offer, Sale, Schedule, Slot }
 
 fn headline(title: Str, cause: Cause) -> Text {
   why = match cause {
@@ -18,26 +18,31 @@ fn headline(title: Str, cause: Cause) -> Text {
 
 fn day_name(day: Day) -> Text { zone.format("%a %-d %b", date_of(day).start_of_day()) }
 
-fn describe(terms: Terms, slot: Slot) -> Text {
-  deal = terms.on_sale(slot) else return "not on offer"
-  limit = if terms.daily_limit(slot) is some(deals) { ", first {deals} sold each day" } else { "" }
+fn describe(slot: Slot, on_sale: Sale?) -> Text {
+  sale = on_sale else return "not on offer"
+  limit = if sale.daily_limit is some(deals) { ", first {deals} sold each day" } else { "" }
   instead = if slot is :substitute(_) { " instead" } else { "" }
-  "{deal.title} at {deal.price}{instead}{limit}"
+  "{sale.title} at {sale.price}{instead}{limit}"
 }
 
 // A notice gives every advertised day that's left, so it makes sense without the earlier ones.
-pub fn text(offer: Offer, notice: Notice) -> Text {
-  terms = offer.terms
-  days_left = List.filled_by(7, at => at).filter(at => {
-    terms.monday + at >= notice.posted and offer.published[at] is not :off
-  })
+fn describe_days(monday: Day, published: Schedule, notice: Notice, sales: [Sale?]) -> Text {
+  days_left = List
+    .filled_by(7, at => at)
+    .filter(at => { monday + at >= notice.posted and published[at] is not :off })
 
-  var words = headline(terms.deal.title, notice.cause)
+  var words = ""
   for run in days_left.chunks_by(at => notice.schedule[at]) {
-    (first, last) = (terms.monday + run[0], terms.monday + run[run.size - 1])
+    (first, last) = (monday + run[0], monday + run[run.size - 1])
     dates = if first == last { day_name(first) } else { "{day_name(first)} to {day_name(last)}" }
-    words.add(" {dates}: {describe(terms, notice.schedule[run[0]])}.")
+    words.add(" {dates}: {describe(notice.schedule[run[0]], sales[run[0]])}.")
   }
 
   words
+}
+
+pub fn text(offer: Offer, notice: Notice) -> Text {
+  terms = offer.terms
+  days = describe_days(terms.monday, offer.published, notice, terms.sales(notice.schedule))
+  headline(terms.deal.title, notice.cause) + days
 }

@@ -89,10 +89,18 @@ pub fn Terms.units(self, slot: Slot, sku: Str) -> Size {
   slot.deals() * deal.goods.sum(good => if good.sku == sku { good.units } else { 0 })
 }
 
+// All that shoppers are told of what's on sale on one day.
+pub data Sale { title: Text, price: Price, daily_limit: Int? }
+
 // Stock that's set aside for all of the estimated demand needs no limit.
-pub fn Terms.daily_limit(self, slot: Slot) -> Int? {
-  if slot.deals() < (try @on_sale(slot)).extra_demand { slot.deals() } else { none }
+fn Terms.sale(self, slot: Slot) -> Sale? {
+  deal = try @on_sale(slot)
+  daily_limit: Int? = if slot.deals() < deal.extra_demand { slot.deals() } else { none }
+  Sale { title: deal.title, price: deal.price, daily_limit }
 }
+
+// One for each day, from Monday.
+pub fn Terms.sales(self, schedule: Schedule) -> List<Sale?> { schedule.map(slot => @sale(slot)) }
 
 pub type Reason = Text where not it.is_blank() and it.size <= 500, "must be 1 to 500 bytes of text"
 
