@@ -31,13 +31,28 @@ fn open_next_day(edit state: State) {
   }
 }
 
+// A product that's dated after `state.today` wouldn't run down until that date came round again.
+fn turn_back_products(edit state: State) {
+  for sku in state.products.keys_in(:all) {
+    product = state.products.get(sku) else continue
+    if product.as_of > state.today + 1 { state.products.put(sku, product.on(state.today)) }
+  }
+}
+
 pub fn catch_up(edit state: State, today: Day) {
   if is_up_to_date(state, today) { return }
+
+  is_put_right = today < state.today
 
   // On any days that the server missed, the offers ran as the flyer had them.
   end_of_flyers = monday_of(state.today) + 7 * open_week_count
   while state.today < min(today - 1, end_of_flyers) { open_next_day(edit state) }
   state.today = today - 1
+  if is_put_right {
+    turn_back_products(edit state)
+    redraft.after_clock_is_put_right(edit state, today)
+  }
+
   redraft.overnight(edit state)
   open_next_day(edit state)
   redraft.after_change(edit state, :low_stock)

@@ -336,6 +336,13 @@ fn publish(manager: TestClient) {
   expect manager.post("{next_week}/publish", approval(manager)).status() == 200
 }
 
+// Drafts a deal for any week, and publishes it.
+fn publish_in(manager: TestClient, week: Str, main_deal: Str, more: Str = "") {
+  expect manager.post("{week}/drafts", draft_form(main_deal, more)).status() == 201
+  plan = json.object().put("plan", manager.get("{week}/plan").text_at("plan"))
+  expect manager.post("{week}/publish", plan.finish()).status() == 200
+}
+
 // The days of one offer, as a shopper sees them.
 fn on_flyer(at: Int) -> Text { days_at(anonymous().get(next_week), "offers.{at}.days") }
 
@@ -608,6 +615,59 @@ test "an offer that's withdrawn while it waits for its flight doesn't come back"
 
     move_flight(manager, flight, 7)
     expect on_flyer(0) == "" and notice(0).starts_with("We have withdrawn")
+  })
+}
+
+test "stock that was counted while the clock was ahead runs down once it's put right"
+    with scenarios {
+  with_server(() => {
+    move_clock(5 * day)
+    wait(3s)
+    stock(log_in("mary"), "rice", 100, usual: 10)
+    move_clock(-5 * day)
+
+    // Five days' sales leave 50. Turning the books back errs on the low side, by two days' more.
+    expect log_in("mary").get("/products/rice/projection").int_at("days.4.opening") == 30
+
+    // If nobody writes, they're turned back at the next midnight, which is a day less to go.
+    wait(5 * day)
+    expect log_in("mary").get("/products/rice").int_at("lots.0.units") == 40
+  })
+}
+
+test "an offer whose week is no longer open when the clock is put right waits for that week"
+    with scenarios {
+  with_server(() => {
+    move_clock(7 * day)
+    manager = log_in("mary")
+    stock(manager, "rice", 70)
+    (early, late) = (next_week, "/flyers/2027-03-29")
+    publish_in(manager, late, deal("Curry", ["rice"], 10))
+    move_clock(-7 * day)
+
+    // No projection reaches that week, so nothing would keep its rice from another offer.
+    expect days_at(anonymous().get(late), "offers.0.days") == ""
+    expect anonymous().get(late).text_at("notices.0.text")
+      == "The store's calendar was wrong, so our offer of Curry has changed. "
+        + "Mon 29 Mar to Sun 4 Apr: not on offer."
+
+    publish_in(log_in("mary"), early, deal("Pilaf", ["rice"], 10), to_wednesday)
+    move_clock(7 * day)
+    expect days_at(anonymous().get(late), "offers.0.days")
+      == "29 Curry, 30 Curry, 31 Curry, 1 Curry"
+  })
+}
+
+test "a withdrawn offer doesn't come back when the clock is put right" with scenarios {
+  with_server(() => {
+    manager = log_in("mary")
+    stock(manager, "rice", 999)
+    id = draft(manager, deal("Curry", ["rice"], 10))
+    publish(manager)
+    move_clock(11 * day)
+    expect manager.post("{next_week}/offers/{id}/withdraw", `{"reason":"a recall"}`).status() == 200
+    move_clock(-3 * day)
+    expect on_flyer(0) == "8 Curry"
   })
 }
 

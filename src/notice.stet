@@ -10,6 +10,7 @@ fn headline(title: Str, cause: Cause) -> Text {
     :delivery_changed => "A freight delivery has changed"
     :low_stock => "Stock is lower than we need"
     :more_stock => "We now expect more stock"
+    :clock_put_right => "The store's calendar was wrong"
     :withdrawn(reason) => return "We have withdrawn our offer of {title} ({reason})."
   }
 

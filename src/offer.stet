@@ -111,6 +111,7 @@ pub type Cause =
   | low_stock
   | more_stock
   | withdrawn(Reason)
+  | clock_put_right
 
 // Tells shoppers that an offer now runs by `schedule`.
 pub data Notice { posted: Day, cause: Cause, schedule: Schedule }
@@ -142,6 +143,16 @@ pub fn Offer.revise(edit self, schedule: Schedule, cause: Cause, posted: Day) {
   @notices.push(Notice { posted, cause: if is_good_news { :more_stock } else { cause }, schedule })
 }
 
+// Returns the schedule with nothing on sale on `day` or later.
+pub fn Offer.stopped_from(self, day: Day) -> Schedule {
+  var schedule = @schedule()
+  for at in 0..7 {
+    if @terms.monday + at >= day { schedule[at] = :off }
+  }
+
+  schedule
+}
+
 // Ends the offer for good, from today on.
 pub fn Offer.withdraw(edit self, reason: Reason, today: Day) {
   claim @follows(old self)
@@ -149,11 +160,7 @@ pub fn Offer.withdraw(edit self, reason: Reason, today: Day) {
     if (old self).follows(earlier) { @follows(earlier) }
   }
 
-  var schedule = @schedule()
-  for at in 0..7 {
-    if @terms.monday + at >= today { schedule[at] = :off }
-  }
-
+  schedule = @stopped_from(today)
   @notices.push(Notice { posted: today, cause: :withdrawn(reason), schedule })
 }
 

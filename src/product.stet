@@ -19,7 +19,7 @@ pub type Product {
   pub usual_sales: UsualSales,
   pub reserve: Units,
   pub readonly lots: List<Lot> = [],  // in order of expiry
-  as_of: Day,
+  pub readonly as_of: Day,
   pub readonly on_offer: Size = 0,  // the units that offers take on that day
   is_counted_after_closing: Bool = false,
 }
@@ -43,6 +43,10 @@ pub fn Product.on(take self, day: Day) -> Product {
     shelf.sell(edit @lots, @as_of, wanted)
     next = if @lots.is_empty() or day < @as_of { day } else { @as_of + 1 }
     @lots.retain(lot => lot.units > 0 and lot.expires >= next)
+    if next < @as_of {
+      for edit lot in @lots { lot.ready = min(lot.ready, next + 1) }  // It's in the store already.
+    }
+
     @as_of = next
     @on_offer = 0
     @is_counted_after_closing = false

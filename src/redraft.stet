@@ -1,9 +1,9 @@
 // Brings the published offers back in line with the stock, and posts a notice for each that
 // changes.
-import ./days { Day }
+import ./days { Day, monday_of }
 import ./offer { Cause, Offer, Schedule }
 import ./planner
-import ./state { State }
+import ./state { State, open_week_count }
 
 fn post(edit state: State, id: Str, offer: Offer, schedule: Schedule, cause: Cause, posted: Day) {
   if schedule == offer.schedule() { return }
@@ -46,5 +46,16 @@ pub fn overnight(edit state: State) {
   schedules = refit(state, offers.map(((_, offer)) => offer), first_due: tomorrow)
   for at, (id, offer) in offers {
     post(edit state, id, offer, schedules[at], :flight_delayed, posted: tomorrow)
+  }
+}
+
+// Call this when the clock has gone back to `today`. No projection reaches a week that's no longer
+// open, so its offers wait until it is. One that was withdrawn mustn't get back its earlier days.
+pub fn after_clock_is_put_right(edit state: State, today: Day) {
+  this_week = monday_of(today)
+  for ((monday, id), offer) in state.offers.all().from(this_week).to_list() {
+    if monday >= this_week + 7 * open_week_count or offer.is_withdrawn() {
+      post(edit state, id, offer, offer.stopped_from(today), :clock_put_right, posted: today)
+    }
   }
 }
