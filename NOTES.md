@@ -16,6 +16,7 @@
 2. No unit is counted toward two offers.
 3. No unit is counted after its expiry, or before its flight has come.
 4. An offer that has been published, started or not, is never changed or removed without a notice.
+   A day that has passed never changes.
 5. Only the manager publishes, and what's published is the plan that they looked at.
 6. Shoppers see only the flyer and its notices, and can change nothing.
 

@@ -5,13 +5,9 @@ import zone
 import server/http { Request, Response }
 import server/jobs
 import server/saved_state
-import ./days { Day, monday_of, weekday }
+import ./days { Day, day_at, monday_of, weekday }
 import ./redraft
 import ./state { database, open_week_count, State }
-
-fn day_at(moment: Moment) -> Day {
-  settings.Given<zone.Zone>.get().to_local(moment).date.day_number()
-}
 
 // A clock that steps back over midnight doesn't reopen yesterday. One that goes back further is
 // being put right, and the books follow it.

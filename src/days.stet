@@ -1,11 +1,18 @@
 // Days on the store's calendar. They're counted from 1970-01-01, so that projections can use plain
 // arithmetic, and are dates only in requests and replies.
 import error
+import settings
 import time { Date }
+import zone
 
 pub type Day = Int
 
 pub fn date_of(day: Day) -> Date { Date.from_day_number(day) }
+
+// The day on the store's clocks.
+pub fn day_at(moment: Moment) -> Day {
+  settings.Given<zone.Zone>.get().to_local(moment).date.day_number()
+}
 
 // Returns 0 for a Monday and 6 for a Sunday. Day 0 was a Thursday.
 pub fn weekday(day: Day) -> Int {

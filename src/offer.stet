@@ -130,37 +130,44 @@ pub fn Offer.new(terms: Terms, published: Schedule) -> Offer { Offer { terms, pu
 
 pub fn Offer.schedule(self) -> Schedule { @notices.last()?.schedule else @published }
 
-pub fn Offer.revise(edit self, schedule: Schedule, cause: Cause, posted: Day) {
-  // Nothing goes on sale beyond what the manager published.
-  require every at in 0..7 { is_as_good(@published[at], schedule[at]) }
-  claim @schedule() == schedule and @follows(old self)
-  claim every earlier: Offer {
-    if (old self).follows(earlier) { @follows(earlier) }
+// Returns the schedule with the days from `first` on taken from `later`.
+pub fn Offer.changed_from(self, first: Day, later: Schedule) -> Schedule {
+  claim every at in 0..7 {
+    result[at] == if @terms.monday + at < first { @schedule()[at] } else { later[at] }
   }
 
-  current = @schedule()
-  is_good_news = every at in 0..7 { is_as_good(schedule[at], current[at]) }
-  @notices.push(Notice { posted, cause: if is_good_news { :more_stock } else { cause }, schedule })
-}
-
-// Returns the schedule with nothing on sale on `day` or later.
-pub fn Offer.stopped_from(self, day: Day) -> Schedule {
   var schedule = @schedule()
   for at in 0..7 {
-    if @terms.monday + at >= day { schedule[at] = :off }
+    if @terms.monday + at >= first { schedule[at] = later[at] }
   }
 
   schedule
 }
 
-// Ends the offer for good, from today on.
-pub fn Offer.withdraw(edit self, reason: Reason, today: Day) {
-  claim @follows(old self)
+// Runs by `wanted` from the day `posted` on, with a notice if that changes anything.
+pub fn Offer.revise(edit self, wanted: Schedule, cause: Cause, posted: Day) {
+  // Nothing goes on sale beyond what the manager published.
+  require every at in 0..7 { is_as_good(@published[at], wanted[at]) }
+  claim @schedule() == (old self).changed_from(posted, wanted) and @follows(old self, posted)
   claim every earlier: Offer {
-    if (old self).follows(earlier) { @follows(earlier) }
+    if (old self).follows(earlier, posted) { @follows(earlier, posted) }
   }
 
-  schedule = @stopped_from(today)
+  (current, schedule) = (@schedule(), @changed_from(posted, wanted))
+  if schedule == current { return }
+  is_good_news = every at in 0..7 { is_as_good(schedule[at], current[at]) }
+  @notices.push(Notice { posted, cause: if is_good_news { :more_stock } else { cause }, schedule })
+}
+
+// Ends the offer for good, from today on.
+pub fn Offer.withdraw(edit self, reason: Reason, today: Day) {
+  claim every at in 0..7 { @terms.monday + at < today or @schedule()[at] is :off }
+  claim @is_withdrawn() and @follows(old self, today)
+  claim every earlier: Offer {
+    if (old self).follows(earlier, today) { @follows(earlier, today) }
+  }
+
+  schedule = @changed_from(today, no_days)
   @notices.push(Notice { posted: today, cause: :withdrawn(reason), schedule })
 }
 
@@ -177,10 +184,13 @@ pub fn Offer.has_started(self, today: Day) -> Bool {
 }
 
 // Returns whether this is `earlier` with all of its notices, and a new one if its days have
-// changed.
-pub fn Offer.follows(self, earlier: Offer) -> Bool {
+// changed, and whether the days before `today` are as they were.
+pub fn Offer.follows(self, earlier: Offer, today: Day) -> Bool {
   @terms == earlier.terms
     and @published == earlier.published
     and @notices.first_items(earlier.notices.size) == earlier.notices
     and (@schedule() == earlier.schedule() or @notices.size > earlier.notices.size)
+    and every at in 0..7 {
+      @terms.monday + at >= today or @schedule()[at] == earlier.schedule()[at]
+    }
 }

@@ -1,12 +1,12 @@
 // Brings the published offers back in line with the stock, and posts a notice for each that
 // changes.
 import ./days { Day, monday_of }
-import ./offer { Cause, Offer, Schedule }
+import ./offer { Cause, Offer, Schedule, no_days }
 import ./planner
 import ./state { State, open_week_count }
 
 fn post(edit state: State, id: Str, offer: Offer, schedule: Schedule, cause: Cause, posted: Day) {
-  if schedule == offer.schedule() { return }
+  if offer.changed_from(posted, schedule) == offer.schedule() { return }
 
   // allow(slow-guard): it only compares seven days
   _ = state.offers.update(
@@ -55,7 +55,7 @@ pub fn after_clock_is_put_right(edit state: State, today: Day) {
   this_week = monday_of(today)
   for ((monday, id), offer) in state.offers.all().from(this_week).to_list() {
     if monday >= this_week + 7 * open_week_count or offer.is_withdrawn() {
-      post(edit state, id, offer, offer.stopped_from(today), :clock_put_right, posted: today)
+      post(edit state, id, offer, no_days, :clock_put_right, posted: today)
     }
   }
 }

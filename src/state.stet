@@ -2,7 +2,7 @@
 import error
 import server/saved_state { Tx }
 import server/store
-import ./days { Day, monday_of }
+import ./days { Day, day_at, monday_of }
 import ./flight { Flight, FlightIndexes }
 import ./ledger { Ledger }
 import ./offer { Draft, Offer, no_days }
@@ -115,12 +115,18 @@ pub State is saved_state.Stored {
 
     has_notices = offers.all_changes(before.offers, (_, was, now) => {
       earlier = was else return true
-      now is some(offer) and offer.follows(earlier)
+      now is some(offer) and offer.follows(earlier, today)
     })
 
-    kept_notices =
-      tx.keeps_rule("an offer is never removed, and changes only by a notice", has_notices)
+    kept_notices = tx.keeps_rule(
+      "an offer is never removed, and changes only by a notice, from today on",
+      has_notices,
+    )
     proved require kept_notices
+
+    // Otherwise a change could rewrite a day that has passed, by first going back to it.
+    is_right_day = today == before.today or today == day_at(tx.now)
+    tx.guard_rule("the date changes only to the day on the store's clocks", is_right_day)
 
     // Otherwise its cargo could be put on the shelf twice.
     only_awaited = flights.all_old_rows(before.flights, flight => flight.status is :expected)

@@ -1,9 +1,14 @@
 // These tests break each rule in `State.rules` on purpose. The routes never do, so nothing else
 // would notice if a rule were weakened or removed.
+import settings
+import zone
+import ./days { date_of }
 import ./flight { CargoLine }
 import ./offer { Deal, Good, Terms }
 
 const monday = 4
+
+with settings.Given = settings.give(zone.Zone.new_utc())
 
 // Ten bags of flour a day, all week.
 fn flour_offer(week: Day) -> Offer {
@@ -33,7 +38,7 @@ fn flight_with(units: Int) -> Flight {
 }
 
 // Returns the rule that an edit breaks. Before it, an offer has just started, and the shelf and a
-// flight hold exactly what that and the reserve need.
+// flight hold exactly what that and the reserve need. The clocks have moved on to Tuesday.
 fn broken_by(make_edit: fn(edit State), role: Int = manager_role) -> Text? {
   var before = State { today: monday }
   count_flour(edit before, 15)
@@ -41,7 +46,8 @@ fn broken_by(make_edit: fn(edit State), role: Int = manager_role) -> Text? {
   before.flights.put("gone", Flight { ..flight_with(0), status: :landed })
   before.offers.put((monday, "flour"), flour_offer(monday))
 
-  var after = copy before, tx = saved_state.fake_tx("mary", Moment.epoch(), role)
+  tuesday = date_of(monday + 1).start_of_day()
+  var after = copy before, tx = saved_state.fake_tx("mary", tuesday, role)
   make_edit(edit after)
   saved_state.run_rules(before, after, edit tx)
   "{try tx.broken_rule}"
@@ -82,6 +88,26 @@ test "an offer is never removed, and changes only by a notice" {
     "never removed",
     state => state.offers.put(key, Offer(flour_offer(monday).terms, no_days)),
   )
+}
+
+test "not even a notice changes a day that has passed" {
+  key: (Day, Text) = (monday, "flour")
+  posted = each(monday, monday + 1)
+  broken = broken_by(state => {
+    state.today = monday + 1
+    _ = state.offers.update(key, offer => offer.revise(no_days, :low_stock, posted))
+  })
+
+  expect if posted == monday { broken?.contains("from today on") == true } else { broken is none }
+}
+
+test "the date changes only to the day on the store's clocks" {
+  expect breaks("the date changes", state => {
+    _ = state.offers.update((monday, "flour"), offer => offer.withdraw("why", monday))
+    state.today -= 1
+  })
+
+  expect breaks("the date changes", state => state.today += 7)
 }
 
 test "a flight that has landed never changes" {
