@@ -14,9 +14,12 @@ pub fn day_at(moment: Moment) -> Day {
   settings.Given<zone.Zone>.get().to_local(moment).date.day_number()
 }
 
+// Day 4, which was 1970-01-05, was a Monday.
+pub spec fn days_since_monday(day: Day) -> Int { (day - 4).floor_mod(7) }
+
 // Returns 0 for a Monday and 6 for a Sunday. Day 0 was a Thursday.
 pub fn weekday(day: Day) -> Int {
-  claim 0 <= result < 7
+  claim 0 <= result < 7 and result == days_since_monday(day)
 
   (day + 3).floor_mod(7)
 }

@@ -24,7 +24,8 @@ pub FlightIndexes is store.Indexes<Text, Flight> {
 
 // Nobody knows when in the day a plane will come, so its cargo is counted on from the next morning.
 pub fn CargoLine.lot(self, landing_day: Day) -> Lot {
-  claim result.ready > landing_day and result.units == @units
+  claim result.ready == landing_day + 1 and result.units == @units
+  claim result.expires == shelf.last_day(@expires)
 
   Lot(@units, landing_day + 1, @expires)
 }

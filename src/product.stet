@@ -1,7 +1,7 @@
 // What the store sells, and how much of it should be on the shelf.
 import server/store
-import ./days { Day, weekday }
-import ./shelf { Lot, Shelf, Units, UsualSales }
+import ./days { Day, days_since_monday, weekday }
+import ./shelf { Lot, Shelf, Units, UsualSales, horizon, supply }
 
 pub type Sku = Text
   where 1 <= it.size <= 40 and it.bytes.all(byte => byte is 'a'..='z' | '0'..='9' | '-'),
@@ -21,7 +21,7 @@ pub type Product {
   pub readonly lots: List<Lot> = [],  // in order of expiry
   pub readonly as_of: Day,
   pub readonly on_offer: Size = 0,  // the units that offers take on that day
-  is_counted_after_closing: Bool = false,
+  pub readonly is_counted_after_closing: Bool = false,
 }
 
 pub Product is store.Row
@@ -30,15 +30,57 @@ pub fn Product.new(name: Name, usual_sales: UsualSales, reserve: Units, today: D
   Product { name, usual_sales, reserve, as_of: today }
 }
 
+// The units that shoppers have yet to buy on the day `as_of`.
+pub spec fn Product.still_wanted(self) -> Int {
+  if @is_counted_after_closing { 0 } else { @usual_sales[days_since_monday(@as_of)] + @on_offer }
+}
+
+// Those of them that are on the shelf.
+pub spec fn Product.still_found(self) -> Int { min(@still_wanted(), supply(@lots, @as_of, @as_of)) }
+
 // The units that have yet to come off the shelf for the sales of `as_of`.
 pub fn Product.still_to_sell(self) -> Size {
+  claim result == @still_wanted()
+
   if @is_counted_after_closing { 0 } else { @usual_sales[weekday(@as_of)] + @on_offer }
 }
 
 // Returns the product as it should stand on the morning of `day`. If that's before `as_of`, the
 // clock has been put right, and what was taken off the shelf stays off until it's counted again.
 pub fn Product.on(take self, day: Day) -> Product {
+  claim result.as_of == day
+    and result.usual_sales == (old self).usual_sales
+    and result.reserve == (old self).reserve
+  claim if day == (old self).as_of {
+    result == old self
+  } else {
+    result.on_offer == 0 and not result.is_counted_after_closing
+  }
+
+  // Time adds no unit and moves no date, and the sales of `as_of` come off.
+  claim if day > (old self).as_of {
+    every first: Day, last: Day {
+      supply(result.lots, first, last)
+          + (if first <= (old self).as_of <= last { (old self).still_found() } else { 0 })
+        <= supply((old self).lots, first, last)
+    }
+  }
+
+  spec start = self
   while @as_of != day {
+    invariant @usual_sales == start.usual_sales and @reserve == start.reserve
+    invariant self == start
+      or (@as_of != start.as_of and @on_offer == 0 and not @is_counted_after_closing)
+    invariant if day == start.as_of { self == start }
+    invariant if day > start.as_of { start.as_of <= @as_of <= day }
+    invariant if day > start.as_of and @as_of != start.as_of {
+      every first: Day, last: Day {
+        supply(@lots, first, last)
+            + (if first <= start.as_of <= last { start.still_found() } else { 0 })
+          <= supply(start.lots, first, last)
+      }
+    }
+
     wanted = @still_to_sell()
     shelf.sell(edit @lots, @as_of, wanted)
     next = if @lots.is_empty() or day < @as_of { day } else { @as_of + 1 }
@@ -57,6 +99,8 @@ pub fn Product.on(take self, day: Day) -> Product {
 
 // Returns whether the shelf holds the rest of the day's sales, and the reserve too.
 pub fn Product.has_stock_today(self) -> Bool {
+  claim result == (@still_wanted() + @reserve <= supply(@lots, @as_of, @as_of))
+
   shelf.stock_on(@lots, @as_of) >= @still_to_sell() + @reserve
 }
 
@@ -66,17 +110,38 @@ pub fn Product.put_on_offer(edit self, units: Size) { @on_offer += units }
 
 // Replaces the stock with what a clerk found.
 pub fn Product.count(edit self, lots: [Lot], is_after_closing: Bool) {
+  claim is_permutation(@lots, lots) and @on_offer == old @on_offer
+
   @lots = lots.sorted_by(lot => lot.expires)
   @is_counted_after_closing = is_after_closing
 }
 
 pub fn Product.receive(edit self, lot: Lot) {
+  claim is_permutation(@lots, old @lots + [lot])
+
   @lots.push(lot)
   @lots.sort_by(each => each.expires)
 }
 
+// Says that `shelf` is this product's from the morning after `as_of`. It has no unit but the
+// product's own and those that are `incoming`, with the same dates, less that day's sales.
+pub spec fn Product.leads_to(self, shelf: Shelf, incoming: [Lot]) -> Bool {
+  opaque
+  shelf.first_day == @as_of + 1
+    and shelf.reserve == @reserve
+    and every at in 0..horizon {
+      shelf.usual[at] == @usual_sales[days_since_monday(shelf.first_day + at)]
+    }
+    and every first: Day, last: Day {
+      supply(shelf.lots, first, last) + (if first <= @as_of <= last { @still_found() } else { 0 })
+        <= supply(@lots, first, last) + supply(incoming, first, last)
+    }
+}
+
 // Returns the shelf from the morning after `as_of`, given the lots that flights will bring.
 pub fn Product.shelf_from_tomorrow(self, incoming: [Lot]) -> Shelf {
+  claim @leads_to(result, incoming)
+
   var lots = copy @lots
   lots.extend(incoming)
   lots.sort_by(lot => lot.expires)

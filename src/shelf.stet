@@ -2,7 +2,7 @@
 part proofs/shelf
 
 import time { Date }
-import ./days { Day, date_of, weekday }
+import ./days { Day, date_of, days_since_monday, weekday }
 
 pub type Units = Int where 0 <= it <= 1_000_000
 
@@ -26,13 +26,16 @@ pub data Lot { units: Units, ready: Day, expires: Day }
 // The `expires` of goods that keep. It's later than any date.
 const no_expiry: Day = 10_000_000
 
-pub spec fn is_in_date(expiry_date: Date?, day: Day) -> Bool {
-  if expiry_date is some(date) { day <= date.day_number() } else { true }
+// The last day on which goods with this expiry date may be sold.
+pub spec fn last_day(expiry_date: Date?) -> Day {
+  claim expiry_date is not none or every day: time.DayNumber { day < result }
+
+  if expiry_date is some(date) { date.day_number() } else { no_expiry }
 }
 
 pub fn Lot.new(units: Units, ready: Day, expiry_date: Date?) -> Lot {
   claim result.units == units and result.ready == ready and result.expiry_date() == expiry_date
-  claim every day: time.DayNumber { (day <= result.expires) == is_in_date(expiry_date, day) }
+  claim result.expires == last_day(expiry_date)
 
   Lot {
     units,
@@ -144,7 +147,7 @@ pub fn Shelf.new(first_day: Day, lots: [Lot], usual_sales: UsualSales, reserve: 
     and result.first_day == first_day
     and result.reserve == reserve
   claim every at in 1..result.lots.size { result.lots[at - 1].expires <= result.lots[at].expires }
-  claim every at in 0..horizon { result.usual[at] == usual_sales[weekday(first_day + at)] }
+  claim every at in 0..horizon { result.usual[at] == usual_sales[days_since_monday(first_day + at)] }
 
   sorted = lots.sorted_by(lot => lot.expires)
   var usual: [Units; horizon] = [0; horizon], stock_without_offers = [0; horizon]
