@@ -2,17 +2,66 @@
 // judged together.
 import ./days { Day }
 import ./offer { Schedule, Terms }
-import ./shelf { Offered, Shelf, ShelfDay, horizon }
+import ./shelf { Offered, Shelf, ShelfDay, horizon, no_offers }
 
-data Account { shelf: Shelf, offered: Offered = [0; horizon] }
+data Account { shelf: Shelf, offered: Offered = no_offers }
 
 // Days before `first_day` are settled, so the ledger ignores those parts of a schedule.
 pub type Ledger { pub readonly first_day: Day, accounts: Map<Text, Account> }
 
 pub data Shortage { sku: Text, day: Day }
 
+pub spec fn Ledger.shelf(self, sku: Str) -> Shelf? { @accounts.get(sku)?.shelf }
+
+// The units of a product that are booked on each day.
+pub spec fn Ledger.booked(self, sku: Str) -> Offered { @accounts.get(sku)?.offered else no_offers }
+
+// Says that each product's shelf covers what's booked of it.
+pub spec fn Ledger.covers_bookings(self) -> Bool {
+  every sku: Text {
+    if @shelf(sku) is some(shelf) { shelf.covers(@booked(sku)) } else { @booked(sku) == no_offers }
+  }
+}
+
+pub spec fn Ledger.has_shelves_of(self, other: Ledger) -> Bool {
+  @first_day == other.first_day and every sku: Text { @shelf(sku) == other.shelf(sku) }
+}
+
+// Says that `after` is what's booked of a product, once an offer has gone from `booked` to
+// `wanted`.
+pub spec fn Ledger.would_book(
+  self,
+  after: Offered,
+  sku: Str,
+  terms: Terms,
+  booked: Schedule,
+  wanted: Schedule,
+) -> Bool {
+  every ahead in 0..horizon {
+    after[ahead]
+      == @booked(sku)[ahead]
+        + terms.promised_on(wanted, sku, @first_day + ahead)
+        - terms.promised_on(booked, sku, @first_day + ahead)
+  }
+}
+
+// Says that every shelf whose bookings that would change covers them.
+pub spec fn Ledger.has_room(self, terms: Terms, booked: Schedule, wanted: Schedule) -> Bool {
+  opaque
+  every sku: Text, after: Offered {
+    if @would_book(after, sku, terms, booked, wanted) and after != @booked(sku) {
+      @shelf(sku) is some(shelf) and shelf.covers(after)
+    }
+  }
+}
+
 // `shelves` needs every product of the offers that will be booked.
 pub fn Ledger.new(first_day: Day, take shelves: Map<Text, Shelf>) -> Ledger {
+  claim result.first_day == first_day
+  claim every sku: Text {
+    result.shelf(sku) == (old shelves).get(sku) and result.booked(sku) == no_offers
+  }
+
   var accounts = Map<Text, Account>()
   for sku, shelf in shelves { accounts[sku] = Account { shelf } }
   Ledger { first_day, accounts }
@@ -24,6 +73,10 @@ fn Ledger.account(self, sku: Str) -> edit Account {
 
 // The weekdays of an offer that can still be changed.
 pub fn Ledger.open_days(self, terms: Terms) -> List<Int> {
+  claim every at: Int {
+    result.has(at) == (0 <= at < 7 and terms.monday + at >= @first_day)
+  }
+
   List.filled_by(7, at => at).filter(at => terms.monday + at >= @first_day)
 }
 
@@ -35,8 +88,21 @@ fn Ledger.offered_after(
   booked: Schedule,
   wanted: Schedule,
 ) -> Offered {
+  claim @shelf(sku) is not none and @would_book(result, sku, terms, booked, wanted)
+
   var offered = @account(sku).offered
   for at in 0..7 {
+    invariant every day in 0..horizon {
+      offered[day]
+        == @booked(sku)[day]
+          + if @first_day + day < terms.monday + at {
+            terms.promised_on(wanted, sku, @first_day + day)
+              - terms.promised_on(booked, sku, @first_day + day)
+          } else {
+            0
+          }
+    }
+
     ahead = terms.monday + at - @first_day
     if ahead >= 0 and booked[at] != wanted[at] {
       offered[ahead] += terms.units(wanted[at], sku) - terms.units(booked[at], sku)
@@ -48,6 +114,8 @@ fn Ledger.offered_after(
 
 // Returns a product that would run short, if an offer went from `booked` to `wanted`.
 pub fn Ledger.shortage(self, terms: Terms, booked: Schedule, wanted: Schedule) -> Shortage? {
+  claim (result is none) == @has_room(terms, booked, wanted)
+
   for sku in terms.skus() {
     offered = @offered_after(sku, terms, booked, wanted)
     if offered == @account(sku).offered { continue }
@@ -58,7 +126,31 @@ pub fn Ledger.shortage(self, terms: Terms, booked: Schedule, wanted: Schedule) -
 }
 
 pub fn Ledger.rebook(edit self, terms: Terms, booked: Schedule, wanted: Schedule) {
-  for sku in terms.skus() {
+  claim @has_shelves_of(old self)
+  claim every sku: Text {
+    (old self).would_book(@booked(sku), sku, terms, booked, wanted)
+  }
+
+  claim every sku: Text {
+    if terms.uses(sku) { @shelf(sku) is not none }
+  }
+
+  claim if (old self).covers_bookings() and (old self).has_room(terms, booked, wanted) {
+    @covers_bookings()
+  }
+
+  skus = terms.skus()
+  for at, sku in skus {
+    invariant @has_shelves_of(old self)
+    invariant every other: Text {
+      if skus[..at].has(other) {
+        @shelf(other) is not none
+          and (old self).would_book(@booked(other), other, terms, booked, wanted)
+      } else {
+        @booked(other) == (old self).booked(other)
+      }
+    }
+
     offered = @offered_after(sku, terms, booked, wanted)
     @account(sku).offered = offered
   }
@@ -70,5 +162,7 @@ pub fn Ledger.project(self, sku: Str) -> List<ShelfDay> {
 }
 
 pub fn Ledger.is_covered(self) -> Bool {
+  claim result == @covers_bookings()
+
   @accounts.all((_, account) => account.shelf.first_shortage(account.offered) is none)
 }

@@ -72,8 +72,41 @@ pub fn Terms.on_sale(self, slot: Slot) -> read Deal? {
   }
 }
 
+pub spec fn Deal.units_of(self, sku: Str) -> Int {
+  claim result >= 0
+
+  @goods.sum(good => if good.sku == sku { good.units } else { 0 })
+}
+
+// The units of one product that shoppers are promised by a slot.
+pub spec fn Terms.promised_by(self, slot: Slot, sku: Str) -> Int {
+  claim result >= 0
+
+  match slot {
+    :off => 0
+    :deal(deals) => deals * @deal.units_of(sku)
+    :substitute(deals) => if @substitute is some(other) { deals * other.units_of(sku) } else { 0 }
+  }
+}
+
+// The same for any day, in or out of the offer's week.
+pub spec fn Terms.promised_on(self, schedule: Schedule, sku: Str, day: Day) -> Int {
+  claim result >= 0
+
+  if @monday <= day < @monday + 7 { @promised_by(schedule[day - @monday], sku) } else { 0 }
+}
+
+pub spec fn Terms.uses(self, sku: Str) -> Bool {
+  @deal.units_of(sku) > 0 or (@substitute is some(other) and other.units_of(sku) > 0)
+}
+
 // The products in the deal or its substitute, each listed once.
 pub fn Terms.skus(self) -> List<Text> {
+  claim every sku: Text { result.has(sku) == @uses(sku) }
+  claim every later in 0..result.size {
+    every at in 0..later { result[at] != result[later] }
+  }
+
   var skus = List<Text>()
   for good in @deal.goods { skus.push_unique(good.sku) }
   if @substitute is some(substitute) {
@@ -85,6 +118,8 @@ pub fn Terms.skus(self) -> List<Text> {
 
 // The units of one product that a slot takes.
 pub fn Terms.units(self, slot: Slot, sku: Str) -> Size {
+  claim result == @promised_by(slot, sku)
+
   deal = @on_sale(slot) else return 0
   slot.deals() * deal.goods.sum(good => if good.sku == sku { good.units } else { 0 })
 }
