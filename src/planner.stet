@@ -1,14 +1,34 @@
 // Finds the limits and dates with which stock covers an offer.
+part proofs/planner
+
+import ./days { Day }
 import ./ledger { Ledger, Shortage }
-import ./offer { Deals, Offer, Schedule, Slot, Terms, no_days }
+import ./offer { Deals, Offer, Schedule, Slot, Terms, is_as_good, no_days }
+import ./shelf { horizon }
 
 // The days on which a schedule has something on sale, and that can still be changed.
 fn days_on_sale(ledger: Ledger, terms: Terms, schedule: Schedule) -> List<Int> {
+  claim every at: Int {
+    result.has(at)
+      == (0 <= at < 7 and terms.monday + at >= ledger.first_day and schedule[at] is not :off)
+  }
+
   ledger.open_days(terms).filter(at => schedule[at] is not :off)
 }
 
 // Returns `schedule` with nothing on sale on any of `days`, except for `limit` on those in `kept`.
 fn trimmed(schedule: Schedule, days: [Int], kept: [Int], limit: Deals) -> Schedule {
+  claim every at in 0..7 {
+    result[at]
+      == if kept.has(at) {
+        schedule[at].limited_to(limit)
+      } else if days.has(at) {
+        :off
+      } else {
+        schedule[at]
+      }
+  }
+
   var shorter = schedule
   for at in days { shorter[at] = :off }
   for at in kept { shorter[at] = schedule[at].limited_to(limit) }
@@ -18,9 +38,13 @@ fn trimmed(schedule: Schedule, days: [Int], kept: [Int], limit: Deals) -> Schedu
 // Returns the highest limit from `least` to `most` that's covered. A lower limit leaves more on the
 // shelf on every day, so this can search by halves.
 fn highest_limit(least: Deals, most: Deals, is_covered: fn(Deals) -> Bool) -> Deals? {
+  claim if result is some(limit) { is_covered(limit) }
+
   if not is_covered(least) { return none }
   var low = least, high = most
   while low < high {
+    invariant is_covered(low)
+
     middle = (low + high + 1) / 2
     if is_covered(middle) { low = middle } else { high = middle - 1 }
   }
@@ -29,6 +53,8 @@ fn highest_limit(least: Deals, most: Deals, is_covered: fn(Deals) -> Bool) -> De
 }
 
 fn is_covered(ledger: Ledger, terms: Terms, schedule: Schedule) -> Bool {
+  claim result == ledger.has_room(terms, no_days, schedule)
+
   ledger.shortage(terms, no_days, schedule) is none
 }
 
@@ -36,6 +62,13 @@ fn is_covered(ledger: Ledger, terms: Terms, schedule: Schedule) -> Bool {
 // equal runs, and then the highest limit. A limit that turns most shoppers away wastes their trip
 // too, so days are given up before the limit goes below half.
 pub fn fit(ledger: Ledger, terms: Terms, wanted: Schedule) -> Schedule {
+  claim ledger.has_room(terms, no_days, result)
+  claim if ledger.has_room(terms, no_days, wanted) { result == wanted }
+  claim every at in 0..7 { is_as_good(wanted[at], result[at]) }
+  claim every at in 0..7 {
+    terms.monday + at >= ledger.first_day or result[at] == wanted[at]
+  }
+
   if is_covered(ledger, terms, wanted) { return wanted }
 
   days = days_on_sale(ledger, terms, wanted)
@@ -77,8 +110,29 @@ fn advise(ledger: Ledger, terms: Terms, wanted: Schedule) -> Advice? {
   Advice { shortage, daily_limit, later_start }
 }
 
+// Says that one offer has gone from `booked` to `wanted`, and that this has left no shelf short.
+spec fn is_rebooked(
+  before: Ledger,
+  after: Ledger,
+  terms: Terms,
+  booked: Schedule,
+  wanted: Schedule,
+) -> Bool {
+  after.has_shelves_of(before)
+    and (not before.covers_bookings() or after.covers_bookings())
+    and every sku: Text {
+      before.would_book(after.booked(sku), sku, terms, booked, wanted)
+    }
+}
+
 // Fits a draft to the stock that's left, and books it, so that the next can't count on those units.
 pub fn propose(edit ledger: Ledger, terms: Terms, drafted: Schedule) -> Proposal {
+  claim is_rebooked(old ledger, ledger, terms, no_days, result.schedule)
+  claim every at in 0..7 { is_as_good(drafted[at], result.schedule[at]) }
+  claim every at in 0..7 {
+    terms.monday + at >= ledger.first_day or result.schedule[at] is :off
+  }
+
   var wanted = no_days
   for at in ledger.open_days(terms) { wanted[at] = drafted[at] }
 
@@ -99,6 +153,8 @@ fn try_slot(
   at: Int,
   slot: Slot,
 ) -> Bool {
+  claim is_rebooked(old ledger, ledger, terms, old schedule, schedule)
+
   wanted = with_slot(schedule, at, slot)
   if ledger.shortage(terms, schedule, wanted) is not none { return false }
   ledger.rebook(terms, schedule, wanted)
@@ -120,8 +176,12 @@ fn days_to_fill(ledger: Ledger, offer: Offer) -> List<Int> {
 // Puts back each day that spare stock covers just as it was published, and returns whether there
 // were any. Putting back part of a day would post a notice for every few units that turned up.
 fn restore(edit ledger: Ledger, offer: Offer, edit schedule: Schedule) -> Bool {
+  claim is_rebooked(old ledger, ledger, offer.terms, old schedule, schedule)
+
   var has_restored = false
   for at in days_to_fill(ledger, offer) {
+    invariant is_rebooked(old ledger, ledger, offer.terms, old schedule, schedule)
+
     published = offer.published[at]
     if schedule[at] != published
         and try_slot(edit ledger, offer.terms, edit schedule, at, published) {
@@ -134,9 +194,13 @@ fn restore(edit ledger: Ledger, offer: Offer, edit schedule: Schedule) -> Bool {
 
 // Offers the substitute on the days that the deal has lost, with a limit of no less than half.
 fn substitute(edit ledger: Ledger, offer: Offer, edit schedule: Schedule) {
+  claim is_rebooked(old ledger, ledger, offer.terms, old schedule, schedule)
+
   terms = offer.terms
   demand = terms.substitute?.extra_demand else return
   for at in days_to_fill(ledger, offer) {
+    invariant is_rebooked(old ledger, ledger, offer.terms, old schedule, schedule)
+
     if schedule[at] is :deal(_) { continue }
     least = if schedule[at] is :off { demand.ceil_div(2) } else { demand }
     highest = highest_limit(least, demand, limit => {
@@ -149,27 +213,67 @@ fn substitute(edit ledger: Ledger, offer: Offer, edit schedule: Schedule) {
   }
 }
 
+// The units of a product that the first `count` offers promise on a day, if they run by
+// `schedules`.
+spec fn promised(offers: [Offer], schedules: [Schedule], count: Int, sku: Str, day: Day) -> Int {
+  if count <= 0 or count > offers.size or count > schedules.size { return 0 }
+  last = offers[count - 1].terms.promised_on(schedules[count - 1], sku, day)
+  promised(offers, schedules, count - 1, sku, day) + last
+}
+
+// Says that each schedule has been booked once, and that this has left no shelf short.
+spec fn are_booked(before: Ledger, after: Ledger, offers: [Offer], schedules: [Schedule]) -> Bool {
+  opaque
+  after.has_shelves_of(before)
+    and (not before.covers_bookings() or after.covers_bookings())
+    and every sku: Text {
+      every ahead in 0..horizon {
+        after.booked(sku)[ahead]
+          == before.booked(sku)[ahead]
+            + promised(offers, schedules, schedules.size, sku, before.first_day + ahead)
+      }
+    }
+}
+
 // Books published offers in an empty ledger, and returns a schedule for each. The earlier in the
 // list get stock first. Every offer keeps what it can of its days before any is given more, so no
 // offer is cut to restore another, or to supply a substitute.
 pub fn refit(edit ledger: Ledger, offers: [Offer]) -> List<Schedule> {
+  claim result.size == offers.size and are_booked(old ledger, ledger, offers, result)
+
   var schedules = List<Schedule>()
-  for offer in offers {
+  for at, offer in offers {
+    invariant schedules.size == at and are_booked(old ledger, ledger, offers, schedules)
+
+    spec (was, before) = (ledger, schedules)
     schedule = fit(ledger, offer.terms, offer.schedule())
     ledger.rebook(offer.terms, no_days, schedule)
     schedules.push(schedule)
+    proof one_is_rebooked(old ledger, was, ledger, offers, before, schedules, at)
   }
 
   // A deal that comes back frees its substitute's goods, which may be what another was waiting for.
   var has_restored = true
   while has_restored {
+    invariant schedules.size == offers.size and are_booked(old ledger, ledger, offers, schedules)
+
     has_restored = false
     for at, offer in offers {
+      invariant schedules.size == offers.size and are_booked(old ledger, ledger, offers, schedules)
+
+      spec (was, before) = (ledger, schedules)
       if restore(edit ledger, offer, edit schedules[at]) { has_restored = true }
+      proof one_is_rebooked(old ledger, was, ledger, offers, before, schedules, at)
     }
   }
 
-  for at, offer in offers { substitute(edit ledger, offer, edit schedules[at]) }
+  for at, offer in offers {
+    invariant schedules.size == offers.size and are_booked(old ledger, ledger, offers, schedules)
+
+    spec (was, before) = (ledger, schedules)
+    substitute(edit ledger, offer, edit schedules[at])
+    proof one_is_rebooked(old ledger, was, ledger, offers, before, schedules, at)
+  }
 
   schedules
 }
