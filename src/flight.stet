@@ -22,6 +22,17 @@ pub FlightIndexes is store.Indexes<Text, Flight> {
   }
 }
 
+// The units of a product on board that are fit to sell at some time from `first` through `last`.
+pub spec fn cargo_supply(cargo: [CargoLine], due: Day, sku: Str, first: Day, last: Day) -> Int {
+  cargo.sum(line => {
+    if line.sku == sku and due < last and shelf.last_day(line.expires) >= first {
+      line.units
+    } else {
+      0
+    }
+  })
+}
+
 // Nobody knows when in the day a plane will come, so its cargo is counted on from the next morning.
 pub fn CargoLine.lot(self, landing_day: Day) -> Lot {
   claim result.ready == landing_day + 1 and result.units == @units

@@ -408,6 +408,30 @@ test "two flyers that are published at once don't get the same units" with scena
   })
 }
 
+test "an offer that ends the third or fourth week leaves the reserve for seven more days"
+    with scenarios {
+  (sunday, missing) = (each(21, 28), each(0, 1))
+  with_server(() => {
+    // One a day sells through the seventh day after the offer, which takes ten.
+    manager = log_in("mary")
+    stock(manager, "rice", sunday + 7 + 10 + 5 - missing, usual: 1, reserve: 5)
+    week = "/flyers/{march(sunday - 6)}"
+    publish_in(manager, week, deal("Rice", ["rice"], 10), ",\"starts\":\"{march(sunday)}\"")
+    expected = if missing == 0 { "{sunday} Rice" } else { "{sunday} Rice/9" }
+    expect days_at(anonymous().get(week), "offers.0.days") == expected
+
+    // The days that come into view as it gets nearer hold no surprise.
+    for _ in 1..sunday {
+      move_clock(day)
+      wait(3s)
+    }
+
+    flyer_now = anonymous().get("/flyer")
+    expect days_at(flyer_now, "offers.0.days") == expected and flyer_now.int_at("notices.size") == 0
+    expect manager.get("/products/rice").int_at("on_offer_today") == 10 - missing
+  })
+}
+
 test "an offer's sales come off the shelf, even on days when the server is down" with scenarios {
   with_server(() => {
     manager = log_in("mary")

@@ -147,7 +147,9 @@ pub fn Shelf.new(first_day: Day, lots: [Lot], usual_sales: UsualSales, reserve: 
     and result.first_day == first_day
     and result.reserve == reserve
   claim every at in 1..result.lots.size { result.lots[at - 1].expires <= result.lots[at].expires }
-  claim every at in 0..horizon { result.usual[at] == usual_sales[days_since_monday(first_day + at)] }
+  claim every at in 0..horizon {
+    result.usual[at] == usual_sales[days_since_monday(first_day + at)]
+  }
 
   sorted = lots.sorted_by(lot => lot.expires)
   var usual: [Units; horizon] = [0; horizon], stock_without_offers = [0; horizon]

@@ -1,13 +1,15 @@
 // The stored data, and the rules that every change to it has to pass.
+part coverage
+
 import error
 import server/saved_state { Tx }
 import server/store
-import ./days { Day, day_at, monday_of }
-import ./flight { Flight, FlightIndexes }
+import ./days { Day, day_at, days_since_monday, monday_of }
+import ./flight { Flight, FlightIndexes, cargo_supply }
 import ./ledger { Ledger }
 import ./offer { Draft, Offer, no_days }
 import ./product { Product, max_lots }
-import ./shelf { Lot, Shelf }
+import ./shelf { Lot, Offered, Shelf, horizon, no_offers, supply }
 
 // A clerk has role 0.
 pub const manager_role = 1
@@ -16,7 +18,6 @@ const max_products = 20_000
 const max_awaited_flights = 50
 const max_offers_in_flyer = 100
 
-// The projection has to reach `shelf.days_watched` past the end of the last of these.
 pub const open_week_count = 4
 
 pub type State {
@@ -35,18 +36,9 @@ pub const database = saved_state.Database<State>.new()
 pub fn State.product(self, sku: Str) -> Product? { (try @products.get(sku)).on(@today) }
 
 pub fn State.known_product(self, sku: Str) -> Product {
+  claim @product(sku) == result
+
   @product(sku) else panic("a SKU is checked when it's entered, and no product is ever removed")
-}
-
-// Returns the lots on the awaited flights that are due on `first_due` or later, by SKU.
-pub fn State.incoming(self, first_due: Day) -> Map<Text, List<Lot>> {
-  var lots = Map<Text, List<Lot>>()
-  for row in @flights.all_by(it => it.expected).from(first_due) {
-    flight = row.value()
-    for line in flight.cargo { lots.get_or_insert(line.sku, []).push(line.lot(flight.due)) }
-  }
-
-  lots
 }
 
 // The offers in the open weeks with their ids, by week and then in the order they were drafted.
@@ -56,43 +48,25 @@ pub fn State.open_offers(self) -> List<(Text, Offer)> {
   )
 }
 
-// Returns a ledger from tomorrow on with nothing booked, which ignores flights before `first_due`.
-pub fn State.empty_ledger(self, skus: [Text], first_due: Day) -> Ledger {
-  incoming = @incoming(first_due)
-  var shelves = Map<Text, Shelf>()
-  for sku in Set.of(skus) {
-    shelves[sku] = @known_product(sku).shelf_from_tomorrow(incoming.get(sku) else [])
-  }
-
-  Ledger(@today + 1, shelves)
-}
-
-// Returns a ledger with every published offer booked, and with shelves for `other_skus` too.
-pub fn State.ledger(self, other_skus: [Text]) -> Ledger {
-  offers = @open_offers()
-  var skus = offers.flat_map(((_, offer)) => offer.terms.skus())
-  skus.extend(other_skus)
-  var ledger = @empty_ledger(skus, first_due: @today)
-  for (_, offer) in offers { ledger.rebook(offer.terms, no_days, offer.schedule()) }
-  ledger
-}
-
 // Returns whether the goods for whatever the offer has on sale today are in the store.
 pub fn State.has_stock_today(self, offer: Offer) -> Bool {
   deal = offer.terms.on_sale(offer.slot_on(@today)) else return true
   deal.goods.all(good => @known_product(good.sku).has_stock_today())
 }
 
-fn State.covers_its_offers(self) -> Bool {
-  @ledger([]).is_covered() and @open_offers().all(((_, offer)) => @has_stock_today(offer))
-}
+// Says that the projection reaches the seventh day after a week's Sunday.
+spec fn State.is_projected(self, monday: Day) -> Bool { monday + 6 + 7 <= @today + horizon }
 
 // The Mondays of the flyers that can be worked on, beginning with this week's.
 pub fn State.open_weeks(self) -> List<Day> {
+  claim every monday in result { @is_projected(monday) }
+
   List.filled_by(open_week_count, at => monday_of(@today) + 7 * at)
 }
 
 pub fn State.check_open(self, monday: Day) {
+  claim if succeeds { @is_projected(monday) }
+
   if not @open_weeks().has(monday) {
     fail error.conflict("only this week's flyer and the next three are open", code: "week_closed")
   }

@@ -22,10 +22,10 @@ fn flour_offer(week: Day) -> Offer {
   Offer(Terms { monday: week, deal, substitute: none }, [:deal(10); 7])
 }
 
-fn count_flour(edit state: State, units: Int) {
+fn count_flour(edit state: State, units: Int, on_offer: Size = 10) {
   var flour = Product("Flour", [0; 7], 5, monday)
   flour.count([Lot(units, monday, none)], is_after_closing: false)
-  flour.put_on_offer(10)
+  flour.put_on_offer(on_offer)
   state.products.put("flour", flour)
 }
 
@@ -77,6 +77,20 @@ test "stock covers every published offer" {
     count_flour(edit state, 14)
     state.flights.put("coming", flight_with(99))
   })
+}
+
+test "today's offers are counted as sold" {
+  expect breaks("stock covers", state => count_flour(edit state, 999, on_offer: 9))
+  expect broken_by(state => count_flour(edit state, 999, on_offer: 10)) is none
+}
+
+test "no offer runs too late for the projection to see the seven days after it" {
+  for (week, is_refused) in [(monday + 21, false), (monday + 28, true), (monday + 700, true)] {
+    expect is_refused == breaks("stock covers", state => {
+      count_flour(edit state, 999)
+      state.offers.put((week, "late"), flour_offer(week))
+    })
+  }
 }
 
 test "an offer is never removed, and changes only by a notice" {

@@ -1,0 +1,217 @@
+// Works out the shelves and what's on offer from the stored rows, and checks that one covers the
+// other. The planner starts from the same ledgers, so each step here has a claim of its own.
+part of state
+
+type OfferRow = ((Day, Text), Offer)
+
+// Returns the flights that are awaited, and due on `first_due` or later, by id.
+fn State.awaited_flights(self, first_due: Day) -> Map<Text, Flight> {
+  claim every id, flight in result {
+    @flights.row(id) == flight and flight.status is :expected and flight.due >= first_due
+  }
+
+  @flights.all_by(it => it.expected).from(first_due).to_map()
+}
+
+spec fn supply_on(flights: Map<Text, Flight>, sku: Str, first: Day, last: Day) -> Int {
+  flights.entry_list()
+    .sum(entry => cargo_supply(entry.value.cargo, entry.value.due, sku, first, last))
+}
+
+// Returns the lots on those flights, by SKU.
+pub fn State.incoming(self, first_due: Day) -> Map<Text, List<Lot>> {
+  claim every sku: Text, first: Day, last: Day {
+    supply(result.get(sku) else [], first, last)
+      == supply_on(@awaited_flights(first_due), sku, first, last)
+  }
+
+  var lots = Map<Text, List<Lot>>()
+  flights = @awaited_flights(first_due)
+  spec var done = 0
+  for _, flight in flights {
+    invariant 0 <= done <= flights.size and _rest.entry_list() == flights.entry_list()[done..]
+    invariant every sku: Text, first: Day, last: Day {
+      supply(lots.get(sku) else [], first, last) == flights.entry_list()[..done]
+        .sum(entry => cargo_supply(entry.value.cargo, entry.value.due, sku, first, last))
+    }
+
+    add_cargo(edit lots, flight)
+    spec done += 1
+  }
+
+  lots
+}
+
+fn add_cargo(edit lots: Map<Text, List<Lot>>, flight: Flight) {
+  claim every sku: Text, first: Day, last: Day {
+    supply(lots.get(sku) else [], first, last)
+      == supply((old lots).get(sku) else [], first, last)
+        + cargo_supply(flight.cargo, flight.due, sku, first, last)
+  }
+
+  for at, line in flight.cargo {
+    invariant every sku: Text, first: Day, last: Day {
+      supply(lots.get(sku) else [], first, last)
+        == supply((old lots).get(sku) else [], first, last)
+          + cargo_supply(flight.cargo[..at], flight.due, sku, first, last)
+    }
+
+    lots.get_or_insert(line.sku, []).push(line.lot(flight.due))
+  }
+}
+
+// Returns a ledger from tomorrow on with nothing booked, which ignores flights before `first_due`.
+pub fn State.empty_ledger(self, skus: [Text], first_due: Day) -> Ledger {
+  claim result.first_day == @today + 1 and result.covers_bookings()
+  claim every sku: Text { result.booked(sku) == no_offers }
+  claim every sku: Text {
+    if result.shelf(sku) is some(shelf) {
+      @product(sku) is some(product)
+        and product.leads_to(shelf, @incoming(first_due).get(sku) else [])
+    }
+  }
+
+  incoming = @incoming(first_due)
+  var shelves = Map<Text, Shelf>()
+  for sku in Set.of(skus) {
+    invariant every done: Text {
+      if shelves.get(done) is some(shelf) {
+        @product(done) is some(product) and product.leads_to(shelf, incoming.get(done) else [])
+      }
+    }
+
+    shelves[sku] = @known_product(sku).shelf_from_tomorrow(incoming.get(sku) else [])
+  }
+
+  Ledger(@today + 1, shelves)
+}
+
+// Returns the offers in this week's flyer and all later ones.
+fn State.listed_offers(self) -> List<OfferRow> {
+  claim every (key, offer) in result { @offers.row(key) == offer }
+  claim every key: (Day, Text) {
+    if @offers.row(key) is not none and key.0 >= @today - days_since_monday(@today) {
+      any (listed, _) in result { listed == key }
+    }
+  }
+
+  @offers.all().from(monday_of(@today)).to_list()
+}
+
+// The units of a product that these offers promise for a day.
+spec fn promised(offers: [OfferRow], sku: Str, day: Day) -> Int {
+  offers.sum(((_, offer)) => offer.terms.promised_on(offer.schedule(), sku, day))
+}
+
+// Returns a ledger with every published offer booked, and with shelves for `other_skus` too.
+pub fn State.ledger(self, other_skus: [Text]) -> Ledger {
+  claim result.first_day == @today + 1
+  claim every sku: Text {
+    every ahead in 0..horizon {
+      result.booked(sku)[ahead] == promised(@listed_offers(), sku, @today + 1 + ahead)
+    }
+  }
+
+  claim every sku: Text {
+    if result.shelf(sku) is some(shelf) {
+      @product(sku) is some(product) and product.leads_to(shelf, @incoming(@today).get(sku) else [])
+    }
+  }
+
+  offers = @listed_offers()
+  var skus = offers.flat_map(((_, offer)) => offer.terms.skus())
+  skus.extend(other_skus)
+  var ledger = @empty_ledger(skus, first_due: @today)
+  spec empty = ledger
+  for at, (_, offer) in offers {
+    invariant ledger.has_shelves_of(empty)
+    invariant every sku: Text {
+      every ahead in 0..horizon {
+        ledger.booked(sku)[ahead] == promised(offers[..at], sku, @today + 1 + ahead)
+      }
+    }
+
+    ledger.rebook(offer.terms, no_days, offer.schedule())
+  }
+
+  ledger
+}
+
+// Returns the units that today's offers take, by SKU.
+fn State.offered_today(self) -> Map<Text, Int> {
+  claim every sku: Text {
+    (result.get(sku) else 0) == promised(@listed_offers(), sku, @today)
+  }
+
+  var offered = Map<Text, Int>()
+  offers = @listed_offers()
+  for done, (_, offer) in offers {
+    invariant every sku: Text {
+      (offered.get(sku) else 0) == promised(offers[..done], sku, @today)
+    }
+
+    slot = offer.slot_on(@today)
+    if slot is :off { continue }
+    skus = offer.terms.skus()
+    for at, sku in skus {
+      invariant every other: Text {
+        (offered.get(other) else 0)
+          == promised(offers[..done], other, @today)
+            + if skus[..at].has(other) { offer.terms.promised_by(slot, other) } else { 0 }
+      }
+
+      offered.get_or_insert(sku, 0) += offer.terms.units(slot, sku)
+    }
+  }
+
+  offered
+}
+
+fn State.covers_today(self) -> Bool {
+  // What today's offers promise is counted as sold, so no later offer gets it. The shelf has that,
+  // the usual sales and the reserve, in date, or just the reserve if it was counted after closing.
+  claim if result {
+    every sku: Text {
+      if promised(@listed_offers(), sku, @today) > 0 {
+        @product(sku) is some(product)
+          and product.on_offer >= promised(@listed_offers(), sku, @today)
+          and product.still_wanted() + product.reserve <= supply(product.lots, @today, @today)
+      }
+    }
+  }
+
+  @offered_today().all((sku, units) => {
+    product = @known_product(sku)
+    units == 0 or (product.on_offer >= units and product.has_stock_today())
+  })
+}
+
+fn State.covers_later_days(self) -> Bool {
+  // If anything is promised of a product, its own lots and awaited cargo make a shelf that covers
+  // it.
+  claim if result {
+    every sku: Text, offered: Offered {
+      if offered != no_offers and every ahead in 0..horizon {
+        offered[ahead] == promised(@listed_offers(), sku, @today + 1 + ahead)
+      } {
+        @product(sku) is some(product) and any shelf: Shelf {
+          product.leads_to(shelf, @incoming(@today).get(sku) else []) and shelf.covers(offered)
+        }
+      }
+    }
+  }
+
+  // Nothing is promised beyond the projection, or too near its end to see the seven days after.
+  claim if result {
+    every (_, offer) in @listed_offers() {
+      offer.schedule() == no_days or @is_projected(offer.terms.monday)
+    }
+  }
+
+  last_monday = @today + horizon - shelf.days_watched - 6
+  @listed_offers()
+      .all(((_, offer)) => offer.schedule() == no_days or offer.terms.monday <= last_monday)
+    and @ledger([]).is_covered()
+}
+
+fn State.covers_its_offers(self) -> Bool { @covers_today() and @covers_later_days() }
