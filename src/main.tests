@@ -9,7 +9,7 @@ import server/scenarios {
   Reply, TestClient, anonymous, as_user, day, hour, kill, move_clock, set_disk_fault, start, wait,
 }
 import ./flyer
-import ./town { Batch, Meal, Step, Town }
+import ./town { Batch, Idea, Meal, Step, Town }
 
 // The store is five hours behind UTC, so it's 04:00 there.
 fn with_server(scene: fn()) {
@@ -835,15 +835,18 @@ test "whatever happens, shoppers find what the flyer promises" (steps: [Step; 14
   with_server(() => {
     // Start with offers that compete for the shelves, and that lean on a flight.
     var store = Town()
+    (dry, fresh) = (Batch { units: 80, life: none }, Batch { units: 30, life: 9 })
     for item in 0..3 {
-      store.take_step(:count(Batch { item, units: 70, life: none }))
+      store.take_step(:count(item, [dry, fresh], is_after_closing: false))
     }
 
-    store.take_step(:book_flight(Batch { item: 2, units: 60, life: 9 }, 2))
-    store.take_step(
-      :publish(Meal { items: [1, 2], demand: 4 }, Meal { items: [0, 1], demand: 3 }, false)
-    )
-    store.take_step(:publish(Meal { items: [0, 2], demand: 3 }, none, false))
+    store.take_step(:book_flight([(2, Batch { units: 60, life: 9 }), (1, dry)], 2))
+    store.take_step(:publish(Idea {
+      meal: Meal { goods: [(1, 1), (2, 2)], demand: 4 },
+      substitute: Meal { goods: [(0, 2), (1, 1)], demand: 3 },
+    }))
+
+    store.take_step(:publish(Idea { meal: Meal { goods: [(0, 1), (2, 1)], demand: 3 } }))
     store.take_step(:pass_days(2))
     expect store.deals_sold == 7
 

@@ -1,38 +1,63 @@
 // A model of the town, written from the spec. It keeps the real shelves unit by unit, and knows the
 // service only by its API. Each day, shoppers come for all that the flyer promises, and the model
-// checks that they find it, in date and without touching the reserve.
+// checks that they find it, in date and without touching the reserve. After each step it also plays
+// the next five weeks, to check the offers still to come and the seven days after each.
 import json { Json }
 import time { Date }
-import server/scenarios { TestClient, anonymous, as_user, day, wait }
+import server/scenarios { TestClient, anonymous, as_user, day, power_loss, start, wait }
 
 pub type Item = Int where 0 <= it <= 2
 pub type Few = Int where 1 <= it <= 4
 pub type Soon = Int where 0 <= it <= 9
 pub type Amount = Int where 0 <= it <= 150
+pub type Week = Int where 0 <= it <= 3
+pub type Weekday = Int where 0 <= it <= 6
 
-pub data Batch { item: Item, units: Amount, life: Soon? }
-pub data Meal { items: [Item; 2], demand: Few }
+pub data Batch { units: Amount, life: Soon? }
+pub data Meal { goods: [(Item, Few); 2], demand: Few }
+
+// What a clerk drafts. `week` is counted from this one.
+pub data Idea {
+  meal: Meal,
+  substitute: Meal? = none,
+  week: Week = 0,
+  days: (Weekday, Weekday)? = none,
+  limit: Few? = none,
+}
 
 pub type Step =
-  | count(Batch)
-  | book_flight(Batch, Soon)
+  | count(Item, [Batch; 2], is_after_closing: Bool)
+  | book_flight([(Item, Batch); 2], Soon)
   | delay(Few)
+  | bring_forward(Few)
   | cancel
   | land(Amount?)
-  | publish(Meal, Meal?, Bool)
+  | publish(Idea)
   | withdraw(Soon)
   | pass_days(Few)
+  | restart(is_overnight: Bool)
 
-const usual_sales = [0, 1, 3]
+// From Monday to Sunday.
+const usual_sales = [[0, 0, 0, 0, 0, 0, 0], [1, 0, 2, 1, 3, 0, 1], [3, 3, 1, 2, 5, 6, 0]]
 const reserves = [4, 0, 6]
+const days_ahead = 35
 
-data Flight { path: Text, due: Int, item: Item, units: Int, expires: Int }
+// The days on which a unit is fit to sell. A shelf keeps the soonest to expire first.
+data Unit { first: Int, last: Int }
+
+data Line { item: Item, units: Int, expires: Int }
+data Flight { path: Text, due: Int, lines: List<Line> }
+
+// A deal or a substitute, with its draft's days, and the most that may go on sale on each.
+data Drafted { meal: Meal, first: Int, last: Int, most: Int }
 
 data Sale is Json { date: Date, title: Text, daily_limit: Int? }
 data Listed is Json { id: Text, today: Sale?, days: List<Sale> }
 data Posted is Json { offer: Text, text: Text }
 data Flyer is Json { notices: List<Posted>, offers: List<Listed> }
 data History is Json { notices: List<Posted> }
+data Morning is Json { opening: Int }
+data Projection is Json { days: List<Morning> }
 
 // An offer as shoppers last saw it.
 data Seen { path: Text, days: List<Sale>, notice_count: Int }
@@ -41,9 +66,11 @@ data Seen { path: Text, days: List<Sale>, notice_count: Int }
 pub type Town {
   manager: TestClient,
   today: Int = 0,
-  shelves: List<List<Int>> = [[], [], []],  // each unit's last day, soonest first
+  shelves: List<List<Unit>> = [[], [], []],
+  taken_today: [Int; 3] = [0; 3],  // by the offers that opened, even if they've since stopped
+  has_traded: [Bool; 3] = [false; 3],
   flights: List<Flight> = [],
-  meals: Map<Text, Meal> = Map(),  // by title
+  drafted: Map<Text, Drafted> = Map(),  // by title
   weeks: Set<Text> = Set(),
   seen: List<Seen> = [],
   pub readonly deals_sold: Int = 0,
@@ -68,7 +95,7 @@ pub fn Town.new() -> Town {
 fn Town.enter_product(self, item: Item) {
   form = json.object()
     .put("name", "Item")
-    .put("usual_sales", List.filled(7, usual_sales[item]))
+    .put("usual_sales", List.filled_by(7, at => usual_sales[item][at]))
     .put("reserve", reserves[item])
   expect @manager.put("/products/{item}", form.finish()).status() == 200
 }
@@ -77,112 +104,243 @@ data CargoLine is Json { sku: Text, units: Int, expires: Date }
 data CountedLot is Json { units: Int, expires: Date }
 data Good is Json { sku: Text, units: Int }
 data Deal is Json { title: Text, price: Int, goods: List<Good>, extra_demand: Int }
-data Draft is Json { deal: Deal, substitute: Deal? }
+data Draft is Json { deal: Deal, substitute: Deal?, starts: Date?, ends: Date?, daily_limit: Int? }
 
 fn Flight.cargo(self) -> List<CargoLine> {
-  [CargoLine { sku: "{@item}", units: @units, expires: date(@expires) }]
+  @lines.map(line => CargoLine {
+    sku: "{line.item}",
+    units: line.units,
+    expires: date(line.expires),
+  })
 }
 
-fn Town.deal_for(edit self, meal: Meal) -> Deal {
-  title = "Meal {@meals.size}"
-  @meals[title] = meal
-  var goods = List<Good>()
-  for item in meal.items { goods.push(Good { sku: "{item}", units: 1 }) }
-  Deal { title, price: 5, goods, extra_demand: meal.demand }
+fn shelve(edit shelf: List<Unit>, units: Int, first: Int, last: Int) {
+  if last < first { return }
+  shelf.grow_by(units, Unit { first, last })
+  shelf.sort_by(unit => unit.last)
 }
 
-fn Town.publish(edit self, meal: Meal, substitute: Meal?, is_next_week: Bool) {
-  week = "/flyers/{date(@today - @today % 7 + if is_next_week { 7 } else { 0 })}"
-  var draft = Draft { deal: @deal_for(meal), substitute: none }
-  if substitute is some(other) { draft.substitute = @deal_for(other) }
+fn on_hand(shelf: [Unit], on: Int) -> Int { shelf.count(unit => unit.first <= on) }
+
+// Shoppers take the soonest to expire, and cargo that's being unloaded if there's nothing else.
+// Then what has expired is thrown out.
+fn sell(edit shelf: List<Unit>, on: Int, wanted: Int) {
+  for _ in 0..wanted {
+    found =
+      shelf.find_where(unit => unit.first <= on) else shelf.find_where(unit => unit.first == on + 1)
+    _ = shelf.remove(found else break)
+  }
+
+  shelf.retain(unit => unit.last > on)
+}
+
+fn Town.wanted_today(self, item: Item) -> Int {
+  if @has_traded[item] { 0 } else { usual_sales[item][@today % 7] + @taken_today[item] }
+}
+
+fn Town.meal_of(self, sale: Sale) -> Drafted {
+  @drafted.get(sale.title) else panic("the flyer has a deal that nobody drafted")
+}
+
+fn Town.deals_in(self, sale: Sale) -> Int { sale.daily_limit else @meal_of(sale).meal.demand }
+
+// The units of an item that these sales take on a day.
+fn Town.units_in(self, sales: [Sale], item: Item, on: Int) -> Int {
+  that_day = date(on)
+  sales.filter(sale => sale.date == that_day).sum(sale => {
+    @deals_in(sale) * @meal_of(sale).meal.goods.sum(good => if good.0 == item { good.1 } else { 0 })
+  })
+}
+
+fn Town.advertised(self) -> List<Sale> { @seen.flat_map(offer => offer.days) }
+
+// What shoppers will find on each morning from tomorrow, if the flights come when they're due.
+fn Town.mornings(self, item: Item, offered: [Int]) -> List<Int> {
+  var shelf = copy @shelves[item], found = List<Int>()
+  for flight in @flights.filter(each => each.due >= @today) {
+    for line in flight.lines.filter(each => each.item == item) {
+      shelve(edit shelf, line.units, flight.due + 1, line.expires)
+    }
+  }
+
+  sell(edit shelf, @today, @wanted_today(item))
+  for ahead, units in offered {
+    on = @today + 1 + ahead
+    found.push(on_hand(shelf, on))
+    sell(edit shelf, on, usual_sales[item][on % 7] + units)
+  }
+
+  found
+}
+
+fn Town.offered(self, sales: [Sale], item: Item) -> List<Int> {
+  List.filled_by(days_ahead, ahead => @units_in(sales, item, @today + 1 + ahead))
+}
+
+// Returns whether the sales still to come would leave the usual sales and the reserve whole, or in
+// the seven days afterward, no worse off than they'd have been.
+fn Town.can_supply(self, sales: [Sale], item: Item) -> Bool {
+  offered = @offered(sales, item)
+  (found, without) = (@mornings(item, offered), @mornings(item, List.filled(days_ahead, 0)))
+  every ahead in 0..days_ahead {
+    left = found[ahead] - offered[ahead] - usual_sales[item][(@today + 1 + ahead) % 7]
+    is_harmed =
+      found[ahead] < without[ahead] and offered[max(ahead - 7, 0)..ahead].any(units => units > 0)
+    left >= reserves[item] or (offered[ahead] == 0 and not is_harmed)
+  }
+}
+
+fn Town.look_ahead(self) {
+  sales = @advertised()
+  for item in 0..3 {
+    expect @can_supply(sales, item)
+    projection = json.decode<Projection>(@manager.get("/products/{item}/projection").body)
+    expect projection.days.map(morning => morning.opening) == @mornings(item, @offered(sales, item))
+  }
+}
+
+fn Town.deal_for(edit self, drafted: Drafted) -> Deal {
+  title = "Meal {@drafted.size}"
+  @drafted[title] = drafted
+  goods = drafted.meal.goods.map(good => Good { sku: "{good.0}", units: good.1 })
+  Deal { title, price: 5, goods, extra_demand: drafted.meal.demand }
+}
+
+fn Town.publish(edit self, idea: Idea) {
+  monday = @today - @today % 7 + 7 * idea.week
+  week = "/flyers/{date(monday)}"
+  (one, other) = idea.days else (0, 6)
+  (first, last) = (monday + min(one, other), monday + max(one, other))
+  limit: Int? = if idea.limit is some(deals) and deals < idea.meal.demand { deals } else { none }
+  var draft = Draft {
+    deal: @deal_for(Drafted { meal: idea.meal, first, last, most: limit else idea.meal.demand }),
+    substitute: none,
+    starts: idea.days.map(_ => date(first)),
+    ends: idea.days.map(_ => date(last)),
+    daily_limit: limit,
+  }
+
+  if idea.substitute is some(meal) {
+    draft.substitute = @deal_for(Drafted { meal, first, last, most: meal.demand })
+  }
+
+  var wanted = List<Sale>()
+  for on in max(first, @today + 1)..=last {
+    wanted.push(Sale { date: date(on), title: draft.deal.title, daily_limit: limit })
+  }
+
+  is_first_in_line = @manager.get("{week}/drafts").int_at("drafts.size") == 0
+  fits = every item in 0..3 { @can_supply(@advertised() + wanted, item) }
   expect @manager.post("{week}/drafts", json.encode(draft)).status() == 201
 
   plan = @manager.get("{week}/plan").text_at("plan")
   reply = @manager.post("{week}/publish", json.object().put("plan", plan).finish())
   expect reply.status() == 200 or reply.text_at("error") == "nothing_to_publish"
   @weeks.add(week)
+
+  // What stock covers goes out just as it was drafted.
+  if is_first_in_line and fits and not wanted.is_empty() {
+    expect read<Flyer>(week).offers.any(offer => offer.days == wanted)
+  }
 }
 
-// Shoppers come for the offers and their usual goods, and then what has expired is thrown out.
-fn Town.trade(edit self) {
-  var on_offer = [0, 0, 0]
-  for offer in read<Flyer>("/flyer").offers {
-    sale = offer.today else continue
-    meal = @meals.get(sale.title) else panic("the flyer has a deal that nobody drafted")
-    deals = sale.daily_limit else meal.demand
-    for item in meal.items { on_offer[item] += deals }
-    @deals_sold += deals
+// Shoppers come for all that the flyer promises today, and for their usual goods.
+fn Town.serve_shoppers(self, item: Item) {
+  promised = @units_in(read<Flyer>("/flyer").offers.filter_map(offer => offer.today), item, @today)
+  expect promised <= @taken_today[item]
+  if promised > 0 {
+    expect on_hand(@shelves[item], @today) >= @wanted_today(item) + reserves[item]
+  }
+}
+
+fn Town.pass_day(edit self, is_server_down_overnight: Bool) {
+  is_flight_missed = @flights.any(flight => flight.due == @today)
+  @deals_sold += read<Flyer>("/flyer").offers
+    .filter_map(offer => offer.today)
+    .sum(sale => @deals_in(sale))
+  for item in 0..3 {
+    @serve_shoppers(item)
+    wanted = @wanted_today(item)
+    sell(edit @shelves[item], @today, wanted)
   }
 
-  for item, edit shelf in @shelves {
-    wanted = usual_sales[item] + on_offer[item]
-    if on_offer[item] > 0 { expect shelf.size >= wanted + reserves[item] }
-    shelf.remove_range(0, min(wanted, shelf.size))
-  }
-
+  if is_server_down_overnight { power_loss() }
   wait(day)
+  if is_server_down_overnight { start([]) }
   @today += 1
   if @today % 7 == 0 { @manager = log_in() }  // A session lasts only 30 days.
-  for edit shelf in @shelves { shelf.retain(last_day => last_day >= @today) }
+
+  // With nothing unforeseen, time alone never cuts an offer.
+  expect @read_flyers().all(notice => is_flight_missed or notice.starts_with("We now expect more"))
+  @has_traded = [false; 3]
+  for item in 0..3 { @taken_today[item] = @units_in(@advertised(), item, @today) }
 }
 
-fn Town.shelve(edit self, item: Item, units: Int, expires: Int) {
-  if expires < @today { return }
-  @shelves[item].grow_by(units, expires)
-  @shelves[item].sort()
+fn Town.move_flight(edit self, at: Int, due: Int) {
+  @flights[at].due = max(due, @today)
+  form = json.object().put("due", date(@flights[at].due))
+  expect @manager.patch(@flights[at].path, form.finish()).status() == 200
 }
 
 fn Town.act(edit self, step: Step) {
   match step {
-    :count(batch) => {
-      expires = @today + (batch.life else 999)
-      @shelves[batch.item].clear()
-      @shelve(batch.item, batch.units, expires)
-      form = json.object().put("lots", [CountedLot { units: batch.units, expires: date(expires) }])
-      expect @manager.put("/products/{batch.item}/stock", form.finish()).status() == 200
-    }
-    :book_flight(batch, days) => {
-      due = @today + days
-      flight = Flight {
-        path: "",
-        due,
-        item: batch.item,
-        units: batch.units,
-        expires: due + (batch.life else 999),
+    :count(item, batches, is_after_closing) => {
+      if is_after_closing { @serve_shoppers(item) }
+      @has_traded[item] = is_after_closing
+      @shelves[item].clear()
+      var lots = List<CountedLot>()
+      for batch in batches {
+        expires = @today + (batch.life else 999)
+        shelve(edit @shelves[item], batch.units, @today, expires)
+        lots.push(CountedLot { units: batch.units, expires: date(expires) })
       }
 
+      form = json.object().put("lots", lots).put("after_closing", is_after_closing)
+      expect @manager.put("/products/{item}/stock", form.finish()).status() == 200
+    }
+    :book_flight(cargo, days) => {
+      due = @today + days
+      lines = cargo.map(((item, batch)) => Line {
+        item,
+        units: batch.units,
+        expires: due + (batch.life else 999),
+      })
+
+      flight = Flight { path: "", due, lines }
       form =
         json.object().put("name", "Freighter").put("due", date(due)).put("cargo", flight.cargo())
       id = @manager.post("/flights", form.finish()).text_at("id")
       @flights.push(Flight { ..flight, path: "/flights/{id}" })
     }
     :delay(days) => if not @flights.is_empty() {
-      @flights[0].due = max(@flights[0].due, @today) + days
-      form = json.object().put("due", date(@flights[0].due))
-      expect @manager.patch(@flights[0].path, form.finish()).status() == 200
+      @move_flight(0, max(@flights[0].due, @today) + days)
+    }
+    :bring_forward(days) => if @flights.last() is some(flight) {
+      @move_flight(@flights.size - 1, flight.due - days)
     }
     :cancel => if @flights.pop() is some(flight) {
       expect @manager.post("{flight.path}/cancel", "").status() == 200
     }
     :land(units) => if not @flights.is_empty() {
       var flight = @flights.remove(0)
-      flight.units = units else flight.units
-      @shelve(flight.item, flight.units, flight.expires)
+      flight.lines[0].units = units else flight.lines[0].units
+      for line in flight.lines {
+        shelve(edit @shelves[line.item], line.units, @today + 1, line.expires)
+      }
+
       form = json.object().put("cargo", flight.cargo())
       expect @manager.post("{flight.path}/land", form.finish()).status() == 200
     }
-    :publish(meal, substitute, is_next_week) => @publish(meal, substitute, is_next_week)
+    :publish(idea) => @publish(idea)
     :withdraw(at) => if @seen.get(at) is some(offer) {
       reply = @manager.post("{offer.path}/withdraw", `{"reason":"a recall"}`)
       expect reply.status() == 200 or reply.text_at("error") == "offer_over"
     }
-    :pass_days(days) => for _ in 0..days {
-      is_flight_missed = @flights.any(flight => flight.due == @today)
-      @trade()
-
-      // With nothing unforeseen, time alone never cuts an offer.
-      expect @read_flyers()
-        .all(notice => is_flight_missed or notice.starts_with("We now expect more"))
+    :pass_days(days) => for _ in 0..days { @pass_day(is_server_down_overnight: false) }
+    :restart(true) => @pass_day(is_server_down_overnight: true)
+    :restart(false) => {
+      power_loss()
+      start([])
     }
   }
 }
@@ -197,7 +355,17 @@ fn Town.read_flyers(edit self) -> List<Text> {
       notices = read<History>("{path}/notices").notices
       now.push(Seen { path, days: offer.days, notice_count: notices.size })
 
-      earlier = @seen.first_where(each => each.path == path) else continue
+      for sale in offer.days {
+        drafted = @meal_of(sale)
+        expect date(drafted.first) <= sale.date <= date(drafted.last)
+          and @deals_in(sale) <= drafted.most
+      }
+
+      earlier = @seen.first_where(each => each.path == path) else {
+        expect offer.days.all(sale => sale.date > date(@today))
+        continue
+      }
+
       new_notices.extend(notices[earlier.notice_count..].map(notice => notice.text))
       if offer.days != earlier.days {
         expect notices.size > earlier.notice_count and flyer.notices.has(notices[notices.size - 1])
@@ -217,6 +385,7 @@ fn Town.read_flyers(edit self) -> List<Text> {
 pub fn Town.take_step(edit self, step: Step) {
   @act(step)
   _ = @read_flyers()
+  @look_ahead()
 
   // The redraft is complete, so a write that changes nothing posts no notice.
   @enter_product(0)
