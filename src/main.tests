@@ -486,6 +486,17 @@ test "a delayed flight gives an offer a later start, and shoppers a notice" with
   })
 }
 
+test "a flight that's brought forward again gives the days back" with scenarios {
+  with_server(() => {
+    manager = log_in("mary")
+    flight = publish_flour(manager)
+    move_flight(manager, flight, 13)
+    move_flight(manager, flight, 11)
+    expect on_flyer(0) == "12 Flour, 13 Flour, 14 Flour"
+    expect notice(0).starts_with("We now expect more stock")
+  })
+}
+
 test "an offer doesn't open if its flight never came, though nobody said so" with scenarios {
   with_server(() => {
     _ = publish_flour(log_in("mary"))
@@ -503,6 +514,11 @@ test "shoppers get that notice even when the disk is too full to save it" with s
     set_disk_fault(:full)
     wait(day)
     expect on_flyer(0) == "" and notice(0).starts_with("The freight flight is delayed")
+
+    // Nothing was saved of Monday, so it now counts as a day when the server was down.
+    wait(day)
+    expect on_flyer(0) == "8 Flour"
+      and notice(0).ends_with("Tue 9 Mar to Sun 14 Mar: not on offer.")
   })
 }
 
