@@ -65,6 +65,11 @@ pub fn Draft.terms(self, monday: Day) -> Terms {
 }
 
 pub fn Terms.on_sale(self, slot: Slot) -> read Deal? {
+  claim every sku: Text {
+    @promised_by(slot, sku)
+      == if result is some(deal) { slot.deals() * deal.units_of(sku) } else { 0 }
+  }
+
   match slot {
     :off => none
     :deal(_) => @deal
@@ -129,6 +134,14 @@ pub data Sale { title: Text, price: Price, daily_limit: Int? }
 
 // Stock that's set aside for all of the estimated demand needs no limit.
 fn Terms.sale(self, slot: Slot) -> Sale? {
+  // Shoppers are never promised more deals than stock is set aside for.
+  claim if result is some(sale) {
+    @on_sale(slot) is some(deal)
+      and sale.title == deal.title
+      and sale.price == deal.price
+      and (sale.daily_limit else deal.extra_demand) <= slot.deals()
+  }
+
   deal = try @on_sale(slot)
   daily_limit: Int? = if slot.deals() < deal.extra_demand { slot.deals() } else { none }
   Sale { title: deal.title, price: deal.price, daily_limit }
