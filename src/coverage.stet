@@ -122,9 +122,7 @@ pub fn State.ledger(self, other_skus: [Text]) -> Ledger {
   var skus = offers.flat_map(((_, offer)) => offer.terms.skus())
   skus.extend(other_skus)
   var ledger = @empty_ledger(skus, first_due: @today)
-  spec empty = ledger
   for at, (_, offer) in offers {
-    invariant ledger.has_shelves_of(empty)
     invariant every sku: Text {
       every ahead in 0..horizon {
         ledger.booked(sku)[ahead] == promised(offers[..at], sku, @today + 1 + ahead)

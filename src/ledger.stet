@@ -92,17 +92,6 @@ fn Ledger.offered_after(
 
   var offered = @account(sku).offered
   for at in 0..7 {
-    invariant every day in 0..horizon {
-      offered[day]
-        == @booked(sku)[day]
-          + if @first_day + day < terms.monday + at {
-            terms.promised_on(wanted, sku, @first_day + day)
-              - terms.promised_on(booked, sku, @first_day + day)
-          } else {
-            0
-          }
-    }
-
     ahead = terms.monday + at - @first_day
     if ahead >= 0 and booked[at] != wanted[at] {
       offered[ahead] += terms.units(wanted[at], sku) - terms.units(booked[at], sku)

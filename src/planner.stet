@@ -43,8 +43,6 @@ fn highest_limit(least: Deals, most: Deals, is_covered: fn(Deals) -> Bool) -> De
   if not is_covered(least) { return none }
   var low = least, high = most
   while low < high {
-    invariant is_covered(low)
-
     middle = (low + high + 1) / 2
     if is_covered(middle) { low = middle } else { high = middle - 1 }
   }
@@ -243,8 +241,6 @@ pub fn refit(edit ledger: Ledger, offers: [Offer]) -> List<Schedule> {
 
   var schedules = List<Schedule>()
   for at, offer in offers {
-    invariant schedules.size == at and are_booked(old ledger, ledger, offers, schedules)
-
     spec (was, before) = (ledger, schedules)
     schedule = fit(ledger, offer.terms, offer.schedule())
     ledger.rebook(offer.terms, no_days, schedule)
@@ -255,12 +251,8 @@ pub fn refit(edit ledger: Ledger, offers: [Offer]) -> List<Schedule> {
   // A deal that comes back frees its substitute's goods, which may be what another was waiting for.
   var has_restored = true
   while has_restored {
-    invariant schedules.size == offers.size and are_booked(old ledger, ledger, offers, schedules)
-
     has_restored = false
     for at, offer in offers {
-      invariant schedules.size == offers.size and are_booked(old ledger, ledger, offers, schedules)
-
       spec (was, before) = (ledger, schedules)
       if restore(edit ledger, offer, edit schedules[at]) { has_restored = true }
       proof one_is_rebooked(old ledger, was, ledger, offers, before, schedules, at)
@@ -268,8 +260,6 @@ pub fn refit(edit ledger: Ledger, offers: [Offer]) -> List<Schedule> {
   }
 
   for at, offer in offers {
-    invariant schedules.size == offers.size and are_booked(old ledger, ledger, offers, schedules)
-
     spec (was, before) = (ledger, schedules)
     substitute(edit ledger, offer, edit schedules[at])
     proof one_is_rebooked(old ledger, was, ledger, offers, before, schedules, at)

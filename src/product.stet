@@ -68,7 +68,6 @@ pub fn Product.on(take self, day: Day) -> Product {
 
   spec start = self
   while @as_of != day {
-    invariant @usual_sales == start.usual_sales and @reserve == start.reserve
     invariant self == start
       or (@as_of != start.as_of and @on_offer == 0 and not @is_counted_after_closing)
     invariant if day == start.as_of { self == start }

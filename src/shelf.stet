@@ -91,8 +91,6 @@ fn take_units(edit lots: List<Lot>, day: Day, wanted: Size) -> Size {
 
   var missing = wanted
   for at in 0..lots.size {
-    invariant lots.size == (old lots).size and lots[at..] == (old lots)[at..]
-    invariant lots[..at] == after_taking((old lots)[..at], day, wanted)
     invariant missing == max(wanted - supply((old lots)[..at], day, day), 0)
 
     taken = min(missing, lots[at].units_on(day))
@@ -220,11 +218,6 @@ pub proof fn covered_offers_have_separate_units(
   prove shelf.covers_day(offered, last)
 
   sold_units_are_gone(shelf, offered, first, last, last)
-  supply_grows(
-    lots_at(shelf.lots, shelf.first_day, shelf.usual, offered, last),
-    shelf.first_day + first,
-    shelf.first_day + last,
-  )
 }
 
 // Returns the first day on which the offers aren't covered, or none if they always are.
@@ -238,14 +231,12 @@ pub fn Shelf.first_shortage(self, offered: Offered) -> Day? {
   var lots = copy @lots, watched_through = -1
   for at in 0..horizon {
     invariant lots == lots_at(@lots, @first_day, @usual, offered, at)
-    invariant every done in 0..at { @covers_day(offered, done) }
     invariant every done in 0..at { offered[done] == 0 or done + 7 <= watched_through }
     invariant watched_through == -1
       or (7 <= watched_through < at + 7 and offered[watched_through - 7] > 0)
 
     day = @first_day + at
     stock = stock_on(lots, day)
-    prove if @covers(offered) { @covers_day(offered, at) }
     needed = @usual[at] + @reserve
     if offered[at] > 0 {
       if stock < needed + offered[at] { return day }

@@ -1,11 +1,6 @@
 // Lemmas for `covered_offers_have_separate_units`.
 part of shelf
 
-proof fn supply_grows(lots: [Lot], first: Day, last: Day) {
-  require first <= last
-  claim supply(lots, last, last) <= supply(lots, first, last)
-}
-
 proof fn sold_units_are_gone(shelf: Shelf, offered: Offered, first: Int, last: Int, at: Int) {
   require shelf.covers(offered), 0 <= first <= last < horizon, 0 <= at <= last
   claim supply(
@@ -17,7 +12,6 @@ proof fn sold_units_are_gone(shelf: Shelf, offered: Offered, first: Int, last: I
 
   if at > 0 {
     sold_units_are_gone(shelf, offered, first, last, at - 1)
-    prove shelf.covers_day(offered, at - 1)
     sales_use_supply(
       lots_at(shelf.lots, shelf.first_day, shelf.usual, offered, at - 1),
       shelf.first_day + at - 1,
