@@ -10,6 +10,9 @@
 - **May a delay cut an offer on the same day?** We let today's terms stand while today's shelf holds
   them and the reserve, since shoppers may be on their way. So a delay can leave a later day's
   reserve short by up to today's deals.
+- **What should shoppers see while nothing can be saved?** With a full disk they still get that day's
+  redraft. But a whole day that was never saved is later taken as one when the server was down, so
+  its notices go and it shows as having run. The alternative is to show no flyer at all.
 
 ## Rules that must always hold
 1. An offer is on the flyer only if projected stock covers it without touching the store's reserve.
@@ -18,7 +21,8 @@
 4. An offer that has been published, started or not, is never changed or removed without a notice.
    A day that has passed never changes.
 5. Only the manager publishes, and what's published is the plan that they looked at.
-6. Shoppers see only the flyer and its notices, and can change nothing.
+6. Shoppers see only the flyer and its notices, and can change nothing. No reply to them depends on
+   drafts, stock, reserves, flights or an unused substitute, except through the offers' days.
 
 ## Other rules
 - A count is taken as the morning's stock, so the whole day's sales are still to come off it, unless
@@ -26,8 +30,9 @@
 - Between counts, stock is assumed to sell as projected, soonest expiry first. Sales that a bare
   shelf missed aren't made up later.
 - If the clock goes back by one day, the store stays on the later day. If it goes back further, the
-  store follows it, but stock that was written off meanwhile has to be counted again. Offers in a
-  week that's then no longer open go off, with a notice, and come back if stock allows when it opens.
+  store follows it, but stock that was written off meanwhile has to be counted again, and a product
+  that was touched meanwhile loses up to two more days' sales. Offers in a week that's then no
+  longer open go off, with a notice, and come back if stock allows when it opens.
 - Cargo is counted on from the morning after its flight, even once it has landed. A count replaces
   all stock, so mark a flight as landed before counting shelves that hold its cargo.
 - When stock is short, offers that have started get it first, then those of earlier weeks, and then

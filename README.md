@@ -92,25 +92,59 @@ put it in the draft. A draft that's held stays a draft, and can be published lat
 
 This week's flyer and the next three are open, with up to 100 offers each and 8 goods in a deal.
 There may be 20,000 products, and 50 awaited flights of 2,000 lines. A product may have 50 lots in
-a count, and 50 on flights. With all of that in use, a delay that hits every offer takes about a
-second.
+a count, and 50 on flights. With all of that in use, a delay that hits every offer takes a second
+or two.
 
 ## What's proved, and what's tested
 
-**Proved:**
-- If the check of a product's shelf passes, then each run of days that ends in an offer has a
-  separate unit for everything on offer in it, and for the last day's usual sales and reserve too.
-  That counts only lots that are ready by the run's end and haven't expired before its start.
-  Working out a product's lots and what's on offer of it, which feed this check, is only tested.
-- No route or job removes a published offer, alters its terms or its past notices, or changes its
-  days without adding a notice. The wording of notices, and showing them, are only tested.
+The proofs are about calls that return. They take the server library's word for its tables and
+its router.
+
+**Proved of the stock:**
+- A shelf passes its check just when its offers are covered, as defined above, on their own days and
+  the seven after. Each run of days that ends in an offer then has a separate unit for everything on
+  offer in it, for its usual sales and for the reserve. That counts only lots that are ready by the
+  run's end and haven't expired before its start. On a day with no offer, it counts the usual sales
+  that the shelf could meet.
+- The check at every change passes only if that's so of all that the stored offers promise from
+  tomorrow on, in this week's flyer and later ones. Its shelves have no unit but the product's own
+  and those on awaited flights that aren't overdue, less today's sales. The projection reaches seven
+  days past every such offer, and past every open week.
+- That check also passes only if today's offers are counted as sold, and today's shelf has them, the
+  usual sales and the reserve. After a count at closing, it needs only the reserve. The seven days
+  after today's offers aren't checked again (see NOTES.md).
+- A lot keeps the units and the expiry date that it's made with, through a count or a landing, and
+  the passing of days adds no unit and moves no date. The first day's sales come off. Those of any
+  further days, and making the lots from a request, are only tested.
+- The planner never leaves a shelf short that was covered before, whether it proposes a draft or
+  refits the published offers, and it books just the schedules that it returns. Its search for a fit
+  cuts nothing that's covered as it stands. Saving those schedules is checked at each change.
+
+**Proved of every route and job:**
+- None removes a published offer, alters its terms or its past notices, changes its days without
+  adding a notice, or changes a day that has passed.
 - A flight that has landed or been canceled never changes.
+- Without signing in, the only routes are the flyers, the notices, `/login` and `/healthz`, and only
+  `/login` may write. The routes that publish and withdraw are the manager's.
 
-**Checked at every change,** which isn't saved if it fails: the shelves are projected afresh and must
-cover every published offer, only the manager publishes, and a redraft gives no day more of a deal
-than was published for it.
+**Proved of what shoppers are told:**
+- Given the date and the published offers, a flyer, a list of notices and a refusal of one are the
+  same whatever the drafts, products and flights are. An offer's entry and its notices don't depend
+  on a substitute that they don't put on sale.
+- That leaves out timing, and the handlers that call those functions, which first bring the books up
+  to date. Tests compare whole servers that differ in a draft, a count, a reserve, a flight or a
+  substitute. Shoppers can still infer something of stock from limits and notices, and an offer's id
+  shows when it was drafted.
 
-**Only tested:** the seven days after an offer, the choice of limits, dates and substitutes, the turn
-of the day, who may call each route, that the plan published is the one that was read, races and
-crashes. src/town.tests plays random weeks against a model of the real shelves, and checks that
-shoppers find all that the flyer promises. test/largest.stet runs the built server at its limits.
+**Checked at every change,** which isn't saved if it fails: stock covers every published offer, only
+the manager publishes, the date moves only to the day on the store's clocks, and a redraft gives no
+day more of a deal than was published for it. That no route ever fails these is only tested. Until a
+new day has been saved, reads work it out on a copy, and only the last of these checks applies to
+that. So if the disk stays full over two midnights, shoppers see the first day's changes undone.
+
+**Only tested:** the choice of limits, dates and substitutes, the turn of the day and a clock that's
+put right, the wording of notices and the dates shown, that a withdrawn offer stays off, signing in
+and who may call the other routes, that the plan published is the one that was read, races and
+crashes. src/town.tests plays random weeks against a model of the real shelves. It checks that
+shoppers find all that the flyer promises, that the projection agrees with it, and that a draft that
+fits is published as written. test/largest.stet runs the built server at its limits.
