@@ -603,6 +603,25 @@ test "a substitute stands in until the late flight has come" with scenarios {
   })
 }
 
+test "a substitute that was on sale on a day that was never saved isn't promised again"
+    with scenarios {
+  with_server(() => {
+    manager = log_in("mary")
+    stock(manager, "oats", 16)
+    _ = publish_flour(manager, ",\"substitute\":{deal("Oats", ["oats"], 8)}")
+    wait(6 * day)
+    set_disk_fault(:full)
+    wait(day)
+    expect on_flyer(0) == "8 Oats, 9 Oats"
+
+    wait(day)
+    set_disk_fault(:ok)
+    wait(hour)
+    expect on_flyer(0).ends_with("9 Oats")
+    expect manager.get("/products/oats").int_at("lots.0.units") == 8
+  })
+}
+
 test "an offer comes back the day after its overdue flight lands" with scenarios {
   with_server(() => {
     manager = log_in("mary")
