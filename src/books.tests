@@ -1,0 +1,87 @@
+// These turn the days of small, generated stores, with no server.
+import ./days { date_of }
+import ./flight { CargoLine, Flight }
+import ./offer { Deal, Good, Offer, Terms }
+import ./planner
+import ./product { Product }
+import ./shelf { Lot }
+
+with settings.Given = settings.give(zone.Zone.new_utc())
+
+const sunday = 20_884  // 2027-03-07
+
+type Item = Int where 0 <= it <= 2
+type Few = Int where 1 <= it <= 4
+type Soon = Int where 0 <= it <= 6
+type Amount = Int where 0 <= it <= 60
+
+data Stocked { units: Amount, usual: Soon, reserve: Soon }
+data Meal { items: [Item; 2], demand: Few }
+data Freight { item: Item, units: Amount, due_in: Soon }
+
+// Each idea is a deal and its substitute, for the week that starts tomorrow.
+data Shop { stocked: [Stocked; 3], ideas: [(Meal, Meal); 3] }
+
+fn Meal.deal(self) -> Deal {
+  goods = @items.map(item => Good { sku: "{item}", units: 1 })
+  Deal { title: "Meal", price: 5, goods, extra_demand: @demand }
+}
+
+// Returns the books on Sunday, with as much of each idea published as stock covers. Nothing
+// expires.
+fn Shop.books(self, freight: [Freight]) -> State {
+  var state = State { today: sunday }
+  for item, stocked in @stocked {
+    var product = Product("Item", [stocked.usual / 3; 7], stocked.reserve, sunday)
+    product.count([Lot(stocked.units, sunday, none)], is_after_closing: true)
+    state.products.put("{item}", product)
+  }
+
+  for at, load in freight {
+    cargo: List<CargoLine> = [CargoLine { sku: "{load.item}", units: load.units, expires: none }]
+    state.flights.put("{at}", Flight { name: "Freighter", due: sunday + load.due_in, cargo })
+  }
+
+  for at, (meal, substitute) in @ideas {
+    terms = Terms { monday: sunday + 1, deal: meal.deal(), substitute: substitute.deal() }
+    var ledger = state.ledger(terms.skus())
+    proposal = planner.propose(edit ledger, terms, [:deal(meal.demand); 7])
+    state.offers.put((terms.monday, "{at}"), Offer(terms, proposal.schedule))
+  }
+
+  state
+}
+
+// Returns the books as they'd be saved on `today`, which has to break no rule.
+fn caught_up(before: State, today: Day) -> State {
+  var after = copy before, tx = saved_state.fake_tx("", date_of(today).start_of_day(), 0)
+  catch_up(edit after, today)
+  saved_state.run_rules(before, after, edit tx)
+  expect tx.broken_rule is none
+  after
+}
+
+fn on_sale_today(state: State, sku: Str) -> Int {
+  state.offers.all().values().sum(offer => offer.terms.units(offer.slot_on(state.today), sku))
+}
+
+// No flight ever comes, and shoppers buy all that they're shown.
+test "whichever days are saved, the books have no unit that shoppers have bought" (
+  shop: Shop,
+  freight: [Freight; 3],
+  saves: [Bool; 8],
+) {
+  var saved = shop.books(freight), left = shop.stocked.map(stocked => Int(stocked.units))
+  for at, is_saved in saves {
+    shown = caught_up(saved, sunday + 1 + at)
+    for item in 0..3 {
+      (product, promised) = (shown.known_product("{item}"), on_sale_today(shown, "{item}"))
+      wanted = product.usual_sales[0] + promised
+      expect product.lots.sum(lot => lot.units) <= left[item]
+      expect promised == 0 or left[item] - wanted >= product.reserve
+      left[item] = max(left[item] - wanted, 0)
+    }
+
+    if is_saved { saved = shown }
+  }
+}
