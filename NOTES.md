@@ -43,4 +43,5 @@
   shelf is short of a product, every offer with that product stops for the day.
 - A withdrawn offer never comes back, and still counts toward its flyer's 100.
 - A draft's `daily_limit` must be below its extra demand. Usual sales are still counted in full.
-- On days when the server was down, offers are taken to have run as the flyer had them.
+- On days that were never saved, as when the server was down, offers are taken to have run as the
+  flyer had them. Whatever that day's redraft would have put on sale counts as sold too.

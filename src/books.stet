@@ -27,6 +27,28 @@ fn open_next_day(edit state: State) {
   }
 }
 
+// Moves on to a day that was never saved. If the server was down, its offers ran as the flyer had
+// them. But if it only couldn't save, shoppers were shown that day's redraft. The books can't tell
+// which, so they count whichever took more of each product.
+fn open_missed_day(edit state: State) {
+  var redrafted = copy state
+
+  // allow(lost-edit): it's a dry run
+  redraft.overnight(edit redrafted)
+  open_next_day(edit redrafted)
+  open_next_day(edit state)
+
+  for offer in state.offers.all().under(monday_of(state.today)).values() {
+    for sku in offer.terms.skus() {
+      var product = state.known_product(sku)
+      more = redrafted.known_product(sku).on_offer - product.on_offer
+      if more <= 0 { continue }
+      product.put_on_offer(more)
+      state.products.put(sku, product)
+    }
+  }
+}
+
 // A product that's dated after `state.today` wouldn't run down until that date came round again.
 fn turn_back_products(edit state: State) {
   for sku in state.products.keys_in(:all) {
@@ -39,10 +61,8 @@ pub fn catch_up(edit state: State, today: Day) {
   if is_up_to_date(state, today) { return }
 
   is_put_right = today < state.today
-
-  // On any days that the server missed, the offers ran as the flyer had them.
   end_of_flyers = monday_of(state.today) + 7 * open_week_count
-  while state.today < min(today - 1, end_of_flyers) { open_next_day(edit state) }
+  while state.today < min(today - 1, end_of_flyers) { open_missed_day(edit state) }
   state.today = today - 1
   if is_put_right {
     turn_back_products(edit state)
