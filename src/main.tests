@@ -730,6 +730,31 @@ test "a withdrawn offer doesn't come back when the clock is put right" with scen
   })
 }
 
+// Publishes ten curries a day through next week, from just enough rice, and waits for its Monday.
+fn start_curry_week() {
+  manager = log_in("mary")
+  stock(manager, "rice", 70)
+  publish_in(manager, next_week, deal("Curry", ["rice"], 10))
+  wait(7 * day)
+}
+
+fn put_clock_ahead_and_right(by: Duration) {
+  move_clock(by)
+  wait(3s)
+  move_clock(-by)
+}
+
+test "a limit that's set when the clock is put right is still there tomorrow, if nobody writes"
+    with scenarios {
+  with_server(() => {
+    start_curry_week()
+    put_clock_ahead_and_right(5 * day)
+    expect on_flyer(0) == "8 Curry/5, 9 Curry/5"
+    wait(day)
+    expect on_flyer(0) == "8 Curry/5, 9 Curry/5"
+  })
+}
+
 // Shoppers read the flyer and its notices now, and after a delay. They read them again when that
 // flight is overdue and the disk is full, since such a read works out the redraft for itself.
 fn watch_a_delay(manager: TestClient, flight: Str) {
