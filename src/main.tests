@@ -755,6 +755,25 @@ test "a limit that's set when the clock is put right is still there tomorrow, if
   })
 }
 
+type Jump = Int where -9 <= it <= 9
+
+test "whatever the clock has done, what shoppers are told on a day stands on the next" (
+  jumps: [Jump; 3],
+) with scenarios {
+  with_server(() => {
+    start_curry_week()
+    path = "{next_week}/offers/{anonymous().get(next_week).text_at("offers.0.id")}/notices"
+    for days in jumps {
+      move_clock(days * day)
+      wait(3s)
+      told = json.decode<flyer.NoticeList>(anonymous().get(path).body).notices
+      wait(day)
+      later = json.decode<flyer.NoticeList>(anonymous().get(path).body).notices
+      expect later.first_items(told.size) == told
+    }
+  })
+}
+
 // Shoppers read the flyer and its notices now, and after a delay. They read them again when that
 // flight is overdue and the disk is full, since such a read works out the redraft for itself.
 fn watch_a_delay(manager: TestClient, flight: Str) {
