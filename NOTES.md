@@ -32,7 +32,8 @@
 - If the clock goes back by one day, the store stays on the later day. If it goes back further, the
   store follows it, but stock that was written off meanwhile has to be counted again, and a product
   that was touched meanwhile loses up to two more days' sales. Offers in a week that's then no
-  longer open go off, with a notice, and come back if stock allows when it opens.
+  longer open go off, with a notice, and come back if stock allows when it opens. Reads show this at
+  once, and it's saved by the next write or on the hour.
 - Cargo is counted on from the morning after its flight, even once it has landed. A count replaces
   all stock, so mark a flight as landed before counting shelves that hold its cargo.
 - When stock is short, offers that have started get it first, then those of earlier weeks, and then

@@ -81,6 +81,11 @@ pub fn open_each_day() {
   })
 }
 
+// A clock may be put right at any time. If that waited for midnight, the day would never be saved.
+pub fn check_clock_each_hour() {
+  jobs.every(database, "check the clock", 1h, (state, tx) => catch_up(edit state, day_at(tx.now)))
+}
+
 pub fn read<T: Copy + Owned>(request: Request, look: pure fn(State) -> T fails error.Error) -> T {
   today = day_at(Clock.now())
   database.read(request, state => {

@@ -53,6 +53,7 @@ fn add_routes(edit router: http.Router<Text>) {
   })
 
   router.background(() => books.open_each_day())
+  router.background(() => books.check_clock_each_hour())
   router.health("/healthz", () => true)
 }
 

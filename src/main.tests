@@ -687,10 +687,8 @@ test "stock that was counted while the clock was ahead runs down once it's put r
 
     // Five days' sales leave 50. Turning the books back errs on the low side, by two days' more.
     expect log_in("mary").get("/products/rice/projection").int_at("days.4.opening") == 30
-
-    // If nobody writes, they're turned back at the next midnight, which is a day less to go.
     wait(5 * day)
-    expect log_in("mary").get("/products/rice").int_at("lots.0.units") == 40
+    expect log_in("mary").get("/products/rice").int_at("lots.0.units") == 30
   })
 }
 
