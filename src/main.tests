@@ -753,6 +753,15 @@ test "a limit that's set when the clock is put right is still there tomorrow, if
   })
 }
 
+test "an offer that's cut when the clock is put right says so, and blames no flight"
+    with scenarios {
+  with_server(() => {
+    start_curry_week()
+    put_clock_ahead_and_right(5 * day)
+    expect notice(0).starts_with("The store's calendar was wrong")
+  })
+}
+
 type Jump = Int where -9 <= it <= 9
 
 test "whatever the clock has done, what shoppers are told on a day stands on the next" (
