@@ -85,3 +85,16 @@ test "whichever days are saved, the books have no unit that shoppers have bought
     if is_saved { saved = shown }
   }
 }
+
+type Jump = Int where -9 <= it <= 9
+
+test "whatever the clock does, no notice blames a flight that isn't late" (
+  shop: Shop,
+  jumps: [Jump; 6],
+) {
+  var state = shop.books([])
+  for days in jumps { state = caught_up(state, state.today + days) }
+  for offer in state.offers.all().values() {
+    expect offer.notices.all(notice => notice.cause is :clock_put_right | :low_stock | :more_stock)
+  }
+}
