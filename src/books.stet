@@ -34,7 +34,7 @@ fn open_missed_day(edit state: State) {
   var redrafted = copy state
 
   // allow(lost-edit): it's a dry run
-  redraft.overnight(edit redrafted)
+  redraft.overnight(edit redrafted, :flight_delayed)
   open_next_day(edit redrafted)
   open_next_day(edit state)
 
@@ -69,7 +69,7 @@ pub fn catch_up(edit state: State, today: Day) {
     redraft.after_clock_is_put_right(edit state, today)
   }
 
-  redraft.overnight(edit state)
+  redraft.overnight(edit state, if is_put_right { :clock_put_right } else { :flight_delayed })
   open_next_day(edit state)
   redraft.after_change(edit state, :low_stock)
 }

@@ -40,12 +40,12 @@ pub fn after_change(edit state: State, cause: Cause) {
 
 // Call this as a day ends. A flight that was due and hasn't landed now counts for nothing, so no
 // offer opens tomorrow on the strength of its cargo.
-pub fn overnight(edit state: State) {
+pub fn overnight(edit state: State, cause: Cause) {
   tomorrow = state.today + 1
   offers = by_priority(state)
   schedules = refit(state, offers.map(((_, offer)) => offer), first_due: tomorrow)
   for at, (id, offer) in offers {
-    post(edit state, id, offer, schedules[at], :flight_delayed, posted: tomorrow)
+    post(edit state, id, offer, schedules[at], cause, posted: tomorrow)
   }
 }
 
