@@ -762,6 +762,24 @@ test "an offer that's cut when the clock is put right says so, and blames no fli
   })
 }
 
+test "a machine that starts with its clock reset loses no stock and no offer" with scenarios {
+  with_server(() => {
+    start_curry_week()
+    stock(log_in("mary"), "tea", 500, usual: 2)
+    wait(2 * day)
+    before = anonymous().get(next_week).body
+
+    kill()
+    move_clock(-9_900 * day)
+    start([])
+    wait(2 * hour)
+    move_clock(9_900 * day)
+    wait(3s)
+    expect log_in("mary").get("/products/tea").json_at("lots") == `[{"units":496}]`
+    expect anonymous().get(next_week).body == before
+  })
+}
+
 type Jump = Int where -9 <= it <= 9
 
 test "whatever the clock has done, what shoppers are told on a day stands on the next" (
