@@ -98,3 +98,20 @@ test "whatever the clock does, no notice blames a flight that isn't late" (
     expect offer.notices.all(notice => notice.cause is :clock_put_right | :low_stock | :more_stock)
   }
 }
+
+// From 1900 through 2024.
+type LongAgo = Int where -25_567 <= it <= 20_088
+
+test "a spell with a date that can't be right leaves no trace in the books" (
+  shop: Shop,
+  freight: [Freight; 3],
+  wrong_day: LongAgo,
+  days: Soon,
+) {
+  before = caught_up(shop.books(freight), sunday + days)
+  after = caught_up(caught_up(before, wrong_day), before.today)
+  expect after.offers.all().values() == before.offers.all().values()
+  for item in 0..3 {
+    expect after.known_product("{item}").lots == before.known_product("{item}").lots
+  }
+}
