@@ -34,6 +34,8 @@
   that was touched meanwhile loses up to two more days' sales. Offers in a week that's then no
   longer open go off, with a notice, and come back if stock allows when it opens. Reads show this at
   once, and it's saved by the next write or on the hour.
+- A clock that shows a date before 2025 is taken to have been reset. The store stays on the last day
+  that it saved until the clock is set.
 - Cargo is counted on from the morning after its flight, even once it has landed. A count replaces
   all stock, so mark a flight as landed before counting shelves that hold its cargo.
 - When stock is short, offers that have started get it first, then those of earlier weeks, and then

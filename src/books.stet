@@ -9,9 +9,14 @@ import ./days { Day, day_at, monday_of, weekday }
 import ./redraft
 import ./state { database, open_week_count, State }
 
+// 2025-01-01. A clock that shows an earlier day has been reset, as by a power cut.
+const earliest_day = 20_089
+
 // A clock that steps back over midnight doesn't reopen yesterday. One that goes back further is
-// being put right, and the books follow it.
-fn is_up_to_date(state: State, today: Day) -> Bool { today <= state.today <= today + 1 }
+// being put right, and the books follow it, unless it has been reset.
+fn is_up_to_date(state: State, today: Day) -> Bool {
+  today <= state.today <= today + 1 or today < earliest_day
+}
 
 // Moves on a day, and counts that day's offers as sold.
 fn open_next_day(edit state: State) {
