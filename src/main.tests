@@ -220,6 +220,27 @@ test "a flight needs a date to come, known products and room for its lots" with 
   })
 }
 
+// Books an empty flight, and lands it with this many lots of flour.
+fn land_lots(clerk: TestClient, count: Int) -> Reply {
+  flight = clerk.post("/flights", flight_form(1, "[]")).text_at("id")
+  cargo = List.filled(count, `{"sku":"flour","units":1}`).join(",")
+  clerk.post("/flights/{flight}/land", "\{\"cargo\":[{cargo}]}")
+}
+
+test "landings can't give a product more than 200 lots, and a count makes room" with scenarios {
+  with_server(() => {
+    clerk = log_in("mary")
+    stock(clerk, "flour", 1)
+    expect land_lots(clerk, 2_000).status() == 409
+    for count in [50, 50, 50, 49] { expect land_lots(clerk, count).status() == 200 }
+    expect land_lots(clerk, 1).text_at("error") == "too_many_lots"
+    expect clerk.get("/products/flour").int_at("lots.size") == 200
+
+    recount(clerk, "flour", 200)
+    expect land_lots(clerk, 50).status() == 200
+  })
+}
+
 // The flyer for Monday the 8th to Sunday the 14th.
 const next_week = "/flyers/2027-03-08"
 
