@@ -9,8 +9,11 @@ pub type Sku = Text
 
 pub type Name = Text where not it.is_blank() and it.size <= 200, "must be 1 to 200 bytes of text"
 
-// For one count, and for all awaited flights together. A landing is never refused for adding more.
+// For one count, and for all awaited flights together.
 pub const max_lots = 50
+
+// For a count and all that has landed since, less the lots that have sold out or expired.
+pub const max_lots_in_store = 200
 
 // The stock is as it stood on the morning of `as_of`. It's only brought up to date when it's used,
 // so that a new day doesn't have to rewrite every product.

@@ -8,7 +8,7 @@ import ./days { Day, day_at, days_since_monday, monday_of }
 import ./flight { Flight, FlightIndexes, cargo_supply }
 import ./ledger { Ledger }
 import ./offer { Draft, Offer, no_days }
-import ./product { Product, max_lots }
+import ./product { Product, max_lots, max_lots_in_store }
 import ./shelf { Lot, Offered, Shelf, horizon, no_offers, supply }
 
 // A clerk has role 0.
@@ -110,6 +110,13 @@ pub State is saved_state.Stored {
 
     adds_no_offer = offers.all_changes(before.offers, (_, was, _) => was is not none)
     tx.guard_rule("only the manager publishes", adds_no_offer or tx.role >= manager_role)
+
+    // Every redraft pays for each lot. A product from before this rule may keep those that it has.
+    has_few_lots = products.all_changes(before.products, (_, was, now) => {
+      (now?.lots.size else 0) <= max(max_lots_in_store, was?.lots.size else 0)
+    })
+
+    tx.guard_rule("a product's lots in the store are limited", has_few_lots)
 
     guard_quotas(before, after, edit tx)
   }

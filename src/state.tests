@@ -128,6 +128,15 @@ test "a flight that has landed never changes" {
   expect breaks("has landed", state => state.flights.put("gone", flight_with(0)))
 }
 
+test "a product's lots in the store are limited" {
+  count = each(200, 201)
+  expect (count > 200) == breaks("lots in the store", state => {
+    var tea = Product("Tea", [0; 7], 0, monday)
+    for _ in 0..count { tea.receive(Lot(1, monday, none)) }
+    state.products.put("tea", tea)
+  })
+}
+
 fn stock_and_publish(edit state: State) {
   count_flour(edit state, 85)
   add_next_week(edit state)
