@@ -92,8 +92,9 @@ put it in the draft. A draft that's held stays a draft, and can be published lat
 
 This week's flyer and the next three are open, with up to 100 offers each and 8 goods in a deal.
 There may be 20,000 products, and 50 awaited flights of 2,000 lines. A product may have 50 lots in
-a count, and 50 on flights. With all of that in use, a delay that hits every offer takes a second
-or two.
+a count, 50 on flights and 200 in the store. A landing that would go past that gets 409
+`too_many_lots`, and a count makes room. With all of that in use, a delay that hits every offer
+takes from two to ten seconds.
 
 ## What's proved, and what's tested
 

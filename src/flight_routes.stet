@@ -7,7 +7,7 @@ import server/verbs { Verbs }
 import ./books
 import ./days { Day, date_of }
 import ./flight { Cargo, CargoLine, Flight }
-import ./product { Name }
+import ./product { Name, max_lots_in_store }
 import ./redraft
 import ./state { State }
 
@@ -128,8 +128,15 @@ fn land(caller: SignedIn<Text>, request: Request, id: Str, form: Landing) -> Res
     if form.cargo is some(cargo) { flight.cargo = checked_cargo(state, cargo) }
     state.flights.put(id, flight)
 
-    for line in flight.cargo {
+    for at, line in flight.cargo {
       var product = state.known_product(line.sku)
+      if product.lots.size >= max_lots_in_store {
+        fail error.conflict(
+          "cargo[{at}] would give its product too many lots, so count that product first",
+          code: "too_many_lots",
+        )
+      }
+
       product.receive(line.lot(state.today))
       state.products.put(line.sku, product)
     }
