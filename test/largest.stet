@@ -1,13 +1,13 @@
 // Fills the built server to all of its limits, delays the flight that every offer depends on, and
 // checks that the notices outlast a kill. It prints how long the heaviest requests took.
-//
-// It runs in an empty folder, with the program's path in PROGRAM and its address in URL.
 import exec
-import json { Json }
-import settings
+import json
 import tasks
 import time { Date }
 import web
+import ./served {
+  CargoLine, Deal, Draft, Good, Lot, call, later, log_in, start, timed, zone_with_midnight_in,
+}
 
 const product_count = 20_000
 const week_count = 4
@@ -21,50 +21,6 @@ const goods_in_deal = 8
 const offer_count = week_count * offers_in_week
 
 fn sku(offer: Int, good: Int) -> Text { "p{offer * 2 * goods_in_deal + good}" }
-
-data Lot is Json { units: Int, expires: Date }
-data CargoLine is Json { sku: Text, units: Int }
-data Good is Json { sku: Text, units: Int }
-data Deal is Json { title: Text, price: Int, goods: List<Good>, extra_demand: Int }
-data Draft is Json { deal: Deal, substitute: Deal }
-
-fn start(store_zone: Str) -> exec.Child {
-  program = settings.program("PROGRAM") else panic("PROGRAM isn't set")
-  options = exec.Start {
-    output: :pipe,
-    env: [
-      exec.Variable { name: "MANAGER_NAME", value: "mary" },
-      exec.Variable { name: "MANAGER_PASSWORD", value: "a long password" },
-      exec.Variable { name: "TZ", value: store_zone },
-    ],
-    overrides: exec.any_environment(),
-  }
-
-  :started(server) = exec.start(program, options) else panic("the server didn't start")
-  if Exec.stream(server, :output)?.next() is none { panic("the server didn't start") }
-  server
-}
-
-// A time zone in which `today` will end after `wait`.
-fn zone_with_midnight_in(wait: Duration, today: Date) -> Text {
-  ahead = (later(today, 1).start_of_day() - Clock.now() - wait).seconds()
-  (sign, seconds) = (if ahead < 0 { "+" } else { "-" }, ahead.abs())
-  "AAA{sign}{seconds / 3_600}:{(seconds / 60 % 60).zero_pad(2)}:{(seconds % 60).zero_pad(2)}"
-}
-
-fn call(api: web.Client, method: Literal, path: Url, body: Str = "") -> json.Doc {
-  request = web.Request { method, body: if body == "" { :empty } else { :json(body) } }
-  json.parse(api.request(path, request).body)
-}
-
-fn timed(api: web.Client, method: Literal, path: Url, body: Str = "") -> json.Doc {
-  began = Clock.monotonic()
-  reply = call(api, method, path, body)
-  Console.print("{(Clock.monotonic() - began).ms()} ms: {method} {Str(path)}")
-  reply
-}
-
-fn later(date: Date, days: Int) -> Date { date.plus_days(days) else panic("that's a date") }
 
 fn count_form(today: Date, units: Int) -> Text {
   json.object()
@@ -136,11 +92,9 @@ fn expect_notices(api: web.Client, flyer: Url, beginning: Str) {
 }
 
 fn main() {
-  url = settings.url("URL") else panic("URL isn't set")
   today = time.date(Clock.now())
-  var api = web.Client { site: web.site(url) }, server = start(zone_with_midnight_in(12h, today))
-  login = call(api, "POST", "/login", `{"name":"mary","password":"a long password"}`)
-  api.auth = web.bearer_from_secret(login.at("token").text(), url)
+  var server = start(zone_with_midnight_in(12h, today))
+  api = log_in()
 
   flyers: List<Url> = List.filled_by(week_count, at => "/flyers/{later(today.monday(), 7 * at)}")
   enter_products(api, today)
