@@ -53,7 +53,7 @@ pub fn later(date: Date, days: Int) -> Date { date.plus_days(days) else panic("t
 
 pub fn log_in() -> web.Client {
   url = settings.url("URL") else panic("URL isn't set")
-  var api = web.Client { site: web.site(url) }
+  var api = web.Client { site: web.site(url), timeout: 2m }
   login = call(api, "POST", "/login", `{"name":"mary","password":"a long password"}`)
   api.auth = web.bearer_from_secret(login.at("token").text(), url)
   api

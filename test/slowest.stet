@@ -1,0 +1,96 @@
+// Gives the built server the slowest redrafts that are known, and checks that it refuses neither.
+//
+// Every offer needs products with as many lots as are allowed, and fish that's on a flight. Each
+// has a good of its own too, which the next offer's substitute takes when the fish is late. So when
+// it lands, each offer can come back only once the next one has.
+import exec
+import json
+import time { Date }
+import web
+import ./served {
+  CargoLine, Deal, Draft, Good, Lot, call, later, log_in, start, timed, zone_with_midnight_in,
+}
+
+const week_count = 3
+const offers_in_week = 100
+const offer_count = week_count * offers_in_week
+const demand = 20_000
+
+fn skus(name: Str, count: Int) -> List<Text> { List.filled_by(count, at => "{name}-{at}") }
+
+fn stock(api: web.Client, sku: Str, lots: List<Lot>) {
+  _ = call(api, "PUT", "/products/{sku}", `{"name":"A","usual_sales":[0,0,0,0,0,0,0],"reserve":0}`)
+  _ = call(api, "PUT", "/products/{sku}/stock", json.object().put("lots", lots).finish())
+}
+
+// Returns the path of a new flight, which has 50 lots of each product.
+fn book_flight(api: web.Client, products: [Text], due: Date) -> Url {
+  cargo = products.flat_map(sku => List.filled(50, CargoLine { sku, units: 1_000_000 }))
+  form = json.object().put("name", "Freighter").put("due", due).put("cargo", cargo)
+  "/flights/{call(api, "POST", "/flights", form.finish()).at("id").text()}"
+}
+
+fn deal(title: Str, products: [Text]) -> Deal {
+  Deal { title, price: 5, goods: products.map(sku => Good { sku, units: 1 }), extra_demand: demand }
+}
+
+// The title of what each offer has on sale on its first day.
+fn first_titles(api: web.Client, flyer: Url) -> List<Text> {
+  var titles = List<Text>()
+  for offer in call(api, "GET", flyer).at("offers").items() {
+    titles.push(offer.at("days").item(0).at("title").text())
+  }
+
+  titles
+}
+
+fn main() {
+  today = time.date(Clock.now())
+  server = start(zone_with_midnight_in(12h, today))
+  api = log_in()
+
+  (in_deals, in_substitutes, own) = (skus("rice", 6), skus("oats", 7), skus("own", offer_count + 1))
+  staples = in_deals + in_substitutes
+  next_year = later(today, 365)
+  for sku in staples {
+    stock(api, sku, List.filled(50, Lot { units: 1, expires: next_year }))
+  }
+
+  for _ in 0..3 {
+    _ = call(api, "POST", "{book_flight(api, staples, today)}/land", `{}`)
+  }
+
+  _ = book_flight(api, staples, today)
+  for sku in own {
+    stock(api, sku, [Lot { units: 7 * demand, expires: next_year }])
+  }
+
+  stock(api, "fish", [])
+  flight = book_flight(api, ["fish"], today)
+
+  flyers: List<Url> =
+    List.filled_by(week_count, at => "/flyers/{later(today.monday(), 7 * (at + 1))}")
+  for at in 0..offer_count {
+    draft = Draft {
+      deal: deal("Fish", (copy in_deals) + [Text("fish"), own[at + 1]]),
+      substitute: deal("Oats", (copy in_substitutes) + [own[at]]),
+    }
+
+    _ = call(api, "POST", "{flyers[at / offers_in_week]}/drafts", json.encode(draft))
+  }
+
+  for flyer in flyers {
+    plan = call(api, "GET", "{flyer}/plan").at("plan").text()
+    _ = call(api, "POST", "{flyer}/publish", json.object().put("plan", plan).finish())
+  }
+
+  _ = timed(api, "PATCH", flight, json.object().put("due", later(today, 60)).finish())
+  if first_titles(api, flyers[2]).count(title => title == "Oats") != offers_in_week {
+    panic("a substitute is missing")
+  }
+
+  _ = timed(api, "POST", "{flight}/land", `{}`)
+  if first_titles(api, flyers[2])[offers_in_week - 1] != "Fish" { panic("the fish isn't back") }
+
+  if exec.stop(server, :term, 10s) is not :exited(0) { panic("the server didn't stop cleanly") }
+}
