@@ -233,11 +233,15 @@ spec fn are_booked(before: Ledger, after: Ledger, offers: [Offer], schedules: [S
     }
 }
 
+// This bounds a redraft's time. It allows 5 rounds of four full flyers, or 100 rounds of 20 offers.
+const max_restore_tries = 2_000
+
 // Books published offers in an empty ledger, and returns a schedule for each. The earlier in the
 // list get stock first. Every offer keeps what it can of its days before any is given more, so no
 // offer is cut to restore another, or to supply a substitute.
 pub fn refit(edit ledger: Ledger, offers: [Offer]) -> List<Schedule> {
   claim result.size == offers.size and are_booked(old ledger, ledger, offers, result)
+  claim restore.calls.size <= max_restore_tries + offers.size
 
   var schedules = List<Schedule>()
   for at, offer in offers {
