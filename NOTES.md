@@ -42,6 +42,8 @@
   those drafted first. No offer is cut to restore another or to supply a substitute.
 - A day that an offer lost or had limited is put back only when stock covers all that was published
   for it. A substitute needs stock for at least half of its demand, and ignores the draft's limit.
+- If dozens of offers each wait for goods that the next one's substitute holds, only some come back
+  at once. More do with each change to stock or flights, and at each midnight.
 - Once a day has opened, its offers' units count as sold, even if an offer is then stopped. If today's
   shelf is short of a product, every offer with that product stops for the day.
 - A withdrawn offer never comes back, and still counts toward its flyer's 100.

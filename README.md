@@ -94,7 +94,7 @@ This week's flyer and the next three are open, with up to 100 offers each and 8 
 There may be 20,000 products, and 50 awaited flights of 2,000 lines. A product may have 50 lots in
 a count, 50 on flights and 200 in the store. A landing that would go past that gets 409
 `too_many_lots`, and a count makes room. With all of that in use, a delay that hits every offer
-takes from two to ten seconds.
+takes about two seconds, or up to twenty if all of its products have all of their lots.
 
 ## What's proved, and what's tested
 

@@ -43,8 +43,8 @@ fn add_routes(edit router: http.Router<Text>) {
   accounts.add_routes(edit router)
   flyer_routes.add_public_routes(edit router)
 
-  // Redrafting four full flyers takes about a second, and a delay must never be refused for that.
-  router.with(http.Options { cpu: 20s }, group => {
+  // Redrafting four full flyers can take 20 s at worst, and a delay must never be refused for that.
+  router.with(http.Options { cpu: 60s }, group => {
     product_routes.add_routes(edit group)
     flight_routes.add_routes(edit group)
     draft_routes.add_routes(edit group)

@@ -41,6 +41,7 @@ fn highest_limit(least: Deals, most: Deals, is_covered: fn(Deals) -> Bool) -> De
   claim if result is some(limit) { is_covered(limit) }
 
   if not is_covered(least) { return none }
+  if is_covered(most) { return most }
   var low = least, high = most
   while low < high {
     middle = (low + high + 1) / 2
@@ -253,14 +254,21 @@ pub fn refit(edit ledger: Ledger, offers: [Offer]) -> List<Schedule> {
   }
 
   // A deal that comes back frees its substitute's goods, which may be what another was waiting for.
-  var has_restored = true
-  while has_restored {
+  // If the tries run out, the rest keep their substitutes until the next redraft.
+  var has_restored = true, tries = 0
+  while has_restored and tries < max_restore_tries {
+    invariant restore.calls.size == tries
+
     has_restored = false
     for at, offer in offers {
+      invariant restore.calls.size == tries + at
+
       spec (was, before) = (ledger, schedules)
       if restore(edit ledger, offer, edit schedules[at]) { has_restored = true }
       proof one_is_rebooked(old ledger, was, ledger, offers, before, schedules, at)
     }
+
+    tries += offers.size
   }
 
   for at, offer in offers {
