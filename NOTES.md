@@ -1,6 +1,14 @@
 # Notes
 
 ## Open questions about the spec
+- **Did a count include cargo that wasn't yet marked as landed?** We assume not. If a clerk counts
+  70 bags off an overdue flight, and someone then marks it as landed, the books have 140 and may
+  promise them all. The alternative is to make a landing list its cargo if any of it has been counted
+  since the flight was due. Nor can a landing be backdated, so sales from its cargo before it was
+  marked stay on the books.
+- **When does the store close?** We don't know, so `after_closing` always means today's closing. Sent
+  at 00:30, it skips the new day's sales, and that day's offers stay on though the shelf has only the
+  reserve. With opening hours, such a count could be taken as the morning's.
 - **How long after an offer must the reserve hold?** An offer on Monday can empty Friday's shelf. We
   look seven days past each day of an offer. A store with rarer flights may want longer.
 - **Does the manager approve replacement offers?** We assume not, since a flight can slip at night.
@@ -13,13 +21,18 @@
 - **What should shoppers see while nothing can be saved?** With a full disk they still get that day's
   redraft. But a whole day that was never saved is later taken as one when the server was down, so
   its notices go and it shows as having run. The alternative is to show no flyer at all.
+- **Should the store follow a clock that goes back by days?** We assume that it's being put right. If
+  it was set back by mistake, days that have really passed are redrafted, and stock is written off
+  twice. The alternative is to wait for the manager to confirm the date.
+- **May shoppers learn when an offer was drafted?** Its id shows that. The alternative is a new id
+  when it's published, which staff would have to look up.
 
 ## Rules that must always hold
 1. An offer is on the flyer only if projected stock covers it without touching the store's reserve.
 2. No unit is counted toward two offers.
 3. No unit is counted after its expiry, or before its flight has come.
 4. An offer that has been published, started or not, is never changed or removed without a notice.
-   A day that has passed never changes.
+   A day that has passed never changes, except as the questions above say.
 5. Only the manager publishes, and what's published is the plan that they looked at.
 6. Shoppers see only the flyer and its notices, and can change nothing. No reply to them depends on
    drafts, stock, reserves, flights or an unused substitute, except through the offers' days.

@@ -120,10 +120,13 @@ its router.
 - The planner never leaves a shelf short that was covered before, whether it proposes a draft or
   refits the published offers, and it books just the schedules that it returns. Its search for a fit
   cuts nothing that's covered as it stands. Saving those schedules is checked at each change.
+- A refit tries to put an offer's days back at most 2,000 times, plus once for each offer. That it
+  puts any back, or finds a substitute, is only tested, and so is the time that it takes.
 
 **Proved of every route and job:**
 - None removes a published offer, alters its terms or its past notices, changes its days without
-  adding a notice, or changes a day that has passed.
+  adding a notice, or changes a day that has passed. That's by the books' date, so a clock that goes
+  back by more than a day reopens those days.
 - A flight that has landed or been canceled never changes.
 - Without signing in, the only routes are the flyers, the notices, `/login` and `/healthz`, and only
   `/login` may write. The routes that publish and withdraw are the manager's.
@@ -138,14 +141,17 @@ its router.
   shows when it was drafted.
 
 **Checked at every change,** which isn't saved if it fails: stock covers every published offer, only
-the manager publishes, the date moves only to the day on the store's clocks, and a redraft gives no
-day more of a deal than was published for it. That no route ever fails these is only tested. Until a
-new day has been saved, reads work it out on a copy, and only the last of these checks applies to
-that. So if the disk stays full over two midnights, shoppers see the first day's changes undone.
+the manager publishes, no product goes past 200 lots, the date moves only to the day on the store's
+clocks, and a redraft gives no day more of a deal than was published for it. That no route ever fails
+these is only tested. Until a new day has been saved, reads work it out on a copy, and only the last
+of these checks applies to that. So if the disk stays full over two midnights, shoppers see the first
+day's changes undone. The same goes for a clock that's put right in the last hour of a day.
 
 **Only tested:** the choice of limits, dates and substitutes, the turn of the day and a clock that's
-put right, the wording of notices and the dates shown, that a withdrawn offer stays off, signing in
-and who may call the other routes, that the plan published is the one that was read, races and
-crashes. src/town.tests plays random weeks against a model of the real shelves. It checks that
-shoppers find all that the flyer promises, that the projection agrees with it, and that a draft that
-fits is published as written. test/largest.stet runs the built server at its limits.
+put right or reset, that what was on sale on an unsaved day counts as sold, the wording and causes of
+notices and the dates shown, that a withdrawn offer stays off, signing in and who may call the other
+routes, that the plan published is the one that was read, races and crashes. src/town.tests plays
+random weeks against a model of the real shelves. It checks that shoppers find all that the flyer
+promises, that the projection agrees with it, and that a draft that fits is published as written.
+src/books.tests turns the days of random stores, with unsaved days and wrong clocks.
+test/largest.stet and test/slowest.stet run the built server at its limits.
