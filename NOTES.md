@@ -11,31 +11,17 @@
   reserve. With opening hours, such a count could be taken as the morning's.
 - **How long after an offer must the reserve hold?** An offer on Monday can empty Friday's shelf. We
   look seven days past each day of an offer. A store with rarer flights may want longer.
-- **Does the manager approve replacement offers?** We assume not, since a flight can slip at night.
-  A replacement never goes beyond the days, amounts and substitute that the manager published.
-- **What is a limit?** We take it as a number of deals a day for the whole store. Nobody enters how
-  many households there are, so a limit for each household couldn't be projected.
-- **May a delay cut an offer on the same day?** We let today's terms stand while today's shelf holds
-  them and the reserve, since shoppers may be on their way. So a delay can leave a later day's
-  reserve short by up to today's deals.
-- **What should shoppers see while nothing can be saved?** With a full disk they still get that day's
-  redraft. But a whole day that was never saved is later taken as one when the server was down, so
-  its notices go and it shows as having run. The alternative is to show no flyer at all.
-- **Should the store follow a clock that goes back by days?** We assume that it's being put right. If
-  it was set back by mistake, days that have really passed are redrafted, and stock is written off
-  twice. The alternative is to wait for the manager to confirm the date.
-- **May shoppers learn when an offer was drafted?** Its id shows that. The alternative is a new id
-  when it's published, which staff would have to look up.
 
 ## Rules that must always hold
 1. An offer is on the flyer only if projected stock covers it without touching the store's reserve.
 2. No unit is counted toward two offers.
 3. No unit is counted after its expiry, or before its flight has come.
 4. An offer that has been published, started or not, is never changed or removed without a notice.
-   A day that has passed never changes, except as the questions above say.
+   A day that has passed never changes, except after an unsaved day or a clock that goes back (below).
 5. Only the manager publishes, and what's published is the plan that they looked at.
 6. Shoppers see only the flyer and its notices, and can change nothing. No reply to them depends on
-   drafts, stock, reserves, flights or an unused substitute, except through the offers' days.
+   drafts, stock, reserves, flights or an unused substitute, except through the offers' days. An
+   offer's id may show when it was drafted.
 
 ## Other rules
 - A count is taken as the morning's stock, so the whole day's sales are still to come off it, unless
@@ -46,11 +32,17 @@
   store follows it, but stock that was written off meanwhile has to be counted again, and a product
   that was touched meanwhile loses up to two more days' sales. Offers in a week that's then no
   longer open go off, with a notice, and come back if stock allows when it opens. Reads show this at
-  once, and it's saved by the next write or on the hour.
+  once, and it's saved by the next write or on the hour. If the clock was set back by mistake, days
+  that have really passed are redrafted, and their stock is written off twice.
 - A clock that shows a date before 2025 is taken to have been reset. The store stays on the last day
   that it saved until the clock is set.
 - Cargo is counted on from the morning after its flight, even once it has landed. A count replaces
   all stock, so mark a flight as landed before counting shelves that hold its cargo.
+- A limit is a number of deals each day for the whole store, and not for each household.
+- Replacements need no approval. They never go beyond the days, amounts and substitute that the
+  manager published.
+- Today's terms stand while today's shelf holds them and the reserve, since shoppers may be on their
+  way. So a delay can leave a later day's reserve short by up to today's deals.
 - When stock is short, offers that have started get it first, then those of earlier weeks, and then
   those drafted first. No offer is cut to restore another or to supply a substitute.
 - A day that an offer lost or had limited is put back only when stock covers all that was published
@@ -61,5 +53,7 @@
   shelf is short of a product, every offer with that product stops for the day.
 - A withdrawn offer never comes back, and still counts toward its flyer's 100.
 - A draft's `daily_limit` must be below its extra demand. Usual sales are still counted in full.
+- While nothing can be saved, as with a full disk, shoppers still get the flyer with that day's
+  redraft. If the whole day goes unsaved, its notices are lost.
 - On days that were never saved, as when the server was down, offers are taken to have run as the
   flyer had them. Whatever that day's redraft would have put on sale counts as sold too.
