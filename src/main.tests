@@ -79,8 +79,13 @@ fn stock(clerk: TestClient, sku: Str, units: Int, usual: Int = 0, reserve: Int =
   recount(clerk, sku, units)
 }
 
-fn recount(clerk: TestClient, sku: Str, units: Int) {
-  expect clerk.put("/products/{sku}/stock", "\{\"lots\":[\{\"units\":{units}}]}").status() == 200
+// `more` has any other fields, each after a comma.
+fn send_count(clerk: TestClient, sku: Str, units: Int, more: Str = "") -> Reply {
+  clerk.put("/products/{sku}/stock", "\{\"lots\":[\{\"units\":{units}}]{more}}")
+}
+
+fn recount(clerk: TestClient, sku: Str, units: Int, more: Str = "") {
+  expect send_count(clerk, sku, units, more).status() == 200
 }
 
 test "the projection follows usual sales and expiry dates" with scenarios {
@@ -346,6 +351,99 @@ test "a draft keeps its own limit, and starts tomorrow at the earliest" with sce
     form = draft_form(deal("Rice", ["rice"], 10), `,"ends":"2027-03-03","daily_limit":4`)
     expect clerk.post("/flyers/2027-03-01/drafts", form).status() == 201
     expect days_at(clerk.get("/flyers/2027-03-01/plan"), "proposals.0.days") == "2 Rice/4, 3 Rice/4"
+  })
+}
+
+const without_cargo = `,"without_cargo":true`
+
+// The store has no flour or rice, and 70 bags of flour are due on Friday the 5th. Returns the
+// flight's path.
+fn await_flour(clerk: TestClient) -> Text {
+  for sku in ["flour", "rice"] { stock(clerk, sku, 0) }
+  _ = draft(clerk, deal("Flour", ["flour"], 20))
+  expect_flight(clerk, 5, "flour", 70)
+}
+
+fn units_in_store(clerk: TestClient, sku: Str) -> Int {
+  product = clerk.get("/products/{sku}")
+  List.filled_by(product.int_at("lots.size"), at => product.int_at("lots.{at}.units")).sum()
+}
+
+// The same limit on each of these days of March, as `days_at` puts it.
+fn flour_days(first: Int, last: Int, limit: Int) -> Text {
+  List.filled_by(last - first + 1, at => "{first + at} Flour/{limit}").join(", ")
+}
+
+test "cargo can't be counted until its flight is marked as landed" with scenarios {
+  with_server(() => {
+    clerk = hire(log_in("mary"), "carl")
+    flight = await_flour(clerk)
+    wait(5 * day)
+
+    refusal = send_count(clerk, "flour", 70)
+    expect refusal.status() == 409 and refusal.text_at("error") == "flight_not_landed"
+    for words in ["Freighter", flight.trim_prefix("/flights/"), "landed", "without_cargo: true"] {
+      expect refusal.text_at("message").contains(words)
+    }
+
+    expect units_in_store(clerk, "flour") == 0
+
+    expect clerk.post("{flight}/land", `{}`).status() == 200
+    recount(clerk, "flour", 70)
+    expect units_in_store(clerk, "flour") == 70
+    expect days_at(clerk.get("{next_week}/plan"), "proposals.0.days") == flour_days(8, 14, 10)
+  })
+}
+
+test "from a flight's due day, a count has to say that it's without the cargo" with scenarios {
+  with_server(() => {
+    clerk = log_in("mary")
+    flight = await_flour(clerk)
+    wait(3 * day)
+    for sku in ["flour", "rice"] { recount(clerk, sku, 4) }
+    wait(day)
+    expect send_count(clerk, "flour", 4).text_at("error") == "flight_not_landed"
+    expect send_count(clerk, "flour", 4, `,"without_cargo":false`).status() == 409
+    recount(clerk, "flour", 4, without_cargo)
+    recount(clerk, "rice", 4)
+    wait(day)
+    recount(clerk, "rice", 4)
+    recount(clerk, "rice", 5, without_cargo)
+
+    expect clerk.post("{flight}/land", `{}`).status() == 200
+    expect units_in_store(clerk, "flour") == 74 and units_in_store(clerk, "rice") == 5
+  })
+}
+
+test "a flight that's canceled or put off no longer holds up a count" with scenarios {
+  is_canceled = each(true, false)
+  with_server(() => {
+    clerk = log_in("mary")
+    flight = await_flour(clerk)
+    wait(5 * day)
+    move_flight(clerk, flight, 6)
+    expect send_count(clerk, "flour", 4).status() == 409
+
+    if is_canceled {
+      expect clerk.post("{flight}/cancel", "").status() == 200
+    } else {
+      move_flight(clerk, flight, 7)
+    }
+
+    recount(clerk, "flour", 4)
+  })
+}
+
+test "when one clerk counts cargo as another lands it, the books have it once" with scenarios {
+  with_server(() => {
+    clerk = log_in("mary")
+    flight = await_flour(clerk)
+    wait(4 * day)
+    _ = simulate(only: [], () => tasks.map_index(2, at => {
+      if at == 0 { send_count(clerk, "flour", 70) } else { clerk.post("{flight}/land", `{}`) }
+    }))
+
+    expect units_in_store(clerk, "flour") == 70
   })
 }
 
