@@ -14,6 +14,12 @@ pub type FlightStatus = expected | landed | canceled
 // Once a flight has landed, `due` is the day that it did.
 pub data Flight { name: Name, due: Day, cargo: Cargo, status: FlightStatus = :expected }
 
+pub fn Flight.carries(self, sku: Str) -> Bool {
+  claim result == any line in @cargo { line.sku == sku }
+
+  @cargo.any(line => line.sku == sku)
+}
+
 pub data FlightIndexes { expected: store.Index<Int> }
 
 pub FlightIndexes is store.Indexes<Text, Flight> {

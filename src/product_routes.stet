@@ -78,12 +78,11 @@ data CountForm is Json { lots: LotForms, after_closing: Bool = false }
 
 fn count(caller: SignedIn<Text>, request: Request, sku: Sku, form: CountForm) -> Response {
   books.write(request, caller, (state, _) => {
-    var product = error.found(state.product(sku))
+    _ = error.found(state.products.get(sku))
     lots = form.lots.map(lot => Lot(lot.units, state.today, lot.expires))
-    product.count(lots, form.after_closing)
-    state.products.put(sku, product)
+    state.count(sku, lots, form.after_closing)
     redraft.after_change(edit state, :low_stock)
-    http.json_of(200, view(sku, product))
+    http.json_of(200, view(sku, state.known_product(sku)))
   })
 }
 

@@ -41,6 +41,26 @@ pub fn State.known_product(self, sku: Str) -> Product {
   @product(sku) else panic("a SKU is checked when it's entered, and no product is ever removed")
 }
 
+// Says that a product is on an awaited flight that's due today or earlier.
+spec fn State.may_have_landed(self, sku: Str) -> Bool {
+  any id: Text {
+    @flights.row(id) is some(flight)
+      and flight.status is :expected
+      and flight.due <= @today
+      and flight.carries(sku)
+  }
+}
+
+// Replaces a product's stock with what a clerk found. package.stet allows no other way to.
+pub fn State.count(edit self, sku: Str, lots: [Lot], is_after_closing: Bool) {
+  // Otherwise the same goods could be both in the count and still to come.
+  claim fails == (old self).may_have_landed(sku)
+
+  var product = @known_product(sku)
+  product.count(lots, is_after_closing)
+  @products.put(sku, product)
+}
+
 // The offers in the open weeks with their ids, by week and then in the order they were drafted.
 pub fn State.open_offers(self) -> List<(Text, Offer)> {
   @open_weeks().flat_map(

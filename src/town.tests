@@ -27,6 +27,7 @@ pub data Idea {
 
 pub type Step =
   | count(Item, [Batch; 2], is_after_closing: Bool)
+  | unload_and_count(Item)
   | book_flight([(Item, Batch); 2], Soon)
   | delay(Few)
   | bring_forward(Few)
@@ -282,6 +283,43 @@ fn Town.move_flight(edit self, at: Int, due: Int) {
   expect @manager.patch(@flights[at].path, form.finish()).status() == 200
 }
 
+// Returns whether the flight is due or overdue, and has some of the item.
+fn Flight.may_have_brought(self, item: Item, today: Int) -> Bool {
+  @due <= today and @lines.any(line => line.item == item)
+}
+
+fn Town.unload(edit self, flight: Flight) {
+  for line in flight.lines {
+    shelve(edit @shelves[line.item], line.units, @today + 1, line.expires)
+  }
+}
+
+// The planes that were due with an item have come. A clerk counts it, cargo and all, before anyone
+// has marked them as landed, and counts again afterward only if that was refused.
+fn Town.unload_and_count(edit self, item: Item) {
+  arrived = @flights.filter(flight => flight.may_have_brought(item, @today))
+  @flights.retain(flight => not arrived.has(flight))
+  for flight in arrived { @unload(flight) }
+
+  today = @today
+  for edit unit in @shelves[item] { unit.first = today }
+  @has_traded[item] = false
+  lots = @shelves[item]
+    .chunks_by(unit => unit.last)
+    .map(units => CountedLot { units: units.size, expires: date(units[0].last) })
+
+  form = json.object().put("lots", lots).finish()
+  reply = @manager.put("/products/{item}/stock", form)
+  for flight in arrived {
+    expect @manager.post("{flight.path}/land", `{}`).status() == 200
+  }
+
+  if reply.status() != 200 {
+    expect reply.text_at("error") == "flight_not_landed" and not arrived.is_empty()
+    expect @manager.put("/products/{item}/stock", form).status() == 200
+  }
+}
+
 fn Town.act(edit self, step: Step) {
   match step {
     :count(item, batches, is_after_closing) => {
@@ -298,6 +336,7 @@ fn Town.act(edit self, step: Step) {
       form = json.object().put("lots", lots).put("after_closing", is_after_closing)
       expect @manager.put("/products/{item}/stock", form.finish()).status() == 200
     }
+    :unload_and_count(item) => @unload_and_count(item)
     :book_flight(cargo, days) => {
       due = @today + days
       lines = cargo.map(((item, batch)) => Line {
@@ -324,10 +363,7 @@ fn Town.act(edit self, step: Step) {
     :land(units) => if not @flights.is_empty() {
       var flight = @flights.remove(0)
       flight.lines[0].units = units else flight.lines[0].units
-      for line in flight.lines {
-        shelve(edit @shelves[line.item], line.units, @today + 1, line.expires)
-      }
-
+      @unload(flight)
       form = json.object().put("cargo", flight.cargo())
       expect @manager.post("{flight.path}/land", form.finish()).status() == 200
     }
