@@ -1,11 +1,6 @@
 # Notes
 
 ## Open questions about the spec
-- **Did a count include cargo that wasn't yet marked as landed?** We assume not. If a clerk counts
-  70 bags off an overdue flight, and someone then marks it as landed, the books have 140 and may
-  promise them all. The alternative is to make a landing list its cargo if any of it has been counted
-  since the flight was due. Nor can a landing be backdated, so sales from its cargo before it was
-  marked stay on the books.
 - **When does the store close?** We don't know, so `after_closing` always means today's closing. Sent
   at 00:30, it skips the new day's sales, and that day's offers stay on though the shelf has only the
   reserve. With opening hours, such a count could be taken as the morning's.
@@ -22,6 +17,8 @@
 6. Shoppers see only the flyer and its notices, and can change nothing. No reply to them depends on
    drafts, stock, reserves, flights or an unused substitute, except through the offers' days. An
    offer's id may show when it was drafted.
+7. Cargo that's due is never both in a count and still awaited, unless the clerk said that the count
+   was without it.
 
 ## Other rules
 - A count is taken as the morning's stock, so the whole day's sales are still to come off it, unless
@@ -36,8 +33,9 @@
   that have really passed are redrafted, and their stock is written off twice.
 - A clock that shows a date before 2025 is taken to have been reset. The store stays on the last day
   that it saved until the clock is set.
-- Cargo is counted on from the morning after its flight, even once it has landed. A count replaces
-  all stock, so mark a flight as landed before counting shelves that hold its cargo.
+- Cargo is counted on from the morning after its flight, even once it has landed.
+- A flight carries each product that has a line in its cargo, even one of no units or past its date.
+  If several flights hold up a count, the refusal names the one that was due first.
 - A limit is a number of deals each day for the whole store, and not for each household.
 - Replacements need no approval. They never go beyond the days, amounts and substitute that the
   manager published.

@@ -49,6 +49,14 @@ The flyer now has a notice like this one:
 - **Stock** counts through its expiry date. Cargo counts from the morning after its flight is due. A
   flight that isn't marked as landed by midnight is overdue, and counts for nothing until it lands
   or is given a new date.
+- **A count** replaces a product's stock, and the service can't know what was counted. So while the
+  product is on an awaited flight that's due today or earlier, a count gets 409 `flight_not_landed`.
+  Mark the flight as landed and then count, or send `without_cargo: true` to say that the count holds
+  none of its cargo. That leaves two limits:
+  - A flight that comes early must be marked before its goods are counted, or the books have them
+    twice. The same goes for a flight, or a line of its cargo, that hasn't been entered yet.
+  - A flight that's marked days late needs a count afterward, since what has sold of its cargo is
+    still on the books.
 - **A draft that doesn't fit** gets the longest run of its days on which at least half of its demand
   is covered, with the highest limit that fits. Failing that it gets a lower limit, or is held.
   Drafts get stock in the order they were written, and start tomorrow at the earliest.
@@ -69,7 +77,7 @@ field. An error is `{"error": code, "message": …}`. To make a write safe to re
 | | `POST /login` | `{name, password}`, which gives a bearer `token` |
 | | `GET /healthz` | |
 | Staff | `PUT /products/:sku` | `{name, usual_sales, reserve}`, with seven days of sales from Monday |
-| | `PUT /products/:sku/stock` | `{lots: [{units, expires?}], after_closing?}`, which replaces the stock |
+| | `PUT /products/:sku/stock` | `{lots: [{units, expires?}], after_closing?, without_cargo?}` |
 | | `GET /products`, `GET /products/:sku` | For the list's next page, pass its `next` as `?from=` |
 | | `GET /products/:sku/projection` | The next 35 days, with the published offers |
 | | `POST /flights` | `{name, due, cargo: [{sku, units, expires?}]}` |
@@ -93,8 +101,8 @@ put it in the draft. A draft that's held stays a draft, and can be published lat
 This week's flyer and the next three are open, with up to 100 offers each and 8 goods in a deal.
 There may be 20,000 products, and 50 awaited flights of 2,000 lines. A product may have 50 lots in
 a count, 50 on flights and 200 in the store. A landing that would go past that gets 409
-`too_many_lots`, and a count makes room. With all of that in use, a delay that hits every offer
-takes about two seconds, or up to twenty if all of its products have all of their lots.
+`too_many_lots`, and a count `without_cargo` makes room. With all of that in use, a delay that hits
+every offer takes about two seconds, or up to twenty if all of its products have all of their lots.
 
 ## What's proved, and what's tested
 
@@ -117,6 +125,9 @@ its router.
 - A lot keeps the units and the expiry date that it's made with, through a count or a landing, and
   the passing of days adds no unit and moves no date. The first day's sales come off. Those of any
   further days, and making the lots from a request, are only tested.
+- A count of a known product is refused just when it's on an awaited flight that's due today or
+  earlier, and the count isn't `without_cargo`. Reading that field from the request, and the
+  refusal's words, are only tested.
 - The planner never leaves a shelf short that was covered before, whether it proposes a draft or
   refits the published offers, and it books just the schedules that it returns. Its search for a fit
   cuts nothing that's covered as it stands. Saving those schedules is checked at each change.

@@ -132,7 +132,7 @@ fn land(caller: SignedIn<Text>, request: Request, id: Str, form: Landing) -> Res
       var product = state.known_product(line.sku)
       if product.lots.size >= max_lots_in_store {
         fail error.conflict(
-          "cargo[{at}] would give its product too many lots, so count that product first",
+          "cargo[{at}] would give its product too many lots, so first count it with without_cargo",
           code: "too_many_lots",
         )
       }

@@ -434,6 +434,20 @@ test "a flight that's canceled or put off no longer holds up a count" with scena
   })
 }
 
+test "a count without the cargo makes room for a landing with too many lots" with scenarios {
+  with_server(() => {
+    clerk = log_in("mary")
+    stock(clerk, "flour", 1)
+    expect land_lots(clerk, 199).status() == 200
+    flight = expect_flight(clerk, 1, "flour", 70)
+    expect clerk.post("{flight}/land", `{}`).text_at("message").contains("without_cargo")
+
+    recount(clerk, "flour", 200, without_cargo)
+    expect clerk.post("{flight}/land", `{}`).status() == 200
+    expect units_in_store(clerk, "flour") == 270
+  })
+}
+
 test "when one clerk counts cargo as another lands it, the books have it once" with scenarios {
   with_server(() => {
     clerk = log_in("mary")

@@ -9,6 +9,7 @@ import ./days { date_of }
 import ./product { Name, Product, Sku, max_lots }
 import ./redraft
 import ./shelf { Lot, Units, UsualSales }
+import ./state { FlightNotLanded }
 
 pub fn add_routes(edit router: http.Router<Text>) {
   router.read("GET /products", list)
@@ -74,13 +75,26 @@ fn save(caller: SignedIn<Text>, request: Request, sku: Sku, form: ProductForm) -
 
 data LotForm is Json { units: Units, expires: Date? }
 type LotForms = List<LotForm> where it.size <= max_lots, "may have at most 50 lots"
-data CountForm is Json { lots: LotForms, after_closing: Bool = false }
+data CountForm is Json { lots: LotForms, after_closing: Bool = false, without_cargo: Bool = false }
+
+// An error.Error's message is logged, so it can't hold a flight's name. This has the same fields.
+data Refusal is Json { error: Text, message: Text }
+
+fn refuse_count(flight: FlightNotLanded) -> Response {
+  message = "This product is on the flight \"{flight.name}\" ({flight.id}), which is due. "
+    + "Mark it as landed and then count, or send without_cargo: true if the count holds none of "
+    + "its cargo."
+  http.json(409, json.encode(Refusal { error: "flight_not_landed", message }))
+}
 
 fn count(caller: SignedIn<Text>, request: Request, sku: Sku, form: CountForm) -> Response {
   books.write(request, caller, (state, _) => {
     _ = error.found(state.products.get(sku))
     lots = form.lots.map(lot => Lot(lot.units, state.today, lot.expires))
-    state.count(sku, lots, form.after_closing)
+    state.count(sku, lots, form.after_closing, form.without_cargo) catch flight {
+      return refuse_count(flight)
+    }
+
     redraft.after_change(edit state, :low_stock)
     http.json_of(200, view(sku, state.known_product(sku)))
   })

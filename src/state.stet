@@ -51,10 +51,26 @@ spec fn State.may_have_landed(self, sku: Str) -> Bool {
   }
 }
 
+pub data FlightNotLanded { id: Text, name: Text }
+
 // Replaces a product's stock with what a clerk found. package.stet allows no other way to.
-pub fn State.count(edit self, sku: Str, lots: [Lot], is_after_closing: Bool) {
+pub fn State.count(
+  edit self,
+  sku: Str,
+  lots: [Lot],
+  is_after_closing: Bool,
+  is_without_cargo: Bool,
+) {
   // Otherwise the same goods could be both in the count and still to come.
-  claim fails == (old self).may_have_landed(sku)
+  claim fails == (not is_without_cargo and (old self).may_have_landed(sku))
+
+  if not is_without_cargo {
+    for (id, flight) in @flights.all_by(it => it.expected).to_list() {
+      if flight.due <= @today and flight.carries(sku) {
+        fail FlightNotLanded { id, name: flight.name }
+      }
+    }
+  }
 
   var product = @known_product(sku)
   product.count(lots, is_after_closing)

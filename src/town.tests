@@ -333,7 +333,11 @@ fn Town.act(edit self, step: Step) {
         lots.push(CountedLot { units: batch.units, expires: date(expires) })
       }
 
-      form = json.object().put("lots", lots).put("after_closing", is_after_closing)
+      is_cargo_due = @flights.any(flight => flight.may_have_brought(item, @today))
+      form = json.object()
+        .put("lots", lots)
+        .put("after_closing", is_after_closing)
+        .put("without_cargo", is_cargo_due)
       expect @manager.put("/products/{item}/stock", form.finish()).status() == 200
     }
     :unload_and_count(item) => @unload_and_count(item)
