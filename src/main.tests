@@ -2,6 +2,7 @@
 // 2027-03-01, just after 09:00 UTC.
 import json
 import tasks
+import time
 import server/access_test { Customer }
 import server/request_search
 import server/two_worlds
@@ -701,6 +702,42 @@ test "an offer stops at once, with a notice, if today's shelf can't meet it" wit
     expect notice(0)
       == "Stock is lower than we need, so our offer of Curry has changed. "
         + "Tue 9 Mar to Wed 10 Mar: not on offer."
+  })
+}
+
+const after_closing = `,"after_closing":true`
+
+// Publishes ten bags of flour a day through next week, and waits until this long after the
+// midnight that begins Tuesday the 9th.
+fn run_flour_until_tuesday(time_of_day: Duration) -> TestClient {
+  manager = log_in("mary")
+  stock(manager, "flour", 200, usual: 2, reserve: 5)
+  publish_in(manager, next_week, deal("Flour", ["flour"], 10))
+  midnight = time.parse("2027-03-09T00:00:00-05:00") else panic("that's a time")
+  wait(midnight + time_of_day - Clock.now())
+  manager
+}
+
+test "a closing count is last night's before noon, and today's from then on" with scenarios {
+  time_of_day = each(30m, 11h + 59m, 12h, 23h + 59m)
+  with_server(() => {
+    recount(run_flour_until_tuesday(time_of_day), "flour", 5, after_closing)
+    if time_of_day < 12h {
+      expect on_flyer(0) == "8 Flour"
+      expect notice(0).ends_with("changed. Tue 9 Mar to Sun 14 Mar: not on offer.")
+    } else {
+      expect on_flyer(0) == "8 Flour, 9 Flour"
+      expect notice(0).ends_with("Wed 10 Mar to Sun 14 Mar: not on offer.")
+    }
+  })
+}
+
+test "a closing count is last night's if the clock has stepped back over midnight" with scenarios {
+  with_server(() => {
+    clerk = run_flour_until_tuesday(30m)
+    move_clock(-hour)
+    recount(clerk, "flour", 5, after_closing)
+    expect on_flyer(0) == "8 Flour"
   })
 }
 
