@@ -14,6 +14,12 @@ pub fn day_at(moment: Moment) -> Day {
   settings.Given<zone.Zone>.get().to_local(moment).date.day_number()
 }
 
+// Returns whether the store's clocks have reached noon of `day`. It can't have closed before then.
+pub fn is_past_noon(day: Day, moment: Moment) -> Bool {
+  local = settings.Given<zone.Zone>.get().to_local(moment)
+  (local.date.day_number(), Int(local.time.hour)) >= (day, 12)
+}
+
 // Day 4, which was 1970-01-05, was a Monday.
 pub spec fn days_since_monday(day: Day) -> Int { (day - 4).floor_mod(7) }
 

@@ -1111,7 +1111,7 @@ test "whatever happens, shoppers find what the flyer promises" (steps: [Step; 14
     var store = Town()
     (dry, fresh) = (Batch { units: 80, life: none }, Batch { units: 30, life: 9 })
     for item in 0..3 {
-      store.take_step(:count(item, [dry, fresh], is_after_closing: false))
+      store.take_step(:count(item, [dry, fresh], closing_count_at: none))
     }
 
     store.take_step(:book_flight([(2, Batch { units: 60, life: 9 }), (1, dry)], 2))

@@ -33,6 +33,11 @@ pub fn Product.new(name: Name, usual_sales: UsualSales, reserve: Units, today: D
   Product { name, usual_sales, reserve, as_of: today }
 }
 
+// The day whose sales a count has said are over, if any.
+pub fn Product.closed_day(self) -> Day? {
+  if @is_counted_after_closing { @as_of } else { none }
+}
+
 // The units that shoppers have yet to buy on the day `as_of`.
 pub spec fn Product.still_wanted(self) -> Int {
   if @is_counted_after_closing { 0 } else { @usual_sales[days_since_monday(@as_of)] + @on_offer }

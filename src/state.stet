@@ -4,7 +4,7 @@ part coverage
 import error
 import server/saved_state { Tx }
 import server/store
-import ./days { Day, day_at, days_since_monday, monday_of }
+import ./days { Day, day_at, days_since_monday, is_past_noon, monday_of }
 import ./flight { Flight, FlightIndexes, cargo_supply }
 import ./ledger { Ledger }
 import ./offer { Draft, Offer, no_days }
@@ -146,6 +146,14 @@ pub State is saved_state.Stored {
 
     adds_no_offer = offers.all_changes(before.offers, (_, was, _) => was is not none)
     tx.guard_rule("only the manager publishes", adds_no_offer or tx.role >= manager_role)
+
+    // Otherwise the books would skip a day's sales, and its offers would stay on with no stock.
+    closes_after_noon = products.all_changes(before.products, (_, was, now) => {
+      day = now?.closed_day() else return true
+      was?.closed_day() == day or is_past_noon(day, tx.now)
+    })
+
+    tx.guard_rule("a day's sales aren't taken as over before its noon", closes_after_noon)
 
     // Every redraft pays for each lot. A product from before this rule may keep those that it has.
     has_few_lots = products.all_changes(before.products, (_, was, now) => {

@@ -137,6 +137,28 @@ test "a product's lots in the store are limited" {
   })
 }
 
+fn counted_after_closing(day: Day) -> Product {
+  var tea = Product("Tea", [1; 7], 0, day)
+  tea.count([Lot(9, day, none)], is_after_closing: true)
+  tea
+}
+
+test "a day's sales aren't taken as over before its noon" {
+  (hours, was_closed_on) = (each(-1, 0, 11, 12, 23), each(monday - 1, monday))
+  var before = State { today: monday }
+  before.products.put("tea", counted_after_closing(was_closed_on))
+
+  now = date_of(monday).start_of_day() + 1h * hours
+  var after = copy before, tx = saved_state.fake_tx("mary", now, manager_role)
+  var tea = counted_after_closing(monday)
+  tea.reserve = 1
+  after.products.put("tea", tea)
+  saved_state.run_rules(before, after, edit tx)
+
+  // A product from before this rule may keep the count that it has.
+  expect (tx.broken_rule is none) == (hours >= 12 or was_closed_on == monday)
+}
+
 fn stock_and_publish(edit state: State) {
   count_flour(edit state, 85)
   add_next_week(edit state)

@@ -12,6 +12,7 @@ pub type Soon = Int where 0 <= it <= 9
 pub type Amount = Int where 0 <= it <= 150
 pub type Week = Int where 0 <= it <= 3
 pub type Weekday = Int where 0 <= it <= 6
+pub type Hour = Int where 4 <= it <= 23
 
 pub data Batch { units: Amount, life: Soon? }
 pub data Meal { goods: [(Item, Few); 2], demand: Few }
@@ -26,7 +27,7 @@ pub data Idea {
 }
 
 pub type Step =
-  | count(Item, [Batch; 2], is_after_closing: Bool)
+  | count(Item, [Batch; 2], closing_count_at: Hour?)
   | unload_and_count(Item)
   | book_flight([(Item, Batch); 2], Soon)
   | delay(Few)
@@ -63,10 +64,11 @@ data Projection is Json { days: List<Morning> }
 // An offer as shoppers last saw it.
 data Seen { path: Text, days: List<Sale>, notice_count: Int }
 
-// Days are counted from Monday 2027-03-01.
+// Days are counted from Monday 2027-03-01, and the first step of each is at 04:00.
 pub type Town {
   manager: TestClient,
   today: Int = 0,
+  hour: Hour = 4,
   shelves: List<List<Unit>> = [[], [], []],
   taken_today: [Int; 3] = [0; 3],  // by the offers that opened, even if they've since stopped
   has_traded: [Bool; 3] = [false; 3],
@@ -266,7 +268,8 @@ fn Town.pass_day(edit self, is_server_down_overnight: Bool) {
   }
 
   if is_server_down_overnight { power_loss() }
-  wait(day)
+  wait(day - 1h * (@hour - 4))
+  @hour = 4
   if is_server_down_overnight { start([]) }
   @today += 1
   if @today % 7 == 0 { @manager = log_in() }  // A session lasts only 30 days.
@@ -322,9 +325,17 @@ fn Town.unload_and_count(edit self, item: Item) {
 
 fn Town.act(edit self, step: Step) {
   match step {
-    :count(item, batches, is_after_closing) => {
-      if is_after_closing { @serve_shoppers(item) }
-      @has_traded[item] = is_after_closing
+    :count(item, batches, closing_count_at) => {
+      if closing_count_at is some(hour) and hour > @hour {
+        wait(1h * (hour - @hour))
+        @hour = hour
+      }
+
+      // A closing count that's sent in the morning is last night's, so shoppers are still to come.
+      is_after_closing = closing_count_at is not none
+      has_traded = is_after_closing and @hour >= 12
+      if has_traded { @serve_shoppers(item) }
+      @has_traded[item] = has_traded
       @shelves[item].clear()
       var lots = List<CountedLot>()
       for batch in batches {
