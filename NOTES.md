@@ -1,9 +1,6 @@
 # Notes
 
 ## Open questions about the spec
-- **When does the store close?** We don't know, so `after_closing` always means today's closing. Sent
-  at 00:30, it skips the new day's sales, and that day's offers stay on though the shelf has only the
-  reserve. With opening hours, such a count could be taken as the morning's.
 - **How long after an offer must the reserve hold?** An offer on Monday can empty Friday's shelf. We
   look seven days past each day of an offer. A store with rarer flights may want longer.
 
@@ -22,7 +19,9 @@
 
 ## Other rules
 - A count is taken as the morning's stock, so the whole day's sales are still to come off it, unless
-  it says `after_closing`. A count at noon therefore errs on the low side.
+  it says `after_closing` from noon on. A plain count at midday therefore errs on the low side.
+- While the store is on a later day than its clocks (see below), that day's noon hasn't come. So any
+  `after_closing` count is then taken as the morning's.
 - Between counts, stock is assumed to sell as projected, soonest expiry first. Sales that a bare
   shelf missed aren't made up later.
 - If the clock goes back by one day, the store stays on the later day. If it goes back further, the

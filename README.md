@@ -57,6 +57,9 @@ The flyer now has a notice like this one:
     twice. The same goes for a flight, or a line of its cargo, that hasn't been entered yet.
   - A flight that's marked days late needs a count afterward, since what has sold of its cargo is
     still on the books.
+- **A count that says `after_closing`** has no more of today's sales to come off it, if it's sent
+  from noon on the store's clocks. Before noon it's taken as last night's, just as if it didn't say
+  so.
 - **A draft that doesn't fit** gets the longest run of its days on which at least half of its demand
   is covered, with the highest limit that fits. Failing that it gets a lower limit, or is held.
   Drafts get stock in the order they were written, and start tomorrow at the earliest.
@@ -152,9 +155,9 @@ its router.
   shows when it was drafted.
 
 **Checked at every change,** which isn't saved if it fails: stock covers every published offer, only
-the manager publishes, no product goes past 200 lots, the date moves only to the day on the store's
-clocks, and a redraft gives no day more of a deal than was published for it. That no route ever fails
-these is only tested. Until a new day has been saved, reads work it out on a copy, and only the last
+the manager publishes, no product goes past 200 lots, no day's sales are taken as over before its
+noon, the date moves only to the day on the store's clocks, and a redraft gives no day more of a deal
+than was published for it. That no route ever fails these is only tested. Until a new day has been saved, reads work it out on a copy, and only the last
 of these checks applies to that. So if the disk stays full over two midnights, shoppers see the first
 day's changes undone. The same goes for a clock that's put right in the last hour of a day.
 

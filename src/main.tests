@@ -80,6 +80,9 @@ fn stock(clerk: TestClient, sku: Str, units: Int, usual: Int = 0, reserve: Int =
   recount(clerk, sku, units)
 }
 
+const after_closing = `,"after_closing":true`
+const without_cargo = `,"without_cargo":true`
+
 // `more` has any other fields, each after a comma.
 fn send_count(clerk: TestClient, sku: Str, units: Int, more: Str = "") -> Reply {
   clerk.put("/products/{sku}/stock", "\{\"lots\":[\{\"units\":{units}}]{more}}")
@@ -109,9 +112,10 @@ test "stock runs down at the store's midnight, unless it was counted after closi
   with_server(() => {
     clerk = log_in("mary")
     for sku in ["rice", "tea"] { stock(clerk, sku, 20, usual: 4) }
-    _ = clerk.put("/products/tea/stock", `{"lots":[{"units":20}],"after_closing":true}`)
+    wait(14 * hour)
+    recount(clerk, "tea", 20, after_closing)
 
-    wait(19 * hour)
+    wait(5 * hour)
     expect clerk.get("/products/rice").int_at("lots.0.units") == 20
     wait(2 * hour)
     expect clerk.get("/products").int_at("products.0.lots.0.units") == 16
@@ -354,8 +358,6 @@ test "a draft keeps its own limit, and starts tomorrow at the earliest" with sce
     expect days_at(clerk.get("/flyers/2027-03-01/plan"), "proposals.0.days") == "2 Rice/4, 3 Rice/4"
   })
 }
-
-const without_cargo = `,"without_cargo":true`
 
 // The store has no flour or rice, and 70 bags of flour are due on Friday the 5th. Returns the
 // flight's path.
@@ -705,8 +707,6 @@ test "an offer stops at once, with a notice, if today's shelf can't meet it" wit
   })
 }
 
-const after_closing = `,"after_closing":true`
-
 // Publishes ten bags of flour a day through next week, and waits until this long after the
 // midnight that begins Tuesday the 9th.
 fn run_flour_until_tuesday(time_of_day: Duration) -> TestClient {
@@ -714,7 +714,7 @@ fn run_flour_until_tuesday(time_of_day: Duration) -> TestClient {
   stock(manager, "flour", 200, usual: 2, reserve: 5)
   publish_in(manager, next_week, deal("Flour", ["flour"], 10))
   midnight = time.parse("2027-03-09T00:00:00-05:00") else panic("that's a time")
-  wait(midnight + time_of_day - Clock.now())
+  wait(midnight + time_of_day - Clock.now() + 1ms)  // A wait may end up to 1 ms short.
   manager
 }
 

@@ -5,7 +5,7 @@ import time { Date }
 import server/http { Request, Response, SignedIn }
 import server/verbs { Verbs }
 import ./books
-import ./days { date_of }
+import ./days { date_of, is_past_noon }
 import ./product { Name, Product, Sku, max_lots }
 import ./redraft
 import ./shelf { Lot, Units, UsualSales }
@@ -88,10 +88,13 @@ fn refuse_count(flight: FlightNotLanded) -> Response {
 }
 
 fn count(caller: SignedIn<Text>, request: Request, sku: Sku, form: CountForm) -> Response {
-  books.write(request, caller, (state, _) => {
+  books.write(request, caller, (state, tx) => {
     _ = error.found(state.products.get(sku))
     lots = form.lots.map(lot => Lot(lot.units, state.today, lot.expires))
-    state.count(sku, lots, form.after_closing, form.without_cargo) catch flight {
+
+    // Before noon it was last night's closing, and all of today's sales are still to come.
+    is_after_closing = form.after_closing and is_past_noon(state.today, tx.now)
+    state.count(sku, lots, is_after_closing, form.without_cargo) catch flight {
       return refuse_count(flight)
     }
 
