@@ -834,6 +834,17 @@ test "the manager withdraws an offer with a notice, and today's units aren't use
   })
 }
 
+test "a clerk can't withdraw an offer" with scenarios {
+  with_server(() => {
+    manager = log_in("mary")
+    _ = publish_flour(manager)
+    before = anonymous().get(next_week)
+    path = "{next_week}/offers/{before.text_at("offers.0.id")}/withdraw"
+    expect hire(manager, "carl").post(path, `{"reason":"a recall"}`).status() == 403
+    expect anonymous().get(next_week).body == before.body
+  })
+}
+
 test "an offer that's withdrawn while it waits for its flight doesn't come back" with scenarios {
   with_server(() => {
     manager = log_in("mary")

@@ -164,6 +164,15 @@ fn stock_and_publish(edit state: State) {
   add_next_week(edit state)
 }
 
+fn withdraw_flour(edit state: State) {
+  _ = state.offers.update((monday, "flour"), offer => offer.withdraw("why", monday))
+}
+
+test "only the manager withdraws an offer" {
+  expect broken_by(state => withdraw_flour(edit state)) is none
+  expect breaks("only the manager withdraws", state => withdraw_flour(edit state), role: 0)
+}
+
 test "only the manager publishes" {
   expect broken_by(state => stock_and_publish(edit state)) is none
   expect breaks("only the manager", state => stock_and_publish(edit state), role: 0)
