@@ -16,6 +16,7 @@
    offer's id may show when it was drafted.
 7. Cargo that's due is never both in a count and still awaited, unless the clerk said that the count
    was without it.
+8. Only the manager withdraws an offer.
 
 ## Other rules
 - A count is taken as the morning's stock, so the whole day's sales are still to come off it, unless

@@ -155,9 +155,9 @@ its router.
   shows when it was drafted.
 
 **Checked at every change,** which isn't saved if it fails: stock covers every published offer, only
-the manager publishes, no product goes past 200 lots, no day's sales are taken as over before its
-noon, the date moves only to the day on the store's clocks, and a redraft gives no day more of a deal
-than was published for it. That no route ever fails these is only tested. Until a new day has been saved, reads work it out on a copy, and only the last
+the manager publishes or withdraws, no product goes past 200 lots, no day's sales are taken as over
+before its noon, the date moves only to the day on the store's clocks, and a redraft gives no day
+more of a deal than was published for it. That no route ever fails these is only tested. Until a new day has been saved, reads work it out on a copy, and only the last
 of these checks applies to that. So if the disk stays full over two midnights, shoppers see the first
 day's changes undone. The same goes for a clock that's put right in the last hour of a day.
 

@@ -221,6 +221,10 @@ pub fn Offer.withdraw(edit self, reason: Reason, today: Day) {
 
 pub fn Offer.is_withdrawn(self) -> Bool { @notices.any(notice => notice.cause is :withdrawn(_)) }
 
+pub fn Offer.times_withdrawn(self) -> Int {
+  @notices.count(notice => notice.cause is :withdrawn(_))
+}
+
 pub fn Offer.is_over(self, today: Day) -> Bool {
   @is_withdrawn() or every at in 0..7 { @published[at] is :off or @terms.monday + at < today }
 }

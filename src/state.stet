@@ -147,6 +147,13 @@ pub State is saved_state.Stored {
     adds_no_offer = offers.all_changes(before.offers, (_, was, _) => was is not none)
     tx.guard_rule("only the manager publishes", adds_no_offer or tx.role >= manager_role)
 
+    // Shoppers are shown a withdrawal's reason, so a second one is the manager's to give too.
+    withdraws_none = offers.all_changes(before.offers, (_, was, now) => {
+      (now?.times_withdrawn() else 0) <= (was?.times_withdrawn() else 0)
+    })
+
+    tx.guard_rule("only the manager withdraws an offer", withdraws_none or tx.role >= manager_role)
+
     // Otherwise the books would skip a day's sales, and its offers would stay on with no stock.
     closes_after_noon = products.all_changes(before.products, (_, was, now) => {
       day = now?.closed_day() else return true

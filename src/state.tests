@@ -4,7 +4,7 @@ import settings
 import zone
 import ./days { date_of }
 import ./flight { CargoLine }
-import ./offer { Deal, Good, Terms }
+import ./offer { Cause, Deal, Good, Terms }
 
 const monday = 4
 
@@ -168,9 +168,18 @@ fn withdraw_flour(edit state: State) {
   _ = state.offers.update((monday, "flour"), offer => offer.withdraw("why", monday))
 }
 
+fn cut_flour(edit state: State, cause: Cause) {
+  _ = state.offers.update((monday, "flour"), offer => offer.revise(no_days, cause, monday))
+}
+
 test "only the manager withdraws an offer" {
+  rule = "only the manager withdraws"
   expect broken_by(state => withdraw_flour(edit state)) is none
-  expect breaks("only the manager withdraws", state => withdraw_flour(edit state), role: 0)
+  expect breaks(rule, state => withdraw_flour(edit state), role: 0)
+  expect breaks(rule, state => cut_flour(edit state, :withdrawn("why")), role: 0)
+
+  // A clerk's count may still cut it.
+  expect broken_by(state => cut_flour(edit state, :low_stock), role: 0) is none
 }
 
 test "only the manager publishes" {
