@@ -568,6 +568,95 @@ test "an offer that ends the third or fourth week leaves the reserve for seven m
   })
 }
 
+// Flour sells 3 a day, and there's enough for a week's offer and the seven days after it.
+fn draft_scarce_flour(clerk: TestClient) {
+  stock(clerk, "flour", 150, usual: 3, reserve: 10)
+  _ = draft(clerk, deal("Flour", ["flour"], 10))
+}
+
+test "an offer leaves the reserve until the next plane" with scenarios {
+  with_server(() => {
+    manager = log_in("mary")
+    draft_scarce_flour(manager)
+    _ = expect_flight(manager, 30, "flour", 97)
+
+    plan = manager.get("{next_week}/plan")
+    expect days_at(plan, "proposals.0.days") == flour_days(8, 14, 7)
+    expect plan.json_at("proposals.0.advice")
+      == `{"short_of":"flour","short_on":"2027-03-24","daily_limit":7,"later_start":"2027-03-10"}`
+
+    publish(manager)
+    expect on_flyer(0) == flour_days(8, 14, 7)
+    expect manager.get("/products/flour/projection").int_at("days.28.left") == 11
+  })
+}
+
+test "a plane that's beyond the projection is waited for through its last day" with scenarios {
+  due = each("2027-05-07", "9999-12-31")
+  with_server(() => {
+    clerk = log_in("mary")
+    draft_scarce_flour(clerk)
+    flight = expect_flight(clerk, 30, "flour", 97)
+    expect clerk.patch(flight, json.object().put("due", due).finish()).status() == 200
+    expect days_at(clerk.get("{next_week}/plan"), "proposals.0.days") == flour_days(8, 13, 5)
+  })
+}
+
+test "the wait is for the last flight that has the goods and isn't overdue" with scenarios {
+  with_server(() => {
+    clerk = log_in("mary")
+    draft_scarce_flour(clerk)
+    stock(clerk, "rice", 0)
+    _ = expect_flight(clerk, 1, "flour", 97)
+    _ = expect_flight(clerk, 20, "flour", 1)
+    _ = expect_flight(clerk, 31, "rice", 97)
+    last = expect_flight(clerk, 30, "flour", 97)
+    wait(day)
+    expect days_at(clerk.get("{next_week}/plan"), "proposals.0.days") == flour_days(8, 14, 7)
+
+    expect clerk.post("{last}/cancel", "").status() == 200
+    expect clerk.get("{next_week}/plan").text_at("proposals.0.verdict") == "as_drafted"
+  })
+}
+
+test "a published offer is kept by the seven days, though a new one must wait for the plane"
+    with scenarios {
+  with_server(() => {
+    manager = log_in("mary")
+    draft_scarce_flour(manager)
+    publish(manager)
+    published = anonymous().get(next_week)
+    expect on_flyer(0) == "8 Flour, 9 Flour, 10 Flour, 11 Flour, 12 Flour, 13 Flour, 14 Flour"
+
+    _ = expect_flight(manager, 30, "flour", 97)
+    expect anonymous().get(next_week).body == published.body
+    _ = draft(manager, deal("More flour", ["flour"], 10))
+    expect manager.get("{next_week}/plan").text_at("proposals.0.verdict") == "held"
+
+    // It's put back by the seven days too.
+    recount(manager, "flour", 0)
+    recount(manager, "flour", 150)
+    expect anonymous().get(next_week).json_at("offers") == published.json_at("offers")
+  })
+}
+
+test "goods that would expire anyway may go on offer, though another offer has taken the reserve"
+    with scenarios {
+  with_server(() => {
+    manager = log_in("mary")
+    stock(manager, "flour", 0, usual: 3, reserve: 10)
+    lots = `{"lots":[{"units":112,"expires":"2027-03-14"},{"units":125}]}`
+    expect manager.put("/products/flour/stock", lots).status() == 200
+    publish_in(manager, "/flyers/2027-03-15", deal("Flour", ["flour"], 10))
+    _ = expect_flight(manager, 30, "flour", 97)
+    expect manager.get("/products/flour/projection").int_at("days.28.left") == 7
+
+    _ = draft(manager, deal("Old flour", ["flour"], 10))
+    expect manager.get("{next_week}/plan").text_at("proposals.0.verdict") == "as_drafted"
+    publish(manager)
+  })
+}
+
 test "an offer's sales come off the shelf, even on days when the server is down" with scenarios {
   with_server(() => {
     manager = log_in("mary")
