@@ -213,3 +213,17 @@ fn State.covers_later_days(self) -> Bool {
 }
 
 fn State.covers_its_offers(self) -> Bool { @covers_today() and @covers_later_days() }
+
+// Returns whether each offer that `before` didn't have leaves usual sales and the reserve all that
+// they'd have had without it, until its goods' last flights. They all have to be in the projection.
+fn State.new_offers_can_wait(self, before: State) -> Bool {
+  var ledger = @ledger([])
+  for _, (key, offer) in reverse @listed_offers() {
+    if before.offers.has(key) { continue }
+    ledger.rebook(offer.terms, offer.schedule(), no_days)
+    shortage = ledger.shortage(offer.terms, no_days, offer.schedule(), :to_last_flight)
+    if shortage is not none { return false }
+  }
+
+  true
+}

@@ -11,6 +11,10 @@ pub type Ledger { pub readonly first_day: Day, accounts: Map<Text, Account> }
 
 pub data Shortage { sku: Text, day: Day }
 
+// How far an offer's effect on the shelves is followed. The second is on top of the first, and is
+// only for new offers, so that canceling a flight never makes a published one bigger.
+pub type Watch = seven_days | to_last_flight
+
 pub spec fn Ledger.shelf(self, sku: Str) -> Shelf? { @accounts.get(sku)?.shelf }
 
 // The units of a product that are booked on each day.
@@ -53,6 +57,26 @@ pub spec fn Ledger.has_room(self, terms: Terms, booked: Schedule, wanted: Schedu
       @shelf(sku) is some(shelf) and shelf.covers(after)
     }
   }
+}
+
+// Says that this would take nothing from usual sales or the reserve while cargo is awaited.
+pub spec fn Ledger.can_wait(self, terms: Terms, booked: Schedule, wanted: Schedule) -> Bool {
+  opaque
+  every sku: Text, after: Offered {
+    if @would_book(after, sku, terms, booked, wanted) and after != @booked(sku) {
+      @shelf(sku) is some(shelf) and shelf.lasts(@booked(sku), after)
+    }
+  }
+}
+
+pub spec fn Ledger.allows(
+  self,
+  terms: Terms,
+  booked: Schedule,
+  wanted: Schedule,
+  watch: Watch,
+) -> Bool {
+  @has_room(terms, booked, wanted) and (watch is :seven_days or @can_wait(terms, booked, wanted))
 }
 
 // `shelves` needs every product of the offers that will be booked.
@@ -101,14 +125,31 @@ fn Ledger.offered_after(
   offered
 }
 
+// Returns the first day on which the product would run short, if `offered` were booked instead.
+fn Account.first_shortage(self, offered: Offered, watch: Watch) -> Day? {
+  claim (result is none)
+    == (@shelf.covers(offered) and (watch is :seven_days or @shelf.lasts(@offered, offered)))
+
+  uncovered = @shelf.first_shortage(offered)
+  if watch is :seven_days { return uncovered }
+  loss = @shelf.first_loss(@offered, offered) else return uncovered
+  min(loss, uncovered else loss)
+}
+
 // Returns a product that would run short, if an offer went from `booked` to `wanted`.
-pub fn Ledger.shortage(self, terms: Terms, booked: Schedule, wanted: Schedule) -> Shortage? {
-  claim (result is none) == @has_room(terms, booked, wanted)
+pub fn Ledger.shortage(
+  self,
+  terms: Terms,
+  booked: Schedule,
+  wanted: Schedule,
+  watch: Watch = :seven_days,
+) -> Shortage? {
+  claim (result is none) == @allows(terms, booked, wanted, watch)
 
   for sku in terms.skus() {
     offered = @offered_after(sku, terms, booked, wanted)
     if offered == @account(sku).offered { continue }
-    if @account(sku).shelf.first_shortage(offered) is some(day) { return Shortage { sku, day } }
+    if @account(sku).first_shortage(offered, watch) is some(day) { return Shortage { sku, day } }
   }
 
   none

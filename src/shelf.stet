@@ -251,6 +251,41 @@ pub fn Shelf.first_shortage(self, offered: Offered) -> Day? {
   none
 }
 
+// Says that a flight with one of these lots is due on `day` or later.
+pub spec fn awaits_cargo(lots: [Lot], day: Day) -> Bool { lots.count(lot => lot.ready > day) > 0 }
+
+// Says that while cargo is awaited, usual sales and the reserve get as much with `after` on offer
+// as they would with `before`.
+pub spec fn Shelf.lasts(self, before: Offered, after: Offered) -> Bool {
+  opaque
+  every at in 0..horizon {
+    if awaits_cargo(@lots, @first_day + at) {
+      @morning(after, at) >= min(@usual[at] + @reserve, @morning(before, at))
+    }
+  }
+}
+
+// Returns the first day on which usual sales or the reserve would lose by going from `before` to
+// `after`. It looks through the due day of the last flight, and so finds none if there's no flight.
+pub fn Shelf.first_loss(self, before: Offered, after: Offered) -> Day? {
+  claim (result is none) == @lasts(before, after)
+
+  var lots_before = copy @lots, lots_after = copy @lots
+  for at in 0..horizon {
+    invariant lots_before == lots_at(@lots, @first_day, @usual, before, at)
+    invariant lots_after == lots_at(@lots, @first_day, @usual, after, at)
+
+    day = @first_day + at
+    if @lots.all(lot => lot.ready <= day) { break }
+    needed = @usual[at] + @reserve
+    if stock_on(lots_after, day) < min(needed, stock_on(lots_before, day)) { return day }
+    sell(edit lots_before, day, @usual[at] + before[at])
+    sell(edit lots_after, day, @usual[at] + after[at])
+  }
+
+  none
+}
+
 // What happens on one day. `opening` includes what's `arrived`, and `left` includes what's
 // `expiring` that night.
 pub data ShelfDay {

@@ -103,3 +103,31 @@ test "agrees with a model that follows each unit" (
   expect shelf.project(offered).map(day => day.opening) == with_offers
   expect shelf.first_shortage(offered) == first_short
 }
+
+test "finds a loss before the last flight just where that model does" (
+  lots: [SmallLot; 3],
+  last_due: Many,
+  usual: Few,
+  reserve: Few,
+  offers: [(Soon, Few); 4],
+) {
+  var before = on_first_days([])
+  for (day, units) in offers[..2] { before[day] += units }
+  var after = copy before
+  for (day, units) in offers[2..] { after[day] += units }
+  (with_it, without) = (mornings(lots, usual, after), mornings(lots, usual, before))
+
+  // The last flight's lot is empty, so the model needn't have it.
+  var real_lots =
+    lots.map(lot => Lot { units: lot.units, ready: lot.ready, expires: lot.ready + lot.life })
+  real_lots.push(keeps(0, ready: last_due + 1))
+
+  var first_loss: Int? = none
+  for day in reverse 0..horizon {
+    is_waiting = day <= last_due or lots.any(lot => day < lot.ready)
+    is_harmed = with_it[day] < without[day] and with_it[day] - usual < reserve
+    if is_waiting and is_harmed { first_loss = day }
+  }
+
+  expect Shelf(0, real_lots, [usual; 7], reserve).first_loss(before, after) == first_loss
+}

@@ -121,7 +121,8 @@ pub State is saved_state.Stored {
       and products.all_changes(before.products, (_, _, _) => false)
       and flights.all_changes(before.flights, (_, _, _) => false)
       and offers.all_changes(before.offers, (_, _, _) => false)
-    tx.guard_rule("stock covers every published offer", is_unchanged or after.covers_its_offers())
+    is_covered = is_unchanged or after.covers_its_offers()
+    tx.guard_rule("stock covers every published offer", is_covered)
 
     has_notices = offers.all_changes(before.offers, (_, was, now) => {
       earlier = was else return true
@@ -146,6 +147,10 @@ pub State is saved_state.Stored {
 
     adds_no_offer = offers.all_changes(before.offers, (_, was, _) => was is not none)
     tx.guard_rule("only the manager publishes", adds_no_offer or tx.role >= manager_role)
+    tx.guard_rule(
+      "a new offer leaves the reserve while a flight is awaited",
+      adds_no_offer or (is_covered and after.new_offers_can_wait(before)),
+    )
 
     // Shoppers are shown a withdrawal's reason, so a second one is the manager's to give too.
     withdraws_none = offers.all_changes(before.offers, (_, was, now) => {

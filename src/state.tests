@@ -164,6 +164,24 @@ fn stock_and_publish(edit state: State) {
   add_next_week(edit state)
 }
 
+test "a new offer leaves the reserve while a flight is awaited" {
+  // The offer takes 70, and one a day sells, so 25 days leave the reserve of 5.
+  days = each(25, 26, 999)
+  broken = broken_by(state => {
+    var tea = Product("Tea", [1; 7], 5, monday)
+    tea.count([Lot(100, monday, none)], is_after_closing: false)
+    state.products.put("tea", tea)
+    cargo: List<CargoLine> = [CargoLine { sku: "tea", units: 9, expires: none }]
+    state.flights.put("late", Flight { name: "Freighter", due: monday + days - 1, cargo })
+
+    var terms = copy flour_offer(monday + 7).terms
+    terms.deal.goods = [Good { sku: "tea", units: 1 }]
+    state.offers.put((monday + 7, "tea"), Offer(terms, [:deal(10); 7]))
+  })
+
+  expect if days == 25 { broken is none } else { broken?.contains("flight is awaited") == true }
+}
+
 fn withdraw_flour(edit state: State) {
   _ = state.offers.update((monday, "flour"), offer => offer.withdraw("why", monday))
 }

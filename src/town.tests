@@ -1,7 +1,8 @@
 // A model of the town, written from the spec. It keeps the real shelves unit by unit, and knows the
 // service only by its API. Each day, shoppers come for all that the flyer promises, and the model
 // checks that they find it, in date and without touching the reserve. After each step it also plays
-// the next five weeks, to check the offers still to come and the seven days after each.
+// the next five weeks, to check the offers still to come and the seven days after each, and that a
+// new one leaves enough until the last plane.
 import json { Json }
 import time { Date }
 import server/scenarios { TestClient, anonymous, as_user, day, power_loss, start, wait }
@@ -9,6 +10,7 @@ import server/scenarios { TestClient, anonymous, as_user, day, power_loss, start
 pub type Item = Int where 0 <= it <= 2
 pub type Few = Int where 1 <= it <= 4
 pub type Soon = Int where 0 <= it <= 9
+pub type Later = Int where 10 <= it <= 45
 pub type Amount = Int where 0 <= it <= 150
 pub type Week = Int where 0 <= it <= 3
 pub type Weekday = Int where 0 <= it <= 6
@@ -30,6 +32,7 @@ pub type Step =
   | count(Item, [Batch; 2], closing_count_at: Hour?)
   | unload_and_count(Item)
   | book_flight([(Item, Batch); 2], Soon)
+  | book_distant_flight([(Item, Batch); 2], Later)
   | delay(Few)
   | bring_forward(Few)
   | cancel
@@ -108,6 +111,8 @@ data CountedLot is Json { units: Int, expires: Date }
 data Good is Json { sku: Text, units: Int }
 data Deal is Json { title: Text, price: Int, goods: List<Good>, extra_demand: Int }
 data Draft is Json { deal: Deal, substitute: Deal?, starts: Date?, ends: Date?, daily_limit: Int? }
+
+fn Flight.has(self, item: Item) -> Bool { @lines.any(line => line.item == item) }
 
 fn Flight.cargo(self) -> List<CargoLine> {
   @lines.map(line => CargoLine {
@@ -193,6 +198,19 @@ fn Town.can_supply(self, sales: [Sale], item: Item) -> Bool {
   }
 }
 
+// Returns whether `added` would leave the usual sales and the reserve whole, or no worse off than
+// with `sales` alone, on each day that a flight with the item is still to come or due.
+fn Town.can_wait(self, sales: [Sale], added: [Sale], item: Item) -> Bool {
+  found = @mornings(item, @offered((copy sales) + added, item))
+  without = @mornings(item, @offered(sales, item))
+  every ahead in 0..days_ahead {
+    on = @today + 1 + ahead
+    is_waiting = @flights.any(flight => flight.due >= on and flight.has(item))
+    is_short = found[ahead] - usual_sales[item][on % 7] < reserves[item]
+    not (is_waiting and is_short and found[ahead] < without[ahead])
+  }
+}
+
 fn Town.look_ahead(self) {
   sales = @advertised()
   for item in 0..3 {
@@ -233,13 +251,22 @@ fn Town.publish(edit self, idea: Idea) {
   }
 
   is_first_in_line = @manager.get("{week}/drafts").int_at("drafts.size") == 0
-  fits = every item in 0..3 { @can_supply(@advertised() + wanted, item) }
+  sales = @advertised()
+  fits = every item in 0..3 {
+    @can_supply((copy sales) + wanted, item) and @can_wait(sales, wanted, item)
+  }
+
   expect @manager.post("{week}/drafts", json.encode(draft)).status() == 201
 
   plan = @manager.get("{week}/plan").text_at("plan")
   reply = @manager.post("{week}/publish", json.object().put("plan", plan).finish())
   expect reply.status() == 200 or reply.text_at("error") == "nothing_to_publish"
   @weeks.add(week)
+
+  released = read<Flyer>(week).offers
+    .filter(offer => not @seen.any(earlier => earlier.path.ends_with(offer.id)))
+    .flat_map(offer => offer.days)
+  for item in 0..3 { expect @can_wait(sales, released, item) }
 
   // What stock covers goes out just as it was drafted.
   if is_first_in_line and fits and not wanted.is_empty() {
@@ -280,16 +307,27 @@ fn Town.pass_day(edit self, is_server_down_overnight: Bool) {
   for item in 0..3 { @taken_today[item] = @units_in(@advertised(), item, @today) }
 }
 
+fn Town.book_flight(edit self, cargo: [(Item, Batch)], days: Int) {
+  due = @today + days
+  lines = cargo.map(((item, batch)) => Line {
+    item,
+    units: batch.units,
+    expires: due + (batch.life else 999),
+  })
+
+  flight = Flight { path: "", due, lines }
+  form = json.object().put("name", "Freighter").put("due", date(due)).put("cargo", flight.cargo())
+  id = @manager.post("/flights", form.finish()).text_at("id")
+  @flights.push(Flight { ..flight, path: "/flights/{id}" })
+}
+
 fn Town.move_flight(edit self, at: Int, due: Int) {
   @flights[at].due = max(due, @today)
   form = json.object().put("due", date(@flights[at].due))
   expect @manager.patch(@flights[at].path, form.finish()).status() == 200
 }
 
-// Returns whether the flight is due or overdue, and has some of the item.
-fn Flight.may_have_brought(self, item: Item, today: Int) -> Bool {
-  @due <= today and @lines.any(line => line.item == item)
-}
+fn Flight.may_have_brought(self, item: Item, today: Int) -> Bool { @due <= today and @has(item) }
 
 fn Town.unload(edit self, flight: Flight) {
   for line in flight.lines {
@@ -352,20 +390,8 @@ fn Town.act(edit self, step: Step) {
       expect @manager.put("/products/{item}/stock", form.finish()).status() == 200
     }
     :unload_and_count(item) => @unload_and_count(item)
-    :book_flight(cargo, days) => {
-      due = @today + days
-      lines = cargo.map(((item, batch)) => Line {
-        item,
-        units: batch.units,
-        expires: due + (batch.life else 999),
-      })
-
-      flight = Flight { path: "", due, lines }
-      form =
-        json.object().put("name", "Freighter").put("due", date(due)).put("cargo", flight.cargo())
-      id = @manager.post("/flights", form.finish()).text_at("id")
-      @flights.push(Flight { ..flight, path: "/flights/{id}" })
-    }
+    :book_flight(cargo, days) => @book_flight(cargo, days)
+    :book_distant_flight(cargo, days) => @book_flight(cargo, days)
     :delay(days) => if not @flights.is_empty() {
       @move_flight(0, max(@flights[0].due, @today) + days)
     }
