@@ -1,8 +1,7 @@
 # Notes
 
 ## Open questions about the spec
-- **How long after an offer must the reserve hold?** An offer on Monday can empty Friday's shelf. We
-  look seven days past each day of an offer. A store with rarer flights may want longer.
+None.
 
 ## Rules that must always hold
 1. An offer is on the flyer only if projected stock covers it without touching the store's reserve.
@@ -17,6 +16,8 @@
 7. Cargo that's due is never both in a count and still awaited, unless the clerk said that the count
    was without it.
 8. Only the manager withdraws an offer.
+9. An offer is never released if it would take from the reserve while we wait for a flight in the
+   projection.
 
 ## Other rules
 - A count is taken as the morning's stock, so the whole day's sales are still to come off it, unless

@@ -60,11 +60,17 @@ The flyer now has a notice like this one:
 - **A count that says `after_closing`** has no more of today's sales to come off it, if it's sent
   from noon on the store's clocks. Before noon it's taken as last night's, just as if it didn't say
   so.
+- **A draft fits** if it's covered and also lasts until the plane. For each of its deal's goods, take
+  the last awaited flight that carries it and isn't overdue. Through that flight's due day, or the
+  projection's last day if that's sooner, the offer may take nothing that usual sales or the reserve
+  would have had without it. With no such flight, only the seven days apply.
 - **A draft that doesn't fit** gets the longest run of its days on which at least half of its demand
-  is covered, with the highest limit that fits. Failing that it gets a lower limit, or is held.
+  fits, with the highest limit that fits. Failing that it gets a lower limit, or is held.
   Drafts get stock in the order they were written, and start tomorrow at the earliest.
-- **A published offer that no longer fits** is cut in the same way, and its substitute, if it has
-  one, fills the days that it lost. Days are put back when stock returns. Today's terms change only
+- **A published offer that's no longer covered** is cut in the same way, and its substitute, if it
+  has one, fills the days that it lost. Days are put back when stock returns. All of that goes by the
+  seven days alone, so that canceling a flight never makes an offer bigger. A flight that's entered
+  or delayed after publishing can therefore still leave the reserve short. Today's terms change only
   if today's shelf can't meet them, or the manager withdraws the offer.
 
 ## The API
@@ -154,8 +160,8 @@ its router.
   substitute. Shoppers can still infer something of stock from limits and notices, and an offer's id
   shows when it was drafted.
 
-**Checked at every change,** which isn't saved if it fails: stock covers every published offer, only
-the manager publishes or withdraws, no product goes past 200 lots, no day's sales are taken as over
+**Checked at every change,** which isn't saved if it fails: stock covers every published offer, a
+new offer lasts until its goods' last flights, only the manager publishes or withdraws, no product goes past 200 lots, no day's sales are taken as over
 before its noon, the date moves only to the day on the store's clocks, and a redraft gives no day
 more of a deal than was published for it. That no route ever fails these is only tested. Until a new day has been saved, reads work it out on a copy, and only the last
 of these checks applies to that. So if the disk stays full over two midnights, shoppers see the first

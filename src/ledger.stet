@@ -142,7 +142,7 @@ pub fn Ledger.shortage(
   terms: Terms,
   booked: Schedule,
   wanted: Schedule,
-  watch: Watch = :seven_days,
+  watch: Watch,
 ) -> Shortage? {
   claim (result is none) == @allows(terms, booked, wanted, watch)
 

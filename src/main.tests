@@ -640,6 +640,18 @@ test "a published offer is kept by the seven days, though a new one must wait fo
   })
 }
 
+test "a substitute is put on sale by the seven days, however far off its next plane is"
+    with scenarios {
+  with_server(() => {
+    manager = log_in("mary")
+    stock(manager, "oats", 150, usual: 3, reserve: 10)
+    _ = expect_flight(manager, 30, "oats", 97)
+    flight = publish_flour(manager, ",\"substitute\":{deal("Oats", ["oats"], 10)}")
+    expect manager.post("{flight}/cancel", "").status() == 200
+    expect on_flyer(0) == "8 Oats, 9 Oats, 10 Oats, 11 Oats, 12 Oats, 13 Oats, 14 Oats"
+  })
+}
+
 test "goods that would expire anyway may go on offer, though another offer has taken the reserve"
     with scenarios {
   with_server(() => {

@@ -2,7 +2,7 @@
 part proofs/planner
 
 import ./days { Day }
-import ./ledger { Ledger, Shortage }
+import ./ledger { Ledger, Shortage, Watch }
 import ./offer { Deals, Offer, Schedule, Slot, Terms, is_as_good, no_days }
 import ./shelf { horizon }
 
@@ -51,24 +51,24 @@ fn highest_limit(least: Deals, most: Deals, is_covered: fn(Deals) -> Bool) -> De
   low
 }
 
-fn is_covered(ledger: Ledger, terms: Terms, schedule: Schedule) -> Bool {
-  claim result == ledger.has_room(terms, no_days, schedule)
+fn is_covered(ledger: Ledger, terms: Terms, schedule: Schedule, watch: Watch) -> Bool {
+  claim result == ledger.allows(terms, no_days, schedule, watch)
 
-  ledger.shortage(terms, no_days, schedule) is none
+  ledger.shortage(terms, no_days, schedule, watch) is none
 }
 
 // Returns as much of `wanted` as the ledger can cover: the longest run of days, the earliest of
 // equal runs, and then the highest limit. A limit that turns most shoppers away wastes their trip
 // too, so days are given up before the limit goes below half.
-pub fn fit(ledger: Ledger, terms: Terms, wanted: Schedule) -> Schedule {
-  claim ledger.has_room(terms, no_days, result)
-  claim if ledger.has_room(terms, no_days, wanted) { result == wanted }
+pub fn fit(ledger: Ledger, terms: Terms, wanted: Schedule, watch: Watch) -> Schedule {
+  claim ledger.allows(terms, no_days, result, watch)
+  claim if ledger.allows(terms, no_days, wanted, watch) { result == wanted }
   claim every at in 0..7 { is_as_good(wanted[at], result[at]) }
   claim every at in 0..7 {
     terms.monday + at >= ledger.first_day or result[at] == wanted[at]
   }
 
-  if is_covered(ledger, terms, wanted) { return wanted }
+  if is_covered(ledger, terms, wanted, watch) { return wanted }
 
   days = days_on_sale(ledger, terms, wanted)
   most = days.map(at => wanted[at].deals()).max() else panic("an offer with no days is covered")
@@ -77,7 +77,7 @@ pub fn fit(ledger: Ledger, terms: Terms, wanted: Schedule) -> Schedule {
       for start in 0..=days.size - length {
         run = days[start..start + length]
         highest = highest_limit(least, most, limit => {
-          is_covered(ledger, terms, trimmed(wanted, days, run, limit))
+          is_covered(ledger, terms, trimmed(wanted, days, run, limit), watch)
         })
 
         if highest is some(limit) { return trimmed(wanted, days, run, limit) }
@@ -95,15 +95,16 @@ pub data Advice { shortage: Shortage, daily_limit: Deals?, later_start: Int? }
 pub data Proposal { schedule: Schedule, advice: Advice? }
 
 fn advise(ledger: Ledger, terms: Terms, wanted: Schedule) -> Advice? {
-  shortage = try ledger.shortage(terms, no_days, wanted)
+  shortage = try ledger.shortage(terms, no_days, wanted, :to_last_flight)
   days = days_on_sale(ledger, terms, wanted)
   most = wanted[days[0]].deals()
   daily_limit = highest_limit(1, most, limit => {
-    is_covered(ledger, terms, trimmed(wanted, days, days, limit))
+    is_covered(ledger, terms, trimmed(wanted, days, days, limit), :to_last_flight)
   })
 
   later_start = days.first_where(start => {
-    is_covered(ledger, terms, trimmed(wanted, days, days.filter(at => at >= start), most))
+    later = trimmed(wanted, days, days.filter(at => at >= start), most)
+    is_covered(ledger, terms, later, :to_last_flight)
   })
 
   Advice { shortage, daily_limit, later_start }
@@ -127,6 +128,7 @@ spec fn is_rebooked(
 // Fits a draft to the stock that's left, and books it, so that the next can't count on those units.
 pub fn propose(edit ledger: Ledger, terms: Terms, drafted: Schedule) -> Proposal {
   claim is_rebooked(old ledger, ledger, terms, no_days, result.schedule)
+  claim (old ledger).can_wait(terms, no_days, result.schedule)
   claim every at in 0..7 { is_as_good(drafted[at], result.schedule[at]) }
   claim every at in 0..7 {
     terms.monday + at >= ledger.first_day or result.schedule[at] is :off
@@ -136,7 +138,7 @@ pub fn propose(edit ledger: Ledger, terms: Terms, drafted: Schedule) -> Proposal
   for at in ledger.open_days(terms) { wanted[at] = drafted[at] }
 
   proposal = Proposal {
-    schedule: fit(ledger, terms, wanted),
+    schedule: fit(ledger, terms, wanted, :to_last_flight),
     advice: advise(ledger, terms, wanted),
   }
 
@@ -155,7 +157,7 @@ fn try_slot(
   claim is_rebooked(old ledger, ledger, terms, old schedule, schedule)
 
   wanted = with_slot(schedule, at, slot)
-  if ledger.shortage(terms, schedule, wanted) is not none { return false }
+  if ledger.shortage(terms, schedule, wanted, :seven_days) is not none { return false }
   ledger.rebook(terms, schedule, wanted)
   schedule = wanted
   true
@@ -203,7 +205,8 @@ fn substitute(edit ledger: Ledger, offer: Offer, edit schedule: Schedule) {
     if schedule[at] is :deal(_) { continue }
     least = if schedule[at] is :off { demand.ceil_div(2) } else { demand }
     highest = highest_limit(least, demand, limit => {
-      ledger.shortage(terms, schedule, with_slot(schedule, at, :substitute(limit))) is none
+      wanted = with_slot(schedule, at, :substitute(limit))
+      ledger.shortage(terms, schedule, wanted, :seven_days) is none
     })
 
     if highest is some(limit) {
@@ -247,7 +250,7 @@ pub fn refit(edit ledger: Ledger, offers: [Offer]) -> List<Schedule> {
   var schedules = List<Schedule>()
   for at, offer in offers {
     spec (was, before) = (ledger, schedules)
-    schedule = fit(ledger, offer.terms, offer.schedule())
+    schedule = fit(ledger, offer.terms, offer.schedule(), :seven_days)
     ledger.rebook(offer.terms, no_days, schedule)
     schedules.push(schedule)
     proof one_is_rebooked(old ledger, was, ledger, offers, before, schedules, at)
