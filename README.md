@@ -134,12 +134,15 @@ its router.
 - A lot keeps the units and the expiry date that it's made with, through a count or a landing, and
   the passing of days adds no unit and moves no date. The first day's sales come off. Those of any
   further days, and making the lots from a request, are only tested.
-- A count of a known product is refused just when it's on an awaited flight that's due today or
-  earlier, and the count isn't `without_cargo`. Reading that field from the request, and the
-  refusal's words, are only tested.
+- A flight holds up a count just when it's awaited, is due today or earlier and carries the product,
+  and the count isn't `without_cargo`. Reading that field from the request, and the reply, are only
+  tested.
 - The planner never leaves a shelf short that was covered before, whether it proposes a draft or
   refits the published offers, and it books just the schedules that it returns. Its search for a fit
   cuts nothing that's covered as it stands. Saving those schedules is checked at each change.
+- A proposal takes nothing that usual sales or the reserve would have had without it, on any
+  projected day through the due day of an awaited flight that carries its goods. No such flight is
+  overlooked. That the plan looks no further than the last of them is only tested.
 - A refit tries to put an offer's days back at most 2,000 times, plus once for each offer. That it
   puts any back, or finds a substitute, is only tested, and so is the time that it takes.
 

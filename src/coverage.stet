@@ -10,6 +10,12 @@ fn State.awaited_flights(self, first_due: Day) -> Map<Text, Flight> {
     @flights.row(id) == flight and flight.status is :expected and flight.due >= first_due
   }
 
+  claim every id: Text {
+    if @flights.row(id) is some(flight) and flight.status is :expected and flight.due >= first_due {
+      result.has(id)
+    }
+  }
+
   @flights.all_by(it => it.expected).from(first_due).to_map()
 }
 
@@ -18,11 +24,31 @@ spec fn supply_on(flights: Map<Text, Flight>, sku: Str, first: Day, last: Day) -
     .sum(entry => cargo_supply(entry.value.cargo, entry.value.due, sku, first, last))
 }
 
+// Says that each product in the cargo has a lot to come on each day through `due`.
+spec fn waits_for(lots: Map<Text, List<Lot>>, cargo: [CargoLine], due: Day) -> Bool {
+  every line in cargo {
+    every day: Day {
+      day > due or lots_to_come(lots.get(line.sku) else [], day) > 0
+    }
+  }
+}
+
+spec fn waits_as_long(lots: Map<Text, List<Lot>>, other: Map<Text, List<Lot>>) -> Bool {
+  every sku: Text, day: Day {
+    lots_to_come(lots.get(sku) else [], day) >= lots_to_come(other.get(sku) else [], day)
+  }
+}
+
 // Returns the lots on those flights, by SKU.
 pub fn State.incoming(self, first_due: Day) -> Map<Text, List<Lot>> {
   claim every sku: Text, first: Day, last: Day {
     supply(result.get(sku) else [], first, last)
       == supply_on(@awaited_flights(first_due), sku, first, last)
+  }
+
+  // No flight is left out of the wait.
+  claim every _, flight in @awaited_flights(first_due) {
+    waits_for(result, flight.cargo, flight.due)
   }
 
   var lots = Map<Text, List<Lot>>()
@@ -33,6 +59,10 @@ pub fn State.incoming(self, first_due: Day) -> Map<Text, List<Lot>> {
     invariant every sku: Text, first: Day, last: Day {
       supply(lots.get(sku) else [], first, last) == flights.entry_list()[..done]
         .sum(entry => cargo_supply(entry.value.cargo, entry.value.due, sku, first, last))
+    }
+
+    invariant every entry in flights.entry_list()[..done] {
+      waits_for(lots, entry.value.cargo, entry.value.due)
     }
 
     add_cargo(edit lots, flight)
@@ -49,7 +79,10 @@ fn add_cargo(edit lots: Map<Text, List<Lot>>, flight: Flight) {
         + cargo_supply(flight.cargo, flight.due, sku, first, last)
   }
 
+  claim waits_for(lots, flight.cargo, flight.due) and waits_as_long(lots, old lots)
+
   for at, line in flight.cargo {
+    invariant waits_for(lots, flight.cargo[..at], flight.due) and waits_as_long(lots, old lots)
     invariant every sku: Text, first: Day, last: Day {
       supply(lots.get(sku) else [], first, last)
         == supply((old lots).get(sku) else [], first, last)

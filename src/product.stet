@@ -1,7 +1,7 @@
 // What the store sells, and how much of it should be on the shelf.
 import server/store
 import ./days { Day, days_since_monday, weekday }
-import ./shelf { Lot, Shelf, Units, UsualSales, horizon, supply }
+import ./shelf { Lot, Shelf, Units, UsualSales, horizon, lots_to_come, supply }
 
 pub type Sku = Text
   where 1 <= it.size <= 40 and it.bytes.all(byte => byte is 'a'..='z' | '0'..='9' | '-'),
@@ -131,7 +131,8 @@ pub fn Product.receive(edit self, lot: Lot) {
 }
 
 // Says that `shelf` is this product's from the morning after `as_of`. It has no unit but the
-// product's own and those that are `incoming`, with the same dates, less that day's sales.
+// product's own and those that are `incoming`, with the same dates, less that day's sales. It
+// waits for each of those lots.
 pub spec fn Product.leads_to(self, shelf: Shelf, incoming: [Lot]) -> Bool {
   opaque
   shelf.first_day == @as_of + 1
@@ -143,6 +144,7 @@ pub spec fn Product.leads_to(self, shelf: Shelf, incoming: [Lot]) -> Bool {
       supply(shelf.lots, first, last) + (if first <= @as_of <= last { @still_found() } else { 0 })
         <= supply(@lots, first, last) + supply(incoming, first, last)
     }
+    and every day: Day { lots_to_come(shelf.lots, day) >= lots_to_come(incoming, day) }
 }
 
 // Returns the shelf from the morning after `as_of`, given the lots that flights will bring.
@@ -152,6 +154,12 @@ pub fn Product.shelf_from_tomorrow(self, incoming: [Lot]) -> Shelf {
   var lots = copy @lots
   lots.extend(incoming)
   lots.sort_by(lot => lot.expires)
+  prove every first: Day, last: Day {
+    supply(lots, first, last) == supply(@lots, first, last) + supply(incoming, first, last)
+  }
+
+  prove every day: Day { lots_to_come(lots, day) >= lots_to_come(incoming, day) }
+
   shelf.sell(edit lots, @as_of, @still_to_sell())
   Shelf(@as_of + 1, lots, @usual_sales, @reserve)
 }

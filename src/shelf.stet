@@ -63,6 +63,9 @@ pub spec fn supply(lots: [Lot], first: Day, last: Day) -> Int {
   lots.sum(lot => if lot.ready <= last and lot.expires >= first { lot.units } else { 0 })
 }
 
+// How many of the lots are on flights that are due on `day` or later.
+pub spec fn lots_to_come(lots: [Lot], day: Day) -> Int { lots.count(lot => lot.ready > day) }
+
 // The lots once `wanted` units have been taken from the first that can be sold on `day`.
 spec fn after_taking(lots: [Lot], day: Day, wanted: Int) -> [Lot] {
   claim result.size == lots.size
@@ -83,6 +86,7 @@ pub spec fn after_sales(lots: [Lot], day: Day, wanted: Int) -> [Lot] {
 // Takes units from the first lots that can be sold on `day`, and returns how many were missing.
 fn take_units(edit lots: List<Lot>, day: Day, wanted: Size) -> Size {
   claim lots == after_taking(old lots, day, wanted)
+  claim every other: Day { lots_to_come(lots, other) == lots_to_come(old lots, other) }
   claim wanted - result == min(wanted, supply(old lots, day, day))
   claim every first: Day, last: Day {
     supply(old lots, first, last) - supply(lots, first, last)
@@ -105,6 +109,7 @@ fn take_units(edit lots: List<Lot>, day: Day, wanted: Size) -> Size {
 // its flight, but if the shelf is bare, shoppers buy it as soon as it's unloaded.
 pub fn sell(edit lots: List<Lot>, day: Day, wanted: Size) {
   claim lots == after_sales(old lots, day, wanted)
+  claim every other: Day { lots_to_come(lots, other) == lots_to_come(old lots, other) }
   claim every first: Day, last: Day {
     supply(old lots, first, last) - supply(lots, first, last)
       >= if first <= day <= last { min(wanted, supply(old lots, day, day)) } else { 0 }
@@ -144,6 +149,7 @@ pub fn Shelf.new(first_day: Day, lots: [Lot], usual_sales: UsualSales, reserve: 
   claim is_permutation(result.lots, lots)
     and result.first_day == first_day
     and result.reserve == reserve
+  claim every day: Day { lots_to_come(result.lots, day) == lots_to_come(lots, day) }
   claim every at in 1..result.lots.size { result.lots[at - 1].expires <= result.lots[at].expires }
   claim every at in 0..horizon {
     result.usual[at] == usual_sales[days_since_monday(first_day + at)]
@@ -251,15 +257,12 @@ pub fn Shelf.first_shortage(self, offered: Offered) -> Day? {
   none
 }
 
-// Says that a flight with one of these lots is due on `day` or later.
-pub spec fn awaits_cargo(lots: [Lot], day: Day) -> Bool { lots.count(lot => lot.ready > day) > 0 }
-
 // Says that while cargo is awaited, usual sales and the reserve get as much with `after` on offer
 // as they would with `before`.
 pub spec fn Shelf.lasts(self, before: Offered, after: Offered) -> Bool {
   opaque
   every at in 0..horizon {
-    if awaits_cargo(@lots, @first_day + at) {
+    if lots_to_come(@lots, @first_day + at) > 0 {
       @morning(after, at) >= min(@usual[at] + @reserve, @morning(before, at))
     }
   }

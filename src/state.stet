@@ -5,11 +5,11 @@ import error
 import server/saved_state { Tx }
 import server/store
 import ./days { Day, day_at, days_since_monday, is_past_noon, monday_of }
-import ./flight { Flight, FlightIndexes, cargo_supply }
+import ./flight { CargoLine, Flight, FlightIndexes, cargo_supply }
 import ./ledger { Ledger }
 import ./offer { Draft, Offer, no_days }
 import ./product { Product, max_lots, max_lots_in_store }
-import ./shelf { Lot, Offered, Shelf, horizon, no_offers, supply }
+import ./shelf { Lot, Offered, Shelf, horizon, lots_to_come, no_offers, supply }
 
 // A clerk has role 0.
 pub const manager_role = 1

@@ -3,7 +3,6 @@
 import settings
 import zone
 import ./days { date_of }
-import ./flight { CargoLine }
 import ./offer { Cause, Deal, Good, Terms }
 
 const monday = 4
