@@ -112,6 +112,7 @@ There may be 20,000 products, and 50 awaited flights of 2,000 lines. A product m
 a count, 50 on flights and 200 in the store. A landing that would go past that gets 409
 `too_many_lots`, and a count `without_cargo` makes room. With all of that in use, a delay that hits
 every offer takes about two seconds, or up to twenty if all of its products have all of their lots.
+A plan in which nothing fits then takes up to ten.
 
 ## What's proved, and what's tested
 

@@ -1,4 +1,5 @@
-// Gives the built server the slowest redrafts that are known, and checks that it refuses neither.
+// Gives the built server the slowest plan and redrafts that are known, and checks that it refuses
+// none of them.
 //
 // Every offer needs products with as many lots as are allowed, and fish that's on a flight. Each
 // has a good of its own too, which the next offer's substitute takes when the fish is late. So when
@@ -30,6 +31,8 @@ fn book_flight(api: web.Client, products: [Text], due: Date) -> Url {
   "/flights/{call(api, "POST", "/flights", form.finish()).at("id").text()}"
 }
 
+fn due_form(due: Date) -> Text { json.object().put("due", due).finish() }
+
 fn deal(title: Str, products: [Text]) -> Deal {
   Deal { title, price: 5, goods: products.map(sku => Good { sku, units: 1 }), extra_demand: demand }
 }
@@ -60,7 +63,7 @@ fn main() {
     _ = call(api, "POST", "{book_flight(api, staples, today)}/land", `{}`)
   }
 
-  _ = book_flight(api, staples, today)
+  staple_flight = book_flight(api, staples, today)
   for sku in own {
     stock(api, sku, [Lot { units: 7 * demand, expires: next_year }])
   }
@@ -79,12 +82,19 @@ fn main() {
     _ = call(api, "POST", "{flyers[at / offers_in_week]}/drafts", json.encode(draft))
   }
 
+  // A plan is slowest when the staples are followed to the projection's end, and no draft fits.
+  far_off = due_form(later(today, 60))
+  for late in [staple_flight, flight] { _ = call(api, "PATCH", late, far_off) }
+  _ = timed(api, "GET", "{flyers[0]}/plan")
+  _ = call(api, "PATCH", flight, due_form(today))
+
   for flyer in flyers {
     plan = call(api, "GET", "{flyer}/plan").at("plan").text()
-    _ = call(api, "POST", "{flyer}/publish", json.object().put("plan", plan).finish())
+    _ = timed(api, "POST", "{flyer}/publish", json.object().put("plan", plan).finish())
   }
 
-  _ = timed(api, "PATCH", flight, json.object().put("due", later(today, 60)).finish())
+  _ = call(api, "PATCH", staple_flight, due_form(today))
+  _ = timed(api, "PATCH", flight, far_off)
   if first_titles(api, flyers[2]).count(title => title == "Oats") != offers_in_week {
     panic("a substitute is missing")
   }
