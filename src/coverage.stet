@@ -55,6 +55,7 @@ pub fn State.incoming(self, first_due: Day) -> Map<Text, List<Lot>> {
   flights = @awaited_flights(first_due)
   spec var done = 0
   for _, flight in flights {
+    // `done` counts the flights whose cargo has been added.
     invariant 0 <= done <= flights.size and _rest.entry_list() == flights.entry_list()[done..]
     invariant every sku: Text, first: Day, last: Day {
       supply(lots.get(sku) else [], first, last) == flights.entry_list()[..done]
