@@ -8,13 +8,13 @@ None.
 2. No unit is counted toward two offers.
 3. No unit is counted after its expiry, or before its flight has come.
 4. An offer that has been published, started or not, is never changed or removed without a notice.
-   A day that has passed never changes, except after an unsaved day or a clock that goes back (below).
+   A day that has passed never changes, unless it went unsaved or the clock goes back (see below).
 5. Only the manager publishes, and what's published is the plan that they looked at.
 6. Shoppers see only the flyer and its notices, and can change nothing. No reply to them depends on
    drafts, stock, reserves, flights or an unused substitute, except through the offers' days. An
    offer's id may show when it was drafted.
 7. Cargo that's due is never both in a count and still awaited, unless the clerk said that the count
-   was without it.
+   was without it. That goes by the flights as they stood at the count (README.md has the limits).
 8. Only the manager withdraws an offer.
 9. An offer is never released if it would take from the reserve while we wait for a flight in the
    projection.

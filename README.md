@@ -65,7 +65,7 @@ The flyer now has a notice like this one:
   projection's last day if that's sooner, the offer may take nothing that usual sales or the reserve
   would have had without it. With no such flight, only the seven days apply.
 - **A draft that doesn't fit** gets the longest run of its days on which at least half of its demand
-  fits, with the highest limit that fits. Failing that it gets a lower limit, or is held.
+  fits, with the highest limit that does. Failing that it gets a lower limit, or is held.
   Drafts get stock in the order they were written, and start tomorrow at the earliest.
 - **A published offer that's no longer covered** is cut in the same way, and its substitute, if it
   has one, fills the days that it lost. Days are put back when stock returns. All of that goes by the
@@ -140,7 +140,8 @@ its router.
   tested.
 - The planner never leaves a shelf short that was covered before, whether it proposes a draft or
   refits the published offers, and it books just the schedules that it returns. Its search for a fit
-  cuts nothing that's covered as it stands. Saving those schedules is checked at each change.
+  cuts no published offer that's covered as it stands, and no draft that fits. Saving those
+  schedules is checked at each change.
 - A proposal takes nothing that usual sales or the reserve would have had without it, on any
   projected day through the due day of an awaited flight that carries its goods. No such flight is
   overlooked. That the plan looks no further than the last of them is only tested.
@@ -153,7 +154,8 @@ its router.
   back by more than a day reopens those days.
 - A flight that has landed or been canceled never changes.
 - Without signing in, the only routes are the flyers, the notices, `/login` and `/healthz`, and only
-  `/login` may write. The routes that publish and withdraw are the manager's.
+  `/login` may write. The two routes above that publish and withdraw are the manager's. Any other is
+  left to the check at every change.
 
 **Proved of what shoppers are told:**
 - Given the date and the published offers, a flyer, a list of notices and a refusal of one are the
@@ -165,17 +167,20 @@ its router.
   shows when it was drafted.
 
 **Checked at every change,** which isn't saved if it fails: stock covers every published offer, a
-new offer lasts until its goods' last flights, only the manager publishes or withdraws, no product goes past 200 lots, no day's sales are taken as over
-before its noon, the date moves only to the day on the store's clocks, and a redraft gives no day
-more of a deal than was published for it. That no route ever fails these is only tested. Until a new day has been saved, reads work it out on a copy, and only the last
-of these checks applies to that. So if the disk stays full over two midnights, shoppers see the first
-day's changes undone. The same goes for a clock that's put right in the last hour of a day.
+new offer lasts until its goods' last flights, only the manager publishes or withdraws, no product
+goes past 200 lots, no day's sales are taken as over before its noon, the date moves only to the day
+on the store's clocks, and a redraft gives no day more of a deal than was published for it. That no
+route ever fails these is only tested. Until a new day has been saved, reads work it out on a copy,
+and only the last of these checks applies to that. So if the disk stays full over two midnights,
+shoppers see the first day's changes undone. The same goes for a clock that's put right in the last
+hour of a day.
 
 **Only tested:** the choice of limits, dates and substitutes, the turn of the day and a clock that's
 put right or reset, that what was on sale on an unsaved day counts as sold, the wording and causes of
 notices and the dates shown, that a withdrawn offer stays off, signing in and who may call the other
 routes, that the plan published is the one that was read, races and crashes. src/town.tests plays
 random weeks against a model of the real shelves. It checks that shoppers find all that the flyer
-promises, that the projection agrees with it, and that a draft that fits is published as written.
+promises, that the projection agrees with it, that a new offer lasts until the plane, and that a
+draft that fits is published as written. Its clerks count at any hour, and before a landing is marked.
 src/books.tests turns the days of random stores, with unsaved days and wrong clocks.
 test/largest.stet and test/slowest.stet run the built server at its limits.
