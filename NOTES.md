@@ -1,37 +1,54 @@
 # Notes
 
 ## Open questions about the spec
-None.
+- Should an offer with no limit stop when the till has emptied its shelf? Today's terms stand while
+  the shelf holds the rest and the reserve. If the reserve is 0 and sales have passed their estimates,
+  an empty shelf does, so the offer stays on that day's flyer. Any reserve above 0 stops it.
 
 ## Rules that must always hold
 1. An offer is on the flyer only if projected stock covers it without touching the store's reserve.
+   That holds after any report of sales too.
 2. No unit is counted toward two offers.
 3. No unit is counted after its expiry, or before its flight has come.
 4. An offer that has been published, started or not, is never changed or removed without a notice.
    A day that has passed never changes, unless it went unsaved or the clock goes back (see below).
 5. Only the manager publishes, and what's published is the plan that they looked at.
 6. Shoppers see only the flyer and its notices, and can change nothing. No reply to them depends on
-   drafts, stock, reserves, flights or an unused substitute, except through the offers' days. An
-   offer's id may show when it was drafted.
+   drafts, stock, sales, reserves, flights or an unused substitute, except through the offers' days
+   and `sold_out`. An offer's id may show when it was drafted.
 7. Cargo that's due is never both in a count and still awaited, unless the clerk said that the count
    was without it. That goes by the flights as they stood at the count (README.md has the limits).
 8. Only the manager withdraws an offer.
 9. An offer is never released if it would take from the reserve while we wait for a flight in the
    projection.
+10. Each reported sale comes off the books once, however often its total is sent.
+11. No correction of sales makes stock that wasn't counted or landed.
 
 ## Other rules
-- A count is taken as the morning's stock, so the whole day's sales are still to come off it, unless
-  it says `after_closing` from noon on. A plain count at midday therefore errs on the low side.
+- The rest of the day's sales are still to come off a count, unless it says `after_closing` from noon
+  on. With no reports that's the whole day's, so a plain count at midday errs on the low side.
+- The latest count decides. A plain one after one at closing brings back the rest, and later totals
+  move the stock again. One that's taken as last night's still reflects that morning's reports.
 - While the store is on a later day than its clocks (see below), that day's noon hasn't come. So any
   `after_closing` count is then taken as the morning's.
-- Between counts, stock is assumed to sell as projected, soonest expiry first. Sales that a bare
-  shelf missed aren't made up later.
+- Between counts, stock is assumed to sell as reported, and otherwise as projected, soonest expiry
+  first. Sales that a bare shelf missed aren't made up on a later day.
+- A report's lines are taken together, so sales that it moves between a product's own line and its
+  deals leave the stock as it was.
+- A lot that reported sales have emptied isn't shown. It counts toward its product's 200 until
+  midnight or the next count, since a correction may bring it back.
+- `on_offer_today` is what was set aside when the day opened, whatever has been reported since.
+- A report with several faults gets the first of `wrong_day`, `before_noon`, `not_on_sale`,
+  `unknown_product` and `listed_twice`.
 - If the clock goes back by one day, the store stays on the later day. If it goes back further, the
   store follows it, but stock that was written off meanwhile has to be counted again, and a product
   that was touched meanwhile loses up to two more days' sales. Offers in a week that's then no
   longer open go off, with a notice, and come back if stock allows when it opens. Reads show this at
   once, and it's saved by the next write or on the hour. If the clock was set back by mistake, days
   that have really passed are redrafted, and their stock is written off twice.
+- If a clock that's put right reopens the last day that had a report, that day keeps its lines, and
+  the stock is taken to reflect them, as after a count. Any other day starts with none. An offer that
+  was stopped on a day that's reopened counts as having opened with it.
 - A clock that shows a date before 2025 is taken to have been reset. The store stays on the last day
   that it saved until the clock is set.
 - Cargo is counted on from the morning after its flight, even once it has landed.
@@ -40,16 +57,17 @@ None.
 - A limit is a number of deals each day for the whole store, and not for each household.
 - Replacements need no approval. They never go beyond the days, amounts and substitute that the
   manager published.
-- Today's terms stand while today's shelf holds them and the reserve, since shoppers may be on their
-  way. So a delay can leave a later day's reserve short by up to today's deals.
+- Today's terms stand while today's shelf holds the rest of the day's sales and the reserve, since
+  shoppers may be on their way. So a delay can leave a later day's reserve short by up to today's deals.
 - When stock is short, offers that have started get it first, then those of earlier weeks, and then
   those drafted first. No offer is cut to restore another or to supply a substitute.
 - A day that an offer lost or had limited is put back only when stock covers all that was published
   for it. A substitute needs stock for at least half of its demand, and ignores the draft's limit.
 - If dozens of offers each wait for goods that the next one's substitute holds, only some come back
   at once. More do with each change to stock or flights, and at each midnight.
-- Once a day has opened, its offers' units count as sold, even if an offer is then stopped. If today's
-  shelf is short of a product, every offer with that product stops for the day.
+- Once a day has opened, its offers' units count as sold, even if an offer is then stopped, until a
+  `final` report of its deals says otherwise. If today's shelf is short of a product, every offer with
+  that product stops for the day.
 - A withdrawn offer never comes back, and still counts toward its flyer's 100.
 - A draft's `daily_limit` must be below its extra demand. Usual sales are still counted in full.
 - While nothing can be saved, as with a full disk, shoppers still get the flyer with that day's
