@@ -207,7 +207,7 @@ fn State.covers_today(self) -> Bool {
       if promised(@listed_offers(), sku, @today) > 0 {
         @product(sku) is some(product)
           and product.on_offer >= promised(@listed_offers(), sku, @today)
-          and product.still_wanted() + product.reserve <= supply(product.lots, @today, @today)
+          and product.still_wanted() + product.reserve <= product.on_shelf()
       }
     }
   }

@@ -1,6 +1,7 @@
 // What the store sells, and how much of it should be on the shelf.
 import server/store
 import ./days { Day, days_since_monday, weekday }
+import ./sales { Reported, no_line }
 import ./shelf { Lot, Shelf, Units, UsualSales, horizon, lots_to_come, supply }
 
 pub type Sku = Text
@@ -16,7 +17,8 @@ pub const max_lots = 50
 pub const max_lots_in_store = 200
 
 // The stock is as it stood on the morning of `as_of`. It's only brought up to date when it's used,
-// so that a new day doesn't have to rewrite every product.
+// so that a new day doesn't have to rewrite every product. That day's reported sales are kept apart
+// from the lots until it's over, so that a correction has nothing to undo.
 pub type Product {
   pub name: Name,
   pub usual_sales: UsualSales,
@@ -25,6 +27,8 @@ pub type Product {
   pub readonly as_of: Day,
   pub readonly on_offer: Size = 0,  // the units that offers take on that day
   pub readonly is_counted_after_closing: Bool = false,
+  pub readonly reported: Reported? = none,  // on that day
+  pub readonly sold: Size = 0,              // the reported units that `lots` doesn't reflect
 }
 
 pub Product is store.Row
@@ -38,19 +42,55 @@ pub fn Product.closed_day(self) -> Day? {
   if @is_counted_after_closing { @as_of } else { none }
 }
 
-// The units that shoppers have yet to buy on the day `as_of`.
+// The units that the till says were sold on the day `as_of`, deals included.
+pub fn Product.total_reported(self) -> Int { @reported?.total() else 0 }
+
+// The units that offers have yet to take on that day, unless it's over.
+pub fn Product.rest_on_offer(self) -> Size { @reported?.in_deals.rest else @on_offer }
+
+// The units that shoppers have yet to buy on that day.
 pub spec fn Product.still_wanted(self) -> Int {
-  if @is_counted_after_closing { 0 } else { @usual_sales[days_since_monday(@as_of)] + @on_offer }
+  if @is_counted_after_closing { return 0 }
+  usual = @usual_sales[days_since_monday(@as_of)]
+  if @reported is some(till) {
+    till.own.left_of(usual) + till.in_deals.rest
+  } else {
+    usual + @on_offer
+  }
 }
 
-// Those of them that are on the shelf.
-pub spec fn Product.still_found(self) -> Int { min(@still_wanted(), supply(@lots, @as_of, @as_of)) }
+// The units that are on the shelf and fit to sell, now that the reported sales have gone.
+pub spec fn Product.on_shelf(self) -> Int { max(supply(@lots, @as_of, @as_of) - @sold, 0) }
 
-// The units that have yet to come off the shelf for the sales of `as_of`.
+// The units that the day takes from the lots that are fit to sell, as reported and still wanted.
+pub spec fn Product.sold_by_midnight(self) -> Int {
+  min(@sold + @still_wanted(), supply(@lots, @as_of, @as_of))
+}
+
+// The rest of the sales of `as_of`, which come off at midnight.
 pub fn Product.still_to_sell(self) -> Size {
   claim result == @still_wanted()
 
-  if @is_counted_after_closing { 0 } else { @usual_sales[weekday(@as_of)] + @on_offer }
+  if @is_counted_after_closing { return 0 }
+  (@reported?.own else no_line).rest(@usual_sales[weekday(@as_of)]) + @rest_on_offer()
+}
+
+// Returns the lots as they stand now, one for each of `lots`.
+pub fn Product.stock(self) -> List<Lot> {
+  claim result == shelf.after_sales(@lots, @as_of, @sold)
+
+  // Whatever was reported, there's no unit that wasn't counted or landed, and no date has moved.
+  claim every first: Day, last: Day { supply(result, first, last) <= supply(@lots, first, last) }
+  claim supply(result, @as_of, @as_of) <= @on_shelf()
+
+  var lots = copy @lots
+  shelf.sell(edit lots, @as_of, @sold)
+  lots
+}
+
+// Says that nothing has happened yet on the day `as_of`.
+pub spec fn Product.is_fresh(self) -> Bool {
+  @on_offer == 0 and not @is_counted_after_closing and @reported is none and @sold == 0
 }
 
 // Returns the product as it should stand on the morning of `day`. If that's before `as_of`, the
@@ -59,36 +99,31 @@ pub fn Product.on(take self, day: Day) -> Product {
   claim result.as_of == day
     and result.usual_sales == (old self).usual_sales
     and result.reserve == (old self).reserve
-  claim if day == (old self).as_of {
-    result == old self
-  } else {
-    result.on_offer == 0 and not result.is_counted_after_closing
-  }
+  claim if day == (old self).as_of { result == old self } else { result.is_fresh() }
 
   // Time adds no unit and moves no date, and the sales of `as_of` come off.
   claim if day > (old self).as_of {
     every first: Day, last: Day {
       supply(result.lots, first, last)
-          + (if first <= (old self).as_of <= last { (old self).still_found() } else { 0 })
+          + (if first <= (old self).as_of <= last { (old self).sold_by_midnight() } else { 0 })
         <= supply((old self).lots, first, last)
     }
   }
 
   spec start = self
   while @as_of != day {
-    invariant self == start
-      or (@as_of != start.as_of and @on_offer == 0 and not @is_counted_after_closing)
+    invariant self == start or (@as_of != start.as_of and @is_fresh())
     invariant if day == start.as_of { self == start }
     invariant if day > start.as_of { start.as_of <= @as_of <= day }
     invariant if day > start.as_of and @as_of != start.as_of {
       every first: Day, last: Day {
         supply(@lots, first, last)
-            + (if first <= start.as_of <= last { start.still_found() } else { 0 })
+            + (if first <= start.as_of <= last { start.sold_by_midnight() } else { 0 })
           <= supply(start.lots, first, last)
       }
     }
 
-    wanted = @still_to_sell()
+    wanted = @sold + @still_to_sell()
     shelf.sell(edit @lots, @as_of, wanted)
     next = if @lots.is_empty() or day < @as_of { day } else { @as_of + 1 }
     @lots.retain(lot => lot.units > 0 and lot.expires >= next)
@@ -99,6 +134,8 @@ pub fn Product.on(take self, day: Day) -> Product {
     @as_of = next
     @on_offer = 0
     @is_counted_after_closing = false
+    @reported = none
+    @sold = 0
   }
 
   self
@@ -106,20 +143,39 @@ pub fn Product.on(take self, day: Day) -> Product {
 
 // Returns whether the shelf holds the rest of the day's sales, and the reserve too.
 pub fn Product.has_stock_today(self) -> Bool {
-  claim result == (@still_wanted() + @reserve <= supply(@lots, @as_of, @as_of))
+  claim result == (@still_wanted() + @reserve <= @on_shelf())
 
-  shelf.stock_on(@lots, @as_of) >= @still_to_sell() + @reserve
+  max(shelf.stock_on(@lots, @as_of) - @sold, 0) >= @still_to_sell() + @reserve
 }
 
-// Counts these units as sold today. They aren't given back if their offer is stopped, since nobody
-// knows how many have already gone.
+// Counts these units as sold today. They aren't given back if their offer is stopped, since only
+// the till knows how many have already gone.
 pub fn Product.put_on_offer(edit self, units: Size) { @on_offer += units }
 
-// Replaces the stock with what a clerk found.
+// Replaces what the till has said of today.
+pub fn Product.take_report(edit self, reported: Reported) {
+  claim self == Product { ..old self, reported, sold: @sold }
+
+  // Only a change in the total moves the stock. Every rise comes off, and a fall puts back no more
+  // than has come off since the count.
+  claim if not @is_counted_after_closing {
+    @sold == max(old @sold + reported.total() - (old self).total_reported(), 0)
+  }
+
+  claim if @is_counted_after_closing { @sold == old @sold }
+
+  rise = reported.total() - @total_reported()
+  if not @is_counted_after_closing { @sold = max(@sold + rise, 0) }
+  @reported = reported
+}
+
+// Replaces the stock with what a clerk found, which reflects all that has been reported so far.
 pub fn Product.count(edit self, lots: [Lot], is_after_closing: Bool) {
   claim is_permutation(@lots, lots) and @on_offer == old @on_offer
+  claim @sold == 0 and @reported == old @reported
 
   @lots = lots.sorted_by(lot => lot.expires)
+  @sold = 0
   @is_counted_after_closing = is_after_closing
 }
 
@@ -141,7 +197,8 @@ pub spec fn Product.leads_to(self, shelf: Shelf, incoming: [Lot]) -> Bool {
       shelf.usual[at] == @usual_sales[days_since_monday(shelf.first_day + at)]
     }
     and every first: Day, last: Day {
-      supply(shelf.lots, first, last) + (if first <= @as_of <= last { @still_found() } else { 0 })
+      supply(shelf.lots, first, last)
+          + (if first <= @as_of <= last { @sold_by_midnight() } else { 0 })
         <= supply(@lots, first, last) + supply(incoming, first, last)
     }
     and every day: Day { lots_to_come(shelf.lots, day) >= lots_to_come(incoming, day) }
@@ -160,7 +217,7 @@ pub fn Product.shelf_from_tomorrow(self, incoming: [Lot]) -> Shelf {
 
   prove every day: Day { lots_to_come(lots, day) >= lots_to_come(incoming, day) }
 
-  shelf.sell(edit lots, @as_of, @still_to_sell())
+  shelf.sell(edit lots, @as_of, @sold + @still_to_sell())
   Shelf(@as_of + 1, lots, @usual_sales, @reserve)
 }
 

@@ -31,7 +31,14 @@ data ProductView is Json {
 }
 
 fn view(sku: Str, product: Product) -> ProductView {
-  lots = product.lots.map(lot => LotView { units: lot.units, expires: lot.expiry_date() })
+  var lots = List<LotView>()
+  for at, lot in product.stock() {
+    is_sold_out = lot.units == 0 and product.lots[at].units > 0
+    if not is_sold_out {
+      lots.push(LotView { units: lot.units, expires: lot.expiry_date() })
+    }
+  }
+
   ProductView {
     sku,
     name: product.name,
