@@ -231,6 +231,23 @@ pub fn Offer.is_over(self, today: Day) -> Bool {
 
 pub fn Offer.slot_on(self, day: Day) -> Slot { @schedule().get(day - @terms.monday) else :off }
 
+// What the offer had on sale when `day` opened. After that it can only be stopped, by a short shelf
+// or by the manager. The overnight redraft's notices have the same date, but other causes.
+pub fn Offer.opening_slot(self, day: Day) -> Slot {
+  claim @slot_on(day) is :off or result == @slot_on(day)
+
+  at = Weekday.of(day - @terms.monday) else return :off
+  var slot = @published[at], opening = @published[at]
+  for notice in @notices {
+    if notice.schedule[at] == slot { continue }
+    slot = notice.schedule[at]
+    is_stop = slot is :off and notice.posted == day and notice.cause is :low_stock | :withdrawn(_)
+    if not is_stop { opening = slot }
+  }
+
+  opening
+}
+
 pub fn Offer.has_started(self, today: Day) -> Bool {
   @schedule().find_where(slot => slot is not :off) is some(first) and @terms.monday + first <= today
 }

@@ -174,6 +174,13 @@ pub State is saved_state.Stored {
 
     tx.guard_rule("a product's lots in the store are limited", has_few_lots)
 
+    // Otherwise the deals that the till reports could take other goods, or be refused.
+    keeps_openings = today != before.today or offers.all_changes(before.offers, (_, was, now) => {
+      (now?.opening_slot(today) else :off) == (was?.opening_slot(today) else :off)
+    })
+
+    tx.guard_rule("what a day opened with stays as it was", keeps_openings)
+
     guard_quotas(before, after, edit tx)
   }
 }

@@ -203,3 +203,14 @@ test "only the manager publishes" {
   expect broken_by(state => stock_and_publish(edit state)) is none
   expect breaks("only the manager", state => stock_and_publish(edit state), role: 0)
 }
+
+test "what a day opened with stays as it was" {
+  rule = "what a day opened with"
+  expect breaks(rule, state => cut_flour(edit state, :flight_canceled))
+  expect breaks(rule, state => {
+    _ = state.offers.update(
+      (monday, "flour"),
+      offer => offer.revise([:deal(9); 7], :low_stock, monday),
+    )
+  })
+}
