@@ -6,5 +6,5 @@ limits src/main.stet
   may read $BACKUP_SENT, /etc/localtime, /usr/share/zoneinfo
   // `including` lets an operator link a subfolder to another disk, which they name in MORE_DATA.
   may edit ($DATA or data) including $MORE_DATA
-  only src/state may use src/product.Product.count
+  only src/state may use src/product.Product.count, src/product.Product.take_report
   nobody may use saved_state.Tx.skip_proof

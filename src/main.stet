@@ -18,6 +18,7 @@ import ./flyer_routes
 import ./plan_routes
 import ./privacy
 import ./product_routes
+import ./sales_routes
 import ./state { database, manager_role }
 
 fn add_routes(edit router: http.Router<Text>) {
@@ -46,6 +47,7 @@ fn add_routes(edit router: http.Router<Text>) {
   // Redrafting four full flyers can take 20 s at worst, and a delay must never be refused for that.
   router.with(http.Options { cpu: 60s }, group => {
     product_routes.add_routes(edit group)
+    sales_routes.add_routes(edit group)
     flight_routes.add_routes(edit group)
     draft_routes.add_routes(edit group)
     plan_routes.add_routes(edit group)

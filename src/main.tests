@@ -814,8 +814,7 @@ fn run_flour_until_tuesday(time_of_day: Duration) -> TestClient {
   manager = log_in("mary")
   stock(manager, "flour", 200, usual: 2, reserve: 5)
   publish_in(manager, next_week, deal("Flour", ["flour"], 10))
-  midnight = time.parse("2027-03-09T00:00:00-05:00") else panic("that's a time")
-  wait(midnight + time_of_day - Clock.now() + 1ms)  // A wait may end up to 1 ms short.
+  wait_until(9, time_of_day)
   manager
 }
 
@@ -1081,6 +1080,250 @@ test "whatever the clock has done, what shoppers are told on a day stands on the
   })
 }
 
+// Waits until this long after the midnight that begins a day of March.
+fn wait_until(day_of_month: Int, time_of_day: Duration) {
+  midnight = time.parse("{march(day_of_month)}T00:00:00-05:00") else panic("that's a time")
+  wait(midnight + time_of_day - Clock.now() + 1ms)  // A wait may end up to 1 ms short.
+}
+
+// A clerk, and the offer whose deals they report.
+data Till { clerk: TestClient, offer: Text }
+
+// Publishes ten bags of flour a day through next week. On the morning of Monday the 8th, flour is
+// counted at 120.
+fn open_till(more: Str = "", time_of_day: Duration = 14h) -> Till {
+  manager = log_in("mary")
+  stock(manager, "flour", 200, usual: 2, reserve: 5)
+  offer = draft(manager, deal("Flour", ["flour"], 10), more)
+  publish(manager)
+  wait_until(8, 8h)
+  recount(manager, "flour", 120)
+  wait_until(8, time_of_day)
+  Till { clerk: hire(manager, "carl"), offer }
+}
+
+const final = `,"final":true`
+
+// These return a report's field, after a comma.
+fn flour_line(units: Int) -> Text { ",\"products\":{cargo_of("flour", units)}" }
+
+fn Till.deals_line(self, deals: Int) -> Text {
+  ",\"offers\":[{json.object().put("id", @offer).put("deals", deals).finish()}]"
+}
+
+fn Till.send(self, fields: Str, on: Int = 8) -> Reply {
+  @clerk.post("/sales", "\{\"date\":\"{march(on)}\"{fields}}")
+}
+
+fn Till.report(self, units: Int?, deals: Int?, more: Str = "") {
+  fields = (units.map(total => flour_line(total)) else "")
+    + (deals.map(total => @deals_line(total)) else "")
+  expect @send(fields + more).status() == 200
+}
+
+// The flour that's in the store, and what tomorrow is projected to open with.
+fn Till.flour(self) -> (Int, Int) {
+  (units_in_store(@clerk, "flour"), openings(@clerk, "flour")[0])
+}
+
+fn notice_count() -> Int {
+  id = anonymous().get(next_week).text_at("offers.0.id")
+  anonymous().get("{next_week}/offers/{id}/notices").int_at("notices.size")
+}
+
+test "reported sales come off once, and each day starts with no lines" with scenarios {
+  with_server(() => {
+    till = open_till()
+    expect till.flour() == (120, 108)
+    lines = `{"date":"2027-03-08","products":[{"sku":"flour","units":1,"final":false}],`
+      + `"offers":[{"id":"ID","deals":4,"final":false}]}`.replace("ID", till.offer)
+    for _ in 0..2 {
+      expect till.send(flour_line(1) + till.deals_line(4)).body == lines
+      expect till.flour() == (115, 108)
+    }
+
+    kill()
+    start([])
+    expect till.flour() == (115, 108) and till.clerk.get("/sales").body == lines
+
+    till.report(3, 25)
+    expect till.flour() == (92, 92) and notice_count() == 0
+    wait_until(9, 8h)
+    expect till.flour() == (92, 80)
+    expect till.clerk.get("/sales").body == `{"date":"2027-03-09","products":[],"offers":[]}`
+    expect till.send(flour_line(1), on: 9).int_at("offers.size") == 0 and till.flour() == (91, 80)
+  })
+}
+
+test "brisk sales limit an offer's later days, and a correction lifts that" with scenarios {
+  with_server(() => {
+    till = open_till()
+    till.report(3, 30)
+    expect till.flour() == (87, 87) and notice_count() == 1
+    expect on_flyer(0) == "8 Flour, 9 Flour, 10 Flour, {flour_days(11, 14, 9)}"
+
+    till.report(none, 3)
+    expect till.flour() == (114, 107) and notice_count() == 2
+    expect on_flyer(0) == "8 Flour, 9 Flour, 10 Flour, 11 Flour, 12 Flour, 13 Flour, 14 Flour"
+  })
+}
+
+test "a final line has no rest, until it's sent again without that" with scenarios {
+  with_server(() => {
+    till = open_till(time_of_day: 11h + 59m)
+    refusal = till.send(till.deals_line(4) + final)
+    expect refusal.status() == 409 and refusal.text_at("error") == "before_noon"
+
+    wait_until(8, 18h)
+    till.report(none, 4, final)
+    expect till.flour() == (116, 114)
+    till.report(0, none, final)
+    expect till.flour() == (116, 116)
+    till.report(none, 4)
+    expect till.flour() == (116, 110)
+
+    lines = till.clerk.get("/sales")
+    expect lines.json_at("products.0.final") == "true"
+      and lines.json_at("offers.0.final") == "false"
+  })
+}
+
+test "only changes in the total since a count move the stock" with scenarios {
+  with_server(() => {
+    till = open_till()
+    till.report(1, 4)
+    recount(till.clerk, "flour", 110)
+    expect till.flour() == (110, 103)
+    for (units, deals, left) in [(0, 5, 110), (2, 12, 101), (0, 0, 110), (1, 4, 105)] {
+      till.report(units, deals)
+      expect till.flour().0 == left
+    }
+
+    wait_until(8, 18h)
+    recount(till.clerk, "flour", 100, after_closing)
+    till.report(2, 12, final)
+    expect till.flour() == (100, 100)
+  })
+}
+
+test "reported sales take the soonest to expire, then today's cargo, and never go below none"
+    with scenarios {
+  is_flight_entered_first = each(false, true)
+  with_server(() => {
+    till = open_till()
+    lots = `{"lots":[{"units":20,"expires":"2027-03-08"},{"units":100}]}`
+    expect till.clerk.put("/products/flour/stock", lots).status() == 200
+    for (units, left) in [
+      (25, `[{"units":95}]`),
+      (5, `[{"units":15,"expires":"2027-03-08"},{"units":100}]`),
+      (106, `[{"units":14}]`),
+    ] {
+      expect anonymous().get("/flyer").text_at("offers.0.today.title") == "Flour"
+      till.report(units, none)
+      expect till.clerk.get("/products/flour").json_at("lots") == left
+    }
+
+    expect on_flyer(0) == ""
+      and notice(0).ends_with("changed. Mon 8 Mar to Sun 14 Mar: not on offer.")
+
+    // A flight that's due holds up no report.
+    if not is_flight_entered_first { till.report(500, none) }
+    flight = expect_flight(till.clerk, 8, "flour", 450)
+    till.report(500, none)
+    expect till.clerk.get("/products/flour").json_at("lots") == "[]" and till.flour() == (0, 60)
+
+    expect till.clerk.post("{flight}/land", `{}`).status() == 200
+    till.report(500, 0, final)
+    expect till.flour() == (70, 70)
+
+    // The stop lasts the day, even if it was a mistake.
+    till.report(0, 0)
+    expect on_flyer(0).starts_with("9 Flour")
+  })
+}
+
+test "deals take the goods that the day opened with, even once the offer is withdrawn"
+    with scenarios {
+  with_server(() => {
+    manager = log_in("mary")
+    stock(manager, "rice", 200)
+    rice = deal("Rice", ["rice"], 10).replace(`"units":1`, `"units":2`)
+    _ = publish_flour(manager, ",\"substitute\":{rice}")
+    wait_until(8, 14h)
+    till = Till { clerk: manager, offer: anonymous().get("/flyer").text_at("offers.0.id") }
+    till.report(none, 3)
+    expect units_in_store(manager, "rice") == 194 and till.flour() == (5, 5)
+
+    withdrawal = manager.post("{next_week}/offers/{till.offer}/withdraw", `{"reason":"a recall"}`)
+    expect withdrawal.status() == 200
+    till.report(none, 5)
+    expect units_in_store(manager, "rice") == 190 and openings(manager, "rice")[0] == 180
+
+    wait_until(9, 14h)
+    refusal = till.send(till.deals_line(1), on: 9)
+    expect refusal.status() == 409 and refusal.text_at("error") == "not_on_sale"
+  })
+}
+
+test "a report that's refused changes nothing" with scenarios {
+  with_server(() => {
+    till = open_till()
+    manager = log_in("mary")
+    stock(manager, "tea", 70)
+    publish_in(manager, "/flyers/2027-03-15", deal("Tea", ["tea"], 10))
+    later = Till { ..till, offer: anonymous().get("/flyers/2027-03-15").text_at("offers.0.id") }
+
+    (good, deals) = (flour_line(1), till.deals_line(4))
+    for (on, fields, status, code) in [
+      (7, good, 409, "wrong_day"),
+      (9, good, 409, "wrong_day"),
+      (8, good.replace("]", `,{"sku":"salt","units":1}]`), 400, "unknown_product"),
+      (8, good.replace("]", `,{"sku":"flour","units":1}]`), 400, "listed_twice"),
+      (8, good + deals.replace("]", ",{deals.cut('[').1 else ""}"), 400, "listed_twice"),
+      (8, good + later.deals_line(1), 409, "not_on_sale"),
+      (8, good + Till { ..till, offer: "x".repeat(9_000) }.deals_line(1), 409, "not_on_sale"),
+    ] {
+      refusal = till.send(fields, on)
+      expect refusal.status() == status and refusal.text_at("error") == code
+    }
+
+    for total in [-1, 1_000_001] {
+      expect till.send(flour_line(total)).status() == 400
+      expect till.send(till.deals_line(total)).status() == 400
+    }
+
+    expect Till { ..till, clerk: anonymous() }.send(good).status() == 401
+    expect anonymous().get("/sales").status() == 401
+    expect till.flour() == (120, 108) and till.clerk.get("/sales").int_at("products.size") == 0
+  })
+}
+
+test "when two tills send the same total as a clerk counts, it comes off at most once"
+    with scenarios {
+  with_server(() => {
+    till = open_till()
+    statuses = simulate(only: [], () => tasks.map_index(3, at => {
+      reply = if at == 0 { send_count(till.clerk, "flour", 110) } else { till.send(flour_line(7)) }
+      reply.status()
+    }))
+
+    expect statuses == [200, 200, 200] and till.flour().0 is 103 | 110
+  })
+}
+
+test "whatever fails, a report, its stock and its notice are saved together" with scenarios {
+  with_server(() => {
+    till = open_till()
+    reply = simulate(() => till.send(flour_line(3) + till.deals_line(30)))
+
+    is_saved = till.clerk.get("/sales").int_at("offers.size") == 1
+    if reply.end is :status(200) { expect is_saved }
+    expect (till.flour().0, notice_count()) == if is_saved { (87, 1) } else { (120, 0) }
+    till.report(3, 30)
+    expect (till.flour().0, notice_count()) == (87, 1)
+  })
+}
+
 // Shoppers read the flyer and its notices now, and after a delay. They read them again when that
 // flight is overdue and the disk is full, since such a read works out the redraft for itself.
 fn watch_a_delay(manager: TestClient, flight: Str) {
@@ -1183,6 +1426,8 @@ fn set_up_staff(name: Str) -> Customer {
   unpublished = clerk.post("{next_week}/drafts", form).text_at("id")
   _ = clerk.put("{next_week}/drafts/{unpublished}", form)
 
+  lines = ",\"products\":{cargo_of(name, 3)},\"offers\":[],\"final\":false"
+  _ = Till { clerk, offer }.send(lines, on: 1)
   _ = clerk.post("{landed}/land", `{}`)
   move_flight(clerk, canceled, 12)
   _ = clerk.post("{canceled}/cancel", "")

@@ -1,5 +1,5 @@
 // The stored data, and the rules that every change to it has to pass.
-part coverage
+part coverage, till
 
 import error
 import server/saved_state { Tx }
@@ -9,6 +9,7 @@ import ./flight { CargoLine, Flight, FlightIndexes, cargo_supply }
 import ./ledger { Ledger }
 import ./offer { Draft, Offer, no_days }
 import ./product { Product, max_lots, max_lots_in_store }
+import ./sales { InDeals, Line, Reported, no_line }
 import ./shelf { Lot, Offered, Shelf, horizon, lots_to_come, no_offers, supply }
 
 // A clerk has role 0.
@@ -26,6 +27,10 @@ pub type State {
   pub flights: store.Table<Text, Flight, store.InMemory, FlightIndexes> = store.Table(),
   pub drafts: store.Table<(Day, Text), Draft> = store.Table(),  // by Monday and id
   pub offers: store.Table<(Day, Text), Offer> = store.Table(),  // by the same key as its draft
+
+  // The till's lines, by day and then SKU or id. Only the last day that had a report is kept.
+  pub product_lines: store.Table<(Day, Text), Line> = store.Table(),
+  pub offer_lines: store.Table<(Day, Text), Line> = store.Table(),
 }
 
 pub State is store.Tables
@@ -114,7 +119,7 @@ pub State is saved_state.Stored {
 
   fn rules(before: State, after: State, edit tx: Tx) {
     // A new table won't compile until it's listed here.
-    State { today, products, flights, drafts: _, offers } = after
+    State { today, products, flights, drafts: _, offers, product_lines: _, offer_lines: _ } = after
 
     // This projects the shelves afresh, so it holds whatever the planner did, or a route forgot.
     is_unchanged = today == before.today
