@@ -7,8 +7,15 @@ import ./notice
 import ./offer { Notice, Offer, Price, Sale, Schedule, Terms }
 import ./state { State }
 
-// `daily_limit` is how many deals the store will sell that day.
-pub data SaleDay is Json { date: Date, title: Text, price: Price, daily_limit: Int? }
+// `daily_limit` is how many deals the store will sell that day. `sold_out` is only in an offer's
+// `today`, and only if it's true.
+pub data SaleDay is Json {
+  date: Date,
+  title: Text,
+  price: Price,
+  daily_limit: Int?,
+  sold_out: Bool? = none,
+}
 
 pub fn sale_days(terms: Terms, schedule: Schedule) -> List<SaleDay> {
   with_dates(terms.monday, terms.sales(schedule))
@@ -33,13 +40,16 @@ pub data FlyerOffer is Json {
   days: List<SaleDay>,
 }
 
-pub fn FlyerOffer.new(id: Str, offer: Offer, today: Day) -> FlyerOffer {
+pub fn FlyerOffer.new(id: Str, offer: Offer, today: Day, is_sold_out: Bool) -> FlyerOffer {
   days = sale_days(offer.terms, offer.schedule())
+  sold_out: Bool? = if is_sold_out { true } else { none }
   FlyerOffer {
     id,
     title: offer.terms.deal.title,
     price: offer.terms.deal.price,
-    today: days.first_where(sale => sale.date.day_number() == today),
+    today: days
+      .first_where(sale => sale.date.day_number() == today)
+      .map(sale => SaleDay { ..sale, sold_out }),
     days,
   }
 }
@@ -56,9 +66,10 @@ pub data Flyer is Json { week: Date, notices: List<NoticeView>, offers: List<Fly
 
 pub fn Flyer.new(state: State, monday: Day) -> Flyer {
   var offers = List<FlyerOffer>(), notices = List<NoticeView>()
+  sold_out = state.sold_out()
   for ((_, id), offer) in state.offers.all().under(monday).to_list() {
     if offer.notices.last() is some(latest) { notices.push(NoticeView(id, offer, latest)) }
-    offers.push(FlyerOffer(id, offer, state.today))
+    offers.push(FlyerOffer(id, offer, state.today, sold_out.has(id)))
   }
 
   Flyer { week: date_of(monday), notices, offers }

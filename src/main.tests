@@ -1265,6 +1265,65 @@ test "deals take the goods that the day opened with, even once the offer is with
   })
 }
 
+// Returns whether the flyer says anything of selling out, which only `today` may.
+fn is_sold_out() -> Bool {
+  shown = anonymous().get("/flyer")
+  expect shown.body == anonymous().get(next_week).body
+  if not shown.contains("sold_out") { return false }
+  expect shown.json_at("offers.0.today.sold_out") == "true" and shown.body.count("sold_out") == 1
+  true
+}
+
+test "an offer is sold out while today's deals reach its limit, with no notice" with scenarios {
+  with_server(() => {
+    till = open_till(`,"daily_limit":6`)
+    for (deals, has_reached) in [(5, false), (6, true), (7, true), (5, false), (6, true)] {
+      till.report(none, deals)
+      expect is_sold_out() == has_reached and notice_count() == 0
+    }
+
+    wait_until(9, 1m)
+    expect not is_sold_out()
+  })
+}
+
+test "an offer with no limit never sells out" with scenarios {
+  with_server(() => {
+    open_till().report(none, 25)
+    expect not is_sold_out()
+  })
+}
+
+test "a substitute sells out at its own limit" with scenarios {
+  with_server(() => {
+    manager = log_in("mary")
+    stock(manager, "oats", 6)
+    _ = publish_flour(manager, ",\"substitute\":{deal("Oats", ["oats"], 8)}")
+    wait_until(8, 14h)
+    till = Till { clerk: manager, offer: anonymous().get("/flyer").text_at("offers.0.id") }
+    for deals in [5, 6] {
+      till.report(none, deals)
+      expect on_flyer(0) == "8 Oats/6" and is_sold_out() == (deals == 6)
+    }
+  })
+}
+
+test "shoppers can't tell what has sold, short of a limit or past it" with scenarios {
+  set_time_limit(2m)
+  (fewer, more) = each((0, 5), (6, 9))
+  two_worlds.run(with_server, worlds => {
+    till = open_till(`,"daily_limit":6`)
+    _ = worlds.secretly_either(
+      owner: till.clerk,
+      outsiders: [anonymous()],
+      () => till.send(till.deals_line(fewer)),
+      () => till.send(flour_line(7) + till.deals_line(more) + final),
+    )
+
+    expect is_sold_out() == (fewer == 6) and notice_count() == 0
+  })
+}
+
 test "a report that's refused changes nothing" with scenarios {
   with_server(() => {
     till = open_till()

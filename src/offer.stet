@@ -147,6 +147,14 @@ fn Terms.sale(self, slot: Slot) -> Sale? {
   Sale { title: deal.title, price: deal.price, daily_limit }
 }
 
+// Returns whether the slot has a limit, and this many deals reach it.
+pub fn Terms.is_sold_out(self, slot: Slot, deals: Int) -> Bool {
+  claim result
+    == (@on_sale(slot) is some(deal) and slot.deals() < deal.extra_demand and deals >= slot.deals())
+
+  @sale(slot)?.daily_limit is some(limit) and deals >= limit
+}
+
 // One for each day, from Monday.
 pub fn Terms.sales(self, schedule: Schedule) -> List<Sale?> { schedule.map(slot => @sale(slot)) }
 

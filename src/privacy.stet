@@ -4,7 +4,7 @@
 import error
 import ./days { Day }
 import ./flyer { Flyer, FlyerOffer, NoticeList, NoticeView }
-import ./offer { Notice, Offer, Schedule }
+import ./offer { Notice, Offer, Schedule, Slot }
 import ./state { State }
 
 // Every public route that reads the books. Add a case for each new one.
@@ -21,8 +21,8 @@ fn outcome_of(state: State, get: Get) -> Outcome {
   }
 }
 
-// Given the same date and published offers, any other drafts, products and flights give a shopper
-// the same reply, or the same refusal.
+// Given the same date and published offers, and that the same ones have sold out, any other drafts,
+// products, flights and sales give a shopper the same reply, or the same refusal.
 pub fn only_published_offers_show(state: State, edit other: State, get: Get) -> ProofOnly<Bool>
     fails nothing {
   claim result
@@ -30,7 +30,7 @@ pub fn only_published_offers_show(state: State, edit other: State, get: Get) -> 
   other.today = state.today
   other.offers = copy state.offers
   (first, second) = (outcome_of(state, get), outcome_of(other, get))
-  proof_only(identical(first, second))
+  proof_only(state.sold_out() != other.sold_out() or identical(first, second))
 }
 
 spec fn differ_only_in_substitute(a: Offer, b: Offer) -> Bool {
@@ -45,13 +45,26 @@ spec fn has_no_substitute(schedule: Schedule) -> Bool {
 }
 
 // An offer's entry in the flyer says nothing of its substitute, unless that's on sale on some day.
-pub proof fn entry_hides_unused_substitute(id: Str, a: Offer, b: Offer, today: Day) {
+pub proof fn entry_hides_unused_substitute(
+  id: Str,
+  a: Offer,
+  b: Offer,
+  today: Day,
+  is_sold_out: Bool,
+) {
   require differ_only_in_substitute(a, b), has_no_substitute(a.schedule())
-  claim if FlyerOffer(id, a, today) returns first and FlyerOffer(id, b, today) returns second {
+  claim if FlyerOffer(id, a, today, is_sold_out) returns first
+      and FlyerOffer(id, b, today, is_sold_out) returns second {
     first == second
   }
 
   prove a.terms.sales(a.schedule()) == b.terms.sales(b.schedule())
+}
+
+// Nor does whether it has sold out.
+pub proof fn sold_out_hides_unused_substitute(a: Offer, b: Offer, slot: Slot, deals: Int) {
+  require differ_only_in_substitute(a, b), slot is not :substitute(_)
+  claim a.terms.is_sold_out(slot, deals) == b.terms.is_sold_out(slot, deals)
 }
 
 // Nor does a notice, unless it puts the substitute on sale.

@@ -35,6 +35,18 @@ fn State.reported(self, sku: Str, in_deals: Map<Text, InDeals>) -> Reported {
   Reported { own: @product_line(sku), in_deals: in_deals.get(sku) else InDeals {} }
 }
 
+// Returns the ids of the offers whose deals have reached today's limit, in order. That's all that
+// shoppers may learn of the lines.
+pub fn State.sold_out(self) -> List<Text> {
+  var ids = List<Text>()
+  for ((_, id), line) in @offer_lines.all().under(@today).to_list() {
+    offer = @offers.get((monday_of(@today), id)) else panic("no offer is ever removed")
+    if offer.terms.is_sold_out(offer.slot_on(@today), line.total) { ids.push(id) }
+  }
+
+  ids
+}
+
 // Replaces these lines of today's, by SKU and by id. Each product is told once, after they're all
 // in, since a fall and then a rise would take stock from a count that the same total wouldn't.
 pub fn State.take_report(edit self, products: Map<Text, Line>, offers: Map<Text, Line>) {
