@@ -199,22 +199,61 @@ fn State.offered_today(self) -> Map<Text, Int> {
   offered
 }
 
+// The units of a product that these offers promise for today, and that the till has yet to report.
+spec fn State.still_promised(self, offers: [OfferRow], sku: Str) -> Int {
+  offers.sum((((_, id), offer)) => {
+    slot = offer.slot_on(@today)
+    if offer.terms.on_sale(slot) is some(deal) {
+      @offer_line(id).left_of(slot.deals()) * deal.units_of(sku)
+    } else {
+      0
+    }
+  })
+}
+
+// Returns the same for all of today's offers, by SKU.
+fn State.still_offered(self) -> Map<Text, Int> {
+  claim every sku: Text {
+    (result.get(sku) else 0) == @still_promised(@listed_offers(), sku)
+  }
+
+  var offered = Map<Text, Int>()
+  offers = @listed_offers()
+  for done, ((_, id), offer) in offers {
+    invariant every sku: Text {
+      (offered.get(sku) else 0) == @still_promised(offers[..done], sku)
+    }
+
+    slot = offer.slot_on(@today)
+    deal = offer.terms.on_sale(slot) else continue
+    add_deals(edit offered, deal, @offer_line(id).rest(slot.deals()))
+  }
+
+  offered
+}
+
 fn State.covers_today(self) -> Bool {
-  // What today's offers promise is counted as sold, so no later offer gets it. The shelf has that,
-  // the usual sales and the reserve, in date, or just the reserve if it was counted after closing.
+  // What today's offers promise is counted as sold, less what the till has accounted for, so no
+  // later offer gets it. The shelf has that, the rest of the usual sales and the reserve, in date
+  // and unsold, or just the reserve if it was counted after closing.
   claim if result {
     every sku: Text {
       if promised(@listed_offers(), sku, @today) > 0 {
         @product(sku) is some(product)
           and product.on_offer >= promised(@listed_offers(), sku, @today)
+          and product.rest_on_offer() >= @still_promised(@listed_offers(), sku)
           and product.still_wanted() + product.reserve <= product.on_shelf()
       }
     }
   }
 
+  rests = @still_offered()
   @offered_today().all((sku, units) => {
     product = @known_product(sku)
-    units == 0 or (product.on_offer >= units and product.has_stock_today())
+    units == 0
+      or (product.on_offer >= units
+        and product.rest_on_offer() >= (rests.get(sku) else 0)
+        and product.has_stock_today())
   })
 }
 

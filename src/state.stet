@@ -7,7 +7,7 @@ import server/store
 import ./days { Day, day_at, days_since_monday, is_past_noon, monday_of }
 import ./flight { CargoLine, Flight, FlightIndexes, cargo_supply }
 import ./ledger { Ledger }
-import ./offer { Draft, Offer, no_days }
+import ./offer { Deal, Draft, Offer, no_days }
 import ./product { Product, max_lots, max_lots_in_store }
 import ./sales { InDeals, Line, Reported, no_line }
 import ./shelf { Lot, Offered, Shelf, horizon, lots_to_come, no_offers, supply }
@@ -119,13 +119,15 @@ pub State is saved_state.Stored {
 
   fn rules(before: State, after: State, edit tx: Tx) {
     // A new table won't compile until it's listed here.
-    State { today, products, flights, drafts: _, offers, product_lines: _, offer_lines: _ } = after
+    State { today, products, flights, drafts: _, offers, product_lines, offer_lines } = after
 
     // This projects the shelves afresh, so it holds whatever the planner did, or a route forgot.
     is_unchanged = today == before.today
       and products.all_changes(before.products, (_, _, _) => false)
       and flights.all_changes(before.flights, (_, _, _) => false)
       and offers.all_changes(before.offers, (_, _, _) => false)
+      and product_lines.all_changes(before.product_lines, (_, _, _) => false)
+      and offer_lines.all_changes(before.offer_lines, (_, _, _) => false)
     is_covered = is_unchanged or after.covers_its_offers()
     tx.guard_rule("stock covers every published offer", is_covered)
 
@@ -170,7 +172,25 @@ pub State is saved_state.Stored {
       was?.closed_day() == day or is_past_noon(day, tx.now)
     })
 
-    tx.guard_rule("a day's sales aren't taken as over before its noon", closes_after_noon)
+    ends_after_noon = product_lines.all_changes(
+      before.product_lines,
+      ((day, _), _, now) => now?.is_final != true or is_past_noon(day, tx.now),
+    )
+      and offer_lines.all_changes(
+        before.offer_lines,
+        ((day, _), _, now) => now?.is_final != true or is_past_noon(day, tx.now),
+      )
+
+    tx.guard_rule(
+      "a day's sales aren't taken as over before its noon",
+      closes_after_noon and ends_after_noon,
+    )
+
+    // Otherwise a sale would be missed, or come off again when its total is next sent.
+    tx.guard_rule(
+      "the products agree with the till",
+      is_unchanged or after.agrees_with_till(before),
+    )
 
     // Every redraft pays for each lot. A product from before this rule may keep those that it has.
     has_few_lots = products.all_changes(before.products, (_, was, now) => {

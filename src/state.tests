@@ -3,7 +3,7 @@
 import settings
 import zone
 import ./days { date_of }
-import ./offer { Cause, Deal, Good, Terms }
+import ./offer { Cause, Good, Terms }
 
 const monday = 4
 
@@ -213,4 +213,45 @@ test "what a day opened with stays as it was" {
       offer => offer.revise([:deal(9); 7], :low_stock, monday),
     )
   })
+}
+
+fn line_of(total: Int, is_final: Bool = false) -> Map<Text, Line> {
+  Map.of_pairs([(Text("flour"), Line { total, is_final })])
+}
+
+test "after a report, stock covers the rest of today's deals" {
+  expect broken_by(state => state.take_report(Map(), line_of(10))) is none
+  expect breaks("stock covers", state => state.take_report(Map(), line_of(11)))
+  expect breaks("stock covers", state => state.take_report(line_of(1), Map()))
+
+  // The product goes by a final line that the till has since taken back.
+  expect breaks("stock covers", state => {
+    state.take_report(Map(), line_of(4, is_final: true))
+    state.offer_lines.put((monday, "flour"), Line { total: 4, is_final: false })
+  })
+}
+
+test "the products agree with the till" {
+  rule = "agree with the till"
+  line = Line { total: 1, is_final: false }
+  expect breaks(rule, state => state.product_lines.put((monday, "flour"), line))
+  expect breaks(rule, state => state.offer_lines.put((monday, "flour"), line))
+  expect breaks(rule, state => {
+    state.take_report(Map(), line_of(4))
+    count_flour(edit state, 15)  // This makes the product afresh.
+  })
+}
+
+test "no line is final before its day's noon" {
+  (hours, is_offer) = (each(-1, 11, 12), each(false, true))
+  var before = State { today: monday }
+  count_flour(edit before, 75)
+  before.offers.put((monday, "flour"), flour_offer(monday))
+
+  now = date_of(monday).start_of_day() + 1h * hours
+  var after = copy before, tx = saved_state.fake_tx("mary", now, manager_role)
+  lines = line_of(0, is_final: true)
+  if is_offer { after.take_report(Map(), lines) } else { after.take_report(lines, Map()) }
+  saved_state.run_rules(before, after, edit tx)
+  expect (tx.broken_rule is none) == (hours >= 12)
 }

@@ -5,34 +5,65 @@ pub fn State.product_line(self, sku: Str) -> Line { @product_lines.get((@today, 
 
 pub fn State.offer_line(self, id: Str) -> Line { @offer_lines.get((@today, id)) else no_line }
 
-// Returns the offers that today opened with on sale, by id.
-pub fn State.opened_offers(self) -> Map<Text, Offer> {
-  var opened = Map<Text, Offer>()
-  for ((_, id), offer) in @offers.all().under(monday_of(@today)).to_list() {
-    if offer.opening_slot(@today) is not :off { opened[id] = offer }
-  }
-
-  opened
+fn State.this_weeks_offers(self) -> List<OfferRow> {
+  @offers.all().under(monday_of(@today)).to_list()
 }
 
-// Returns the units in the deals of those offers, by SKU.
-fn State.in_deals(self, opened: Map<Text, Offer>) -> Map<Text, InDeals> {
-  var units = Map<Text, InDeals>()
-  for id, offer in opened {
+// Returns the ids of the offers that today opened with on sale.
+pub fn State.opened_offers(self) -> Set<Text> {
+  opened = @this_weeks_offers().filter(((_, offer)) => offer.opening_slot(@today) is not :off)
+  Set.of(opened.map((((_, id), _)) => id))
+}
+
+// Adds the goods in this many deals to a tally by SKU.
+fn add_deals(edit units: Map<Text, Int>, deal: Deal, count: Size) {
+  claim every sku: Text {
+    (units.get(sku) else 0) == ((old units).get(sku) else 0) + count * deal.units_of(sku)
+  }
+
+  for good in deal.goods { units.get_or_insert(good.sku, 0) += count * good.units }
+}
+
+// The units in today's deals, by SKU: those that have sold, and those that have still to.
+data DealUnits { sold: Map<Text, Int> = Map(), rest: Map<Text, Int> = Map() }
+
+// The units of a product in the deals that were reported of these offers.
+spec fn State.sold_in(self, offers: [OfferRow], sku: Str) -> Int {
+  offers.sum((((_, id), offer)) => {
+    if offer.terms.on_sale(offer.opening_slot(@today)) is some(deal) {
+      @offer_line(id).total * deal.units_of(sku)
+    } else {
+      0
+    }
+  })
+}
+
+fn State.deal_units(self) -> DealUnits {
+  claim every sku: Text {
+    (result.sold.get(sku) else 0) == @sold_in(@this_weeks_offers(), sku)
+  }
+
+  var units = DealUnits {}
+  offers = @this_weeks_offers()
+  for done, ((_, id), offer) in offers {
+    invariant every sku: Text {
+      (units.sold.get(sku) else 0) == @sold_in(offers[..done], sku)
+    }
+
     (slot, line) = (offer.opening_slot(@today), @offer_line(id))
     deal = offer.terms.on_sale(slot) else continue
-    for good in deal.goods {
-      edit of_good = units.get_or_insert(good.sku, InDeals {})
-      of_good.sold += line.total * good.units
-      of_good.rest += line.rest(slot.deals()) * good.units
-    }
+    add_deals(edit units.sold, deal, line.total)
+    add_deals(edit units.rest, deal, line.rest(slot.deals()))
   }
 
   units
 }
 
-fn State.reported(self, sku: Str, in_deals: Map<Text, InDeals>) -> Reported {
-  Reported { own: @product_line(sku), in_deals: in_deals.get(sku) else InDeals {} }
+fn State.reported(self, sku: Str, in_deals: DealUnits) -> Reported {
+  Reported {
+    own: @product_line(sku),
+    in_deals: InDeals { sold: in_deals.sold.get(sku) else 0, rest: in_deals.rest.get(sku) else 0 },
+  }
 }
 
 // Returns the ids of the offers whose deals have reached today's limit, in order. That's all that
@@ -47,6 +78,22 @@ pub fn State.sold_out(self) -> List<Text> {
   ids
 }
 
+// Returns whether each product whose row or lines have changed has the total of today's lines.
+fn State.agrees_with_till(self, before: State) -> Bool {
+  in_deals = @deal_units()
+  @products.all_changes(before.products, (sku, _, _) => @has_total(sku, in_deals))
+    and @product_lines.all_changes(
+      before.product_lines,
+      ((day, sku), _, _) => day != @today or @has_total(sku, in_deals),
+    )
+    and (@offer_lines.all_changes(before.offer_lines, (_, _, _) => false)
+      or in_deals.sold.all((sku, _) => @has_total(sku, in_deals)))
+}
+
+fn State.has_total(self, sku: Str, in_deals: DealUnits) -> Bool {
+  @known_product(sku).total_reported() == @reported(sku, in_deals).total()
+}
+
 // Replaces these lines of today's, by SKU and by id. Each product is told once, after they're all
 // in, since a fall and then a rise would take stock from a count that the same total wouldn't.
 pub fn State.take_report(edit self, products: Map<Text, Line>, offers: Map<Text, Line>) {
@@ -55,8 +102,8 @@ pub fn State.take_report(edit self, products: Map<Text, Line>, offers: Map<Text,
   for sku, line in products { @product_lines.put((@today, sku), line) }
   for id, line in offers { @offer_lines.put((@today, id), line) }
 
-  in_deals = @in_deals(@opened_offers())
-  for sku in Set.of(products.keys() + in_deals.keys()) {
+  in_deals = @deal_units()
+  for sku in Set.of(products.keys() + in_deals.sold.keys()) {
     var product = @known_product(sku)
     reported = @reported(sku, in_deals)
     if product.reported == reported { continue }
