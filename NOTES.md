@@ -47,8 +47,8 @@
   once, and it's saved by the next write or on the hour. If the clock was set back by mistake, days
   that have really passed are redrafted, and their stock is written off twice.
 - If a clock that's put right reopens the last day that had a report, that day keeps its lines, and
-  the stock is taken to reflect them, as after a count. Any other day starts with none. An offer that
-  was stopped on a day that's reopened counts as having opened with it.
+  the stock is taken to reflect them. Any other day starts with none. An offer that was stopped on a
+  day that's reopened counts as having opened with it.
 - A clock that shows a date before 2025 is taken to have been reset. The store stays on the last day
   that it saved until the clock is set.
 - Cargo is counted on from the morning after its flight, even once it has landed.

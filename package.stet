@@ -7,4 +7,5 @@ limits src/main.stet
   // `including` lets an operator link a subfolder to another disk, which they name in MORE_DATA.
   may edit ($DATA or data) including $MORE_DATA
   only src/state may use src/product.Product.count, src/product.Product.take_report
+  only src/state may use src/product.Product.recall_report
   nobody may use saved_state.Tx.skip_proof

@@ -76,6 +76,7 @@ pub fn catch_up(edit state: State, today: Day) {
 
   redraft.overnight(edit state, if is_put_right { :clock_put_right } else { :flight_delayed })
   open_next_day(edit state)
+  if is_put_right { state.recall_sales() }
   redraft.after_change(edit state, :low_stock)
 }
 

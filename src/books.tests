@@ -4,6 +4,7 @@ import ./flight { CargoLine, Flight }
 import ./offer { Deal, Good, Offer, Terms }
 import ./planner
 import ./product { Product }
+import ./sales { Line }
 import ./shelf { Lot }
 
 with settings.Given = settings.give(zone.Zone.new_utc())
@@ -97,6 +98,62 @@ test "whatever the clock does, no notice blames a flight that isn't late" (
   for offer in state.offers.all().values() {
     expect offer.notices.all(notice => notice.cause is :clock_put_right | :low_stock | :more_stock)
   }
+}
+
+// Returns the books after a report of every item and of every offer that's on sale, which has to
+// break no rule.
+fn with_report(before: State, line: Line) -> State {
+  evening = date_of(before.today).start_of_day() + 18h
+  var after = copy before, tx = saved_state.fake_tx("", evening, 0)
+  after.take_report(
+    Map.of(before.products.keys_in(:all), sku => (sku, line)),
+    Map.of(before.opened_offers().keys(), id => (id, line)),
+  )
+
+  redraft.after_change(edit after, :low_stock)
+  saved_state.run_rules(before, after, edit tx)
+  expect tx.broken_rule is none
+  after
+}
+
+fn stock_of(state: State) -> List<Int> {
+  List.filled_by(3, item => state.known_product("{item}").stock().sum(lot => lot.units))
+}
+
+test "whatever the clock does between reports, none of them breaks a rule" (
+  shop: Shop,
+  freight: [Freight; 3],
+  steps: [(Jump, Soon?, Bool); 8],
+) {
+  var state = shop.books(freight)
+  for (days, total, is_final) in steps {
+    state = caught_up(state, state.today + days)
+    if total is some(sold) { state = with_report(state, Line { total: sold, is_final }) }
+  }
+}
+
+test "a total that's sent again once the clock is put right doesn't come off again" (
+  shop: Shop,
+  total: Few,
+  days: Soon,
+) {
+  line = Line { total, is_final: false }
+  reported = with_report(caught_up(shop.books([]), sunday + 1), line)
+  reopened = caught_up(caught_up(reported, sunday + 3 + days), sunday + 1)
+  expect reopened.product_line("0") == line
+
+  // The redrafts in between may have put on sale what the till has yet to report.
+  is_same_flyer = reopened.opened_offers().keys().all(id => reported.opened_offers().has(id))
+  if is_same_flyer {
+    expect stock_of(with_report(reopened, line)) == stock_of(reopened)
+  }
+}
+
+test "what was reported while the clock was ahead is gone when that day comes" (shop: Shop) {
+  ahead = with_report(caught_up(shop.books([]), sunday + 4), Line { total: 1, is_final: true })
+  state = caught_up(caught_up(ahead, sunday + 1), sunday + 4)
+  expect state.product_lines.size() == 0 and state.offer_lines.size() == 0
+  expect state.known_product("0").reported is none
 }
 
 // From 1900 through 2024.

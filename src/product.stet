@@ -169,6 +169,13 @@ pub fn Product.take_report(edit self, reported: Reported) {
   @reported = reported
 }
 
+// Does the same for sales that have come off already, so the stock stays as it is.
+pub fn Product.recall_report(edit self, reported: Reported) {
+  claim self == Product { ..old self, reported }
+
+  @reported = reported
+}
+
 // Replaces the stock with what a clerk found, which reflects all that has been reported so far.
 pub fn Product.count(edit self, lots: [Lot], is_after_closing: Bool) {
   claim is_permutation(@lots, lots) and @on_offer == old @on_offer

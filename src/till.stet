@@ -111,3 +111,24 @@ pub fn State.take_report(edit self, products: Map<Text, Line>, offers: Map<Text,
     @products.put(sku, product)
   }
 }
+
+// Call this once a clock that has gone back has opened its day again. If that day's lines are still
+// kept, their sales have come off, though the products that have been through later days don't
+// know.
+pub fn State.recall_sales(edit self) {
+  for key in @product_lines.all().from(@today + 1).keys() { @product_lines.remove(key) }
+  for key in @offer_lines.all().from(@today + 1).keys() { @offer_lines.remove(key) }
+
+  has_lines = @product_lines.count_under(@today) + @offer_lines.count_under(@today) > 0
+  in_deals = @deal_units()
+  for sku in @products.keys_in(:all) {
+    stored = @products.get(sku) else continue
+    was_told = stored.as_of == @today and stored.reported is not none
+    is_in_lines = @product_lines.has((@today, sku)) or (has_lines and in_deals.sold.has(sku))
+    if not was_told and not is_in_lines { continue }
+
+    var product = stored.on(@today)
+    product.recall_report(@reported(sku, in_deals))
+    @products.put(sku, product)
+  }
+}
