@@ -10,7 +10,7 @@ import server/scenarios {
   Reply, TestClient, anonymous, as_user, day, hour, kill, move_clock, set_disk_fault, start, wait,
 }
 import ./flyer
-import ./town { Batch, Idea, Meal, Step, Town }
+import ./town { Batch, Idea, Meal, Step, Totals, Town }
 
 // The store is five hours behind UTC, so it's 04:00 there.
 fn with_server(scene: fn()) {
@@ -1520,27 +1520,46 @@ test "no sequence of requests breaks a rule" (seed: request_search.Seed) with sc
   request_search.run(with_server, seed, set_up_staff)
 }
 
+// Returns a town whose offers compete for the shelves, and lean on a flight that's due today.
+fn busy_town() -> Town {
+  var store = Town()
+  (dry, fresh) = (Batch { units: 80, life: none }, Batch { units: 30, life: 9 })
+  for item in 0..3 {
+    store.take_step(:count(item, [dry, fresh], closing_count_at: none))
+  }
+
+  store.take_step(:book_flight([(2, Batch { units: 60, life: 9 }), (1, dry)], 2))
+  store.take_step(:publish(Idea {
+    meal: Meal { goods: [(1, 1), (2, 2)], demand: 4 },
+    substitute: Meal { goods: [(0, 2), (1, 1)], demand: 3 },
+  }))
+
+  store.take_step(:publish(Idea { meal: Meal { goods: [(0, 1), (2, 1)], demand: 3 } }))
+  store.take_step(:pass_days(2))
+  expect store.deals_sold == 7
+  store
+}
+
 test "whatever happens, shoppers find what the flyer promises" (steps: [Step; 14]) with scenarios {
   set_time_limit(5m)
   with_server(() => {
-    // Start with offers that compete for the shelves, and that lean on a flight.
-    var store = Town()
-    (dry, fresh) = (Batch { units: 80, life: none }, Batch { units: 30, life: 9 })
-    for item in 0..3 {
-      store.take_step(:count(item, [dry, fresh], closing_count_at: none))
-    }
-
-    store.take_step(:book_flight([(2, Batch { units: 60, life: 9 }), (1, dry)], 2))
-    store.take_step(:publish(Idea {
-      meal: Meal { goods: [(1, 1), (2, 2)], demand: 4 },
-      substitute: Meal { goods: [(0, 2), (1, 1)], demand: 3 },
-    }))
-
-    store.take_step(:publish(Idea { meal: Meal { goods: [(0, 1), (2, 1)], demand: 3 } }))
-    store.take_step(:pass_days(2))
-    expect store.deals_sold == 7
-
+    var store = busy_town()
     for step in steps { store.take_step(step) }
     for _ in 0..3 { store.take_step(:pass_days(4)) }
+  })
+}
+
+test "whatever happens between the till's reports, the books match the shelves" (
+  steps: [(Totals, Step); 8],
+) with scenarios {
+  set_time_limit(5m)
+  with_server(() => {
+    var store = busy_town()
+    for (totals, step) in steps {
+      store.take_step(:report(totals))
+      store.take_step(step)
+    }
+
+    store.take_step(:pass_days(1))
   })
 }

@@ -12,6 +12,7 @@ pub type Few = Int where 1 <= it <= 4
 pub type Soon = Int where 0 <= it <= 9
 pub type Later = Int where 10 <= it <= 45
 pub type Amount = Int where 0 <= it <= 150
+pub type Sold = Int where 0 <= it <= 60
 pub type Week = Int where 0 <= it <= 3
 pub type Weekday = Int where 0 <= it <= 6
 pub type Hour = Int where 4 <= it <= 23
@@ -28,7 +29,11 @@ pub data Idea {
   limit: Few? = none,
 }
 
+// What the till sends: some items' units, and the deals of the first offers that opened today.
+pub data Totals { units: [Sold?; 3], deals: [Soon?; 3], final_at: Hour? }
+
 pub type Step =
+  | report(Totals)
   | count(Item, [Batch; 2], closing_count_at: Hour?)
   | unload_and_count(Item)
   | book_flight([(Item, Batch); 2], Soon)
@@ -56,13 +61,18 @@ data Flight { path: Text, due: Int, lines: List<Line> }
 // A deal or a substitute, with its draft's days, and the most that may go on sale on each.
 data Drafted { meal: Meal, first: Int, last: Int, most: Int }
 
-data Sale is Json { date: Date, title: Text, daily_limit: Int? }
+data Sale is Json { date: Date, title: Text, daily_limit: Int?, sold_out: Bool? = none }
 data Listed is Json { id: Text, today: Sale?, days: List<Sale> }
 data Posted is Json { offer: Text, text: Text }
 data Flyer is Json { notices: List<Posted>, offers: List<Listed> }
 data History is Json { notices: List<Posted> }
 data Morning is Json { opening: Int }
 data Projection is Json { days: List<Morning> }
+
+data Tally { total: Int = 0, is_final: Bool = false }
+
+// What an offer had on sale this morning, and its deals so far.
+data Opened { id: Text, sale: Sale, tally: Tally = Tally {} }
 
 // An offer as shoppers last saw it.
 data Seen { path: Text, days: List<Sale>, notice_count: Int }
@@ -74,6 +84,12 @@ pub type Town {
   hour: Hour = 4,
   shelves: List<List<Unit>> = [[], [], []],
   taken_today: [Int; 3] = [0; 3],  // by the offers that opened, even if they've since stopped
+  opened: List<Opened> = [],
+  tallies: [Tally; 3] = [Tally {}; 3],
+
+  // What has gone through the till since midnight or a count, in order. None is a sale that the
+  // shelf couldn't account for.
+  baskets: List<List<Unit?>> = [[], [], []],
   has_traded: [Bool; 3] = [false; 3],
   flights: List<Flight> = [],
   drafted: Map<Text, Drafted> = Map(),  // by title
@@ -108,6 +124,8 @@ fn Town.enter_product(self, item: Item) {
 
 data CargoLine is Json { sku: Text, units: Int, expires: Date }
 data CountedLot is Json { units: Int, expires: Date }
+data Stock is Json { lots: List<CountedLot> }
+data DealsSold is Json { id: Text, deals: Int }
 data Good is Json { sku: Text, units: Int }
 data Deal is Json { title: Text, price: Int, goods: List<Good>, extra_demand: Int }
 data Draft is Json { deal: Deal, substitute: Deal?, starts: Date?, ends: Date?, daily_limit: Int? }
@@ -131,19 +149,51 @@ fn shelve(edit shelf: List<Unit>, units: Int, first: Int, last: Int) {
 fn on_hand(shelf: [Unit], on: Int) -> Int { shelf.count(unit => unit.first <= on) }
 
 // Shoppers take the soonest to expire, and cargo that's being unloaded if there's nothing else.
-// Then what has expired is thrown out.
+fn pick(edit shelf: List<Unit>, on: Int) -> Unit? {
+  found =
+    shelf.find_where(unit => unit.first <= on) else shelf.find_where(unit => unit.first == on + 1)
+  shelf.remove(try found)
+}
+
+// They shop all day, and then what has expired is thrown out.
 fn sell(edit shelf: List<Unit>, on: Int, wanted: Int) {
   for _ in 0..wanted {
-    found =
-      shelf.find_where(unit => unit.first <= on) else shelf.find_where(unit => unit.first == on + 1)
-    _ = shelf.remove(found else break)
+    if pick(edit shelf, on) is none { break }
   }
 
   shelf.retain(unit => unit.last > on)
 }
 
+// Puts the last unit that went through the till back on the shelf, if there is one.
+fn put_back(edit shelf: List<Unit>, edit basket: List<Unit?>) {
+  if basket.pop() is some(some(unit)) { shelve(edit shelf, 1, unit.first, unit.last) }
+}
+
+// Cargo comes after some of the day's sales, which go as if it had been there all along.
+fn add_cargo(edit shelf: List<Unit>, edit basket: List<Unit?>, on: Int, line: Line, due: Int) {
+  sold = basket.size
+  for _ in 0..sold { put_back(edit shelf, edit basket) }
+  shelve(edit shelf, line.units, due + 1, line.expires)
+  for _ in 0..sold { basket.push(pick(edit shelf, on)) }
+}
+
+fn Tally.rest(self, estimate: Int) -> Int {
+  if @is_final { 0 } else { max(estimate - @total, 0) }
+}
+
+fn Town.units_per_deal(self, sale: Sale, item: Item) -> Int {
+  @meal_of(sale).meal.goods.sum(good => if good.0 == item { good.1 } else { 0 })
+}
+
 fn Town.wanted_today(self, item: Item) -> Int {
-  if @has_traded[item] { 0 } else { usual_sales[item][@today % 7] + @taken_today[item] }
+  if @has_traded[item] { return 0 }
+  @tallies[item].rest(usual_sales[item][@today % 7]) + @opened.sum(
+    offer => offer.tally.rest(@deals_in(offer.sale)) * @units_per_deal(offer.sale, item)
+  )
+}
+
+fn Town.reported(self, item: Item) -> Int {
+  @tallies[item].total + @opened.sum(offer => offer.tally.total * @units_per_deal(offer.sale, item))
 }
 
 fn Town.meal_of(self, sale: Sale) -> Drafted {
@@ -155,19 +205,19 @@ fn Town.deals_in(self, sale: Sale) -> Int { sale.daily_limit else @meal_of(sale)
 // The units of an item that these sales take on a day.
 fn Town.units_in(self, sales: [Sale], item: Item, on: Int) -> Int {
   that_day = date(on)
-  sales.filter(sale => sale.date == that_day).sum(sale => {
-    @deals_in(sale) * @meal_of(sale).meal.goods.sum(good => if good.0 == item { good.1 } else { 0 })
-  })
+  sales
+    .filter(sale => sale.date == that_day)
+    .sum(sale => @deals_in(sale) * @units_per_deal(sale, item))
 }
 
 fn Town.advertised(self) -> List<Sale> { @seen.flat_map(offer => offer.days) }
 
 // What shoppers will find on each morning from tomorrow, if the flights come when they're due.
 fn Town.mornings(self, item: Item, offered: [Int]) -> List<Int> {
-  var shelf = copy @shelves[item], found = List<Int>()
+  var shelf = copy @shelves[item], basket = copy @baskets[item], found = List<Int>()
   for flight in @flights.filter(each => each.due >= @today) {
     for line in flight.lines.filter(each => each.item == item) {
-      shelve(edit shelf, line.units, flight.due + 1, line.expires)
+      add_cargo(edit shelf, edit basket, @today, line, flight.due)
     }
   }
 
@@ -305,6 +355,82 @@ fn Town.pass_day(edit self, is_server_down_overnight: Bool) {
   expect @read_flyers().all(notice => is_flight_missed or notice.starts_with("We now expect more"))
   @has_traded = [false; 3]
   for item in 0..3 { @taken_today[item] = @units_in(@advertised(), item, @today) }
+  @tallies = [Tally {}; 3]
+  @baskets = [[], [], []]
+  @opened =
+    read<Flyer>("/flyer").offers.filter_map(offer => Opened { id: offer.id, sale: try offer.today })
+}
+
+fn Town.wait_until(edit self, hour: Hour?) {
+  if hour is some(later) and later > @hour {
+    wait(1h * (later - @hour))
+    @hour = later
+  }
+}
+
+fn Town.is_short_today(self, sale: Sale) -> Bool {
+  any item in 0..3 {
+    @units_per_deal(sale, item) > 0
+      and on_hand(@shelves[item], @today) < @wanted_today(item) + reserves[item]
+  }
+}
+
+fn Town.report(edit self, totals: Totals) {
+  @wait_until(totals.final_at)
+  is_final = totals.final_at is not none and @hour >= 12
+  earlier = List.filled_by(3, item => @reported(item))
+  var products = List<Good>(), offers = List<DealsSold>()
+  for item, units in totals.units {
+    total = units else continue
+    @tallies[item] = Tally { total, is_final }
+    products.push(Good { sku: "{item}", units: total })
+  }
+
+  for at, edit offer in @opened {
+    total = totals.deals[at % 3] else continue
+    offer.tally = Tally { total, is_final }
+    offers.push(DealsSold { id: offer.id, deals: total })
+  }
+
+  for item in 0..3 {
+    if @has_traded[item] { continue }
+    now = @reported(item)
+    for _ in earlier[item]..now { @baskets[item].push(pick(edit @shelves[item], @today)) }
+    for _ in now..earlier[item] { put_back(edit @shelves[item], edit @baskets[item]) }
+  }
+
+  before = read<Flyer>("/flyer").offers
+  form = json.object()
+    .put("date", date(@today))
+    .put("final", is_final)
+    .put("products", products)
+    .put("offers", offers)
+  expect @manager.post("/sales", form.finish()).status() == 200
+
+  // Today's offers stop just if their shelves are short, and none comes back.
+  for at, offer in read<Flyer>("/flyer").offers {
+    stands = before[at].today is some(sale) and not @is_short_today(sale)
+    expect (offer.today is not none) == stands
+  }
+}
+
+// Checks the books' stock, and what shoppers are told has sold out.
+fn Town.look_at_today(self) {
+  for item in 0..3 {
+    // The books also list what came on its last day, which nobody can buy.
+    lots = json.decode<Stock>(@manager.get("/products/{item}").body).lots
+    dates = lots.flat_map(lot => List.filled(lot.units, lot.expires))
+    expect dates.filter(last => last > date(@today))
+      == @shelves[item].filter(unit => unit.last > @today).map(unit => date(unit.last))
+  }
+
+  for offer in read<Flyer>("/flyer").offers {
+    sale = offer.today else continue
+    deals = @opened.first_where(each => each.id == offer.id)?.tally.total
+      else panic("an offer began after its day had")
+    has_reached = sale.daily_limit is some(limit) and deals >= limit
+    expect sale.sold_out == if has_reached { some(true) } else { none }
+  }
 }
 
 fn Town.book_flight(edit self, cargo: [(Item, Batch)], days: Int) {
@@ -331,7 +457,7 @@ fn Flight.may_have_brought(self, item: Item, today: Int) -> Bool { @due <= today
 
 fn Town.unload(edit self, flight: Flight) {
   for line in flight.lines {
-    shelve(edit @shelves[line.item], line.units, @today + 1, line.expires)
+    add_cargo(edit @shelves[line.item], edit @baskets[line.item], @today, line, @today)
   }
 }
 
@@ -345,6 +471,7 @@ fn Town.unload_and_count(edit self, item: Item) {
   today = @today
   for edit unit in @shelves[item] { unit.first = today }
   @has_traded[item] = false
+  @baskets[item].clear()
   lots = @shelves[item]
     .chunks_by(unit => unit.last)
     .map(units => CountedLot { units: units.size, expires: date(units[0].last) })
@@ -363,11 +490,9 @@ fn Town.unload_and_count(edit self, item: Item) {
 
 fn Town.act(edit self, step: Step) {
   match step {
+    :report(totals) => @report(totals)
     :count(item, batches, closing_count_at) => {
-      if closing_count_at is some(hour) and hour > @hour {
-        wait(1h * (hour - @hour))
-        @hour = hour
-      }
+      @wait_until(closing_count_at)
 
       // A closing count that's sent in the morning is last night's, so shoppers are still to come.
       is_after_closing = closing_count_at is not none
@@ -375,6 +500,7 @@ fn Town.act(edit self, step: Step) {
       if has_traded { @serve_shoppers(item) }
       @has_traded[item] = has_traded
       @shelves[item].clear()
+      @baskets[item].clear()
       var lots = List<CountedLot>()
       for batch in batches {
         expires = @today + (batch.life else 999)
@@ -462,6 +588,7 @@ fn Town.read_flyers(edit self) -> List<Text> {
 pub fn Town.take_step(edit self, step: Step) {
   @act(step)
   _ = @read_flyers()
+  @look_at_today()
   @look_ahead()
 
   // The redraft is complete, so a write that changes nothing posts no notice.
