@@ -65,11 +65,14 @@ pub fn NoticeView.new(id: Str, offer: Offer, shown: Notice) -> NoticeView {
 pub data Flyer is Json { week: Date, notices: List<NoticeView>, offers: List<FlyerOffer> }
 
 pub fn Flyer.new(state: State, monday: Day) -> Flyer {
+  flyer_of(state.offers.all().under(monday).to_list(), monday, state.today, state.sold_out())
+}
+
+fn flyer_of(rows: [((Day, Text), Offer)], monday: Day, today: Day, sold_out: [Text]) -> Flyer {
   var offers = List<FlyerOffer>(), notices = List<NoticeView>()
-  sold_out = state.sold_out()
-  for ((_, id), offer) in state.offers.all().under(monday).to_list() {
+  for ((_, id), offer) in rows {
     if offer.notices.last() is some(latest) { notices.push(NoticeView(id, offer, latest)) }
-    offers.push(FlyerOffer(id, offer, state.today, sold_out.has(id)))
+    offers.push(FlyerOffer(id, offer, today, sold_out.has(id)))
   }
 
   Flyer { week: date_of(monday), notices, offers }

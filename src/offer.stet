@@ -246,7 +246,10 @@ pub fn Offer.opening_slot(self, day: Day) -> Slot {
 
   at = Weekday.of(day - @terms.monday) else return :off
   var slot = @published[at], opening = @published[at]
-  for notice in @notices {
+  for done, notice in @notices {
+    invariant slot == (@notices[..done].last()?.schedule else @published)[at]
+    invariant slot is :off or opening == slot
+
     if notice.schedule[at] == slot { continue }
     slot = notice.schedule[at]
     is_stop = slot is :off and notice.posted == day and notice.cause is :low_stock | :withdrawn(_)

@@ -29,8 +29,9 @@ pub fn only_published_offers_show(state: State, edit other: State, get: Get) -> 
 
   other.today = state.today
   other.offers = copy state.offers
+  if state.sold_out() != other.sold_out() { return proof_only(true) }
   (first, second) = (outcome_of(state, get), outcome_of(other, get))
-  proof_only(state.sold_out() != other.sold_out() or identical(first, second))
+  proof_only(identical(first, second))
 }
 
 spec fn differ_only_in_substitute(a: Offer, b: Offer) -> Bool {

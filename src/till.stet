@@ -6,6 +6,13 @@ pub fn State.product_line(self, sku: Str) -> Line { @product_lines.get((@today, 
 pub fn State.offer_line(self, id: Str) -> Line { @offer_lines.get((@today, id)) else no_line }
 
 fn State.this_weeks_offers(self) -> List<OfferRow> {
+  claim every (key, offer) in result { @offers.row(key) == offer }
+  claim every key: (Day, Text) {
+    if @offers.row(key) is not none and key.0 == @today - days_since_monday(@today) {
+      any (listed, _) in result { listed == key }
+    }
+  }
+
   @offers.all().under(monday_of(@today)).to_list()
 }
 
@@ -21,7 +28,15 @@ fn add_deals(edit units: Map<Text, Int>, deal: Deal, count: Size) {
     (units.get(sku) else 0) == ((old units).get(sku) else 0) + count * deal.units_of(sku)
   }
 
-  for good in deal.goods { units.get_or_insert(good.sku, 0) += count * good.units }
+  for at, good in deal.goods {
+    invariant every sku: Text {
+      (units.get(sku) else 0)
+        == ((old units).get(sku) else 0)
+          + count * deal.goods[..at].sum(each => if each.sku == sku { each.units } else { 0 })
+    }
+
+    units.get_or_insert(good.sku, 0) += count * good.units
+  }
 }
 
 // The units in today's deals, by SKU: those that have sold, and those that have still to.
@@ -69,10 +84,15 @@ fn State.reported(self, sku: Str, in_deals: DealUnits) -> Reported {
 // Returns the ids of the offers whose deals have reached today's limit, in order. That's all that
 // shoppers may learn of the lines.
 pub fn State.sold_out(self) -> List<Text> {
+  claim every id: Text {
+    result.has(id) == any ((_, listed), offer) in @this_weeks_offers() {
+      listed == id and offer.terms.is_sold_out(offer.slot_on(@today), @offer_line(id).total)
+    }
+  }
+
   var ids = List<Text>()
-  for ((_, id), line) in @offer_lines.all().under(@today).to_list() {
-    offer = @offers.get((monday_of(@today), id)) else panic("no offer is ever removed")
-    if offer.terms.is_sold_out(offer.slot_on(@today), line.total) { ids.push(id) }
+  for ((_, id), offer) in @this_weeks_offers() {
+    if offer.terms.is_sold_out(offer.slot_on(@today), @offer_line(id).total) { ids.push(id) }
   }
 
   ids
@@ -94,16 +114,39 @@ fn State.has_total(self, sku: Str, in_deals: DealUnits) -> Bool {
   @known_product(sku).total_reported() == @reported(sku, in_deals).total()
 }
 
+// Says that no product has gained or lost anything that was counted or landed.
+spec fn State.has_lots_of(self, earlier: State) -> Bool {
+  every sku: Text {
+    @products.row(sku) == earlier.products.row(sku)
+      or (@products.row(sku) is some(now)
+        and earlier.products.row(sku) is some(was)
+        and now.as_of == @today
+        and now.lots == was.on(@today).lots)
+  }
+}
+
+fn replace_lines(edit lines: store.Table<(Day, Text), Line>, today: Day, sent: Map<Text, Line>) {
+  // A line replaces the earlier one, and those that are left out stay as they were.
+  claim every name: Text {
+    lines.row((today, name)) == (sent.get(name) else (old lines).row((today, name)))
+  }
+
+  _ = lines.remove_range(:before(today))
+  for name, line in sent { lines.put((today, name), line) }
+}
+
 // Replaces these lines of today's, by SKU and by id. Each product is told once, after they're all
 // in, since a fall and then a rise would take stock from a count that the same total wouldn't.
 pub fn State.take_report(edit self, products: Map<Text, Line>, offers: Map<Text, Line>) {
-  _ = @product_lines.remove_range(:before(@today))
-  _ = @offer_lines.remove_range(:before(@today))
-  for sku, line in products { @product_lines.put((@today, sku), line) }
-  for id, line in offers { @offer_lines.put((@today, id), line) }
+  claim @has_lots_of(old self)
+
+  replace_lines(edit @product_lines, @today, products)
+  replace_lines(edit @offer_lines, @today, offers)
 
   in_deals = @deal_units()
   for sku in Set.of(products.keys() + in_deals.sold.keys()) {
+    invariant @has_lots_of(old self)
+
     var product = @known_product(sku)
     reported = @reported(sku, in_deals)
     if product.reported == reported { continue }
