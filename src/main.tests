@@ -1357,6 +1357,17 @@ test "a report that's refused changes nothing" with scenarios {
   })
 }
 
+test "a report may have 2,000 of the longest lines in each list" with scenarios {
+  (products, offers) = each((2_000, 2_000), (2_001, 0), (0, 2_001))
+  with_server(() => {
+    till = Till { clerk: log_in("mary"), offer: "" }
+    (product, offer) = (`{"sku": "NAME", "units": 1000000}`, `{"id": "NAME", "deals": 1000000}`)
+    fields = ",\"products\":[{List.filled(products, product).join(",\n")}],\"offers\":[{List.filled(offers, offer).join(",\n")}]"
+    reply = till.send(fields.replace("NAME", "x".repeat(40)), on: 1)
+    expect reply.text_at("error") == if products == offers { "not_on_sale" } else { "bad_request" }
+  })
+}
+
 test "when two tills send the same total as a clerk counts, it comes off at most once"
     with scenarios {
   with_server(() => {

@@ -1,7 +1,8 @@
 // Fills the built server to all of its limits, delays the flight that every offer depends on, and
-// checks that the notices outlast a kill. It prints how long the heaviest requests took.
+// checks that the notices outlast a kill. The till reports every product, and then a rush. It
+// prints how long the heaviest requests took.
 import exec
-import json
+import json { Json }
 import tasks
 import time { Date }
 import web
@@ -91,6 +92,35 @@ fn expect_notices(api: web.Client, flyer: Url, beginning: Str) {
   if count != offers_in_week { panic("a notice is missing") }
 }
 
+data DealsSold is Json { id: Text, deals: Int }
+
+// Reports these units of 2,000 products, and returns how many products have a line today.
+fn report(api: web.Client, date: Date, first: Int, units: Int, offers: [DealsSold]) -> Int {
+  products = List.filled_by(2_000, at => Good { sku: "p{first + at}", units })
+  form = json.object().put("date", date).put("products", products).put("offers", offers)
+  timed(api, "POST", "/sales", form.finish()).at("products").items().count()
+}
+
+fn report_every_product(api: web.Client, today: Date) {
+  for first in 0..product_count by 2_000 {
+    if report(api, today, first, 1, []) != first + 2_000 { panic("a line is missing") }
+  }
+}
+
+// As the day's first report, this also clears all of yesterday's lines.
+fn report_a_rush(api: web.Client, today: Date) {
+  var offers = List<DealsSold>()
+  for offer in call(api, "GET", "/flyer").at("offers").items() {
+    offers.push(DealsSold { id: offer.at("id").text(), deals: 1_000_000 })
+  }
+
+  if report(api, today, 0, 1_000_000, offers) != 2_000 {
+    panic("yesterday's lines are still there")
+  }
+
+  expect_notices(api, "/flyer", "Stock is lower than we need")
+}
+
 fn main() {
   today = time.date(Clock.now())
   var server = start(zone_with_midnight_in(12h, today))
@@ -100,6 +130,7 @@ fn main() {
   enter_products(api, today)
   flight = enter_flights(api, today)
   enter_drafts(api, flyers)
+  report_every_product(api, today)
 
   // The plan is slowest when no draft fits.
   move_flight(api, flight, later(today, 60))
@@ -131,6 +162,8 @@ fn main() {
   expect_notices(api, flyers[3], "The freight flight is delayed")
   _ = timed(api, "POST", "{flight}/land", `{}`)
   expect_notices(api, flyers[3], "We now expect more stock")
+
+  report_a_rush(api, later(today, 1))
 
   if exec.stop(server, :term, 10s) is not :exited(0) { panic("the server didn't stop cleanly") }
 }
