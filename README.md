@@ -5,7 +5,8 @@ redrafts the flyer when a freight flight slips.
 
 Clerks enter products, stock and flights, and draft offers. The service projects each shelf day by
 day and proposes limits or later starts. The manager publishes that plan. From then on, any change
-to stock or flights redrafts the flyer at once, with a notice for shoppers.
+to stock or flights, or report of sales from the till, redrafts the flyer at once, with a notice for
+shoppers.
 
 ## Running it
 
@@ -60,6 +61,21 @@ The flyer now has a notice like this one:
 - **A count that says `after_closing`** has no more of today's sales to come off it, if it's sent
   from noon on the store's clocks. Before noon it's taken as last night's, just as if it didn't say
   so.
+- **A report of sales** gives the day's totals so far: each product's `units` outside offers, and
+  each offer's `deals`. A line replaces the earlier one, and those that are left out stay as they
+  were. Deals take the goods that their offer had on sale when the day opened, even past its limit,
+  or once it has been stopped or withdrawn.
+  - Sales come off at once: soonest expiry first, then from today's cargo, and never below none. A
+    lower total puts them back.
+  - Each line still has to sell its estimate less its total, which is its *rest*. That's projected,
+    and comes off at midnight. The lines of a report that says `final` have none.
+  - A count reflects what was reported before it, so only later changes in a product's total move its
+    stock, and a fall never lifts it above the count and what has landed since. After a count at
+    closing, that day's totals don't move it at all.
+  - An offer's `today` says `sold_out: true` while it has a limit and its reported deals reach it.
+- **Reports have two limits:**
+  - Send the totals just before a count in trading hours, or the sales between them come off twice.
+  - A past day can be put right only by a count.
 - **A draft fits** if it's covered and also lasts until the plane. For each of its deal's goods, take
   the last awaited flight that carries it and isn't overdue. Through that flight's due day, or the
   projection's last day if that's sooner, the offer may take nothing that usual sales or the reserve
@@ -71,7 +87,8 @@ The flyer now has a notice like this one:
   has one, fills the days that it lost. Days are put back when stock returns. All of that goes by the
   seven days alone, so that canceling a flight never makes an offer bigger. A flight that's entered
   or delayed after publishing can therefore still leave the reserve short. Today's terms change only
-  if today's shelf can't meet them, or the manager withdraws the offer.
+  if today's shelf doesn't hold the rest of the day's sales and the reserve, or the manager withdraws
+  the offer. A stop lasts the day.
 
 ## The API
 
@@ -89,6 +106,8 @@ field. An error is `{"error": code, "message": …}`. To make a write safe to re
 | | `PUT /products/:sku/stock` | `{lots: [{units, expires?}], after_closing?, without_cargo?}` |
 | | `GET /products`, `GET /products/:sku` | For the list's next page, pass its `next` as `?from=` |
 | | `GET /products/:sku/projection` | The next 35 days, with the published offers |
+| | `POST /sales` | `{date, final?, products?: [{sku, units}], offers?: [{id, deals}]}`. It replies as `GET` does |
+| | `GET /sales` | `{date, products, offers}`, with all of today's lines, each with its own `final` |
 | | `POST /flights` | `{name, due, cargo: [{sku, units, expires?}]}` |
 | | `PATCH /flights/:id` | `{due?, cargo?}` |
 | | `POST /flights/:id/land` | `{cargo?}`, which is what really came |
@@ -106,6 +125,11 @@ A deal or a substitute is `{title, price, goods: [{sku, units}], extra_demand}`,
 is deals a day on top of usual sales. `advice` names a product that runs short and when, with a
 `daily_limit` and a `later_start` if either alone would do. To take one in place of the proposal,
 put it in the draft. A draft that's held stays a draft, and can be published later.
+
+A report may have 2,000 lines in each list, with totals from 0 to 1,000,000. It gets 409 `wrong_day`
+if `date` isn't the store's day, `before_noon` if it's `final` before that day's noon, and
+`not_on_sale` for an offer that today didn't open with on sale. It gets 400 `unknown_product`, or
+`listed_twice` for a SKU or an id that is. A report that's refused changes nothing.
 
 This week's flyer and the next three are open, with up to 100 offers each and 8 goods in a deal.
 There may be 20,000 products, and 50 awaited flights of 2,000 lines. A product may have 50 lots in
@@ -129,12 +153,13 @@ its router.
   tomorrow on, in this week's flyer and later ones. Its shelves have no unit but the product's own
   and those on awaited flights that aren't overdue, less today's sales. The projection reaches seven
   days past every such offer, and past every open week.
-- That check also passes only if today's offers are counted as sold, and today's shelf has them, the
-  usual sales and the reserve. After a count at closing, it needs only the reserve. The seven days
-  after today's offers aren't checked again (see NOTES.md).
+- That check also passes only if the rest of today's deals is counted as sold, and today's shelf, less
+  its reported sales, has that, the rest of the usual sales and the reserve. After a count at closing,
+  it needs only the reserve. The seven days after today's offers aren't checked again (see NOTES.md).
 - A lot keeps the units and the expiry date that it's made with, through a count or a landing, and
-  the passing of days adds no unit and moves no date. The first day's sales come off. Those of any
-  further days, and making the lots from a request, are only tested.
+  the passing of days adds no unit and moves no date. The first day's sales come off, both those
+  that were reported and the rest. Those of any further days, and making the lots from a request, are
+  only tested.
 - A flight holds up a count just when it's awaited, is due today or earlier and carries the product,
   and the count isn't `without_cargo`. Reading that field from the request, and the reply, are only
   tested.
@@ -148,6 +173,20 @@ its router.
 - A refit tries to put an offer's days back at most 2,000 times, plus once for each offer. That it
   puts any back, or finds a substitute, is only tested, and so is the time that it takes.
 
+**Proved of reported sales:**
+- A line replaces the earlier one, and today's other lines stay as they were.
+- What a product has to take off its lots moves by just the change in its total, so the same total
+  again moves nothing. It starts from none at a count, never goes below none, and doesn't move after
+  a count at closing.
+- A report changes nothing of what was counted or landed, and the stock that's left has no unit
+  beyond that, and none that's in date for longer.
+- A product's units in deals are each offer's reported deals times the goods that it opened the day
+  with. While an offer is on sale, that's what the flyer has.
+- An offer is found to be sold out just when it has a limit today and its deals reach it.
+- That each product is given its total is checked at every change. What a stopped or withdrawn offer
+  opened with, the order in which lots sell, the refusals, and the requests and replies, including
+  where `sold_out` appears, are only tested.
+
 **Proved of every route and job:**
 - None removes a published offer, alters its terms or its past notices, changes its days without
   adding a notice, or changes a day that has passed. That's by the books' date, so a clock that goes
@@ -158,22 +197,22 @@ its router.
   left to the check at every change.
 
 **Proved of what shoppers are told:**
-- Given the date and the published offers, a flyer, a list of notices and a refusal of one are the
-  same whatever the drafts, products and flights are. An offer's entry and its notices don't depend
-  on a substitute that they don't put on sale.
+- Given the date, the published offers and which of them have sold out, a flyer, a list of notices
+  and a refusal of one are the same whatever the drafts, products, flights and sales are. An offer's
+  entry and its notices don't depend on a substitute that they don't put on sale.
 - That leaves out timing, and the handlers that call those functions, which first bring the books up
-  to date. Tests compare whole servers that differ in a draft, a count, a reserve, a flight or a
-  substitute. Shoppers can still infer something of stock from limits and notices, and an offer's id
-  shows when it was drafted.
+  to date. Tests compare whole servers that differ in a draft, a count, a reserve, a flight, a
+  report or a substitute. Shoppers can still infer something of stock from limits and notices, and an
+  offer's id shows when it was drafted.
 
 **Checked at every change,** which isn't saved if it fails: stock covers every published offer, a
 new offer lasts until its goods' last flights, only the manager publishes or withdraws, no product
 goes past 200 lots, no day's sales are taken as over before its noon, the date moves only to the day
-on the store's clocks, and a redraft gives no day more of a deal than was published for it. That no
-route ever fails these is only tested. Until a new day has been saved, reads work it out on a copy,
-and only the last of these checks applies to that. So if the disk stays full over two midnights,
-shoppers see the first day's changes undone. The same goes for a clock that's put right in the last
-hour of a day.
+on the store's clocks, each product has the total of today's lines, what today opened with stays as it
+was, and a redraft gives no day more of a deal than was published for it. That no route ever fails
+these is only tested. Until a new day has been saved, reads work it out on a copy, and only the last
+of these checks applies to that. So if the disk stays full over two midnights, shoppers see the first
+day's changes undone. The same goes for a clock that's put right in the last hour of a day.
 
 **Only tested:** the choice of limits, dates and substitutes, the turn of the day and a clock that's
 put right or reset, that what was on sale on an unsaved day counts as sold, the wording and causes of
@@ -181,6 +220,7 @@ notices and the dates shown, that a withdrawn offer stays off, signing in and wh
 routes, that the plan published is the one that was read, races and crashes. src/town.tests plays
 random weeks against a model of the real shelves. It checks that shoppers find all that the flyer
 promises, that the projection agrees with it, that a new offer lasts until the plane, and that a
-draft that fits is published as written. Its clerks count at any hour, and before a landing is marked.
-src/books.tests turns the days of random stores, with unsaved days and wrong clocks.
+draft that fits is published as written. Its clerks count at any hour, and before a landing is marked,
+and its till sends and corrects totals between any two steps.
+src/books.tests turns the days of random stores, with unsaved days, wrong clocks and reports.
 test/largest.stet and test/slowest.stet run the built server at its limits.
