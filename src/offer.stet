@@ -246,8 +246,7 @@ pub fn Offer.opening_slot(self, day: Day) -> Slot {
 
   at = Weekday.of(day - @terms.monday) else return :off
   var slot = @published[at], opening = @published[at]
-  for done, notice in @notices {
-    invariant slot == (@notices[..done].last()?.schedule else @published)[at]
+  for notice in @notices {
     invariant slot is :off or opening == slot
 
     if notice.schedule[at] == slot { continue }

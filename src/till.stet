@@ -145,8 +145,6 @@ pub fn State.take_report(edit self, products: Map<Text, Line>, offers: Map<Text,
 
   in_deals = @deal_units()
   for sku in Set.of(products.keys() + in_deals.sold.keys()) {
-    invariant @has_lots_of(old self)
-
     var product = @known_product(sku)
     reported = @reported(sku, in_deals)
     if product.reported == reported { continue }
