@@ -1,9 +1,14 @@
 # Notes
 
 ## Open questions about the spec
-- Should an offer with no limit stop when the till has emptied its shelf? Today's terms stand while
-  the shelf holds the rest and the reserve. If the reserve is 0 and sales have passed their estimates,
-  an empty shelf does, so the offer stays on that day's flyer. Any reserve above 0 stops it.
+- Should a corrected price show on days that have passed? The ticket says that the offer's `days` show
+  it, but rule 4 says that such a day never changes. So they keep the price that they ended with.
+- Should correcting an unused substitute's price post a notice? The ticket makes no exception, but a
+  notice would tell shoppers that there's a substitute, against rule 6. So there's none unless the
+  substitute has one of the offer's `days`. The notice that later puts it on sale has the new price.
+- May the "one more deal" that keeps an offer with no limit going come out of the reserve? The ticket
+  asks only that today's shelf can make it up. So once sales have passed their estimates, an offer of
+  one bag stays on with just its reserve of 5 left, and stops at 4.
 
 ## Rules that must always hold
 1. An offer is on the flyer only if projected stock covers it without touching the store's reserve.
@@ -23,6 +28,8 @@
    projection.
 10. Each reported sale comes off the books once, however often its total is sent.
 11. No correction of sales makes stock that wasn't counted or landed.
+12. Only the manager changes a published price.
+13. Correcting a price moves no stock, and changes no offer's dates or limits.
 
 ## Other rules
 - The rest of the day's sales are still to come off a count, unless it says `after_closing` from noon
@@ -59,6 +66,9 @@
   manager published.
 - Today's terms stand while today's shelf holds the rest of the day's sales and the reserve, since
   shoppers may be on their way. So a delay can leave a later day's reserve short by up to today's deals.
+- An offer with no limit today also stops for the day once today's shelf can't make up one more of its
+  deals, unless its own line is `final`. That leaves out any of its goods that were counted at closing,
+  but not the others. Each offer is judged alone, and cargo that landed today isn't on today's shelf.
 - When stock is short, offers that have started get it first, then those of earlier weeks, and then
   those drafted first. No offer is cut to restore another or to supply a substitute.
 - A day that an offer lost or had limited is put back only when stock covers all that was published
@@ -68,6 +78,10 @@
 - Once a day has opened, its offers' units count as sold, even if an offer is then stopped, until a
   `final` report of its deals says otherwise. If today's shelf is short of a product, every offer with
   that product stops for the day.
+- A notice keeps the prices that it was posted with. A day that's reopened by a clock that's put right
+  takes the offer's latest prices, with a notice.
+- A correction of prices with several faults gets the first of 403, 404, `offer_over` and 400. A price
+  that's null is taken as left out.
 - A withdrawn offer never comes back, and still counts toward its flyer's 100.
 - A draft's `daily_limit` must be below its extra demand. Usual sales are still counted in full.
 - While nothing can be saved, as with a full disk, shoppers still get the flyer with that day's
