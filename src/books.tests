@@ -156,6 +156,20 @@ test "what was reported while the clock was ahead is gone when that day comes" (
   expect state.known_product("0").reported is none
 }
 
+test "any change can stop an offer that an earlier release left on an empty shelf" {
+  (meal, stocked) = (Meal { items: [0, 1], demand: 1 }, Stocked { units: 60, usual: 0, reserve: 0 })
+  shop = Shop { stocked: [stocked; 3], ideas: [(meal, meal); 3] }
+  var before = caught_up(shop.books([]), sunday + 1)
+  ids = before.opened_offers()
+  before.take_report(Map(), Map.of(ids.keys(), id => (id, Line { total: 20, is_final: false })))
+
+  var after = copy before, tx = saved_state.fake_tx("", date_of(sunday + 1).start_of_day(), 0)
+  redraft.after_change(edit after, :flight_delayed)
+  saved_state.run_rules(before, after, edit tx)
+  expect tx.broken_rule is none and after.opened_offers() == ids
+  expect on_sale_today(before, "0") == 3 and on_sale_today(after, "0") == 0
+}
+
 // From 1900 through 2024.
 type LongAgo = Int where -25_567 <= it <= 20_088
 

@@ -1091,9 +1091,9 @@ data Till { clerk: TestClient, offer: Text }
 
 // Publishes ten bags of flour a day through next week. On the morning of Monday the 8th, flour is
 // counted at 120.
-fn open_till(more: Str = "", time_of_day: Duration = 14h) -> Till {
+fn open_till(more: Str = "", time_of_day: Duration = 14h, reserve: Int = 5) -> Till {
   manager = log_in("mary")
-  stock(manager, "flour", 200, usual: 2, reserve: 5)
+  stock(manager, "flour", 200, usual: 2, reserve)
   offer = draft(manager, deal("Flour", ["flour"], 10), more)
   publish(manager)
   wait_until(8, 8h)
@@ -1305,6 +1305,77 @@ test "a substitute sells out at its own limit" with scenarios {
       till.report(none, deals)
       expect on_flyer(0) == "8 Oats/6" and is_sold_out() == (deals == 6)
     }
+  })
+}
+
+test "an offer with no limit stops for the day once its shelf is empty" with scenarios {
+  with_server(() => {
+    till = open_till(reserve: 0)
+    till.report(2, 117)
+    expect till.flour().0 == 1 and on_flyer(0) == "8 Flour" and notice_count() == 1
+
+    till.report(2, 118)
+    expect on_flyer(0) == "" and notice_count() == 2
+    expect notice(0)
+      == "Stock is lower than we need, so our offer of Flour has changed. "
+        + "Mon 8 Mar to Sun 14 Mar: not on offer."
+
+    till.report(2, 10)
+    expect on_flyer(0).starts_with("9 Flour")
+  })
+}
+
+test "an empty shelf doesn't stop an offer while its own line is final" with scenarios {
+  with_server(() => {
+    till = open_till(reserve: 0)
+    till.report(2, 117)
+    till.report(2, 118, final)
+    expect on_flyer(0) == "8 Flour"
+    till.report(none, 118)
+    expect on_flyer(0) == ""
+  })
+}
+
+test "an empty shelf leaves an offer with a limit sold out" with scenarios {
+  with_server(() => {
+    open_till(`,"daily_limit":6`, reserve: 0).report(2, 118)
+    expect on_flyer(0) == "8 Flour/6" and is_sold_out()
+  })
+}
+
+test "one more deal needs all of its goods, but for those that were counted at closing"
+    with scenarios {
+  with_server(() => {
+    manager = log_in("mary")
+    for sku in ["flour", "rice"] { stock(manager, sku, 200) }
+    till = Till {
+      clerk: manager,
+      offer: draft(manager, deal("Cakes", ["flour", "rice", "rice"], 10)),
+    }
+
+    publish(manager)
+    wait_until(8, 18h)
+    till.report(none, 10)
+
+    recount(manager, "flour", 0, after_closing)
+    recount(manager, "rice", 2)
+    expect on_flyer(0) == "8 Cakes"
+    recount(manager, "rice", 1)
+    expect on_flyer(0) == ""
+  })
+}
+
+test "a substitute with no limit stops when its own goods run out" with scenarios {
+  with_server(() => {
+    manager = log_in("mary")
+    stock(manager, "oats", 9)
+    _ = publish_flour(manager, ",\"substitute\":{deal("Oats", ["oats"], 8)}")
+    wait_until(8, 14h)
+    till = Till { clerk: manager, offer: anonymous().get("/flyer").text_at("offers.0.id") }
+    till.report(5, 8)
+    expect on_flyer(0) == "8 Oats"
+    till.report(5, 9)
+    expect on_flyer(0) == ""
   })
 }
 

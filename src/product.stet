@@ -141,11 +141,20 @@ pub fn Product.on(take self, day: Day) -> Product {
   self
 }
 
+fn Product.left_on_shelf(self) -> Int { max(shelf.stock_on(@lots, @as_of) - @sold, 0) }
+
 // Returns whether the shelf holds the rest of the day's sales, and the reserve too.
 pub fn Product.has_stock_today(self) -> Bool {
   claim result == (@still_wanted() + @reserve <= @on_shelf())
 
-  max(shelf.stock_on(@lots, @as_of) - @sold, 0) >= @still_to_sell() + @reserve
+  @left_on_shelf() >= @still_to_sell() + @reserve
+}
+
+// Returns whether a shopper could still come today for this many units, and not find them.
+pub fn Product.is_out_of(self, units: Int) -> Bool {
+  claim result == (not @is_counted_after_closing and @on_shelf() < units)
+
+  not @is_counted_after_closing and @left_on_shelf() < units
 }
 
 // Counts these units as sold today. They aren't given back if their offer is stopped, since only

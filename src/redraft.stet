@@ -33,8 +33,13 @@ pub fn after_change(edit state: State, cause: Cause) {
   schedules = refit(state, offers.map(((_, offer)) => offer), first_due: state.today)
   for at, (id, offer) in offers {
     var schedule = copy schedules[at]
-    if not state.has_stock_today(offer) { schedule[state.today - offer.terms.monday] = :off }
-    post(edit state, id, offer, schedule, cause, posted: state.today)
+    stops = not state.has_stock_today(offer) or state.has_run_out(id, offer)
+    if stops { schedule[state.today - offer.terms.monday] = :off }
+
+    // `opening_slot` knows a stop by its cause, and any change may be the first to find a shelf
+    // that was emptied under an earlier release.
+    why: Cause = if stops { :low_stock } else { cause }
+    post(edit state, id, offer, schedule, why, posted: state.today)
   }
 }
 

@@ -95,6 +95,17 @@ pub fn State.has_stock_today(self, offer: Offer) -> Bool {
   deal.goods.all(good => @known_product(good.sku).has_stock_today())
 }
 
+// Returns whether the offer has no limit today and may still sell, but today's shelf can't make up
+// one more deal.
+pub fn State.has_run_out(self, id: Str, offer: Offer) -> Bool {
+  slot = offer.slot_on(@today)
+  deal = offer.terms.on_sale(slot) else return false
+  if slot.deals() < deal.extra_demand or @offer_line(id).is_final { return false }
+
+  one_deal = slot.limited_to(1)
+  deal.goods.any(good => @known_product(good.sku).is_out_of(offer.terms.units(one_deal, good.sku)))
+}
+
 // Says that the projection reaches the seventh day after a week's Sunday.
 spec fn State.is_projected(self, monday: Day) -> Bool { monday + 6 + 7 <= @today + horizon }
 

@@ -375,6 +375,14 @@ fn Town.is_short_today(self, sale: Sale) -> Bool {
   }
 }
 
+// Returns whether the flyer sets no limit, and yet the next shopper couldn't get the deal.
+fn Town.would_turn_away(self, id: Str, sale: Sale) -> Bool {
+  is_final = @opened.any(offer => offer.id == id and offer.tally.is_final)
+  sale.daily_limit is none and not is_final and any item in 0..3 {
+    not @has_traded[item] and on_hand(@shelves[item], @today) < @units_per_deal(sale, item)
+  }
+}
+
 fn Town.report(edit self, totals: Totals) {
   @wait_until(totals.final_at)
   is_final = totals.final_at is not none and @hour >= 12
@@ -407,9 +415,11 @@ fn Town.report(edit self, totals: Totals) {
     .put("offers", offers)
   expect @manager.post("/sales", form.finish()).status() == 200
 
-  // Today's offers stop just if their shelves are short, and none comes back.
+  // Today's offers stop just if their shelves are short or emptied, and none comes back.
   for at, offer in read<Flyer>("/flyer").offers {
-    stands = before[at].today is some(sale) and not @is_short_today(sale)
+    stands = before[at].today is some(sale)
+      and not @is_short_today(sale)
+      and not @would_turn_away(offer.id, sale)
     expect (offer.today is not none) == stands
   }
 }
@@ -430,6 +440,7 @@ fn Town.look_at_today(self) {
       else panic("an offer began after its day had")
     has_reached = sale.daily_limit is some(limit) and deals >= limit
     expect sale.sold_out == if has_reached { some(true) } else { none }
+    expect not @would_turn_away(offer.id, sale)
   }
 }
 
