@@ -4,7 +4,7 @@ import json { Json }
 import time { Date }
 import ./days { Day, date_of }
 import ./notice
-import ./offer { Notice, Offer, Price, Sale, Schedule, Terms }
+import ./offer { Corrections, Notice, Offer, Price, Sale, Schedule, Terms }
 import ./state { State }
 
 // `daily_limit` is how many deals the store will sell that day. `sold_out` is only in an offer's
@@ -17,8 +17,8 @@ pub data SaleDay is Json {
   sold_out: Bool? = none,
 }
 
-pub fn sale_days(terms: Terms, schedule: Schedule) -> List<SaleDay> {
-  with_dates(terms.monday, terms.sales(schedule))
+pub fn sale_days(terms: Terms, schedule: Schedule, corrections: Corrections) -> List<SaleDay> {
+  with_dates(terms.monday, terms.sales(schedule, corrections))
 }
 
 fn with_dates(monday: Day, sales: [Sale?]) -> List<SaleDay> {
@@ -41,12 +41,12 @@ pub data FlyerOffer is Json {
 }
 
 pub fn FlyerOffer.new(id: Str, offer: Offer, today: Day, is_sold_out: Bool) -> FlyerOffer {
-  days = sale_days(offer.terms, offer.schedule())
+  days = sale_days(offer.terms, offer.schedule(), offer.corrections())
   sold_out: Bool? = if is_sold_out { true } else { none }
   FlyerOffer {
     id,
     title: offer.terms.deal.title,
-    price: offer.terms.deal.price,
+    price: offer.prices().deal,
     today: days
       .first_where(sale => sale.date.day_number() == today)
       .map(sale => SaleDay { ..sale, sold_out }),

@@ -1,14 +1,16 @@
-// The published flyer, which anyone may read, and from which the manager may withdraw an offer.
+// The published flyer, which anyone may read. The manager may withdraw an offer, or correct its
+// prices.
 import error
 import json { Json }
 import time { Date }
 import server/http { Anyone, Request, Response, Staff }
 import server/verbs { Verbs }
 import ./books
-import ./days { monday_of, week_named }
+import ./days { Day, monday_of, week_named }
 import ./flyer { Flyer, NoticeList }
-import ./offer { Reason }
+import ./offer { Offer, Price, Prices, Reason }
 import ./redraft
+import ./state { State }
 
 pub fn add_public_routes(edit router: http.Router<Text>) {
   router.read("GET /flyer", show_current)
@@ -18,6 +20,7 @@ pub fn add_public_routes(edit router: http.Router<Text>) {
 
 pub fn add_manager_routes(edit router: http.Router<Text>) {
   router.write("POST /flyers/:week/offers/:id/withdraw", withdraw)
+  router.write("PATCH /flyers/:week/offers/:id", correct_prices)
 }
 
 fn show_current(_: Anyone, request: Request) -> Flyer {
@@ -34,6 +37,15 @@ fn list_notices(_: Anyone, request: Request, week: Date, id: Str) -> NoticeList 
   books.read(request, state => NoticeList(state, monday, id))
 }
 
+fn changeable_offer(state: State, monday: Day, id: Str) -> Offer {
+  offer = error.found(state.offers.get((monday, id)))
+  if offer.is_over(state.today) {
+    fail error.conflict("that offer is over", code: "offer_over")
+  }
+
+  offer
+}
+
 // Shoppers are shown the reason.
 data Withdrawal is Json { reason: Reason }
 
@@ -46,14 +58,50 @@ fn withdraw(
 ) -> Response {
   monday = week_named(week)
   books.write(request, manager, (state, _) => {
-    offer = error.found(state.offers.get((monday, id)))
-    if offer.is_over(state.today) {
-      fail error.conflict("that offer is over", code: "offer_over")
-    }
-
+    _ = changeable_offer(state, monday, id)
     today = state.today
     _ = state.offers.update((monday, id), stored => stored.withdraw(form.reason, today))
     redraft.after_change(edit state, :more_stock)
+    http.json_of(200, Flyer(state, monday))
+  })
+}
+
+data PriceForm is Json { price: Price?, substitute_price: Price? }
+
+fn checked_prices(current: Prices, form: PriceForm) -> Prices {
+  error.check(
+    form.price is not none or form.substitute_price is not none,
+    "send a price, a substitute_price or both",
+    "no_price",
+  )
+  error.check(
+    form.substitute_price is none or current.substitute is not none,
+    "that offer has no substitute",
+    "no_substitute",
+  )
+
+  Prices {
+    deal: form.price else current.deal,
+    substitute: form.substitute_price else current.substitute,
+  }
+}
+
+// This doesn't redraft the flyer, since even with the same stock that may put some days back.
+fn correct_prices(
+  manager: Staff<Text>,
+  request: Request,
+  week: Date,
+  id: Str,
+  form: http.Later<PriceForm>,
+) -> Response {
+  monday = week_named(week)
+  books.write(request, manager, (state, _) => {
+    current = changeable_offer(state, monday, id).prices()
+    (prices, today) = (checked_prices(current, form.read()), state.today)
+    if prices != current {
+      _ = state.offers.update((monday, id), stored => stored.correct_prices(prices, today))
+    }
+
     http.json_of(200, Flyer(state, monday))
   })
 }

@@ -36,7 +36,8 @@ fn add_routes(edit router: http.Router<Text>) {
   // Only the manager can reach these.
   claim before http.Router.adds(_, route, _) {
     if route.text == "POST /flyers/:week/publish"
-        or route.text == "POST /flyers/:week/offers/:id/withdraw" {
+        or route.text == "POST /flyers/:week/offers/:id/withdraw"
+        or route.text == "PATCH /flyers/:week/offers/:id" {
       route.entry is :staff
     }
   }

@@ -1465,6 +1465,174 @@ test "whatever fails, a report, its stock and its notice are saved together" wit
   })
 }
 
+// On Friday the 5th, publishes flour at 42.99 through next week. Returns the offer's path.
+fn publish_wrong_price(manager: TestClient, more: Str = "") -> Text {
+  wait_until(5, 9h)
+  stock(manager, "flour", 500, usual: 2, reserve: 5)
+  stock(manager, "rice", 200)
+  id = draft(manager, deal("Flour", ["flour"], 10).replace("9.50", "42.99"), more)
+  publish(manager)
+  "{next_week}/offers/{id}"
+}
+
+const right_price = `{"price":24.99}`
+const cheaper_rice = `{"substitute_price":12.50}`
+const or_rice = ",\"substitute\":{deal("Rice", ["rice"], 5).replace("9.50", "15.00")}"
+
+// Sums up the first offer's prices, as in "2.00: 3 at 1.00, 4 at 2.00" for its own and its days'.
+fn prices_on_flyer() -> Text {
+  offer = json.decode<flyer.Flyer>(anonymous().get(next_week).body).offers[0]
+  runs = offer.days.chunks_by(sale => sale.price).map(run => "{run.size} at {run[0].price}")
+  "{offer.price}: {runs.join(", ")}"
+}
+
+test "the manager corrects a price, with one notice" with scenarios {
+  with_server(() => {
+    manager = log_in("mary")
+    offer = publish_wrong_price(manager)
+    projection = manager.get("/products/flour/projection").body
+    reply = manager.patch(offer, right_price)
+    expect reply.status() == 200 and prices_on_flyer() == "24.99: 7 at 24.99"
+    expect notice(0)
+      == "We have corrected a price, so our offer of Flour has changed. "
+        + "Mon 8 Mar to Sun 14 Mar: Flour at 24.99."
+    expect manager.get("/products/flour/projection").body == projection
+
+    expect manager.patch(offer, right_price).body == reply.body
+    kill()
+    start([])
+    expect anonymous().get(next_week).body == reply.body and notice_count() == 1
+
+    expect manager.patch(offer, `{"price":42.99}`).status() == 200
+    expect prices_on_flyer() == "42.99: 7 at 42.99" and notice_count() == 2
+  })
+}
+
+test "days that are lost and put back keep a corrected price" with scenarios {
+  with_server(() => {
+    manager = log_in("mary")
+    expect manager.patch(publish_wrong_price(manager), right_price).status() == 200
+    recount(manager, "flour", 0)
+    expect on_flyer(0) == ""
+    recount(manager, "flour", 500)
+    expect prices_on_flyer() == "24.99: 7 at 24.99" and notice(0).ends_with("Flour at 24.99.")
+  })
+}
+
+test "correcting today's price leaves its limit, the stock and the till's lines" with scenarios {
+  with_server(() => {
+    manager = log_in("mary")
+    offer = publish_wrong_price(manager, `,"daily_limit":6`)
+    wait_until(8, 14h)
+    till = Till { clerk: manager, offer: anonymous().get("/flyer").text_at("offers.0.id") }
+    till.report(none, 6)
+    paths = ["/products/flour", "/products/flour/projection", "/sales"]
+    (before, bags) = (paths.map(path => manager.get(path).body), till.flour().0)
+
+    expect manager.patch(offer, right_price).json_at("offers.0.today")
+      == `{"date":"2027-03-08","title":"Flour","price":24.99,"daily_limit":6,"sold_out":true}`
+    expect paths.map(path => manager.get(path).body) == before
+    till.report(none, 7)
+    expect till.flour().0 == bags - 1
+  })
+}
+
+test "the manager corrects the price of a substitute that's on sale" with scenarios {
+  with_server(() => {
+    manager = log_in("mary")
+    offer = publish_wrong_price(manager, or_rice)
+    recount(manager, "flour", 0)
+    expect manager.patch(offer, cheaper_rice).status() == 200
+    expect prices_on_flyer() == "42.99: 7 at 12.50"
+    expect notice(0)
+      == "We have corrected a price, so our offer of Flour has changed. "
+        + "Mon 8 Mar to Sun 14 Mar: Rice at 12.50 instead."
+
+    expect manager.patch(offer, right_price).status() == 200
+    expect prices_on_flyer() == "24.99: 7 at 12.50" and notice_count() == 3
+  })
+}
+
+test "shoppers learn nothing of a substitute's corrected price until it's on sale" with scenarios {
+  with_server(() => {
+    manager = log_in("mary")
+    offer = publish_wrong_price(manager, or_rice)
+    before = anonymous().get(next_week).body
+    expect manager.patch(offer, cheaper_rice).body == before and notice_count() == 0
+
+    kill()
+    start([])
+    recount(manager, "flour", 0)
+    expect prices_on_flyer() == "42.99: 7 at 12.50"
+      and notice(0).ends_with("Rice at 12.50 instead.")
+  })
+}
+
+test "days that have passed and earlier notices keep their prices" with scenarios {
+  with_server(() => {
+    manager = log_in("mary")
+    offer = publish_wrong_price(manager)
+    for units in [0, 500] { recount(manager, "flour", units) }
+    wait_until(10, 14h)
+    expect manager.patch(offer, right_price).status() == 200
+    wait_until(11, 14h)
+    expect manager.patch(offer, `{"price":0}`).status() == 200
+    expect prices_on_flyer() == "0.00: 2 at 42.99, 1 at 24.99, 4 at 0.00"
+
+    expect manager.post("{offer}/withdraw", `{"reason":"a recall"}`).status() == 200
+    expect prices_on_flyer() == "0.00: 2 at 42.99, 1 at 24.99"
+    told = anonymous().get("{offer}/notices")
+    expect told.text_at("notices.1.text")
+      .ends_with("changed. Mon 8 Mar to Sun 14 Mar: Flour at 42.99.")
+    expect told.text_at("notices.2.text")
+      .ends_with("changed. Wed 10 Mar to Sun 14 Mar: Flour at 24.99.")
+  })
+}
+
+test "a correction of prices that's refused changes nothing" with scenarios {
+  with_server(() => {
+    manager = log_in("mary")
+    offer = publish_wrong_price(manager)
+    expect anonymous().patch(offer, right_price).status() == 401
+    expect hire(manager, "carl").patch(offer, right_price).status() == 403
+    unpublished = "{next_week}/offers/{draft(manager, deal("Rice", ["rice"], 1))}"
+    for path in [unpublished, offer.replace("03-08", "03-15")] {
+      expect manager.patch(path, right_price).status() == 404
+    }
+
+    for form in [
+      `{}`,
+      `{"price":null}`,
+      `{"price":-1}`,
+      `{"price":1.999}`,
+      `{"price":1000000.01}`,
+      `{"price":24.99,"substitute_price":12.50}`,
+    ] {
+      expect manager.patch(offer, form).status() == 400
+    }
+
+    expect prices_on_flyer() == "42.99: 7 at 42.99" and notice_count() == 0
+  })
+}
+
+test "the price of an offer that's withdrawn or has ended can't be corrected" with scenarios {
+  is_withdrawn = each(true, false)
+  with_server(() => {
+    manager = log_in("mary")
+    offer = publish_wrong_price(manager)
+    if is_withdrawn {
+      expect manager.post("{offer}/withdraw", `{"reason":"a recall"}`).status() == 200
+    } else {
+      wait_until(15, 1m)
+    }
+
+    for form in [right_price, `{"price":42.99}`, `{"price":-1}`] {
+      refusal = manager.patch(offer, form)
+      expect refusal.status() == 409 and refusal.text_at("error") == "offer_over"
+    }
+  })
+}
+
 // Shoppers read the flyer and its notices now, and after a delay. They read them again when that
 // flight is overdue and the disk is full, since such a read works out the redraft for itself.
 fn watch_a_delay(manager: TestClient, flight: Str) {
@@ -1572,6 +1740,7 @@ fn set_up_staff(name: Str) -> Customer {
   _ = clerk.post("{landed}/land", `{}`)
   move_flight(clerk, canceled, 12)
   _ = clerk.post("{canceled}/cancel", "")
+  _ = manager.patch("{next_week}/offers/{offer}", `{"price":8.50,"substitute_price":7.50}`)
   _ = manager.post("{next_week}/offers/{offer}/withdraw", `{"reason":"a recall"}`)
   _ = anonymous().get("{next_week}/offers/{offer}/notices")
 
@@ -1582,6 +1751,7 @@ fn set_up_staff(name: Str) -> Customer {
       (clerk, "/clerks/*"),
       (clerk, "POST /flyers/:week/publish"),
       (clerk, "POST /flyers/:week/offers/*"),
+      (clerk, "PATCH /flyers/:week/offers/:id"),
     ],
   }
 }

@@ -11,6 +11,7 @@ fn headline(title: Str, cause: Cause) -> Text {
     :low_stock => "Stock is lower than we need"
     :more_stock => "We now expect more stock"
     :clock_put_right => "The store's calendar was wrong"
+    :price_corrected => "We have corrected a price"
     :withdrawn(reason) => return "We have withdrawn our offer of {title} ({reason})."
   }
 
@@ -44,6 +45,7 @@ fn describe_days(monday: Day, published: Schedule, notice: Notice, sales: [Sale?
 
 pub fn text(offer: Offer, notice: Notice) -> Text {
   terms = offer.terms
-  days = describe_days(terms.monday, offer.published, notice, terms.sales(notice.schedule))
+  sales = terms.sales(notice.schedule, notice.corrections)
+  days = describe_days(terms.monday, offer.published, notice, sales)
   headline(terms.deal.title, notice.cause) + days
 }

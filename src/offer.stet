@@ -129,6 +129,24 @@ pub fn Terms.units(self, slot: Slot, sku: Str) -> Size {
   slot.deals() * deal.goods.sum(good => if good.sku == sku { good.units } else { 0 })
 }
 
+// `substitute` is none for an offer that has no substitute.
+pub data Prices { deal: Price, substitute: Price? }
+
+pub fn Terms.prices(self) -> Prices { Prices { deal: @deal.price, substitute: @substitute?.price } }
+
+pub fn Prices.for_slot(self, slot: Slot) -> Price? {
+  match slot {
+    :off => none
+    :deal(_) => @deal
+    :substitute(_) => @substitute
+  }
+}
+
+// The price of what's on sale on each day of a schedule, if it isn't the one that was published.
+pub type Corrections = [Price?; 7]
+
+pub const no_corrections: Corrections = [none; 7]
+
 // All that shoppers are told of what's on sale on one day.
 pub data Sale { title: Text, price: Price, daily_limit: Int? }
 
@@ -156,7 +174,11 @@ pub fn Terms.is_sold_out(self, slot: Slot, deals: Int) -> Bool {
 }
 
 // One for each day, from Monday.
-pub fn Terms.sales(self, schedule: Schedule) -> List<Sale?> { schedule.map(slot => @sale(slot)) }
+pub fn Terms.sales(self, schedule: Schedule, corrections: Corrections) -> List<Sale?> {
+  List.filled_by(7, at => {
+    @sale(schedule[at]).map(sale => Sale { ..sale, price: corrections[at] else sale.price })
+  })
+}
 
 pub type Reason = Text where not it.is_blank() and it.size <= 500, "must be 1 to 500 bytes of text"
 
@@ -168,16 +190,23 @@ pub type Cause =
   | more_stock
   | withdrawn(Reason)
   | clock_put_right
+  | price_corrected
 
-// Tells shoppers that an offer now runs by `schedule`.
-pub data Notice { posted: Day, cause: Cause, schedule: Schedule }
+// Tells shoppers that an offer now runs by `schedule`, and at what prices.
+pub data Notice {
+  posted: Day,
+  cause: Cause,
+  schedule: Schedule,
+  corrections: Corrections = no_corrections,
+}
 
-// An offer that the manager has published. It has no schedule but the published one and those in
-// its notices, so there's no way to change it without posting one.
+// An offer that the manager has published. Its days have no schedule or prices but the published
+// ones and those in its notices, so there's no way to change them without posting one.
 pub type Offer {
-  pub readonly terms: Terms,
+  pub readonly terms: Terms,  // as published
   pub readonly published: Schedule,
   pub readonly notices: List<Notice> = [],  // oldest first
+  corrected_prices: Prices? = none,
 }
 
 pub Offer is store.Row, Equal
@@ -185,6 +214,26 @@ pub Offer is store.Row, Equal
 pub fn Offer.new(terms: Terms, published: Schedule) -> Offer { Offer { terms, published } }
 
 pub fn Offer.schedule(self) -> Schedule { @notices.last()?.schedule else @published }
+
+pub fn Offer.corrections(self) -> Corrections { @notices.last()?.corrections else no_corrections }
+
+// The latest that the manager has set.
+pub fn Offer.prices(self) -> Prices { @corrected_prices else @terms.prices() }
+
+fn Offer.correction_for(self, slot: Slot) -> Price? {
+  price = @prices().for_slot(slot)
+  if price == @terms.prices().for_slot(slot) { none } else { price }
+}
+
+// Adds a notice, in which the days from `posted` on have the latest prices.
+fn Offer.post(edit self, schedule: Schedule, cause: Cause, posted: Day) {
+  var corrections = @corrections()
+  for at in 0..7 {
+    if @terms.monday + at >= posted { corrections[at] = @correction_for(schedule[at]) }
+  }
+
+  @notices.push(Notice { posted, cause, schedule, corrections })
+}
 
 // Returns the schedule with the days from `first` on taken from `later`.
 pub fn Offer.changed_from(self, first: Day, later: Schedule) -> Schedule {
@@ -212,7 +261,20 @@ pub fn Offer.revise(edit self, wanted: Schedule, cause: Cause, posted: Day) {
   (current, schedule) = (@schedule(), @changed_from(posted, wanted))
   if schedule == current { return }
   is_good_news = every at in 0..7 { is_as_good(schedule[at], current[at]) }
-  @notices.push(Notice { posted, cause: if is_good_news { :more_stock } else { cause }, schedule })
+  @post(schedule, if is_good_news { :more_stock } else { cause }, posted)
+}
+
+// Sells at these prices from today on. There's no notice if all that changes is the price of a
+// substitute that has none of the days, since shoppers mustn't learn of that.
+pub fn Offer.correct_prices(edit self, prices: Prices, today: Day) {
+  require (prices.substitute is none) == (@terms.substitute is none)
+
+  (earlier, schedule) = (@prices(), @schedule())
+  if prices == earlier { return }
+  @corrected_prices = prices
+  if prices.deal != earlier.deal or schedule.any(slot => slot is :substitute(_)) {
+    @post(schedule, :price_corrected, today)
+  }
 }
 
 // Ends the offer for good, from today on.
@@ -223,8 +285,7 @@ pub fn Offer.withdraw(edit self, reason: Reason, today: Day) {
     if (old self).follows(earlier, today) { @follows(earlier, today) }
   }
 
-  schedule = @changed_from(today, no_days)
-  @notices.push(Notice { posted: today, cause: :withdrawn(reason), schedule })
+  @post(@changed_from(today, no_days), :withdrawn(reason), today)
 }
 
 pub fn Offer.is_withdrawn(self) -> Bool { @notices.any(notice => notice.cause is :withdrawn(_)) }

@@ -9,7 +9,7 @@ import server/verbs { Verbs }
 import ./books
 import ./days { Day, date_of, week_named }
 import ./flyer { Flyer, SaleDay }
-import ./offer { Deal, Offer, Schedule, Terms, no_days }
+import ./offer { Deal, Offer, Schedule, Terms, no_corrections, no_days }
 import ./planner { Proposal }
 import ./state { State }
 
@@ -67,7 +67,7 @@ fn view(planned: PlannedDraft) -> ProposalView {
     later_start: found.later_start.map(at => date_of(terms.monday + at)),
   })
 
-  days = flyer.sale_days(terms, proposal.schedule)
+  days = flyer.sale_days(terms, proposal.schedule, no_corrections)
   ProposalView { id, deal: terms.deal, substitute: terms.substitute, verdict, days, advice }
 }
 

@@ -37,6 +37,7 @@ pub fn only_published_offers_show(state: State, edit other: State, get: Get) -> 
 spec fn differ_only_in_substitute(a: Offer, b: Offer) -> Bool {
   a.terms.monday == b.terms.monday
     and a.terms.deal == b.terms.deal
+    and a.prices().deal == b.prices().deal
     and a.published == b.published
     and a.notices == b.notices
 }
@@ -59,7 +60,7 @@ pub proof fn entry_hides_unused_substitute(
     first == second
   }
 
-  prove a.terms.sales(a.schedule()) == b.terms.sales(b.schedule())
+  prove a.terms.sales(a.schedule(), a.corrections()) == b.terms.sales(b.schedule(), b.corrections())
 }
 
 // Nor does whether it has sold out.
@@ -75,5 +76,6 @@ pub proof fn notice_hides_unused_substitute(id: Str, a: Offer, b: Offer, notice:
     first == second
   }
 
-  prove a.terms.sales(notice.schedule) == b.terms.sales(notice.schedule)
+  prove a.terms.sales(notice.schedule, notice.corrections)
+    == b.terms.sales(notice.schedule, notice.corrections)
 }
