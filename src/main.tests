@@ -1589,6 +1589,22 @@ test "days that have passed and earlier notices keep their prices" with scenario
   })
 }
 
+test "a wrong price doesn't come back when the clock is put right" with scenarios {
+  with_server(() => {
+    manager = log_in("mary")
+    offer = publish_wrong_price(manager)
+    move_clock(7 * day)
+    expect manager.patch(offer, right_price).status() == 200
+    expect prices_on_flyer() == "24.99: 4 at 42.99, 3 at 24.99"
+
+    move_clock(-3 * day)
+    expect prices_on_flyer() == "24.99: 1 at 42.99, 6 at 24.99"
+    expect notice(0)
+      == "The store's calendar was wrong, so our offer of Flour has changed. "
+        + "Tue 9 Mar to Sun 14 Mar: Flour at 24.99."
+  })
+}
+
 test "a correction of prices that's refused changes nothing" with scenarios {
   with_server(() => {
     manager = log_in("mary")

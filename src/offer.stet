@@ -225,6 +225,14 @@ fn Offer.correction_for(self, slot: Slot) -> Price? {
   if price == @terms.prices().for_slot(slot) { none } else { price }
 }
 
+// Returns whether the days from `first` on have the latest prices.
+pub fn Offer.has_prices_from(self, first: Day) -> Bool {
+  (schedule, corrections) = (@schedule(), @corrections())
+  every at in 0..7 {
+    @terms.monday + at < first or corrections[at] == @correction_for(schedule[at])
+  }
+}
+
 // Adds a notice, in which the days from `posted` on have the latest prices.
 fn Offer.post(edit self, schedule: Schedule, cause: Cause, posted: Day) {
   var corrections = @corrections()
@@ -275,6 +283,11 @@ pub fn Offer.correct_prices(edit self, prices: Prices, today: Day) {
   if prices.deal != earlier.deal or schedule.any(slot => slot is :substitute(_)) {
     @post(schedule, :price_corrected, today)
   }
+}
+
+// Gives the latest prices to any days that had passed, until the clock went back to `today`.
+pub fn Offer.reopen(edit self, today: Day) {
+  if not @has_prices_from(today) { @post(@schedule(), :clock_put_right, today) }
 }
 
 // Ends the offer for good, from today on.

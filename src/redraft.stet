@@ -55,12 +55,15 @@ pub fn overnight(edit state: State, cause: Cause) {
 }
 
 // Call this when the clock has gone back to `today`. No projection reaches a week that's no longer
-// open, so its offers wait until it is. One that was withdrawn mustn't get back its earlier days.
+// open, so its offers wait until it is. One that was withdrawn mustn't get back its earlier days,
+// nor any other its earlier prices.
 pub fn after_clock_is_put_right(edit state: State, today: Day) {
   this_week = monday_of(today)
   for ((monday, id), offer) in state.offers.all().from(this_week).to_list() {
     if monday >= this_week + 7 * open_week_count or offer.is_withdrawn() {
       post(edit state, id, offer, no_days, :clock_put_right, posted: today)
+    } else {
+      _ = state.offers.update((monday, id), stored => stored.reopen(today))
     }
   }
 }
