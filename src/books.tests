@@ -1,11 +1,12 @@
 // These turn the days of small, generated stores, with no server.
 import ./days { date_of }
 import ./flight { CargoLine, Flight }
-import ./offer { Deal, Good, Offer, Terms }
+import ./offer { Deal, Good, Offer, Prices, Terms }
 import ./planner
 import ./product { Product }
 import ./sales { Line }
 import ./shelf { Lot }
+import ./state { manager_role }
 
 with settings.Given = settings.give(zone.Zone.new_utc())
 
@@ -154,6 +155,31 @@ test "what was reported while the clock was ahead is gone when that day comes" (
   state = caught_up(caught_up(ahead, sunday + 1), sunday + 4)
   expect state.product_lines.size() == 0 and state.offer_lines.size() == 0
   expect state.known_product("0").reported is none
+}
+
+test "whatever the clock does between corrections of prices, none of them breaks a rule" (
+  shop: Shop,
+  freight: [Freight; 3],
+  steps: [(Jump, Item, Bool, Bool); 8],
+) {
+  var state = shop.books(freight)
+  for (days, at, is_deal_cheap, is_substitute_cheap) in steps {
+    before = caught_up(state, state.today + days)
+    prices = Prices {
+      deal: if is_deal_cheap { 4 } else { 5 },
+      substitute: if is_substitute_cheap { 3 } else { 5 },
+    }
+
+    state = copy before
+    _ = state.offers.update(
+      (sunday + 1, "{at}"),
+      offer => offer.correct_prices(prices, before.today),
+    )
+    var tx = saved_state.fake_tx("mary", date_of(before.today).start_of_day(), manager_role)
+    saved_state.run_rules(before, state, edit tx)
+    expect tx.broken_rule is none
+    expect state.offers.all().values().all(offer => offer.has_prices_from(before.today))
+  }
 }
 
 test "any change can stop an offer that an earlier release left on an empty shelf" {

@@ -336,14 +336,17 @@ pub fn Offer.has_started(self, today: Day) -> Bool {
   @schedule().find_where(slot => slot is not :off) is some(first) and @terms.monday + first <= today
 }
 
-// Returns whether this is `earlier` with all of its notices, and a new one if its days have
-// changed, and whether the days before `today` are as they were.
+// Returns whether this is `earlier` with all of its notices, and a new one if its days or its own
+// price have changed, and whether the days before `today` are as they were.
 pub fn Offer.follows(self, earlier: Offer, today: Day) -> Bool {
   @terms == earlier.terms
     and @published == earlier.published
     and @notices.first_items(earlier.notices.size) == earlier.notices
-    and (@schedule() == earlier.schedule() or @notices.size > earlier.notices.size)
+    and (@notices.size > earlier.notices.size
+      or (@schedule() == earlier.schedule() and @prices().deal == earlier.prices().deal))
     and every at in 0..7 {
-      @terms.monday + at >= today or @schedule()[at] == earlier.schedule()[at]
+      @terms.monday + at >= today
+        or (@schedule()[at] == earlier.schedule()[at]
+          and @corrections()[at] == earlier.corrections()[at])
     }
 }

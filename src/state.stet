@@ -217,8 +217,28 @@ pub State is saved_state.Stored {
 
     tx.guard_rule("what a day opened with stays as it was", keeps_openings)
 
+    guard_prices(before, after, edit tx)
     guard_quotas(before, after, edit tx)
   }
+}
+
+// Without the second rule, a notice could give a day any price and still pass the first.
+fn guard_prices(before: State, after: State, edit tx: Tx) {
+  keeps_prices = after.offers.all_changes(before.offers, (_, was, now) => {
+    was is none or now?.prices() == was?.prices()
+  })
+
+  tx.guard_rule(
+    "only the manager changes a published price",
+    keeps_prices or tx.role >= manager_role,
+  )
+  tx.guard_rule(
+    "today and later days have an offer's latest prices",
+    after.offers.all_changes(
+      before.offers,
+      (_, _, now) => now?.has_prices_from(after.today) != false,
+    ),
+  )
 }
 
 // These bound the work of projecting the shelves. An honest request can break one, and gets 409.

@@ -3,7 +3,7 @@
 import settings
 import zone
 import ./days { date_of }
-import ./offer { Cause, Good, Terms }
+import ./offer { Cause, Good, Prices, Terms }
 
 const monday = 4
 
@@ -197,6 +197,25 @@ test "only the manager withdraws an offer" {
 
   // A clerk's count may still cut it.
   expect broken_by(state => cut_flour(edit state, :low_stock), role: 0) is none
+}
+
+fn correct_flour(edit state: State, from: Day) {
+  prices = Prices { deal: 4, substitute: none }
+  _ = state.offers.update((monday, "flour"), offer => offer.correct_prices(prices, from))
+}
+
+test "only the manager changes a published price" {
+  expect broken_by(state => correct_flour(edit state, monday)) is none
+  expect breaks("only the manager changes", state => correct_flour(edit state, monday), role: 0)
+}
+
+test "a corrected price starts today, and neither before nor after" {
+  expect breaks("latest prices", state => correct_flour(edit state, monday + 1))
+  expect breaks("from today on", state => {
+    state.today = monday + 1
+    correct_flour(edit state, monday)
+    _ = state.offers.update((monday, "flour"), offer => offer.withdraw("why", monday + 1))
+  })
 }
 
 test "only the manager publishes" {
