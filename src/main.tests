@@ -10,7 +10,7 @@ import server/scenarios {
   Reply, TestClient, anonymous, as_user, day, hour, kill, move_clock, set_disk_fault, start, wait,
 }
 import ./flyer
-import ./town { Batch, Idea, Meal, Step, Totals, Town }
+import ./town { Batch, Idea, Meal, Soon, Step, Totals, Town }
 
 // The store is five hours behind UTC, so it's 04:00 there.
 fn with_server(scene: fn()) {
@@ -1649,6 +1649,32 @@ test "the price of an offer that's withdrawn or has ended can't be corrected" wi
   })
 }
 
+test "when both prices are corrected as a clerk counts, neither is lost" with scenarios {
+  with_server(() => {
+    manager = log_in("mary")
+    offer = publish_wrong_price(manager, or_rice)
+    statuses = simulate(only: [], () => tasks.map_index(3, at => match at {
+      0 => send_count(manager, "flour", 0).status()
+      1 => manager.patch(offer, right_price).status()
+      else => manager.patch(offer, cheaper_rice).status()
+    }))
+
+    expect statuses == [200, 200, 200] and prices_on_flyer() == "24.99: 7 at 12.50"
+  })
+}
+
+test "whatever fails, a price and its notice are saved together" with scenarios {
+  with_server(() => {
+    manager = log_in("mary")
+    offer = publish_wrong_price(manager)
+    reply = simulate(() => manager.patch(offer, right_price))
+
+    is_saved = notice_count() == 1
+    if reply.end is :status(200) { expect is_saved }
+    expect prices_on_flyer() == if is_saved { "24.99: 7 at 24.99" } else { "42.99: 7 at 42.99" }
+  })
+}
+
 // Shoppers read the flyer and its notices now, and after a delay. They read them again when that
 // flight is overdue and the disk is full, since such a read works out the redraft for itself.
 fn watch_a_delay(manager: TestClient, flight: Str) {
@@ -1727,6 +1753,26 @@ test "shoppers can't tell what substitute an offer has, until it's on sale" with
     })
 
     publish(manager)
+    watch_a_delay(manager, flight)
+  })
+}
+
+test "shoppers can't tell that an unused substitute's price was corrected" with scenarios {
+  set_time_limit(2m)
+  two_worlds.run(with_server, worlds => {
+    manager = log_in("mary")
+    stock(manager, "rice", 0)
+    flight = publish_flour(manager, or_rice)
+    offer = "{next_week}/offers/{anonymous().get(next_week).text_at("offers.0.id")}"
+
+    // The owner has to see a difference, and no route shows that price, so they add a product too.
+    _ = worlds.secretly(owner: manager, outsiders: [anonymous()], () => {
+      stock(manager, "tea", 0)
+      reply = manager.patch(offer, cheaper_rice)
+      expect reply.status() == 200
+      reply
+    })
+
     watch_a_delay(manager, flight)
   })
 }
@@ -1825,6 +1871,21 @@ test "whatever happens between the till's reports, the books match the shelves" 
     var store = busy_town()
     for (totals, step) in steps {
       store.take_step(:report(totals))
+      store.take_step(step)
+    }
+
+    store.take_step(:pass_days(1))
+  })
+}
+
+test "whatever happens between corrections, the flyer has the manager's prices" (
+  steps: [(Soon, Soon?, Soon?, Step); 6],
+) with scenarios {
+  set_time_limit(5m)
+  with_server(() => {
+    var store = busy_town()
+    for (at, deal_price, substitute_price, step) in steps {
+      store.take_step(:correct_prices(at, deal_price, substitute_price))
       store.take_step(step)
     }
 

@@ -17,6 +17,8 @@ pub type Week = Int where 0 <= it <= 3
 pub type Weekday = Int where 0 <= it <= 6
 pub type Hour = Int where 4 <= it <= 23
 
+type Price = Decimal(2)
+
 pub data Batch { units: Amount, life: Soon? }
 pub data Meal { goods: [(Item, Few); 2], demand: Few }
 
@@ -44,6 +46,7 @@ pub type Step =
   | land(Amount?)
   | publish(Idea)
   | withdraw(Soon)
+  | correct_prices(Soon, deal: Soon?, substitute: Soon?)
   | pass_days(Few)
   | restart(is_overnight: Bool)
 
@@ -58,11 +61,26 @@ data Unit { first: Int, last: Int }
 data Line { item: Item, units: Int, expires: Int }
 data Flight { path: Text, due: Int, lines: List<Line> }
 
-// A deal or a substitute, with its draft's days, and the most that may go on sale on each.
-data Drafted { meal: Meal, first: Int, last: Int, most: Int }
+// A deal or a substitute, with its draft's days, and the most that may go on sale on each. A deal
+// has its substitute's title.
+data Drafted {
+  meal: Meal,
+  first: Int,
+  last: Int,
+  most: Int,
+  price: Price = 5,
+  substitute: Text? = none,
+}
 
-data Sale is Json { date: Date, title: Text, daily_limit: Int?, sold_out: Bool? = none }
-data Listed is Json { id: Text, today: Sale?, days: List<Sale> }
+data Sale is Json {
+  date: Date,
+  title: Text,
+  price: Price,
+  daily_limit: Int?,
+  sold_out: Bool? = none,
+}
+
+data Listed is Json { id: Text, title: Text, price: Price, today: Sale?, days: List<Sale> }
 data Posted is Json { offer: Text, text: Text }
 data Flyer is Json { notices: List<Posted>, offers: List<Listed> }
 data History is Json { notices: List<Posted> }
@@ -75,7 +93,7 @@ data Tally { total: Int = 0, is_final: Bool = false }
 data Opened { id: Text, sale: Sale, tally: Tally = Tally {} }
 
 // An offer as shoppers last saw it.
-data Seen { path: Text, days: List<Sale>, notice_count: Int }
+data Seen { path: Text, title: Text, days: List<Sale>, notice_count: Int }
 
 // Days are counted from Monday 2027-03-01, and the first step of each is at 04:00.
 pub type Town {
@@ -126,6 +144,7 @@ data CargoLine is Json { sku: Text, units: Int, expires: Date }
 data CountedLot is Json { units: Int, expires: Date }
 data Stock is Json { lots: List<CountedLot> }
 data DealsSold is Json { id: Text, deals: Int }
+data Prices is Json { price: Soon?, substitute_price: Soon? }
 data Good is Json { sku: Text, units: Int }
 data Deal is Json { title: Text, price: Int, goods: List<Good>, extra_demand: Int }
 data Draft is Json { deal: Deal, substitute: Deal?, starts: Date?, ends: Date?, daily_limit: Int? }
@@ -293,11 +312,14 @@ fn Town.publish(edit self, idea: Idea) {
 
   if idea.substitute is some(meal) {
     draft.substitute = @deal_for(Drafted { meal, first, last, most: meal.demand })
+    if edit @drafted.get(draft.deal.title) is some(deal) {
+      deal.substitute = draft.substitute?.title
+    }
   }
 
   var wanted = List<Sale>()
   for on in max(first, @today + 1)..=last {
-    wanted.push(Sale { date: date(on), title: draft.deal.title, daily_limit: limit })
+    wanted.push(Sale { date: date(on), title: draft.deal.title, price: 5, daily_limit: limit })
   }
 
   is_first_in_line = @manager.get("{week}/drafts").int_at("drafts.size") == 0
@@ -499,6 +521,38 @@ fn Town.unload_and_count(edit self, item: Item) {
   }
 }
 
+// Returns whether that's a change.
+fn Town.set_price(edit self, title: Str, price: Soon?) -> Bool {
+  edit drafted = @drafted.get(title) else panic("that was drafted")
+  corrected = Price(price else return false)
+  replace(edit drafted.price, corrected) != corrected
+}
+
+fn Town.correct_prices(edit self, offer: Seen, price: Soon?, substitute_price: Soon?) {
+  reply = @manager.patch(offer.path, json.encode(Prices { price, substitute_price }))
+  if reply.status() == 409 {
+    expect reply.text_at("error") == "offer_over"
+    expect offer.days.all(sale => sale.date < date(@today))
+    return
+  }
+
+  substitute = @drafted.get(offer.title)?.substitute
+  is_valid = if substitute_price is none { price is not none } else { substitute is not none }
+  expect reply.status() == if is_valid { 200 } else { 400 }
+  if not is_valid { return }
+
+  var is_news = @set_price(offer.title, price)
+  if substitute is some(title) and @set_price(title, substitute_price) {
+    is_news = is_news or offer.days.any(sale => sale.title == title)
+  }
+
+  before = @advertised().map(sale => Sale { ..sale, price: 0 })
+  notices = @read_flyers()
+  expect notices.size == if is_news { 1 } else { 0 }
+  expect notices.all(notice => notice.starts_with("We have corrected a price"))
+  expect @advertised().map(sale => Sale { ..sale, price: 0 }) == before
+}
+
 fn Town.act(edit self, step: Step) {
   match step {
     :report(totals) => @report(totals)
@@ -550,6 +604,9 @@ fn Town.act(edit self, step: Step) {
       reply = @manager.post("{offer.path}/withdraw", `{"reason":"a recall"}`)
       expect reply.status() == 200 or reply.text_at("error") == "offer_over"
     }
+    :correct_prices(at, deal, substitute) => if not @seen.is_empty() {
+      @correct_prices(@seen[at % @seen.size], deal, substitute)
+    }
     :pass_days(days) => for _ in 0..days { @pass_day(is_server_down_overnight: false) }
     :restart(true) => @pass_day(is_server_down_overnight: true)
     :restart(false) => {
@@ -567,10 +624,12 @@ fn Town.read_flyers(edit self) -> List<Text> {
     for offer in flyer.offers {
       path = "{week}/offers/{offer.id}"
       notices = read<History>("{path}/notices").notices
-      now.push(Seen { path, days: offer.days, notice_count: notices.size })
+      now.push(Seen { path, title: offer.title, days: offer.days, notice_count: notices.size })
 
+      expect @drafted.get(offer.title)?.price == offer.price
       for sale in offer.days {
         drafted = @meal_of(sale)
+        expect sale.date < date(@today) or sale.price == drafted.price
         expect date(drafted.first) <= sale.date <= date(drafted.last)
           and @deals_in(sale) <= drafted.most
       }
