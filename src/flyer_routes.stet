@@ -97,11 +97,8 @@ fn correct_prices(
   monday = week_named(week)
   books.write(request, manager, (state, _) => {
     current = changeable_offer(state, monday, id).prices()
-    (prices, today) = (checked_prices(current, form.read()), state.today)
-    if prices != current {
-      _ = state.offers.update((monday, id), stored => stored.correct_prices(prices, today))
-    }
-
+    prices = checked_prices(current, form.read())
+    if prices != current { state.correct_prices(monday, id, prices) }
     http.json_of(200, Flyer(state, monday))
   })
 }

@@ -27,6 +27,10 @@ pub type Schedule = [Slot; 7]
 
 pub const no_days: Schedule = [:off; 7]
 
+pub spec fn has_no_substitute(schedule: Schedule) -> Bool {
+  every at in 0..7 { schedule[at] is not :substitute(_) }
+}
+
 pub fn Slot.deals(self) -> Size {
   match self {
     :off => 0
@@ -173,8 +177,17 @@ pub fn Terms.is_sold_out(self, slot: Slot, deals: Int) -> Bool {
   @sale(slot)?.daily_limit is some(limit) and deals >= limit
 }
 
+// What shoppers pay for whatever a slot has on sale.
+pub spec fn Terms.price_of(self, slot: Slot, correction: Price?) -> Price? {
+  if @on_sale(slot) is some(deal) { correction else deal.price } else { none }
+}
+
 // One for each day, from Monday.
 pub fn Terms.sales(self, schedule: Schedule, corrections: Corrections) -> List<Sale?> {
+  claim result.size == 7 and every at in 0..7 {
+    result[at]?.price == @price_of(schedule[at], corrections[at])
+  }
+
   List.filled_by(7, at => {
     @sale(schedule[at]).map(sale => Sale { ..sale, price: corrections[at] else sale.price })
   })
@@ -208,6 +221,9 @@ pub type Offer {
   pub readonly notices: List<Notice> = [],  // oldest first
   corrected_prices: Prices? = none,
 }
+  claim if @corrected_prices is some(prices) {
+    (prices.substitute is none) == (@terms.substitute is none)
+  }
 
 pub Offer is store.Row, Equal
 
@@ -227,6 +243,18 @@ fn Offer.correction_for(self, slot: Slot) -> Price? {
 
 // Returns whether the days from `first` on have the latest prices.
 pub fn Offer.has_prices_from(self, first: Day) -> Bool {
+  claim result == every at in 0..7 {
+    @terms.monday + at < first or @corrections()[at] == @correction_for(@schedule()[at])
+  }
+
+  claim if result {
+    every at in 0..7 {
+      @terms.monday + at < first
+        or @terms.price_of(@schedule()[at], @corrections()[at])
+          == @prices().for_slot(@schedule()[at])
+    }
+  }
+
   (schedule, corrections) = (@schedule(), @corrections())
   every at in 0..7 {
     @terms.monday + at < first or corrections[at] == @correction_for(schedule[at])
@@ -276,6 +304,18 @@ pub fn Offer.revise(edit self, wanted: Schedule, cause: Cause, posted: Day) {
 // substitute that has none of the days, since shoppers mustn't learn of that.
 pub fn Offer.correct_prices(edit self, prices: Prices, today: Day) {
   require (prices.substitute is none) == (@terms.substitute is none)
+  claim @prices() == prices and @schedule() == (old self).schedule()
+  claim @terms == old @terms
+  claim if @follows(old self, today) returns does_follow { does_follow }
+  claim every earlier: Offer {
+    if (old self).follows(earlier, today) { @follows(earlier, today) }
+  }
+
+  claim if (old self).has_prices_from(today) { @has_prices_from(today) }
+  claim if prices == (old self).prices() { self == old self }
+  claim if prices.deal == (old self).prices().deal and has_no_substitute(@schedule()) {
+    @notices == old @notices
+  }
 
   (earlier, schedule) = (@prices(), @schedule())
   if prices == earlier { return }
@@ -287,6 +327,12 @@ pub fn Offer.correct_prices(edit self, prices: Prices, today: Day) {
 
 // Gives the latest prices to any days that had passed, until the clock went back to `today`.
 pub fn Offer.reopen(edit self, today: Day) {
+  claim if @has_prices_from(today) returns has_prices { has_prices }
+  claim if @follows(old self, today) returns does_follow { does_follow }
+  claim every earlier: Offer {
+    if (old self).follows(earlier, today) { @follows(earlier, today) }
+  }
+
   if not @has_prices_from(today) { @post(@schedule(), :clock_put_right, today) }
 }
 

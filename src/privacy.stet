@@ -4,7 +4,7 @@
 import error
 import ./days { Day }
 import ./flyer { Flyer, FlyerOffer, NoticeList, NoticeView }
-import ./offer { Notice, Offer, Schedule, Slot }
+import ./offer { Notice, Offer, Schedule, Slot, has_no_substitute }
 import ./state { State }
 
 // Every public route that reads the books. Add a case for each new one.
@@ -40,10 +40,6 @@ spec fn differ_only_in_substitute(a: Offer, b: Offer) -> Bool {
     and a.prices().deal == b.prices().deal
     and a.published == b.published
     and a.notices == b.notices
-}
-
-spec fn has_no_substitute(schedule: Schedule) -> Bool {
-  every at in 0..7 { schedule[at] is not :substitute(_) }
 }
 
 // An offer's entry in the flyer says nothing of its substitute, unless that's on sale on some day.

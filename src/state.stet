@@ -7,7 +7,7 @@ import server/store
 import ./days { Day, day_at, days_since_monday, is_past_noon, monday_of }
 import ./flight { CargoLine, Flight, FlightIndexes, cargo_supply }
 import ./ledger { Ledger }
-import ./offer { Deal, Draft, Offer, no_days }
+import ./offer { Deal, Draft, Offer, Prices, no_days }
 import ./product { Product, max_lots, max_lots_in_store }
 import ./sales { InDeals, Line, Reported, no_line }
 import ./shelf { Lot, Offered, Shelf, horizon, lots_to_come, no_offers, supply }
@@ -82,6 +82,18 @@ pub fn State.count(
   @products.put(sku, product)
 }
 
+pub fn State.correct_prices(edit self, monday: Day, id: Str, prices: Prices) {
+  // It moves no stock, and changes no offer's dates, limits, goods or estimates.
+  claim identical(self, State { ..old self, offers: @offers })
+  claim every key: (Day, Text) {
+    @offers.row(key)?.schedule() == (old self).offers.row(key)?.schedule()
+      and @offers.row(key)?.terms == (old self).offers.row(key)?.terms
+  }
+
+  today = @today
+  _ = @offers.update((monday, id), stored => stored.correct_prices(prices, today))
+}
+
 // The offers in the open weeks with their ids, by week and then in the order they were drafted.
 pub fn State.open_offers(self) -> List<(Text, Offer)> {
   @open_weeks().flat_map(
@@ -98,6 +110,16 @@ pub fn State.has_stock_today(self, offer: Offer) -> Bool {
 // Returns whether the offer has no limit today and may still sell, but today's shelf can't make up
 // one more deal.
 pub fn State.has_run_out(self, id: Str, offer: Offer) -> Bool {
+  claim result
+    == (offer.terms.on_sale(offer.slot_on(@today)) is some(deal)
+      and offer.slot_on(@today).deals() >= deal.extra_demand
+      and not @offer_line(id).is_final
+      and any good in deal.goods {
+        @product(good.sku) is some(product)
+          and not product.is_counted_after_closing
+          and product.on_shelf() < deal.units_of(good.sku)
+      })
+
   slot = offer.slot_on(@today)
   deal = offer.terms.on_sale(slot) else return false
   if slot.deals() < deal.extra_demand or @offer_line(id).is_final { return false }
