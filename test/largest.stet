@@ -92,6 +92,14 @@ fn expect_notices(api: web.Client, flyer: Url, beginning: Str) {
   if count != offers_in_week { panic("a notice is missing") }
 }
 
+fn correct_a_price(api: web.Client, flyer: Url) {
+  id = call(api, "GET", flyer).at("offers").item(0).at("id").text()
+  reply = timed(api, "PATCH", "{flyer}/offers/{id}", `{"price":0.01,"substitute_price":0}`)
+  if not reply.at("notices").item(0).at("text").text().ends_with("at 0.01.") {
+    panic("the price wasn't corrected")
+  }
+}
+
 data DealsSold is Json { id: Text, deals: Int }
 
 // Reports these units of 2,000 products, and returns how many products have a line today.
@@ -163,6 +171,7 @@ fn main() {
   _ = timed(api, "POST", "{flight}/land", `{}`)
   expect_notices(api, flyers[3], "We now expect more stock")
 
+  correct_a_price(api, flyers[3])
   report_a_rush(api, later(today, 1))
 
   if exec.stop(server, :term, 10s) is not :exited(0) { panic("the server didn't stop cleanly") }
