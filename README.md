@@ -87,8 +87,13 @@ The flyer now has a notice like this one:
   has one, fills the days that it lost. Days are put back when stock returns. All of that goes by the
   seven days alone, so that canceling a flight never makes an offer bigger. A flight that's entered
   or delayed after publishing can therefore still leave the reserve short. Today's terms change only
-  if today's shelf doesn't hold the rest of the day's sales and the reserve, or the manager withdraws
-  the offer. A stop lasts the day.
+  if today's shelf doesn't hold the rest of the day's sales and the reserve, the offer runs out, or the
+  manager withdraws it or corrects a price. A stop lasts the day.
+- **An offer with no limit today runs out** once today's shelf can't make up one more deal. That
+  doesn't apply while its line is `final`, or to a product that was counted at closing.
+- **A corrected price** shows at once, in the offer and in its days from today on, and later redrafts
+  keep it. Days that have passed and earlier notices keep the prices that they had. It posts a notice,
+  unless all that changes is the price of a substitute that has none of the offer's `days`.
 
 ## The API
 
@@ -119,6 +124,7 @@ field. An error is `{"error": code, "message": …}`. To make a write safe to re
 | | `POST /password`, `POST /logout` | `{old_password, new_password}` for the first |
 | Manager | `POST /flyers/:week/publish` | `{plan}`. It gets 409 `plan_changed` if the proposals are no longer the same |
 | | `POST /flyers/:week/offers/:id/withdraw` | `{reason}`, which shoppers see |
+| | `PATCH /flyers/:week/offers/:id` | `{price?, substitute_price?}`. Like a withdrawal, it replies with that week's flyer |
 | | `POST /clerks`, `GET /clerks`, `DELETE /clerks/:id` | `{name, password}` for the first |
 
 A deal or a substitute is `{title, price, goods: [{sku, units}], extra_demand}`, and `extra_demand`
@@ -130,6 +136,11 @@ A report may have 2,000 lines in each list, with totals from 0 to 1,000,000. It 
 if `date` isn't the store's day, `before_noon` if it's `final` before that day's noon, and
 `not_on_sale` for an offer that today didn't open with on sale. It gets 400 `unknown_product`, or
 `listed_twice` for a SKU or an id that is. A report that's refused changes nothing.
+
+A correction of prices gets 404 for an id that isn't a published offer of that week, and 409
+`offer_over` once the offer is withdrawn or its last day has passed. It gets 400 for a bad price,
+`no_price` with neither field, and `no_substitute` for a `substitute_price` if the offer has none.
+Sending the prices that it already has changes nothing.
 
 This week's flyer and the next three are open, with up to 100 offers each and 8 goods in a deal.
 There may be 20,000 products, and 50 awaited flights of 2,000 lines. A product may have 50 lots in
@@ -183,18 +194,29 @@ its router.
 - A product's units in deals are each offer's reported deals times the goods that it opened the day
   with. While an offer is on sale, that's what the flyer has.
 - An offer is found to be sold out just when it has a limit today and its deals reach it.
+- An offer is found to have run out just when it has, as defined above. That it then stops is only
+  tested.
 - That each product is given its total is checked at every change. What a stopped or withdrawn offer
   opened with, the order in which lots sell, the refusals, and the requests and replies, including
   where `sold_out` appears, are only tested.
 
+**Proved of correcting a price:**
+- It changes no product, flight, draft or reported sale, and no offer's dates, limits, goods or
+  estimates.
+- The offer then has the prices that it was given, and so do its days from today on, if they had its
+  prices before. The same prices again change nothing. A new price for just an unused substitute
+  leaves the notices as they were.
+- That the route does no more than that and bring the books up to date, its refusals, and the prices
+  in its request and in the replies, are only tested.
+
 **Proved of every route and job:**
-- None removes a published offer, alters its terms or its past notices, changes its days without
-  adding a notice, or changes a day that has passed. That's by the books' date, so a clock that goes
-  back by more than a day reopens those days.
+- None removes a published offer, alters its past notices or any of its terms but the prices, changes
+  its days or its own price without adding a notice, or changes a day that has passed, even in price.
+  That's by the books' date, so a clock that goes back by more than a day reopens those days.
 - A flight that has landed or been canceled never changes.
 - Without signing in, the only routes are the flyers, the notices, `/login` and `/healthz`, and only
-  `/login` may write. The two routes above that publish and withdraw are the manager's. Any other is
-  left to the check at every change.
+  `/login` may write. The three routes above that publish, withdraw and correct a price are the
+  manager's. Any other is left to the check at every change.
 
 **Proved of what shoppers are told:**
 - Given the date, the published offers and which of them have sold out, a flyer, a list of notices
@@ -205,14 +227,15 @@ its router.
   report or a substitute. Shoppers can still infer something of stock from limits and notices, and an
   offer's id shows when it was drafted.
 
-**Checked at every change,** which isn't saved if it fails: stock covers every published offer, a
-new offer lasts until its goods' last flights, only the manager publishes or withdraws, no product
-goes past 200 lots, no day's sales are taken as over before its noon, the date moves only to the day
-on the store's clocks, each product has the total of today's lines, what today opened with stays as it
-was, and a redraft gives no day more of a deal than was published for it. That no route ever fails
-these is only tested. Until a new day has been saved, reads work it out on a copy, and only the last
-of these checks applies to that. So if the disk stays full over two midnights, shoppers see the first
-day's changes undone. The same goes for a clock that's put right in the last hour of a day.
+**Checked at every change,** which isn't saved if it fails: stock covers every published offer, a new
+offer lasts until its goods' last flights, only the manager publishes, withdraws or changes a
+published price, an offer that changes has its latest prices from today on, no product goes past 200
+lots, no day's sales are taken as over before its noon, the date moves only to the day on the store's
+clocks, each product has the total of today's lines, what today opened with stays as it was, and a
+redraft gives no day more of a deal than was published for it. That no route ever fails these is only
+tested. Until a new day has been saved, reads work it out on a copy, and only the last of these
+checks applies to that. So if the disk stays full over two midnights, shoppers see the first day's
+changes undone. The same goes for a clock that's put right in the last hour of a day.
 
 **Only tested:** the choice of limits, dates and substitutes, the turn of the day and a clock that's
 put right or reset, that what was on sale on an unsaved day counts as sold, the wording and causes of
@@ -221,6 +244,6 @@ routes, that the plan published is the one that was read, races and crashes. src
 random weeks against a model of the real shelves. It checks that shoppers find all that the flyer
 promises, that the projection agrees with it, that a new offer lasts until the plane, and that a
 draft that fits is published as written. Its clerks count at any hour, and before a landing is marked,
-and its till sends and corrects totals between any two steps.
-src/books.tests turns the days of random stores, with unsaved days, wrong clocks and reports.
+and between any two steps its till may send or correct totals, and its manager may correct a price.
+src/books.tests turns the days of random stores, with unsaved days, wrong clocks, reports and prices.
 test/largest.stet and test/slowest.stet run the built server at its limits.
