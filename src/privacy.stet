@@ -55,8 +55,6 @@ pub proof fn entry_hides_unused_substitute(
       and FlyerOffer(id, b, today, is_sold_out) returns second {
     first == second
   }
-
-  prove a.terms.sales(a.schedule(), a.corrections()) == b.terms.sales(b.schedule(), b.corrections())
 }
 
 // Nor does whether it has sold out.
@@ -71,7 +69,4 @@ pub proof fn notice_hides_unused_substitute(id: Str, a: Offer, b: Offer, notice:
   claim if NoticeView(id, a, notice) returns first and NoticeView(id, b, notice) returns second {
     first == second
   }
-
-  prove a.terms.sales(notice.schedule, notice.corrections)
-    == b.terms.sales(notice.schedule, notice.corrections)
 }
