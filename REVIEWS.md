@@ -1,0 +1,89 @@
+# Reviews
+
+## 2027-01-09, at 36fba1c
+
+I ran the built server over HTTP, and restarted it with its clock shifted to change the day. I tried
+odd prices, dates and text, each role and a stranger, repeats with and without a key, eight landings
+at once, kills, a second server on the same data, a journal cut short, and outages at the limits.
+I also played 120 random stores of 150 steps, with flights, reports, prices, missed days and wrong
+clocks. None of those got a 5xx, showed an uncovered offer or a stale price from today on, changed a
+past day, or changed an offer without a notice. I didn't try a full disk.
+
+Unless a case says otherwise, it starts on a new store on Friday 15 January 2027, and offers are for
+the week of the 18th. A deal takes one of each of its goods, with an extra demand of 10, and products
+have no usual sales or reserve.
+
+### Bugs, worst first
+
+**1. A shortage of the substitute's goods cuts the deal, though the deal's stock hasn't changed.**
+- Input: Flour has no stock, and 70 on a flight due on the 17th. Rice is counted at 200. Publish
+  Flour, with Rice as its substitute. Change the flight to the 23rd, with 9 bags. The flyer rightly
+  has Rice from Monday to Saturday, and Flour on Sunday with a limit of 9. Now count the rice as 200
+  that expire on the 22nd.
+- Right: Rice loses Saturday, and Sunday keeps its 9 bags of flour. They're still covered, and
+  nothing else wants them. NOTES.md says that no offer is cut to supply a substitute.
+- Seen: "Stock is lower than we need … Sat 23 Jan to Sun 24 Jan: not on offer", while the projection
+  has all 9 bags unsold. Counting the rice as 200 with no date then gives Sunday to Rice, so the
+  advertised flour is never sold.
+- If the rice is instead counted at 30, Sunday's limit of *flour* falls from 9 to 5. It stays at 5
+  when the rice is counted at 200 again.
+
+**2. After an outage, a store at its limits saves nothing for as long as a clerk keeps retrying.**
+This needs an unusually full store. One with 400 offers and 20,000 products, those on offer having 50
+lots each, caught up on 30 days in 8 s.
+- Input: on Monday the 11th, 15 products each have 200 lots of 1,000,000, and 50 more on a flight in
+  60 days. Fish has none, and 50 such lots on a flight due on the 12th. Publish 100 offers in each
+  open week: seven of the products and fish, with the other eight as the substitute, and extra
+  demands of 15,000. Stop the server, start it on the 20th, and send a count until it's saved.
+- Right: the store catches up once, and then takes counts and shows the flyer. All of this is within
+  README.md's limits, where the longest wait is twenty seconds.
+- Seen: ten counts in a row got 503 after 30 s each. After those five minutes `GET /flyer` got 504,
+  and `/healthz` still said 200. The same happened after 14 and 30 days. Left with no requests for
+  five and a half minutes, it recovered.
+
+**3. An offer that's stopped on its first day loses its place in the queue for stock.**
+- Input: flour is counted at 140 and oil at 70. Draft Bannock (flour and oil) and then Flour, and
+  publish both. On Monday at 14:00, report 4 deals of Bannock. Count the oil at 0 and then at 66, so
+  that Bannock loses only Monday. Count the flour at 76, which is enough for one offer's other days.
+- Right: Bannock keeps Tuesday to Sunday, as it does without the two counts of oil. Both offers have
+  started, so by NOTES.md the one that was drafted first gets the stock.
+- Seen: Bannock loses all of its days, and Flour keeps all of its own.
+
+**4. A clock that runs ahead and is put right sets today's deals aside twice.**
+- Input: flour is counted at 15, and an offer is published for Monday alone. On Monday,
+  `on_offer_today` is 10, and Tuesday opens with 5. Restart with the clock on the 23rd, and again with
+  it back on Monday. Each time, save some other product.
+- Right: nothing changes. Flour wasn't touched meanwhile and none was written off, so the losses that
+  NOTES.md allows don't apply.
+- Seen: the store still has 15, but the offer gets a limit of 5, `on_offer_today` is 15, and Tuesday
+  opens with none.
+
+### For the owner to decide
+
+README.md or NOTES.md names each of these gaps. I tried them, and each could hurt someone.
+
+- **Cargo that comes early can be counted twice.** Count its 70 bags the day before it's due, and then
+  mark the landing. The books have 140, and 20 a day is published for the whole week, with no warning.
+- **A landing that's marked late overstates the stock.** Flour sells 10 a day. A flight of 170 that's
+  marked four days late puts all 170 on the books.
+- **A delay after publishing can leave the town with none.** On the 11th, flour has 150, sells 3 a day
+  and has a reserve of 10. Its flight slips from 25 January to 12 February. The offer stays whole,
+  with no notice, and the shelf is bare from 7 to 12 February. Without the offer it wouldn't be.
+- **A substitute ignores the wait for its own plane.** With the same figures for rice, it goes on sale
+  all week and leaves the same six bare days. A draft would have been cut (rule 9).
+- **An offer with no limit is still advertised with only the reserve left.** With 5 bags and a reserve
+  of 5, it's on today's flyer, so the next deal comes out of the reserve. SPEC.md is against that.
+- **A mistyped count can cost an offer for good.** An offer of 100 for one day has a limit of 99. A
+  count of 0, put right to 99 at once, leaves it off. And a count of 12 for 120 in trading hours
+  stops an offer for that day, however soon it's put right.
+- **An offer stops with its goods in the store.** With 4 bags left and 450 landed that day, shoppers
+  are told that stock is too low.
+- **A substitute can stay on with far less than half of its demand.** Once it's on sale, a count of 1
+  gives "Rice at 10.00 instead, first 1 sold each day". NOTES.md says that it needs half, but README.md
+  lets a published offer be cut lower.
+- **A closing report that's sent at 00:05 is refused.** If it had 60 deals for an estimate of 10, the
+  books are 50 too high until someone counts, and offers rest on those.
+- **Sales can come off twice.** Those between the last report and a count do. So do those of a till
+  that sends zeros after a count and then its real totals again: a count of 115 became 110.
+- **A clock that's set back by mistake writes stock off twice.** Five days back and forward again took
+  flour that sells 5 a day from 75 to 40.
