@@ -151,54 +151,54 @@ A plan in which nothing fits then takes up to ten.
 
 ## What's proved, and what's tested
 
-The proofs are about calls that return. They take the server library's word for its tables and
-its router.
+The proofs are about calls that return, and about the stock on the books, which may differ from the
+real shelves. They take the server library's word for its tables and its router.
+
+The first three lists are proved of the functions that do each job. That a route reads its request
+rightly, calls those functions, saves their answers and shows them in its reply is only tested,
+unless it's under "Checked at every change".
 
 **Proved of the stock:**
-- A shelf passes its check just when its offers are covered, as defined above, on their own days and
-  the seven after. Each run of days that ends in an offer then has a separate unit for everything on
-  offer in it, for its usual sales and for the reserve. That counts only lots that are ready by the
-  run's end and haven't expired before its start. On a day with no offer, it counts the usual sales
-  that the shelf could meet.
-- The check at every change passes only if that's so of all that the stored offers promise from
-  tomorrow on, in this week's flyer and later ones. Its shelves have no unit but the product's own
-  and those on awaited flights that aren't overdue, less today's sales. The projection reaches seven
-  days past every such offer, and past every open week.
-- That check also passes only if the rest of today's deals is counted as sold, and today's shelf, less
-  its reported sales, has that, the rest of the usual sales and the reserve. After a count at closing,
-  it needs only the reserve. The seven days after today's offers aren't checked again (see NOTES.md).
-- A lot keeps the units and the expiry date that it's made with, through a count or a landing, and
-  the passing of days adds no unit and moves no date. The first day's sales come off, both those
-  that were reported and the rest. Those of any further days, and making the lots from a request, are
-  only tested.
+- A shelf passes its check just when its offers are covered, as defined above. No unit is then counted
+  twice: any run of days that ends in an offer has enough for its offers, its usual sales and the
+  reserve, from lots that are ready and in date during that run. On a day with no offer, that counts
+  only the usual sales that the shelf could meet.
+- The check at every change passes only if every published offer is covered from tomorrow on. It counts
+  only the product's own stock and cargo on awaited flights that aren't overdue, less today's sales.
+  The projection reaches seven days past every such offer, and past every open week.
+- If a product is on offer today, that check also needs today's shelf, less its reported sales, to hold
+  the rest of the deals, the rest of the usual sales and the reserve. After a count at closing, it
+  needs only the reserve. The seven days after today's offers aren't checked again (see NOTES.md).
+- A lot keeps its units and its expiry date through a count or a landing. The passing of days adds no
+  unit and moves no date. The sales of the day on which a product last changed come off when that day
+  ends. That later days' sales come off too is only tested.
 - A flight holds up a count just when it's awaited, is due today or earlier and carries the product,
-  and the count isn't `without_cargo`. Reading that field from the request, and the reply, are only
-  tested.
-- The planner never leaves a shelf short that was covered before, whether it proposes a draft or
-  refits the published offers, and it books just the schedules that it returns. Its search for a fit
-  cuts no published offer that's covered as it stands, and no draft that fits. Saving those
-  schedules is checked at each change.
+  and the count isn't `without_cargo`.
+- Planning a draft or redrafting the flyer never leaves a shelf short that was covered before.
+- The search for a limit and dates leaves alone a draft that fits, and a published offer whose days
+  are all covered, including its substitute's. That the whole plan or redraft leaves them alone is
+  only tested. Nothing proves that a cut is no bigger than it has to be, and a shortage of a
+  substitute's goods can cut the deal too (see REVIEWS.md).
 - A proposal takes nothing that usual sales or the reserve would have had without it, on any
-  projected day through the due day of an awaited flight that carries its goods. No such flight is
-  overlooked. That the plan looks no further than the last of them is only tested.
-- A refit tries to put an offer's days back at most 2,000 times, plus once for each offer. That it
+  projected day through the due day of any awaited flight that carries its deal's goods. That doesn't
+  cover its substitute, or later redrafts. That the plan looks no further than the last such flight
+  is only tested.
+- A redraft makes at most 2,000 tries at putting offers' days back, plus one for each offer. That it
   puts any back, or finds a substitute, is only tested, and so is the time that it takes.
 
 **Proved of reported sales:**
 - A line replaces the earlier one, and today's other lines stay as they were.
-- What a product has to take off its lots moves by just the change in its total, so the same total
-  again moves nothing. It starts from none at a count, never goes below none, and doesn't move after
-  a count at closing.
-- A report changes nothing of what was counted or landed, and the stock that's left has no unit
-  beyond that, and none that's in date for longer.
+- Only the change in a product's total moves its stock, so the same total again moves nothing. A lower
+  total puts back no more than has come off since the count. After a count at closing, no total moves
+  it.
+- No report makes a unit that wasn't counted or landed, or keeps one in date for longer.
 - A product's units in deals are each offer's reported deals times the goods that it opened the day
   with. While an offer is on sale, that's what the flyer has.
 - An offer is found to be sold out just when it has a limit today and its deals reach it.
 - An offer is found to have run out just when it has, as defined above. That it then stops is only
   tested.
-- That each product is given its total is checked at every change. What a stopped or withdrawn offer
-  opened with, the order in which lots sell, the refusals, and the requests and replies, including
-  where `sold_out` appears, are only tested.
+- What a stopped or withdrawn offer opened with, the order in which lots sell, the refusals, and where
+  `sold_out` appears are only tested.
 
 **Proved of correcting a price:**
 - It changes no product, flight, draft or reported sale, and no offer's dates, limits, goods or
@@ -206,23 +206,25 @@ its router.
 - The offer then has the prices that it was given, and so do its days from today on, if they had its
   prices before. The same prices again change nothing. A new price for just an unused substitute
   leaves the notices as they were.
-- That the route does no more than that and bring the books up to date, its refusals, and the prices
-  in its request and in the replies, are only tested.
+- That the prices go to the offer that was named and to no other, that the route changes nothing
+  else, and its refusals, are only tested.
 
 **Proved of every route and job:**
-- None removes a published offer, alters its past notices or any of its terms but the prices, changes
-  its days or its own price without adding a notice, or changes a day that has passed, even in price.
-  That's by the books' date, so a clock that goes back by more than a day reopens those days.
+- None removes a published offer, or alters its past notices, titles, goods or estimates.
+- None changes an offer's days or its own price without adding a notice.
+- None changes a day that has passed, even in price. That's by the books' date, so a clock that goes
+  back by more than a day reopens those days.
 - A flight that has landed or been canceled never changes.
 - Without signing in, the only routes are the flyers, the notices, `/login` and `/healthz`, and only
   `/login` may write. The three routes above that publish, withdraw and correct a price are the
-  manager's. Any other is left to the check at every change.
+  manager's. That no other route lets a clerk do those things is checked at every change.
 
 **Proved of what shoppers are told:**
-- Given the date, the published offers and which of them have sold out, a flyer, a list of notices
-  and a refusal of one are the same whatever the drafts, products, flights and sales are. An offer's
-  entry and its notices don't depend on a substitute that they don't put on sale.
-- That leaves out timing, and the handlers that call those functions, which first bring the books up
+- The flyer and its notices depend only on the date, the published offers and which of them have sold
+  out. Drafts, products, flights and sales don't show in any other way, even in a refusal.
+- An offer's entry and the words of its notices don't depend on a substitute that they don't put on
+  sale. That such a substitute never causes a notice is proved only of correcting its price.
+- That leaves out how long a reply takes, and the routes themselves, which first bring the books up
   to date. Tests compare whole servers that differ in a draft, a count, a reserve, a flight, a
   report or a substitute. Shoppers can still infer something of stock from limits and notices, and an
   offer's id shows when it was drafted.
@@ -237,13 +239,16 @@ tested. Until a new day has been saved, reads work it out on a copy, and only th
 checks applies to that. So if the disk stays full over two midnights, shoppers see the first day's
 changes undone. The same goes for a clock that's put right in the last hour of a day.
 
-**Only tested:** the choice of limits, dates and substitutes, the turn of the day and a clock that's
-put right or reset, that what was on sale on an unsaved day counts as sold, the wording and causes of
-notices and the dates shown, that a withdrawn offer stays off, signing in and who may call the other
-routes, that the plan published is the one that was read, races and crashes. src/town.tests plays
-random weeks against a model of the real shelves. It checks that shoppers find all that the flyer
-promises, that the projection agrees with it, that a new offer lasts until the plane, and that a
-draft that fits is published as written. Its clerks count at any hour, and before a landing is marked,
-and between any two steps its till may send or correct totals, and its manager may correct a price.
+**Only tested:** the choice of limits, dates and substitutes, which offer gets stock first, the turn of
+the day and a clock that's put right or reset, that what was on sale on an unsaved day counts as sold,
+the wording and causes of notices, that the flyer shows the dates, limits and prices that were saved,
+that a withdrawn offer stays off, signing in and who may call the other routes, that the plan
+published is the one that was read, races and crashes.
+
+src/town.tests plays random weeks against a model of the real shelves. It checks that shoppers find
+all that the flyer promises, that the projection agrees with it, that a new offer lasts until the
+plane, and that a draft that fits is published as written. Its clerks count at any hour, and before a
+landing is marked, and between any two steps its till may send or correct totals, and its manager may
+correct a price.
 src/books.tests turns the days of random stores, with unsaved days, wrong clocks, reports and prices.
 test/largest.stet and test/slowest.stet run the built server at its limits.
