@@ -87,3 +87,70 @@ README.md or NOTES.md names each of these gaps. I tried them, and each could hur
   that sends zeros after a count and then its real totals again: a count of 115 became 110.
 - **A clock that's set back by mistake writes stock off twice.** Five days back and forward again took
   flour that sells 5 a day from 75 to 40.
+
+## 2027-01-09, at bbb9fd4
+
+The code is the same as above, so I looked where that review didn't, mostly at what a series of
+redrafts does to offers that share goods. Cases start as they do above. I also tried these on the
+built server, and found nothing else wrong:
+- Data saved in trading hours by the release before each of the last three tickets, opened after a kill.
+- A disk that refuses writes and then recovers, by a limit on the size of the server's files.
+- Changing passwords, removing clerks, names that differ only in case, misspelled fields and zones,
+  and the years 0 and 9999.
+- 300 keyed reports over 20,000 products, and repeats of the largest reports and flights.
+- 2,000 random stores of up to 60 steps, against a separate model of what's covered. No offer was
+  uncovered, and none was cut by added stock, by an idle write, or at a midnight with no late flight.
+
+None of these bugs advertises goods that aren't there. Each leaves shoppers with less than they
+should have had.
+
+### Bugs, worst first
+
+**5. Two offers never come back after a delay, if each one's substitute uses the other's goods.**
+- Input: flour and rice are counted at 70. Oil and beans have none, and 70 each on a flight due on the
+  16th. Publish Bannock (flour and oil, with Rice as its substitute) and Stew (rice and beans, with
+  Flour as its substitute). Move the flight to the 25th, and both rightly get their substitutes. Move
+  it back to the 16th, and land it that day.
+- Right: both deals get all of their days back, as they do if Stew has no substitute. The stock is
+  just what they were published on, and README.md says "Days are put back when stock returns".
+- Seen: both keep their substitutes through Sunday, with a write on each day. The latest notices still
+  say "The freight flight is delayed", and the week ends with all 70 of the oil unsold.
+
+**6. Each cut can halve a limit again, so an offer ends up far below half of its demand.**
+- Input: flour is counted at 70 and rice at 200. Publish Flour, with Rice as its substitute. Count
+  the flour at 35, then 21, and then 14.
+- Right: two days of flour with a limit of 7, and five of Rice, as after a single count of 14.
+  README.md says that a cut takes "the longest run of its days on which at least half of its demand
+  fits", and a lower limit only "failing that".
+- Seen: all seven days say "first 2 sold each day", so eight shoppers in ten waste their trip, and
+  Rice is never offered.
+- A till's running totals do it too. Reports of 40, 52 and 58 deals on Monday leave a limit of 2 from
+  Tuesday to Sunday. One report of 58 leaves two days at 6, and four of Rice.
+- So does a draft's own limit. With 35 bags, an extra demand of 20 and a `daily_limit` of 10, the plan
+  proposes seven days at 5, though three days at 10 fit.
+
+**7. An advertised deal is cut to supply another offer's substitute, even one that's no longer needed.**
+- Input: flour is counted at 10. Rice has none, and 20 on a flight due on the 15th. For Monday alone,
+  publish Flour (with Rice as its substitute) and then Pilaf (rice). Count the flour at 0, so that
+  Rice stands in. Land the flight with 10 flour and 9 rice.
+- Right: Flour comes back, and Pilaf gets a limit of 9, as it does if Flour has no substitute.
+  NOTES.md says that no offer is cut "to supply a substitute".
+- Seen: Flour comes back, but Pilaf is "not on offer", and the projection has all 9 of the rice unsold.
+- It also happens while the substitute is needed. Publish those two for the whole week on 70 flour and
+  140 rice. Count the flour at 0 and then the rice at 70: Pilaf loses every day, and the substitute
+  keeps all seven. With the counts in the other order, Pilaf keeps every day. NOTES.md also favors
+  the offer that was drafted first, so the owner should say which rule wins in this case.
+
+### For the owner to decide
+
+README.md or NOTES.md names each of these gaps, and the list above doesn't have them.
+
+- **A withdrawn offer can stop another.** Two offers share flour on Monday, and one is withdrawn at
+  07:00. A count of 19 then stops the other, which needs only 10.
+- **A substitute never stands in on the day that a deal is stopped.** After a count of no oil at 07:00,
+  Monday is "not on offer", with 200 of the substitute's rice on the shelf.
+- **A clock that's a day ahead for a moment costs the rest of the real day.** If anything was saved
+  meanwhile, Monday's shoppers get Tuesday's terms as `today`, and Monday's reports get `wrong_day`.
+- **With a full disk, an offer can't be taken down.** A count of none and a withdrawal both get 507,
+  the flyer still advertises it, and `/healthz` says 200. Nobody can sign in either. After a second
+  midnight, a Monday that shoppers were told was off shows as having run.
