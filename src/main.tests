@@ -372,10 +372,12 @@ fn units_in_store(clerk: TestClient, sku: Str) -> Int {
   List.filled_by(product.int_at("lots.size"), at => product.int_at("lots.{at}.units")).sum()
 }
 
-// The same limit on each of these days of March, as `days_at` puts it.
-fn flour_days(first: Int, last: Int, limit: Int) -> Text {
-  List.filled_by(last - first + 1, at => "{first + at} Flour/{limit}").join(", ")
+// The same sale on each of these days of March, as `days_at` puts it.
+fn days_of(sale: Str, first: Int, last: Int) -> Text {
+  List.filled_by(last - first + 1, at => "{first + at} {sale}").join(", ")
 }
+
+fn flour_days(first: Int, last: Int, limit: Int) -> Text { days_of("Flour/{limit}", first, last) }
 
 test "cargo can't be counted until its flight is marked as landed" with scenarios {
   with_server(() => {
@@ -1126,8 +1128,8 @@ fn Till.flour(self) -> (Int, Int) {
   (units_in_store(@clerk, "flour"), openings(@clerk, "flour")[0])
 }
 
-fn notice_count() -> Int {
-  id = anonymous().get(next_week).text_at("offers.0.id")
+fn notice_count(at: Int = 0) -> Int {
+  id = anonymous().get(next_week).text_at("offers.{at}.id")
   anonymous().get("{next_week}/offers/{id}/notices").int_at("notices.size")
 }
 
@@ -1672,6 +1674,84 @@ test "whatever fails, a price and its notice are saved together" with scenarios 
     is_saved = notice_count() == 1
     if reply.end is :status(200) { expect is_saved }
     expect prices_on_flyer() == if is_saved { "24.99: 7 at 24.99" } else { "42.99: 7 at 42.99" }
+  })
+}
+
+// On Friday the 5th, counts these products, which have no usual sales or reserve. Returns the
+// manager.
+fn open_store(counts: [(Str, Int)]) -> TestClient {
+  wait_until(5, 9h)
+  manager = log_in("mary")
+  for (sku, units) in counts { stock(manager, sku, units) }
+  manager
+}
+
+// A draft's field for a substitute of one product, after a comma.
+fn or_else(title: Str) -> Text { ",\"substitute\":{deal(title, [title.lower_ascii()], 10)}" }
+
+// Publishes a deal for next week, with an extra demand of 10.
+fn publish_deal(manager: TestClient, title: Str, skus: [Str], more: Str = "") {
+  publish_in(manager, next_week, deal(title, skus, 10), more)
+}
+
+test "a shortage of the substitute's goods leaves the deal alone" with scenarios {
+  (lots, left) = each(
+    (`[{"units":200,"expires":"2027-03-12"}]`, days_of("Rice", 8, 12)),
+    (`[{"units":30}]`, days_of("Rice/5", 8, 13)),
+  )
+
+  with_server(() => {
+    manager = open_store([("flour", 0), ("rice", 200)])
+    flight = expect_flight(manager, 7, "flour", 70)
+    publish_deal(manager, "Flour", ["flour"], or_else("Rice"))
+    change = "\{\"due\":\"{march(13)}\",\"cargo\":{cargo_of("flour", 9)}}"
+    expect manager.patch(flight, change).status() == 200
+    expect on_flyer(0) == "{days_of("Rice", 8, 13)}, 14 Flour/9"
+
+    expect manager.put("/products/rice/stock", "\{\"lots\":{lots}}").status() == 200
+    expect on_flyer(0) == "{left}, 14 Flour/9"
+    recount(manager, "rice", 200)
+    expect on_flyer(0) == "{days_of("Rice", 8, 13)}, 14 Flour/9" and notice_count() == 3
+  })
+}
+
+test "a deal gets stock before an earlier offer's substitute" with scenarios {
+  is_flour_first = each(true, false)
+  with_server(() => {
+    manager = open_store([("flour", 70), ("rice", 140)])
+    publish_deal(manager, "Flour", ["flour"], or_else("Rice"))
+    publish_deal(manager, "Pilaf", ["rice"])
+
+    if is_flour_first { recount(manager, "flour", 0) }
+    recount(manager, "rice", 70)
+    recount(manager, "flour", 0)
+    expect on_flyer(0) == "" and on_flyer(1) == days_of("Pilaf", 8, 14) and notice_count(1) == 0
+  })
+}
+
+test "a deal isn't cut for a substitute that the same landing makes needless" with scenarios {
+  with_server(() => {
+    manager = open_store([("flour", 10), ("rice", 0)])
+    flight = expect_flight(manager, 5, "rice", 20)
+    monday_alone = `,"ends":"2027-03-08"`
+    publish_deal(manager, "Flour", ["flour"], or_else("Rice") + monday_alone)
+    publish_deal(manager, "Pilaf", ["rice"], monday_alone)
+    recount(manager, "flour", 0)
+    expect on_flyer(0) == "8 Rice"
+
+    cargo = `{"cargo":[{"sku":"flour","units":10},{"sku":"rice","units":9}]}`
+    expect manager.post("{flight}/land", cargo).status() == 200
+    expect on_flyer(0) == "8 Flour" and on_flyer(1) == "8 Pilaf/9"
+  })
+}
+
+test "a new draft can't take what a substitute on the flyer holds" with scenarios {
+  with_server(() => {
+    manager = open_store([("flour", 70), ("rice", 70)])
+    publish_deal(manager, "Flour", ["flour"], or_else("Rice"))
+    recount(manager, "flour", 0)
+    _ = draft(manager, deal("Pilaf", ["rice"], 10))
+    expect manager.get("{next_week}/plan").text_at("proposals.0.verdict") == "held"
   })
 }
 
