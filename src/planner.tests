@@ -1,3 +1,4 @@
+import arrays
 import ./offer { Deal, Good }
 import ./shelf { Lot, Shelf }
 
@@ -102,4 +103,84 @@ test "a deal that comes back frees its substitute's goods for an earlier offer" 
 
   var ledger = ledger_of([("flour", [keeps(70)]), ("rice", [keeps(70)])])
   expect refit(edit ledger, [rice, flour]) == [all_week, all_week]
+}
+
+type Item = Int where 0 <= it <= 3
+type Demand = Int where 1 <= it <= 10
+type Amount = Int where 0 <= it <= 60
+type Soon = Int where 0 <= it <= 6
+
+data Batch { units: Amount, ready: Soon?, life: Soon? }
+data Meal { item: Item, side: Item?, demand: Demand }
+
+// What earlier redrafts have left of one day, with any limit.
+type Left = off | deal(Demand?) | substitute(Demand?)
+
+data Running { meal: Meal, substitute: Meal, limit: Demand?, days: [Left; 7] }
+
+// A few offers that share a few products, which may no longer cover them.
+data Shop { stock: [[Batch; 2]; 4], running: [Running; 4] }
+
+fn Batch.lot(self) -> Lot {
+  ready = @ready else 0
+  Lot { units: @units, ready, expires: ready + (@life else 99) }
+}
+
+fn Meal.deal(self) -> Deal {
+  var goods: List<Good> = [Good { sku: "{@item}", units: 1 }]
+  if @side is some(item) { goods.push(Good { sku: "{item}", units: 1 }) }
+  Deal { title: "Meal", price: 5, goods, extra_demand: @demand }
+}
+
+fn Running.offer(self) -> Offer {
+  published = Slot.deal(@meal.demand).limited_to(@limit else 10)
+  terms = Terms { monday: 0, deal: @meal.deal(), substitute: @substitute.deal() }
+  var schedule = no_days
+  for at, left in @days {
+    schedule[at] = match left {
+      :off => :off
+      :deal(limit) => published.limited_to(limit else 10)
+      :substitute(limit) => Slot.substitute(@substitute.demand).limited_to(limit else 10)
+    }
+  }
+
+  running_by(Offer(terms, [published; 7]), schedule)
+}
+
+fn running_by(take offer: Offer, schedule: Schedule) -> Offer {
+  offer.revise(schedule, :low_stock, 0)
+  offer
+}
+
+fn Shop.offers(self) -> List<Offer> { @running.map(running => running.offer()) }
+
+fn Shop.ledger(self) -> Ledger {
+  var shelves = Map<Text, Shelf>()
+  for item, batches in @stock {
+    shelves["{item}"] = Shelf(0, batches.map(batch => batch.lot()), [0; 7], 0)
+  }
+
+  Ledger(0, shelves)
+}
+
+fn Shop.redraft(self, offers: [Offer]) -> List<Schedule> {
+  var ledger = @ledger()
+  refit(edit ledger, offers)
+}
+
+// The same offer, as if it had never had a substitute.
+fn deal_alone(offer: Offer) -> Offer {
+  days = arrays.map(offer.schedule(), slot => if slot is :deal(_) { slot } else { Slot.off })
+  running_by(Offer(Terms { ..offer.terms, substitute: none }, offer.published), days)
+}
+
+test "a deal keeps all that it would if no offer had a substitute" (shop: Shop) {
+  offers = shop.offers()
+  (schedules, alone) = (shop.redraft(offers), shop.redraft(offers.map(offer => deal_alone(offer))))
+  for at, offer in offers {
+    for day, had in offer.schedule() {
+      if had is not :deal(deals) { continue }
+      expect is_as_good(schedules[at][day], alone[at][day].limited_to(deals))
+    }
+  }
 }
