@@ -30,6 +30,7 @@
 11. No correction of sales makes stock that wasn't counted or landed.
 12. Only the manager changes a published price.
 13. Correcting a price moves no stock, and changes no offer's dates or limits.
+14. No deal loses a coming day, or gets a lower limit, because of a substitute.
 
 ## Other rules
 - The rest of the day's sales are still to come off a count, unless it says `after_closing` from noon
@@ -69,8 +70,9 @@
 - An offer with no limit today also stops for the day once today's shelf can't make up one more of its
   deals, unless its own line is `final`. That leaves out any of its goods that were counted at closing,
   but not the others. Each offer is judged alone, and cargo that landed today isn't on today's shelf.
-- When stock is short, offers that have started get it first, then those of earlier weeks, and then
-  those drafted first. No offer is cut to restore another or to supply a substitute.
+- When stock is short, every deal on the flyer gets it before any substitute. Among deals, and among
+  substitutes, offers that have started get it first, then those of earlier weeks, and then those
+  drafted first. No offer is cut to restore another, and a new draft can't take what a substitute holds.
 - A day that an offer lost or had limited is put back only when stock covers all that was published
   for it. A substitute needs stock for at least half of its demand, and ignores the draft's limit.
 - If dozens of offers each wait for goods that the next one's substitute holds, only some come back

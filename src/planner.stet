@@ -146,21 +146,18 @@ pub fn propose(edit ledger: Ledger, terms: Terms, drafted: Schedule) -> Proposal
   proposal
 }
 
-// Books `slot` for one day of an offer if that's covered, and returns whether it was.
-fn try_slot(
-  edit ledger: Ledger,
-  terms: Terms,
-  edit schedule: Schedule,
-  at: Int,
-  slot: Slot,
-) -> Bool {
-  claim is_rebooked(old ledger, ledger, terms, old schedule, schedule)
+// An offer's deal and its substitute get stock at different times, and are cut apart.
+type Part = deal | substitute
 
-  wanted = with_slot(schedule, at, slot)
-  if ledger.shortage(terms, schedule, wanted, :seven_days) is not none { return false }
-  ledger.rebook(terms, schedule, wanted)
-  schedule = wanted
-  true
+table is_part(slot: Slot, of: Part) -> Bool {
+  :deal(_)       | :deal       => true
+  :substitute(_) | :substitute => true
+  _              | _           => false
+}
+
+// The days to come on which the flyer has this part of an offer.
+fn advertised_days(ledger: Ledger, offer: Offer, of: Part) -> List<Int> {
+  ledger.open_days(offer.terms).filter(at => is_part(offer.schedule()[at], of))
 }
 
 fn with_slot(schedule: Schedule, at: Int, slot: Slot) -> Schedule {
@@ -174,45 +171,79 @@ fn days_to_fill(ledger: Ledger, offer: Offer) -> List<Int> {
   if offer.is_withdrawn() { [] } else { days_on_sale(ledger, offer.terms, offer.published) }
 }
 
-// Puts back each day that spare stock covers just as it was published, and returns whether there
-// were any. Putting back part of a day would post a notice for every few units that turned up.
+// Returns the schedule with one day as it was published, if spare stock covers that. Putting back
+// part of a day would post a notice for every few units that turned up.
+fn with_deal(ledger: Ledger, offer: Offer, schedule: Schedule, at: Int) -> Schedule? {
+  claim if result is some(wanted) { ledger.has_room(offer.terms, schedule, wanted) }
+
+  if schedule[at] == offer.published[at] { return none }
+  wanted = with_slot(schedule, at, offer.published[at])
+  if ledger.shortage(offer.terms, schedule, wanted, :seven_days) is none { wanted } else { none }
+}
+
+// The same for the substitute, on a day that the deal has lost, with a limit of no less than half.
+fn with_substitute(ledger: Ledger, offer: Offer, schedule: Schedule, at: Int) -> Schedule? {
+  claim if result is some(wanted) { ledger.has_room(offer.terms, schedule, wanted) }
+
+  demand = try offer.terms.substitute?.extra_demand
+  if is_as_good(schedule[at], :substitute(demand)) { return none }
+  least = if schedule[at] is :off { demand.ceil_div(2) } else { demand }
+  highest = try highest_limit(least, demand, limit => {
+    wanted = with_slot(schedule, at, :substitute(limit))
+    ledger.shortage(offer.terms, schedule, wanted, :seven_days) is none
+  })
+
+  with_slot(schedule, at, :substitute(highest))
+}
+
+// Gives spare stock to one part of an offer on these days, and returns whether it took any.
+fn fill(edit ledger: Ledger, offer: Offer, edit schedule: Schedule, of: Part, days: [Int]) -> Bool {
+  claim is_rebooked(old ledger, ledger, offer.terms, old schedule, schedule)
+
+  var has_filled = false
+  for at in days {
+    invariant is_rebooked(old ledger, ledger, offer.terms, old schedule, schedule)
+
+    found = match of {
+      :deal => with_deal(ledger, offer, schedule, at)
+      :substitute => with_substitute(ledger, offer, schedule, at)
+    }
+
+    wanted = found else continue
+    ledger.rebook(offer.terms, schedule, wanted)
+    schedule = wanted
+    has_filled = true
+  }
+
+  has_filled
+}
+
+// Puts back each of the deal's days that spare stock covers, and returns whether there were any.
 fn restore(edit ledger: Ledger, offer: Offer, edit schedule: Schedule) -> Bool {
   claim is_rebooked(old ledger, ledger, offer.terms, old schedule, schedule)
 
-  var has_restored = false
-  for at in days_to_fill(ledger, offer) {
-    invariant is_rebooked(old ledger, ledger, offer.terms, old schedule, schedule)
-
-    published = offer.published[at]
-    if schedule[at] != published
-        and try_slot(edit ledger, offer.terms, edit schedule, at, published) {
-      has_restored = true
-    }
-  }
-
-  has_restored
+  fill(edit ledger, offer, edit schedule, :deal, days_to_fill(ledger, offer))
 }
 
-// Offers the substitute on the days that the deal has lost, with a limit of no less than half.
-fn substitute(edit ledger: Ledger, offer: Offer, edit schedule: Schedule) {
+// Adds to `schedule` as much as stock covers of what the flyer has of one part.
+fn keep(edit ledger: Ledger, offer: Offer, edit schedule: Schedule, of: Part) {
   claim is_rebooked(old ledger, ledger, offer.terms, old schedule, schedule)
 
-  terms = offer.terms
-  demand = terms.substitute?.extra_demand else return
-  for at in days_to_fill(ledger, offer) {
-    invariant is_rebooked(old ledger, ledger, offer.terms, old schedule, schedule)
+  days = advertised_days(ledger, offer, of)
+  var wanted = no_days
+  for at in days { wanted[at] = offer.schedule()[at] }
 
-    if schedule[at] is :deal(_) { continue }
-    least = if schedule[at] is :off { demand.ceil_div(2) } else { demand }
-    highest = highest_limit(least, demand, limit => {
-      wanted = with_slot(schedule, at, :substitute(limit))
-      ledger.shortage(terms, schedule, wanted, :seven_days) is none
-    })
+  kept = fit(ledger, offer.terms, wanted, :seven_days)
+  ledger.rebook(offer.terms, no_days, kept)
+  for at in days { schedule[at] = kept[at] }
+}
 
-    if highest is some(limit) {
-      _ = try_slot(edit ledger, terms, edit schedule, at, :substitute(limit))
-    }
-  }
+// A cut gives one run of days one limit, so it may leave stock with which some days can be spared.
+fn soften_cut(edit ledger: Ledger, offer: Offer, edit schedule: Schedule, of: Part) {
+  claim is_rebooked(old ledger, ledger, offer.terms, old schedule, schedule)
+
+  cut_days = advertised_days(ledger, offer, of).filter(at => schedule[at] != offer.schedule()[at])
+  _ = fill(edit ledger, offer, edit schedule, of, cut_days)
 }
 
 // The units of a product that the first `count` offers promise on a day, if they run by
@@ -240,20 +271,17 @@ spec fn are_booked(before: Ledger, after: Ledger, offers: [Offer], schedules: [S
 // This bounds a redraft's time. It allows 5 rounds of four full flyers, or 100 rounds of 20 offers.
 const max_restore_tries = 2_000
 
-// Books published offers in an empty ledger, and returns a schedule for each. The earlier in the
-// list get stock first. Every offer keeps what it can of its days before any is given more, so no
-// offer is cut to restore another, or to supply a substitute.
+// Books published offers in an empty ledger, and returns a schedule for each. Deals get stock
+// before substitutes, and within each, the earlier in the list get it first. Every offer keeps what
+// it can of its days before any is given more, so no offer is cut to restore another.
 pub fn refit(edit ledger: Ledger, offers: [Offer]) -> List<Schedule> {
   claim result.size == offers.size and are_booked(old ledger, ledger, offers, result)
   claim restore.calls.size <= max_restore_tries + offers.size
 
-  var schedules = List<Schedule>()
-  for at, offer in offers {
-    spec (was, before) = (ledger, schedules)
-    schedule = fit(ledger, offer.terms, offer.schedule(), :seven_days)
-    ledger.rebook(offer.terms, no_days, schedule)
-    schedules.push(schedule)
-    proof one_is_rebooked(old ledger, was, ledger, offers, before, schedules, at)
+  var schedules = offers.map(offer => offer.changed_from(ledger.first_day, no_days))
+  for of in [Part.deal, :substitute] {
+    for at, offer in offers { keep(edit ledger, offer, edit schedules[at], of) }
+    for at, offer in offers { soften_cut(edit ledger, offer, edit schedules[at], of) }
   }
 
   // A deal that comes back frees its substitute's goods, which may be what another was waiting for.
@@ -276,7 +304,7 @@ pub fn refit(edit ledger: Ledger, offers: [Offer]) -> List<Schedule> {
 
   for at, offer in offers {
     spec (was, before) = (ledger, schedules)
-    substitute(edit ledger, offer, edit schedules[at])
+    _ = fill(edit ledger, offer, edit schedules[at], :substitute, days_to_fill(ledger, offer))
     proof one_is_rebooked(old ledger, was, ledger, offers, before, schedules, at)
   }
 
