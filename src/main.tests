@@ -1755,6 +1755,104 @@ test "a new draft can't take what a substitute on the flyer holds" with scenario
   })
 }
 
+// Publishes ten bags of flour a day from just enough, with plenty of rice to stand in.
+fn publish_flour_or_rice() -> TestClient {
+  manager = open_store([("flour", 70), ("rice", 200)])
+  publish_deal(manager, "Flour", ["flour"], or_else("Rice"))
+  manager
+}
+
+test "one cut after another gives up days, and leaves the limit at half the demand" with scenarios {
+  with_server(() => {
+    manager = publish_flour_or_rice()
+    for at, (units, days) in [
+      (35, flour_days(8, 14, 5)),
+      (21, "{flour_days(8, 11, 5)}, {days_of("Rice", 12, 14)}"),
+      (14, "{flour_days(8, 9, 5)}, {days_of("Rice", 10, 14)}"),
+      (70, days_of("Flour", 8, 14)),
+    ] {
+      recount(manager, "flour", units)
+      expect on_flyer(0) == days and notice_count() == at + 1
+    }
+  })
+}
+
+test "a single cut gives its days the highest limit that fits" with scenarios {
+  with_server(() => {
+    recount(publish_flour_or_rice(), "flour", 14)
+    expect on_flyer(0) == "{flour_days(8, 9, 7)}, {days_of("Rice", 10, 14)}"
+  })
+}
+
+test "a till's running totals leave the limit at half the demand" with scenarios {
+  with_server(() => {
+    clerk = publish_flour_or_rice()
+    wait_until(8, 14h)
+    till = Till { clerk, offer: anonymous().get("/flyer").text_at("offers.0.id") }
+    for at, (deals, days) in [
+      (40, flour_days(9, 14, 5)),
+      (52, "{flour_days(9, 11, 5)}, {days_of("Rice", 12, 14)}"),
+      (58, "{flour_days(9, 10, 5)}, {days_of("Rice", 11, 14)}"),
+    ] {
+      till.report(none, deals)
+      expect on_flyer(0) == "8 Flour, {days}" and notice_count() == at + 1
+    }
+  })
+}
+
+test "a draft's own limit isn't halved" with scenarios {
+  (limit, last) = each((10, 10), (6, 12))
+  with_server(() => {
+    clerk = open_store([("flour", 35)])
+    _ = draft(clerk, deal("Flour", ["flour"], 20), ",\"daily_limit\":{limit}")
+    expect days_at(clerk.get("{next_week}/plan"), "proposals.0.days") == flour_days(8, last, limit)
+  })
+}
+
+test "a substitute is cut by half of its own demand, rounded up" with scenarios {
+  with_server(() => {
+    manager = open_store([("flour", 70), ("rice", 35)])
+    publish_deal(manager, "Flour", ["flour"], or_rice)
+    recount(manager, "flour", 0)
+    for (units, days) in [
+      (21, days_of("Rice/3", 8, 14)),
+      (16, days_of("Rice/3", 8, 12)),
+      (2, days_of("Rice/1", 8, 9)),
+    ] {
+      recount(manager, "rice", units)
+      expect on_flyer(0) == days
+    }
+  })
+}
+
+test "a cut doesn't lower some days' limits so as to lift the others'" with scenarios {
+  with_server(() => {
+    manager = open_store([("flour", 70)])
+    publish_deal(manager, "Flour", ["flour"], `,"daily_limit":9`)
+    recount(manager, "flour", 56)
+    expect on_flyer(0) == flour_days(8, 14, 8)
+    for _ in 0..2 {
+      recount(manager, "flour", 55)
+      expect on_flyer(0) == "{flour_days(8, 13, 8)}, 14 Flour/7" and notice_count() == 2
+    }
+  })
+}
+
+test "a day is given up, and not cut below half, if the same change brings others back"
+    with scenarios {
+  with_server(() => {
+    manager = open_store([("flour", 70)])
+    publish_deal(manager, "Flour", ["flour"])
+    flight = expect_flight(manager, 7, "flour", 7)
+    recount(manager, "flour", 2)
+    expect on_flyer(0) == "8 Flour/9"
+
+    change = "\{\"due\":\"{march(11)}\",\"cargo\":{cargo_of("flour", 28)}}"
+    expect manager.patch(flight, change).status() == 200
+    expect on_flyer(0) == days_of("Flour", 12, 14)
+  })
+}
+
 // Shoppers read the flyer and its notices now, and after a delay. They read them again when that
 // flight is overdue and the disk is full, since such a read works out the redraft for itself.
 fn watch_a_delay(manager: TestClient, flight: Str) {
