@@ -184,3 +184,87 @@ test "a deal keeps all that it would if no offer had a substitute" (shop: Shop) 
     }
   }
 }
+
+// Returns whether both are the deal, or both are the substitute.
+fn is_same_sale(a: Slot, b: Slot) -> Bool { a is not :off and a.limited_to(1) == b.limited_to(1) }
+
+// Returns whether the slot serves at least half of those who come for it.
+fn serves_half(offer: Offer, slot: Slot) -> Bool {
+  offer.terms.on_sale(slot) is some(deal) and 2 * slot.deals() >= deal.extra_demand
+}
+
+fn Shop.covers(self, offers: [Offer], schedules: [Schedule]) -> Bool {
+  var ledger = @ledger()
+  for at, offer in offers { ledger.rebook(offer.terms, no_days, schedules[at]) }
+  ledger.is_covered()
+}
+
+// Returns whether the offer at `at` could serve half on one day, in place of all its days of
+// `sale`.
+fn Shop.could_serve_half(self, schedules: [Schedule], at: Int, sale: Slot) -> Bool {
+  offers = @offers()
+  (offer, now) = (offers[at], schedules[at])
+  any day in 0..7 {
+    any deals in 1..=5 {
+      slot: Slot = if sale is :deal(_) { :deal(deals) } else { :substitute(deals) }
+      var tried = copy schedules
+      tried[at] = arrays.map(now, each => if is_same_sale(each, sale) { Slot.off } else { each })
+      is_free = tried[at][day] is :off
+      tried[at][day] = slot
+      is_free
+        and serves_half(offer, slot)
+        and is_as_good(offer.published[day], slot)
+        and @covers(offers, tried)
+    }
+  }
+}
+
+test "no limit is cut below half the demand while one day could run at half" (shop: Shop) {
+  offers = shop.offers()
+  schedules = shop.redraft(offers)
+  for at, offer in offers {
+    for day, had in offer.schedule() {
+      slot = schedules[at][day]
+      if is_same_sale(slot, had) and slot.deals() < had.deals() and not serves_half(offer, slot) {
+        expect not shop.could_serve_half(schedules, at, slot)
+      }
+    }
+  }
+}
+
+type Drop = Int where 1 <= it <= 9
+
+test "however stock falls, each day serves half, and no limit falls as another rises" (
+  demand: Demand,
+  limit: Demand,
+  is_substitute: Bool,
+  drops: [Drop; 12],
+) {
+  meal = Deal { ..deal_of([("flour", 1)]), extra_demand: demand }
+  terms = if is_substitute {
+    Terms { ..terms_of([("tea", 1)]), substitute: meal }
+  } else {
+    Terms { monday: 0, deal: meal, substitute: none }
+  }
+
+  most = if is_substitute { demand } else { min(limit, demand) }
+  var offer = Offer(terms, [:deal(most); 7]), units = 7 * most
+  for drop in drops {
+    var ledger = ledger_of([("flour", [keeps(units)]), ("tea", [])])
+    (had, now) = (deals(offer.schedule()), refit(edit ledger, [offer])[0])
+    least = min(most, (demand + 1) / 2)
+    expect now.all(slot => slot is :off or slot.deals() >= least or units < least)
+
+    is_lowered = any day in 0..7 { 0 < now[day].deals() < had[day] }
+    expect not is_lowered or every day in 0..7 { now[day].deals() <= had[day] }
+
+    offer.revise(now, :low_stock, 0)
+    units = max(units - drop, 0)
+  }
+}
+
+test "a redraft leaves nothing for the next to change" (shop: Shop) {
+  schedules = shop.redraft(shop.offers())
+  offers = List.filled_by(4, at => running_by(shop.running[at].offer(), schedules[at]))
+  expect shop.redraft(offers) == schedules
+}
