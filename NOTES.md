@@ -1,6 +1,10 @@
 # Notes
 
 ## Open questions about the spec
+- "A cut never raises a limit", but may the stock that it leaves over? If a cut takes whole days away,
+  and what's left covers all that was published for another day, that day is put back, as it would be
+  by any later redraft. So a deal published at 6 and cut to seven days at 5 has, after a count of 31,
+  Monday at 6 and five days at 5. No day's limit is ever lowered so that another's can rise.
 - Should a corrected price show on days that have passed? The ticket says that the offer's `days` show
   it, but rule 4 says that such a day never changes. So they keep the price that they ended with.
 - Should correcting an unused substitute's price post a notice? The ticket makes no exception, but a
@@ -31,6 +35,7 @@
 12. Only the manager changes a published price.
 13. Correcting a price moves no stock, and changes no offer's dates or limits.
 14. No deal loses a coming day, or gets a lower limit, because of a substitute.
+15. No cut takes a limit below half of the extra demand while one coming day could still run at half.
 
 ## Other rules
 - The rest of the day's sales are still to come off a count, unless it says `after_closing` from noon
@@ -74,7 +79,11 @@
   substitutes, offers that have started get it first, then those of earlier weeks, and then those
   drafted first. No offer is cut to restore another, and a new draft can't take what a substitute holds.
 - A day that an offer lost or had limited is put back only when stock covers all that was published
-  for it. A substitute needs stock for at least half of its demand, and ignores the draft's limit.
+  for it. A substitute needs stock for half of its demand to get a day, and ignores the draft's limit.
+- A deal or a substitute that would be cut below half gives up those days for the first lost day that
+  can run at half, if there is one. For a deal, that too comes before any substitute (rules 14 and 15).
+- What a cut leaves over puts back whole days, earliest first. If that would raise a day's limit, each
+  day gets as much as fits of the limit that it had instead.
 - If dozens of offers each wait for goods that the next one's substitute holds, only some come back
   at once. More do with each change to stock or flights, and at each midnight.
 - Once a day has opened, its offers' units count as sold, even if an offer is then stopped, until a

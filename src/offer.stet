@@ -81,6 +81,13 @@ pub fn Terms.on_sale(self, slot: Slot) -> read Deal? {
   }
 }
 
+// The lowest limit to which a slot is cut while there's any day that fits: half of the demand,
+// rounded up, or the slot's own limit if that's lower.
+pub fn Terms.least_of(self, slot: Slot) -> Size {
+  deal = @on_sale(slot) else return 0
+  min(slot.deals(), deal.extra_demand.ceil_div(2))
+}
+
 pub spec fn Deal.units_of(self, sku: Str) -> Int {
   claim result >= 0
 

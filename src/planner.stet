@@ -41,7 +41,7 @@ fn highest_limit(least: Deals, most: Deals, is_covered: fn(Deals) -> Bool) -> De
   claim if result is some(limit) { is_covered(limit) }
 
   if not is_covered(least) { return none }
-  if is_covered(most) { return most }
+  if least == most or is_covered(most) { return most }
   var low = least, high = most
   while low < high {
     middle = (low + high + 1) / 2
@@ -59,7 +59,7 @@ fn is_covered(ledger: Ledger, terms: Terms, schedule: Schedule, watch: Watch) ->
 
 // Returns as much of `wanted` as the ledger can cover: the longest run of days, the earliest of
 // equal runs, and then the highest limit. A limit that turns most shoppers away wastes their trip
-// too, so days are given up before the limit goes below half.
+// too, so days are given up before the limit goes below half of the demand.
 pub fn fit(ledger: Ledger, terms: Terms, wanted: Schedule, watch: Watch) -> Schedule {
   claim ledger.allows(terms, no_days, result, watch)
   claim if ledger.allows(terms, no_days, wanted, watch) { result == wanted }
@@ -71,8 +71,9 @@ pub fn fit(ledger: Ledger, terms: Terms, wanted: Schedule, watch: Watch) -> Sche
   if is_covered(ledger, terms, wanted, watch) { return wanted }
 
   days = days_on_sale(ledger, terms, wanted)
-  most = days.map(at => wanted[at].deals()).max() else panic("an offer with no days is covered")
-  for least in [most.ceil_div(2), 1] {
+  busiest = days.max_by(at => wanted[at].deals()) else panic("an offer with no days is covered")
+  most = wanted[busiest].deals()
+  for least in [terms.least_of(wanted[busiest]), 1] {
     for length in reverse 1..=days.size {
       for start in 0..=days.size - length {
         run = days[start..start + length]
@@ -155,9 +156,12 @@ table is_part(slot: Slot, of: Part) -> Bool {
   _              | _           => false
 }
 
-// The days to come on which the flyer has this part of an offer.
-fn advertised_days(ledger: Ledger, offer: Offer, of: Part) -> List<Int> {
-  ledger.open_days(offer.terms).filter(at => is_part(offer.schedule()[at], of))
+// The days to come on which the flyer has this part of an offer. A substitute has given up those on
+// which `schedule` has the deal.
+fn advertised_days(ledger: Ledger, offer: Offer, schedule: Schedule, of: Part) -> List<Int> {
+  ledger.open_days(offer.terms).filter(at => {
+    is_part(offer.schedule()[at], of) and (of is :deal or schedule[at] is not :deal(_))
+  })
 }
 
 fn with_slot(schedule: Schedule, at: Int, slot: Slot) -> Schedule {
@@ -171,47 +175,57 @@ fn days_to_fill(ledger: Ledger, offer: Offer) -> List<Int> {
   if offer.is_withdrawn() { [] } else { days_on_sale(ledger, offer.terms, offer.published) }
 }
 
-// Returns the schedule with one day as it was published, if spare stock covers that. Putting back
-// part of a day would post a notice for every few units that turned up.
-fn with_deal(ledger: Ledger, offer: Offer, schedule: Schedule, at: Int) -> Schedule? {
-  claim if result is some(wanted) { ledger.has_room(offer.terms, schedule, wanted) }
-
-  if schedule[at] == offer.published[at] { return none }
-  wanted = with_slot(schedule, at, offer.published[at])
-  if ledger.shortage(offer.terms, schedule, wanted, :seven_days) is none { wanted } else { none }
+// The most of one part that a day may have.
+fn whole_day(offer: Offer, of: Part, at: Int) -> Slot {
+  match of {
+    :deal => offer.published[at]
+    :substitute => :substitute(offer.terms.substitute?.extra_demand else return :off)
+  }
 }
 
-// The same for the substitute, on a day that the deal has lost, with a limit of no less than half.
-fn with_substitute(ledger: Ledger, offer: Offer, schedule: Schedule, at: Int) -> Schedule? {
-  claim if result is some(wanted) { ledger.has_room(offer.terms, schedule, wanted) }
+// Returns `rest` with as much of `most` on one day as is covered in place of `booked`, unless
+// that's fewer than `least` deals.
+fn with_highest(
+  ledger: Ledger,
+  terms: Terms,
+  booked: Schedule,
+  rest: Schedule,
+  at: Int,
+  least: Deals,
+  most: Slot,
+) -> Schedule? {
+  claim if result is some(wanted) { ledger.has_room(terms, booked, wanted) }
 
-  demand = try offer.terms.substitute?.extra_demand
-  if is_as_good(schedule[at], :substitute(demand)) { return none }
-  least = if schedule[at] is :off { demand.ceil_div(2) } else { demand }
-  highest = try highest_limit(least, demand, limit => {
-    wanted = with_slot(schedule, at, :substitute(limit))
-    ledger.shortage(offer.terms, schedule, wanted, :seven_days) is none
+  highest = try highest_limit(least, most.deals(), limit => {
+    ledger.shortage(terms, booked, with_slot(rest, at, most.limited_to(limit)), :seven_days) is none
   })
 
-  with_slot(schedule, at, :substitute(highest))
+  with_slot(rest, at, most.limited_to(highest))
 }
 
-// Gives spare stock to one part of an offer on these days, and returns whether it took any.
-fn fill(edit ledger: Ledger, offer: Offer, edit schedule: Schedule, of: Part, days: [Int]) -> Bool {
+// Returns the schedule with more of one part on a day, if spare stock allows. It has to cover the
+// whole day, or there would be a notice for every few units that turned up. But a substitute takes
+// a day that has nothing if it can run at half.
+fn with_more(ledger: Ledger, offer: Offer, schedule: Schedule, of: Part, at: Int) -> Schedule? {
+  claim if result is some(wanted) { ledger.has_room(offer.terms, schedule, wanted) }
+
+  most = whole_day(offer, of, at)
+  if is_as_good(schedule[at], most) { return none }
+  is_half_enough = of is :substitute and schedule[at] is :off
+  least = if is_half_enough { offer.terms.least_of(most) } else { most.deals() }
+  with_highest(ledger, offer.terms, schedule, schedule, at, least, most)
+}
+
+// Gives spare stock to one part of an offer, day by day, and returns whether it took any.
+fn fill(edit ledger: Ledger, offer: Offer, edit schedule: Schedule, of: Part) -> Bool {
   claim is_rebooked(old ledger, ledger, offer.terms, old schedule, schedule)
 
   var has_filled = false
-  for at in days {
+  for at in days_to_fill(ledger, offer) {
     invariant is_rebooked(old ledger, ledger, offer.terms, old schedule, schedule)
 
-    found = match of {
-      :deal => with_deal(ledger, offer, schedule, at)
-      :substitute => with_substitute(ledger, offer, schedule, at)
-    }
-
-    wanted = found else continue
-    ledger.rebook(offer.terms, schedule, wanted)
-    schedule = wanted
+    wanted = with_more(ledger, offer, schedule, of, at) else continue
+    ledger.rebook(offer.terms, replace(edit schedule, wanted), wanted)
     has_filled = true
   }
 
@@ -222,14 +236,14 @@ fn fill(edit ledger: Ledger, offer: Offer, edit schedule: Schedule, of: Part, da
 fn restore(edit ledger: Ledger, offer: Offer, edit schedule: Schedule) -> Bool {
   claim is_rebooked(old ledger, ledger, offer.terms, old schedule, schedule)
 
-  fill(edit ledger, offer, edit schedule, :deal, days_to_fill(ledger, offer))
+  fill(edit ledger, offer, edit schedule, :deal)
 }
 
 // Adds to `schedule` as much as stock covers of what the flyer has of one part.
 fn keep(edit ledger: Ledger, offer: Offer, edit schedule: Schedule, of: Part) {
   claim is_rebooked(old ledger, ledger, offer.terms, old schedule, schedule)
 
-  days = advertised_days(ledger, offer, of)
+  days = advertised_days(ledger, offer, schedule, of)
   var wanted = no_days
   for at in days { wanted[at] = offer.schedule()[at] }
 
@@ -238,12 +252,63 @@ fn keep(edit ledger: Ledger, offer: Offer, edit schedule: Schedule, of: Part) {
   for at in days { schedule[at] = kept[at] }
 }
 
-// A cut gives one run of days one limit, so it may leave stock with which some days can be spared.
+// Gives each of these days as much as is covered of what the flyer has.
+fn give_back(edit ledger: Ledger, offer: Offer, edit schedule: Schedule, days: [Int]) {
+  claim is_rebooked(old ledger, ledger, offer.terms, old schedule, schedule)
+
+  terms = offer.terms
+  for at in days {
+    invariant is_rebooked(old ledger, ledger, offer.terms, old schedule, schedule)
+
+    had = offer.schedule()[at]
+    least = terms.least_of(had)
+    wanted = with_highest(ledger, terms, schedule, schedule, at, least, had) else continue
+    ledger.rebook(terms, replace(edit schedule, wanted), wanted)
+  }
+}
+
+// A cut gives one run of days one limit, so it may leave enough to put some of them back. Where
+// that would raise a limit above what the flyer has, the stock goes to the days that were cut
+// instead.
 fn soften_cut(edit ledger: Ledger, offer: Offer, edit schedule: Schedule, of: Part) {
   claim is_rebooked(old ledger, ledger, offer.terms, old schedule, schedule)
 
-  cut_days = advertised_days(ledger, offer, of).filter(at => schedule[at] != offer.schedule()[at])
-  _ = fill(edit ledger, offer, edit schedule, of, cut_days)
+  (had, days) = (offer.schedule(), advertised_days(ledger, offer, schedule, of))
+  if days.all(at => schedule[at] == had[at]) { return }
+  for at in days {
+    invariant is_rebooked(old ledger, ledger, offer.terms, old schedule, schedule)
+
+    wanted = with_more(ledger, offer, schedule, of, at) else continue
+    if not is_as_good(had[at], wanted[at]) {
+      return give_back(edit ledger, offer, edit schedule, days)
+    }
+
+    ledger.rebook(offer.terms, replace(edit schedule, wanted), wanted)
+  }
+}
+
+// Gives up a part's days that have been cut below half, if it could then run at half on some day,
+// even one that it had lost. Returns whether it did.
+fn escape_low_limit(edit ledger: Ledger, offer: Offer, edit schedule: Schedule, of: Part) -> Bool {
+  claim is_rebooked(old ledger, ledger, offer.terms, old schedule, schedule)
+
+  terms = offer.terms
+  var rest = copy schedule
+  for at in advertised_days(ledger, offer, schedule, of) {
+    if schedule[at].deals() < terms.least_of(offer.schedule()[at]) { rest[at] = :off }
+  }
+
+  if rest == schedule { return false }
+  for at in days_to_fill(ledger, offer) {
+    if rest[at] is not :off { continue }
+    most = whole_day(offer, of, at)
+    wanted =
+      with_highest(ledger, terms, schedule, rest, at, terms.least_of(most), most) else continue
+    ledger.rebook(terms, replace(edit schedule, wanted), wanted)
+    return true
+  }
+
+  false
 }
 
 // The units of a product that the first `count` offers promise on a day, if they run by
@@ -268,6 +333,32 @@ spec fn are_booked(before: Ledger, after: Ledger, offers: [Offer], schedules: [S
     }
 }
 
+type Step = keep(Part) | soften_cut(Part) | escape_low_limit(Part) | restore | substitute
+
+// Has each offer take a step in turn, and returns whether that may have freed any stock.
+fn take_turns(
+  edit ledger: Ledger,
+  offers: [Offer],
+  edit schedules: List<Schedule>,
+  step: Step,
+) -> Bool {
+  var has_freed = false
+  for at, offer in offers {
+    edit schedule = schedules[at]
+    match step {
+      :keep(of) => keep(edit ledger, offer, edit schedule, of)
+      :soften_cut(of) => soften_cut(edit ledger, offer, edit schedule, of)
+      :escape_low_limit(of) => if escape_low_limit(edit ledger, offer, edit schedule, of) {
+        has_freed = true
+      }
+      :restore => if restore(edit ledger, offer, edit schedule) { has_freed = true }
+      :substitute => _ = fill(edit ledger, offer, edit schedule, :substitute)
+    }
+  }
+
+  has_freed
+}
+
 // This bounds a redraft's time. It allows 5 rounds of four full flyers, or 100 rounds of 20 offers.
 const max_restore_tries = 2_000
 
@@ -279,34 +370,28 @@ pub fn refit(edit ledger: Ledger, offers: [Offer]) -> List<Schedule> {
   claim restore.calls.size <= max_restore_tries + offers.size
 
   var schedules = offers.map(offer => offer.changed_from(ledger.first_day, no_days))
-  for of in [Part.deal, :substitute] {
-    for at, offer in offers { keep(edit ledger, offer, edit schedules[at], of) }
-    for at, offer in offers { soften_cut(edit ledger, offer, edit schedules[at], of) }
-  }
-
-  // A deal that comes back frees its substitute's goods, which may be what another was waiting for.
-  // If the tries run out, the rest keep their substitutes until the next redraft.
-  var has_restored = true, tries = 0
-  while has_restored and tries < max_restore_tries {
-    invariant restore.calls.size == tries
-
-    has_restored = false
-    for at, offer in offers {
-      invariant restore.calls.size == tries + at
-
-      spec (was, before) = (ledger, schedules)
-      if restore(edit ledger, offer, edit schedules[at]) { has_restored = true }
-      proof one_is_rebooked(old ledger, was, ledger, offers, before, schedules, at)
-    }
-
+  var tries = 0
+  _ = take_turns(edit ledger, offers, edit schedules, :keep(:deal))
+  loop {
+    _ = take_turns(edit ledger, offers, edit schedules, :soften_cut(:deal))
+    if tries >= max_restore_tries { break }
+    if not take_turns(edit ledger, offers, edit schedules, :escape_low_limit(:deal)) { break }
     tries += offers.size
   }
 
-  for at, offer in offers {
-    spec (was, before) = (ledger, schedules)
-    _ = fill(edit ledger, offer, edit schedules[at], :substitute, days_to_fill(ledger, offer))
-    proof one_is_rebooked(old ledger, was, ledger, offers, before, schedules, at)
+  // No substitute has been booked until now, so none has cost a deal anything.
+  _ = take_turns(edit ledger, offers, edit schedules, :keep(:substitute))
+  _ = take_turns(edit ledger, offers, edit schedules, :soften_cut(:substitute))
+
+  // A deal that comes back frees its substitute's goods, which may be what another was waiting for.
+  // If the tries run out, the rest keep their substitutes until the next redraft.
+  loop {
+    has_freed = take_turns(edit ledger, offers, edit schedules, :restore)
+      or take_turns(edit ledger, offers, edit schedules, :escape_low_limit(:substitute))
+    tries += offers.size
+    if not has_freed or tries >= max_restore_tries { break }
   }
 
+  _ = take_turns(edit ledger, offers, edit schedules, :substitute)
   schedules
 }

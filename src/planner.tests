@@ -263,6 +263,29 @@ test "however stock falls, each day serves half, and no limit falls as another r
   }
 }
 
+test "a deal that would be cut below half moves to a lost day, before a substitute gets that" {
+  var first = offer_of("rice"), second = offer_of("rice", "rice")
+  first.revise([:off, :deal(10), :off, :off, :off, :off, :off], :low_stock, 0)
+  second.revise([:substitute(1), :deal(10), :off, :off, :off, :off, :off], :low_stock, 0)
+
+  var ledger = ledger_of([("rice", [Lot { units: 10, ready: 0, expires: 0 }, keeps(11, ready: 1)])])
+  schedules = refit(edit ledger, [first, second])
+  expect schedules[0] == first.schedule()
+  expect schedules[1] == [:deal(10), :off, :off, :off, :off, :off, :off]
+}
+
+test "what a deal frees by moving goes to a deal that was cut, before a substitute gets it" {
+  var rice = offer_of("rice"), pilaf = Offer(terms_of([("rice", 1), ("oil", 1)]), all_week)
+  var tea = offer_of("tea", "oil")
+  rice.revise([:deal(10), :off, :off, :off, :off, :off, :off], :low_stock, 0)
+  pilaf.revise([:off, :deal(10), :off, :off, :off, :off, :off], :low_stock, 0)
+  tea.revise([:substitute(10), :off, :off, :off, :off, :off, :off], :low_stock, 0)
+
+  rice_lots = [keeps(4), keeps(6, ready: 1), Lot { units: 10, ready: 6, expires: 6 }]
+  var ledger = ledger_of([("rice", rice_lots), ("oil", [keeps(16)]), ("tea", [])])
+  expect refit(edit ledger, [rice, pilaf, tea])[1] == pilaf.schedule()
+}
+
 test "a redraft leaves nothing for the next to change" (shop: Shop) {
   schedules = shop.redraft(shop.offers())
   offers = List.filled_by(4, at => running_by(shop.running[at].offer(), schedules[at]))
