@@ -1853,6 +1853,31 @@ test "a day is given up, and not cut below half, if the same change brings other
   })
 }
 
+test "offers whose substitutes hold each other's goods come back together" with scenarios {
+  has_beans = each(true, false)
+  with_server(() => {
+    manager = open_store([("oil", 0), ("beans", 0)])
+    for sku in ["flour", "rice", "tea", "coffee"] { stock(manager, sku, 70) }
+    both = `[{"sku":"oil","units":70},{"sku":"beans","units":70}]`
+    flight = "/flights/{manager.post("/flights", flight_form(6, both)).text_at("id")}"
+    publish_deal(manager, "Bannock", ["flour", "oil"], or_else("Rice"))
+    publish_deal(manager, "Stew", ["rice", "beans"], or_else("Flour"))
+    publish_deal(manager, "Tea", ["tea"], or_else("Coffee"))
+
+    recount(manager, "tea", 0)
+    move_flight(manager, flight, 15)
+    substitutes = ["Rice", "Flour", "Coffee"]
+    for at, title in substitutes { expect on_flyer(at) == days_of(title, 8, 14) }
+
+    cargo = if has_beans { both } else { cargo_of("oil", 70) }
+    expect manager.patch(flight, "\{\"due\":\"{march(6)}\",\"cargo\":{cargo}}").status() == 200
+    for at, title in if has_beans { ["Bannock", "Stew", "Coffee"] } else { substitutes } {
+      expect on_flyer(at) == days_of(title, 8, 14)
+      expect notice_count(at) == if title == substitutes[at] { 1 } else { 2 }
+    }
+  })
+}
+
 // Shoppers read the flyer and its notices now, and after a delay. They read them again when that
 // flight is overdue and the disk is full, since such a read works out the redraft for itself.
 fn watch_a_delay(manager: TestClient, flight: Str) {
