@@ -154,10 +154,13 @@ fn running_by(take offer: Offer, schedule: Schedule) -> Offer {
 
 fn Shop.offers(self) -> List<Offer> { @running.map(running => running.offer()) }
 
-fn Shop.ledger(self) -> Ledger {
+// `cargo` has any more stock of each item.
+fn Shop.ledger(self, cargo: [Batch] = []) -> Ledger {
   var shelves = Map<Text, Shelf>()
   for item, batches in @stock {
-    shelves["{item}"] = Shelf(0, batches.map(batch => batch.lot()), [0; 7], 0)
+    var lots = batches.map(batch => batch.lot())
+    if cargo.get(item) is some(batch) { lots.push(batch.lot()) }
+    shelves["{item}"] = Shelf(0, lots, [0; 7], 0)
   }
 
   Ledger(0, shelves)
@@ -290,4 +293,52 @@ test "a redraft leaves nothing for the next to change" (shop: Shop) {
   schedules = shop.redraft(shop.offers())
   offers = List.filled_by(4, at => running_by(shop.running[at].offer(), schedules[at]))
   expect shop.redraft(offers) == schedules
+}
+
+// An offer that has its substitute all week. One that's short also needs tea, of which there's
+// none.
+data Waiting { meal: Meal, substitute: Meal, is_short: Bool }
+
+fn Waiting.offer(self) -> Offer {
+  var deal = @meal.deal()
+  if @is_short { deal.goods = deal.goods + [Good { sku: "tea", units: 1 }] }
+  terms = Terms { monday: 0, deal, substitute: @substitute.deal() }
+  running_by(Offer(terms, [:deal(@meal.demand); 7]), [:substitute(@substitute.demand); 7])
+}
+
+// The stock is just enough for the flyer as it is, and for the flyer as it should be.
+test "however substitutes hold each other's goods, all the deals that stock covers come back" (
+  waiting: [Waiting; 5],
+) {
+  offers = waiting.map(each => each.offer())
+  wanted = List.filled_by(5, at => {
+    if waiting[at].is_short { offers[at].schedule() } else { offers[at].published }
+  })
+
+  var shelves = Map.of_pairs([(Text("tea"), Shelf(0, [], [0; 7], 0))])
+  for item in 0..4 {
+    var now = 0, then = 0
+    for at, offer in offers {
+      now += offer.terms.units(offer.schedule()[0], "{item}")
+      then += offer.terms.units(wanted[at][0], "{item}")
+    }
+
+    shelves["{item}"] = Shelf(0, [keeps(7 * max(now, then))], [0; 7], 0)
+  }
+
+  var ledger = Ledger(0, shelves)
+  expect refit(edit ledger, offers) == wanted
+}
+
+test "while stock covers the flyer, no day gets worse so that another can come back" (
+  shop: Shop,
+  cargo: [Batch; 4],
+) {
+  settled = shop.redraft(shop.offers())
+  offers = List.filled_by(4, at => running_by(shop.running[at].offer(), settled[at]))
+  var ledger = shop.ledger(cargo)
+  schedules = refit(edit ledger, offers)
+  for at in 0..4 {
+    expect every day in 0..7 { is_as_good(schedules[at][day], settled[at][day]) }
+  }
 }
