@@ -186,6 +186,13 @@ pub fn Ledger.rebook(edit self, terms: Terms, booked: Schedule, wanted: Schedule
   }
 }
 
+// Does the same if that's covered, and returns whether it was.
+pub fn Ledger.try_rebook(edit self, terms: Terms, booked: Schedule, wanted: Schedule) -> Bool {
+  if @shortage(terms, booked, wanted, :seven_days) is not none { return false }
+  @rebook(terms, booked, wanted)
+  true
+}
+
 pub fn Ledger.project(self, sku: Str) -> List<ShelfDay> {
   account = @account(sku)
   account.shelf.project(account.offered)

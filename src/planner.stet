@@ -1,6 +1,7 @@
 // Finds the limits and dates with which stock covers an offer.
 part proofs/planner
 
+import ./comeback
 import ./days { Day }
 import ./ledger { Ledger, Shortage, Watch }
 import ./offer { Deals, Offer, Schedule, Slot, Terms, is_as_good, no_days }
@@ -333,7 +334,13 @@ spec fn are_booked(before: Ledger, after: Ledger, offers: [Offer], schedules: [S
     }
 }
 
-type Step = keep(Part) | soften_cut(Part) | escape_low_limit(Part) | restore | substitute
+type Step =
+  | keep(Part)
+  | soften_cut(Part)
+  | escape_low_limit(Part)
+  | restore
+  | switch_to(List<Schedule>)
+  | substitute
 
 // Has each offer take a step in turn, and returns whether that may have freed any stock.
 fn take_turns(
@@ -352,6 +359,9 @@ fn take_turns(
         has_freed = true
       }
       :restore => if restore(edit ledger, offer, edit schedule) { has_freed = true }
+      :switch_to(wanted) => if ledger.try_rebook(offer.terms, schedule, wanted[at]) {
+        schedule = wanted[at]
+      }
       :substitute => _ = fill(edit ledger, offer, edit schedule, :substitute)
     }
   }
@@ -386,9 +396,21 @@ pub fn refit(edit ledger: Ledger, offers: [Offer]) -> List<Schedule> {
   // A deal that comes back frees its substitute's goods, which may be what another was waiting for.
   // If the tries run out, the rest keep their substitutes until the next redraft.
   loop {
-    has_freed = take_turns(edit ledger, offers, edit schedules, :restore)
-      or take_turns(edit ledger, offers, edit schedules, :escape_low_limit(:substitute))
+    var has_freed = take_turns(edit ledger, offers, edit schedules, :restore)
     tries += offers.size
+
+    // Those that can come back alone go first, but a long line of them mustn't use all the tries.
+    if (not has_freed or tries >= max_restore_tries / 2)
+        and comeback.find(ledger, offers, schedules, edit tries, max_restore_tries) is some(found) {
+      _ = take_turns(edit ledger, offers, edit schedules, :switch_to(found.cleared))
+      _ = take_turns(edit ledger, offers, edit schedules, :switch_to(found.restored))
+      has_freed = true
+    }
+
+    if not has_freed {
+      has_freed = take_turns(edit ledger, offers, edit schedules, :escape_low_limit(:substitute))
+    }
+
     if not has_freed or tries >= max_restore_tries { break }
   }
 

@@ -342,3 +342,68 @@ test "while stock covers the flyer, no day gets worse so that another can come b
     expect every day in 0..7 { is_as_good(schedules[at][day], settled[at][day]) }
   }
 }
+
+// A week of a deal, whose substitute has taken all of its days.
+fn replaced(goods: [Str], substitute: Str) -> Offer {
+  terms = Terms { ..terms_of(goods.map(sku => (sku, 1))), substitute: deal_of([(substitute, 1)]) }
+  running_by(Offer(terms, all_week), [:substitute(10); 7])
+}
+
+fn ledger_with(stock: [(Str, Int)]) -> Ledger {
+  Ledger(0, Map.of(stock, ((sku, units)) => (Text(sku), Shelf(0, [keeps(units)], [0; 7], 0))))
+}
+
+test "offers come back together for as many days as stock covers" {
+  var ledger = ledger_with([("flour", 70), ("rice", 70), ("oil", 35)])
+  schedules = refit(edit ledger, [replaced(["rice"], "flour"), replaced(["flour", "oil"], "rice")])
+  for schedule in schedules {
+    expect every day in 0..7 {
+      schedule[day] == if day < 3 { Slot.deal(10) } else { Slot.substitute(10) }
+    }
+  }
+}
+
+test "an earlier offer that wants the same goods doesn't keep a pair from coming back" {
+  // It frees nothing that they need, or it also waits for an offer that's still short.
+  goods = each<List<Str>>(["rice"], ["rice", "coffee"])
+  offers = [
+    replaced(goods, "oats"),
+    replaced(["flour"], "rice"),
+    replaced(["rice"], "flour"),
+    replaced(["tea"], "coffee"),
+  ]
+
+  var ledger = ledger_with([("flour", 70), ("rice", 70), ("oats", 70), ("coffee", 70), ("tea", 0)])
+  expect refit(edit ledger, offers)
+    == [offers[0].schedule(), all_week, all_week, offers[3].schedule()]
+}
+
+test "of two that wait for the same goods, the earlier gets them, though it has no substitute" {
+  offers = [
+    running_by(offer_of("rice"), no_days),
+    replaced(["rice"], "oats"),
+    replaced(["flour"], "rice"),
+  ]
+  var ledger = ledger_with([("flour", 70), ("rice", 70), ("oats", 70)])
+  expect refit(edit ledger, offers) == [all_week, offers[1].schedule(), all_week]
+}
+
+test "400 offers in a ring or a line come back at once, and a line that's short stops no pair" {
+  shape = each("ring", "line", "short line")
+  var offers = List.filled_by(398, at => replaced(["{at + 1}"], "{at}"))
+  if shape == "ring" { offers[397] = replaced(["0"], "397") }
+  offers += [replaced(["flour"], "rice"), replaced(["rice"], "flour")]
+
+  var shelves = Map<Text, Shelf>()
+  for sku in offers.flat_map(offer => offer.terms.skus()) {
+    units = if sku == "398" and shape == "short line" { 0 } else { 70 }
+    shelves[sku] = Shelf(0, [keeps(units)], [0; 7], 0)
+  }
+
+  var ledger = Ledger(0, shelves)
+  schedules = refit(edit ledger, offers)
+  expect schedules[398..] == [all_week, all_week]
+  expect schedules[..398].all(schedule => {
+    schedule == if shape == "short line" { offers[0].schedule() } else { all_week }
+  })
+}

@@ -3,7 +3,7 @@
 //
 // Every offer needs products with as many lots as are allowed, and fish that's on a flight. Each
 // has a good of its own too, which the next offer's substitute takes when the fish is late. So when
-// it lands, each offer can come back only once the next one has.
+// it lands, each offer can come back only once the next one has, or together with it.
 import exec
 import json
 import time { Date }
@@ -99,10 +99,14 @@ fn main() {
     panic("a substitute is missing")
   }
 
-  _ = timed(api, "POST", "{flight}/land", `{}`)
-  if first_titles(api, flyers[2])[offers_in_week - 1] != "Fish" { panic("the fish isn't back") }
+  // Each redraft while the fish is late looks for offers that could come back together.
+  _ = timed(api, "PATCH", flight, due_form(later(today, 61)))
 
-  // Another redraft would bring more of the fish back, but correcting a price mustn't.
+  _ = timed(api, "POST", "{flight}/land", `{}`)
+  if flyers.any(flyer => first_titles(api, flyer).any(title => title != "Fish")) {
+    panic("the fish isn't back")
+  }
+
   titles = first_titles(api, flyers[2])
   id = call(api, "GET", flyers[2]).at("offers").item(0).at("id").text()
   _ = timed(api, "PATCH", "{flyers[2]}/offers/{id}", `{"price":4,"substitute_price":3}`)

@@ -1,0 +1,135 @@
+// Finds deals that can come back together, though each alone is kept off by another's substitute.
+//
+// It supposes that every substitute has made way. A day whose deal still doesn't fit gets its
+// substitute again, which may rule out others, until all that are left fit.
+import ./ledger { Ledger }
+import ./offer { Offer, Schedule, no_days }
+
+// The days on which the offer at `at` has its substitute, and may yet get its deal.
+data Hope { at: Size, days: List<Int> }
+
+// Each offer's schedule once the substitutes have made way, and then once the deals are back.
+pub data Comeback { cleared: List<Schedule>, restored: List<Schedule> }
+
+fn with_days(schedule: Schedule, days: [Int], from: Schedule) -> Schedule {
+  var changed = schedule
+  for at in days { changed[at] = from[at] }
+  changed
+}
+
+fn Comeback.new(offers: [Offer], schedules: [Schedule], hopes: [Hope]) -> Comeback {
+  var comeback = Comeback { cleared: copy schedules, restored: copy schedules }
+  for Hope { at, days } in hopes {
+    comeback.cleared[at] = with_days(schedules[at], days, no_days)
+    comeback.restored[at] = with_days(schedules[at], days, offers[at].published)
+  }
+
+  comeback
+}
+
+fn needs_any(offer: Offer, skus: Set<Text>) -> Bool {
+  offer.terms.deal.goods.any(good => skus.has(good.sku))
+}
+
+fn substitute_goods(offer: Offer) -> List<Text> {
+  substitute = offer.terms.substitute else return []
+  substitute.goods.map(good => Text(good.sku))
+}
+
+// Books the deal as it was published on those of `days` that spare stock covers, and returns them.
+pub fn try_days(edit spare: Ledger, offer: Offer, schedule: Schedule, days: [Int]) -> List<Int> {
+  // One check is usually enough.
+  if spare.try_rebook(offer.terms, schedule, with_days(schedule, days, offer.published)) {
+    return copy days
+  }
+
+  var covered = List<Int>()
+  for at in days {
+    booked = with_days(schedule, covered, offer.published)
+    if spare.try_rebook(offer.terms, booked, with_days(booked, [at], offer.published)) {
+      covered.push(at)
+    }
+  }
+
+  covered
+}
+
+// Tries some offers' deals side by side, and gives each day that doesn't fit back to its
+// substitute. Returns the goods of those substitutes.
+fn try_together(
+  edit spare: Ledger,
+  offers: [Offer],
+  schedules: [Schedule],
+  edit hopes: [Hope],
+) -> List<Text> {
+  var covered = List<List<Int>>(), taken = List<Text>()
+  for hope in hopes {
+    cleared = with_days(schedules[hope.at], hope.days, no_days)
+    covered.push(try_days(edit spare, offers[hope.at], cleared, hope.days))
+  }
+
+  for turn, edit hope in hopes {
+    (offer, schedule, days) = (offers[hope.at], schedules[hope.at], covered[turn])
+    tried = with_days(with_days(schedule, hope.days, no_days), days, offer.published)
+    spare.rebook(offer.terms, tried, with_days(schedule, days, no_days))
+    if days != hope.days { taken.extend(substitute_goods(offer)) }
+    hope.days = days
+  }
+
+  taken
+}
+
+// An offer that frees nothing for the others goes last, or it could take the place of one that they
+// depend on, and then none would come back.
+fn in_turn(offers: [Offer], hopes: [Hope]) -> List<Hope> {
+  helpers = Set.of(hopes.filter_map(hope => {
+    goods = Set.of(substitute_goods(offers[hope.at]))
+    helps = hopes.any(other => other.at != hope.at and needs_any(offers[other.at], goods))
+    if helps { hope.at } else { none }
+  }))
+
+  hopes.sorted_by(hope => (not helpers.has(hope.at), hope.at))
+}
+
+// Returns none if no deal can come back, or if `tries` reaches `max_tries` first. A deal that needs
+// none of any substitute's goods has nothing to gain from the others, and is left out.
+pub fn find(
+  ledger: Ledger,
+  offers: [Offer],
+  schedules: [Schedule],
+  edit tries: Int,
+  max_tries: Int,
+) -> Comeback? {
+  var in_doubt = Set.of(offers.flat_map(offer => substitute_goods(offer))), hopes = List<Hope>()
+  for at, offer in offers {
+    days = ledger.open_days(offer.terms).filter(day => schedules[at][day] is :substitute(_))
+    if not days.is_empty() and needs_any(offer, in_doubt) { hopes.push(Hope { at, days }) }
+  }
+
+  if hopes.is_empty() { return none }
+  var spare = copy ledger
+  for Hope { at, days } in hopes {
+    spare.rebook(offers[at].terms, schedules[at], with_days(schedules[at], days, no_days))
+  }
+
+  while not hopes.is_empty() and tries < max_tries {
+    skus = replace(edit in_doubt, Set())
+    if skus.is_empty() {
+      hopes = in_turn(offers, hopes)
+      in_doubt.extend(try_together(edit spare, offers, schedules, edit hopes))
+      tries += hopes.size
+      if in_doubt.is_empty() { return Comeback(offers, schedules, hopes) }
+    } else {
+      // Each is tried alone first, so that one that can't come back takes nothing from the others.
+      for turn in 0..hopes.size {
+        if not needs_any(offers[hopes[turn].at], skus) { continue }
+        in_doubt.extend(try_together(edit spare, offers, schedules, edit hopes[turn..turn + 1]))
+        tries += 1
+      }
+    }
+
+    hopes.retain(hope => not hope.days.is_empty())
+  }
+
+  none
+}
