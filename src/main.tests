@@ -1338,6 +1338,41 @@ test "an empty shelf doesn't stop an offer while its own line is final" with sce
   })
 }
 
+test "a closing report that leaves less than the reserve doesn't take off the day" with scenarios {
+  with_server(() => {
+    till = open_till(time_of_day: 20h)
+    till.report(2, 114, final)
+    expect till.flour().0 == 4 and on_flyer(0) == "8 Flour" and notice_count() == 1
+    wait_until(9, 8h)
+    expect on_flyer(0) == "8 Flour"
+  })
+}
+
+test "a day that's reopened by a report is judged again, and a stop still lasts" with scenarios {
+  with_server(() => {
+    till = open_till(time_of_day: 20h)
+    till.report(2, 114, final)
+    till.report(2, 114)
+    expect on_flyer(0) == "" and notice_count() == 2
+    till.report(2, 114, final)
+    expect on_flyer(0) == "" and notice_count() == 2
+  })
+}
+
+test "a count below the reserve keeps the day only while it's the closing count" with scenarios {
+  is_closed_first = each(true, false)
+  with_server(() => {
+    clerk = open_till(time_of_day: 20h).clerk
+    if is_closed_first {
+      recount(clerk, "flour", 4, after_closing)
+      expect on_flyer(0) == "8 Flour" and notice_count() == 1
+    }
+
+    recount(clerk, "flour", 4)
+    expect on_flyer(0) == ""
+  })
+}
+
 test "an empty shelf leaves an offer with a limit sold out" with scenarios {
   with_server(() => {
     open_till(`,"daily_limit":6`, reserve: 0).report(2, 118)
