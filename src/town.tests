@@ -346,11 +346,18 @@ fn Town.publish(edit self, idea: Idea) {
   }
 }
 
+// Returns whether shoppers may still come for an item in this offer today.
+fn Town.is_still_selling(self, id: Str, sale: Sale, item: Item) -> Bool {
+  @units_per_deal(sale, item) > 0
+    and not @has_traded[item]
+    and not @opened.any(offer => offer.id == id and offer.tally.is_final)
+}
+
 // Shoppers come for all that the flyer promises today, and for their usual goods.
 fn Town.serve_shoppers(self, item: Item) {
-  promised = @units_in(read<Flyer>("/flyer").offers.filter_map(offer => offer.today), item, @today)
-  expect promised <= @taken_today[item]
-  if promised > 0 {
+  offers = read<Flyer>("/flyer").offers
+  expect @units_in(offers.filter_map(offer => offer.today), item, @today) <= @taken_today[item]
+  if offers.any(offer => offer.today is some(sale) and @is_still_selling(offer.id, sale, item)) {
     expect on_hand(@shelves[item], @today) >= @wanted_today(item) + reserves[item]
   }
 }
@@ -390,9 +397,9 @@ fn Town.wait_until(edit self, hour: Hour?) {
   }
 }
 
-fn Town.is_short_today(self, sale: Sale) -> Bool {
+fn Town.is_short_today(self, id: Str, sale: Sale) -> Bool {
   any item in 0..3 {
-    @units_per_deal(sale, item) > 0
+    @is_still_selling(id, sale, item)
       and on_hand(@shelves[item], @today) < @wanted_today(item) + reserves[item]
   }
 }
@@ -436,11 +443,15 @@ fn Town.report(edit self, totals: Totals) {
     .put("products", products)
     .put("offers", offers)
   expect @manager.post("/sales", form.finish()).status() == 200
+  @look_for_stops(before)
+}
 
-  // Today's offers stop just if their shelves are short or emptied, and none comes back.
+// Today's offers stop just if they're still selling from a shelf that's short or emptied, and none
+// comes back.
+fn Town.look_for_stops(self, before: [Listed]) {
   for at, offer in read<Flyer>("/flyer").offers {
     stands = before[at].today is some(sale)
-      and not @is_short_today(sale)
+      and not @is_short_today(offer.id, sale)
       and not @would_turn_away(offer.id, sale)
     expect (offer.today is not none) == stands
   }
@@ -578,7 +589,9 @@ fn Town.act(edit self, step: Step) {
         .put("lots", lots)
         .put("after_closing", is_after_closing)
         .put("without_cargo", is_cargo_due)
+      before = read<Flyer>("/flyer").offers
       expect @manager.put("/products/{item}/stock", form.finish()).status() == 200
+      @look_for_stops(before)
     }
     :unload_and_count(item) => @unload_and_count(item)
     :book_flight(cargo, days) => @book_flight(cargo, days)
