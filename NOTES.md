@@ -16,7 +16,8 @@
 
 ## Rules that must always hold
 1. An offer is on the flyer only if projected stock covers it without touching the store's reserve.
-   That holds after any report of sales too.
+   That holds after any report of sales too, for every offer whose selling isn't over. Today's is over
+   while the offer's own line is `final`, and for a product that was counted at closing.
 2. No unit is counted toward two offers.
 3. No unit is counted after its expiry, or before its flight has come.
 4. An offer that has been published, started or not, is never changed or removed without a notice.
@@ -86,8 +87,8 @@
   day gets as much as fits of the limit that it had instead.
 - No offer loses a substitute's day so that another can come back, unless it gets its deal for that day.
 - Once a day has opened, its offers' units count as sold, even if an offer is then stopped, until a
-  `final` report of its deals says otherwise. If today's shelf is short of a product, every offer with
-  that product stops for the day.
+  `final` report of its deals says otherwise. If today's shelf is short of a product, every offer
+  that's still selling it stops for the day.
 - A notice keeps the prices that it was posted with. A day that's reopened by a clock that's put right
   takes the offer's latest prices, with a notice.
 - A correction of prices with several faults gets the first of 403, 404, `offer_over` and 400. A price

@@ -232,29 +232,41 @@ fn State.still_offered(self) -> Map<Text, Int> {
   offered
 }
 
+// Says that while an offer is still selling a product, the shelf has the rest of the day's sales of
+// that and the reserve, in date and unsold.
+spec fn State.stocks_rest_of_day(self, id: Str, offer: Offer) -> Bool {
+  deal = offer.terms.on_sale(offer.slot_on(@today)) else return true
+  @offer_line(id).is_final or every good in deal.goods {
+    @product(good.sku) is some(product)
+      and (product.is_counted_after_closing
+        or product.still_wanted() + product.reserve <= product.on_shelf())
+  }
+}
+
 fn State.covers_today(self) -> Bool {
   // What today's offers promise is counted as sold, less what the till has accounted for, so no
-  // later offer gets it. The shelf has that, the rest of the usual sales and the reserve, in date
-  // and unsold, or just the reserve if it was counted after closing.
+  // later offer gets it.
   claim if result {
     every sku: Text {
       if promised(@listed_offers(), sku, @today) > 0 {
         @product(sku) is some(product)
           and product.on_offer >= promised(@listed_offers(), sku, @today)
           and product.rest_on_offer() >= @still_promised(@listed_offers(), sku)
-          and product.still_wanted() + product.reserve <= product.on_shelf()
       }
     }
   }
 
+  claim if result {
+    every ((_, id), offer) in @listed_offers() { @stocks_rest_of_day(id, offer) }
+  }
+
   rests = @still_offered()
-  @offered_today().all((sku, units) => {
+  are_set_aside = @offered_today().all((sku, units) => {
     product = @known_product(sku)
-    units == 0
-      or (product.on_offer >= units
-        and product.rest_on_offer() >= (rests.get(sku) else 0)
-        and product.has_stock_today())
+    units == 0 or (product.on_offer >= units and product.rest_on_offer() >= (rests.get(sku) else 0))
   })
+
+  are_set_aside and @listed_offers().all((((_, id), offer)) => @has_stock_today(id, offer))
 }
 
 fn State.covers_later_days(self) -> Bool {

@@ -27,13 +27,13 @@ fn by_priority(state: State) -> List<(Text, Offer)> {
 }
 
 // Call this after any change to stock or flights. Some of today's deals may have been sold already,
-// so today's terms stand unless the shelf can't meet them, and then they stop.
+// so today's terms stand unless the shelf can't meet what's still to sell, and then they stop.
 pub fn after_change(edit state: State, cause: Cause) {
   offers = by_priority(state)
   schedules = refit(state, offers.map(((_, offer)) => offer), first_due: state.today)
   for at, (id, offer) in offers {
     var schedule = copy schedules[at]
-    stops = not state.has_stock_today(offer) or state.has_run_out(id, offer)
+    stops = not state.has_stock_today(id, offer) or state.has_run_out(id, offer)
     if stops { schedule[state.today - offer.terms.monday] = :off }
 
     // `opening_slot` knows a stop by its cause, and any change may be the first to find a shelf

@@ -101,10 +101,16 @@ pub fn State.open_offers(self) -> List<(Text, Offer)> {
   )
 }
 
-// Returns whether the goods for whatever the offer has on sale today are in the store.
-pub fn State.has_stock_today(self, offer: Offer) -> Bool {
+// Returns whether the store has the goods for whatever the offer may still sell today. Its selling
+// is over once its own line is final, and a product's is once that has been counted at closing.
+pub fn State.has_stock_today(self, id: Str, offer: Offer) -> Bool {
+  claim result == @stocks_rest_of_day(id, offer)
+
   deal = offer.terms.on_sale(offer.slot_on(@today)) else return true
-  deal.goods.all(good => @known_product(good.sku).has_stock_today())
+  @offer_line(id).is_final or deal.goods.all(good => {
+    product = @known_product(good.sku)
+    product.is_counted_after_closing or product.has_stock_today()
+  })
 }
 
 // Returns whether the offer has no limit today and may still sell, but today's shelf can't make up

@@ -250,6 +250,24 @@ test "after a report, stock covers the rest of today's deals" {
   })
 }
 
+test "an offer that's still selling needs its stock, though another's line is final" {
+  (has_other, is_closed) = (each(false, true), each(false, true))
+  var state = State { today: monday }
+  count_flour(edit state, 4, on_offer: 20)
+  var today_alone = no_days
+  today_alone[0] = :deal(10)
+  offer = Offer(flour_offer(monday).terms, today_alone)
+  state.offers.put((monday, "flour"), offer)
+  if has_other { state.offers.put((monday, "other"), offer) }
+
+  state.take_report(Map(), line_of(0, is_final: true))
+  if is_closed {
+    state.count("flour", [], is_after_closing: true, is_without_cargo: true)
+  }
+
+  expect state.covers_its_offers() == (is_closed or not has_other)
+}
+
 test "the products agree with the till" {
   rule = "agree with the till"
   line = Line { total: 1, is_final: false }
