@@ -1913,6 +1913,21 @@ test "offers whose substitutes hold each other's goods come back together" with 
   })
 }
 
+test "an offer that's stopped on its first day keeps its place in the queue" with scenarios {
+  with_server(() => {
+    clerk = open_store([("flour", 140), ("oil", 70)])
+    publish_deal(clerk, "Bannock", ["flour", "oil"])
+    publish_deal(clerk, "Flour", ["flour"])
+    wait_until(8, 14h)
+    Till { clerk, offer: anonymous().get("/flyer").text_at("offers.0.id") }.report(none, 4)
+    for units in [0, 66] { recount(clerk, "oil", units) }
+    expect on_flyer(0) == days_of("Bannock", 9, 14)
+
+    recount(clerk, "flour", 76)
+    expect on_flyer(0) == days_of("Bannock", 9, 14) and on_flyer(1) == "8 Flour"
+  })
+}
+
 // Shoppers read the flyer and its notices now, and after a delay. They read them again when that
 // flight is overdue and the disk is full, since such a read works out the redraft for itself.
 fn watch_a_delay(manager: TestClient, flight: Str) {
