@@ -196,6 +196,30 @@ test "any change can stop an offer that an earlier release left on an empty shel
   expect on_sale_today(before, "0") == 3 and on_sale_today(after, "0") == 0
 }
 
+// Each step opens a new day or doesn't, and then counts an item.
+test "an offer has started just if some day has opened with it, whatever was counted since" (
+  shop: Shop,
+  freight: [Freight; 3],
+  steps: [(Bool, Item, Amount); 10],
+) {
+  var state = shop.books(freight), opened = Set<Text>()
+  for (is_new_day, item, units) in steps {
+    if is_new_day {
+      state = caught_up(state, state.today + 1)
+      for ((_, id), offer) in state.offers.all().to_list() {
+        if offer.slot_on(state.today) is not :off { opened.add(id) }
+      }
+    }
+
+    lot = Lot(units, state.today, none)
+    state.count("{item}", [lot], is_after_closing: false, is_without_cargo: true)
+    redraft.after_change(edit state, :low_stock)
+    for ((_, id), offer) in state.offers.all().to_list() {
+      expect offer.has_started(state.today) == opened.has(id)
+    }
+  }
+}
+
 // From 1900 through 2024.
 type LongAgo = Int where -25_567 <= it <= 20_088
 
