@@ -85,6 +85,7 @@
   can run at half, if there is one. For a deal, that too comes before any substitute (rules 14 and 15).
 - What a cut leaves over puts back whole days, earliest first. If that would raise a day's limit, each
   day gets as much as fits of the limit that it had instead.
+- An offer has started once a day has opened with it on sale, even if it was then stopped.
 - No offer loses a substitute's day so that another can come back, unless it gets its deal for that day.
 - Once a day has opened, its offers' units count as sold, even if an offer is then stopped, until a
   `final` report of its deals says otherwise. If today's shelf is short of a product, every offer

@@ -385,8 +385,11 @@ pub fn Offer.opening_slot(self, day: Day) -> Slot {
   opening
 }
 
+// Returns whether a day has opened with the offer on sale, even if it was then stopped.
 pub fn Offer.has_started(self, today: Day) -> Bool {
-  @schedule().find_where(slot => slot is not :off) is some(first) and @terms.monday + first <= today
+  any at in 0..7 {
+    @terms.monday + at <= today and @opening_slot(@terms.monday + at) is not :off
+  }
 }
 
 // Returns whether this is `earlier` with all of its notices, and a new one if its days or its own
