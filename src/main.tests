@@ -1928,6 +1928,23 @@ test "an offer that's stopped on its first day keeps its place in the queue" wit
   })
 }
 
+test "a substitute's price gets a notice only while it has a day from today on" with scenarios {
+  with_server(() => {
+    manager = publish_flour_or_rice()
+    offer = "{next_week}/offers/{anonymous().get(next_week).text_at("offers.0.id")}"
+    recount(manager, "flour", 0)
+    wait_until(10, 14h)
+    recount(manager, "flour", 500)
+    expect on_flyer(0) == "{days_of("Rice", 8, 10)}, {days_of("Flour", 11, 14)}"
+    expect manager.patch(offer, cheaper_rice).status() == 200 and notice_count() == 3
+
+    wait_until(12, 14h)
+    before = anonymous().get(next_week).body
+    expect manager.patch(offer, `{"substitute_price":11}`).status() == 200
+    expect anonymous().get(next_week).body == before and notice_count() == 3
+  })
+}
+
 // Shoppers read the flyer and its notices now, and after a delay. They read them again when that
 // flight is overdue and the disk is full, since such a read works out the redraft for itself.
 fn watch_a_delay(manager: TestClient, flight: Str) {
