@@ -320,9 +320,13 @@ pub fn Offer.correct_prices(edit self, prices: Prices, today: Day) {
 
   claim if (old self).has_prices_from(today) { @has_prices_from(today) }
   claim if prices == (old self).prices() { self == old self }
-  claim if prices.deal == (old self).prices().deal and has_no_substitute(@schedule()) {
-    @notices == old @notices
-  }
+
+  // There's a notice just if the offer's own price changes, or that of a day from today on.
+  claim (@notices != old @notices)
+    == (prices.deal != (old self).prices().deal or any at in 0..7 {
+      @terms.monday + at >= today
+        and prices.for_slot(@schedule()[at]) != (old self).prices().for_slot(@schedule()[at])
+    })
 
   (earlier, schedule) = (@prices(), @schedule())
   if prices == earlier { return }

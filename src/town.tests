@@ -554,7 +554,7 @@ fn Town.correct_prices(edit self, offer: Seen, price: Soon?, substitute_price: S
 
   var is_news = @set_price(offer.title, price)
   if substitute is some(title) and @set_price(title, substitute_price) {
-    is_news = is_news or offer.days.any(sale => sale.title == title)
+    is_news = is_news or offer.days.any(sale => sale.title == title and sale.date >= date(@today))
   }
 
   before = @advertised().map(sale => Sale { ..sale, price: 0 })
