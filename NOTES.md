@@ -5,14 +5,6 @@
   and what's left covers all that was published for another day, that day is put back, as it would be
   by any later redraft. So a deal published at 6 and cut to seven days at 5 has, after a count of 31,
   Monday at 6 and five days at 5. No day's limit is ever lowered so that another's can rise.
-- Should a corrected price show on days that have passed? The ticket says that the offer's `days` show
-  it, but rule 4 says that such a day never changes. So they keep the price that they ended with.
-- Should correcting an unused substitute's price post a notice? The ticket makes no exception, but a
-  notice would tell shoppers that there's a substitute, against rule 6. So there's none unless the
-  substitute has one of the offer's `days`. The notice that later puts it on sale has the new price.
-- May the "one more deal" that keeps an offer with no limit going come out of the reserve? The ticket
-  asks only that today's shelf can make it up. So once sales have passed their estimates, an offer of
-  one bag stays on with just its reserve of 5 left, and stops at 4.
 
 ## Rules that must always hold
 1. An offer is on the flyer only if projected stock covers it without touching the store's reserve.
@@ -76,6 +68,7 @@
 - An offer with no limit today also stops for the day once today's shelf can't make up one more of its
   deals, unless its own line is `final`. That leaves out any of its goods that were counted at closing,
   but not the others. Each offer is judged alone, and cargo that landed today isn't on today's shelf.
+  That one deal may come out of the reserve.
 - When stock is short, every deal on the flyer gets it before any substitute. Among deals, and among
   substitutes, offers that have started get it first, then those of earlier weeks, and then those
   drafted first. No offer is cut to restore another, and a new draft can't take what a substitute holds.

@@ -308,7 +308,7 @@ pub fn Offer.revise(edit self, wanted: Schedule, cause: Cause, posted: Day) {
 }
 
 // Sells at these prices from today on. There's no notice if all that changes is the price of a
-// substitute that has none of the days, since shoppers mustn't learn of that.
+// substitute that has no day from today on, since shoppers mustn't learn of one that's unused.
 pub fn Offer.correct_prices(edit self, prices: Prices, today: Day) {
   require (prices.substitute is none) == (@terms.substitute is none)
   claim @prices() == prices and @schedule() == (old self).schedule()
@@ -331,9 +331,11 @@ pub fn Offer.correct_prices(edit self, prices: Prices, today: Day) {
   (earlier, schedule) = (@prices(), @schedule())
   if prices == earlier { return }
   @corrected_prices = prices
-  if prices.deal != earlier.deal or schedule.any(slot => slot is :substitute(_)) {
-    @post(schedule, :price_corrected, today)
+  has_substitute = any at in 0..7 {
+    @terms.monday + at >= today and schedule[at] is :substitute(_)
   }
+
+  if prices.deal != earlier.deal or has_substitute { @post(schedule, :price_corrected, today) }
 }
 
 // Gives the latest prices to any days that had passed, until the clock went back to `today`.
