@@ -62,6 +62,8 @@ fn try_together(
   schedules: [Schedule],
   edit hopes: [Hope],
 ) -> List<Text> {
+  claim try_days.calls.size == hopes.size
+
   var covered = List<List<Int>>(), taken = List<Text>()
   for hope in hopes {
     cleared = with_days(schedules[hope.at], hope.days, no_days)
@@ -100,6 +102,9 @@ pub fn find(
   edit tries: Int,
   max_tries: Int,
 ) -> Comeback? {
+  claim try_days.calls.size == tries - old tries
+  claim tries == old tries or tries <= max_tries + offers.size
+
   var in_doubt = Set.of(offers.flat_map(offer => substitute_goods(offer))), hopes = List<Hope>()
   for at, offer in offers {
     days = ledger.open_days(offer.terms).filter(day => schedules[at][day] is :substitute(_))

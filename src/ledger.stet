@@ -188,6 +188,12 @@ pub fn Ledger.rebook(edit self, terms: Terms, booked: Schedule, wanted: Schedule
 
 // Does the same if that's covered, and returns whether it was.
 pub fn Ledger.try_rebook(edit self, terms: Terms, booked: Schedule, wanted: Schedule) -> Bool {
+  claim result == (old self).has_room(terms, booked, wanted)
+  claim @has_shelves_of(old self) and (not (old self).covers_bookings() or @covers_bookings())
+  claim every sku: Text {
+    (old self).would_book(@booked(sku), sku, terms, booked, if result { wanted } else { booked })
+  }
+
   if @shortage(terms, booked, wanted, :seven_days) is not none { return false }
   @rebook(terms, booked, wanted)
   true

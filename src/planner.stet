@@ -244,13 +244,26 @@ fn restore(edit ledger: Ledger, offer: Offer, edit schedule: Schedule) -> Bool {
 fn keep(edit ledger: Ledger, offer: Offer, edit schedule: Schedule, of: Part) {
   claim is_rebooked(old ledger, ledger, offer.terms, old schedule, schedule)
 
-  days = advertised_days(ledger, offer, schedule, of)
   var wanted = no_days
-  for at in days { wanted[at] = offer.schedule()[at] }
+  for at in advertised_days(ledger, offer, schedule, of) { wanted[at] = offer.schedule()[at] }
 
   kept = fit(ledger, offer.terms, wanted, :seven_days)
   ledger.rebook(offer.terms, no_days, kept)
-  for at in days { schedule[at] = kept[at] }
+  schedule = joined(schedule, kept)
+}
+
+fn joined(one: Schedule, other: Schedule) -> Schedule {
+  require every at in 0..7 { one[at] is :off or other[at] is :off }
+  claim every at in 0..7 {
+    result[at] == if other[at] is :off { one[at] } else { other[at] }
+  }
+
+  var both = one
+  for at in 0..7 {
+    if other[at] is not :off { both[at] = other[at] }
+  }
+
+  both
 }
 
 // Gives each of these days as much as is covered of what the flyer has.
@@ -334,6 +347,27 @@ spec fn are_booked(before: Ledger, after: Ledger, offers: [Offer], schedules: [S
     }
 }
 
+// The same, where each offer has gone from one schedule to another.
+spec fn are_rebooked(
+  before: Ledger,
+  after: Ledger,
+  offers: [Offer],
+  booked: [Schedule],
+  wanted: [Schedule],
+) -> Bool {
+  opaque
+  after.has_shelves_of(before)
+    and (not before.covers_bookings() or after.covers_bookings())
+    and every sku: Text {
+      every ahead in 0..horizon {
+        after.booked(sku)[ahead]
+          == before.booked(sku)[ahead]
+            + promised(offers, wanted, offers.size, sku, before.first_day + ahead)
+            - promised(offers, booked, offers.size, sku, before.first_day + ahead)
+      }
+    }
+}
+
 type Step =
   | keep(Part)
   | soften_cut(Part)
@@ -349,8 +383,18 @@ fn take_turns(
   edit schedules: List<Schedule>,
   step: Step,
 ) -> Bool {
+  require schedules.size == offers.size
+  claim schedules.size == offers.size
+  claim are_rebooked(old ledger, ledger, offers, old schedules, schedules)
+  claim restore.calls.size == if step is :restore { offers.size } else { 0 }
+
   var has_freed = false
   for at, offer in offers {
+    invariant schedules.size == offers.size
+    invariant are_rebooked(old ledger, ledger, offers, old schedules, schedules)
+    invariant restore.calls.size == if step is :restore { at } else { 0 }
+
+    spec (was, before) = (ledger, schedules)
     edit schedule = schedules[at]
     match step {
       :keep(of) => keep(edit ledger, offer, edit schedule, of)
@@ -364,6 +408,8 @@ fn take_turns(
       }
       :substitute => _ = fill(edit ledger, offer, edit schedule, :substitute)
     }
+
+    proof one_is_rebooked(old ledger, was, ledger, offers, old schedules, before, schedules, at)
   }
 
   has_freed
@@ -377,12 +423,17 @@ const max_restore_tries = 2_000
 // it can of its days before any is given more, so no offer is cut to restore another.
 pub fn refit(edit ledger: Ledger, offers: [Offer]) -> List<Schedule> {
   claim result.size == offers.size and are_booked(old ledger, ledger, offers, result)
-  claim restore.calls.size <= max_restore_tries + offers.size
+  claim if succeeds {
+    restore.calls.size + comeback.try_days.calls.size <= max_restore_tries + offers.size
+  }
 
   var schedules = offers.map(offer => offer.changed_from(ledger.first_day, no_days))
+  spec settled = schedules
   var tries = 0
   _ = take_turns(edit ledger, offers, edit schedules, :keep(:deal))
   loop {
+    invariant are_rebooked(old ledger, ledger, offers, settled, schedules)
+
     _ = take_turns(edit ledger, offers, edit schedules, :soften_cut(:deal))
     if tries >= max_restore_tries { break }
     if not take_turns(edit ledger, offers, edit schedules, :escape_low_limit(:deal)) { break }
@@ -396,6 +447,9 @@ pub fn refit(edit ledger: Ledger, offers: [Offer]) -> List<Schedule> {
   // A deal that comes back frees its substitute's goods, which may be what another was waiting for.
   // If the tries run out, the rest keep their substitutes until the next redraft.
   loop {
+    invariant are_rebooked(old ledger, ledger, offers, settled, schedules)
+    invariant restore.calls.size + comeback.try_days.calls.size <= min(tries, max_restore_tries)
+
     var has_freed = take_turns(edit ledger, offers, edit schedules, :restore)
     tries += offers.size
 
@@ -407,13 +461,12 @@ pub fn refit(edit ledger: Ledger, offers: [Offer]) -> List<Schedule> {
       has_freed = true
     }
 
-    if not has_freed {
-      has_freed = take_turns(edit ledger, offers, edit schedules, :escape_low_limit(:substitute))
-    }
-
+    if has_freed and tries < max_restore_tries { continue }
+    has_freed = take_turns(edit ledger, offers, edit schedules, :escape_low_limit(:substitute))
     if not has_freed or tries >= max_restore_tries { break }
   }
 
   _ = take_turns(edit ledger, offers, edit schedules, :substitute)
+  proof all_are_booked(old ledger, ledger, offers, settled, schedules)
   schedules
 }

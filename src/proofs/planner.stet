@@ -24,23 +24,58 @@ proof fn one_schedule_differs(
   if count > 0 { one_schedule_differs(offers, before, after, at, count - 1) }
 }
 
-// The offer at `at` is booked for the first time, or again with another schedule.
+// The offer at `at` is booked again with another schedule.
 proof fn one_is_rebooked(
   start: Ledger,
   was: Ledger,
   now: Ledger,
   offers: [Offer],
+  first: [Schedule],
   before: [Schedule],
   after: [Schedule],
   at: Int,
 ) {
-  require 0 <= at < after.size <= offers.size,
-    after.size == max(before.size, at + 1),
-    at <= before.size
-  require every other in 0..before.size { other == at or before[other] == after[other] }
-  require are_booked(start, was, offers, before)
-  require is_rebooked(was, now, offers[at].terms, before.get(at) else no_days, after[at])
-  claim are_booked(start, now, offers, after)
+  require 0 <= at < offers.size, before.size == offers.size, after.size == offers.size
+  require every other in 0..offers.size { other == at or before[other] == after[other] }
+  require are_rebooked(start, was, offers, first, before)
+  require is_rebooked(was, now, offers[at].terms, before[at], after[at])
+  claim are_rebooked(start, now, offers, first, after)
 
-  one_schedule_differs(offers, before, after, at, before.size)
+  one_schedule_differs(offers, before, after, at, offers.size)
+}
+
+proof fn nothing_is_promised(offers: [Offer], schedules: [Schedule], count: Int, first_day: Day) {
+  require 0 <= count <= offers.size, schedules.size == offers.size
+  require every other in 0..offers.size {
+    every at in 0..7 {
+      offers[other].terms.monday + at < first_day or schedules[other][at] is :off
+    }
+  }
+
+  claim every sku: Text, day: Day {
+    day < first_day or promised(offers, schedules, count, sku, day) == 0
+  }
+
+  if count > 0 { nothing_is_promised(offers, schedules, count - 1, first_day) }
+}
+
+// The offers started out with nothing on sale on any day to come.
+proof fn all_are_booked(
+  start: Ledger,
+  now: Ledger,
+  offers: [Offer],
+  first: [Schedule],
+  last: [Schedule],
+) {
+  require first.size == offers.size, last.size == offers.size
+  require are_rebooked(start, now, offers, first, last)
+  require every other in 0..offers.size {
+    every at in 0..7 {
+      offers[other].terms.monday + at < start.first_day or first[other][at] is :off
+    }
+  }
+
+  claim are_booked(start, now, offers, last)
+
+  nothing_is_promised(offers, first, offers.size, start.first_day)
 }
