@@ -40,6 +40,7 @@ fn trimmed(schedule: Schedule, days: [Int], kept: [Int], limit: Deals) -> Schedu
 // shelf on every day, so this can search by halves.
 fn highest_limit(least: Deals, most: Deals, is_covered: fn(Deals) -> Bool) -> Deals? {
   claim if result is some(limit) { is_covered(limit) }
+  claim if result is some(limit) { limit >= min(least, most) } else { not is_covered(least) }
 
   if not is_covered(least) { return none }
   if least == most or is_covered(most) { return most }
@@ -58,9 +59,89 @@ fn is_covered(ledger: Ledger, terms: Terms, schedule: Schedule, watch: Watch) ->
   ledger.shortage(terms, no_days, schedule, watch) is none
 }
 
-// Returns as much of `wanted` as the ledger can cover: the longest run of days, the earliest of
-// equal runs, and then the highest limit. A limit that turns most shoppers away wastes their trip
-// too, so days are given up before the limit goes below half of the demand.
+// Says that this is half of the demand, rounded up, for whatever a schedule has on sale.
+spec fn is_half_of(half: Int, terms: Terms, schedule: Schedule) -> Bool {
+  every at in 0..7 {
+    schedule[at] is :off
+      or (terms.on_sale(schedule[at]) is some(deal) and 0 <= 2 * half - deal.extra_demand <= 1)
+  }
+}
+
+// Says that `alone` is `wanted` with just one of its days to come, and this limit on that.
+spec fn is_one_day_of(
+  alone: Schedule,
+  wanted: Schedule,
+  days: [Int],
+  day: Int,
+  limit: Deals,
+) -> Bool {
+  days.has(day) and every at in 0..7 {
+    alone[at]
+      == if at == day {
+        wanted[at].limited_to(limit)
+      } else if days.has(at) {
+        :off
+      } else {
+        wanted[at]
+      }
+  }
+}
+
+// Returns `wanted` with the longest run of `days` that's covered with a limit of `least`, the
+// earliest of equal runs, and then the highest limit.
+fn longest_run(
+  ledger: Ledger,
+  terms: Terms,
+  wanted: Schedule,
+  watch: Watch,
+  days: [Int],
+  least: Deals,
+  most: Deals,
+) -> Schedule? {
+  claim if result is some(cut) {
+    ledger.allows(terms, no_days, cut, watch) and every at in 0..7 {
+      is_as_good(wanted[at], cut[at])
+        and (days.has(at) or cut[at] == wanted[at])
+        and (cut[at] is :off or is_as_good(cut[at], wanted[at].limited_to(min(least, most))))
+    }
+  }
+
+  claim every alone: Schedule, day: Int {
+    if result is none and is_one_day_of(alone, wanted, days, day, least) {
+      not ledger.allows(terms, no_days, alone, watch)
+    }
+  }
+
+  for length in reverse 1..days.size + 1 {
+    invariant every alone: Schedule, day: Int {
+      if length == 1 and is_one_day_of(alone, wanted, days, day, least) {
+        not ledger.allows(terms, no_days, alone, watch)
+      }
+    }
+
+    for start in 0..days.size - length + 1 {
+      invariant every alone: Schedule, day: Int {
+        if length == 1
+            and days[..start].has(day)
+            and is_one_day_of(alone, wanted, days, day, least) {
+          not ledger.allows(terms, no_days, alone, watch)
+        }
+      }
+
+      run = days[start..start + length]
+      highest = highest_limit(least, most, limit => {
+        is_covered(ledger, terms, trimmed(wanted, days, run, limit), watch)
+      })
+
+      if highest is some(limit) { return trimmed(wanted, days, run, limit) }
+    }
+  }
+
+  none
+}
+
+// Returns as much of `wanted` as the ledger can cover. A limit that turns most shoppers away wastes
+// their trip too, so days are given up before the limit goes below half of the demand.
 pub fn fit(ledger: Ledger, terms: Terms, wanted: Schedule, watch: Watch) -> Schedule {
   claim ledger.allows(terms, no_days, result, watch)
   claim if ledger.allows(terms, no_days, wanted, watch) { result == wanted }
@@ -69,25 +150,25 @@ pub fn fit(ledger: Ledger, terms: Terms, wanted: Schedule, watch: Watch) -> Sche
     terms.monday + at >= ledger.first_day or result[at] == wanted[at]
   }
 
+  // No limit goes below half of the demand if any one day fits at half.
+  claim every half: Deals, alone: Schedule, day: Int {
+    if is_half_of(half, terms, wanted)
+        and is_one_day_of(alone, wanted, days_on_sale(ledger, terms, wanted), day, half)
+        and ledger.allows(terms, no_days, alone, watch) {
+      every at in 0..7 {
+        result[at] is :off or is_as_good(result[at], wanted[at].limited_to(half))
+      }
+    }
+  }
+
   if is_covered(ledger, terms, wanted, watch) { return wanted }
 
   days = days_on_sale(ledger, terms, wanted)
   busiest = days.max_by(at => wanted[at].deals()) else panic("an offer with no days is covered")
   most = wanted[busiest].deals()
-  for least in [terms.least_of(wanted[busiest]), 1] {
-    for length in reverse 1..=days.size {
-      for start in 0..=days.size - length {
-        run = days[start..start + length]
-        highest = highest_limit(least, most, limit => {
-          is_covered(ledger, terms, trimmed(wanted, days, run, limit), watch)
-        })
-
-        if highest is some(limit) { return trimmed(wanted, days, run, limit) }
-      }
-    }
-  }
-
-  trimmed(wanted, days, [], most)
+  longest_run(ledger, terms, wanted, watch, days, terms.least_of(wanted[busiest]), most)
+    else longest_run(ledger, terms, wanted, watch, days, 1, most)
+    else trimmed(wanted, days, [], most)
 }
 
 // Why a draft doesn't fit, and the two plain ways to make it: a limit on all of its days, or a
