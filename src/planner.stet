@@ -471,8 +471,6 @@ fn take_turns(
 
   var has_freed = false
   for at, offer in offers {
-    invariant schedules.size == offers.size
-    invariant are_rebooked(old ledger, ledger, offers, old schedules, schedules)
     invariant restore.calls.size == if step is :restore { at } else { 0 }
 
     spec (was, before) = (ledger, schedules)

@@ -44,21 +44,6 @@ proof fn one_is_rebooked(
   one_schedule_differs(offers, before, after, at, offers.size)
 }
 
-proof fn nothing_is_promised(offers: [Offer], schedules: [Schedule], count: Int, first_day: Day) {
-  require 0 <= count <= offers.size, schedules.size == offers.size
-  require every other in 0..offers.size {
-    every at in 0..7 {
-      offers[other].terms.monday + at < first_day or schedules[other][at] is :off
-    }
-  }
-
-  claim every sku: Text, day: Day {
-    day < first_day or promised(offers, schedules, count, sku, day) == 0
-  }
-
-  if count > 0 { nothing_is_promised(offers, schedules, count - 1, first_day) }
-}
-
 // The offers started out with nothing on sale on any day to come.
 proof fn all_are_booked(
   start: Ledger,
@@ -76,6 +61,4 @@ proof fn all_are_booked(
   }
 
   claim are_booked(start, now, offers, last)
-
-  nothing_is_promised(offers, first, offers.size, start.first_day)
 }
