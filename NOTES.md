@@ -79,7 +79,8 @@
 - What a cut leaves over puts back whole days, earliest first. If that would raise a day's limit, each
   day gets as much as fits of the limit that it had instead.
 - An offer has started once a day has opened with it on sale, even if it was then stopped.
-- No offer loses a substitute's day so that another can come back, unless it gets its deal for that day.
+- No offer loses a substitute's day so that another can come back, unless it gets its deal for that
+  day, or the other would be cut below half.
 - Once a day has opened, its offers' units count as sold, even if an offer is then stopped, until a
   `final` report of its deals says otherwise. If today's shelf is short of a product, every offer
   that's still selling it stops for the day.

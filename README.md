@@ -80,20 +80,32 @@ The flyer now has a notice like this one:
   the last awaited flight that carries it and isn't overdue. Through that flight's due day, or the
   projection's last day if that's sooner, the offer may take nothing that usual sales or the reserve
   would have had without it. With no such flight, only the seven days apply.
-- **A draft that doesn't fit** gets the longest run of its days on which at least half of its demand
-  fits, with the highest limit that does. Failing that it gets a lower limit, or is held.
-  Drafts get stock in the order they were written, and start tomorrow at the earliest.
+- **A draft that doesn't fit** gets the longest run of its days on which at least half of its extra
+  demand fits, rounded up, with the highest limit that does. If its own limit is below half, that has
+  to fit instead. Only if no day does is the limit lower, or the draft held. Drafts get stock in the
+  order they were written, and start tomorrow at the earliest.
 - **A published offer that's no longer covered** is cut in the same way, and its substitute, if it
-  has one, fills the days that it lost. Days are put back when stock returns. All of that goes by the
-  seven days alone, so that canceling a flight never makes an offer bigger. A flight that's entered
-  or delayed after publishing can therefore still leave the reserve short. Today's terms change only
-  if today's shelf doesn't hold the rest of the day's sales and the reserve, the offer runs out, or the
-  manager withdraws it or corrects a price. A stop lasts the day.
+  has one, fills the days that it lost. A substitute is cut by its own demand, and from tomorrow on,
+  every deal on the flyer gets stock before any substitute does. Days are put back when stock returns.
+  All of that goes by the seven days alone, so that canceling a flight never makes an offer bigger. A
+  flight that's entered or delayed after publishing can therefore still leave the reserve short.
+- **Offers that are kept off only by each other's substitutes** come back together, on each day for
+  which stock then covers what was published. Where more want the stock than can come back:
+  - Those that can come back alone go first, then those whose substitute has goods that another of
+    them needs, and then the rest.
+  - Within each of those, offers that have started go first, then those of earlier weeks, and then
+    those drafted first. Each takes its earliest days.
+  - A day that misses out keeps its substitute, and so does any that depended on it, even if another
+    order would have brought more back.
+- **Today's terms** change only if today's shelf doesn't hold the rest of the day's sales and the
+  reserve, the offer runs out, or the manager withdraws it or corrects a price. No shortage stops an
+  offer while its own line is `final`, and nor does one of a product that was counted at closing. A
+  stop lasts the day.
 - **An offer with no limit today runs out** once today's shelf can't make up one more deal. That
   doesn't apply while its line is `final`, or to a product that was counted at closing.
 - **A corrected price** shows at once, in the offer and in its days from today on, and later redrafts
   keep it. Days that have passed and earlier notices keep the prices that they had. It posts a notice,
-  unless all that changes is the price of a substitute that has none of the offer's `days`.
+  unless all that changes is the price of a substitute that has no day from today on.
 
 ## The API
 
@@ -149,6 +161,14 @@ a count, 50 on flights and 200 in the store. A landing that would go past that g
 every offer takes about two seconds, or up to twenty if all of its products have all of their lots.
 A plan in which nothing fits then takes up to ten.
 
+There are three more limits:
+- A very full store can take minutes to catch up after an outage. Requests may get 503 or 504
+  meanwhile, and retrying them can keep it from finishing.
+- A clock that runs ahead and is put right can set today's deals aside twice, and so cut an offer that
+  stock covers.
+- A redraft stops putting days back after about 2,000 tries, each of one offer. That takes hundreds of
+  offers that wait for each other's goods, and those that are left keep their substitutes.
+
 ## What's proved, and what's tested
 
 The proofs are about calls that return, and about the stock on the books, which may differ from the
@@ -166,25 +186,28 @@ unless it's under "Checked at every change".
 - The check at every change passes only if every published offer is covered from tomorrow on. It counts
   only the product's own stock and cargo on awaited flights that aren't overdue, less today's sales.
   The projection reaches seven days past every such offer, and past every open week.
-- If a product is on offer today, that check also needs today's shelf, less its reported sales, to hold
-  the rest of the deals, the rest of the usual sales and the reserve. After a count at closing, it
-  needs only the reserve. The seven days after today's offers aren't checked again (see NOTES.md).
+- For each offer that's on sale today, that check also needs today's shelf of each of its goods, less
+  the reported sales, to hold the rest of the deals, the rest of the usual sales and the reserve. It
+  leaves out an offer whose own line is `final`, and a product that was counted at closing. An offer is
+  found to be short today just when it fails that. The seven days after today's offers aren't checked
+  again (see NOTES.md).
 - A lot keeps its units and its expiry date through a count or a landing. The passing of days adds no
   unit and moves no date. The sales of the day on which a product last changed come off when that day
   ends. That later days' sales come off too is only tested.
 - A flight holds up a count just when it's awaited, is due today or earlier and carries the product,
   and the count isn't `without_cargo`.
 - Planning a draft or redrafting the flyer never leaves a shelf short that was covered before.
-- The search for a limit and dates leaves alone a draft that fits, and a published offer whose days
-  are all covered, including its substitute's. That the whole plan or redraft leaves them alone is
-  only tested. Nothing proves that a cut is no bigger than it has to be, and a shortage of a
-  substitute's goods can cut the deal too (see REVIEWS.md).
+- The search for a limit and dates leaves alone a draft, a deal or a substitute whose days are all
+  covered, and never raises a limit. If any one of those days is covered at half of the demand, it
+  takes no limit below half. What the whole plan or redraft then does is only tested, and so is that
+  no deal is cut for a substitute. Nothing proves that a cut is no bigger than it has to be.
 - A proposal takes nothing that usual sales or the reserve would have had without it, on any
   projected day through the due day of any awaited flight that carries its deal's goods. That doesn't
   cover its substitute, or later redrafts. That the plan looks no further than the last such flight
   is only tested.
-- A redraft makes at most 2,000 tries at putting offers' days back, plus one for each offer. That it
-  puts any back, or finds a substitute, is only tested, and so is the time that it takes.
+- Once it has made its cuts, a redraft makes at most 2,000 tries at putting deals' days back, alone or
+  together, plus one for each offer. That it puts any back, or finds a substitute, is only tested, and
+  so is the time that it takes.
 
 **Proved of reported sales:**
 - A line replaces the earlier one, and today's other lines stay as they were.
@@ -204,8 +227,8 @@ unless it's under "Checked at every change".
 - It changes no product, flight, draft or reported sale, and no offer's dates, limits, goods or
   estimates.
 - The offer then has the prices that it was given, and so do its days from today on, if they had its
-  prices before. The same prices again change nothing. A new price for just an unused substitute
-  leaves the notices as they were.
+  prices before. The same prices again change nothing. There's a notice just if the offer's own price
+  changes, or that of a substitute that has a day from today on.
 - That the prices go to the offer that was named and to no other, that the route changes nothing
   else, and its refusals, are only tested.
 
@@ -229,26 +252,27 @@ unless it's under "Checked at every change".
   report or a substitute. Shoppers can still infer something of stock from limits and notices, and an
   offer's id shows when it was drafted.
 
-**Checked at every change,** which isn't saved if it fails: stock covers every published offer, a new
-offer lasts until its goods' last flights, only the manager publishes, withdraws or changes a
-published price, an offer that changes has its latest prices from today on, no product goes past 200
-lots, no day's sales are taken as over before its noon, the date moves only to the day on the store's
-clocks, each product has the total of today's lines, what today opened with stays as it was, and a
-redraft gives no day more of a deal than was published for it. That no route ever fails these is only
-tested. Until a new day has been saved, reads work it out on a copy, and only the last of these
-checks applies to that. So if the disk stays full over two midnights, shoppers see the first day's
-changes undone. The same goes for a clock that's put right in the last hour of a day.
+**Checked at every change,** which isn't saved if it fails: stock covers every published offer whose
+selling isn't over, a new offer lasts until its goods' last flights, only the manager publishes,
+withdraws or changes a published price, an offer that changes has its latest prices from today on, no
+product goes past 200 lots, no day's sales are taken as over before its noon, the date moves only to
+the day on the store's clocks, each product has the total of today's lines, what today opened with
+stays as it was, and a redraft gives no day more of a deal than was published for it. That no route
+ever fails these is only tested. Until a new day has been saved, reads work it out on a copy, and only
+the last of these checks applies to that. So if the disk stays full over two midnights, shoppers see
+the first day's changes undone. The same goes for a clock that's put right in the last hour of a day.
 
-**Only tested:** the choice of limits, dates and substitutes, which offer gets stock first, the turn of
-the day and a clock that's put right or reset, that what was on sale on an unsaved day counts as sold,
-the wording and causes of notices, that the flyer shows the dates, limits and prices that were saved,
-that a withdrawn offer stays off, signing in and who may call the other routes, that the plan
-published is the one that was read, races and crashes.
+**Only tested:** the choice of limits, dates and substitutes, which offer gets stock first, which come
+back together, the turn of the day and a clock that's put right or reset, that what was on sale on an
+unsaved day counts as sold, the wording and causes of notices, that the flyer shows the dates, limits
+and prices that were saved, that a withdrawn offer stays off, signing in and who may call the other
+routes, that the plan published is the one that was read, races and crashes.
 
 src/town.tests plays random weeks against a model of the real shelves. It checks that shoppers find
 all that the flyer promises, that the projection agrees with it, that a new offer lasts until the
 plane, and that a draft that fits is published as written. Its clerks count at any hour, and before a
 landing is marked, and between any two steps its till may send or correct totals, and its manager may
 correct a price.
+src/planner.tests redrafts random offers that share goods, with and without their substitutes.
 src/books.tests turns the days of random stores, with unsaved days, wrong clocks, reports and prices.
 test/largest.stet and test/slowest.stet run the built server at its limits.

@@ -1,5 +1,7 @@
 # Reviews
 
+Bugs 1, 3, 5, 6 and 7 below have since been fixed. README.md gives bugs 2 and 4 as limits.
+
 ## 2027-01-09, at 36fba1c
 
 I ran the built server over HTTP, and restarted it with its clock shifted to change the day. I tried
