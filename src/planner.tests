@@ -1,4 +1,3 @@
-import arrays
 import ./offer { Deal, Good }
 import ./shelf { Lot, Shelf }
 
@@ -171,9 +170,20 @@ fn Shop.redraft(self, offers: [Offer]) -> List<Schedule> {
   refit(edit ledger, offers)
 }
 
+// Returns whether both are the deal, or both are the substitute.
+fn is_same_sale(a: Slot, b: Slot) -> Bool { a is not :off and a.limited_to(1) == b.limited_to(1) }
+
+fn without_sale(take schedule: Schedule, sale: Slot) -> Schedule {
+  for edit slot in schedule {
+    if is_same_sale(slot, sale) { slot = :off }
+  }
+
+  schedule
+}
+
 // The same offer, as if it had never had a substitute.
 fn deal_alone(offer: Offer) -> Offer {
-  days = arrays.map(offer.schedule(), slot => if slot is :deal(_) { slot } else { Slot.off })
+  days = without_sale(offer.schedule(), :substitute(1))
   running_by(Offer(Terms { ..offer.terms, substitute: none }, offer.published), days)
 }
 
@@ -187,9 +197,6 @@ test "a deal keeps all that it would if no offer had a substitute" (shop: Shop) 
     }
   }
 }
-
-// Returns whether both are the deal, or both are the substitute.
-fn is_same_sale(a: Slot, b: Slot) -> Bool { a is not :off and a.limited_to(1) == b.limited_to(1) }
 
 // Returns whether the slot serves at least half of those who come for it.
 fn serves_half(offer: Offer, slot: Slot) -> Bool {
@@ -211,7 +218,7 @@ fn Shop.could_serve_half(self, schedules: [Schedule], at: Int, sale: Slot) -> Bo
     any deals in 1..=5 {
       slot: Slot = if sale is :deal(_) { :deal(deals) } else { :substitute(deals) }
       var tried = copy schedules
-      tried[at] = arrays.map(now, each => if is_same_sale(each, sale) { Slot.off } else { each })
+      tried[at] = without_sale(now, sale)
       is_free = tried[at][day] is :off
       tried[at][day] = slot
       is_free
