@@ -457,7 +457,7 @@ type Step =
   | switch_to(List<Schedule>)
   | substitute
 
-// Has each offer take a step in turn, and returns whether that may have freed any stock.
+// Has each offer take a step in turn, and returns whether it moved or gained a day for any.
 fn take_turns(
   edit ledger: Ledger,
   offers: [Offer],
@@ -469,7 +469,7 @@ fn take_turns(
   claim are_rebooked(old ledger, ledger, offers, old schedules, schedules)
   claim restore.calls.size == if step is :restore { offers.size } else { 0 }
 
-  var has_freed = false
+  var has_changed = false
   for at, offer in offers {
     invariant restore.calls.size == if step is :restore { at } else { 0 }
 
@@ -479,23 +479,43 @@ fn take_turns(
       :keep(of) => keep(edit ledger, offer, edit schedule, of)
       :soften_cut(of) => soften_cut(edit ledger, offer, edit schedule, of)
       :escape_low_limit(of) => if escape_low_limit(edit ledger, offer, edit schedule, of) {
-        has_freed = true
+        has_changed = true
       }
-      :restore => if restore(edit ledger, offer, edit schedule) { has_freed = true }
+      :restore => if restore(edit ledger, offer, edit schedule) { has_changed = true }
       :switch_to(wanted) => if ledger.try_rebook(offer.terms, schedule, wanted[at]) {
         schedule = wanted[at]
       }
-      :substitute => _ = fill(edit ledger, offer, edit schedule, :substitute)
+      :substitute => if fill(edit ledger, offer, edit schedule, :substitute) { has_changed = true }
     }
 
     proof one_is_rebooked(old ledger, was, ledger, offers, old schedules, before, schedules, at)
   }
 
-  has_freed
+  has_changed
 }
 
 // This bounds a redraft's time. It allows 5 rounds of four full flyers, or 100 rounds of 20 offers.
 const max_restore_tries = 2_000
+
+// Brings back deals that are kept off only by each other's substitutes, and returns whether there
+// were any.
+fn restore_together(
+  edit ledger: Ledger,
+  offers: [Offer],
+  edit schedules: List<Schedule>,
+  edit tries: Int,
+) -> Bool {
+  require schedules.size == offers.size
+  claim schedules.size == offers.size
+  claim are_rebooked(old ledger, ledger, offers, old schedules, schedules)
+  claim restore.calls.size == 0 and comeback.try_days.calls.size == tries - old tries
+  claim tries == old tries or tries <= max_restore_tries + offers.size
+
+  found = comeback.find(ledger, offers, schedules, edit tries, max_restore_tries) else return false
+  _ = take_turns(edit ledger, offers, edit schedules, :switch_to(found.cleared))
+  _ = take_turns(edit ledger, offers, edit schedules, :switch_to(found.restored))
+  true
+}
 
 // Books published offers in an empty ledger, and returns a schedule for each. Deals get stock
 // before substitutes, and within each, the earlier in the list get it first. Every offer keeps what
@@ -533,19 +553,20 @@ pub fn refit(edit ledger: Ledger, offers: [Offer]) -> List<Schedule> {
     tries += offers.size
 
     // Those that can come back alone go first, but a long line of them mustn't use all the tries.
-    if (not has_freed or tries >= max_restore_tries / 2)
-        and comeback.find(ledger, offers, schedules, edit tries, max_restore_tries) is some(found) {
-      _ = take_turns(edit ledger, offers, edit schedules, :switch_to(found.cleared))
-      _ = take_turns(edit ledger, offers, edit schedules, :switch_to(found.restored))
-      has_freed = true
+    if not has_freed or tries >= max_restore_tries / 2 {
+      has_freed = restore_together(edit ledger, offers, edit schedules, edit tries) or has_freed
     }
 
     if has_freed and tries < max_restore_tries { continue }
     has_freed = take_turns(edit ledger, offers, edit schedules, :escape_low_limit(:substitute))
+    if has_freed and tries < max_restore_tries { continue }
+
+    // New days for substitutes can change who wins the stock, which mustn't wait for an idle write.
+    has_freed = take_turns(edit ledger, offers, edit schedules, :substitute)
+      and restore_together(edit ledger, offers, edit schedules, edit tries)
     if not has_freed or tries >= max_restore_tries { break }
   }
 
-  _ = take_turns(edit ledger, offers, edit schedules, :substitute)
   proof all_are_booked(old ledger, ledger, offers, settled, schedules)
   schedules
 }

@@ -296,10 +296,48 @@ test "what a deal frees by moving goes to a deal that was cut, before a substitu
   expect refit(edit ledger, [rice, pilaf, tea])[1] == pilaf.schedule()
 }
 
+fn Shop.expect_one_redraft_to_do(self) {
+  schedules = @redraft(@offers())
+  offers = List.filled_by(4, at => running_by(@running[at].offer(), schedules[at]))
+  expect @redraft(offers) == schedules
+}
+
 test "a redraft leaves nothing for the next to change" (shop: Shop) {
-  schedules = shop.redraft(shop.offers())
-  offers = List.filled_by(4, at => running_by(shop.running[at].offer(), schedules[at]))
-  expect shop.redraft(offers) == schedules
+  shop.expect_one_redraft_to_do()
+}
+
+fn running_of(
+  meal: (Item, Item?, Demand),
+  other: (Item, Item?, Demand),
+  days: [Left; 7],
+) -> Running {
+  Running {
+    meal: Meal { item: meal.0, side: meal.1, demand: meal.2 },
+    substitute: Meal { item: other.0, side: other.1, demand: other.2 },
+    limit: none,
+    days,
+  }
+}
+
+test "a substitute's new days can't leave offers to come back together in the next redraft" {
+  (own, other) = (Left.deal(none), Left.substitute(none))
+  dry = Batch { units: 11, ready: none, life: none }
+  shop = Shop {
+    stock: [
+      [Batch { ..dry, life: 2 }, Batch { ..dry, life: 4 }],
+      [Batch { ..dry, units: 1 }, dry],
+      [Batch { ..dry, units: 5 }, dry],
+      [dry, dry],
+    ],
+    running: [
+      running_of((0, 3, 4), (0, none, 4), [:off, other, other, :off, :off, :off, :off]),
+      running_of((2, 3, 3), (2, none, 4), [other, other, own, other, :off, :off, :off]),
+      running_of((0, 0, 6), (1, 3, 6), [:off, other, :off, other, :off, :off, :off]),
+      running_of((0, 2, 2), (3, 2, 1), [:off, :off, other, :off, :off, :off, :off]),
+    ],
+  }
+
+  shop.expect_one_redraft_to_do()
 }
 
 // An offer that has its substitute all week. One that's short also needs tea, of which there's
