@@ -47,9 +47,10 @@ The flyer now has a notice like this one:
 - **An offer is covered** if, on each of its days, that morning's stock of each of its goods holds
   the usual sales, every offer's extra demand and the reserve. For seven days afterward, usual sales
   and the reserve must also get all that they'd have had with no offers.
-- **Stock** counts through its expiry date. Cargo counts from the morning after its flight is due. A
-  flight that isn't marked as landed by midnight is overdue, and counts for nothing until it lands
-  or is given a new date.
+- **Stock** counts through its expiry date. Cargo counts from the morning after its flight is due,
+  or after it lands. A flight that isn't marked as landed by midnight is overdue, and counts for
+  nothing until it lands or is given a new date.
+- **A daily limit** is a number of deals each day for the whole store, and not for each household.
 - **A count** replaces a product's stock, and the service can't know what was counted. So while the
   product is on an awaited flight that's due today or earlier, a count gets 409 `flight_not_landed`.
   Mark the flight as landed and then count, or send `without_cargo: true` to say that the count holds
@@ -85,24 +86,32 @@ The flyer now has a notice like this one:
   to fit instead. Only if no day does is the limit lower, or the draft held. Drafts get stock in the
   order they were written, and start tomorrow at the earliest.
 - **A published offer that's no longer covered** is cut in the same way, and its substitute, if it
-  has one, fills the days that it lost. A substitute is cut by its own demand, and from tomorrow on,
-  every deal on the flyer gets stock before any substitute does. Days are put back when stock returns.
+  has one, fills the days that it lost. A substitute is cut by its own demand. Days are put back when
+  stock returns.
   All of that goes by the seven days alone, so that canceling a flight never makes an offer bigger. A
   flight that's entered or delayed after publishing can therefore still leave the reserve short.
+- **When stock is short,** every deal on the flyer gets it before any substitute, from tomorrow on.
+  Among deals, and among substitutes, offers that have started get it first, then those of earlier
+  weeks, and then those drafted first. An offer has started once a day has opened with it on sale, even
+  if it was then stopped. No offer is cut to restore another, and a new draft can't take what a
+  substitute holds.
 - **Offers that are kept off only by each other's substitutes** come back together, on each day for
   which stock then covers what was published. Where more want the stock than can come back:
   - Those that can come back alone go first, then those whose substitute has goods that another of
     them needs, and then the rest.
-  - Within each of those, offers that have started go first, then those of earlier weeks, and then
-    those drafted first. Each takes its earliest days.
+  - Within each of those, they go in the order above. Each takes its earliest days.
   - A day that misses out keeps its substitute, and so does any that depended on it, even if another
     order would have brought more back.
 - **Today's terms** change only if today's shelf doesn't hold the rest of the day's sales and the
   reserve, the offer runs out, or the manager withdraws it or corrects a price. No shortage stops an
-  offer while its own line is `final`, and nor does one of a product that was counted at closing. A
-  stop lasts the day.
+  offer while its own line is `final`, and nor does one of a product that was counted at closing. If
+  the shelf is short of a product, every offer that's still selling it stops, and a stop lasts the day.
+  Otherwise the terms stand, since shoppers may be on their way, so a delay can leave a later day's
+  reserve short by up to today's deals.
 - **An offer with no limit today runs out** once today's shelf can't make up one more deal. That
-  doesn't apply while its line is `final`, or to a product that was counted at closing.
+  doesn't apply while its line is `final`, or to those of its goods that were counted at closing. Each
+  offer is judged alone, and cargo that landed today isn't on today's shelf. That one deal may come out
+  of the reserve.
 - **A corrected price** shows at once, in the offer and in its days from today on, and later redrafts
   keep it. Days that have passed and earlier notices keep the prices that they had. It posts a notice,
   unless all that changes is the price of a substitute that has no day from today on.
@@ -154,7 +163,8 @@ A correction of prices gets 404 for an id that isn't a published offer of that w
 `no_price` with neither field, and `no_substitute` for a `substitute_price` if the offer has none.
 Sending the prices that it already has changes nothing.
 
-This week's flyer and the next three are open, with up to 100 offers each and 8 goods in a deal.
+This week's flyer and the next three are open, with up to 100 offers each, counting those that were
+withdrawn, and 8 goods in a deal.
 There may be 20,000 products, and 50 awaited flights of 2,000 lines. A product may have 50 lots in
 a count, 50 on flights and 200 in the store. A landing that would go past that gets 409
 `too_many_lots`, and a count `without_cargo` makes room. With all of that in use, a delay that hits
@@ -190,7 +200,7 @@ unless it's under "Checked at every change".
   the reported sales, to hold the rest of the deals, the rest of the usual sales and the reserve. It
   leaves out an offer whose own line is `final`, and a product that was counted at closing. An offer is
   found to be short today just when it fails that. The seven days after today's offers aren't checked
-  again (see NOTES.md).
+  again.
 - A lot keeps its units and its expiry date through a count or a landing. The passing of days adds no
   unit and moves no date. The sales of the day on which a product last changed come off when that day
   ends. That later days' sales come off too is only tested.
