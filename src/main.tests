@@ -2,34 +2,29 @@
 // 2027-03-01, just after 09:00 UTC.
 import json
 import tasks
-import time
 import server/access_test { Customer }
 import server/request_search
-import server/two_worlds
 import server/scenarios {
-  Reply, TestClient, anonymous, as_user, day, hour, kill, move_clock, set_disk_fault, start, wait,
+  Reply, TestClient, anonymous, day, hour, kill, move_clock, set_disk_fault, start, wait,
 }
+import server/two_worlds
 import ./flyer
+import ./scenes/steps {
+  Till, after_closing, approval, cargo_of, cheaper_rice, days_at, days_of, deal, draft, draft_form,
+  expect_flight, final, flight_form, flour_days, flour_line, hire, is_sold_out, log_in, march,
+  move_flight, next_week, notice, notice_count, on_flyer, open_store, open_till, openings, or_else,
+  or_rice, publish, publish_deal, publish_flour, publish_flour_or_rice, publish_in, recount,
+  send_count, stock, to_wednesday, units_in_store, wait_until, without_cargo,
+}
 import ./town { Batch, Idea, Meal, Soon, Step, Totals, Town }
 
 // The store is five hours behind UTC, so it's 04:00 there.
-fn with_server(scene: fn()) {
+pub fn with_server(scene: fn()) {
   scenarios.run(
     main,
     settings: ["MANAGER_NAME=mary", "MANAGER_PASSWORD=mary password", "TZ=EST5"],
     scene,
   )
-}
-
-fn log_in(name: Str) -> TestClient {
-  as_user(name)
-    .with_login(anonymous().post("/login", "name={name}&password={name}+password", :form))
-}
-
-fn hire(manager: TestClient, name: Str) -> TestClient {
-  form = json.object().put("name", name).put("password", "{name} password").finish()
-  expect manager.post("/clerks", form).status() == 201
-  log_in(name)
 }
 
 test "only the manager adds and removes clerks" with scenarios {
@@ -70,26 +65,6 @@ test "staff can enter a product, and shoppers can't" with scenarios {
     expect manager.put("/products/flour", flour.replace(",0]", "]")).status() == 400
     expect manager.put("/products/Flour", flour).status() == 404
   })
-}
-
-// Adds a product that sells `usual` a day, and has `units` on the shelf that never expire.
-fn stock(clerk: TestClient, sku: Str, units: Int, usual: Int = 0, reserve: Int = 0) {
-  product =
-    json.object().put("name", sku).put("usual_sales", List.filled(7, usual)).put("reserve", reserve)
-  expect clerk.put("/products/{sku}", product.finish()).status() == 200
-  recount(clerk, sku, units)
-}
-
-const after_closing = `,"after_closing":true`
-const without_cargo = `,"without_cargo":true`
-
-// `more` has any other fields, each after a comma.
-fn send_count(clerk: TestClient, sku: Str, units: Int, more: Str = "") -> Reply {
-  clerk.put("/products/{sku}/stock", "\{\"lots\":[\{\"units\":{units}}]{more}}")
-}
-
-fn recount(clerk: TestClient, sku: Str, units: Int, more: Str = "") {
-  expect send_count(clerk, sku, units, more).status() == 200
 }
 
 test "the projection follows usual sales and expiry dates" with scenarios {
@@ -139,30 +114,6 @@ test "the books follow a clock that's put right" with scenarios {
     expect projection.text_at("days.0.date") == "2027-03-02"
       and projection.int_at("days.0.left") == 30
   })
-}
-
-// Dates in these tests are days of March 2027.
-fn march(day_of_month: Int) -> Text { "2027-03-{day_of_month.zero_pad(2)}" }
-
-fn cargo_of(sku: Str, units: Int) -> Text { "[\{\"sku\":\"{sku}\",\"units\":{units}}]" }
-
-fn flight_form(due: Int, cargo: Str) -> Text {
-  "\{\"name\":\"Freighter\",\"due\":\"{march(due)}\",\"cargo\":{cargo}}"
-}
-
-// Returns the new flight's path.
-fn expect_flight(clerk: TestClient, due: Int, sku: Str, units: Int) -> Text {
-  "/flights/{clerk.post("/flights", flight_form(due, cargo_of(sku, units))).text_at("id")}"
-}
-
-fn move_flight(clerk: TestClient, flight: Str, due: Int) {
-  expect clerk.patch(flight, json.object().put("due", march(due)).finish()).status() == 200
-}
-
-// The projected stock on each of the next five mornings.
-fn openings(clerk: TestClient, sku: Str) -> List<Int> {
-  projection = clerk.get("/products/{sku}/projection")
-  List.filled_by(5, at => projection.int_at("days.{at}.opening"))
 }
 
 test "cargo counts from the day after its flight, until that's canceled" with scenarios {
@@ -251,23 +202,6 @@ test "landings can't give a product more than 200 lots, and a count makes room" 
   })
 }
 
-// The flyer for Monday the 8th to Sunday the 14th.
-const next_week = "/flyers/2027-03-08"
-
-// A deal with one unit of each product.
-fn deal(title: Str, skus: [Str], extra_demand: Int) -> Text {
-  goods = skus.map(sku => json.object().put("sku", sku).put("units", 1).finish()).join(",")
-  "\{\"title\":\"{title}\",\"price\":9.50,\"goods\":[{goods}],\"extra_demand\":{extra_demand}}"
-}
-
-// `more` has any other fields, each after a comma.
-fn draft_form(main_deal: Str, more: Str = "") -> Text { "\{\"deal\":{main_deal}{more}}" }
-
-// Adds a draft to next week's flyer, and returns its id.
-fn draft(clerk: TestClient, main_deal: Str, more: Str = "") -> Text {
-  clerk.post("{next_week}/drafts", draft_form(main_deal, more)).text_at("id")
-}
-
 test "clerks write, rewrite and discard drafts" with scenarios {
   with_server(() => {
     clerk = hire(log_in("mary"), "carl")
@@ -309,19 +243,6 @@ test "a draft needs an open week with room, dates in that week, and known goods"
     expect clerk.post("{next_week}/drafts", draft_form(flour)).status() == 409
   })
 }
-
-// Sums up a list of sale days, as in "8 Flour/5, 9 Flour" for a limit of 5 on the 8th.
-fn days_at(reply: Reply, path: Str) -> Text {
-  days = json.try_decode<List<flyer.SaleDay>>(reply.json_at(path)) else panic("those aren't days")
-  days
-    .map(sale => {
-      limit = if sale.daily_limit is some(deals) { "/{deals}" } else { "" }
-      "{sale.date.day} {sale.title}{limit}"
-    })
-    .join(", ")
-}
-
-const to_wednesday = `,"ends":"2027-03-10"`
 
 test "the plan proposes limits and later starts, and holds what can't be covered" with scenarios {
   with_server(() => {
@@ -366,18 +287,6 @@ fn await_flour(clerk: TestClient) -> Text {
   _ = draft(clerk, deal("Flour", ["flour"], 20))
   expect_flight(clerk, 5, "flour", 70)
 }
-
-fn units_in_store(clerk: TestClient, sku: Str) -> Int {
-  product = clerk.get("/products/{sku}")
-  List.filled_by(product.int_at("lots.size"), at => product.int_at("lots.{at}.units")).sum()
-}
-
-// The same sale on each of these days of March, as `days_at` puts it.
-fn days_of(sale: Str, first: Int, last: Int) -> Text {
-  List.filled_by(last - first + 1, at => "{first + at} {sale}").join(", ")
-}
-
-fn flour_days(first: Int, last: Int, limit: Int) -> Text { days_of("Flour/{limit}", first, last) }
 
 test "cargo can't be counted until its flight is marked as landed" with scenarios {
   with_server(() => {
@@ -465,24 +374,6 @@ test "when one clerk counts cargo as another lands it, the books have it once" w
     expect units_in_store(clerk, "flour") == 70
   })
 }
-
-fn approval(manager: TestClient) -> Text {
-  json.object().put("plan", manager.get("{next_week}/plan").text_at("plan")).finish()
-}
-
-fn publish(manager: TestClient) {
-  expect manager.post("{next_week}/publish", approval(manager)).status() == 200
-}
-
-// Drafts a deal for any week, and publishes it.
-fn publish_in(manager: TestClient, week: Str, main_deal: Str, more: Str = "") {
-  expect manager.post("{week}/drafts", draft_form(main_deal, more)).status() == 201
-  plan = json.object().put("plan", manager.get("{week}/plan").text_at("plan"))
-  expect manager.post("{week}/publish", plan.finish()).status() == 200
-}
-
-// The days of one offer, as a shopper sees them.
-fn on_flyer(at: Int) -> Text { days_at(anonymous().get(next_week), "offers.{at}.days") }
 
 test "the manager publishes what's covered, and the rest stays a draft" with scenarios {
   with_server(() => {
@@ -687,18 +578,6 @@ test "an offer's sales come off the shelf, even on days when the server is down"
     start([])
     expect manager.get("/products/rice").int_at("lots.0.units") == 100 - 10 - 30
   })
-}
-
-fn notice(at: Int) -> Text { anonymous().get(next_week).text_at("notices.{at}.text") }
-
-// Publishes ten bags of flour a day through next week, all to come on Sunday the 7th's flight.
-// Returns the flight's path.
-fn publish_flour(manager: TestClient, more: Str = "") -> Text {
-  stock(manager, "flour", 5, reserve: 5)
-  flight = expect_flight(manager, 7, "flour", 70)
-  _ = draft(manager, deal("Flour", ["flour"], 10), more)
-  publish(manager)
-  flight
 }
 
 test "a delayed flight gives an offer a later start, and shoppers a notice" with scenarios {
@@ -1082,57 +961,6 @@ test "whatever the clock has done, what shoppers are told on a day stands on the
   })
 }
 
-// Waits until this long after the midnight that begins a day of March.
-fn wait_until(day_of_month: Int, time_of_day: Duration) {
-  midnight = time.parse("{march(day_of_month)}T00:00:00-05:00") else panic("that's a time")
-  wait(midnight + time_of_day - Clock.now() + 1ms)  // A wait may end up to 1 ms short.
-}
-
-// A clerk, and the offer whose deals they report.
-data Till { clerk: TestClient, offer: Text }
-
-// Publishes ten bags of flour a day through next week. On the morning of Monday the 8th, flour is
-// counted at 120.
-fn open_till(more: Str = "", time_of_day: Duration = 14h, reserve: Int = 5) -> Till {
-  manager = log_in("mary")
-  stock(manager, "flour", 200, usual: 2, reserve)
-  offer = draft(manager, deal("Flour", ["flour"], 10), more)
-  publish(manager)
-  wait_until(8, 8h)
-  recount(manager, "flour", 120)
-  wait_until(8, time_of_day)
-  Till { clerk: hire(manager, "carl"), offer }
-}
-
-const final = `,"final":true`
-
-// These return a report's field, after a comma.
-fn flour_line(units: Int) -> Text { ",\"products\":{cargo_of("flour", units)}" }
-
-fn Till.deals_line(self, deals: Int) -> Text {
-  ",\"offers\":[{json.object().put("id", @offer).put("deals", deals).finish()}]"
-}
-
-fn Till.send(self, fields: Str, on: Int = 8) -> Reply {
-  @clerk.post("/sales", "\{\"date\":\"{march(on)}\"{fields}}")
-}
-
-fn Till.report(self, units: Int?, deals: Int?, more: Str = "") {
-  fields = (units.map(total => flour_line(total)) else "")
-    + (deals.map(total => @deals_line(total)) else "")
-  expect @send(fields + more).status() == 200
-}
-
-// The flour that's in the store, and what tomorrow is projected to open with.
-fn Till.flour(self) -> (Int, Int) {
-  (units_in_store(@clerk, "flour"), openings(@clerk, "flour")[0])
-}
-
-fn notice_count(at: Int = 0) -> Int {
-  id = anonymous().get(next_week).text_at("offers.{at}.id")
-  anonymous().get("{next_week}/offers/{id}/notices").int_at("notices.size")
-}
-
 test "reported sales come off once, and each day starts with no lines" with scenarios {
   with_server(() => {
     till = open_till()
@@ -1265,15 +1093,6 @@ test "deals take the goods that the day opened with, even once the offer is with
     refusal = till.send(till.deals_line(1), on: 9)
     expect refusal.status() == 409 and refusal.text_at("error") == "not_on_sale"
   })
-}
-
-// Returns whether the flyer says anything of selling out, which only `today` may.
-fn is_sold_out() -> Bool {
-  shown = anonymous().get("/flyer")
-  expect shown.body == anonymous().get(next_week).body
-  if not shown.contains("sold_out") { return false }
-  expect shown.json_at("offers.0.today.sold_out") == "true" and shown.body.count("sold_out") == 1
-  true
 }
 
 test "an offer is sold out while today's deals reach its limit, with no notice" with scenarios {
@@ -1513,8 +1332,6 @@ fn publish_wrong_price(manager: TestClient, more: Str = "") -> Text {
 }
 
 const right_price = `{"price":24.99}`
-const cheaper_rice = `{"substitute_price":12.50}`
-const or_rice = ",\"substitute\":{deal("Rice", ["rice"], 5).replace("9.50", "15.00")}"
 
 // Sums up the first offer's prices, as in "2.00: 3 at 1.00, 4 at 2.00" for its own and its days'.
 fn prices_on_flyer() -> Text {
@@ -1712,23 +1529,6 @@ test "whatever fails, a price and its notice are saved together" with scenarios 
   })
 }
 
-// On Friday the 5th, counts these products, which have no usual sales or reserve. Returns the
-// manager.
-fn open_store(counts: [(Str, Int)]) -> TestClient {
-  wait_until(5, 9h)
-  manager = log_in("mary")
-  for (sku, units) in counts { stock(manager, sku, units) }
-  manager
-}
-
-// A draft's field for a substitute of one product, after a comma.
-fn or_else(title: Str) -> Text { ",\"substitute\":{deal(title, [title.lower_ascii()], 10)}" }
-
-// Publishes a deal for next week, with an extra demand of 10.
-fn publish_deal(manager: TestClient, title: Str, skus: [Str], more: Str = "") {
-  publish_in(manager, next_week, deal(title, skus, 10), more)
-}
-
 test "a shortage of the substitute's goods leaves the deal alone" with scenarios {
   (lots, left) = each(
     (`[{"units":200,"expires":"2027-03-12"}]`, days_of("Rice", 8, 12)),
@@ -1788,13 +1588,6 @@ test "a new draft can't take what a substitute on the flyer holds" with scenario
     _ = draft(manager, deal("Pilaf", ["rice"], 10))
     expect manager.get("{next_week}/plan").text_at("proposals.0.verdict") == "held"
   })
-}
-
-// Publishes ten bags of flour a day from just enough, with plenty of rice to stand in.
-fn publish_flour_or_rice() -> TestClient {
-  manager = open_store([("flour", 70), ("rice", 200)])
-  publish_deal(manager, "Flour", ["flour"], or_else("Rice"))
-  manager
 }
 
 test "one cut after another gives up days, and leaves the limit at half the demand" with scenarios {

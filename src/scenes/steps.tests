@@ -1,0 +1,221 @@
+// The steps that the scenes share: what staff do, and what shoppers see.
+import json
+import time
+import server/scenarios { Reply, TestClient, anonymous, as_user, wait }
+import ../flyer
+
+pub fn log_in(name: Str) -> TestClient {
+  as_user(name)
+    .with_login(anonymous().post("/login", "name={name}&password={name}+password", :form))
+}
+
+pub fn hire(manager: TestClient, name: Str) -> TestClient {
+  form = json.object().put("name", name).put("password", "{name} password").finish()
+  expect manager.post("/clerks", form).status() == 201
+  log_in(name)
+}
+
+// Dates in these tests are days of March 2027.
+pub fn march(day_of_month: Int) -> Text { "2027-03-{day_of_month.zero_pad(2)}" }
+
+// Waits until this long after the midnight that begins a day of March.
+pub fn wait_until(day_of_month: Int, time_of_day: Duration) {
+  midnight = time.parse("{march(day_of_month)}T00:00:00-05:00") else panic("that's a time")
+  wait(midnight + time_of_day - Clock.now() + 1ms)  // A wait may end up to 1 ms short.
+}
+
+// Adds a product that sells `usual` a day, and has `units` on the shelf that never expire.
+pub fn stock(clerk: TestClient, sku: Str, units: Int, usual: Int = 0, reserve: Int = 0) {
+  product =
+    json.object().put("name", sku).put("usual_sales", List.filled(7, usual)).put("reserve", reserve)
+  expect clerk.put("/products/{sku}", product.finish()).status() == 200
+  recount(clerk, sku, units)
+}
+
+pub const after_closing = `,"after_closing":true`
+pub const without_cargo = `,"without_cargo":true`
+
+// `more` has any other fields, each after a comma.
+pub fn send_count(clerk: TestClient, sku: Str, units: Int, more: Str = "") -> Reply {
+  clerk.put("/products/{sku}/stock", "\{\"lots\":[\{\"units\":{units}}]{more}}")
+}
+
+pub fn recount(clerk: TestClient, sku: Str, units: Int, more: Str = "") {
+  expect send_count(clerk, sku, units, more).status() == 200
+}
+
+// On Friday the 5th, counts these products, which have no usual sales or reserve. Returns the
+// manager.
+pub fn open_store(counts: [(Str, Int)]) -> TestClient {
+  wait_until(5, 9h)
+  manager = log_in("mary")
+  for (sku, units) in counts { stock(manager, sku, units) }
+  manager
+}
+
+pub fn units_in_store(clerk: TestClient, sku: Str) -> Int {
+  product = clerk.get("/products/{sku}")
+  List.filled_by(product.int_at("lots.size"), at => product.int_at("lots.{at}.units")).sum()
+}
+
+// The projected stock on each of the next five mornings.
+pub fn openings(clerk: TestClient, sku: Str) -> List<Int> {
+  projection = clerk.get("/products/{sku}/projection")
+  List.filled_by(5, at => projection.int_at("days.{at}.opening"))
+}
+
+pub fn cargo_of(sku: Str, units: Int) -> Text { "[\{\"sku\":\"{sku}\",\"units\":{units}}]" }
+
+pub fn flight_form(due: Int, cargo: Str) -> Text {
+  "\{\"name\":\"Freighter\",\"due\":\"{march(due)}\",\"cargo\":{cargo}}"
+}
+
+// Returns the new flight's path.
+pub fn expect_flight(clerk: TestClient, due: Int, sku: Str, units: Int) -> Text {
+  "/flights/{clerk.post("/flights", flight_form(due, cargo_of(sku, units))).text_at("id")}"
+}
+
+pub fn move_flight(clerk: TestClient, flight: Str, due: Int) {
+  expect clerk.patch(flight, json.object().put("due", march(due)).finish()).status() == 200
+}
+
+// The flyer for Monday the 8th to Sunday the 14th.
+pub const next_week = "/flyers/2027-03-08"
+
+// A deal with one unit of each product.
+pub fn deal(title: Str, skus: [Str], extra_demand: Int) -> Text {
+  goods = skus.map(sku => json.object().put("sku", sku).put("units", 1).finish()).join(",")
+  "\{\"title\":\"{title}\",\"price\":9.50,\"goods\":[{goods}],\"extra_demand\":{extra_demand}}"
+}
+
+// `more` has any other fields, each after a comma.
+pub fn draft_form(main_deal: Str, more: Str = "") -> Text { "\{\"deal\":{main_deal}{more}}" }
+
+pub const to_wednesday = `,"ends":"2027-03-10"`
+pub const or_rice = ",\"substitute\":{deal("Rice", ["rice"], 5).replace("9.50", "15.00")}"
+
+// A draft's field for a substitute of one product, after a comma.
+pub fn or_else(title: Str) -> Text { ",\"substitute\":{deal(title, [title.lower_ascii()], 10)}" }
+
+// Adds a draft to next week's flyer, and returns its id.
+pub fn draft(clerk: TestClient, main_deal: Str, more: Str = "") -> Text {
+  clerk.post("{next_week}/drafts", draft_form(main_deal, more)).text_at("id")
+}
+
+pub fn approval(manager: TestClient) -> Text {
+  json.object().put("plan", manager.get("{next_week}/plan").text_at("plan")).finish()
+}
+
+pub fn publish(manager: TestClient) {
+  expect manager.post("{next_week}/publish", approval(manager)).status() == 200
+}
+
+// Drafts a deal for any week, and publishes it.
+pub fn publish_in(manager: TestClient, week: Str, main_deal: Str, more: Str = "") {
+  expect manager.post("{week}/drafts", draft_form(main_deal, more)).status() == 201
+  plan = json.object().put("plan", manager.get("{week}/plan").text_at("plan"))
+  expect manager.post("{week}/publish", plan.finish()).status() == 200
+}
+
+// Publishes a deal for next week, with an extra demand of 10.
+pub fn publish_deal(manager: TestClient, title: Str, skus: [Str], more: Str = "") {
+  publish_in(manager, next_week, deal(title, skus, 10), more)
+}
+
+// Publishes ten bags of flour a day through next week, all to come on Sunday the 7th's flight.
+// Returns the flight's path.
+pub fn publish_flour(manager: TestClient, more: Str = "") -> Text {
+  stock(manager, "flour", 5, reserve: 5)
+  flight = expect_flight(manager, 7, "flour", 70)
+  _ = draft(manager, deal("Flour", ["flour"], 10), more)
+  publish(manager)
+  flight
+}
+
+// Publishes ten bags of flour a day from just enough, with plenty of rice to stand in.
+pub fn publish_flour_or_rice() -> TestClient {
+  manager = open_store([("flour", 70), ("rice", 200)])
+  publish_deal(manager, "Flour", ["flour"], or_else("Rice"))
+  manager
+}
+
+// Sums up a list of sale days, as in "8 Flour/5, 9 Flour" for a limit of 5 on the 8th.
+pub fn days_at(reply: Reply, path: Str) -> Text {
+  days = json.try_decode<List<flyer.SaleDay>>(reply.json_at(path)) else panic("those aren't days")
+  days
+    .map(sale => {
+      limit = if sale.daily_limit is some(deals) { "/{deals}" } else { "" }
+      "{sale.date.day} {sale.title}{limit}"
+    })
+    .join(", ")
+}
+
+// The same sale on each of these days of March, as `days_at` puts it.
+pub fn days_of(sale: Str, first: Int, last: Int) -> Text {
+  List.filled_by(last - first + 1, at => "{first + at} {sale}").join(", ")
+}
+
+pub fn flour_days(first: Int, last: Int, limit: Int) -> Text {
+  days_of("Flour/{limit}", first, last)
+}
+
+// The days of one offer, as a shopper sees them.
+pub fn on_flyer(at: Int) -> Text { days_at(anonymous().get(next_week), "offers.{at}.days") }
+
+pub fn notice(at: Int) -> Text { anonymous().get(next_week).text_at("notices.{at}.text") }
+
+pub fn notice_count(at: Int = 0) -> Int {
+  id = anonymous().get(next_week).text_at("offers.{at}.id")
+  anonymous().get("{next_week}/offers/{id}/notices").int_at("notices.size")
+}
+
+// A clerk, and the offer whose deals they report.
+pub data Till { clerk: TestClient, offer: Text }
+
+// Publishes ten bags of flour a day through next week. On the morning of Monday the 8th, flour is
+// counted at 120.
+pub fn open_till(more: Str = "", time_of_day: Duration = 14h, reserve: Int = 5) -> Till {
+  manager = log_in("mary")
+  stock(manager, "flour", 200, usual: 2, reserve)
+  offer = draft(manager, deal("Flour", ["flour"], 10), more)
+  publish(manager)
+  wait_until(8, 8h)
+  recount(manager, "flour", 120)
+  wait_until(8, time_of_day)
+  Till { clerk: hire(manager, "carl"), offer }
+}
+
+pub const final = `,"final":true`
+
+// These return a report's field, after a comma.
+pub fn flour_line(units: Int) -> Text { ",\"products\":{cargo_of("flour", units)}" }
+
+pub fn Till.deals_line(self, deals: Int) -> Text {
+  ",\"offers\":[{json.object().put("id", @offer).put("deals", deals).finish()}]"
+}
+
+pub fn Till.send(self, fields: Str, on: Int = 8) -> Reply {
+  @clerk.post("/sales", "\{\"date\":\"{march(on)}\"{fields}}")
+}
+
+pub fn Till.report(self, units: Int?, deals: Int?, more: Str = "") {
+  fields = (units.map(total => flour_line(total)) else "")
+    + (deals.map(total => @deals_line(total)) else "")
+  expect @send(fields + more).status() == 200
+}
+
+// The flour that's in the store, and what tomorrow is projected to open with.
+pub fn Till.flour(self) -> (Int, Int) {
+  (units_in_store(@clerk, "flour"), openings(@clerk, "flour")[0])
+}
+
+// Returns whether the flyer says anything of selling out, which only `today` may.
+pub fn is_sold_out() -> Bool {
+  shown = anonymous().get("/flyer")
+  expect shown.body == anonymous().get(next_week).body
+  if not shown.contains("sold_out") { return false }
+  expect shown.json_at("offers.0.today.sold_out") == "true" and shown.body.count("sold_out") == 1
+  true
+}
+
+pub const cheaper_rice = `{"substitute_price":12.50}`
