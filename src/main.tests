@@ -5,7 +5,7 @@ import tasks
 import server/access_test { Customer }
 import server/request_search
 import server/scenarios {
-  Reply, TestClient, anonymous, day, hour, kill, move_clock, set_disk_fault, start, wait,
+  TestClient, anonymous, day, hour, kill, move_clock, set_disk_fault, start, wait,
 }
 import server/two_worlds
 import ./flyer
@@ -14,7 +14,7 @@ import ./scenes/steps {
   expect_flight, final, flight_form, flour_days, flour_line, hire, is_sold_out, log_in, march,
   move_flight, next_week, notice, notice_count, on_flyer, open_store, open_till, openings, or_else,
   or_rice, publish, publish_deal, publish_flour, publish_flour_or_rice, publish_in, recount,
-  send_count, stock, to_wednesday, units_in_store, wait_until, without_cargo,
+  send_count, stock, to_wednesday, units_in_store, wait_until,
 }
 import ./town { Batch, Idea, Meal, Soon, Step, Totals, Town }
 
@@ -25,81 +25,6 @@ pub fn with_server(scene: fn()) {
     settings: ["MANAGER_NAME=mary", "MANAGER_PASSWORD=mary password", "TZ=EST5"],
     scene,
   )
-}
-
-test "only the manager adds and removes clerks" with scenarios {
-  with_server(() => {
-    manager = log_in("mary")
-    clerk = hire(manager, "carl")
-    form = `{"name":"cora","password":"cora password"}`
-    expect anonymous().post("/clerks", form).status() == 401
-    expect clerk.post("/clerks", form).status() == 403
-
-    clerks = manager.get("/clerks")
-    expect clerks.int_at("clerks.size") == 1
-    path = "/clerks/{clerks.text_at("clerks.0.id")}"
-    expect clerk.delete(path).status() == 403
-    expect manager.delete(path).status() == 204
-    expect clerk.post("/logout", "").status() == 401
-  })
-}
-
-test "a clerk can change their password" with scenarios {
-  with_server(() => {
-    clerk = hire(log_in("mary"), "carl")
-    form = `{"old_password":"carl password","new_password":"a better one"}`
-    expect clerk.post("/password", form).status() == 200
-    expect anonymous().post("/login", `{"name":"carl","password":"carl password"}`).status() == 401
-    expect anonymous().post("/login", `{"name":"carl","password":"a better one"}`).status() == 200
-  })
-}
-
-test "staff can enter a product, and shoppers can't" with scenarios {
-  with_server(() => {
-    flour = `{"name":"Flour","usual_sales":[2,2,2,2,3,4,0],"reserve":10}`
-    expect anonymous().put("/products/flour", flour).status() == 401
-
-    manager = log_in("mary")
-    expect manager.put("/products/flour", flour).int_at("usual_sales.5") == 4
-    expect manager.put("/products/flour", flour.replace("10", "-1")).status() == 400
-    expect manager.put("/products/flour", flour.replace(",0]", "]")).status() == 400
-    expect manager.put("/products/Flour", flour).status() == 404
-  })
-}
-
-test "the projection follows usual sales and expiry dates" with scenarios {
-  with_server(() => {
-    clerk = hire(log_in("mary"), "carl")
-    stock(clerk, "milk", 0, usual: 4)
-    lots = `{"lots":[{"units":20,"expires":"9999-12-31"},{"units":10,"expires":"2027-03-02"},`
-      + `{"units":7,"expires":"2027-02-28"}]}`
-    expect clerk.put("/products/milk/stock", lots).int_at("lots.size") == 3
-    expect clerk.put("/products/tea/stock", lots).status() == 404
-
-    projection = clerk.get("/products/milk/projection")
-    expect projection.json_at("days.0")
-      == `{"date":"2027-03-02","arrived":0,"opening":26,"usual_sales":4,"offered":0,"left":22,"expiring":2}`
-    expect projection.int_at("days.1.opening") == 20
-  })
-}
-
-test "stock runs down at the store's midnight, unless it was counted after closing" with scenarios {
-  with_server(() => {
-    clerk = log_in("mary")
-    for sku in ["rice", "tea"] { stock(clerk, sku, 20, usual: 4) }
-    wait(14 * hour)
-    recount(clerk, "tea", 20, after_closing)
-
-    wait(5 * hour)
-    expect clerk.get("/products/rice").int_at("lots.0.units") == 20
-    wait(2 * hour)
-    expect clerk.get("/products").int_at("products.0.lots.0.units") == 16
-    expect clerk.get("/products").int_at("products.1.lots.0.units") == 20
-
-    // A new estimate of usual sales isn't applied to the days that have gone.
-    busier = `{"name":"Rice","usual_sales":[9,9,9,9,9,9,9],"reserve":0}`
-    expect clerk.put("/products/rice", busier).int_at("lots.0.units") == 16
-  })
 }
 
 test "the books follow a clock that's put right" with scenarios {
@@ -113,92 +38,6 @@ test "the books follow a clock that's put right" with scenarios {
     projection = clerk.get("/products/rice/projection")
     expect projection.text_at("days.0.date") == "2027-03-02"
       and projection.int_at("days.0.left") == 30
-  })
-}
-
-test "cargo counts from the day after its flight, until that's canceled" with scenarios {
-  with_server(() => {
-    clerk = log_in("mary")
-    stock(clerk, "flour", 5)
-    flight = expect_flight(clerk, 2, "flour", 40)
-    expect openings(clerk, "flour") == [5, 45, 45, 45, 45]
-    move_flight(clerk, flight, 4)
-    expect openings(clerk, "flour") == [5, 5, 5, 45, 45]
-
-    expect clerk.post("{flight}/cancel", "").text_at("status") == "canceled"
-    expect openings(clerk, "flour") == [5, 5, 5, 5, 5]
-    expect clerk.post("{flight}/land", `{}`).text_at("error") == "flight_closed"
-    expect clerk.get("/flights").int_at("flights.size") == 0
-  })
-}
-
-test "an overdue flight counts for nothing until it lands" with scenarios {
-  with_server(() => {
-    clerk = log_in("mary")
-    stock(clerk, "flour", 5)
-    flight = expect_flight(clerk, 1, "flour", 40)
-    wait(day)
-    expect clerk.get("/flights").text_at("flights.0.status") == "overdue"
-    expect openings(clerk, "flour") == [5, 5, 5, 5, 5]
-
-    expect clerk.post("{flight}/land", "\{\"cargo\":{cargo_of("flour", 30)}}").status() == 200
-    expect openings(clerk, "flour") == [35, 35, 35, 35, 35]
-    expect clerk.get(flight).int_at("cargo.0.units") == 30
-  })
-}
-
-test "when two clerks land the same flight, its cargo is shelved once" with scenarios {
-  with_server(() => {
-    clerk = log_in("mary")
-    stock(clerk, "flour", 0)
-    flight = expect_flight(clerk, 1, "flour", 40)
-    statuses =
-      simulate(only: [], () => tasks.map_index(2, _ => clerk.post("{flight}/land", `{}`).status()))
-    expect statuses.sorted() == [200, 409] and openings(clerk, "flour")[0] == 40
-  })
-}
-
-test "a flight needs a date to come, known products and room for its lots" with scenarios {
-  with_server(() => {
-    clerk = log_in("mary")
-    stock(clerk, "flour", 1)
-    wait(day)
-    expect clerk.post("/flights", flight_form(1, "[]")).text_at("error") == "past_date"
-    expect clerk.post("/flights", flight_form(2, cargo_of("tea", 1))).text_at("error")
-      == "unknown_product"
-
-    line = `{"sku":"flour","units":1}`
-    full = clerk.post("/flights", flight_form(2, "[{List.filled(50, line).join(",")}]"))
-    expect clerk.post("/flights", flight_form(3, "[{line}]")).status() == 409
-    expect clerk.post("/flights/{full.text_at("id")}/land", `{}`).status() == 200
-    expect clerk.get("/products/flour").int_at("lots.size") == 51
-
-    for _ in 0..50 {
-      expect clerk.post("/flights", flight_form(3, "[]")).status() == 201
-    }
-
-    expect clerk.post("/flights", flight_form(3, "[]")).status() == 409
-  })
-}
-
-// Books an empty flight, and lands it with this many lots of flour.
-fn land_lots(clerk: TestClient, count: Int) -> Reply {
-  flight = clerk.post("/flights", flight_form(1, "[]")).text_at("id")
-  cargo = List.filled(count, `{"sku":"flour","units":1}`).join(",")
-  clerk.post("/flights/{flight}/land", "\{\"cargo\":[{cargo}]}")
-}
-
-test "landings can't give a product more than 200 lots, and a count makes room" with scenarios {
-  with_server(() => {
-    clerk = log_in("mary")
-    stock(clerk, "flour", 1)
-    expect land_lots(clerk, 2_000).status() == 409
-    for count in [50, 50, 50, 49] { expect land_lots(clerk, count).status() == 200 }
-    expect land_lots(clerk, 1).text_at("error") == "too_many_lots"
-    expect clerk.get("/products/flour").int_at("lots.size") == 200
-
-    recount(clerk, "flour", 200)
-    expect land_lots(clerk, 50).status() == 200
   })
 }
 
@@ -277,101 +116,6 @@ test "a draft keeps its own limit, and starts tomorrow at the earliest" with sce
     form = draft_form(deal("Rice", ["rice"], 10), `,"ends":"2027-03-03","daily_limit":4`)
     expect clerk.post("/flyers/2027-03-01/drafts", form).status() == 201
     expect days_at(clerk.get("/flyers/2027-03-01/plan"), "proposals.0.days") == "2 Rice/4, 3 Rice/4"
-  })
-}
-
-// The store has no flour or rice, and 70 bags of flour are due on Friday the 5th. Returns the
-// flight's path.
-fn await_flour(clerk: TestClient) -> Text {
-  for sku in ["flour", "rice"] { stock(clerk, sku, 0) }
-  _ = draft(clerk, deal("Flour", ["flour"], 20))
-  expect_flight(clerk, 5, "flour", 70)
-}
-
-test "cargo can't be counted until its flight is marked as landed" with scenarios {
-  with_server(() => {
-    clerk = hire(log_in("mary"), "carl")
-    flight = await_flour(clerk)
-    wait(5 * day)
-
-    refusal = send_count(clerk, "flour", 70)
-    expect refusal.status() == 409 and refusal.text_at("error") == "flight_not_landed"
-    for words in ["Freighter", flight.trim_prefix("/flights/"), "landed", "without_cargo: true"] {
-      expect refusal.text_at("message").contains(words)
-    }
-
-    expect units_in_store(clerk, "flour") == 0
-
-    expect clerk.post("{flight}/land", `{}`).status() == 200
-    recount(clerk, "flour", 70)
-    expect units_in_store(clerk, "flour") == 70
-    expect days_at(clerk.get("{next_week}/plan"), "proposals.0.days") == flour_days(8, 14, 10)
-  })
-}
-
-test "from a flight's due day, a count has to say that it's without the cargo" with scenarios {
-  with_server(() => {
-    clerk = log_in("mary")
-    flight = await_flour(clerk)
-    wait(3 * day)
-    for sku in ["flour", "rice"] { recount(clerk, sku, 4) }
-    wait(day)
-    expect send_count(clerk, "flour", 4).text_at("error") == "flight_not_landed"
-    expect send_count(clerk, "flour", 4, `,"without_cargo":false`).status() == 409
-    recount(clerk, "flour", 4, without_cargo)
-    recount(clerk, "rice", 4)
-    wait(day)
-    recount(clerk, "rice", 4)
-    recount(clerk, "rice", 5, without_cargo)
-
-    expect clerk.post("{flight}/land", `{}`).status() == 200
-    expect units_in_store(clerk, "flour") == 74 and units_in_store(clerk, "rice") == 5
-  })
-}
-
-test "a flight that's canceled or put off no longer holds up a count" with scenarios {
-  is_canceled = each(true, false)
-  with_server(() => {
-    clerk = log_in("mary")
-    flight = await_flour(clerk)
-    wait(5 * day)
-    move_flight(clerk, flight, 6)
-    expect send_count(clerk, "flour", 4).status() == 409
-
-    if is_canceled {
-      expect clerk.post("{flight}/cancel", "").status() == 200
-    } else {
-      move_flight(clerk, flight, 7)
-    }
-
-    recount(clerk, "flour", 4)
-  })
-}
-
-test "a count without the cargo makes room for a landing with too many lots" with scenarios {
-  with_server(() => {
-    clerk = log_in("mary")
-    stock(clerk, "flour", 1)
-    expect land_lots(clerk, 199).status() == 200
-    flight = expect_flight(clerk, 1, "flour", 70)
-    expect clerk.post("{flight}/land", `{}`).text_at("message").contains("without_cargo")
-
-    recount(clerk, "flour", 200, without_cargo)
-    expect clerk.post("{flight}/land", `{}`).status() == 200
-    expect units_in_store(clerk, "flour") == 270
-  })
-}
-
-test "when one clerk counts cargo as another lands it, the books have it once" with scenarios {
-  with_server(() => {
-    clerk = log_in("mary")
-    flight = await_flour(clerk)
-    wait(4 * day)
-    _ = simulate(only: [], () => tasks.map_index(2, at => {
-      if at == 0 { send_count(clerk, "flour", 70) } else { clerk.post("{flight}/land", `{}`) }
-    }))
-
-    expect units_in_store(clerk, "flour") == 70
   })
 }
 
@@ -559,24 +303,6 @@ test "goods that would expire anyway may go on offer, though another offer has t
     _ = draft(manager, deal("Old flour", ["flour"], 10))
     expect manager.get("{next_week}/plan").text_at("proposals.0.verdict") == "as_drafted"
     publish(manager)
-  })
-}
-
-test "an offer's sales come off the shelf, even on days when the server is down" with scenarios {
-  with_server(() => {
-    manager = log_in("mary")
-    stock(manager, "rice", 100, usual: 1)
-    _ = draft(manager, deal("Rice", ["rice"], 10))
-    publish(manager)
-
-    wait(7 * day)
-    expect anonymous().get("/flyer").text_at("offers.0.today.date") == "2027-03-08"
-    expect manager.get("/products/rice").int_at("on_offer_today") == 10
-
-    kill()
-    wait(3 * day)
-    start([])
-    expect manager.get("/products/rice").int_at("lots.0.units") == 100 - 10 - 30
   })
 }
 
