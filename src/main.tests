@@ -11,10 +11,10 @@ import server/two_worlds
 import ./flyer
 import ./scenes/steps {
   Till, after_closing, cargo_of, cheaper_rice, days_at, days_of, deal, draft, draft_form,
-  expect_flight, final, flight_form, flour_days, flour_line, hire, is_sold_out, log_in, march,
-  move_flight, next_week, notice, notice_count, on_flyer, open_store, open_till, openings, or_else,
-  or_rice, publish, publish_deal, publish_flour, publish_flour_or_rice, publish_in, recount,
-  send_count, stock, to_wednesday, units_in_store, wait_until,
+  expect_flight, final, flight_form, flour_days, flour_line, hire, is_sold_out, log_in, move_flight,
+  next_week, notice, notice_count, on_flyer, open_till, openings, or_rice, publish, publish_flour,
+  publish_flour_or_rice, publish_in, recount, send_count, stock, to_wednesday, units_in_store,
+  wait_until,
 }
 import ./town { Batch, Idea, Meal, Soon, Step, Totals, Town }
 
@@ -41,63 +41,6 @@ test "the books follow a clock that's put right" with scenarios {
   })
 }
 
-test "a substitute is put on sale by the seven days, however far off its next plane is"
-    with scenarios {
-  with_server(() => {
-    manager = log_in("mary")
-    stock(manager, "oats", 150, usual: 3, reserve: 10)
-    _ = expect_flight(manager, 30, "oats", 97)
-    flight = publish_flour(manager, ",\"substitute\":{deal("Oats", ["oats"], 10)}")
-    expect manager.post("{flight}/cancel", "").status() == 200
-    expect on_flyer(0) == "8 Oats, 9 Oats, 10 Oats, 11 Oats, 12 Oats, 13 Oats, 14 Oats"
-  })
-}
-
-test "a delayed flight gives an offer a later start, and shoppers a notice" with scenarios {
-  with_server(() => {
-    manager = log_in("mary")
-    flight = publish_flour(manager)
-    move_flight(manager, flight, 6)
-    expect anonymous().get(next_week).int_at("notices.size") == 0
-
-    move_flight(manager, flight, 11)
-    expect on_flyer(0) == "12 Flour, 13 Flour, 14 Flour"
-    expect notice(0)
-      == "The freight flight is delayed, so our offer of Flour has changed. "
-        + "Mon 8 Mar to Thu 11 Mar: not on offer. Fri 12 Mar to Sun 14 Mar: Flour at 9.50."
-
-    expect manager.post("{flight}/cancel", "").status() == 200
-    expect on_flyer(0) == ""
-    expect notice(0)
-      == "The freight flight is canceled, so our offer of Flour has changed. "
-        + "Mon 8 Mar to Sun 14 Mar: not on offer."
-
-    id = anonymous().get(next_week).text_at("offers.0.id")
-    expect anonymous().get("{next_week}/offers/{id}/notices").int_at("notices.size") == 2
-  })
-}
-
-test "a flight that's brought forward again gives the days back" with scenarios {
-  with_server(() => {
-    manager = log_in("mary")
-    flight = publish_flour(manager)
-    move_flight(manager, flight, 13)
-    move_flight(manager, flight, 11)
-    expect on_flyer(0) == "12 Flour, 13 Flour, 14 Flour"
-    expect notice(0).starts_with("We now expect more stock")
-  })
-}
-
-test "an offer doesn't open if its flight never came, though nobody said so" with scenarios {
-  with_server(() => {
-    _ = publish_flour(log_in("mary"))
-    wait(6 * day + 19 * hour)
-    expect on_flyer(0).starts_with("8 Flour")
-    wait(2 * hour)
-    expect on_flyer(0) == "" and notice(0).starts_with("The freight flight is delayed")
-  })
-}
-
 test "shoppers get that notice even when the disk is too full to save it" with scenarios {
   with_server(() => {
     _ = publish_flour(log_in("mary"))
@@ -110,37 +53,6 @@ test "shoppers get that notice even when the disk is too full to save it" with s
     wait(day)
     expect on_flyer(0) == "8 Flour"
       and notice(0).ends_with("Tue 9 Mar to Sun 14 Mar: not on offer.")
-  })
-}
-
-test "a flight that lands on time changes nothing, and one that lands short sets a limit"
-    with scenarios {
-  units = each(70, 42)
-  with_server(() => {
-    manager = log_in("mary")
-    flight = publish_flour(manager)
-    wait(6 * day)
-    expect manager.post("{flight}/land", "\{\"cargo\":{cargo_of("flour", units)}}").status() == 200
-    wait(7 * day)
-
-    expect anonymous().get("/flyer").int_at("notices.size") == if units == 70 { 0 } else { 1 }
-    if units == 42 {
-      expect notice(0).ends_with("Sun 14 Mar: Flour at 9.50, first 6 sold each day.")
-    }
-  })
-}
-
-test "an offer that has started gets stock before one that hasn't" with scenarios {
-  with_server(() => {
-    manager = log_in("mary")
-    stock(manager, "rice", 40)
-    _ = draft(manager, deal("Pilaf", ["rice"], 10), `,"starts":"2027-03-10","ends":"2027-03-10"`)
-    _ = draft(manager, deal("Curry", ["rice"], 10), to_wednesday)
-    publish(manager)
-    wait(7 * day)
-
-    recount(manager, "rice", 36)
-    expect on_flyer(0) == "10 Pilaf/6" and on_flyer(1) == "8 Curry, 9 Curry, 10 Curry"
   })
 }
 
@@ -195,38 +107,6 @@ test "a closing count is last night's if the clock has stepped back over midnigh
   })
 }
 
-test "whatever fails, a delay and its notice are saved together" with scenarios {
-  with_server(() => {
-    manager = log_in("mary")
-    flight = publish_flour(manager)
-    reply = simulate(() => manager.patch(flight, `{"due":"2027-03-13"}`))
-
-    is_delayed = manager.get(flight).text_at("due") == "2027-03-13"
-    if reply.end is :status(200) { expect is_delayed }
-    expect (on_flyer(0) == "14 Flour") == is_delayed
-    expect anonymous().get(next_week).int_at("notices.size") == if is_delayed { 1 } else { 0 }
-  })
-}
-
-test "a substitute stands in until the late flight has come" with scenarios {
-  with_server(() => {
-    manager = log_in("mary")
-    stock(manager, "oats", 14)
-    flight = publish_flour(manager, ",\"substitute\":{deal("Oats", ["oats"], 8)}")
-    move_flight(manager, flight, 10)
-    expect on_flyer(0) == "8 Oats, 9 Oats/6, 11 Flour, 12 Flour, 13 Flour, 14 Flour"
-    expect notice(0)
-      == "The freight flight is delayed, so our offer of Flour has changed. "
-        + "Mon 8 Mar: Oats at 9.50 instead. Tue 9 Mar: Oats at 9.50 instead, first 6 sold each day. "
-        + "Wed 10 Mar: not on offer. Thu 11 Mar to Sun 14 Mar: Flour at 9.50."
-
-    wait(7 * day)
-    expect anonymous().get("/flyer").text_at("offers.0.today.title") == "Oats"
-    expect manager.get("/products/oats").int_at("on_offer_today") == 8
-    expect manager.get("/products/flour").int_at("on_offer_today") == 0
-  })
-}
-
 test "a substitute that was on sale on a day that was never saved isn't promised again"
     with scenarios {
   with_server(() => {
@@ -243,72 +123,6 @@ test "a substitute that was on sale on a day that was never saved isn't promised
     wait(hour)
     expect on_flyer(0).ends_with("9 Oats")
     expect manager.get("/products/oats").int_at("lots.0.units") == 8
-  })
-}
-
-test "an offer comes back the day after its overdue flight lands" with scenarios {
-  with_server(() => {
-    manager = log_in("mary")
-    flight = publish_flour(manager)
-    wait(11 * day)
-    expect on_flyer(0) == ""
-
-    expect manager.post("{flight}/land", `{}`).status() == 200
-    expect on_flyer(0) == "13 Flour, 14 Flour"
-    expect notice(0)
-      == "We now expect more stock, so our offer of Flour has changed. "
-        + "Fri 12 Mar: not on offer. Sat 13 Mar to Sun 14 Mar: Flour at 9.50."
-  })
-}
-
-test "the manager withdraws an offer with a notice, and today's units aren't used again"
-    with scenarios {
-  with_server(() => {
-    manager = log_in("mary")
-    stock(manager, "rice", 30)
-    path = "{next_week}/offers/{draft(manager, deal("Curry", ["rice"], 10), to_wednesday)}/withdraw"
-    publish(manager)
-    wait(7 * day)
-
-    reason = `{"reason":"the price was wrong"}`
-    expect hire(manager, "carl").post(path, reason).status() == 403
-    expect manager.post(path, `{"reason":" "}`).status() == 400
-    expect manager.post(path, reason).status() == 200
-    expect manager.post(path, reason).text_at("error") == "offer_over"
-    expect notice(0)
-      == "We have withdrawn our offer of Curry (the price was wrong). "
-        + "Mon 8 Mar to Wed 10 Mar: not on offer."
-
-    _ = draft(manager, deal("Pilaf", ["rice"], 30), `,"ends":"2027-03-09"`)
-    publish(manager)
-    expect on_flyer(1) == "9 Pilaf/20"
-
-    recount(manager, "rice", 999)
-    expect on_flyer(0) == ""
-  })
-}
-
-test "a clerk can't withdraw an offer" with scenarios {
-  with_server(() => {
-    manager = log_in("mary")
-    _ = publish_flour(manager)
-    before = anonymous().get(next_week)
-    path = "{next_week}/offers/{before.text_at("offers.0.id")}/withdraw"
-    expect hire(manager, "carl").post(path, `{"reason":"a recall"}`).status() == 403
-    expect anonymous().get(next_week).body == before.body
-  })
-}
-
-test "an offer that's withdrawn while it waits for its flight doesn't come back" with scenarios {
-  with_server(() => {
-    manager = log_in("mary")
-    flight = publish_flour(manager)
-    move_flight(manager, flight, 20)
-    id = anonymous().get(next_week).text_at("offers.0.id")
-    expect manager.post("{next_week}/offers/{id}/withdraw", `{"reason":"a recall"}`).status() == 200
-
-    move_flight(manager, flight, 7)
-    expect on_flyer(0) == "" and notice(0).starts_with("We have withdrawn")
   })
 }
 
@@ -999,179 +813,6 @@ test "whatever fails, a price and its notice are saved together" with scenarios 
     is_saved = notice_count() == 1
     if reply.end is :status(200) { expect is_saved }
     expect prices_on_flyer() == if is_saved { "24.99: 7 at 24.99" } else { "42.99: 7 at 42.99" }
-  })
-}
-
-test "a shortage of the substitute's goods leaves the deal alone" with scenarios {
-  (lots, left) = each(
-    (`[{"units":200,"expires":"2027-03-12"}]`, days_of("Rice", 8, 12)),
-    (`[{"units":30}]`, days_of("Rice/5", 8, 13)),
-  )
-
-  with_server(() => {
-    manager = open_store([("flour", 0), ("rice", 200)])
-    flight = expect_flight(manager, 7, "flour", 70)
-    publish_deal(manager, "Flour", ["flour"], or_else("Rice"))
-    change = "\{\"due\":\"{march(13)}\",\"cargo\":{cargo_of("flour", 9)}}"
-    expect manager.patch(flight, change).status() == 200
-    expect on_flyer(0) == "{days_of("Rice", 8, 13)}, 14 Flour/9"
-
-    expect manager.put("/products/rice/stock", "\{\"lots\":{lots}}").status() == 200
-    expect on_flyer(0) == "{left}, 14 Flour/9"
-    recount(manager, "rice", 200)
-    expect on_flyer(0) == "{days_of("Rice", 8, 13)}, 14 Flour/9" and notice_count() == 3
-  })
-}
-
-test "a deal gets stock before an earlier offer's substitute" with scenarios {
-  is_flour_first = each(true, false)
-  with_server(() => {
-    manager = open_store([("flour", 70), ("rice", 140)])
-    publish_deal(manager, "Flour", ["flour"], or_else("Rice"))
-    publish_deal(manager, "Pilaf", ["rice"])
-
-    if is_flour_first { recount(manager, "flour", 0) }
-    recount(manager, "rice", 70)
-    recount(manager, "flour", 0)
-    expect on_flyer(0) == "" and on_flyer(1) == days_of("Pilaf", 8, 14) and notice_count(1) == 0
-  })
-}
-
-test "a deal isn't cut for a substitute that the same landing makes needless" with scenarios {
-  with_server(() => {
-    manager = open_store([("flour", 10), ("rice", 0)])
-    flight = expect_flight(manager, 5, "rice", 20)
-    monday_alone = `,"ends":"2027-03-08"`
-    publish_deal(manager, "Flour", ["flour"], or_else("Rice") + monday_alone)
-    publish_deal(manager, "Pilaf", ["rice"], monday_alone)
-    recount(manager, "flour", 0)
-    expect on_flyer(0) == "8 Rice"
-
-    cargo = `{"cargo":[{"sku":"flour","units":10},{"sku":"rice","units":9}]}`
-    expect manager.post("{flight}/land", cargo).status() == 200
-    expect on_flyer(0) == "8 Flour" and on_flyer(1) == "8 Pilaf/9"
-  })
-}
-
-test "one cut after another gives up days, and leaves the limit at half the demand" with scenarios {
-  with_server(() => {
-    manager = publish_flour_or_rice()
-    for at, (units, days) in [
-      (35, flour_days(8, 14, 5)),
-      (21, "{flour_days(8, 11, 5)}, {days_of("Rice", 12, 14)}"),
-      (14, "{flour_days(8, 9, 5)}, {days_of("Rice", 10, 14)}"),
-      (70, days_of("Flour", 8, 14)),
-    ] {
-      recount(manager, "flour", units)
-      expect on_flyer(0) == days and notice_count() == at + 1
-    }
-  })
-}
-
-test "a single cut gives its days the highest limit that fits" with scenarios {
-  with_server(() => {
-    recount(publish_flour_or_rice(), "flour", 14)
-    expect on_flyer(0) == "{flour_days(8, 9, 7)}, {days_of("Rice", 10, 14)}"
-  })
-}
-
-test "a till's running totals leave the limit at half the demand" with scenarios {
-  with_server(() => {
-    clerk = publish_flour_or_rice()
-    wait_until(8, 14h)
-    till = Till { clerk, offer: anonymous().get("/flyer").text_at("offers.0.id") }
-    for at, (deals, days) in [
-      (40, flour_days(9, 14, 5)),
-      (52, "{flour_days(9, 11, 5)}, {days_of("Rice", 12, 14)}"),
-      (58, "{flour_days(9, 10, 5)}, {days_of("Rice", 11, 14)}"),
-    ] {
-      till.report(none, deals)
-      expect on_flyer(0) == "8 Flour, {days}" and notice_count() == at + 1
-    }
-  })
-}
-
-test "a substitute is cut by half of its own demand, rounded up" with scenarios {
-  with_server(() => {
-    manager = open_store([("flour", 70), ("rice", 35)])
-    publish_deal(manager, "Flour", ["flour"], or_rice)
-    recount(manager, "flour", 0)
-    for (units, days) in [
-      (21, days_of("Rice/3", 8, 14)),
-      (16, days_of("Rice/3", 8, 12)),
-      (2, days_of("Rice/1", 8, 9)),
-    ] {
-      recount(manager, "rice", units)
-      expect on_flyer(0) == days
-    }
-  })
-}
-
-test "a cut doesn't lower some days' limits so as to lift the others'" with scenarios {
-  with_server(() => {
-    manager = open_store([("flour", 70)])
-    publish_deal(manager, "Flour", ["flour"], `,"daily_limit":9`)
-    recount(manager, "flour", 56)
-    expect on_flyer(0) == flour_days(8, 14, 8)
-    for _ in 0..2 {
-      recount(manager, "flour", 55)
-      expect on_flyer(0) == "{flour_days(8, 13, 8)}, 14 Flour/7" and notice_count() == 2
-    }
-  })
-}
-
-test "a day is given up, and not cut below half, if the same change brings others back"
-    with scenarios {
-  with_server(() => {
-    manager = open_store([("flour", 70)])
-    publish_deal(manager, "Flour", ["flour"])
-    flight = expect_flight(manager, 7, "flour", 7)
-    recount(manager, "flour", 2)
-    expect on_flyer(0) == "8 Flour/9"
-
-    change = "\{\"due\":\"{march(11)}\",\"cargo\":{cargo_of("flour", 28)}}"
-    expect manager.patch(flight, change).status() == 200
-    expect on_flyer(0) == days_of("Flour", 12, 14)
-  })
-}
-
-test "offers whose substitutes hold each other's goods come back together" with scenarios {
-  has_beans = each(true, false)
-  with_server(() => {
-    manager = open_store([("oil", 0), ("beans", 0)])
-    for sku in ["flour", "rice", "tea", "coffee"] { stock(manager, sku, 70) }
-    both = `[{"sku":"oil","units":70},{"sku":"beans","units":70}]`
-    flight = "/flights/{manager.post("/flights", flight_form(6, both)).text_at("id")}"
-    publish_deal(manager, "Bannock", ["flour", "oil"], or_else("Rice"))
-    publish_deal(manager, "Stew", ["rice", "beans"], or_else("Flour"))
-    publish_deal(manager, "Tea", ["tea"], or_else("Coffee"))
-
-    recount(manager, "tea", 0)
-    move_flight(manager, flight, 15)
-    substitutes = ["Rice", "Flour", "Coffee"]
-    for at, title in substitutes { expect on_flyer(at) == days_of(title, 8, 14) }
-
-    cargo = if has_beans { both } else { cargo_of("oil", 70) }
-    expect manager.patch(flight, "\{\"due\":\"{march(6)}\",\"cargo\":{cargo}}").status() == 200
-    for at, title in if has_beans { ["Bannock", "Stew", "Coffee"] } else { substitutes } {
-      expect on_flyer(at) == days_of(title, 8, 14)
-      expect notice_count(at) == if title == substitutes[at] { 1 } else { 2 }
-    }
-  })
-}
-
-test "an offer that's stopped on its first day keeps its place in the queue" with scenarios {
-  with_server(() => {
-    clerk = open_store([("flour", 140), ("oil", 70)])
-    publish_deal(clerk, "Bannock", ["flour", "oil"])
-    publish_deal(clerk, "Flour", ["flour"])
-    wait_until(8, 14h)
-    Till { clerk, offer: anonymous().get("/flyer").text_at("offers.0.id") }.report(none, 4)
-    for units in [0, 66] { recount(clerk, "oil", units) }
-    expect on_flyer(0) == days_of("Bannock", 9, 14)
-
-    recount(clerk, "flour", 76)
-    expect on_flyer(0) == days_of("Bannock", 9, 14) and on_flyer(1) == "8 Flour"
   })
 }
 

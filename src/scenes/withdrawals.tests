@@ -1,0 +1,58 @@
+// The manager takes an offer off the flyer.
+import server/scenarios { anonymous, day, wait }
+import ../main { with_server }
+import ./steps {
+  deal, draft, hire, log_in, move_flight, next_week, notice, on_flyer, publish, publish_flour,
+  recount, stock, to_wednesday,
+}
+
+test "the manager withdraws an offer with a notice, and today's units aren't used again"
+    with scenarios {
+  with_server(() => {
+    manager = log_in("mary")
+    stock(manager, "rice", 30)
+    path = "{next_week}/offers/{draft(manager, deal("Curry", ["rice"], 10), to_wednesday)}/withdraw"
+    publish(manager)
+    wait(7 * day)
+
+    reason = `{"reason":"the price was wrong"}`
+    expect hire(manager, "carl").post(path, reason).status() == 403
+    expect manager.post(path, `{"reason":" "}`).status() == 400
+    expect manager.post(path, reason).status() == 200
+    expect manager.post(path, reason).text_at("error") == "offer_over"
+    expect notice(0)
+      == "We have withdrawn our offer of Curry (the price was wrong). "
+        + "Mon 8 Mar to Wed 10 Mar: not on offer."
+
+    _ = draft(manager, deal("Pilaf", ["rice"], 30), `,"ends":"2027-03-09"`)
+    publish(manager)
+    expect on_flyer(1) == "9 Pilaf/20"
+
+    recount(manager, "rice", 999)
+    expect on_flyer(0) == ""
+  })
+}
+
+test "a clerk can't withdraw an offer" with scenarios {
+  with_server(() => {
+    manager = log_in("mary")
+    _ = publish_flour(manager)
+    before = anonymous().get(next_week)
+    path = "{next_week}/offers/{before.text_at("offers.0.id")}/withdraw"
+    expect hire(manager, "carl").post(path, `{"reason":"a recall"}`).status() == 403
+    expect anonymous().get(next_week).body == before.body
+  })
+}
+
+test "an offer that's withdrawn while it waits for its flight doesn't come back" with scenarios {
+  with_server(() => {
+    manager = log_in("mary")
+    flight = publish_flour(manager)
+    move_flight(manager, flight, 20)
+    id = anonymous().get(next_week).text_at("offers.0.id")
+    expect manager.post("{next_week}/offers/{id}/withdraw", `{"reason":"a recall"}`).status() == 200
+
+    move_flight(manager, flight, 7)
+    expect on_flyer(0) == "" and notice(0).starts_with("We have withdrawn")
+  })
+}
