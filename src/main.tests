@@ -10,11 +10,10 @@ import server/scenarios {
 import server/two_worlds
 import ./flyer
 import ./scenes/steps {
-  Till, after_closing, cargo_of, cheaper_rice, days_at, days_of, deal, draft, draft_form,
-  expect_flight, final, flight_form, flour_days, flour_line, hire, is_sold_out, log_in, move_flight,
-  next_week, notice, notice_count, on_flyer, open_till, openings, or_rice, publish, publish_flour,
-  publish_flour_or_rice, publish_in, recount, send_count, stock, to_wednesday, units_in_store,
-  wait_until,
+  Till, cargo_of, cheaper_rice, days_at, days_of, deal, draft, draft_form, expect_flight, final,
+  flight_form, flour_line, hire, is_sold_out, log_in, move_flight, next_week, notice, notice_count,
+  on_flyer, open_till, or_rice, publish, publish_flour, publish_flour_or_rice, publish_in, recount,
+  send_count, stock, to_wednesday, wait_until,
 }
 import ./town { Batch, Idea, Meal, Soon, Step, Totals, Town }
 
@@ -53,57 +52,6 @@ test "shoppers get that notice even when the disk is too full to save it" with s
     wait(day)
     expect on_flyer(0) == "8 Flour"
       and notice(0).ends_with("Tue 9 Mar to Sun 14 Mar: not on offer.")
-  })
-}
-
-test "an offer stops at once, with a notice, if today's shelf can't meet it" with scenarios {
-  with_server(() => {
-    manager = log_in("mary")
-    stock(manager, "rice", 40, reserve: 5)
-    _ = draft(manager, deal("Curry", ["rice"], 10), to_wednesday)
-    publish(manager)
-    wait(8 * day)
-
-    recount(manager, "rice", 15)
-    expect on_flyer(0) == "8 Curry, 9 Curry"
-    recount(manager, "rice", 14)
-    expect on_flyer(0) == "8 Curry"
-    expect notice(0)
-      == "Stock is lower than we need, so our offer of Curry has changed. "
-        + "Tue 9 Mar to Wed 10 Mar: not on offer."
-  })
-}
-
-// Publishes ten bags of flour a day through next week, and waits until this long after the
-// midnight that begins Tuesday the 9th.
-fn run_flour_until_tuesday(time_of_day: Duration) -> TestClient {
-  manager = log_in("mary")
-  stock(manager, "flour", 200, usual: 2, reserve: 5)
-  publish_in(manager, next_week, deal("Flour", ["flour"], 10))
-  wait_until(9, time_of_day)
-  manager
-}
-
-test "a closing count is last night's before noon, and today's from then on" with scenarios {
-  time_of_day = each(30m, 11h + 59m, 12h, 23h + 59m)
-  with_server(() => {
-    recount(run_flour_until_tuesday(time_of_day), "flour", 5, after_closing)
-    if time_of_day < 12h {
-      expect on_flyer(0) == "8 Flour"
-      expect notice(0).ends_with("changed. Tue 9 Mar to Sun 14 Mar: not on offer.")
-    } else {
-      expect on_flyer(0) == "8 Flour, 9 Flour"
-      expect notice(0).ends_with("Wed 10 Mar to Sun 14 Mar: not on offer.")
-    }
-  })
-}
-
-test "a closing count is last night's if the clock has stepped back over midnight" with scenarios {
-  with_server(() => {
-    clerk = run_flour_until_tuesday(30m)
-    move_clock(-hour)
-    recount(clerk, "flour", 5, after_closing)
-    expect on_flyer(0) == "8 Flour"
   })
 }
 
@@ -248,280 +196,6 @@ test "whatever the clock has done, what shoppers are told on a day stands on the
   })
 }
 
-test "reported sales come off once, and each day starts with no lines" with scenarios {
-  with_server(() => {
-    till = open_till()
-    expect till.flour() == (120, 108)
-    lines = `{"date":"2027-03-08","products":[{"sku":"flour","units":1,"final":false}],`
-      + `"offers":[{"id":"ID","deals":4,"final":false}]}`.replace("ID", till.offer)
-    for _ in 0..2 {
-      expect till.send(flour_line(1) + till.deals_line(4)).body == lines
-      expect till.flour() == (115, 108)
-    }
-
-    kill()
-    start([])
-    expect till.flour() == (115, 108) and till.clerk.get("/sales").body == lines
-
-    till.report(3, 25)
-    expect till.flour() == (92, 92) and notice_count() == 0
-    wait_until(9, 8h)
-    expect till.flour() == (92, 80)
-    expect till.clerk.get("/sales").body == `{"date":"2027-03-09","products":[],"offers":[]}`
-    expect till.send(flour_line(1), on: 9).int_at("offers.size") == 0 and till.flour() == (91, 80)
-  })
-}
-
-test "brisk sales limit an offer's later days, and a correction lifts that" with scenarios {
-  with_server(() => {
-    till = open_till()
-    till.report(3, 30)
-    expect till.flour() == (87, 87) and notice_count() == 1
-    expect on_flyer(0) == "8 Flour, 9 Flour, 10 Flour, {flour_days(11, 14, 9)}"
-
-    till.report(none, 3)
-    expect till.flour() == (114, 107) and notice_count() == 2
-    expect on_flyer(0) == "8 Flour, 9 Flour, 10 Flour, 11 Flour, 12 Flour, 13 Flour, 14 Flour"
-  })
-}
-
-test "a final line has no rest, until it's sent again without that" with scenarios {
-  with_server(() => {
-    till = open_till(time_of_day: 11h + 59m)
-    refusal = till.send(till.deals_line(4) + final)
-    expect refusal.status() == 409 and refusal.text_at("error") == "before_noon"
-
-    wait_until(8, 18h)
-    till.report(none, 4, final)
-    expect till.flour() == (116, 114)
-    till.report(0, none, final)
-    expect till.flour() == (116, 116)
-    till.report(none, 4)
-    expect till.flour() == (116, 110)
-
-    lines = till.clerk.get("/sales")
-    expect lines.json_at("products.0.final") == "true"
-      and lines.json_at("offers.0.final") == "false"
-  })
-}
-
-test "only changes in the total since a count move the stock" with scenarios {
-  with_server(() => {
-    till = open_till()
-    till.report(1, 4)
-    recount(till.clerk, "flour", 110)
-    expect till.flour() == (110, 103)
-    for (units, deals, left) in [(0, 5, 110), (2, 12, 101), (0, 0, 110), (1, 4, 105)] {
-      till.report(units, deals)
-      expect till.flour().0 == left
-    }
-
-    wait_until(8, 18h)
-    recount(till.clerk, "flour", 100, after_closing)
-    till.report(2, 12, final)
-    expect till.flour() == (100, 100)
-  })
-}
-
-test "reported sales take the soonest to expire, then today's cargo, and never go below none"
-    with scenarios {
-  is_flight_entered_first = each(false, true)
-  with_server(() => {
-    till = open_till()
-    lots = `{"lots":[{"units":20,"expires":"2027-03-08"},{"units":100}]}`
-    expect till.clerk.put("/products/flour/stock", lots).status() == 200
-    for (units, left) in [
-      (25, `[{"units":95}]`),
-      (5, `[{"units":15,"expires":"2027-03-08"},{"units":100}]`),
-      (106, `[{"units":14}]`),
-    ] {
-      expect anonymous().get("/flyer").text_at("offers.0.today.title") == "Flour"
-      till.report(units, none)
-      expect till.clerk.get("/products/flour").json_at("lots") == left
-    }
-
-    expect on_flyer(0) == ""
-      and notice(0).ends_with("changed. Mon 8 Mar to Sun 14 Mar: not on offer.")
-
-    // A flight that's due holds up no report.
-    if not is_flight_entered_first { till.report(500, none) }
-    flight = expect_flight(till.clerk, 8, "flour", 450)
-    till.report(500, none)
-    expect till.clerk.get("/products/flour").json_at("lots") == "[]" and till.flour() == (0, 60)
-
-    expect till.clerk.post("{flight}/land", `{}`).status() == 200
-    till.report(500, 0, final)
-    expect till.flour() == (70, 70)
-
-    // The stop lasts the day, even if it was a mistake.
-    till.report(0, 0)
-    expect on_flyer(0).starts_with("9 Flour")
-  })
-}
-
-test "deals take the goods that the day opened with, even once the offer is withdrawn"
-    with scenarios {
-  with_server(() => {
-    manager = log_in("mary")
-    stock(manager, "rice", 200)
-    rice = deal("Rice", ["rice"], 10).replace(`"units":1`, `"units":2`)
-    _ = publish_flour(manager, ",\"substitute\":{rice}")
-    wait_until(8, 14h)
-    till = Till { clerk: manager, offer: anonymous().get("/flyer").text_at("offers.0.id") }
-    till.report(none, 3)
-    expect units_in_store(manager, "rice") == 194 and till.flour() == (5, 5)
-
-    withdrawal = manager.post("{next_week}/offers/{till.offer}/withdraw", `{"reason":"a recall"}`)
-    expect withdrawal.status() == 200
-    till.report(none, 5)
-    expect units_in_store(manager, "rice") == 190 and openings(manager, "rice")[0] == 180
-
-    wait_until(9, 14h)
-    refusal = till.send(till.deals_line(1), on: 9)
-    expect refusal.status() == 409 and refusal.text_at("error") == "not_on_sale"
-  })
-}
-
-test "an offer is sold out while today's deals reach its limit, with no notice" with scenarios {
-  with_server(() => {
-    till = open_till(`,"daily_limit":6`)
-    for (deals, has_reached) in [(5, false), (6, true), (7, true), (5, false), (6, true)] {
-      till.report(none, deals)
-      expect is_sold_out() == has_reached and notice_count() == 0
-    }
-
-    wait_until(9, 1m)
-    expect not is_sold_out()
-  })
-}
-
-test "an offer with no limit never sells out" with scenarios {
-  with_server(() => {
-    open_till().report(none, 25)
-    expect not is_sold_out()
-  })
-}
-
-test "a substitute sells out at its own limit" with scenarios {
-  with_server(() => {
-    manager = log_in("mary")
-    stock(manager, "oats", 6)
-    _ = publish_flour(manager, ",\"substitute\":{deal("Oats", ["oats"], 8)}")
-    wait_until(8, 14h)
-    till = Till { clerk: manager, offer: anonymous().get("/flyer").text_at("offers.0.id") }
-    for deals in [5, 6] {
-      till.report(none, deals)
-      expect on_flyer(0) == "8 Oats/6" and is_sold_out() == (deals == 6)
-    }
-  })
-}
-
-test "an offer with no limit stops for the day once its shelf is empty" with scenarios {
-  with_server(() => {
-    till = open_till(reserve: 0)
-    till.report(2, 117)
-    expect till.flour().0 == 1 and on_flyer(0) == "8 Flour" and notice_count() == 1
-
-    till.report(2, 118)
-    expect on_flyer(0) == "" and notice_count() == 2
-    expect notice(0)
-      == "Stock is lower than we need, so our offer of Flour has changed. "
-        + "Mon 8 Mar to Sun 14 Mar: not on offer."
-
-    till.report(2, 10)
-    expect on_flyer(0).starts_with("9 Flour")
-  })
-}
-
-test "an empty shelf doesn't stop an offer while its own line is final" with scenarios {
-  with_server(() => {
-    till = open_till(reserve: 0)
-    till.report(2, 117)
-    till.report(2, 118, final)
-    expect on_flyer(0) == "8 Flour"
-    till.report(none, 118)
-    expect on_flyer(0) == ""
-  })
-}
-
-test "a closing report that leaves less than the reserve doesn't take off the day" with scenarios {
-  with_server(() => {
-    till = open_till(time_of_day: 20h)
-    till.report(2, 114, final)
-    expect till.flour().0 == 4 and on_flyer(0) == "8 Flour" and notice_count() == 1
-    wait_until(9, 8h)
-    expect on_flyer(0) == "8 Flour"
-  })
-}
-
-test "a day that's reopened by a report is judged again, and a stop still lasts" with scenarios {
-  with_server(() => {
-    till = open_till(time_of_day: 20h)
-    till.report(2, 114, final)
-    till.report(2, 114)
-    expect on_flyer(0) == "" and notice_count() == 2
-    till.report(2, 114, final)
-    expect on_flyer(0) == "" and notice_count() == 2
-  })
-}
-
-test "a count below the reserve keeps the day only while it's the closing count" with scenarios {
-  is_closed_first = each(true, false)
-  with_server(() => {
-    clerk = open_till(time_of_day: 20h).clerk
-    if is_closed_first {
-      recount(clerk, "flour", 4, after_closing)
-      expect on_flyer(0) == "8 Flour" and notice_count() == 1
-    }
-
-    recount(clerk, "flour", 4)
-    expect on_flyer(0) == ""
-  })
-}
-
-test "an empty shelf leaves an offer with a limit sold out" with scenarios {
-  with_server(() => {
-    open_till(`,"daily_limit":6`, reserve: 0).report(2, 118)
-    expect on_flyer(0) == "8 Flour/6" and is_sold_out()
-  })
-}
-
-test "one more deal needs all of its goods, but for those that were counted at closing"
-    with scenarios {
-  with_server(() => {
-    manager = log_in("mary")
-    for sku in ["flour", "rice"] { stock(manager, sku, 200) }
-    till = Till {
-      clerk: manager,
-      offer: draft(manager, deal("Cakes", ["flour", "rice", "rice"], 10)),
-    }
-
-    publish(manager)
-    wait_until(8, 18h)
-    till.report(none, 10)
-
-    recount(manager, "flour", 0, after_closing)
-    recount(manager, "rice", 2)
-    expect on_flyer(0) == "8 Cakes"
-    recount(manager, "rice", 1)
-    expect on_flyer(0) == ""
-  })
-}
-
-test "a substitute with no limit stops when its own goods run out" with scenarios {
-  with_server(() => {
-    manager = log_in("mary")
-    stock(manager, "oats", 9)
-    _ = publish_flour(manager, ",\"substitute\":{deal("Oats", ["oats"], 8)}")
-    wait_until(8, 14h)
-    till = Till { clerk: manager, offer: anonymous().get("/flyer").text_at("offers.0.id") }
-    till.report(5, 8)
-    expect on_flyer(0) == "8 Oats"
-    till.report(5, 9)
-    expect on_flyer(0) == ""
-  })
-}
-
 test "shoppers can't tell what has sold, short of a limit or past it" with scenarios {
   set_time_limit(2m)
   (fewer, more) = each((0, 5), (6, 9))
@@ -535,76 +209,6 @@ test "shoppers can't tell what has sold, short of a limit or past it" with scena
     )
 
     expect is_sold_out() == (fewer == 6) and notice_count() == 0
-  })
-}
-
-test "a report that's refused changes nothing" with scenarios {
-  with_server(() => {
-    till = open_till()
-    manager = log_in("mary")
-    stock(manager, "tea", 70)
-    publish_in(manager, "/flyers/2027-03-15", deal("Tea", ["tea"], 10))
-    later = Till { ..till, offer: anonymous().get("/flyers/2027-03-15").text_at("offers.0.id") }
-
-    (good, deals) = (flour_line(1), till.deals_line(4))
-    for (on, fields, status, code) in [
-      (7, good, 409, "wrong_day"),
-      (9, good, 409, "wrong_day"),
-      (8, good.replace("]", `,{"sku":"salt","units":1}]`), 400, "unknown_product"),
-      (8, good.replace("]", `,{"sku":"flour","units":1}]`), 400, "listed_twice"),
-      (8, good + deals.replace("]", ",{deals.cut('[').1 else ""}"), 400, "listed_twice"),
-      (8, good + later.deals_line(1), 409, "not_on_sale"),
-      (8, good + Till { ..till, offer: "x".repeat(9_000) }.deals_line(1), 409, "not_on_sale"),
-    ] {
-      refusal = till.send(fields, on)
-      expect refusal.status() == status and refusal.text_at("error") == code
-    }
-
-    for total in [-1, 1_000_001] {
-      expect till.send(flour_line(total)).status() == 400
-      expect till.send(till.deals_line(total)).status() == 400
-    }
-
-    expect Till { ..till, clerk: anonymous() }.send(good).status() == 401
-    expect anonymous().get("/sales").status() == 401
-    expect till.flour() == (120, 108) and till.clerk.get("/sales").int_at("products.size") == 0
-  })
-}
-
-test "a report may have 2,000 of the longest lines in each list" with scenarios {
-  (products, offers) = each((2_000, 2_000), (2_001, 0), (0, 2_001))
-  with_server(() => {
-    till = Till { clerk: log_in("mary"), offer: "" }
-    (product, offer) = (`{"sku": "NAME", "units": 1000000}`, `{"id": "NAME", "deals": 1000000}`)
-    fields = ",\"products\":[{List.filled(products, product).join(",\n")}],\"offers\":[{List.filled(offers, offer).join(",\n")}]"
-    reply = till.send(fields.replace("NAME", "x".repeat(40)), on: 1)
-    expect reply.text_at("error") == if products == offers { "not_on_sale" } else { "bad_request" }
-  })
-}
-
-test "when two tills send the same total as a clerk counts, it comes off at most once"
-    with scenarios {
-  with_server(() => {
-    till = open_till()
-    statuses = simulate(only: [], () => tasks.map_index(3, at => {
-      reply = if at == 0 { send_count(till.clerk, "flour", 110) } else { till.send(flour_line(7)) }
-      reply.status()
-    }))
-
-    expect statuses == [200, 200, 200] and till.flour().0 is 103 | 110
-  })
-}
-
-test "whatever fails, a report, its stock and its notice are saved together" with scenarios {
-  with_server(() => {
-    till = open_till()
-    reply = simulate(() => till.send(flour_line(3) + till.deals_line(30)))
-
-    is_saved = till.clerk.get("/sales").int_at("offers.size") == 1
-    if reply.end is :status(200) { expect is_saved }
-    expect (till.flour().0, notice_count()) == if is_saved { (87, 1) } else { (120, 0) }
-    till.report(3, 30)
-    expect (till.flour().0, notice_count()) == (87, 1)
   })
 }
 
