@@ -1,0 +1,127 @@
+// Each of these compares two whole servers that differ in something that shoppers mustn't learn.
+import server/scenarios { TestClient, anonymous, day, move_clock, set_disk_fault, wait }
+import server/two_worlds
+import ../main { with_server }
+import ./steps {
+  cargo_of, cheaper_rice, deal, draft, draft_form, expect_flight, final, flight_form, flour_line,
+  is_sold_out, log_in, move_flight, next_week, notice_count, open_till, or_rice, publish,
+  publish_flour, stock,
+}
+
+// Shoppers read the flyer and its notices now, and after a delay. They read them again when that
+// flight is overdue and the disk is full, since such a read works out the redraft for itself.
+fn watch_a_delay(manager: TestClient, flight: Str) {
+  path = "{next_week}/offers/{anonymous().get(next_week).text_at("offers.0.id")}/notices"
+  move_flight(manager, flight, 9)
+  expect anonymous().get(path).int_at("notices.size") == 1
+
+  set_disk_fault(:full)
+  move_clock(9 * day)
+  wait(3s)
+  expect anonymous().get(path).int_at("notices.size") == 2
+  expect anonymous().get("/flyer").int_at("offers.size") == 1
+  set_disk_fault(:ok)
+}
+
+test "shoppers can't tell that there's a draft" with scenarios {
+  set_time_limit(2m)
+  two_worlds.run(with_server, worlds => {
+    manager = log_in("mary")
+    stock(manager, "tea", 0)
+    held = worlds.secretly(owner: manager, outsiders: [anonymous()], () => {
+      manager.post("{next_week}/drafts", draft_form(deal("Tea", ["tea"], 3)))
+    })
+
+    watch_a_delay(manager, publish_flour(manager))
+    _ = anonymous().get("{next_week}/offers/{held.text_at("id")}/notices")
+  })
+}
+
+test "shoppers can't tell the stock, sales, reserve or cargo behind an offer that's covered"
+    with scenarios {
+  set_time_limit(2m)
+  (path, first, second) = each(
+    (
+      "/products/rice/stock",
+      `{"lots":[{"units":500}]}`,
+      `{"lots":[{"units":90,"expires":"2027-04-01"}]}`,
+    ),
+    (
+      "/products/rice",
+      `{"name":"Rice","usual_sales":[1,1,1,1,1,1,1],"reserve":0}`,
+      `{"name":"Basmati","usual_sales":[2,2,2,2,2,2,9],"reserve":30}`,
+    ),
+    ("/flights", flight_form(3, cargo_of("rice", 1)), flight_form(20, cargo_of("flour", 99))),
+  )
+
+  two_worlds.run(with_server, worlds => {
+    manager = log_in("mary")
+    stock(manager, "rice", 500)
+    stock(manager, "flour", 0)
+    flight = expect_flight(manager, 7, "flour", 70)
+    _ = worlds.secretly_either(
+      owner: manager,
+      outsiders: [anonymous()],
+      () => if path == "/flights" { manager.post(path, first) } else { manager.put(path, first) },
+      () => if path == "/flights" { manager.post(path, second) } else { manager.put(path, second) },
+    )
+
+    _ = draft(manager, deal("Rice cakes", ["rice", "flour"], 10))
+    publish(manager)
+    watch_a_delay(manager, flight)
+  })
+}
+
+test "shoppers can't tell what has sold, short of a limit or past it" with scenarios {
+  set_time_limit(2m)
+  (fewer, more) = each((0, 5), (6, 9))
+  two_worlds.run(with_server, worlds => {
+    till = open_till(`,"daily_limit":6`)
+    _ = worlds.secretly_either(
+      owner: till.clerk,
+      outsiders: [anonymous()],
+      () => till.send(till.deals_line(fewer)),
+      () => till.send(flour_line(7) + till.deals_line(more) + final),
+    )
+
+    expect is_sold_out() == (fewer == 6) and notice_count() == 0
+  })
+}
+
+test "shoppers can't tell what substitute an offer has, until it's on sale" with scenarios {
+  set_time_limit(2m)
+  two_worlds.run(with_server, worlds => {
+    manager = log_in("mary")
+    for sku in ["flour", "oats"] { stock(manager, sku, 0) }
+    flight = expect_flight(manager, 7, "flour", 70)
+    flour = deal("Flour", ["flour"], 10)
+    path = "{next_week}/drafts/{draft(manager, flour)}"
+    _ = worlds.secretly(owner: manager, outsiders: [anonymous()], () => {
+      _ = manager.put(path, draft_form(flour, ",\"substitute\":{deal("Oats", ["oats"], 8)}"))
+      manager.get("{next_week}/drafts")
+    })
+
+    publish(manager)
+    watch_a_delay(manager, flight)
+  })
+}
+
+test "shoppers can't tell that an unused substitute's price was corrected" with scenarios {
+  set_time_limit(2m)
+  two_worlds.run(with_server, worlds => {
+    manager = log_in("mary")
+    stock(manager, "rice", 0)
+    flight = publish_flour(manager, or_rice)
+    offer = "{next_week}/offers/{anonymous().get(next_week).text_at("offers.0.id")}"
+
+    // The owner has to see a difference, and no route shows that price, so they add a product too.
+    _ = worlds.secretly(owner: manager, outsiders: [anonymous()], () => {
+      stock(manager, "tea", 0)
+      reply = manager.patch(offer, cheaper_rice)
+      expect reply.status() == 200
+      reply
+    })
+
+    watch_a_delay(manager, flight)
+  })
+}
