@@ -5,9 +5,10 @@ import json
 import server/access_test { Customer }
 import server/request_search
 import server/scenarios { anonymous }
+import ./scenes/forms { Draft, deal, march }
 import ./scenes/steps {
-  Till, cargo_of, deal, draft, draft_form, expect_flight, hire, log_in, move_flight, next_week,
-  publish, stock,
+  Till, approve_plan, cargo_of, draft, expect_flight, hire, log_in, move_flight, next_week, publish,
+  stock,
 }
 import ./town { Batch, Idea, Meal, Soon, Step, Totals, Town }
 
@@ -33,10 +34,10 @@ fn set_up_staff(name: Str) -> Customer {
   (landed, canceled) = (expect_flight(clerk, 1, name, 20), expect_flight(clerk, 9, name, 20))
   _ = expect_flight(clerk, 10, name, 20)
 
-  offer = draft(clerk, deal(name, [name], 2), ",\"substitute\":{deal(name, [name], 1)}")
-  _ = draft(clerk, deal(name, [name], 1))
-  publish(manager)
-  form = draft_form(deal(name, [name], 3), `,"starts":"2027-03-09","ends":"2027-03-12"`)
+  offer = draft(clerk, Draft { deal: deal(name, [name], 2), substitute: deal(name, [name], 1) })
+  _ = draft(clerk, Draft { deal: deal(name, [name], 1) })
+  approve_plan(manager)
+  form = json.encode(Draft { deal: deal(name, [name], 3), starts: march(9), ends: march(12) })
   unpublished = clerk.post("{next_week}/drafts", form).text_at("id")
   _ = clerk.put("{next_week}/drafts/{unpublished}", form)
 

@@ -3,20 +3,13 @@ import json
 import server/scenarios { anonymous, day, hour, kill, move_clock, set_disk_fault, start, wait }
 import ../flyer
 import ../main { with_server }
+import ./forms { Draft, curry, deal, flour, march, pilaf }
 import ./steps {
-  days_at, deal, draft, log_in, next_week, notice, on_flyer, publish, publish_flour, publish_in,
-  recount, stock, to_wednesday,
+  approve_plan, days_at, draft, expect_sundays_flour, log_in, next_week, notice, on_flyer,
+  open_store, publish, recount, stock, wait_until,
 }
 
 type Jump = Int where -9 <= it <= 9
-
-// Publishes ten curries a day through next week, from just enough rice, and waits for its Monday.
-fn start_curry_week() {
-  manager = log_in("mary")
-  stock(manager, "rice", 70)
-  publish_in(manager, next_week, deal("Curry", ["rice"], 10))
-  wait(7 * day)
-}
 
 fn put_clock_ahead_and_right(by: Duration) {
   move_clock(by)
@@ -60,7 +53,7 @@ test "an offer whose week is no longer open when the clock is put right waits fo
     manager = log_in("mary")
     stock(manager, "rice", 70)
     (early, late) = (next_week, "/flyers/2027-03-29")
-    publish_in(manager, late, deal("Curry", ["rice"], 10))
+    publish(manager, Draft { deal: curry }, late)
     move_clock(-7 * day)
 
     // No projection reaches that week, so nothing would keep its rice from another offer.
@@ -69,7 +62,7 @@ test "an offer whose week is no longer open when the clock is put right waits fo
       == "The store's calendar was wrong, so our offer of Curry has changed. "
         + "Mon 29 Mar to Sun 4 Apr: not on offer."
 
-    publish_in(log_in("mary"), early, deal("Pilaf", ["rice"], 10), to_wednesday)
+    publish(log_in("mary"), Draft { deal: pilaf, ends: march(10) }, early)
     move_clock(7 * day)
     expect days_at(anonymous().get(late), "offers.0.days")
       == "29 Curry, 30 Curry, 31 Curry, 1 Curry"
@@ -80,8 +73,8 @@ test "a withdrawn offer doesn't come back when the clock is put right" with scen
   with_server(() => {
     manager = log_in("mary")
     stock(manager, "rice", 999)
-    id = draft(manager, deal("Curry", ["rice"], 10))
-    publish(manager)
+    id = draft(manager, Draft { deal: curry })
+    approve_plan(manager)
     move_clock(11 * day)
     expect manager.post("{next_week}/offers/{id}/withdraw", `{"reason":"a recall"}`).status() == 200
     move_clock(-3 * day)
@@ -92,7 +85,8 @@ test "a withdrawn offer doesn't come back when the clock is put right" with scen
 test "a limit that's set when the clock is put right is still there tomorrow, if nobody writes"
     with scenarios {
   with_server(() => {
-    start_curry_week()
+    publish(open_store([("rice", 70)]), Draft { deal: curry })
+    wait_until(8, 4h)
     put_clock_ahead_and_right(5 * day)
     expect on_flyer(0) == "8 Curry/5, 9 Curry/5"
     wait(day)
@@ -103,7 +97,8 @@ test "a limit that's set when the clock is put right is still there tomorrow, if
 test "an offer that's cut when the clock is put right says so, and blames no flight"
     with scenarios {
   with_server(() => {
-    start_curry_week()
+    publish(open_store([("rice", 70)]), Draft { deal: curry })
+    wait_until(8, 4h)
     put_clock_ahead_and_right(5 * day)
     expect notice(0).starts_with("The store's calendar was wrong")
   })
@@ -111,7 +106,8 @@ test "an offer that's cut when the clock is put right says so, and blames no fli
 
 test "a machine that starts with its clock reset loses no stock and no offer" with scenarios {
   with_server(() => {
-    start_curry_week()
+    publish(open_store([("rice", 70)]), Draft { deal: curry })
+    wait_until(8, 4h)
     stock(log_in("mary"), "tea", 500, usual: 2)
     wait(2 * day)
     before = anonymous().get(next_week).body
@@ -131,7 +127,8 @@ test "whatever the clock has done, what shoppers are told on a day stands on the
   jumps: [Jump; 3],
 ) with scenarios {
   with_server(() => {
-    start_curry_week()
+    publish(open_store([("rice", 70)]), Draft { deal: curry })
+    wait_until(8, 4h)
     path = "{next_week}/offers/{anonymous().get(next_week).text_at("offers.0.id")}/notices"
     for days in jumps {
       move_clock(days * day)
@@ -147,7 +144,9 @@ test "whatever the clock has done, what shoppers are told on a day stands on the
 test "shoppers are told of a missed flight even when the disk is too full to save that"
     with scenarios {
   with_server(() => {
-    _ = publish_flour(log_in("mary"))
+    manager = log_in("mary")
+    _ = expect_sundays_flour(manager)
+    publish(manager, Draft { deal: flour })
     wait(6 * day)
     set_disk_fault(:full)
     wait(day)
@@ -165,7 +164,8 @@ test "a substitute that was on sale on a day that was never saved isn't promised
   with_server(() => {
     manager = log_in("mary")
     stock(manager, "oats", 16)
-    _ = publish_flour(manager, ",\"substitute\":{deal("Oats", ["oats"], 8)}")
+    _ = expect_sundays_flour(manager)
+    publish(manager, Draft { deal: flour, substitute: deal("Oats", ["oats"], 8) })
     wait(6 * day)
     set_disk_fault(:full)
     wait(day)

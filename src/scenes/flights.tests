@@ -2,8 +2,9 @@
 import tasks
 import server/scenarios { Reply, TestClient, day, wait }
 import ../main { with_server }
+import ./forms { Draft, deal }
 import ./steps {
-  cargo_of, days_at, deal, draft, expect_flight, flight_form, flour_days, hire, log_in, move_flight,
+  cargo_of, days_at, draft, expect_flight, flight_form, flour_days, hire, log_in, move_flight,
   next_week, openings, recount, send_count, stock, units_in_store, without_cargo,
 }
 
@@ -18,7 +19,7 @@ fn land_lots(clerk: TestClient, count: Int) -> Reply {
 // flight's path.
 fn await_flour(clerk: TestClient) -> Text {
   for sku in ["flour", "rice"] { stock(clerk, sku, 0) }
-  _ = draft(clerk, deal("Flour", ["flour"], 20))
+  _ = draft(clerk, Draft { deal: deal("Flour", ["flour"], 20) })
   expect_flight(clerk, 5, "flour", 70)
 }
 

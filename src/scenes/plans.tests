@@ -3,30 +3,29 @@ import json
 import tasks
 import server/scenarios { TestClient, anonymous, day, move_clock, wait }
 import ../main { with_server }
+import ./forms { Deal, Draft, deal, flour, march, pilaf, rice }
 import ./steps {
-  approval, days_at, deal, draft, draft_form, expect_flight, flour_days, hire, log_in, march,
-  next_week, on_flyer, open_store, or_else, publish, publish_deal, publish_in, recount, stock,
-  to_wednesday,
+  approval, approve_plan, days_at, draft, expect_flight, flour_days, hire, log_in, next_week,
+  on_flyer, open_store, publish, recount, stock,
 }
 
 // Flour sells 3 a day, and there's enough for a week's offer and the seven days after it.
 fn draft_scarce_flour(clerk: TestClient) {
   stock(clerk, "flour", 150, usual: 3, reserve: 10)
-  _ = draft(clerk, deal("Flour", ["flour"], 10))
+  _ = draft(clerk, Draft { deal: flour })
 }
 
 test "clerks write, rewrite and discard drafts" with scenarios {
   with_server(() => {
     clerk = hire(log_in("mary"), "carl")
     stock(clerk, "flour", 0)
-    flour = deal("Flour", ["flour"], 10)
-    path = "{next_week}/drafts/{draft(clerk, flour)}"
+    path = "{next_week}/drafts/{draft(clerk, Draft { deal: flour })}"
     expect clerk.get("{next_week}/drafts").text_at("drafts.0.ends") == "2027-03-14"
 
-    expect clerk.put(path, draft_form(flour, `,"starts":"2027-03-10"`)).status() == 200
+    expect clerk.put(path, json.encode(Draft { deal: flour, starts: march(10) })).status() == 200
     expect clerk.get("{next_week}/drafts").text_at("drafts.0.starts") == "2027-03-10"
     expect clerk.delete(path).status() == 204
-    expect clerk.put(path, draft_form(flour)).status() == 404
+    expect clerk.put(path, json.encode(Draft { deal: flour })).status() == 404
   })
 }
 
@@ -34,26 +33,27 @@ test "a draft needs an open week with room, dates in that week, and known goods"
   with_server(() => {
     clerk = log_in("mary")
     stock(clerk, "flour", 0)
-    flour = deal("Flour", ["flour"], 10)
-    for (week, more, code) in [
-      ("2027-03-09", "", "not_found"),
-      ("2027-02-22", "", "week_closed"),
-      ("2027-03-29", "", "week_closed"),
-      ("9999-12-27", "", "week_closed"),
-      ("2027-03-08", `,"ends":"2027-03-15"`, "bad_dates"),
-      ("2027-03-08", `,"starts":"2027-03-10","ends":"2027-03-09"`, "bad_dates"),
-      ("2027-03-08", `,"daily_limit":10`, "bad_limit"),
+    plain = Draft { deal: flour }
+    for (week, form, code) in [
+      ("2027-03-09", plain, "not_found"),
+      ("2027-02-22", plain, "week_closed"),
+      ("2027-03-29", plain, "week_closed"),
+      ("9999-12-27", plain, "week_closed"),
+      ("2027-03-08", Draft { ..plain, ends: march(15) }, "bad_dates"),
+      ("2027-03-08", Draft { ..plain, starts: march(10), ends: march(9) }, "bad_dates"),
+      ("2027-03-08", Draft { ..plain, daily_limit: 10 }, "bad_limit"),
     ] {
-      expect clerk.post("/flyers/{week}/drafts", draft_form(flour, more)).text_at("error") == code
+      expect clerk.post("/flyers/{week}/drafts", json.encode(form)).text_at("error") == code
     }
 
     tea = deal("Tea", ["flour", "tea"], 1)
-    for form in [draft_form(tea), draft_form(flour, ",\"substitute\":{tea}")] {
-      expect clerk.post("{next_week}/drafts", form).text_at("error") == "unknown_product"
+    for form in [Draft { deal: tea }, Draft { deal: flour, substitute: tea }] {
+      expect clerk.post("{next_week}/drafts", json.encode(form)).text_at("error")
+        == "unknown_product"
     }
 
-    for _ in 0..100 { _ = draft(clerk, flour) }
-    expect clerk.post("{next_week}/drafts", draft_form(flour)).status() == 409
+    for _ in 0..100 { _ = draft(clerk, plain) }
+    expect clerk.post("{next_week}/drafts", json.encode(plain)).status() == 409
   })
 }
 
@@ -69,7 +69,7 @@ test "the plan proposes limits and later starts, and holds what can't be covered
       ("Flour", ["flour"]),
       ("Cake", ["flour"]),
     ] {
-      _ = draft(clerk, deal(title, skus, 10), to_wednesday)
+      _ = draft(clerk, Draft { deal: deal(title, skus), ends: march(10) })
     }
 
     plan = clerk.get("{next_week}/plan")
@@ -87,8 +87,7 @@ test "a draft keeps its own limit, and starts tomorrow at the earliest" with sce
   with_server(() => {
     clerk = log_in("mary")
     stock(clerk, "rice", 99)
-    form = draft_form(deal("Rice", ["rice"], 10), `,"ends":"2027-03-03","daily_limit":4`)
-    expect clerk.post("/flyers/2027-03-01/drafts", form).status() == 201
+    _ = draft(clerk, Draft { deal: rice, ends: march(3), daily_limit: 4 }, "/flyers/2027-03-01")
     expect days_at(clerk.get("/flyers/2027-03-01/plan"), "proposals.0.days") == "2 Rice/4, 3 Rice/4"
   })
 }
@@ -97,7 +96,7 @@ test "a draft's own limit isn't halved" with scenarios {
   (limit, last) = each((10, 10), (6, 12))
   with_server(() => {
     clerk = open_store([("flour", 35)])
-    _ = draft(clerk, deal("Flour", ["flour"], 20), ",\"daily_limit\":{limit}")
+    _ = draft(clerk, Draft { deal: deal("Flour", ["flour"], 20), daily_limit: limit })
     expect days_at(clerk.get("{next_week}/plan"), "proposals.0.days") == flour_days(8, last, limit)
   })
 }
@@ -105,9 +104,9 @@ test "a draft's own limit isn't halved" with scenarios {
 test "a new draft can't take what a substitute on the flyer holds" with scenarios {
   with_server(() => {
     manager = open_store([("flour", 70), ("rice", 70)])
-    publish_deal(manager, "Flour", ["flour"], or_else("Rice"))
+    publish(manager, Draft { deal: flour, substitute: rice })
     recount(manager, "flour", 0)
-    _ = draft(manager, deal("Pilaf", ["rice"], 10))
+    _ = draft(manager, Draft { deal: pilaf })
     expect manager.get("{next_week}/plan").text_at("proposals.0.verdict") == "held"
   })
 }
@@ -118,13 +117,13 @@ test "the manager publishes what's covered, and the rest stays a draft" with sce
     clerk = hire(manager, "carl")
     stock(clerk, "rice", 45)
     for title in ["Curry", "Pilaf", "Risotto"] {
-      _ = draft(clerk, deal(title, ["rice"], 10), to_wednesday)
+      _ = draft(clerk, Draft { deal: deal(title, ["rice"]), ends: march(10) })
     }
 
     expect anonymous().get(next_week).int_at("offers.size") == 0
     expect clerk.post("{next_week}/publish", approval(clerk)).status() == 403
 
-    publish(manager)
+    approve_plan(manager)
     expect anonymous().get(next_week).int_at("offers.size") == 2
     expect on_flyer(1) == "8 Pilaf/5, 9 Pilaf/5, 10 Pilaf/5"
     expect clerk.get("/products/rice/projection").int_at("days.6.offered") == 15
@@ -132,7 +131,7 @@ test "the manager publishes what's covered, and the rest stays a draft" with sce
       == "nothing_to_publish"
 
     recount(clerk, "rice", 75)
-    publish(manager)
+    approve_plan(manager)
     expect on_flyer(2) == "8 Risotto, 9 Risotto, 10 Risotto"
   })
 }
@@ -141,10 +140,10 @@ test "a plan that has changed since the manager looked isn't published" with sce
   with_server(() => {
     manager = log_in("mary")
     stock(manager, "rice", 99)
-    id = draft(manager, deal("Rice", ["rice"], 10))
+    id = draft(manager, Draft { deal: rice })
 
     before_edit = approval(manager)
-    cheaper = draft_form(deal("Rice", ["rice"], 10).replace("9.50", "0.95"))
+    cheaper = json.encode(Draft { deal: Deal { ..rice, price: 0.95 } })
     expect manager.put("{next_week}/drafts/{id}", cheaper).status() == 200
     expect manager.post("{next_week}/publish", before_edit).text_at("error") == "plan_changed"
 
@@ -162,8 +161,8 @@ test "two flyers that are published at once don't get the same units" with scena
     stock(manager, "rice", 70)
     weeks = ["/flyers/2027-03-08", "/flyers/2027-03-15"]
     plans = weeks.map(week => {
-      _ = manager.post("{week}/drafts", draft_form(deal("Rice", ["rice"], 10)))
-      json.object().put("plan", manager.get("{week}/plan").text_at("plan")).finish()
+      _ = draft(manager, Draft { deal: rice }, week)
+      approval(manager, week)
     })
 
     statuses = simulate(only: [], () => {
@@ -182,7 +181,7 @@ test "an offer that ends the third or fourth week leaves the reserve for seven m
     manager = log_in("mary")
     stock(manager, "rice", sunday + 7 + 10 + 5 - missing, usual: 1, reserve: 5)
     week = "/flyers/{march(sunday - 6)}"
-    publish_in(manager, week, deal("Rice", ["rice"], 10), ",\"starts\":\"{march(sunday)}\"")
+    publish(manager, Draft { deal: rice, starts: march(sunday) }, week)
     expected = if missing == 0 { "{sunday} Rice" } else { "{sunday} Rice/9" }
     expect days_at(anonymous().get(week), "offers.0.days") == expected
 
@@ -209,7 +208,7 @@ test "an offer leaves the reserve until the next plane" with scenarios {
     expect plan.json_at("proposals.0.advice")
       == `{"short_of":"flour","short_on":"2027-03-24","daily_limit":7,"later_start":"2027-03-10"}`
 
-    publish(manager)
+    approve_plan(manager)
     expect on_flyer(0) == flour_days(8, 14, 7)
     expect manager.get("/products/flour/projection").int_at("days.28.left") == 11
   })
@@ -248,13 +247,13 @@ test "a published offer is kept by the seven days, though a new one must wait fo
   with_server(() => {
     manager = log_in("mary")
     draft_scarce_flour(manager)
-    publish(manager)
+    approve_plan(manager)
     published = anonymous().get(next_week)
     expect on_flyer(0) == "8 Flour, 9 Flour, 10 Flour, 11 Flour, 12 Flour, 13 Flour, 14 Flour"
 
     _ = expect_flight(manager, 30, "flour", 97)
     expect anonymous().get(next_week).body == published.body
-    _ = draft(manager, deal("More flour", ["flour"], 10))
+    _ = draft(manager, Draft { deal: deal("More flour", ["flour"]) })
     expect manager.get("{next_week}/plan").text_at("proposals.0.verdict") == "held"
 
     // It's put back by the seven days too.
@@ -271,12 +270,12 @@ test "goods that would expire anyway may go on offer, though another offer has t
     stock(manager, "flour", 0, usual: 3, reserve: 10)
     lots = `{"lots":[{"units":112,"expires":"2027-03-14"},{"units":125}]}`
     expect manager.put("/products/flour/stock", lots).status() == 200
-    publish_in(manager, "/flyers/2027-03-15", deal("Flour", ["flour"], 10))
+    publish(manager, Draft { deal: flour }, "/flyers/2027-03-15")
     _ = expect_flight(manager, 30, "flour", 97)
     expect manager.get("/products/flour/projection").int_at("days.28.left") == 7
 
-    _ = draft(manager, deal("Old flour", ["flour"], 10))
+    _ = draft(manager, Draft { deal: deal("Old flour", ["flour"]) })
     expect manager.get("{next_week}/plan").text_at("proposals.0.verdict") == "as_drafted"
-    publish(manager)
+    approve_plan(manager)
   })
 }

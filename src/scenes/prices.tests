@@ -4,20 +4,26 @@ import tasks
 import server/scenarios { TestClient, anonymous, day, kill, move_clock, start }
 import ../flyer
 import ../main { with_server }
+import ./forms { Deal, Draft, deal, flour, rice }
 import ./steps {
-  Till, cheaper_rice, days_of, deal, draft, hire, log_in, next_week, notice, notice_count, on_flyer,
-  or_rice, publish, publish_flour_or_rice, recount, send_count, stock, wait_until,
+  Till, approve_plan, cheaper_rice, days_of, draft, hire, log_in, next_week, notice, notice_count,
+  on_flyer, open_store, publish, recount, send_count, stock, wait_until,
 }
 
 const right_price = `{"price":24.99}`
+const rice_at_15 = Deal { ..rice, price: 15, extra_demand: 5 }
 
 // On Friday the 5th, publishes flour at 42.99 through next week. Returns the offer's path.
-fn publish_wrong_price(manager: TestClient, more: Str = "") -> Text {
+fn publish_wrong_price(
+  manager: TestClient,
+  substitute: Deal? = none,
+  daily_limit: Int? = none,
+) -> Text {
   wait_until(5, 9h)
   stock(manager, "flour", 500, usual: 2, reserve: 5)
   stock(manager, "rice", 200)
-  id = draft(manager, deal("Flour", ["flour"], 10).replace("9.50", "42.99"), more)
-  publish(manager)
+  id = draft(manager, Draft { deal: Deal { ..flour, price: 42.99 }, substitute, daily_limit })
+  approve_plan(manager)
   "{next_week}/offers/{id}"
 }
 
@@ -64,7 +70,7 @@ test "days that are lost and put back keep a corrected price" with scenarios {
 test "correcting today's price leaves its limit, the stock and the till's lines" with scenarios {
   with_server(() => {
     manager = log_in("mary")
-    offer = publish_wrong_price(manager, `,"daily_limit":6`)
+    offer = publish_wrong_price(manager, daily_limit: 6)
     wait_until(8, 14h)
     till = Till { clerk: manager, offer: anonymous().get("/flyer").text_at("offers.0.id") }
     till.report(none, 6)
@@ -119,7 +125,7 @@ test "a wrong price doesn't come back when the clock is put right" with scenario
 test "the manager corrects the price of a substitute that's on sale" with scenarios {
   with_server(() => {
     manager = log_in("mary")
-    offer = publish_wrong_price(manager, or_rice)
+    offer = publish_wrong_price(manager, substitute: rice_at_15)
     recount(manager, "flour", 0)
     expect manager.patch(offer, cheaper_rice).status() == 200
     expect prices_on_flyer() == "42.99: 7 at 12.50"
@@ -135,7 +141,7 @@ test "the manager corrects the price of a substitute that's on sale" with scenar
 test "shoppers learn nothing of a substitute's corrected price until it's on sale" with scenarios {
   with_server(() => {
     manager = log_in("mary")
-    offer = publish_wrong_price(manager, or_rice)
+    offer = publish_wrong_price(manager, substitute: rice_at_15)
     before = anonymous().get(next_week).body
     expect manager.patch(offer, cheaper_rice).body == before and notice_count() == 0
 
@@ -149,7 +155,8 @@ test "shoppers learn nothing of a substitute's corrected price until it's on sal
 
 test "a substitute's price gets a notice only while it has a day from today on" with scenarios {
   with_server(() => {
-    manager = publish_flour_or_rice()
+    manager = open_store([("flour", 70), ("rice", 200)])
+    publish(manager, Draft { deal: flour, substitute: rice })
     offer = "{next_week}/offers/{anonymous().get(next_week).text_at("offers.0.id")}"
     recount(manager, "flour", 0)
     wait_until(10, 14h)
@@ -170,7 +177,7 @@ test "a correction of prices that's refused changes nothing" with scenarios {
     offer = publish_wrong_price(manager)
     expect anonymous().patch(offer, right_price).status() == 401
     expect hire(manager, "carl").patch(offer, right_price).status() == 403
-    unpublished = "{next_week}/offers/{draft(manager, deal("Rice", ["rice"], 1))}"
+    unpublished = "{next_week}/offers/{draft(manager, Draft { deal: deal("Rice", ["rice"], 1) })}"
     for path in [unpublished, offer.replace("03-08", "03-15")] {
       expect manager.patch(path, right_price).status() == 404
     }
@@ -211,7 +218,7 @@ test "the price of an offer that's withdrawn or has ended can't be corrected" wi
 test "when both prices are corrected as a clerk counts, neither is lost" with scenarios {
   with_server(() => {
     manager = log_in("mary")
-    offer = publish_wrong_price(manager, or_rice)
+    offer = publish_wrong_price(manager, substitute: rice_at_15)
     statuses = simulate(only: [], () => tasks.map_index(3, at => match at {
       0 => send_count(manager, "flour", 0).status()
       1 => manager.patch(offer, right_price).status()

@@ -1,11 +1,13 @@
 // Each of these compares two whole servers that differ in something that shoppers mustn't learn.
+import json
 import server/scenarios { TestClient, anonymous, day, move_clock, set_disk_fault, wait }
 import server/two_worlds
 import ../main { with_server }
+import ./forms { Draft, deal, flour, rice }
 import ./steps {
-  cargo_of, cheaper_rice, deal, draft, draft_form, expect_flight, final, flight_form, flour_line,
-  is_sold_out, log_in, move_flight, next_week, notice_count, open_till, or_rice, publish,
-  publish_flour, stock,
+  approve_plan, cargo_of, cheaper_rice, draft, expect_flight, expect_sundays_flour, final,
+  flight_form, flour_line, is_sold_out, log_in, move_flight, next_week, notice_count, open_till,
+  publish, stock,
 }
 
 // Shoppers read the flyer and its notices now, and after a delay. They read them again when that
@@ -29,10 +31,12 @@ test "shoppers can't tell that there's a draft" with scenarios {
     manager = log_in("mary")
     stock(manager, "tea", 0)
     held = worlds.secretly(owner: manager, outsiders: [anonymous()], () => {
-      manager.post("{next_week}/drafts", draft_form(deal("Tea", ["tea"], 3)))
+      manager.post("{next_week}/drafts", json.encode(Draft { deal: deal("Tea", ["tea"], 3) }))
     })
 
-    watch_a_delay(manager, publish_flour(manager))
+    flight = expect_sundays_flour(manager)
+    publish(manager, Draft { deal: flour })
+    watch_a_delay(manager, flight)
     _ = anonymous().get("{next_week}/offers/{held.text_at("id")}/notices")
   })
 }
@@ -66,8 +70,7 @@ test "shoppers can't tell the stock, sales, reserve or cargo behind an offer tha
       () => if path == "/flights" { manager.post(path, second) } else { manager.put(path, second) },
     )
 
-    _ = draft(manager, deal("Rice cakes", ["rice", "flour"], 10))
-    publish(manager)
+    publish(manager, Draft { deal: deal("Rice cakes", ["rice", "flour"]) })
     watch_a_delay(manager, flight)
   })
 }
@@ -76,7 +79,7 @@ test "shoppers can't tell what has sold, short of a limit or past it" with scena
   set_time_limit(2m)
   (fewer, more) = each((0, 5), (6, 9))
   two_worlds.run(with_server, worlds => {
-    till = open_till(`,"daily_limit":6`)
+    till = open_till(daily_limit: 6)
     _ = worlds.secretly_either(
       owner: till.clerk,
       outsiders: [anonymous()],
@@ -94,14 +97,17 @@ test "shoppers can't tell what substitute an offer has, until it's on sale" with
     manager = log_in("mary")
     for sku in ["flour", "oats"] { stock(manager, sku, 0) }
     flight = expect_flight(manager, 7, "flour", 70)
-    flour = deal("Flour", ["flour"], 10)
-    path = "{next_week}/drafts/{draft(manager, flour)}"
+    path = "{next_week}/drafts/{draft(manager, Draft { deal: flour })}"
     _ = worlds.secretly(owner: manager, outsiders: [anonymous()], () => {
-      _ = manager.put(path, draft_form(flour, ",\"substitute\":{deal("Oats", ["oats"], 8)}"))
+      _ = manager.put(path, json.encode(Draft {
+        deal: flour,
+        substitute: deal("Oats", ["oats"], 8),
+      }))
+
       manager.get("{next_week}/drafts")
     })
 
-    publish(manager)
+    approve_plan(manager)
     watch_a_delay(manager, flight)
   })
 }
@@ -111,7 +117,8 @@ test "shoppers can't tell that an unused substitute's price was corrected" with 
   two_worlds.run(with_server, worlds => {
     manager = log_in("mary")
     stock(manager, "rice", 0)
-    flight = publish_flour(manager, or_rice)
+    flight = expect_sundays_flour(manager)
+    publish(manager, Draft { deal: flour, substitute: rice })
     offer = "{next_week}/offers/{anonymous().get(next_week).text_at("offers.0.id")}"
 
     // The owner has to see a difference, and no route shows that price, so they add a product too.

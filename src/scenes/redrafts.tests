@@ -2,16 +2,18 @@
 // then cuts, substitutes, and who gets stock first.
 import server/scenarios { anonymous, day, hour, wait }
 import ../main { with_server }
+import ./forms { Draft, curry, deal, flour, march, pilaf, rice }
 import ./steps {
-  Till, cargo_of, days_of, deal, draft, expect_flight, flight_form, flour_days, log_in, march,
-  move_flight, next_week, notice, notice_count, on_flyer, open_store, or_else, or_rice, publish,
-  publish_deal, publish_flour, publish_flour_or_rice, recount, stock, to_wednesday, wait_until,
+  Till, approve_plan, cargo_of, days_of, draft, expect_flight, expect_sundays_flour, flight_form,
+  flour_days, log_in, move_flight, next_week, notice, notice_count, on_flyer, open_store, publish,
+  recount, stock, wait_until,
 }
 
 test "a delayed flight gives an offer a later start, and shoppers a notice" with scenarios {
   with_server(() => {
     manager = log_in("mary")
-    flight = publish_flour(manager)
+    flight = expect_sundays_flour(manager)
+    publish(manager, Draft { deal: flour })
     move_flight(manager, flight, 6)
     expect anonymous().get(next_week).int_at("notices.size") == 0
 
@@ -35,7 +37,8 @@ test "a delayed flight gives an offer a later start, and shoppers a notice" with
 test "a flight that's brought forward again gives the days back" with scenarios {
   with_server(() => {
     manager = log_in("mary")
-    flight = publish_flour(manager)
+    flight = expect_sundays_flour(manager)
+    publish(manager, Draft { deal: flour })
     move_flight(manager, flight, 13)
     move_flight(manager, flight, 11)
     expect on_flyer(0) == "12 Flour, 13 Flour, 14 Flour"
@@ -45,7 +48,9 @@ test "a flight that's brought forward again gives the days back" with scenarios 
 
 test "an offer doesn't open if its flight never came, though nobody said so" with scenarios {
   with_server(() => {
-    _ = publish_flour(log_in("mary"))
+    manager = log_in("mary")
+    _ = expect_sundays_flour(manager)
+    publish(manager, Draft { deal: flour })
     wait(6 * day + 19 * hour)
     expect on_flyer(0).starts_with("8 Flour")
     wait(2 * hour)
@@ -58,7 +63,8 @@ test "a flight that lands on time changes nothing, and one that lands short sets
   units = each(70, 42)
   with_server(() => {
     manager = log_in("mary")
-    flight = publish_flour(manager)
+    flight = expect_sundays_flour(manager)
+    publish(manager, Draft { deal: flour })
     wait(6 * day)
     expect manager.post("{flight}/land", "\{\"cargo\":{cargo_of("flour", units)}}").status() == 200
     wait(7 * day)
@@ -73,7 +79,8 @@ test "a flight that lands on time changes nothing, and one that lands short sets
 test "an offer comes back the day after its overdue flight lands" with scenarios {
   with_server(() => {
     manager = log_in("mary")
-    flight = publish_flour(manager)
+    flight = expect_sundays_flour(manager)
+    publish(manager, Draft { deal: flour })
     wait(11 * day)
     expect on_flyer(0) == ""
 
@@ -88,7 +95,8 @@ test "an offer comes back the day after its overdue flight lands" with scenarios
 test "whatever fails, a delay and its notice are saved together" with scenarios {
   with_server(() => {
     manager = log_in("mary")
-    flight = publish_flour(manager)
+    flight = expect_sundays_flour(manager)
+    publish(manager, Draft { deal: flour })
     reply = simulate(() => manager.patch(flight, `{"due":"2027-03-13"}`))
 
     is_delayed = manager.get(flight).text_at("due") == "2027-03-13"
@@ -100,7 +108,8 @@ test "whatever fails, a delay and its notice are saved together" with scenarios 
 
 test "one cut after another gives up days, and leaves the limit at half the demand" with scenarios {
   with_server(() => {
-    manager = publish_flour_or_rice()
+    manager = open_store([("flour", 70), ("rice", 200)])
+    publish(manager, Draft { deal: flour, substitute: rice })
     for at, (units, days) in [
       (35, flour_days(8, 14, 5)),
       (21, "{flour_days(8, 11, 5)}, {days_of("Rice", 12, 14)}"),
@@ -115,14 +124,17 @@ test "one cut after another gives up days, and leaves the limit at half the dema
 
 test "a single cut gives its days the highest limit that fits" with scenarios {
   with_server(() => {
-    recount(publish_flour_or_rice(), "flour", 14)
+    manager = open_store([("flour", 70), ("rice", 200)])
+    publish(manager, Draft { deal: flour, substitute: rice })
+    recount(manager, "flour", 14)
     expect on_flyer(0) == "{flour_days(8, 9, 7)}, {days_of("Rice", 10, 14)}"
   })
 }
 
 test "a till's running totals leave the limit at half the demand" with scenarios {
   with_server(() => {
-    clerk = publish_flour_or_rice()
+    clerk = open_store([("flour", 70), ("rice", 200)])
+    publish(clerk, Draft { deal: flour, substitute: rice })
     wait_until(8, 14h)
     till = Till { clerk, offer: anonymous().get("/flyer").text_at("offers.0.id") }
     for at, (deals, days) in [
@@ -139,7 +151,7 @@ test "a till's running totals leave the limit at half the demand" with scenarios
 test "a cut doesn't lower some days' limits so as to lift the others'" with scenarios {
   with_server(() => {
     manager = open_store([("flour", 70)])
-    publish_deal(manager, "Flour", ["flour"], `,"daily_limit":9`)
+    publish(manager, Draft { deal: flour, daily_limit: 9 })
     recount(manager, "flour", 56)
     expect on_flyer(0) == flour_days(8, 14, 8)
     for _ in 0..2 {
@@ -153,7 +165,7 @@ test "a day is given up, and not cut below half, if the same change brings other
     with scenarios {
   with_server(() => {
     manager = open_store([("flour", 70)])
-    publish_deal(manager, "Flour", ["flour"])
+    publish(manager, Draft { deal: flour })
     flight = expect_flight(manager, 7, "flour", 7)
     recount(manager, "flour", 2)
     expect on_flyer(0) == "8 Flour/9"
@@ -168,7 +180,8 @@ test "a substitute stands in until the late flight has come" with scenarios {
   with_server(() => {
     manager = log_in("mary")
     stock(manager, "oats", 14)
-    flight = publish_flour(manager, ",\"substitute\":{deal("Oats", ["oats"], 8)}")
+    flight = expect_sundays_flour(manager)
+    publish(manager, Draft { deal: flour, substitute: deal("Oats", ["oats"], 8) })
     move_flight(manager, flight, 10)
     expect on_flyer(0) == "8 Oats, 9 Oats/6, 11 Flour, 12 Flour, 13 Flour, 14 Flour"
     expect notice(0)
@@ -189,7 +202,8 @@ test "a substitute is put on sale by the seven days, however far off its next pl
     manager = log_in("mary")
     stock(manager, "oats", 150, usual: 3, reserve: 10)
     _ = expect_flight(manager, 30, "oats", 97)
-    flight = publish_flour(manager, ",\"substitute\":{deal("Oats", ["oats"], 10)}")
+    flight = expect_sundays_flour(manager)
+    publish(manager, Draft { deal: flour, substitute: deal("Oats", ["oats"]) })
     expect manager.post("{flight}/cancel", "").status() == 200
     expect on_flyer(0) == "8 Oats, 9 Oats, 10 Oats, 11 Oats, 12 Oats, 13 Oats, 14 Oats"
   })
@@ -198,7 +212,7 @@ test "a substitute is put on sale by the seven days, however far off its next pl
 test "a substitute is cut by half of its own demand, rounded up" with scenarios {
   with_server(() => {
     manager = open_store([("flour", 70), ("rice", 35)])
-    publish_deal(manager, "Flour", ["flour"], or_rice)
+    publish(manager, Draft { deal: flour, substitute: deal("Rice", ["rice"], 5) })
     recount(manager, "flour", 0)
     for (units, days) in [
       (21, days_of("Rice/3", 8, 14)),
@@ -220,7 +234,7 @@ test "a shortage of the substitute's goods leaves the deal alone" with scenarios
   with_server(() => {
     manager = open_store([("flour", 0), ("rice", 200)])
     flight = expect_flight(manager, 7, "flour", 70)
-    publish_deal(manager, "Flour", ["flour"], or_else("Rice"))
+    publish(manager, Draft { deal: flour, substitute: rice })
     change = "\{\"due\":\"{march(13)}\",\"cargo\":{cargo_of("flour", 9)}}"
     expect manager.patch(flight, change).status() == 200
     expect on_flyer(0) == "{days_of("Rice", 8, 13)}, 14 Flour/9"
@@ -236,8 +250,8 @@ test "a deal gets stock before an earlier offer's substitute" with scenarios {
   is_flour_first = each(true, false)
   with_server(() => {
     manager = open_store([("flour", 70), ("rice", 140)])
-    publish_deal(manager, "Flour", ["flour"], or_else("Rice"))
-    publish_deal(manager, "Pilaf", ["rice"])
+    publish(manager, Draft { deal: flour, substitute: rice })
+    publish(manager, Draft { deal: pilaf })
 
     if is_flour_first { recount(manager, "flour", 0) }
     recount(manager, "rice", 70)
@@ -250,9 +264,8 @@ test "a deal isn't cut for a substitute that the same landing makes needless" wi
   with_server(() => {
     manager = open_store([("flour", 10), ("rice", 0)])
     flight = expect_flight(manager, 5, "rice", 20)
-    monday_alone = `,"ends":"2027-03-08"`
-    publish_deal(manager, "Flour", ["flour"], or_else("Rice") + monday_alone)
-    publish_deal(manager, "Pilaf", ["rice"], monday_alone)
+    publish(manager, Draft { deal: flour, substitute: rice, ends: march(8) })
+    publish(manager, Draft { deal: pilaf, ends: march(8) })
     recount(manager, "flour", 0)
     expect on_flyer(0) == "8 Rice"
 
@@ -266,9 +279,9 @@ test "an offer that has started gets stock before one that hasn't" with scenario
   with_server(() => {
     manager = log_in("mary")
     stock(manager, "rice", 40)
-    _ = draft(manager, deal("Pilaf", ["rice"], 10), `,"starts":"2027-03-10","ends":"2027-03-10"`)
-    _ = draft(manager, deal("Curry", ["rice"], 10), to_wednesday)
-    publish(manager)
+    _ = draft(manager, Draft { deal: pilaf, starts: march(10), ends: march(10) })
+    _ = draft(manager, Draft { deal: curry, ends: march(10) })
+    approve_plan(manager)
     wait(7 * day)
 
     recount(manager, "rice", 36)
@@ -279,8 +292,8 @@ test "an offer that has started gets stock before one that hasn't" with scenario
 test "an offer that's stopped on its first day keeps its place in the queue" with scenarios {
   with_server(() => {
     clerk = open_store([("flour", 140), ("oil", 70)])
-    publish_deal(clerk, "Bannock", ["flour", "oil"])
-    publish_deal(clerk, "Flour", ["flour"])
+    publish(clerk, Draft { deal: deal("Bannock", ["flour", "oil"]) })
+    publish(clerk, Draft { deal: flour })
     wait_until(8, 14h)
     Till { clerk, offer: anonymous().get("/flyer").text_at("offers.0.id") }.report(none, 4)
     for units in [0, 66] { recount(clerk, "oil", units) }
@@ -298,9 +311,9 @@ test "offers whose substitutes hold each other's goods come back together" with 
     for sku in ["flour", "rice", "tea", "coffee"] { stock(manager, sku, 70) }
     both = `[{"sku":"oil","units":70},{"sku":"beans","units":70}]`
     flight = "/flights/{manager.post("/flights", flight_form(6, both)).text_at("id")}"
-    publish_deal(manager, "Bannock", ["flour", "oil"], or_else("Rice"))
-    publish_deal(manager, "Stew", ["rice", "beans"], or_else("Flour"))
-    publish_deal(manager, "Tea", ["tea"], or_else("Coffee"))
+    publish(manager, Draft { deal: deal("Bannock", ["flour", "oil"]), substitute: rice })
+    publish(manager, Draft { deal: deal("Stew", ["rice", "beans"]), substitute: flour })
+    publish(manager, Draft { deal: deal("Tea", ["tea"]), substitute: deal("Coffee", ["coffee"]) })
 
     recount(manager, "tea", 0)
     move_flight(manager, flight, 15)

@@ -2,10 +2,11 @@
 import tasks
 import server/scenarios { anonymous, kill, start }
 import ../main { with_server }
+import ./forms { Deal, Draft, Good, deal, flour, rice }
 import ./steps {
-  Till, after_closing, deal, expect_flight, final, flour_days, flour_line, log_in, next_week,
-  notice, notice_count, on_flyer, open_till, openings, publish_flour, publish_in, recount,
-  send_count, stock, units_in_store, wait_until,
+  Till, after_closing, expect_flight, expect_sundays_flour, final, flour_days, flour_line, log_in,
+  next_week, notice, notice_count, on_flyer, open_till, openings, publish, recount, send_count,
+  stock, units_in_store, wait_until,
 }
 
 test "reported sales come off once, and each day starts with no lines" with scenarios {
@@ -124,8 +125,9 @@ test "deals take the goods that the day opened with, even once the offer is with
   with_server(() => {
     manager = log_in("mary")
     stock(manager, "rice", 200)
-    rice = deal("Rice", ["rice"], 10).replace(`"units":1`, `"units":2`)
-    _ = publish_flour(manager, ",\"substitute\":{rice}")
+    two_bags = Deal { ..rice, goods: [Good { sku: "rice", units: 2 }] }
+    _ = expect_sundays_flour(manager)
+    publish(manager, Draft { deal: flour, substitute: two_bags })
     wait_until(8, 14h)
     till = Till { clerk: manager, offer: anonymous().get("/flyer").text_at("offers.0.id") }
     till.report(none, 3)
@@ -147,7 +149,7 @@ test "a report that's refused changes nothing" with scenarios {
     till = open_till()
     manager = log_in("mary")
     stock(manager, "tea", 70)
-    publish_in(manager, "/flyers/2027-03-15", deal("Tea", ["tea"], 10))
+    publish(manager, Draft { deal: deal("Tea", ["tea"]) }, "/flyers/2027-03-15")
     later = Till { ..till, offer: anonymous().get("/flyers/2027-03-15").text_at("offers.0.id") }
 
     (good, deals) = (flour_line(1), till.deals_line(4))

@@ -3,6 +3,7 @@ import json
 import time
 import server/scenarios { Reply, TestClient, anonymous, as_user, wait }
 import ../flyer
+import ./forms { Draft, flour, march }
 
 pub fn log_in(name: Str) -> TestClient {
   as_user(name)
@@ -14,9 +15,6 @@ pub fn hire(manager: TestClient, name: Str) -> TestClient {
   expect manager.post("/clerks", form).status() == 201
   log_in(name)
 }
-
-// Dates in these tests are days of March 2027.
-pub fn march(day_of_month: Int) -> Text { "2027-03-{day_of_month.zero_pad(2)}" }
 
 // Waits until this long after the midnight that begins a day of March.
 pub fn wait_until(day_of_month: Int, time_of_day: Duration) {
@@ -79,64 +77,35 @@ pub fn move_flight(clerk: TestClient, flight: Str, due: Int) {
   expect clerk.patch(flight, json.object().put("due", march(due)).finish()).status() == 200
 }
 
+// The store has only its reserve of flour, and a week's offer of it is due on Sunday the 7th.
+// Returns the flight's path.
+pub fn expect_sundays_flour(clerk: TestClient) -> Text {
+  stock(clerk, "flour", 5, reserve: 5)
+  expect_flight(clerk, 7, "flour", 70)
+}
+
 // The flyer for Monday the 8th to Sunday the 14th.
 pub const next_week = "/flyers/2027-03-08"
 
-// A deal with one unit of each product.
-pub fn deal(title: Str, skus: [Str], extra_demand: Int) -> Text {
-  goods = skus.map(sku => json.object().put("sku", sku).put("units", 1).finish()).join(",")
-  "\{\"title\":\"{title}\",\"price\":9.50,\"goods\":[{goods}],\"extra_demand\":{extra_demand}}"
+// Returns the new draft's id, which its offer will keep.
+pub fn draft(clerk: TestClient, form: Draft, week: Str = next_week) -> Text {
+  reply = clerk.post("{week}/drafts", json.encode(form))
+  expect reply.status() == 201
+  reply.text_at("id")
 }
 
-// `more` has any other fields, each after a comma.
-pub fn draft_form(main_deal: Str, more: Str = "") -> Text { "\{\"deal\":{main_deal}{more}}" }
-
-pub const to_wednesday = `,"ends":"2027-03-10"`
-pub const or_rice = ",\"substitute\":{deal("Rice", ["rice"], 5).replace("9.50", "15.00")}"
-
-// A draft's field for a substitute of one product, after a comma.
-pub fn or_else(title: Str) -> Text { ",\"substitute\":{deal(title, [title.lower_ascii()], 10)}" }
-
-// Adds a draft to next week's flyer, and returns its id.
-pub fn draft(clerk: TestClient, main_deal: Str, more: Str = "") -> Text {
-  clerk.post("{next_week}/drafts", draft_form(main_deal, more)).text_at("id")
+// The body that publishes a week's plan as it now stands.
+pub fn approval(manager: TestClient, week: Str = next_week) -> Text {
+  json.object().put("plan", manager.get("{week}/plan").text_at("plan")).finish()
 }
 
-pub fn approval(manager: TestClient) -> Text {
-  json.object().put("plan", manager.get("{next_week}/plan").text_at("plan")).finish()
+pub fn approve_plan(manager: TestClient, week: Str = next_week) {
+  expect manager.post("{week}/publish", approval(manager, week)).status() == 200
 }
 
-pub fn publish(manager: TestClient) {
-  expect manager.post("{next_week}/publish", approval(manager)).status() == 200
-}
-
-// Drafts a deal for any week, and publishes it.
-pub fn publish_in(manager: TestClient, week: Str, main_deal: Str, more: Str = "") {
-  expect manager.post("{week}/drafts", draft_form(main_deal, more)).status() == 201
-  plan = json.object().put("plan", manager.get("{week}/plan").text_at("plan"))
-  expect manager.post("{week}/publish", plan.finish()).status() == 200
-}
-
-// Publishes a deal for next week, with an extra demand of 10.
-pub fn publish_deal(manager: TestClient, title: Str, skus: [Str], more: Str = "") {
-  publish_in(manager, next_week, deal(title, skus, 10), more)
-}
-
-// Publishes ten bags of flour a day through next week, all to come on Sunday the 7th's flight.
-// Returns the flight's path.
-pub fn publish_flour(manager: TestClient, more: Str = "") -> Text {
-  stock(manager, "flour", 5, reserve: 5)
-  flight = expect_flight(manager, 7, "flour", 70)
-  _ = draft(manager, deal("Flour", ["flour"], 10), more)
-  publish(manager)
-  flight
-}
-
-// Publishes ten bags of flour a day from just enough, with plenty of rice to stand in.
-pub fn publish_flour_or_rice() -> TestClient {
-  manager = open_store([("flour", 70), ("rice", 200)])
-  publish_deal(manager, "Flour", ["flour"], or_else("Rice"))
-  manager
+pub fn publish(manager: TestClient, form: Draft, week: Str = next_week) {
+  _ = draft(manager, form, week)
+  approve_plan(manager, week)
 }
 
 // Sums up a list of sale days, as in "8 Flour/5, 9 Flour" for a limit of 5 on the 8th.
@@ -174,11 +143,11 @@ pub data Till { clerk: TestClient, offer: Text }
 
 // Publishes ten bags of flour a day through next week. On the morning of Monday the 8th, flour is
 // counted at 120.
-pub fn open_till(more: Str = "", time_of_day: Duration = 14h, reserve: Int = 5) -> Till {
+pub fn open_till(daily_limit: Int? = none, time_of_day: Duration = 14h, reserve: Int = 5) -> Till {
   manager = log_in("mary")
   stock(manager, "flour", 200, usual: 2, reserve)
-  offer = draft(manager, deal("Flour", ["flour"], 10), more)
-  publish(manager)
+  offer = draft(manager, Draft { deal: flour, daily_limit })
+  approve_plan(manager)
   wait_until(8, 8h)
   recount(manager, "flour", 120)
   wait_until(8, time_of_day)

@@ -1,18 +1,19 @@
 // Products, and how their stock runs down between counts.
 import server/scenarios { anonymous, day, hour, kill, start, wait }
 import ../main { with_server }
-import ./steps { after_closing, deal, draft, hire, log_in, publish, recount, stock }
+import ./forms { Draft, rice }
+import ./steps { after_closing, hire, log_in, publish, recount, stock }
 
 test "staff can enter a product, and shoppers can't" with scenarios {
   with_server(() => {
-    flour = `{"name":"Flour","usual_sales":[2,2,2,2,3,4,0],"reserve":10}`
-    expect anonymous().put("/products/flour", flour).status() == 401
+    form = `{"name":"Flour","usual_sales":[2,2,2,2,3,4,0],"reserve":10}`
+    expect anonymous().put("/products/flour", form).status() == 401
 
     manager = log_in("mary")
-    expect manager.put("/products/flour", flour).int_at("usual_sales.5") == 4
-    expect manager.put("/products/flour", flour.replace("10", "-1")).status() == 400
-    expect manager.put("/products/flour", flour.replace(",0]", "]")).status() == 400
-    expect manager.put("/products/Flour", flour).status() == 404
+    expect manager.put("/products/flour", form).int_at("usual_sales.5") == 4
+    expect manager.put("/products/flour", form.replace("10", "-1")).status() == 400
+    expect manager.put("/products/flour", form.replace(",0]", "]")).status() == 400
+    expect manager.put("/products/Flour", form).status() == 404
   })
 }
 
@@ -55,8 +56,7 @@ test "an offer's sales come off the shelf, even on days when the server is down"
   with_server(() => {
     manager = log_in("mary")
     stock(manager, "rice", 100, usual: 1)
-    _ = draft(manager, deal("Rice", ["rice"], 10))
-    publish(manager)
+    publish(manager, Draft { deal: rice })
 
     wait(7 * day)
     expect anonymous().get("/flyer").text_at("offers.0.today.date") == "2027-03-08"

@@ -1,27 +1,17 @@
 // When today's offers stop, sell out or run out.
-import server/scenarios { TestClient, anonymous, day, hour, move_clock, wait }
+import server/scenarios { anonymous, day, hour, move_clock, wait }
 import ../main { with_server }
+import ./forms { Draft, curry, deal, flour, march }
 import ./steps {
-  Till, after_closing, deal, draft, final, is_sold_out, log_in, next_week, notice, notice_count,
-  on_flyer, open_till, publish, publish_flour, publish_in, recount, stock, to_wednesday, wait_until,
-}
-
-// Publishes ten bags of flour a day through next week, and waits until this long after the
-// midnight that begins Tuesday the 9th.
-fn run_flour_until_tuesday(time_of_day: Duration) -> TestClient {
-  manager = log_in("mary")
-  stock(manager, "flour", 200, usual: 2, reserve: 5)
-  publish_in(manager, next_week, deal("Flour", ["flour"], 10))
-  wait_until(9, time_of_day)
-  manager
+  Till, after_closing, approve_plan, draft, expect_sundays_flour, final, is_sold_out, log_in,
+  notice, notice_count, on_flyer, open_till, publish, recount, stock, wait_until,
 }
 
 test "an offer stops at once, with a notice, if today's shelf can't meet it" with scenarios {
   with_server(() => {
     manager = log_in("mary")
     stock(manager, "rice", 40, reserve: 5)
-    _ = draft(manager, deal("Curry", ["rice"], 10), to_wednesday)
-    publish(manager)
+    publish(manager, Draft { deal: curry, ends: march(10) })
     wait(8 * day)
 
     recount(manager, "rice", 15)
@@ -37,7 +27,9 @@ test "an offer stops at once, with a notice, if today's shelf can't meet it" wit
 test "a closing count is last night's before noon, and today's from then on" with scenarios {
   time_of_day = each(30m, 11h + 59m, 12h, 23h + 59m)
   with_server(() => {
-    recount(run_flour_until_tuesday(time_of_day), "flour", 5, after_closing)
+    clerk = open_till().clerk
+    wait_until(9, time_of_day)
+    recount(clerk, "flour", 5, after_closing)
     if time_of_day < 12h {
       expect on_flyer(0) == "8 Flour"
       expect notice(0).ends_with("changed. Tue 9 Mar to Sun 14 Mar: not on offer.")
@@ -50,7 +42,8 @@ test "a closing count is last night's before noon, and today's from then on" wit
 
 test "a closing count is last night's if the clock has stepped back over midnight" with scenarios {
   with_server(() => {
-    clerk = run_flour_until_tuesday(30m)
+    clerk = open_till().clerk
+    wait_until(9, 30m)
     move_clock(-hour)
     recount(clerk, "flour", 5, after_closing)
     expect on_flyer(0) == "8 Flour"
@@ -94,7 +87,7 @@ test "a count below the reserve keeps the day only while it's the closing count"
 
 test "an offer is sold out while today's deals reach its limit, with no notice" with scenarios {
   with_server(() => {
-    till = open_till(`,"daily_limit":6`)
+    till = open_till(daily_limit: 6)
     for (deals, has_reached) in [(5, false), (6, true), (7, true), (5, false), (6, true)] {
       till.report(none, deals)
       expect is_sold_out() == has_reached and notice_count() == 0
@@ -116,7 +109,8 @@ test "a substitute sells out at its own limit" with scenarios {
   with_server(() => {
     manager = log_in("mary")
     stock(manager, "oats", 6)
-    _ = publish_flour(manager, ",\"substitute\":{deal("Oats", ["oats"], 8)}")
+    _ = expect_sundays_flour(manager)
+    publish(manager, Draft { deal: flour, substitute: deal("Oats", ["oats"], 8) })
     wait_until(8, 14h)
     till = Till { clerk: manager, offer: anonymous().get("/flyer").text_at("offers.0.id") }
     for deals in [5, 6] {
@@ -128,7 +122,7 @@ test "a substitute sells out at its own limit" with scenarios {
 
 test "an empty shelf leaves an offer with a limit sold out" with scenarios {
   with_server(() => {
-    open_till(`,"daily_limit":6`, reserve: 0).report(2, 118)
+    open_till(daily_limit: 6, reserve: 0).report(2, 118)
     expect on_flyer(0) == "8 Flour/6" and is_sold_out()
   })
 }
@@ -168,10 +162,10 @@ test "one more deal needs all of its goods, but for those that were counted at c
     for sku in ["flour", "rice"] { stock(manager, sku, 200) }
     till = Till {
       clerk: manager,
-      offer: draft(manager, deal("Cakes", ["flour", "rice", "rice"], 10)),
+      offer: draft(manager, Draft { deal: deal("Cakes", ["flour", "rice", "rice"]) }),
     }
 
-    publish(manager)
+    approve_plan(manager)
     wait_until(8, 18h)
     till.report(none, 10)
 
@@ -187,7 +181,8 @@ test "a substitute with no limit stops when its own goods run out" with scenario
   with_server(() => {
     manager = log_in("mary")
     stock(manager, "oats", 9)
-    _ = publish_flour(manager, ",\"substitute\":{deal("Oats", ["oats"], 8)}")
+    _ = expect_sundays_flour(manager)
+    publish(manager, Draft { deal: flour, substitute: deal("Oats", ["oats"], 8) })
     wait_until(8, 14h)
     till = Till { clerk: manager, offer: anonymous().get("/flyer").text_at("offers.0.id") }
     till.report(5, 8)

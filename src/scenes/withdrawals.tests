@@ -1,9 +1,10 @@
 // The manager takes an offer off the flyer.
 import server/scenarios { anonymous, day, wait }
 import ../main { with_server }
+import ./forms { Draft, curry, deal, flour, march }
 import ./steps {
-  deal, draft, hire, log_in, move_flight, next_week, notice, on_flyer, publish, publish_flour,
-  recount, stock, to_wednesday,
+  approve_plan, draft, expect_sundays_flour, hire, log_in, move_flight, next_week, notice, on_flyer,
+  publish, recount, stock,
 }
 
 test "the manager withdraws an offer with a notice, and today's units aren't used again"
@@ -11,8 +12,8 @@ test "the manager withdraws an offer with a notice, and today's units aren't use
   with_server(() => {
     manager = log_in("mary")
     stock(manager, "rice", 30)
-    path = "{next_week}/offers/{draft(manager, deal("Curry", ["rice"], 10), to_wednesday)}/withdraw"
-    publish(manager)
+    path = "{next_week}/offers/{draft(manager, Draft { deal: curry, ends: march(10) })}/withdraw"
+    approve_plan(manager)
     wait(7 * day)
 
     reason = `{"reason":"the price was wrong"}`
@@ -24,8 +25,7 @@ test "the manager withdraws an offer with a notice, and today's units aren't use
       == "We have withdrawn our offer of Curry (the price was wrong). "
         + "Mon 8 Mar to Wed 10 Mar: not on offer."
 
-    _ = draft(manager, deal("Pilaf", ["rice"], 30), `,"ends":"2027-03-09"`)
-    publish(manager)
+    publish(manager, Draft { deal: deal("Pilaf", ["rice"], 30), ends: march(9) })
     expect on_flyer(1) == "9 Pilaf/20"
 
     recount(manager, "rice", 999)
@@ -36,7 +36,8 @@ test "the manager withdraws an offer with a notice, and today's units aren't use
 test "a clerk can't withdraw an offer" with scenarios {
   with_server(() => {
     manager = log_in("mary")
-    _ = publish_flour(manager)
+    _ = expect_sundays_flour(manager)
+    publish(manager, Draft { deal: flour })
     before = anonymous().get(next_week)
     path = "{next_week}/offers/{before.text_at("offers.0.id")}/withdraw"
     expect hire(manager, "carl").post(path, `{"reason":"a recall"}`).status() == 403
@@ -47,7 +48,8 @@ test "a clerk can't withdraw an offer" with scenarios {
 test "an offer that's withdrawn while it waits for its flight doesn't come back" with scenarios {
   with_server(() => {
     manager = log_in("mary")
-    flight = publish_flour(manager)
+    flight = expect_sundays_flour(manager)
+    publish(manager, Draft { deal: flour })
     move_flight(manager, flight, 20)
     id = anonymous().get(next_week).text_at("offers.0.id")
     expect manager.post("{next_week}/offers/{id}/withdraw", `{"reason":"a recall"}`).status() == 200
