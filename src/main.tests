@@ -5,10 +5,9 @@ import json
 import server/access_test { Customer }
 import server/request_search
 import server/scenarios { anonymous }
-import ./scenes/forms { Draft, deal, march }
+import ./scenes/forms { Draft, Report, UnitsSold, deal, march }
 import ./scenes/steps {
-  Till, approve_plan, cargo_of, draft, expect_flight, hire, log_in, move_flight, next_week, publish,
-  stock,
+  approve_plan, draft, expect_flight, hire, log_in, move_flight, next_week, publish, stock,
 }
 import ./town { Batch, Idea, Meal, Soon, Step, Totals, Town }
 
@@ -41,8 +40,9 @@ fn set_up_staff(name: Str) -> Customer {
   unpublished = clerk.post("{next_week}/drafts", form).text_at("id")
   _ = clerk.put("{next_week}/drafts/{unpublished}", form)
 
-  lines = ",\"products\":{cargo_of(name, 3)},\"offers\":[],\"final\":false"
-  _ = Till { clerk, offer }.send(lines, on: 1)
+  sold = UnitsSold { sku: name, units: 3 }
+  report = Report { date: march(1), final: false, products: [sold], offers: [] }
+  _ = clerk.post("/sales", json.encode(report))
   _ = clerk.post("{landed}/land", `{}`)
   move_flight(clerk, canceled, 12)
   _ = clerk.post("{canceled}/cancel", "")

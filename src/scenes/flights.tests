@@ -2,17 +2,17 @@
 import tasks
 import server/scenarios { Reply, TestClient, day, wait }
 import ../main { with_server }
-import ./forms { Draft, deal }
+import ./forms { CargoLine, Draft, cargo_of, deal, flight_form, landing_form }
 import ./steps {
-  cargo_of, days_at, draft, expect_flight, flight_form, flour_days, hire, log_in, move_flight,
-  next_week, openings, recount, send_count, stock, units_in_store, without_cargo,
+  days_at, draft, expect_flight, flour_days, hire, log_in, move_flight, next_week, openings,
+  recount, send_count, stock, units_in_store,
 }
 
 // Books an empty flight, and lands it with this many lots of flour.
 fn land_lots(clerk: TestClient, count: Int) -> Reply {
-  flight = clerk.post("/flights", flight_form(1, "[]")).text_at("id")
-  cargo = List.filled(count, `{"sku":"flour","units":1}`).join(",")
-  clerk.post("/flights/{flight}/land", "\{\"cargo\":[{cargo}]}")
+  flight = clerk.post("/flights", flight_form(1, [])).text_at("id")
+  cargo = List.filled(count, CargoLine { sku: "flour", units: 1 })
+  clerk.post("/flights/{flight}/land", landing_form(cargo))
 }
 
 // The store has no flour or rice, and 70 bags of flour are due on Friday the 5th. Returns the
@@ -48,7 +48,7 @@ test "an overdue flight counts for nothing until it lands" with scenarios {
     expect clerk.get("/flights").text_at("flights.0.status") == "overdue"
     expect openings(clerk, "flour") == [5, 5, 5, 5, 5]
 
-    expect clerk.post("{flight}/land", "\{\"cargo\":{cargo_of("flour", 30)}}").status() == 200
+    expect clerk.post("{flight}/land", landing_form(cargo_of("flour", 30))).status() == 200
     expect openings(clerk, "flour") == [35, 35, 35, 35, 35]
     expect clerk.get(flight).int_at("cargo.0.units") == 30
   })
@@ -70,21 +70,21 @@ test "a flight needs a date to come, known products and room for its lots" with 
     clerk = log_in("mary")
     stock(clerk, "flour", 1)
     wait(day)
-    expect clerk.post("/flights", flight_form(1, "[]")).text_at("error") == "past_date"
+    expect clerk.post("/flights", flight_form(1, [])).text_at("error") == "past_date"
     expect clerk.post("/flights", flight_form(2, cargo_of("tea", 1))).text_at("error")
       == "unknown_product"
 
-    line = `{"sku":"flour","units":1}`
-    full = clerk.post("/flights", flight_form(2, "[{List.filled(50, line).join(",")}]"))
-    expect clerk.post("/flights", flight_form(3, "[{line}]")).status() == 409
+    line = CargoLine { sku: "flour", units: 1 }
+    full = clerk.post("/flights", flight_form(2, List.filled(50, line)))
+    expect clerk.post("/flights", flight_form(3, [line])).status() == 409
     expect clerk.post("/flights/{full.text_at("id")}/land", `{}`).status() == 200
     expect clerk.get("/products/flour").int_at("lots.size") == 51
 
     for _ in 0..50 {
-      expect clerk.post("/flights", flight_form(3, "[]")).status() == 201
+      expect clerk.post("/flights", flight_form(3, [])).status() == 201
     }
 
-    expect clerk.post("/flights", flight_form(3, "[]")).status() == 409
+    expect clerk.post("/flights", flight_form(3, [])).status() == 409
   })
 }
 
@@ -131,12 +131,12 @@ test "from a flight's due day, a count has to say that it's without the cargo" w
     for sku in ["flour", "rice"] { recount(clerk, sku, 4) }
     wait(day)
     expect send_count(clerk, "flour", 4).text_at("error") == "flight_not_landed"
-    expect send_count(clerk, "flour", 4, `,"without_cargo":false`).status() == 409
-    recount(clerk, "flour", 4, without_cargo)
+    expect send_count(clerk, "flour", 4, without_cargo: false).status() == 409
+    recount(clerk, "flour", 4, without_cargo: true)
     recount(clerk, "rice", 4)
     wait(day)
     recount(clerk, "rice", 4)
-    recount(clerk, "rice", 5, without_cargo)
+    recount(clerk, "rice", 5, without_cargo: true)
 
     expect clerk.post("{flight}/land", `{}`).status() == 200
     expect units_in_store(clerk, "flour") == 74 and units_in_store(clerk, "rice") == 5
@@ -170,7 +170,7 @@ test "a count without the cargo makes room for a landing with too many lots" wit
     flight = expect_flight(clerk, 1, "flour", 70)
     expect clerk.post("{flight}/land", `{}`).text_at("message").contains("without_cargo")
 
-    recount(clerk, "flour", 200, without_cargo)
+    recount(clerk, "flour", 200, without_cargo: true)
     expect clerk.post("{flight}/land", `{}`).status() == 200
     expect units_in_store(clerk, "flour") == 270
   })

@@ -28,3 +28,26 @@ pub data Draft is Json {
   ends: Text? = none,
   daily_limit: Int? = none,
 }
+
+pub data Lot is Json { units: Int }
+pub data Count is Json { lots: List<Lot>, after_closing: Bool?, without_cargo: Bool? }
+pub data Amendment is Json { due: Text, cargo: List<CargoLine>? }
+pub data CargoLine is Json { sku: Text, units: Int }
+
+pub fn cargo_of(sku: Str, units: Int) -> List<CargoLine> { [CargoLine { sku, units }] }
+
+pub fn flight_form(due: Int, cargo: List<CargoLine>) -> Text {
+  json.object().put("name", "Freighter").put("due", march(due)).put("cargo", cargo).finish()
+}
+
+pub fn landing_form(cargo: List<CargoLine>) -> Text { json.object().put("cargo", cargo).finish() }
+
+pub data UnitsSold is Json { sku: Text, units: Int }
+pub data DealsSold is Json { id: Text, deals: Int }
+
+pub data Report is Json {
+  date: Text,
+  final: Bool? = none,
+  products: List<UnitsSold>? = none,
+  offers: List<DealsSold>? = none,
+}

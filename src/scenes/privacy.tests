@@ -3,11 +3,10 @@ import json
 import server/scenarios { TestClient, anonymous, day, move_clock, set_disk_fault, wait }
 import server/two_worlds
 import ../main { with_server }
-import ./forms { Draft, deal, flour, rice }
+import ./forms { Draft, cargo_of, deal, flight_form, flour, rice }
 import ./steps {
-  approve_plan, cargo_of, cheaper_rice, draft, expect_flight, expect_sundays_flour, final,
-  flight_form, flour_line, is_sold_out, log_in, move_flight, next_week, notice_count, open_till,
-  publish, stock,
+  approve_plan, cheaper_rice, draft, expect_flight, expect_sundays_flour, is_sold_out, log_in,
+  move_flight, next_week, notice_count, open_till, publish, stock,
 }
 
 // Shoppers read the flyer and its notices now, and after a delay. They read them again when that
@@ -83,8 +82,8 @@ test "shoppers can't tell what has sold, short of a limit or past it" with scena
     _ = worlds.secretly_either(
       owner: till.clerk,
       outsiders: [anonymous()],
-      () => till.send(till.deals_line(fewer)),
-      () => till.send(flour_line(7) + till.deals_line(more) + final),
+      () => till.send(till.totals(none, fewer)),
+      () => till.send(till.totals(7, more, final: true)),
     )
 
     expect is_sold_out() == (fewer == 6) and notice_count() == 0

@@ -2,11 +2,13 @@
 // then cuts, substitutes, and who gets stock first.
 import server/scenarios { anonymous, day, hour, wait }
 import ../main { with_server }
-import ./forms { Draft, curry, deal, flour, march, pilaf, rice }
+import ./forms {
+  Draft, cargo_of, curry, deal, flight_form, flour, landing_form, march, pilaf, rice,
+}
 import ./steps {
-  Till, approve_plan, cargo_of, days_of, draft, expect_flight, expect_sundays_flour, flight_form,
-  flour_days, log_in, move_flight, next_week, notice, notice_count, on_flyer, open_store, publish,
-  recount, stock, wait_until,
+  Till, approve_plan, days_of, draft, expect_flight, expect_sundays_flour, flour_days, log_in,
+  move_flight, next_week, notice, notice_count, on_flyer, open_store, publish, recount, stock,
+  wait_until,
 }
 
 test "a delayed flight gives an offer a later start, and shoppers a notice" with scenarios {
@@ -66,7 +68,7 @@ test "a flight that lands on time changes nothing, and one that lands short sets
     flight = expect_sundays_flour(manager)
     publish(manager, Draft { deal: flour })
     wait(6 * day)
-    expect manager.post("{flight}/land", "\{\"cargo\":{cargo_of("flour", units)}}").status() == 200
+    expect manager.post("{flight}/land", landing_form(cargo_of("flour", units))).status() == 200
     wait(7 * day)
 
     expect anonymous().get("/flyer").int_at("notices.size") == if units == 70 { 0 } else { 1 }
@@ -170,8 +172,7 @@ test "a day is given up, and not cut below half, if the same change brings other
     recount(manager, "flour", 2)
     expect on_flyer(0) == "8 Flour/9"
 
-    change = "\{\"due\":\"{march(11)}\",\"cargo\":{cargo_of("flour", 28)}}"
-    expect manager.patch(flight, change).status() == 200
+    move_flight(manager, flight, 11, cargo_of("flour", 28))
     expect on_flyer(0) == days_of("Flour", 12, 14)
   })
 }
@@ -227,19 +228,18 @@ test "a substitute is cut by half of its own demand, rounded up" with scenarios 
 
 test "a shortage of the substitute's goods leaves the deal alone" with scenarios {
   (lots, left) = each(
-    (`[{"units":200,"expires":"2027-03-12"}]`, days_of("Rice", 8, 12)),
-    (`[{"units":30}]`, days_of("Rice/5", 8, 13)),
+    (`{"lots":[{"units":200,"expires":"2027-03-12"}]}`, days_of("Rice", 8, 12)),
+    (`{"lots":[{"units":30}]}`, days_of("Rice/5", 8, 13)),
   )
 
   with_server(() => {
     manager = open_store([("flour", 0), ("rice", 200)])
     flight = expect_flight(manager, 7, "flour", 70)
     publish(manager, Draft { deal: flour, substitute: rice })
-    change = "\{\"due\":\"{march(13)}\",\"cargo\":{cargo_of("flour", 9)}}"
-    expect manager.patch(flight, change).status() == 200
+    move_flight(manager, flight, 13, cargo_of("flour", 9))
     expect on_flyer(0) == "{days_of("Rice", 8, 13)}, 14 Flour/9"
 
-    expect manager.put("/products/rice/stock", "\{\"lots\":{lots}}").status() == 200
+    expect manager.put("/products/rice/stock", lots).status() == 200
     expect on_flyer(0) == "{left}, 14 Flour/9"
     recount(manager, "rice", 200)
     expect on_flyer(0) == "{days_of("Rice", 8, 13)}, 14 Flour/9" and notice_count() == 3
@@ -309,7 +309,7 @@ test "offers whose substitutes hold each other's goods come back together" with 
   with_server(() => {
     manager = open_store([("oil", 0), ("beans", 0)])
     for sku in ["flour", "rice", "tea", "coffee"] { stock(manager, sku, 70) }
-    both = `[{"sku":"oil","units":70},{"sku":"beans","units":70}]`
+    both = cargo_of("oil", 70) + cargo_of("beans", 70)
     flight = "/flights/{manager.post("/flights", flight_form(6, both)).text_at("id")}"
     publish(manager, Draft { deal: deal("Bannock", ["flour", "oil"]), substitute: rice })
     publish(manager, Draft { deal: deal("Stew", ["rice", "beans"]), substitute: flour })
@@ -320,8 +320,7 @@ test "offers whose substitutes hold each other's goods come back together" with 
     substitutes = ["Rice", "Flour", "Coffee"]
     for at, title in substitutes { expect on_flyer(at) == days_of(title, 8, 14) }
 
-    cargo = if has_beans { both } else { cargo_of("oil", 70) }
-    expect manager.patch(flight, "\{\"due\":\"{march(6)}\",\"cargo\":{cargo}}").status() == 200
+    move_flight(manager, flight, 6, if has_beans { both } else { cargo_of("oil", 70) })
     for at, title in if has_beans { ["Bannock", "Stew", "Coffee"] } else { substitutes } {
       expect on_flyer(at) == days_of(title, 8, 14)
       expect notice_count(at) == if title == substitutes[at] { 1 } else { 2 }

@@ -1,12 +1,12 @@
 // The till's reports, and what they do to the stock.
+import json
 import tasks
 import server/scenarios { anonymous, kill, start }
 import ../main { with_server }
-import ./forms { Deal, Draft, Good, deal, flour, rice }
+import ./forms { Deal, DealsSold, Draft, Good, Report, UnitsSold, deal, flour, march, rice }
 import ./steps {
-  Till, after_closing, expect_flight, expect_sundays_flour, final, flour_days, flour_line, log_in,
-  next_week, notice, notice_count, on_flyer, open_till, openings, publish, recount, send_count,
-  stock, units_in_store, wait_until,
+  Till, expect_flight, expect_sundays_flour, flour_days, log_in, next_week, notice, notice_count,
+  on_flyer, open_till, openings, publish, recount, send_count, stock, units_in_store, wait_until,
 }
 
 test "reported sales come off once, and each day starts with no lines" with scenarios {
@@ -16,7 +16,7 @@ test "reported sales come off once, and each day starts with no lines" with scen
     lines = `{"date":"2027-03-08","products":[{"sku":"flour","units":1,"final":false}],`
       + `"offers":[{"id":"ID","deals":4,"final":false}]}`.replace("ID", till.offer)
     for _ in 0..2 {
-      expect till.send(flour_line(1) + till.deals_line(4)).body == lines
+      expect till.send(till.totals(1, 4)).body == lines
       expect till.flour() == (115, 108)
     }
 
@@ -29,7 +29,8 @@ test "reported sales come off once, and each day starts with no lines" with scen
     wait_until(9, 8h)
     expect till.flour() == (92, 80)
     expect till.clerk.get("/sales").body == `{"date":"2027-03-09","products":[],"offers":[]}`
-    expect till.send(flour_line(1), on: 9).int_at("offers.size") == 0 and till.flour() == (91, 80)
+    reply = till.send(Report { ..till.totals(1, none), date: march(9) })
+    expect reply.int_at("offers.size") == 0 and till.flour() == (91, 80)
   })
 }
 
@@ -49,13 +50,13 @@ test "brisk sales limit an offer's later days, and a correction lifts that" with
 test "a final line has no rest, until it's sent again without that" with scenarios {
   with_server(() => {
     till = open_till(time_of_day: 11h + 59m)
-    refusal = till.send(till.deals_line(4) + final)
+    refusal = till.send(till.totals(none, 4, final: true))
     expect refusal.status() == 409 and refusal.text_at("error") == "before_noon"
 
     wait_until(8, 18h)
-    till.report(none, 4, final)
+    till.report(none, 4, final: true)
     expect till.flour() == (116, 114)
-    till.report(0, none, final)
+    till.report(0, none, final: true)
     expect till.flour() == (116, 116)
     till.report(none, 4)
     expect till.flour() == (116, 110)
@@ -78,8 +79,8 @@ test "only changes in the total since a count move the stock" with scenarios {
     }
 
     wait_until(8, 18h)
-    recount(till.clerk, "flour", 100, after_closing)
-    till.report(2, 12, final)
+    recount(till.clerk, "flour", 100, after_closing: true)
+    till.report(2, 12, final: true)
     expect till.flour() == (100, 100)
   })
 }
@@ -111,7 +112,7 @@ test "reported sales take the soonest to expire, then today's cargo, and never g
     expect till.clerk.get("/products/flour").json_at("lots") == "[]" and till.flour() == (0, 60)
 
     expect till.clerk.post("{flight}/land", `{}`).status() == 200
-    till.report(500, 0, final)
+    till.report(500, 0, final: true)
     expect till.flour() == (70, 70)
 
     // The stop lasts the day, even if it was a mistake.
@@ -139,7 +140,7 @@ test "deals take the goods that the day opened with, even once the offer is with
     expect units_in_store(manager, "rice") == 190 and openings(manager, "rice")[0] == 180
 
     wait_until(9, 14h)
-    refusal = till.send(till.deals_line(1), on: 9)
+    refusal = till.send(Report { ..till.totals(none, 1), date: march(9) })
     expect refusal.status() == 409 and refusal.text_at("error") == "not_on_sale"
   })
 }
@@ -152,23 +153,28 @@ test "a report that's refused changes nothing" with scenarios {
     publish(manager, Draft { deal: deal("Tea", ["tea"]) }, "/flyers/2027-03-15")
     later = Till { ..till, offer: anonymous().get("/flyers/2027-03-15").text_at("offers.0.id") }
 
-    (good, deals) = (flour_line(1), till.deals_line(4))
-    for (on, fields, status, code) in [
-      (7, good, 409, "wrong_day"),
-      (9, good, 409, "wrong_day"),
-      (8, good.replace("]", `,{"sku":"salt","units":1}]`), 400, "unknown_product"),
-      (8, good.replace("]", `,{"sku":"flour","units":1}]`), 400, "listed_twice"),
-      (8, good + deals.replace("]", ",{deals.cut('[').1 else ""}"), 400, "listed_twice"),
-      (8, good + later.deals_line(1), 409, "not_on_sale"),
-      (8, good + Till { ..till, offer: "x".repeat(9_000) }.deals_line(1), 409, "not_on_sale"),
+    good = till.totals(1, none)
+    (bag, deals) = (UnitsSold { sku: "flour", units: 1 }, DealsSold { id: till.offer, deals: 4 })
+    for (report, status, code) in [
+      (Report { ..good, date: march(7) }, 409, "wrong_day"),
+      (Report { ..good, date: march(9) }, 409, "wrong_day"),
+      (
+        Report { ..good, products: [bag, UnitsSold { ..bag, sku: "salt" }] },
+        400,
+        "unknown_product",
+      ),
+      (Report { ..good, products: [bag, bag] }, 400, "listed_twice"),
+      (Report { ..good, offers: [deals, deals] }, 400, "listed_twice"),
+      (later.totals(1, 1), 409, "not_on_sale"),
+      (Till { ..till, offer: "x".repeat(9_000) }.totals(1, 1), 409, "not_on_sale"),
     ] {
-      refusal = till.send(fields, on)
+      refusal = till.send(report)
       expect refusal.status() == status and refusal.text_at("error") == code
     }
 
     for total in [-1, 1_000_001] {
-      expect till.send(flour_line(total)).status() == 400
-      expect till.send(till.deals_line(total)).status() == 400
+      expect till.send(till.totals(total, none)).status() == 400
+      expect till.send(till.totals(none, total)).status() == 400
     }
 
     expect Till { ..till, clerk: anonymous() }.send(good).status() == 401
@@ -180,10 +186,14 @@ test "a report that's refused changes nothing" with scenarios {
 test "a report may have 2,000 of the longest lines in each list" with scenarios {
   (products, offers) = each((2_000, 2_000), (2_001, 0), (0, 2_001))
   with_server(() => {
-    till = Till { clerk: log_in("mary"), offer: "" }
-    (product, offer) = (`{"sku": "NAME", "units": 1000000}`, `{"id": "NAME", "deals": 1000000}`)
-    fields = ",\"products\":[{List.filled(products, product).join(",\n")}],\"offers\":[{List.filled(offers, offer).join(",\n")}]"
-    reply = till.send(fields.replace("NAME", "x".repeat(40)), on: 1)
+    name = "x".repeat(40)
+    report = Report {
+      date: march(1),
+      products: List.filled(products, UnitsSold { sku: name, units: 1_000_000 }),
+      offers: List.filled(offers, DealsSold { id: name, deals: 1_000_000 }),
+    }
+
+    reply = log_in("mary").post("/sales", json.pretty(json.encode(report)))
     expect reply.text_at("error") == if products == offers { "not_on_sale" } else { "bad_request" }
   })
 }
@@ -193,8 +203,8 @@ test "when two tills send the same total as a clerk counts, it comes off at most
   with_server(() => {
     till = open_till()
     statuses = simulate(only: [], () => tasks.map_index(3, at => {
-      reply = if at == 0 { send_count(till.clerk, "flour", 110) } else { till.send(flour_line(7)) }
-      reply.status()
+      if at == 0 { return send_count(till.clerk, "flour", 110).status() }
+      till.send(till.totals(7, none)).status()
     }))
 
     expect statuses == [200, 200, 200] and till.flour().0 is 103 | 110
@@ -204,7 +214,7 @@ test "when two tills send the same total as a clerk counts, it comes off at most
 test "whatever fails, a report, its stock and its notice are saved together" with scenarios {
   with_server(() => {
     till = open_till()
-    reply = simulate(() => till.send(flour_line(3) + till.deals_line(30)))
+    reply = simulate(() => till.send(till.totals(3, 30)))
 
     is_saved = till.clerk.get("/sales").int_at("offers.size") == 1
     if reply.end is :status(200) { expect is_saved }

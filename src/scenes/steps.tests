@@ -3,7 +3,10 @@ import json
 import time
 import server/scenarios { Reply, TestClient, anonymous, as_user, wait }
 import ../flyer
-import ./forms { Draft, flour, march }
+import ./forms {
+  Amendment, CargoLine, Count, DealsSold, Draft, Lot, Report, UnitsSold, cargo_of, flight_form,
+  flour, march,
+}
 
 pub fn log_in(name: Str) -> TestClient {
   as_user(name)
@@ -30,16 +33,25 @@ pub fn stock(clerk: TestClient, sku: Str, units: Int, usual: Int = 0, reserve: I
   recount(clerk, sku, units)
 }
 
-pub const after_closing = `,"after_closing":true`
-pub const without_cargo = `,"without_cargo":true`
-
-// `more` has any other fields, each after a comma.
-pub fn send_count(clerk: TestClient, sku: Str, units: Int, more: Str = "") -> Reply {
-  clerk.put("/products/{sku}/stock", "\{\"lots\":[\{\"units\":{units}}]{more}}")
+pub fn send_count(
+  clerk: TestClient,
+  sku: Str,
+  units: Int,
+  after_closing: Bool? = none,
+  without_cargo: Bool? = none,
+) -> Reply {
+  form = Count { lots: [Lot { units }], after_closing, without_cargo }
+  clerk.put("/products/{sku}/stock", json.encode(form))
 }
 
-pub fn recount(clerk: TestClient, sku: Str, units: Int, more: Str = "") {
-  expect send_count(clerk, sku, units, more).status() == 200
+pub fn recount(
+  clerk: TestClient,
+  sku: Str,
+  units: Int,
+  after_closing: Bool? = none,
+  without_cargo: Bool? = none,
+) {
+  expect send_count(clerk, sku, units, after_closing, without_cargo).status() == 200
 }
 
 // On Friday the 5th, counts these products, which have no usual sales or reserve. Returns the
@@ -62,19 +74,13 @@ pub fn openings(clerk: TestClient, sku: Str) -> List<Int> {
   List.filled_by(5, at => projection.int_at("days.{at}.opening"))
 }
 
-pub fn cargo_of(sku: Str, units: Int) -> Text { "[\{\"sku\":\"{sku}\",\"units\":{units}}]" }
-
-pub fn flight_form(due: Int, cargo: Str) -> Text {
-  "\{\"name\":\"Freighter\",\"due\":\"{march(due)}\",\"cargo\":{cargo}}"
-}
-
 // Returns the new flight's path.
 pub fn expect_flight(clerk: TestClient, due: Int, sku: Str, units: Int) -> Text {
   "/flights/{clerk.post("/flights", flight_form(due, cargo_of(sku, units))).text_at("id")}"
 }
 
-pub fn move_flight(clerk: TestClient, flight: Str, due: Int) {
-  expect clerk.patch(flight, json.object().put("due", march(due)).finish()).status() == 200
+pub fn move_flight(clerk: TestClient, flight: Str, due: Int, cargo: List<CargoLine>? = none) {
+  expect clerk.patch(flight, json.encode(Amendment { due: march(due), cargo })).status() == 200
 }
 
 // The store has only its reserve of flour, and a week's offer of it is due on Sunday the 7th.
@@ -154,23 +160,18 @@ pub fn open_till(daily_limit: Int? = none, time_of_day: Duration = 14h, reserve:
   Till { clerk: hire(manager, "carl"), offer }
 }
 
-pub const final = `,"final":true`
-
-// These return a report's field, after a comma.
-pub fn flour_line(units: Int) -> Text { ",\"products\":{cargo_of("flour", units)}" }
-
-pub fn Till.deals_line(self, deals: Int) -> Text {
-  ",\"offers\":[{json.object().put("id", @offer).put("deals", deals).finish()}]"
+// A report for Monday the 8th, with any line for flour and any for the offer.
+pub fn Till.totals(self, units: Int?, deals: Int?, final: Bool? = none) -> Report {
+  var report = Report { date: march(8), final }
+  if units is some(total) { report.products = [UnitsSold { sku: "flour", units: total }] }
+  if deals is some(total) { report.offers = [DealsSold { id: @offer, deals: total }] }
+  report
 }
 
-pub fn Till.send(self, fields: Str, on: Int = 8) -> Reply {
-  @clerk.post("/sales", "\{\"date\":\"{march(on)}\"{fields}}")
-}
+pub fn Till.send(self, report: Report) -> Reply { @clerk.post("/sales", json.encode(report)) }
 
-pub fn Till.report(self, units: Int?, deals: Int?, more: Str = "") {
-  fields = (units.map(total => flour_line(total)) else "")
-    + (deals.map(total => @deals_line(total)) else "")
-  expect @send(fields + more).status() == 200
+pub fn Till.report(self, units: Int?, deals: Int?, final: Bool? = none) {
+  expect @send(@totals(units, deals, final)).status() == 200
 }
 
 // The flour that's in the store, and what tomorrow is projected to open with.

@@ -2,7 +2,7 @@
 import server/scenarios { anonymous, day, hour, kill, start, wait }
 import ../main { with_server }
 import ./forms { Draft, rice }
-import ./steps { after_closing, hire, log_in, publish, recount, stock }
+import ./steps { hire, log_in, publish, recount, stock }
 
 test "staff can enter a product, and shoppers can't" with scenarios {
   with_server(() => {
@@ -38,7 +38,7 @@ test "stock runs down at the store's midnight, unless it was counted after closi
     clerk = log_in("mary")
     for sku in ["rice", "tea"] { stock(clerk, sku, 20, usual: 4) }
     wait(14 * hour)
-    recount(clerk, "tea", 20, after_closing)
+    recount(clerk, "tea", 20, after_closing: true)
 
     wait(5 * hour)
     expect clerk.get("/products/rice").int_at("lots.0.units") == 20

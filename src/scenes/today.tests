@@ -3,8 +3,8 @@ import server/scenarios { anonymous, day, hour, move_clock, wait }
 import ../main { with_server }
 import ./forms { Draft, curry, deal, flour, march }
 import ./steps {
-  Till, after_closing, approve_plan, draft, expect_sundays_flour, final, is_sold_out, log_in,
-  notice, notice_count, on_flyer, open_till, publish, recount, stock, wait_until,
+  Till, approve_plan, draft, expect_sundays_flour, is_sold_out, log_in, notice, notice_count,
+  on_flyer, open_till, publish, recount, stock, wait_until,
 }
 
 test "an offer stops at once, with a notice, if today's shelf can't meet it" with scenarios {
@@ -29,7 +29,7 @@ test "a closing count is last night's before noon, and today's from then on" wit
   with_server(() => {
     clerk = open_till().clerk
     wait_until(9, time_of_day)
-    recount(clerk, "flour", 5, after_closing)
+    recount(clerk, "flour", 5, after_closing: true)
     if time_of_day < 12h {
       expect on_flyer(0) == "8 Flour"
       expect notice(0).ends_with("changed. Tue 9 Mar to Sun 14 Mar: not on offer.")
@@ -45,7 +45,7 @@ test "a closing count is last night's if the clock has stepped back over midnigh
     clerk = open_till().clerk
     wait_until(9, 30m)
     move_clock(-hour)
-    recount(clerk, "flour", 5, after_closing)
+    recount(clerk, "flour", 5, after_closing: true)
     expect on_flyer(0) == "8 Flour"
   })
 }
@@ -53,7 +53,7 @@ test "a closing count is last night's if the clock has stepped back over midnigh
 test "a closing report that leaves less than the reserve doesn't take off the day" with scenarios {
   with_server(() => {
     till = open_till(time_of_day: 20h)
-    till.report(2, 114, final)
+    till.report(2, 114, final: true)
     expect till.flour().0 == 4 and on_flyer(0) == "8 Flour" and notice_count() == 1
     wait_until(9, 8h)
     expect on_flyer(0) == "8 Flour"
@@ -63,10 +63,10 @@ test "a closing report that leaves less than the reserve doesn't take off the da
 test "a day that's reopened by a report is judged again, and a stop still lasts" with scenarios {
   with_server(() => {
     till = open_till(time_of_day: 20h)
-    till.report(2, 114, final)
+    till.report(2, 114, final: true)
     till.report(2, 114)
     expect on_flyer(0) == "" and notice_count() == 2
-    till.report(2, 114, final)
+    till.report(2, 114, final: true)
     expect on_flyer(0) == "" and notice_count() == 2
   })
 }
@@ -76,7 +76,7 @@ test "a count below the reserve keeps the day only while it's the closing count"
   with_server(() => {
     clerk = open_till(time_of_day: 20h).clerk
     if is_closed_first {
-      recount(clerk, "flour", 4, after_closing)
+      recount(clerk, "flour", 4, after_closing: true)
       expect on_flyer(0) == "8 Flour" and notice_count() == 1
     }
 
@@ -148,7 +148,7 @@ test "an empty shelf doesn't stop an offer while its own line is final" with sce
   with_server(() => {
     till = open_till(reserve: 0)
     till.report(2, 117)
-    till.report(2, 118, final)
+    till.report(2, 118, final: true)
     expect on_flyer(0) == "8 Flour"
     till.report(none, 118)
     expect on_flyer(0) == ""
@@ -169,7 +169,7 @@ test "one more deal needs all of its goods, but for those that were counted at c
     wait_until(8, 18h)
     till.report(none, 10)
 
-    recount(manager, "flour", 0, after_closing)
+    recount(manager, "flour", 0, after_closing: true)
     recount(manager, "rice", 2)
     expect on_flyer(0) == "8 Cakes"
     recount(manager, "rice", 1)
