@@ -5,8 +5,8 @@ import ../flyer
 import ../main { with_server }
 import ./forms { Draft, curry, deal, flour, march, pilaf }
 import ./steps {
-  approve_plan, days_at, draft, expect_sundays_flour, log_in, next_week, notice, on_flyer,
-  open_store, publish, recount, stock, wait_until,
+  approve_plan, days_at, draft, expect_sundays_flour, log_in, next_week, notice, offer_path,
+  on_flyer, open_store, publish, recount, stock, wait_until,
 }
 
 type Jump = Int where -9 <= it <= 9
@@ -129,7 +129,7 @@ test "whatever the clock has done, what shoppers are told on a day stands on the
   with_server(() => {
     publish(open_store([("rice", 70)]), Draft { deal: curry })
     wait_until(8, 4h)
-    path = "{next_week}/offers/{anonymous().get(next_week).text_at("offers.0.id")}/notices"
+    path = "{offer_path(0)}/notices"
     for days in jumps {
       move_clock(days * day)
       wait(3s)

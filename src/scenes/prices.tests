@@ -7,7 +7,7 @@ import ../main { with_server }
 import ./forms { Deal, Draft, deal, flour, rice }
 import ./steps {
   Till, approve_plan, cheaper_rice, days_of, draft, hire, log_in, next_week, notice, notice_count,
-  on_flyer, open_store, publish, recount, send_count, stock, wait_until,
+  offer_path, on_flyer, open_store, publish, recount, send_count, stock, wait_until,
 }
 
 const right_price = `{"price":24.99}`
@@ -72,7 +72,7 @@ test "correcting today's price leaves its limit, the stock and the till's lines"
     manager = log_in("mary")
     offer = publish_wrong_price(manager, daily_limit: 6)
     wait_until(8, 14h)
-    till = Till { clerk: manager, offer: anonymous().get("/flyer").text_at("offers.0.id") }
+    till = Till(manager)
     till.report(none, 6)
     paths = ["/products/flour", "/products/flour/projection", "/sales"]
     (before, bags) = (paths.map(path => manager.get(path).body), till.flour().0)
@@ -157,7 +157,7 @@ test "a substitute's price gets a notice only while it has a day from today on" 
   with_server(() => {
     manager = open_store([("flour", 70), ("rice", 200)])
     publish(manager, Draft { deal: flour, substitute: rice })
-    offer = "{next_week}/offers/{anonymous().get(next_week).text_at("offers.0.id")}"
+    offer = offer_path(0)
     recount(manager, "flour", 0)
     wait_until(10, 14h)
     recount(manager, "flour", 500)

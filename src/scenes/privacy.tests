@@ -6,13 +6,13 @@ import ../main { with_server }
 import ./forms { Draft, cargo_of, deal, flight_form, flour, rice }
 import ./steps {
   approve_plan, cheaper_rice, draft, expect_flight, expect_sundays_flour, is_sold_out, log_in,
-  move_flight, next_week, notice_count, open_till, publish, stock,
+  move_flight, next_week, notice_count, offer_path, open_till, publish, stock,
 }
 
 // Shoppers read the flyer and its notices now, and after a delay. They read them again when that
 // flight is overdue and the disk is full, since such a read works out the redraft for itself.
 fn watch_a_delay(manager: TestClient, flight: Str) {
-  path = "{next_week}/offers/{anonymous().get(next_week).text_at("offers.0.id")}/notices"
+  path = "{offer_path(0)}/notices"
   move_flight(manager, flight, 9)
   expect anonymous().get(path).int_at("notices.size") == 1
 
@@ -118,7 +118,7 @@ test "shoppers can't tell that an unused substitute's price was corrected" with 
     stock(manager, "rice", 0)
     flight = expect_sundays_flour(manager)
     publish(manager, Draft { deal: flour, substitute: rice })
-    offer = "{next_week}/offers/{anonymous().get(next_week).text_at("offers.0.id")}"
+    offer = offer_path(0)
 
     // The owner has to see a difference, and no route shows that price, so they add a product too.
     _ = worlds.secretly(owner: manager, outsiders: [anonymous()], () => {

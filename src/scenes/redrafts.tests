@@ -31,8 +31,7 @@ test "a delayed flight gives an offer a later start, and shoppers a notice" with
       == "The freight flight is canceled, so our offer of Flour has changed. "
         + "Mon 8 Mar to Sun 14 Mar: not on offer."
 
-    id = anonymous().get(next_week).text_at("offers.0.id")
-    expect anonymous().get("{next_week}/offers/{id}/notices").int_at("notices.size") == 2
+    expect notice_count() == 2
   })
 }
 
@@ -138,7 +137,7 @@ test "a till's running totals leave the limit at half the demand" with scenarios
     clerk = open_store([("flour", 70), ("rice", 200)])
     publish(clerk, Draft { deal: flour, substitute: rice })
     wait_until(8, 14h)
-    till = Till { clerk, offer: anonymous().get("/flyer").text_at("offers.0.id") }
+    till = Till(clerk)
     for at, (deals, days) in [
       (40, flour_days(9, 14, 5)),
       (52, "{flour_days(9, 11, 5)}, {days_of("Rice", 12, 14)}"),
@@ -295,7 +294,7 @@ test "an offer that's stopped on its first day keeps its place in the queue" wit
     publish(clerk, Draft { deal: deal("Bannock", ["flour", "oil"]) })
     publish(clerk, Draft { deal: flour })
     wait_until(8, 14h)
-    Till { clerk, offer: anonymous().get("/flyer").text_at("offers.0.id") }.report(none, 4)
+    Till(clerk).report(none, 4)
     for units in [0, 66] { recount(clerk, "oil", units) }
     expect on_flyer(0) == days_of("Bannock", 9, 14)
 

@@ -6,7 +6,8 @@ import ../main { with_server }
 import ./forms { Deal, DealsSold, Draft, Good, Report, UnitsSold, deal, flour, march, rice }
 import ./steps {
   Till, expect_flight, expect_sundays_flour, flour_days, log_in, next_week, notice, notice_count,
-  on_flyer, open_till, openings, publish, recount, send_count, stock, units_in_store, wait_until,
+  offer_id, on_flyer, open_till, openings, publish, recount, send_count, stock, units_in_store,
+  wait_until,
 }
 
 test "reported sales come off once, and each day starts with no lines" with scenarios {
@@ -130,7 +131,7 @@ test "deals take the goods that the day opened with, even once the offer is with
     _ = expect_sundays_flour(manager)
     publish(manager, Draft { deal: flour, substitute: two_bags })
     wait_until(8, 14h)
-    till = Till { clerk: manager, offer: anonymous().get("/flyer").text_at("offers.0.id") }
+    till = Till(manager)
     till.report(none, 3)
     expect units_in_store(manager, "rice") == 194 and till.flour() == (5, 5)
 
@@ -151,7 +152,7 @@ test "a report that's refused changes nothing" with scenarios {
     manager = log_in("mary")
     stock(manager, "tea", 70)
     publish(manager, Draft { deal: deal("Tea", ["tea"]) }, "/flyers/2027-03-15")
-    later = Till { ..till, offer: anonymous().get("/flyers/2027-03-15").text_at("offers.0.id") }
+    later = Till { ..till, offer: offer_id(0, "/flyers/2027-03-15") }
 
     good = till.totals(1, none)
     (bag, deals) = (UnitsSold { sku: "flour", units: 1 }, DealsSold { id: till.offer, deals: 4 })

@@ -134,18 +134,26 @@ pub fn flour_days(first: Int, last: Int, limit: Int) -> Text {
   days_of("Flour/{limit}", first, last)
 }
 
+pub fn offer_id(at: Int, flyer_path: Str) -> Text {
+  anonymous().get(flyer_path).text_at("offers.{at}.id")
+}
+
+pub fn offer_path(at: Int) -> Text { "{next_week}/offers/{offer_id(at, next_week)}" }
+
 // The days of one offer, as a shopper sees them.
 pub fn on_flyer(at: Int) -> Text { days_at(anonymous().get(next_week), "offers.{at}.days") }
 
 pub fn notice(at: Int) -> Text { anonymous().get(next_week).text_at("notices.{at}.text") }
 
 pub fn notice_count(at: Int = 0) -> Int {
-  id = anonymous().get(next_week).text_at("offers.{at}.id")
-  anonymous().get("{next_week}/offers/{id}/notices").int_at("notices.size")
+  anonymous().get("{offer_path(at)}/notices").int_at("notices.size")
 }
 
 // A clerk, and the offer whose deals they report.
 pub data Till { clerk: TestClient, offer: Text }
+
+// For the first offer on this week's flyer.
+pub fn Till.new(clerk: TestClient) -> Till { Till { clerk, offer: offer_id(0, "/flyer") } }
 
 // Publishes ten bags of flour a day through next week. On the morning of Monday the 8th, flour is
 // counted at 120.

@@ -1,5 +1,5 @@
 // When today's offers stop, sell out or run out.
-import server/scenarios { anonymous, day, hour, move_clock, wait }
+import server/scenarios { day, hour, move_clock, wait }
 import ../main { with_server }
 import ./forms { Draft, curry, deal, flour, march }
 import ./steps {
@@ -112,7 +112,7 @@ test "a substitute sells out at its own limit" with scenarios {
     _ = expect_sundays_flour(manager)
     publish(manager, Draft { deal: flour, substitute: deal("Oats", ["oats"], 8) })
     wait_until(8, 14h)
-    till = Till { clerk: manager, offer: anonymous().get("/flyer").text_at("offers.0.id") }
+    till = Till(manager)
     for deals in [5, 6] {
       till.report(none, deals)
       expect on_flyer(0) == "8 Oats/6" and is_sold_out() == (deals == 6)
@@ -184,7 +184,7 @@ test "a substitute with no limit stops when its own goods run out" with scenario
     _ = expect_sundays_flour(manager)
     publish(manager, Draft { deal: flour, substitute: deal("Oats", ["oats"], 8) })
     wait_until(8, 14h)
-    till = Till { clerk: manager, offer: anonymous().get("/flyer").text_at("offers.0.id") }
+    till = Till(manager)
     till.report(5, 8)
     expect on_flyer(0) == "8 Oats"
     till.report(5, 9)

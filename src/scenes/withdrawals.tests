@@ -3,8 +3,8 @@ import server/scenarios { anonymous, day, wait }
 import ../main { with_server }
 import ./forms { Draft, curry, deal, flour, march }
 import ./steps {
-  approve_plan, draft, expect_sundays_flour, hire, log_in, move_flight, next_week, notice, on_flyer,
-  publish, recount, stock,
+  approve_plan, draft, expect_sundays_flour, hire, log_in, move_flight, next_week, notice,
+  offer_path, on_flyer, publish, recount, stock,
 }
 
 test "the manager withdraws an offer with a notice, and today's units aren't used again"
@@ -39,7 +39,7 @@ test "a clerk can't withdraw an offer" with scenarios {
     _ = expect_sundays_flour(manager)
     publish(manager, Draft { deal: flour })
     before = anonymous().get(next_week)
-    path = "{next_week}/offers/{before.text_at("offers.0.id")}/withdraw"
+    path = "{offer_path(0)}/withdraw"
     expect hire(manager, "carl").post(path, `{"reason":"a recall"}`).status() == 403
     expect anonymous().get(next_week).body == before.body
   })
@@ -51,8 +51,7 @@ test "an offer that's withdrawn while it waits for its flight doesn't come back"
     flight = expect_sundays_flour(manager)
     publish(manager, Draft { deal: flour })
     move_flight(manager, flight, 20)
-    id = anonymous().get(next_week).text_at("offers.0.id")
-    expect manager.post("{next_week}/offers/{id}/withdraw", `{"reason":"a recall"}`).status() == 200
+    expect manager.post("{offer_path(0)}/withdraw", `{"reason":"a recall"}`).status() == 200
 
     move_flight(manager, flight, 7)
     expect on_flyer(0) == "" and notice(0).starts_with("We have withdrawn")
