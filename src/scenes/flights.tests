@@ -1,11 +1,11 @@
 // Flights, their cargo, and counts that could hold that cargo.
 import tasks
-import server/scenarios { Reply, TestClient, day, wait }
+import server/scenarios { Reply, TestClient, day, kill, start, wait }
 import ../main { with_server }
 import ./forms { CargoLine, Draft, cargo_of, deal, flight_form, landing_form }
 import ./steps {
-  days_at, draft, expect_flight, flour_days, hire, log_in, move_flight, next_week, openings,
-  recount, send_count, stock, units_in_store,
+  days_at, draft, expect_flight, flour_days, hire, log_in, move_flight, next_week, open_store,
+  openings, recount, send_count, stock, units_in_store, wait_until,
 }
 
 // Books an empty flight, and lands it with this many lots of flour.
@@ -62,6 +62,23 @@ test "when two clerks land the same flight, its cargo is shelved once" with scen
     statuses =
       simulate(only: [], () => tasks.map_index(2, _ => clerk.post("{flight}/land", `{}`).status()))
     expect statuses.sorted() == [200, 409] and openings(clerk, "flour")[0] == 40
+  })
+}
+
+test "a flight that's sent again with its key is entered once, even after a restart"
+    with scenarios {
+  with_server(() => {
+    clerk = open_store([("flour", 0)])
+    keyed = clerk.with_header("Idempotency-Key", "saturdays-flight")
+    form = flight_form(6, cargo_of("flour", 70))
+    first = keyed.post("/flights", form)
+
+    kill()
+    start([])
+    again = keyed.post("/flights", form)
+    expect first.status() == 201 and again.status() == 201 and again.body == first.body
+    expect clerk.get("/flights").int_at("flights.size") == 1
+    expect openings(clerk, "flour") == [0, 70, 70, 70, 70]
   })
 }
 
@@ -140,6 +157,23 @@ test "from a flight's due day, a count has to say that it's without the cargo" w
 
     expect clerk.post("{flight}/land", `{}`).status() == 200
     expect units_in_store(clerk, "flour") == 74 and units_in_store(clerk, "rice") == 5
+  })
+}
+
+test "a count is refused for the flight that was due first, even with a line of no units"
+    with scenarios {
+  with_server(() => {
+    clerk = open_store([("flour", 0)])
+    expect clerk.post("/flights", flight_form(6, cargo_of("flour", 70), "Saturday")).status() == 201
+    friday = clerk.post("/flights", flight_form(5, cargo_of("flour", 0), "Friday")).text_at("id")
+    wait_until(6, 9h)
+
+    refusal = send_count(clerk, "flour", 4)
+    expect refusal.status() == 409 and refusal.text_at("error") == "flight_not_landed"
+    expect refusal.text_at("message").contains("Friday")
+
+    expect clerk.post("/flights/{friday}/cancel", "").status() == 200
+    expect send_count(clerk, "flour", 4).text_at("message").contains("Saturday")
   })
 }
 

@@ -36,8 +36,8 @@ pub data CargoLine is Json { sku: Text, units: Int }
 
 pub fn cargo_of(sku: Str, units: Int) -> List<CargoLine> { [CargoLine { sku, units }] }
 
-pub fn flight_form(due: Int, cargo: List<CargoLine>) -> Text {
-  json.object().put("name", "Freighter").put("due", march(due)).put("cargo", cargo).finish()
+pub fn flight_form(due: Int, cargo: List<CargoLine>, name: Text = "Freighter") -> Text {
+  json.object().put("name", name).put("due", march(due)).put("cargo", cargo).finish()
 }
 
 pub fn landing_form(cargo: List<CargoLine>) -> Text { json.object().put("cargo", cargo).finish() }

@@ -155,6 +155,23 @@ test "a plan that has changed since the manager looked isn't published" with sce
   })
 }
 
+test "a plan can still be published if only its advice has changed" with scenarios {
+  with_server(() => {
+    manager = open_store([("flour", 35)])
+    _ = draft(manager, Draft { deal: flour })
+    first_plan = approval(manager)
+    for (units, short_on, later_start) in [(35, 11, 12), (41, 12, 11)] {
+      recount(manager, "flour", units)
+      plan = manager.get("{next_week}/plan")
+      expect days_at(plan, "proposals.0.days") == flour_days(8, 14, 5)
+      expect plan.text_at("proposals.0.advice.short_on") == march(short_on)
+      expect plan.text_at("proposals.0.advice.later_start") == march(later_start)
+    }
+
+    expect manager.post("{next_week}/publish", first_plan).status() == 200
+  })
+}
+
 test "two flyers that are published at once don't get the same units" with scenarios {
   with_server(() => {
     manager = log_in("mary")

@@ -6,9 +6,9 @@ import ./forms {
   Draft, cargo_of, curry, deal, flight_form, flour, landing_form, march, pilaf, rice,
 }
 import ./steps {
-  Till, approve_plan, days_of, draft, expect_flight, expect_sundays_flour, flour_days, log_in,
-  move_flight, next_week, notice, notice_count, on_flyer, open_store, publish, recount, stock,
-  wait_until,
+  Till, approve_plan, days_at, days_of, draft, expect_flight, expect_sundays_flour, flour_days,
+  log_in, move_flight, next_week, notice, notice_count, on_flyer, open_store, publish, recount,
+  stock, wait_until,
 }
 
 test "a delayed flight gives an offer a later start, and shoppers a notice" with scenarios {
@@ -162,6 +162,19 @@ test "a cut doesn't lower some days' limits so as to lift the others'" with scen
   })
 }
 
+test "what a cut leaves over puts a whole day back as published" with scenarios {
+  with_server(() => {
+    manager = open_store([("flour", 70)])
+    publish(manager, Draft { deal: flour, daily_limit: 6 })
+    recount(manager, "flour", 35)
+    expect on_flyer(0) == flour_days(8, 14, 5)
+    for _ in 0..2 {
+      recount(manager, "flour", 31)
+      expect on_flyer(0) == "8 Flour/6, {flour_days(9, 13, 5)}" and notice_count() == 2
+    }
+  })
+}
+
 test "a day is given up, and not cut below half, if the same change brings others back"
     with scenarios {
   with_server(() => {
@@ -206,6 +219,20 @@ test "a substitute is put on sale by the seven days, however far off its next pl
     publish(manager, Draft { deal: flour, substitute: deal("Oats", ["oats"]) })
     expect manager.post("{flight}/cancel", "").status() == 200
     expect on_flyer(0) == "8 Oats, 9 Oats, 10 Oats, 11 Oats, 12 Oats, 13 Oats, 14 Oats"
+  })
+}
+
+test "a substitute needs half of its demand to get a day, and ignores the draft's limit"
+    with scenarios {
+  with_server(() => {
+    manager = open_store([("flour", 70), ("rice", 4)])
+    publish(manager, Draft { deal: flour, substitute: rice, daily_limit: 4 })
+    recount(manager, "flour", 0)
+    expect on_flyer(0) == ""
+    recount(manager, "rice", 5)
+    expect on_flyer(0) == "8 Rice/5"
+    recount(manager, "rice", 70)
+    expect on_flyer(0) == days_of("Rice", 8, 14)
   })
 }
 
@@ -285,6 +312,19 @@ test "an offer that has started gets stock before one that hasn't" with scenario
 
     recount(manager, "rice", 36)
     expect on_flyer(0) == "10 Pilaf/6" and on_flyer(1) == "8 Curry, 9 Curry, 10 Curry"
+  })
+}
+
+test "an earlier week's offer gets stock before one that was drafted first" with scenarios {
+  with_server(() => {
+    manager = open_store([("flour", 140)])
+    later = "/flyers/2027-03-15"
+    publish(manager, Draft { deal: deal("Bannock", ["flour"]) }, later)
+    publish(manager, Draft { deal: flour })
+
+    recount(manager, "flour", 105)
+    expect on_flyer(0) == days_of("Flour", 8, 14) and notice_count() == 0
+    expect days_at(anonymous().get(later), "offers.0.days") == days_of("Bannock/5", 15, 21)
   })
 }
 

@@ -6,8 +6,8 @@ import ../main { with_server }
 import ./forms { Deal, DealsSold, Draft, Good, Report, UnitsSold, deal, flour, march, rice }
 import ./steps {
   Till, expect_flight, expect_sundays_flour, flour_days, log_in, next_week, notice, notice_count,
-  offer_id, on_flyer, open_till, openings, publish, recount, send_count, stock, units_in_store,
-  wait_until,
+  offer_id, on_flyer, open_store, open_till, openings, publish, recount, send_count, stock,
+  units_in_store, wait_until,
 }
 
 test "reported sales come off once, and each day starts with no lines" with scenarios {
@@ -181,6 +181,30 @@ test "a report that's refused changes nothing" with scenarios {
     expect Till { ..till, clerk: anonymous() }.send(good).status() == 401
     expect anonymous().get("/sales").status() == 401
     expect till.flour() == (120, 108) and till.clerk.get("/sales").int_at("products.size") == 0
+  })
+}
+
+test "a report with several faults is refused for the first" with scenarios {
+  with_server(() => {
+    clerk = open_store([("flour", 70)])
+    bag = UnitsSold { sku: "flour", units: 1 }
+    var report = Report {
+      date: march(4),
+      final: true,
+      products: [UnitsSold { ..bag, sku: "salt" }, bag, bag],
+      offers: [DealsSold { id: "no-such-offer", deals: 1 }],
+    }
+
+    expect clerk.post("/sales", json.encode(report)).text_at("error") == "wrong_day"
+    report.date = march(5)
+    expect clerk.post("/sales", json.encode(report)).text_at("error") == "before_noon"
+    report.final = none
+    expect clerk.post("/sales", json.encode(report)).text_at("error") == "not_on_sale"
+    report.offers = none
+    expect clerk.post("/sales", json.encode(report)).text_at("error") == "unknown_product"
+    report.products = [bag, bag]
+    expect clerk.post("/sales", json.encode(report)).text_at("error") == "listed_twice"
+    expect units_in_store(clerk, "flour") == 70
   })
 }
 

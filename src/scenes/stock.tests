@@ -17,6 +17,19 @@ test "staff can enter a product, and shoppers can't" with scenarios {
   })
 }
 
+test "products are listed 200 at a time" with scenarios {
+  with_server(() => {
+    clerk = log_in("mary")
+    for number in 0..=200 { stock(clerk, "p{number.zero_pad(3)}", 0) }
+
+    first = clerk.get("/products")
+    expect first.int_at("products.size") == 200 and first.text_at("products.199.sku") == "p199"
+    last = clerk.get("/products?from={first.text_at("next")}")
+    expect last.int_at("products.size") == 1 and last.text_at("products.0.sku") == "p200"
+    expect not last.body.contains(`"next"`)
+  })
+}
+
 test "the projection follows usual sales and expiry dates" with scenarios {
   with_server(() => {
     clerk = hire(log_in("mary"), "carl")
