@@ -3,9 +3,12 @@ import ./shelf { Lot, Shelf }
 
 fn keeps(units: Int, ready: Int = 0) -> Lot { Lot(units, ready, none) }
 
+// A SKU, and its lots.
+type Stocked = (Text, List<Lot>)
+
 // The flyer's week is days 0 to 6. Nothing has usual sales or a reserve.
-fn ledger_of(stock: [(Str, List<Lot>)], first_day: Int = 0) -> Ledger {
-  Ledger(first_day, Map.of(stock, ((sku, lots)) => (Text(sku), Shelf(first_day, lots, [0; 7], 0))))
+fn ledger_of(stock: [Stocked], first_day: Int = 0) -> Ledger {
+  Ledger(first_day, Map.of(stock, ((sku, lots)) => (sku, Shelf(first_day, lots, [0; 7], 0))))
 }
 
 fn deal_of(goods: [(Str, Int)]) -> Deal {
@@ -78,19 +81,24 @@ test "days that have begun aren't proposed" {
     == [0, 0, 0, 0, 0, 10, 10]
 }
 
+fn redrafted(stock: [Stocked], offers: [Offer]) -> List<Schedule> {
+  var ledger = ledger_of(stock)
+  refit(edit ledger, offers)
+}
+
 // A week of `sku`, for which `other` may stand in.
 fn offer_of(sku: Str, other: Str? = none) -> Offer {
   Offer(Terms { ..terms_of([(sku, 1)]), substitute: other.map(it => deal_of([(it, 1)])) }, all_week)
 }
 
 test "a limit lasts only until the late cargo comes" {
-  var ledger = ledger_of([("flour", [keeps(12), keeps(99, ready: 2)])])
-  expect deals(refit(edit ledger, [offer_of("flour")])[0]) == [6, 6, 10, 10, 10, 10, 10]
+  stock: List<Stocked> = [("flour", [keeps(12), keeps(99, ready: 2)])]
+  expect deals(redrafted(stock, [offer_of("flour")])[0]) == [6, 6, 10, 10, 10, 10, 10]
 }
 
 test "a substitute gets only what other offers leave" {
-  var ledger = ledger_of([("flour", []), ("rice", [keeps(86)])])
-  schedules = refit(edit ledger, [offer_of("flour", "rice"), offer_of("rice")])
+  stock: List<Stocked> = [("flour", []), ("rice", [keeps(86)])]
+  schedules = redrafted(stock, [offer_of("flour", "rice"), offer_of("rice")])
   expect schedules[0] == [:substitute(10), :substitute(6), :off, :off, :off, :off, :off]
   expect schedules[1] == all_week
 }
@@ -100,8 +108,8 @@ test "a deal that comes back frees its substitute's goods for an earlier offer" 
   rice.revise(no_days, :low_stock, 0)
   flour.revise([:substitute(10); 7], :flight_delayed, 0)
 
-  var ledger = ledger_of([("flour", [keeps(70)]), ("rice", [keeps(70)])])
-  expect refit(edit ledger, [rice, flour]) == [all_week, all_week]
+  stock: List<Stocked> = [("flour", [keeps(70)]), ("rice", [keeps(70)])]
+  expect redrafted(stock, [rice, flour]) == [all_week, all_week]
 }
 
 type Item = Int where 0 <= it <= 3
@@ -118,7 +126,7 @@ type Left = off | deal(Demand?) | substitute(Demand?)
 data Running { meal: Meal, substitute: Meal, limit: Demand?, days: [Left; 7] }
 
 // A few offers that share a few products, which may no longer cover them.
-data Shop { stock: [[Batch; 2]; 4], running: [Running; 4] }
+data Shop { batches: [[Batch; 2]; 4], running: [Running; 4] }
 
 fn Batch.lot(self) -> Lot {
   ready = @ready else 0
@@ -143,10 +151,11 @@ fn Running.offer(self) -> Offer {
     }
   }
 
-  running_by(Offer(terms, [published; 7]), schedule)
+  revised(Offer(terms, [published; 7]), schedule)
 }
 
-fn running_by(take offer: Offer, schedule: Schedule) -> Offer {
+// Returns the offer as an earlier redraft has left it.
+fn revised(take offer: Offer, schedule: Schedule) -> Offer {
   offer.revise(schedule, :low_stock, 0)
   offer
 }
@@ -154,21 +163,15 @@ fn running_by(take offer: Offer, schedule: Schedule) -> Offer {
 fn Shop.offers(self) -> List<Offer> { @running.map(running => running.offer()) }
 
 // `cargo` has any more stock of each item.
-fn Shop.ledger(self, cargo: [Batch] = []) -> Ledger {
-  var shelves = Map<Text, Shelf>()
-  for item, batches in @stock {
-    var lots = batches.map(batch => batch.lot())
+fn Shop.stock(self, cargo: [Batch] = []) -> List<Stocked> {
+  List.filled_by(4, item => {
+    var lots = @batches[item].map(batch => batch.lot())
     if cargo.get(item) is some(batch) { lots.push(batch.lot()) }
-    shelves["{item}"] = Shelf(0, lots, [0; 7], 0)
-  }
-
-  Ledger(0, shelves)
+    ("{item}", lots)
+  })
 }
 
-fn Shop.redraft(self, offers: [Offer]) -> List<Schedule> {
-  var ledger = @ledger()
-  refit(edit ledger, offers)
-}
+fn Shop.redraft(self, offers: [Offer]) -> List<Schedule> { redrafted(@stock(), offers) }
 
 // Returns whether both are the deal, or both are the substitute.
 fn is_same_sale(a: Slot, b: Slot) -> Bool { a is not :off and a.limited_to(1) == b.limited_to(1) }
@@ -184,7 +187,7 @@ fn without_sale(take schedule: Schedule, sale: Slot) -> Schedule {
 // The same offer, as if it had never had a substitute.
 fn deal_alone(offer: Offer) -> Offer {
   days = without_sale(offer.schedule(), :substitute(1))
-  running_by(Offer(Terms { ..offer.terms, substitute: none }, offer.published), days)
+  revised(Offer(Terms { ..offer.terms, substitute: none }, offer.published), days)
 }
 
 test "a deal keeps all that it would if no offer had a substitute" (shop: Shop) {
@@ -204,7 +207,7 @@ fn serves_half(offer: Offer, slot: Slot) -> Bool {
 }
 
 fn Shop.covers(self, offers: [Offer], schedules: [Schedule]) -> Bool {
-  var ledger = @ledger()
+  var ledger = ledger_of(@stock())
   for at, offer in offers { ledger.rebook(offer.terms, no_days, schedules[at]) }
   ledger.is_covered()
 }
@@ -260,8 +263,8 @@ test "however stock falls, each day serves half, and no limit falls as another r
   most = if is_substitute { demand } else { min(limit, demand) }
   var offer = Offer(terms, [:deal(most); 7]), units = 7 * most
   for drop in drops {
-    var ledger = ledger_of([("flour", [keeps(units)]), ("tea", [])])
-    (had, now) = (deals(offer.schedule()), refit(edit ledger, [offer])[0])
+    stock: List<Stocked> = [("flour", [keeps(units)]), ("tea", [])]
+    (had, now) = (deals(offer.schedule()), redrafted(stock, [offer])[0])
     least = min(most, (demand + 1) / 2)
     expect now.all(slot => slot is :off or slot.deals() >= least or units < least)
 
@@ -278,8 +281,8 @@ test "a deal that would be cut below half moves to a lost day, before a substitu
   first.revise([:off, :deal(10), :off, :off, :off, :off, :off], :low_stock, 0)
   second.revise([:substitute(1), :deal(10), :off, :off, :off, :off, :off], :low_stock, 0)
 
-  var ledger = ledger_of([("rice", [Lot { units: 10, ready: 0, expires: 0 }, keeps(11, ready: 1)])])
-  schedules = refit(edit ledger, [first, second])
+  stock: List<Stocked> = [("rice", [Lot { units: 10, ready: 0, expires: 0 }, keeps(11, ready: 1)])]
+  schedules = redrafted(stock, [first, second])
   expect schedules[0] == first.schedule()
   expect schedules[1] == [:deal(10), :off, :off, :off, :off, :off, :off]
 }
@@ -292,13 +295,13 @@ test "what a deal frees by moving goes to a deal that was cut, before a substitu
   tea.revise([:substitute(10), :off, :off, :off, :off, :off, :off], :low_stock, 0)
 
   rice_lots = [keeps(4), keeps(6, ready: 1), Lot { units: 10, ready: 6, expires: 6 }]
-  var ledger = ledger_of([("rice", rice_lots), ("oil", [keeps(16)]), ("tea", [])])
-  expect refit(edit ledger, [rice, pilaf, tea])[1] == pilaf.schedule()
+  stock: List<Stocked> = [("rice", rice_lots), ("oil", [keeps(16)]), ("tea", [])]
+  expect redrafted(stock, [rice, pilaf, tea])[1] == pilaf.schedule()
 }
 
 fn Shop.expect_one_redraft_to_do(self) {
   schedules = @redraft(@offers())
-  offers = List.filled_by(4, at => running_by(@running[at].offer(), schedules[at]))
+  offers = List.filled_by(4, at => revised(@running[at].offer(), schedules[at]))
   expect @redraft(offers) == schedules
 }
 
@@ -306,7 +309,7 @@ test "a redraft leaves nothing for the next to change" (shop: Shop) {
   shop.expect_one_redraft_to_do()
 }
 
-fn running_of(
+fn Running.new(
   meal: (Item, Item?, Demand),
   other: (Item, Item?, Demand),
   days: [Left; 7],
@@ -323,17 +326,17 @@ test "a substitute's new days can't leave offers to come back together in the ne
   (own, other) = (Left.deal(none), Left.substitute(none))
   dry = Batch { units: 11, ready: none, life: none }
   shop = Shop {
-    stock: [
+    batches: [
       [Batch { ..dry, life: 2 }, Batch { ..dry, life: 4 }],
       [Batch { ..dry, units: 1 }, dry],
       [Batch { ..dry, units: 5 }, dry],
       [dry, dry],
     ],
     running: [
-      running_of((0, 3, 4), (0, none, 4), [:off, other, other, :off, :off, :off, :off]),
-      running_of((2, 3, 3), (2, none, 4), [other, other, own, other, :off, :off, :off]),
-      running_of((0, 0, 6), (1, 3, 6), [:off, other, :off, other, :off, :off, :off]),
-      running_of((0, 2, 2), (3, 2, 1), [:off, :off, other, :off, :off, :off, :off]),
+      Running((0, 3, 4), (0, none, 4), [:off, other, other, :off, :off, :off, :off]),
+      Running((2, 3, 3), (2, none, 4), [other, other, own, other, :off, :off, :off]),
+      Running((0, 0, 6), (1, 3, 6), [:off, other, :off, other, :off, :off, :off]),
+      Running((0, 2, 2), (3, 2, 1), [:off, :off, other, :off, :off, :off, :off]),
     ],
   }
 
@@ -348,7 +351,7 @@ fn Waiting.offer(self) -> Offer {
   var deal = @meal.deal()
   if @is_short { deal.goods = deal.goods + [Good { sku: "tea", units: 1 }] }
   terms = Terms { monday: 0, deal, substitute: @substitute.deal() }
-  running_by(Offer(terms, [:deal(@meal.demand); 7]), [:substitute(@substitute.demand); 7])
+  revised(Offer(terms, [:deal(@meal.demand); 7]), [:substitute(@substitute.demand); 7])
 }
 
 // The stock is just enough for the flyer as it is, and for the flyer as it should be.
@@ -360,7 +363,7 @@ test "however substitutes hold each other's goods, all the deals that stock cove
     if waiting[at].is_short { offers[at].schedule() } else { offers[at].published }
   })
 
-  var shelves = Map.of_pairs([(Text("tea"), Shelf(0, [], [0; 7], 0))])
+  var stock: List<Stocked> = [("tea", [])]
   for item in 0..4 {
     var now = 0, then = 0
     for at, offer in offers {
@@ -368,11 +371,10 @@ test "however substitutes hold each other's goods, all the deals that stock cove
       then += offer.terms.units(wanted[at][0], "{item}")
     }
 
-    shelves["{item}"] = Shelf(0, [keeps(7 * max(now, then))], [0; 7], 0)
+    stock.push(("{item}", [keeps(7 * max(now, then))]))
   }
 
-  var ledger = Ledger(0, shelves)
-  expect refit(edit ledger, offers) == wanted
+  expect redrafted(stock, offers) == wanted
 }
 
 test "while stock covers the flyer, no day gets worse so that another can come back" (
@@ -380,27 +382,25 @@ test "while stock covers the flyer, no day gets worse so that another can come b
   cargo: [Batch; 4],
 ) {
   settled = shop.redraft(shop.offers())
-  offers = List.filled_by(4, at => running_by(shop.running[at].offer(), settled[at]))
-  var ledger = shop.ledger(cargo)
-  schedules = refit(edit ledger, offers)
+  offers = List.filled_by(4, at => revised(shop.running[at].offer(), settled[at]))
+  schedules = redrafted(shop.stock(cargo), offers)
   for at in 0..4 {
     expect every day in 0..7 { is_as_good(schedules[at][day], settled[at][day]) }
   }
 }
 
+// Just enough for one offer.
+const weeks_worth: List<Lot> = [keeps(70)]
+
 // A week of a deal, whose substitute has taken all of its days.
 fn replaced(goods: [Str], substitute: Str) -> Offer {
   terms = Terms { ..terms_of(goods.map(sku => (sku, 1))), substitute: deal_of([(substitute, 1)]) }
-  running_by(Offer(terms, all_week), [:substitute(10); 7])
-}
-
-fn ledger_with(stock: [(Str, Int)]) -> Ledger {
-  Ledger(0, Map.of(stock, ((sku, units)) => (Text(sku), Shelf(0, [keeps(units)], [0; 7], 0))))
+  revised(Offer(terms, all_week), [:substitute(10); 7])
 }
 
 test "offers come back together for as many days as stock covers" {
-  var ledger = ledger_with([("flour", 70), ("rice", 70), ("oil", 35)])
-  schedules = refit(edit ledger, [replaced(["rice"], "flour"), replaced(["flour", "oil"], "rice")])
+  stock: List<Stocked> = [("flour", weeks_worth), ("rice", weeks_worth), ("oil", [keeps(35)])]
+  schedules = redrafted(stock, [replaced(["rice"], "flour"), replaced(["flour", "oil"], "rice")])
   for schedule in schedules {
     expect every day in 0..7 {
       schedule[day] == if day < 3 { Slot.deal(10) } else { Slot.substitute(10) }
@@ -418,19 +418,25 @@ test "an earlier offer that wants the same goods doesn't keep a pair from coming
     replaced(["tea"], "coffee"),
   ]
 
-  var ledger = ledger_with([("flour", 70), ("rice", 70), ("oats", 70), ("coffee", 70), ("tea", 0)])
-  expect refit(edit ledger, offers)
+  stock: List<Stocked> = [
+    ("flour", weeks_worth),
+    ("rice", weeks_worth),
+    ("oats", weeks_worth),
+    ("coffee", weeks_worth),
+    ("tea", [keeps(0)]),
+  ]
+  expect redrafted(stock, offers)
     == [offers[0].schedule(), all_week, all_week, offers[3].schedule()]
 }
 
 test "of two that wait for the same goods, the earlier gets them, though it has no substitute" {
   offers = [
-    running_by(offer_of("rice"), no_days),
+    revised(offer_of("rice"), no_days),
     replaced(["rice"], "oats"),
     replaced(["flour"], "rice"),
   ]
-  var ledger = ledger_with([("flour", 70), ("rice", 70), ("oats", 70)])
-  expect refit(edit ledger, offers) == [all_week, offers[1].schedule(), all_week]
+  stock: List<Stocked> = [("flour", weeks_worth), ("rice", weeks_worth), ("oats", weeks_worth)]
+  expect redrafted(stock, offers) == [all_week, offers[1].schedule(), all_week]
 }
 
 test "400 offers in a ring or a line come back at once, and a line that's short stops no pair" {
@@ -439,14 +445,12 @@ test "400 offers in a ring or a line come back at once, and a line that's short 
   if shape == "ring" { offers[397] = replaced(["0"], "397") }
   offers += [replaced(["flour"], "rice"), replaced(["rice"], "flour")]
 
-  var shelves = Map<Text, Shelf>()
+  var stock = List<Stocked>()
   for sku in offers.flat_map(offer => offer.terms.skus()) {
-    units = if sku == "398" and shape == "short line" { 0 } else { 70 }
-    shelves[sku] = Shelf(0, [keeps(units)], [0; 7], 0)
+    stock.push((sku, [keeps(if sku == "398" and shape == "short line" { 0 } else { 70 })]))
   }
 
-  var ledger = Ledger(0, shelves)
-  schedules = refit(edit ledger, offers)
+  schedules = redrafted(stock, offers)
   expect schedules[398..] == [all_week, all_week]
   expect schedules[..398].all(schedule => {
     schedule == if shape == "short line" { offers[0].schedule() } else { all_week }
