@@ -1,12 +1,11 @@
 // These turn the days of small, generated stores, with no server.
-import ./days { date_of }
 import ./flight { CargoLine, Flight }
 import ./offer { Deal, Good, Offer, Prices, Terms }
 import ./planner
 import ./product { Product }
 import ./sales { Line }
 import ./shelf { Lot }
-import ./state { manager_role }
+import ./state { broken_rule, clerk_role, manager_role }
 
 with settings.Given = settings.give(zone.Zone.new_utc())
 
@@ -56,10 +55,9 @@ fn Shop.books(self, freight: [Freight]) -> State {
 
 // Returns the books as they'd be saved on `today`, which has to break no rule.
 fn caught_up(before: State, today: Day) -> State {
-  var after = copy before, tx = saved_state.fake_tx("", date_of(today).start_of_day(), 0)
+  var after = copy before
   catch_up(edit after, today)
-  saved_state.run_rules(before, after, edit tx)
-  expect tx.broken_rule is none
+  expect broken_rule(before, after, today, 0h, clerk_role) is none
   after
 }
 
@@ -104,16 +102,14 @@ test "whatever the clock does, no notice blames a flight that isn't late" (
 // Returns the books after a report of every item and of every offer that's on sale, which has to
 // break no rule.
 fn with_report(before: State, line: Line) -> State {
-  evening = date_of(before.today).start_of_day() + 18h
-  var after = copy before, tx = saved_state.fake_tx("", evening, 0)
+  var after = copy before
   after.take_report(
     Map.of(before.products.keys_in(:all), sku => (sku, line)),
     Map.of(before.opened_offers().keys(), id => (id, line)),
   )
 
   redraft.after_change(edit after, :low_stock)
-  saved_state.run_rules(before, after, edit tx)
-  expect tx.broken_rule is none
+  expect broken_rule(before, after, before.today, 18h, clerk_role) is none
   after
 }
 
@@ -175,9 +171,7 @@ test "whatever the clock does between corrections of prices, none of them breaks
       (sunday + 1, "{at}"),
       offer => offer.correct_prices(prices, before.today),
     )
-    var tx = saved_state.fake_tx("mary", date_of(before.today).start_of_day(), manager_role)
-    saved_state.run_rules(before, state, edit tx)
-    expect tx.broken_rule is none
+    expect broken_rule(before, state, before.today, 0h, manager_role) is none
     expect state.offers.all().values().all(offer => offer.has_prices_from(before.today))
   }
 }
@@ -189,10 +183,10 @@ test "any change can stop an offer that an earlier release left on an empty shel
   ids = before.opened_offers()
   before.take_report(Map(), Map.of(ids.keys(), id => (id, Line { total: 20, is_final: false })))
 
-  var after = copy before, tx = saved_state.fake_tx("", date_of(sunday + 1).start_of_day(), 0)
+  var after = copy before
   redraft.after_change(edit after, :flight_delayed)
-  saved_state.run_rules(before, after, edit tx)
-  expect tx.broken_rule is none and after.opened_offers() == ids
+  expect broken_rule(before, after, sunday + 1, 0h, clerk_role) is none
+  expect after.opened_offers() == ids
   expect on_sale_today(before, "0") == 3 and on_sale_today(after, "0") == 0
 }
 

@@ -5,9 +5,24 @@ import zone
 import ./days { date_of }
 import ./offer { Cause, Good, Prices, Terms }
 
+pub const clerk_role = 0
+
 const monday = 4
 
 with settings.Given = settings.give(zone.Zone.new_utc())
+
+// Returns the rule that a change breaks, if someone of this role saves it at that time of `day`.
+pub fn broken_rule(
+  before: State,
+  after: State,
+  day: Day,
+  time_of_day: Duration,
+  role: Int,
+) -> Text? {
+  var tx = saved_state.fake_tx("mary", date_of(day).start_of_day() + time_of_day, role)
+  saved_state.run_rules(before, after, edit tx)
+  "{try tx.broken_rule}"
+}
 
 // Ten bags of flour a day, all week.
 fn flour_offer(week: Day) -> Offer {
@@ -45,11 +60,9 @@ fn broken_by(make_edit: fn(edit State), role: Int = manager_role) -> Text? {
   before.flights.put("gone", Flight { ..flight_with(0), status: :landed })
   before.offers.put((monday, "flour"), flour_offer(monday))
 
-  tuesday = date_of(monday + 1).start_of_day()
-  var after = copy before, tx = saved_state.fake_tx("mary", tuesday, role)
+  var after = copy before
   make_edit(edit after)
-  saved_state.run_rules(before, after, edit tx)
-  "{try tx.broken_rule}"
+  broken_rule(before, after, monday + 1, 0h, role)
 }
 
 fn breaks(rule: Str, make_edit: fn(edit State), role: Int = manager_role) -> Bool {
@@ -147,15 +160,13 @@ test "a day's sales aren't taken as over before its noon" {
   var before = State { today: monday }
   before.products.put("tea", counted_after_closing(was_closed_on))
 
-  now = date_of(monday).start_of_day() + 1h * hours
-  var after = copy before, tx = saved_state.fake_tx("mary", now, manager_role)
-  var tea = counted_after_closing(monday)
+  var after = copy before, tea = counted_after_closing(monday)
   tea.reserve = 1
   after.products.put("tea", tea)
-  saved_state.run_rules(before, after, edit tx)
+  broken = broken_rule(before, after, monday, 1h * hours, manager_role)
 
   // A product from before this rule may keep the count that it has.
-  expect (tx.broken_rule is none) == (hours >= 12 or was_closed_on == monday)
+  expect (broken is none) == (hours >= 12 or was_closed_on == monday)
 }
 
 fn stock_and_publish(edit state: State) {
@@ -192,11 +203,11 @@ fn cut_flour(edit state: State, cause: Cause) {
 test "only the manager withdraws an offer" {
   rule = "only the manager withdraws"
   expect broken_by(state => withdraw_flour(edit state)) is none
-  expect breaks(rule, state => withdraw_flour(edit state), role: 0)
-  expect breaks(rule, state => cut_flour(edit state, :withdrawn("why")), role: 0)
+  expect breaks(rule, state => withdraw_flour(edit state), role: clerk_role)
+  expect breaks(rule, state => cut_flour(edit state, :withdrawn("why")), role: clerk_role)
 
   // A clerk's count may still cut it.
-  expect broken_by(state => cut_flour(edit state, :low_stock), role: 0) is none
+  expect broken_by(state => cut_flour(edit state, :low_stock), role: clerk_role) is none
 }
 
 fn correct_flour(edit state: State, from: Day) {
@@ -206,7 +217,11 @@ fn correct_flour(edit state: State, from: Day) {
 
 test "only the manager changes a published price" {
   expect broken_by(state => correct_flour(edit state, monday)) is none
-  expect breaks("only the manager changes", state => correct_flour(edit state, monday), role: 0)
+  expect breaks(
+    "only the manager changes",
+    state => correct_flour(edit state, monday),
+    role: clerk_role,
+  )
 }
 
 test "a corrected price starts today, and neither before nor after" {
@@ -220,7 +235,7 @@ test "a corrected price starts today, and neither before nor after" {
 
 test "only the manager publishes" {
   expect broken_by(state => stock_and_publish(edit state)) is none
-  expect breaks("only the manager", state => stock_and_publish(edit state), role: 0)
+  expect breaks("only the manager", state => stock_and_publish(edit state), role: clerk_role)
 }
 
 test "what a day opened with stays as it was" {
@@ -285,10 +300,8 @@ test "no line is final before its day's noon" {
   count_flour(edit before, 75)
   before.offers.put((monday, "flour"), flour_offer(monday))
 
-  now = date_of(monday).start_of_day() + 1h * hours
-  var after = copy before, tx = saved_state.fake_tx("mary", now, manager_role)
+  var after = copy before
   lines = line_of(0, is_final: true)
   if is_offer { after.take_report(Map(), lines) } else { after.take_report(lines, Map()) }
-  saved_state.run_rules(before, after, edit tx)
-  expect (tx.broken_rule is none) == (hours >= 12)
+  expect (broken_rule(before, after, monday, 1h * hours, manager_role) is none) == (hours >= 12)
 }
