@@ -143,6 +143,7 @@ fn Town.enter_product(self, item: Item) {
 data CargoLine is Json { sku: Text, units: Int, expires: Date }
 data CountedLot is Json { units: Int, expires: Date }
 data Stock is Json { lots: List<CountedLot> }
+data UnitsSold is Json { sku: Text, units: Int }
 data DealsSold is Json { id: Text, deals: Int }
 data Prices is Json { price: Soon?, substitute_price: Soon? }
 data Good is Json { sku: Text, units: Int }
@@ -416,11 +417,11 @@ fn Town.report(edit self, totals: Totals) {
   @wait_until(totals.final_at)
   is_final = totals.final_at is not none and @hour >= 12
   earlier = List.filled_by(3, item => @reported(item))
-  var products = List<Good>(), offers = List<DealsSold>()
+  var products = List<UnitsSold>(), offers = List<DealsSold>()
   for item, units in totals.units {
     total = units else continue
     @tallies[item] = Tally { total, is_final }
-    products.push(Good { sku: "{item}", units: total })
+    products.push(UnitsSold { sku: "{item}", units: total })
   }
 
   for at, edit offer in @opened {
@@ -505,6 +506,43 @@ fn Town.unload(edit self, flight: Flight) {
   }
 }
 
+// The first flight lands, with any other number of units in its first line.
+fn Town.land(edit self, units: Amount?) {
+  var flight = @flights.remove(0)
+  flight.lines[0].units = units else flight.lines[0].units
+  @unload(flight)
+  form = json.object().put("cargo", flight.cargo())
+  expect @manager.post("{flight.path}/land", form.finish()).status() == 200
+}
+
+// A clerk finds these batches on the shelf, and none of any cargo that's due.
+fn Town.count(edit self, item: Item, batches: [Batch], closing_count_at: Hour?) {
+  @wait_until(closing_count_at)
+
+  // A closing count that's sent in the morning is last night's, so shoppers are still to come.
+  is_after_closing = closing_count_at is not none
+  has_traded = is_after_closing and @hour >= 12
+  if has_traded { @serve_shoppers(item) }
+  @has_traded[item] = has_traded
+  @shelves[item].clear()
+  @baskets[item].clear()
+  var lots = List<CountedLot>()
+  for batch in batches {
+    expires = @today + (batch.life else 999)
+    shelve(edit @shelves[item], batch.units, @today, expires)
+    lots.push(CountedLot { units: batch.units, expires: date(expires) })
+  }
+
+  is_cargo_due = @flights.any(flight => flight.may_have_brought(item, @today))
+  form = json.object()
+    .put("lots", lots)
+    .put("after_closing", is_after_closing)
+    .put("without_cargo", is_cargo_due)
+  before = read<Flyer>("/flyer").offers
+  expect @manager.put("/products/{item}/stock", form.finish()).status() == 200
+  @look_for_stops(before)
+}
+
 // The planes that were due with an item have come. A clerk counts it, cargo and all, before anyone
 // has marked them as landed, and counts again afterward only if that was refused.
 fn Town.unload_and_count(edit self, item: Item) {
@@ -567,32 +605,7 @@ fn Town.correct_prices(edit self, offer: Seen, price: Soon?, substitute_price: S
 fn Town.act(edit self, step: Step) {
   match step {
     :report(totals) => @report(totals)
-    :count(item, batches, closing_count_at) => {
-      @wait_until(closing_count_at)
-
-      // A closing count that's sent in the morning is last night's, so shoppers are still to come.
-      is_after_closing = closing_count_at is not none
-      has_traded = is_after_closing and @hour >= 12
-      if has_traded { @serve_shoppers(item) }
-      @has_traded[item] = has_traded
-      @shelves[item].clear()
-      @baskets[item].clear()
-      var lots = List<CountedLot>()
-      for batch in batches {
-        expires = @today + (batch.life else 999)
-        shelve(edit @shelves[item], batch.units, @today, expires)
-        lots.push(CountedLot { units: batch.units, expires: date(expires) })
-      }
-
-      is_cargo_due = @flights.any(flight => flight.may_have_brought(item, @today))
-      form = json.object()
-        .put("lots", lots)
-        .put("after_closing", is_after_closing)
-        .put("without_cargo", is_cargo_due)
-      before = read<Flyer>("/flyer").offers
-      expect @manager.put("/products/{item}/stock", form.finish()).status() == 200
-      @look_for_stops(before)
-    }
+    :count(item, batches, closing_count_at) => @count(item, batches, closing_count_at)
     :unload_and_count(item) => @unload_and_count(item)
     :book_flight(cargo, days) => @book_flight(cargo, days)
     :book_distant_flight(cargo, days) => @book_flight(cargo, days)
@@ -605,13 +618,7 @@ fn Town.act(edit self, step: Step) {
     :cancel => if @flights.pop() is some(flight) {
       expect @manager.post("{flight.path}/cancel", "").status() == 200
     }
-    :land(units) => if not @flights.is_empty() {
-      var flight = @flights.remove(0)
-      flight.lines[0].units = units else flight.lines[0].units
-      @unload(flight)
-      form = json.object().put("cargo", flight.cargo())
-      expect @manager.post("{flight.path}/land", form.finish()).status() == 200
-    }
+    :land(units) => if not @flights.is_empty() { @land(units) }
     :publish(idea) => @publish(idea)
     :withdraw(at) => if @seen.get(at) is some(offer) {
       reply = @manager.post("{offer.path}/withdraw", `{"reason":"a recall"}`)
