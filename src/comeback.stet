@@ -3,7 +3,8 @@
 // It supposes that every substitute has made way. A day whose deal still doesn't fit gets its
 // substitute again, which may rule out others, until all that are left fit.
 import ./ledger { Ledger }
-import ./offer { Offer, Schedule, no_days }
+import ./offer { Offer, Schedule }
+import ./schedule { with_days, without_days }
 
 // The days on which the offer at `at` has its substitute, and may yet get its deal.
 data Hope { at: Size, days: List<Int> }
@@ -11,16 +12,10 @@ data Hope { at: Size, days: List<Int> }
 // Each offer's schedule once the substitutes have made way, and then once the deals are back.
 pub data Comeback { cleared: List<Schedule>, restored: List<Schedule> }
 
-fn with_days(schedule: Schedule, days: [Int], from: Schedule) -> Schedule {
-  var changed = schedule
-  for at in days { changed[at] = from[at] }
-  changed
-}
-
 fn Comeback.new(offers: [Offer], schedules: [Schedule], hopes: [Hope]) -> Comeback {
   var comeback = Comeback { cleared: copy schedules, restored: copy schedules }
   for Hope { at, days } in hopes {
-    comeback.cleared[at] = with_days(schedules[at], days, no_days)
+    comeback.cleared[at] = without_days(schedules[at], days)
     comeback.restored[at] = with_days(schedules[at], days, offers[at].published)
   }
 
@@ -66,14 +61,14 @@ fn try_together(
 
   var covered = List<List<Int>>(), taken = List<Text>()
   for hope in hopes {
-    cleared = with_days(schedules[hope.at], hope.days, no_days)
+    cleared = without_days(schedules[hope.at], hope.days)
     covered.push(try_days(edit spare, offers[hope.at], cleared, hope.days))
   }
 
   for turn, edit hope in hopes {
     (offer, schedule, days) = (offers[hope.at], schedules[hope.at], covered[turn])
-    tried = with_days(with_days(schedule, hope.days, no_days), days, offer.published)
-    spare.rebook(offer.terms, tried, with_days(schedule, days, no_days))
+    tried = with_days(without_days(schedule, hope.days), days, offer.published)
+    spare.rebook(offer.terms, tried, without_days(schedule, days))
     if days != hope.days { taken.extend(substitute_goods(offer)) }
     hope.days = days
   }
@@ -114,7 +109,7 @@ pub fn find(
   if hopes.is_empty() { return none }
   var spare = copy ledger
   for Hope { at, days } in hopes {
-    spare.rebook(offers[at].terms, schedules[at], with_days(schedules[at], days, no_days))
+    spare.rebook(offers[at].terms, schedules[at], without_days(schedules[at], days))
   }
 
   while not hopes.is_empty() and tries < max_tries {

@@ -5,6 +5,7 @@ import ./comeback
 import ./days { Day }
 import ./ledger { Ledger, Shortage, Watch }
 import ./offer { Deals, Offer, Schedule, Slot, Terms, is_as_good, no_days }
+import ./schedule { only_days, with_days, with_limit, without_days }
 import ./shelf { horizon }
 
 // The days on which a schedule has something on sale, and that can still be changed.
@@ -15,25 +16,6 @@ fn days_on_sale(ledger: Ledger, terms: Terms, schedule: Schedule) -> List<Int> {
   }
 
   ledger.open_days(terms).filter(at => schedule[at] is not :off)
-}
-
-// Returns `schedule` with nothing on sale on any of `days`, except for `limit` on those in `kept`.
-fn trimmed(schedule: Schedule, days: [Int], kept: [Int], limit: Deals) -> Schedule {
-  claim every at in 0..7 {
-    result[at]
-      == if kept.has(at) {
-        schedule[at].limited_to(limit)
-      } else if days.has(at) {
-        :off
-      } else {
-        schedule[at]
-      }
-  }
-
-  var shorter = schedule
-  for at in days { shorter[at] = :off }
-  for at in kept { shorter[at] = schedule[at].limited_to(limit) }
-  shorter
 }
 
 // Returns the highest limit from `least` to `most` that's covered. A lower limit leaves more on the
@@ -112,6 +94,7 @@ fn longest_run(
     }
   }
 
+  rest = without_days(wanted, days)
   for length in reverse 1..days.size + 1 {
     invariant every alone: Schedule, day: Int {
       if length == 1 and is_one_day_of(alone, wanted, days, day, least) {
@@ -130,10 +113,10 @@ fn longest_run(
 
       run = days[start..start + length]
       highest = highest_limit(least, most, limit => {
-        is_covered(ledger, terms, trimmed(wanted, days, run, limit), watch)
+        is_covered(ledger, terms, with_days(rest, run, with_limit(wanted, limit)), watch)
       })
 
-      if highest is some(limit) { return trimmed(wanted, days, run, limit) }
+      if highest is some(limit) { return with_days(rest, run, with_limit(wanted, limit)) }
     }
   }
 
@@ -168,7 +151,7 @@ pub fn fit(ledger: Ledger, terms: Terms, wanted: Schedule, watch: Watch) -> Sche
   most = wanted[busiest].deals()
   longest_run(ledger, terms, wanted, watch, days, terms.least_of(wanted[busiest]), most)
     else longest_run(ledger, terms, wanted, watch, days, 1, most)
-    else trimmed(wanted, days, [], most)
+    else without_days(wanted, days)
 }
 
 // Why a draft doesn't fit, and the two plain ways to make it: a limit on all of its days, or a
@@ -182,11 +165,11 @@ fn advise(ledger: Ledger, terms: Terms, wanted: Schedule) -> Advice? {
   days = days_on_sale(ledger, terms, wanted)
   most = wanted[days[0]].deals()
   daily_limit = highest_limit(1, most, limit => {
-    is_covered(ledger, terms, trimmed(wanted, days, days, limit), :to_last_flight)
+    is_covered(ledger, terms, with_limit(wanted, limit), :to_last_flight)
   })
 
   later_start = days.first_where(start => {
-    later = trimmed(wanted, days, days.filter(at => at >= start), most)
+    later = only_days(wanted, days.filter(at => at >= start))
     is_covered(ledger, terms, later, :to_last_flight)
   })
 
@@ -217,9 +200,7 @@ pub fn propose(edit ledger: Ledger, terms: Terms, drafted: Schedule) -> Proposal
     terms.monday + at >= ledger.first_day or result.schedule[at] is :off
   }
 
-  var wanted = no_days
-  for at in ledger.open_days(terms) { wanted[at] = drafted[at] }
-
+  wanted = only_days(drafted, ledger.open_days(terms))
   proposal = Proposal {
     schedule: fit(ledger, terms, wanted, :to_last_flight),
     advice: advise(ledger, terms, wanted),
@@ -246,22 +227,16 @@ fn advertised_days(ledger: Ledger, offer: Offer, schedule: Schedule, of: Part) -
   })
 }
 
-fn with_slot(schedule: Schedule, at: Int, slot: Slot) -> Schedule {
-  var changed = schedule
-  changed[at] = slot
-  changed
-}
-
 // The days to come on which the manager wants the offer to run.
 fn days_to_fill(ledger: Ledger, offer: Offer) -> List<Int> {
   if offer.is_withdrawn() { [] } else { days_on_sale(ledger, offer.terms, offer.published) }
 }
 
-// The most of one part that a day may have.
-fn whole_day(offer: Offer, of: Part, at: Int) -> Slot {
+// The most of one part that each day may have.
+fn in_full(offer: Offer, of: Part) -> Schedule {
   match of {
-    :deal => offer.published[at]
-    :substitute => :substitute(offer.terms.substitute?.extra_demand else return :off)
+    :deal => offer.published
+    :substitute => [:substitute(offer.terms.substitute?.extra_demand else return no_days); 7]
   }
 }
 
@@ -274,15 +249,16 @@ fn with_highest(
   rest: Schedule,
   at: Int,
   least: Deals,
-  most: Slot,
+  most: Schedule,
 ) -> Schedule? {
   claim if result is some(wanted) { ledger.has_room(terms, booked, wanted) }
 
-  highest = try highest_limit(least, most.deals(), limit => {
-    ledger.shortage(terms, booked, with_slot(rest, at, most.limited_to(limit)), :seven_days) is none
+  highest = try highest_limit(least, most[at].deals(), limit => {
+    wanted = with_days(rest, [at], with_limit(most, limit))
+    ledger.shortage(terms, booked, wanted, :seven_days) is none
   })
 
-  with_slot(rest, at, most.limited_to(highest))
+  with_days(rest, [at], with_limit(most, highest))
 }
 
 // Returns the schedule with more of one part on a day, if spare stock allows. It has to cover the
@@ -291,10 +267,10 @@ fn with_highest(
 fn with_more(ledger: Ledger, offer: Offer, schedule: Schedule, of: Part, at: Int) -> Schedule? {
   claim if result is some(wanted) { ledger.has_room(offer.terms, schedule, wanted) }
 
-  most = whole_day(offer, of, at)
-  if is_as_good(schedule[at], most) { return none }
+  most = in_full(offer, of)
+  if is_as_good(schedule[at], most[at]) { return none }
   is_half_enough = of is :substitute and schedule[at] is :off
-  least = if is_half_enough { offer.terms.least_of(most) } else { most.deals() }
+  least = if is_half_enough { offer.terms.least_of(most[at]) } else { most[at].deals() }
   with_highest(ledger, offer.terms, schedule, schedule, at, least, most)
 }
 
@@ -323,28 +299,13 @@ fn restore(edit ledger: Ledger, offer: Offer, edit schedule: Schedule) -> Bool {
 
 // Adds to `schedule` as much as stock covers of what the flyer has of one part.
 fn keep(edit ledger: Ledger, offer: Offer, edit schedule: Schedule, of: Part) {
+  require advertised_days(ledger, offer, schedule, of).all(at => schedule[at] is :off)
   claim is_rebooked(old ledger, ledger, offer.terms, old schedule, schedule)
 
-  var wanted = no_days
-  for at in advertised_days(ledger, offer, schedule, of) { wanted[at] = offer.schedule()[at] }
-
-  kept = fit(ledger, offer.terms, wanted, :seven_days)
+  days = advertised_days(ledger, offer, schedule, of)
+  kept = fit(ledger, offer.terms, only_days(offer.schedule(), days), :seven_days)
   ledger.rebook(offer.terms, no_days, kept)
-  schedule = joined(schedule, kept)
-}
-
-fn joined(one: Schedule, other: Schedule) -> Schedule {
-  require every at in 0..7 { one[at] is :off or other[at] is :off }
-  claim every at in 0..7 {
-    result[at] == if other[at] is :off { one[at] } else { other[at] }
-  }
-
-  var both = one
-  for at in 0..7 {
-    if other[at] is not :off { both[at] = other[at] }
-  }
-
-  both
+  schedule = with_days(schedule, days, kept)
 }
 
 // Gives each of these days as much as is covered of what the flyer has.
@@ -355,8 +316,8 @@ fn give_back(edit ledger: Ledger, offer: Offer, edit schedule: Schedule, days: [
   for at in days {
     invariant is_rebooked(old ledger, ledger, offer.terms, old schedule, schedule)
 
-    had = offer.schedule()[at]
-    least = terms.least_of(had)
+    had = offer.schedule()
+    least = terms.least_of(had[at])
     wanted = with_highest(ledger, terms, schedule, schedule, at, least, had) else continue
     ledger.rebook(terms, replace(edit schedule, wanted), wanted)
   }
@@ -388,17 +349,14 @@ fn escape_low_limit(edit ledger: Ledger, offer: Offer, edit schedule: Schedule, 
   claim is_rebooked(old ledger, ledger, offer.terms, old schedule, schedule)
 
   terms = offer.terms
-  var rest = copy schedule
-  for at in advertised_days(ledger, offer, schedule, of) {
-    if schedule[at].deals() < terms.least_of(offer.schedule()[at]) { rest[at] = :off }
-  }
-
+  low_days = advertised_days(ledger, offer, schedule, of)
+    .filter(at => schedule[at].deals() < terms.least_of(offer.schedule()[at]))
+  (rest, most) = (without_days(schedule, low_days), in_full(offer, of))
   if rest == schedule { return false }
   for at in days_to_fill(ledger, offer) {
     if rest[at] is not :off { continue }
-    most = whole_day(offer, of, at)
-    wanted =
-      with_highest(ledger, terms, schedule, rest, at, terms.least_of(most), most) else continue
+    least = terms.least_of(most[at])
+    wanted = with_highest(ledger, terms, schedule, rest, at, least, most) else continue
     ledger.rebook(terms, replace(edit schedule, wanted), wanted)
     return true
   }
