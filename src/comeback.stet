@@ -7,16 +7,16 @@ import ./offer { Offer, Schedule }
 import ./schedule { with_days, without_days }
 
 // The days on which the offer at `at` has its substitute, and may yet get its deal.
-data Hope { at: Size, days: List<Int> }
+data Hope { at: Size, weekdays: List<Int> }
 
 // Each offer's schedule once the substitutes have made way, and then once the deals are back.
 pub data Comeback { cleared: List<Schedule>, restored: List<Schedule> }
 
 fn Comeback.new(offers: [Offer], schedules: [Schedule], hopes: [Hope]) -> Comeback {
   var comeback = Comeback { cleared: copy schedules, restored: copy schedules }
-  for Hope { at, days } in hopes {
-    comeback.cleared[at] = without_days(schedules[at], days)
-    comeback.restored[at] = with_days(schedules[at], days, offers[at].published)
+  for Hope { at, weekdays } in hopes {
+    comeback.cleared[at] = without_days(schedules[at], weekdays)
+    comeback.restored[at] = with_days(schedules[at], weekdays, offers[at].published)
   }
 
   comeback
@@ -31,18 +31,24 @@ fn substitute_goods(offer: Offer) -> List<Text> {
   substitute.goods.map(good => Text(good.sku))
 }
 
-// Books the deal as it was published on those of `days` that spare stock covers, and returns them.
-pub fn try_days(edit spare: Ledger, offer: Offer, schedule: Schedule, days: [Int]) -> List<Int> {
+// Books the deal as it was published on those of `weekdays` that spare stock covers, and returns
+// them.
+pub fn try_days(
+  edit spare: Ledger,
+  offer: Offer,
+  schedule: Schedule,
+  weekdays: [Int],
+) -> List<Int> {
   // One check is usually enough.
-  if spare.try_rebook(offer.terms, schedule, with_days(schedule, days, offer.published)) {
-    return copy days
+  if spare.try_rebook(offer.terms, schedule, with_days(schedule, weekdays, offer.published)) {
+    return copy weekdays
   }
 
   var covered = List<Int>()
-  for at in days {
+  for weekday in weekdays {
     booked = with_days(schedule, covered, offer.published)
-    if spare.try_rebook(offer.terms, booked, with_days(booked, [at], offer.published)) {
-      covered.push(at)
+    if spare.try_rebook(offer.terms, booked, with_days(booked, [weekday], offer.published)) {
+      covered.push(weekday)
     }
   }
 
@@ -61,16 +67,16 @@ fn try_together(
 
   var covered = List<List<Int>>(), taken = List<Text>()
   for hope in hopes {
-    cleared = without_days(schedules[hope.at], hope.days)
-    covered.push(try_days(edit spare, offers[hope.at], cleared, hope.days))
+    cleared = without_days(schedules[hope.at], hope.weekdays)
+    covered.push(try_days(edit spare, offers[hope.at], cleared, hope.weekdays))
   }
 
   for turn, edit hope in hopes {
-    (offer, schedule, days) = (offers[hope.at], schedules[hope.at], covered[turn])
-    tried = with_days(without_days(schedule, hope.days), days, offer.published)
-    spare.rebook(offer.terms, tried, without_days(schedule, days))
-    if days != hope.days { taken.extend(substitute_goods(offer)) }
-    hope.days = days
+    (offer, schedule, weekdays) = (offers[hope.at], schedules[hope.at], covered[turn])
+    tried = with_days(without_days(schedule, hope.weekdays), weekdays, offer.published)
+    spare.rebook(offer.terms, tried, without_days(schedule, weekdays))
+    if weekdays != hope.weekdays { taken.extend(substitute_goods(offer)) }
+    hope.weekdays = weekdays
   }
 
   taken
@@ -102,14 +108,15 @@ pub fn find(
 
   var in_doubt = Set.of(offers.flat_map(offer => substitute_goods(offer))), hopes = List<Hope>()
   for at, offer in offers {
-    days = ledger.open_days(offer.terms).filter(day => schedules[at][day] is :substitute(_))
-    if not days.is_empty() and needs_any(offer, in_doubt) { hopes.push(Hope { at, days }) }
+    weekdays =
+      ledger.open_days(offer.terms).filter(weekday => schedules[at][weekday] is :substitute(_))
+    if not weekdays.is_empty() and needs_any(offer, in_doubt) { hopes.push(Hope { at, weekdays }) }
   }
 
   if hopes.is_empty() { return none }
   var spare = copy ledger
-  for Hope { at, days } in hopes {
-    spare.rebook(offers[at].terms, schedules[at], without_days(schedules[at], days))
+  for Hope { at, weekdays } in hopes {
+    spare.rebook(offers[at].terms, schedules[at], without_days(schedules[at], weekdays))
   }
 
   while not hopes.is_empty() and tries < max_tries {
@@ -128,7 +135,7 @@ pub fn find(
       }
     }
 
-    hopes.retain(hope => not hope.days.is_empty())
+    hopes.retain(hope => not hope.weekdays.is_empty())
   }
 
   none

@@ -23,9 +23,9 @@ pub fn sale_days(terms: Terms, schedule: Schedule, corrections: Corrections) -> 
 
 fn with_dates(monday: Day, sales: [Sale?]) -> List<SaleDay> {
   var days = List<SaleDay>()
-  for at, sale in sales {
+  for weekday, sale in sales {
     Sale { title, price, daily_limit } = sale else continue
-    days.push(SaleDay { date: date_of(monday + at), title, price, daily_limit })
+    days.push(SaleDay { date: date_of(monday + weekday), title, price, daily_limit })
   }
 
   days

@@ -97,11 +97,11 @@ fn Ledger.account(self, sku: Str) -> edit Account {
 
 // The weekdays of an offer that can still be changed.
 pub fn Ledger.open_days(self, terms: Terms) -> List<Int> {
-  claim every at: Int {
-    result.has(at) == (0 <= at < 7 and terms.monday + at >= @first_day)
+  claim every weekday: Int {
+    result.has(weekday) == (0 <= weekday < 7 and terms.monday + weekday >= @first_day)
   }
 
-  List.filled_by(7, at => at).filter(at => terms.monday + at >= @first_day)
+  List.filled_by(7, weekday => weekday).filter(weekday => terms.monday + weekday >= @first_day)
 }
 
 // What would be on offer of one product, if an offer went from `booked` to `wanted`.
@@ -115,10 +115,10 @@ fn Ledger.offered_after(
   claim @shelf(sku) is not none and @would_book(result, sku, terms, booked, wanted)
 
   var offered = @account(sku).offered
-  for at in 0..7 {
-    ahead = terms.monday + at - @first_day
-    if ahead >= 0 and booked[at] != wanted[at] {
-      offered[ahead] += terms.units(wanted[at], sku) - terms.units(booked[at], sku)
+  for weekday in 0..7 {
+    ahead = terms.monday + weekday - @first_day
+    if ahead >= 0 and booked[weekday] != wanted[weekday] {
+      offered[ahead] += terms.units(wanted[weekday], sku) - terms.units(booked[weekday], sku)
     }
   }
 

@@ -29,12 +29,12 @@ fn describe(slot: Slot, on_sale: Sale?) -> Text {
 
 // A notice gives every advertised day that's left, so it makes sense without the earlier ones.
 fn describe_days(monday: Day, published: Schedule, notice: Notice, sales: [Sale?]) -> Text {
-  days_left = List
-    .filled_by(7, at => at)
-    .filter(at => { monday + at >= notice.posted and published[at] is not :off })
+  days_left = List.filled_by(7, weekday => weekday).filter(weekday => {
+    monday + weekday >= notice.posted and published[weekday] is not :off
+  })
 
   var words = ""
-  for run in days_left.chunks_by(at => notice.schedule[at]) {
+  for run in days_left.chunks_by(weekday => notice.schedule[weekday]) {
     (first, last) = (monday + run[0], monday + run[run.size - 1])
     dates = if first == last { day_name(first) } else { "{day_name(first)} to {day_name(last)}" }
     words.add(" {dates}: {describe(notice.schedule[run[0]], sales[run[0]])}.")

@@ -14,7 +14,8 @@ pub type Goods = List<Good> where 1 <= it.size <= 8, "must list 1 to 8 goods"
 // how many deals should sell each day, on top of the goods' usual sales.
 pub data Deal is Json { title: Name, price: Price, goods: Goods, extra_demand: Deals }
 
-// A day of a flyer's week, from 0 for Monday to 6 for Sunday.
+// A day of a flyer's week, from 0 for Monday to 6 for Sunday. A variable that holds one is called
+// `weekday`, since `day` is a date and `at` is a place in a list.
 pub type Weekday = Int where 0 <= it < 7
 
 // `substitute` may stand in on days that the deal loses after it's published.
@@ -28,7 +29,7 @@ pub type Schedule = [Slot; 7]
 pub const no_days: Schedule = [:off; 7]
 
 pub spec fn has_no_substitute(schedule: Schedule) -> Bool {
-  every at in 0..7 { schedule[at] is not :substitute(_) }
+  every weekday in 0..7 { schedule[weekday] is not :substitute(_) }
 }
 
 pub fn Slot.deals(self) -> Size {
@@ -57,7 +58,10 @@ pub table is_as_good(slot: Slot, other: Slot) -> Bool {
 
 pub fn Draft.schedule(self) -> Schedule {
   var schedule = no_days
-  for at in @first..=@last { schedule[at] = :deal(@daily_limit else @deal.extra_demand) }
+  for weekday in @first..=@last {
+    schedule[weekday] = :deal(@daily_limit else @deal.extra_demand)
+  }
+
   schedule
 }
 
@@ -191,12 +195,13 @@ pub spec fn Terms.price_of(self, slot: Slot, correction: Price?) -> Price? {
 
 // One for each day, from Monday.
 pub fn Terms.sales(self, schedule: Schedule, corrections: Corrections) -> List<Sale?> {
-  claim result.size == 7 and every at in 0..7 {
-    result[at]?.price == @price_of(schedule[at], corrections[at])
+  claim result.size == 7 and every weekday in 0..7 {
+    result[weekday]?.price == @price_of(schedule[weekday], corrections[weekday])
   }
 
-  List.filled_by(7, at => {
-    @sale(schedule[at]).map(sale => Sale { ..sale, price: corrections[at] else sale.price })
+  List.filled_by(7, weekday => {
+    @sale(schedule[weekday])
+      .map(sale => Sale { ..sale, price: corrections[weekday] else sale.price })
   })
 }
 
@@ -250,29 +255,32 @@ fn Offer.correction_for(self, slot: Slot) -> Price? {
 
 // Returns whether the days from `first` on have the latest prices.
 pub fn Offer.has_prices_from(self, first: Day) -> Bool {
-  claim result == every at in 0..7 {
-    @terms.monday + at < first or @corrections()[at] == @correction_for(@schedule()[at])
+  claim result == every weekday in 0..7 {
+    @terms.monday + weekday < first
+      or @corrections()[weekday] == @correction_for(@schedule()[weekday])
   }
 
   claim if result {
-    every at in 0..7 {
-      @terms.monday + at < first
-        or @terms.price_of(@schedule()[at], @corrections()[at])
-          == @prices().for_slot(@schedule()[at])
+    every weekday in 0..7 {
+      @terms.monday + weekday < first
+        or @terms.price_of(@schedule()[weekday], @corrections()[weekday])
+          == @prices().for_slot(@schedule()[weekday])
     }
   }
 
   (schedule, corrections) = (@schedule(), @corrections())
-  every at in 0..7 {
-    @terms.monday + at < first or corrections[at] == @correction_for(schedule[at])
+  every weekday in 0..7 {
+    @terms.monday + weekday < first or corrections[weekday] == @correction_for(schedule[weekday])
   }
 }
 
 // Adds a notice, in which the days from `posted` on have the latest prices.
 fn Offer.post(edit self, schedule: Schedule, cause: Cause, posted: Day) {
   var corrections = @corrections()
-  for at in 0..7 {
-    if @terms.monday + at >= posted { corrections[at] = @correction_for(schedule[at]) }
+  for weekday in 0..7 {
+    if @terms.monday + weekday >= posted {
+      corrections[weekday] = @correction_for(schedule[weekday])
+    }
   }
 
   @notices.push(Notice { posted, cause, schedule, corrections })
@@ -280,13 +288,14 @@ fn Offer.post(edit self, schedule: Schedule, cause: Cause, posted: Day) {
 
 // Returns the schedule with the days from `first` on taken from `later`.
 pub fn Offer.changed_from(self, first: Day, later: Schedule) -> Schedule {
-  claim every at in 0..7 {
-    result[at] == if @terms.monday + at < first { @schedule()[at] } else { later[at] }
+  claim every weekday in 0..7 {
+    result[weekday]
+      == if @terms.monday + weekday < first { @schedule()[weekday] } else { later[weekday] }
   }
 
   var schedule = @schedule()
-  for at in 0..7 {
-    if @terms.monday + at >= first { schedule[at] = later[at] }
+  for weekday in 0..7 {
+    if @terms.monday + weekday >= first { schedule[weekday] = later[weekday] }
   }
 
   schedule
@@ -295,7 +304,7 @@ pub fn Offer.changed_from(self, first: Day, later: Schedule) -> Schedule {
 // Runs by `wanted` from the day `posted` on, with a notice if that changes anything.
 pub fn Offer.revise(edit self, wanted: Schedule, cause: Cause, posted: Day) {
   // Nothing goes on sale beyond what the manager published.
-  require every at in 0..7 { is_as_good(@published[at], wanted[at]) }
+  require every weekday in 0..7 { is_as_good(@published[weekday], wanted[weekday]) }
   claim @schedule() == (old self).changed_from(posted, wanted) and @follows(old self, posted)
   claim every earlier: Offer {
     if (old self).follows(earlier, posted) { @follows(earlier, posted) }
@@ -303,7 +312,7 @@ pub fn Offer.revise(edit self, wanted: Schedule, cause: Cause, posted: Day) {
 
   (current, schedule) = (@schedule(), @changed_from(posted, wanted))
   if schedule == current { return }
-  is_good_news = every at in 0..7 { is_as_good(schedule[at], current[at]) }
+  is_good_news = every weekday in 0..7 { is_as_good(schedule[weekday], current[weekday]) }
   @post(schedule, if is_good_news { :more_stock } else { cause }, posted)
 }
 
@@ -323,16 +332,17 @@ pub fn Offer.correct_prices(edit self, prices: Prices, today: Day) {
 
   // There's a notice just if the offer's own price changes, or that of a day from today on.
   claim (@notices != old @notices)
-    == (prices.deal != (old self).prices().deal or any at in 0..7 {
-      @terms.monday + at >= today
-        and prices.for_slot(@schedule()[at]) != (old self).prices().for_slot(@schedule()[at])
+    == (prices.deal != (old self).prices().deal or any weekday in 0..7 {
+      @terms.monday + weekday >= today
+        and prices.for_slot(@schedule()[weekday])
+          != (old self).prices().for_slot(@schedule()[weekday])
     })
 
   (earlier, schedule) = (@prices(), @schedule())
   if prices == earlier { return }
   @corrected_prices = prices
-  has_substitute = any at in 0..7 {
-    @terms.monday + at >= today and schedule[at] is :substitute(_)
+  has_substitute = any weekday in 0..7 {
+    @terms.monday + weekday >= today and schedule[weekday] is :substitute(_)
   }
 
   if prices.deal != earlier.deal or has_substitute { @post(schedule, :price_corrected, today) }
@@ -351,7 +361,10 @@ pub fn Offer.reopen(edit self, today: Day) {
 
 // Ends the offer for good, from today on.
 pub fn Offer.withdraw(edit self, reason: Reason, today: Day) {
-  claim every at in 0..7 { @terms.monday + at < today or @schedule()[at] is :off }
+  claim every weekday in 0..7 {
+    @terms.monday + weekday < today or @schedule()[weekday] is :off
+  }
+
   claim @is_withdrawn() and @follows(old self, today)
   claim every earlier: Offer {
     if (old self).follows(earlier, today) { @follows(earlier, today) }
@@ -367,7 +380,9 @@ pub fn Offer.times_withdrawn(self) -> Int {
 }
 
 pub fn Offer.is_over(self, today: Day) -> Bool {
-  @is_withdrawn() or every at in 0..7 { @published[at] is :off or @terms.monday + at < today }
+  @is_withdrawn() or every weekday in 0..7 {
+    @published[weekday] is :off or @terms.monday + weekday < today
+  }
 }
 
 pub fn Offer.slot_on(self, day: Day) -> Slot { @schedule().get(day - @terms.monday) else :off }
@@ -377,13 +392,13 @@ pub fn Offer.slot_on(self, day: Day) -> Slot { @schedule().get(day - @terms.mond
 pub fn Offer.opening_slot(self, day: Day) -> Slot {
   claim @slot_on(day) is :off or result == @slot_on(day)
 
-  at = Weekday.of(day - @terms.monday) else return :off
-  var slot = @published[at], opening = @published[at]
+  weekday = Weekday.of(day - @terms.monday) else return :off
+  var slot = @published[weekday], opening = @published[weekday]
   for notice in @notices {
     invariant slot is :off or opening == slot
 
-    if notice.schedule[at] == slot { continue }
-    slot = notice.schedule[at]
+    if notice.schedule[weekday] == slot { continue }
+    slot = notice.schedule[weekday]
     is_stop = slot is :off and notice.posted == day and notice.cause is :low_stock | :withdrawn(_)
     if not is_stop { opening = slot }
   }
@@ -393,8 +408,8 @@ pub fn Offer.opening_slot(self, day: Day) -> Slot {
 
 // Returns whether a day has opened with the offer on sale, even if it was then stopped.
 pub fn Offer.has_started(self, today: Day) -> Bool {
-  any at in 0..7 {
-    @terms.monday + at <= today and @opening_slot(@terms.monday + at) is not :off
+  any weekday in 0..7 {
+    @terms.monday + weekday <= today and @opening_slot(@terms.monday + weekday) is not :off
   }
 }
 
@@ -406,9 +421,9 @@ pub fn Offer.follows(self, earlier: Offer, today: Day) -> Bool {
     and @notices.first_items(earlier.notices.size) == earlier.notices
     and (@notices.size > earlier.notices.size
       or (@schedule() == earlier.schedule() and @prices().deal == earlier.prices().deal))
-    and every at in 0..7 {
-      @terms.monday + at >= today
-        or (@schedule()[at] == earlier.schedule()[at]
-          and @corrections()[at] == earlier.corrections()[at])
+    and every weekday in 0..7 {
+      @terms.monday + weekday >= today
+        or (@schedule()[weekday] == earlier.schedule()[weekday]
+          and @corrections()[weekday] == earlier.corrections()[weekday])
     }
 }

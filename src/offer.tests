@@ -18,7 +18,7 @@ test "an offer that's stopped or withdrawn during a day still opened with what i
   offer.revise([:substitute(8); 7], :flight_delayed, tuesday)
   if each(true, false) { offer.revise(no_days, :low_stock, tuesday) }
   offer.withdraw("why", tuesday)
-  expect [-1, 0, 1, 2, 7].map(at => offer.opening_slot(monday + at))
+  expect [-1, 0, 1, 2, 7].map(days => offer.opening_slot(monday + days))
     == [:off, :deal(10), :substitute(8), :off, :off]
 }
 

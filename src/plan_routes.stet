@@ -64,7 +64,7 @@ fn view(planned: PlannedDraft) -> ProposalView {
     short_of: found.shortage.sku,
     short_on: date_of(found.shortage.day),
     daily_limit: found.daily_limit,
-    later_start: found.later_start.map(at => date_of(terms.monday + at)),
+    later_start: found.later_start.map(weekday => date_of(terms.monday + weekday)),
   })
 
   days = flyer.sale_days(terms, proposal.schedule, no_corrections)

@@ -10,12 +10,14 @@ import ./shelf { horizon }
 
 // The days on which a schedule has something on sale, and that can still be changed.
 fn days_on_sale(ledger: Ledger, terms: Terms, schedule: Schedule) -> List<Int> {
-  claim every at: Int {
-    result.has(at)
-      == (0 <= at < 7 and terms.monday + at >= ledger.first_day and schedule[at] is not :off)
+  claim every weekday: Int {
+    result.has(weekday)
+      == (0 <= weekday < 7
+        and terms.monday + weekday >= ledger.first_day
+        and schedule[weekday] is not :off)
   }
 
-  ledger.open_days(terms).filter(at => schedule[at] is not :off)
+  ledger.open_days(terms).filter(weekday => schedule[weekday] is not :off)
 }
 
 // Returns the highest limit from `least` to `most` that's covered. A lower limit leaves more on the
@@ -43,9 +45,9 @@ fn is_covered(ledger: Ledger, terms: Terms, schedule: Schedule, watch: Watch) ->
 
 // Says that this is half of the demand, rounded up, for whatever a schedule has on sale.
 spec fn is_half_of(half: Int, terms: Terms, schedule: Schedule) -> Bool {
-  every at in 0..7 {
-    schedule[at] is :off
-      or (terms.on_sale(schedule[at]) is some(deal) and 0 <= 2 * half - deal.extra_demand <= 1)
+  every weekday in 0..7 {
+    schedule[weekday] is :off
+      or (terms.on_sale(schedule[weekday]) is some(deal) and 0 <= 2 * half - deal.extra_demand <= 1)
   }
 }
 
@@ -53,65 +55,66 @@ spec fn is_half_of(half: Int, terms: Terms, schedule: Schedule) -> Bool {
 spec fn is_one_day_of(
   alone: Schedule,
   wanted: Schedule,
-  days: [Int],
-  day: Int,
+  weekdays: [Int],
+  chosen: Int,
   limit: Deals,
 ) -> Bool {
-  days.has(day) and every at in 0..7 {
-    alone[at]
-      == if at == day {
-        wanted[at].limited_to(limit)
-      } else if days.has(at) {
+  weekdays.has(chosen) and every weekday in 0..7 {
+    alone[weekday]
+      == if weekday == chosen {
+        wanted[weekday].limited_to(limit)
+      } else if weekdays.has(weekday) {
         :off
       } else {
-        wanted[at]
+        wanted[weekday]
       }
   }
 }
 
-// Returns `wanted` with the longest run of `days` that's covered with a limit of `least`, the
+// Returns `wanted` with the longest run of `weekdays` that's covered with a limit of `least`, the
 // earliest of equal runs, and then the highest limit.
 fn longest_run(
   ledger: Ledger,
   terms: Terms,
   wanted: Schedule,
   watch: Watch,
-  days: [Int],
+  weekdays: [Int],
   least: Deals,
   most: Deals,
 ) -> Schedule? {
   claim if result is some(cut) {
-    ledger.allows(terms, no_days, cut, watch) and every at in 0..7 {
-      is_as_good(wanted[at], cut[at])
-        and (days.has(at) or cut[at] == wanted[at])
-        and (cut[at] is :off or is_as_good(cut[at], wanted[at].limited_to(min(least, most))))
+    ledger.allows(terms, no_days, cut, watch) and every weekday in 0..7 {
+      is_as_good(wanted[weekday], cut[weekday])
+        and (weekdays.has(weekday) or cut[weekday] == wanted[weekday])
+        and (cut[weekday] is :off
+          or is_as_good(cut[weekday], wanted[weekday].limited_to(min(least, most))))
     }
   }
 
-  claim every alone: Schedule, day: Int {
-    if result is none and is_one_day_of(alone, wanted, days, day, least) {
+  claim every alone: Schedule, chosen: Int {
+    if result is none and is_one_day_of(alone, wanted, weekdays, chosen, least) {
       not ledger.allows(terms, no_days, alone, watch)
     }
   }
 
-  rest = without_days(wanted, days)
-  for length in reverse 1..days.size + 1 {
-    invariant every alone: Schedule, day: Int {
-      if length == 1 and is_one_day_of(alone, wanted, days, day, least) {
+  rest = without_days(wanted, weekdays)
+  for length in reverse 1..weekdays.size + 1 {
+    invariant every alone: Schedule, chosen: Int {
+      if length == 1 and is_one_day_of(alone, wanted, weekdays, chosen, least) {
         not ledger.allows(terms, no_days, alone, watch)
       }
     }
 
-    for start in 0..days.size - length + 1 {
-      invariant every alone: Schedule, day: Int {
+    for start in 0..weekdays.size - length + 1 {
+      invariant every alone: Schedule, chosen: Int {
         if length == 1
-            and days[..start].has(day)
-            and is_one_day_of(alone, wanted, days, day, least) {
+            and weekdays[..start].has(chosen)
+            and is_one_day_of(alone, wanted, weekdays, chosen, least) {
           not ledger.allows(terms, no_days, alone, watch)
         }
       }
 
-      run = days[start..start + length]
+      run = weekdays[start..start + length]
       highest = highest_limit(least, most, limit => {
         is_covered(ledger, terms, with_days(rest, run, with_limit(wanted, limit)), watch)
       })
@@ -128,30 +131,31 @@ fn longest_run(
 pub fn fit(ledger: Ledger, terms: Terms, wanted: Schedule, watch: Watch) -> Schedule {
   claim ledger.allows(terms, no_days, result, watch)
   claim if ledger.allows(terms, no_days, wanted, watch) { result == wanted }
-  claim every at in 0..7 { is_as_good(wanted[at], result[at]) }
-  claim every at in 0..7 {
-    terms.monday + at >= ledger.first_day or result[at] == wanted[at]
+  claim every weekday in 0..7 { is_as_good(wanted[weekday], result[weekday]) }
+  claim every weekday in 0..7 {
+    terms.monday + weekday >= ledger.first_day or result[weekday] == wanted[weekday]
   }
 
   // No limit goes below half of the demand if any one day fits at half.
-  claim every half: Deals, alone: Schedule, day: Int {
+  claim every half: Deals, alone: Schedule, chosen: Int {
     if is_half_of(half, terms, wanted)
-        and is_one_day_of(alone, wanted, days_on_sale(ledger, terms, wanted), day, half)
+        and is_one_day_of(alone, wanted, days_on_sale(ledger, terms, wanted), chosen, half)
         and ledger.allows(terms, no_days, alone, watch) {
-      every at in 0..7 {
-        result[at] is :off or is_as_good(result[at], wanted[at].limited_to(half))
+      every weekday in 0..7 {
+        result[weekday] is :off or is_as_good(result[weekday], wanted[weekday].limited_to(half))
       }
     }
   }
 
   if is_covered(ledger, terms, wanted, watch) { return wanted }
 
-  days = days_on_sale(ledger, terms, wanted)
-  busiest = days.max_by(at => wanted[at].deals()) else panic("an offer with no days is covered")
+  weekdays = days_on_sale(ledger, terms, wanted)
+  busiest = weekdays.max_by(weekday => wanted[weekday].deals())
+    else panic("an offer with no days is covered")
   most = wanted[busiest].deals()
-  longest_run(ledger, terms, wanted, watch, days, terms.least_of(wanted[busiest]), most)
-    else longest_run(ledger, terms, wanted, watch, days, 1, most)
-    else without_days(wanted, days)
+  longest_run(ledger, terms, wanted, watch, weekdays, terms.least_of(wanted[busiest]), most)
+    else longest_run(ledger, terms, wanted, watch, weekdays, 1, most)
+    else without_days(wanted, weekdays)
 }
 
 // Why a draft doesn't fit, and the two plain ways to make it: a limit on all of its days, or a
@@ -162,14 +166,14 @@ pub data Proposal { schedule: Schedule, advice: Advice? }
 
 fn advise(ledger: Ledger, terms: Terms, wanted: Schedule) -> Advice? {
   shortage = try ledger.shortage(terms, no_days, wanted, :to_last_flight)
-  days = days_on_sale(ledger, terms, wanted)
-  most = wanted[days[0]].deals()
+  weekdays = days_on_sale(ledger, terms, wanted)
+  most = wanted[weekdays[0]].deals()
   daily_limit = highest_limit(1, most, limit => {
     is_covered(ledger, terms, with_limit(wanted, limit), :to_last_flight)
   })
 
-  later_start = days.first_where(start => {
-    later = only_days(wanted, days.filter(at => at >= start))
+  later_start = weekdays.first_where(start => {
+    later = only_days(wanted, weekdays.filter(weekday => weekday >= start))
     is_covered(ledger, terms, later, :to_last_flight)
   })
 
@@ -195,9 +199,9 @@ spec fn is_rebooked(
 pub fn propose(edit ledger: Ledger, terms: Terms, drafted: Schedule) -> Proposal {
   claim is_rebooked(old ledger, ledger, terms, no_days, result.schedule)
   claim (old ledger).can_wait(terms, no_days, result.schedule)
-  claim every at in 0..7 { is_as_good(drafted[at], result.schedule[at]) }
-  claim every at in 0..7 {
-    terms.monday + at >= ledger.first_day or result.schedule[at] is :off
+  claim every weekday in 0..7 { is_as_good(drafted[weekday], result.schedule[weekday]) }
+  claim every weekday in 0..7 {
+    terms.monday + weekday >= ledger.first_day or result.schedule[weekday] is :off
   }
 
   wanted = only_days(drafted, ledger.open_days(terms))
@@ -222,8 +226,8 @@ table is_part(slot: Slot, of: Part) -> Bool {
 // The days to come on which the flyer has this part of an offer. A substitute has given up those on
 // which `schedule` has the deal.
 fn advertised_days(ledger: Ledger, offer: Offer, schedule: Schedule, of: Part) -> List<Int> {
-  ledger.open_days(offer.terms).filter(at => {
-    is_part(offer.schedule()[at], of) and (of is :deal or schedule[at] is not :deal(_))
+  ledger.open_days(offer.terms).filter(weekday => {
+    is_part(offer.schedule()[weekday], of) and (of is :deal or schedule[weekday] is not :deal(_))
   })
 }
 
@@ -247,31 +251,37 @@ fn with_highest(
   terms: Terms,
   booked: Schedule,
   rest: Schedule,
-  at: Int,
+  weekday: Int,
   least: Deals,
   most: Schedule,
 ) -> Schedule? {
   claim if result is some(wanted) { ledger.has_room(terms, booked, wanted) }
 
-  highest = try highest_limit(least, most[at].deals(), limit => {
-    wanted = with_days(rest, [at], with_limit(most, limit))
+  highest = try highest_limit(least, most[weekday].deals(), limit => {
+    wanted = with_days(rest, [weekday], with_limit(most, limit))
     ledger.shortage(terms, booked, wanted, :seven_days) is none
   })
 
-  with_days(rest, [at], with_limit(most, highest))
+  with_days(rest, [weekday], with_limit(most, highest))
 }
 
 // Returns the schedule with more of one part on a day, if spare stock allows. It has to cover the
 // whole day, or there would be a notice for every few units that turned up. But a substitute takes
 // a day that has nothing if it can run at half.
-fn with_more(ledger: Ledger, offer: Offer, schedule: Schedule, of: Part, at: Int) -> Schedule? {
+fn with_more(
+  ledger: Ledger,
+  offer: Offer,
+  schedule: Schedule,
+  of: Part,
+  weekday: Int,
+) -> Schedule? {
   claim if result is some(wanted) { ledger.has_room(offer.terms, schedule, wanted) }
 
   most = in_full(offer, of)
-  if is_as_good(schedule[at], most[at]) { return none }
-  is_half_enough = of is :substitute and schedule[at] is :off
-  least = if is_half_enough { offer.terms.least_of(most[at]) } else { most[at].deals() }
-  with_highest(ledger, offer.terms, schedule, schedule, at, least, most)
+  if is_as_good(schedule[weekday], most[weekday]) { return none }
+  is_half_enough = of is :substitute and schedule[weekday] is :off
+  least = if is_half_enough { offer.terms.least_of(most[weekday]) } else { most[weekday].deals() }
+  with_highest(ledger, offer.terms, schedule, schedule, weekday, least, most)
 }
 
 // Gives spare stock to one part of an offer, day by day, and returns whether it took any.
@@ -279,10 +289,10 @@ fn fill(edit ledger: Ledger, offer: Offer, edit schedule: Schedule, of: Part) ->
   claim is_rebooked(old ledger, ledger, offer.terms, old schedule, schedule)
 
   var has_filled = false
-  for at in days_to_fill(ledger, offer) {
+  for weekday in days_to_fill(ledger, offer) {
     invariant is_rebooked(old ledger, ledger, offer.terms, old schedule, schedule)
 
-    wanted = with_more(ledger, offer, schedule, of, at) else continue
+    wanted = with_more(ledger, offer, schedule, of, weekday) else continue
     ledger.rebook(offer.terms, replace(edit schedule, wanted), wanted)
     has_filled = true
   }
@@ -299,26 +309,26 @@ fn restore(edit ledger: Ledger, offer: Offer, edit schedule: Schedule) -> Bool {
 
 // Adds to `schedule` as much as stock covers of what the flyer has of one part.
 fn keep(edit ledger: Ledger, offer: Offer, edit schedule: Schedule, of: Part) {
-  require advertised_days(ledger, offer, schedule, of).all(at => schedule[at] is :off)
+  require advertised_days(ledger, offer, schedule, of).all(weekday => schedule[weekday] is :off)
   claim is_rebooked(old ledger, ledger, offer.terms, old schedule, schedule)
 
-  days = advertised_days(ledger, offer, schedule, of)
-  kept = fit(ledger, offer.terms, only_days(offer.schedule(), days), :seven_days)
+  weekdays = advertised_days(ledger, offer, schedule, of)
+  kept = fit(ledger, offer.terms, only_days(offer.schedule(), weekdays), :seven_days)
   ledger.rebook(offer.terms, no_days, kept)
-  schedule = with_days(schedule, days, kept)
+  schedule = with_days(schedule, weekdays, kept)
 }
 
 // Gives each of these days as much as is covered of what the flyer has.
-fn give_back(edit ledger: Ledger, offer: Offer, edit schedule: Schedule, days: [Int]) {
+fn give_back(edit ledger: Ledger, offer: Offer, edit schedule: Schedule, weekdays: [Int]) {
   claim is_rebooked(old ledger, ledger, offer.terms, old schedule, schedule)
 
   terms = offer.terms
-  for at in days {
+  for weekday in weekdays {
     invariant is_rebooked(old ledger, ledger, offer.terms, old schedule, schedule)
 
     had = offer.schedule()
-    least = terms.least_of(had[at])
-    wanted = with_highest(ledger, terms, schedule, schedule, at, least, had) else continue
+    least = terms.least_of(had[weekday])
+    wanted = with_highest(ledger, terms, schedule, schedule, weekday, least, had) else continue
     ledger.rebook(terms, replace(edit schedule, wanted), wanted)
   }
 }
@@ -329,14 +339,14 @@ fn give_back(edit ledger: Ledger, offer: Offer, edit schedule: Schedule, days: [
 fn soften_cut(edit ledger: Ledger, offer: Offer, edit schedule: Schedule, of: Part) {
   claim is_rebooked(old ledger, ledger, offer.terms, old schedule, schedule)
 
-  (had, days) = (offer.schedule(), advertised_days(ledger, offer, schedule, of))
-  if days.all(at => schedule[at] == had[at]) { return }
-  for at in days {
+  (had, weekdays) = (offer.schedule(), advertised_days(ledger, offer, schedule, of))
+  if weekdays.all(weekday => schedule[weekday] == had[weekday]) { return }
+  for weekday in weekdays {
     invariant is_rebooked(old ledger, ledger, offer.terms, old schedule, schedule)
 
-    wanted = with_more(ledger, offer, schedule, of, at) else continue
-    if not is_as_good(had[at], wanted[at]) {
-      return give_back(edit ledger, offer, edit schedule, days)
+    wanted = with_more(ledger, offer, schedule, of, weekday) else continue
+    if not is_as_good(had[weekday], wanted[weekday]) {
+      return give_back(edit ledger, offer, edit schedule, weekdays)
     }
 
     ledger.rebook(offer.terms, replace(edit schedule, wanted), wanted)
@@ -350,13 +360,13 @@ fn escape_low_limit(edit ledger: Ledger, offer: Offer, edit schedule: Schedule, 
 
   terms = offer.terms
   low_days = advertised_days(ledger, offer, schedule, of)
-    .filter(at => schedule[at].deals() < terms.least_of(offer.schedule()[at]))
+    .filter(weekday => schedule[weekday].deals() < terms.least_of(offer.schedule()[weekday]))
   (rest, most) = (without_days(schedule, low_days), in_full(offer, of))
   if rest == schedule { return false }
-  for at in days_to_fill(ledger, offer) {
-    if rest[at] is not :off { continue }
-    least = terms.least_of(most[at])
-    wanted = with_highest(ledger, terms, schedule, rest, at, least, most) else continue
+  for weekday in days_to_fill(ledger, offer) {
+    if rest[weekday] is not :off { continue }
+    least = terms.least_of(most[weekday])
+    wanted = with_highest(ledger, terms, schedule, rest, weekday, least, most) else continue
     ledger.rebook(terms, replace(edit schedule, wanted), wanted)
     return true
   }

@@ -143,8 +143,8 @@ fn Running.offer(self) -> Offer {
   published = Slot.deal(@meal.demand).limited_to(@limit else 10)
   terms = Terms { monday: 0, deal: @meal.deal(), substitute: @substitute.deal() }
   var schedule = no_days
-  for at, left in @days {
-    schedule[at] = match left {
+  for weekday, left in @days {
+    schedule[weekday] = match left {
       :off => :off
       :deal(limit) => published.limited_to(limit else 10)
       :substitute(limit) => Slot.substitute(@substitute.demand).limited_to(limit else 10)
@@ -194,9 +194,9 @@ test "a deal keeps all that it would if no offer had a substitute" (shop: Shop) 
   offers = shop.offers()
   (schedules, alone) = (shop.redraft(offers), shop.redraft(offers.map(offer => deal_alone(offer))))
   for at, offer in offers {
-    for day, had in offer.schedule() {
+    for weekday, had in offer.schedule() {
       if had is not :deal(deals) { continue }
-      expect is_as_good(schedules[at][day], alone[at][day].limited_to(deals))
+      expect is_as_good(schedules[at][weekday], alone[at][weekday].limited_to(deals))
     }
   }
 }
@@ -217,16 +217,16 @@ fn Shop.covers(self, offers: [Offer], schedules: [Schedule]) -> Bool {
 fn Shop.could_serve_half(self, schedules: [Schedule], at: Int, sale: Slot) -> Bool {
   offers = @offers()
   (offer, now) = (offers[at], schedules[at])
-  any day in 0..7 {
+  any weekday in 0..7 {
     any deals in 1..=5 {
       slot: Slot = if sale is :deal(_) { :deal(deals) } else { :substitute(deals) }
       var tried = copy schedules
       tried[at] = without_sale(now, sale)
-      is_free = tried[at][day] is :off
-      tried[at][day] = slot
+      is_free = tried[at][weekday] is :off
+      tried[at][weekday] = slot
       is_free
         and serves_half(offer, slot)
-        and is_as_good(offer.published[day], slot)
+        and is_as_good(offer.published[weekday], slot)
         and @covers(offers, tried)
     }
   }
@@ -236,8 +236,8 @@ test "no limit is cut below half the demand while one day could run at half" (sh
   offers = shop.offers()
   schedules = shop.redraft(offers)
   for at, offer in offers {
-    for day, had in offer.schedule() {
-      slot = schedules[at][day]
+    for weekday, had in offer.schedule() {
+      slot = schedules[at][weekday]
       if is_same_sale(slot, had) and slot.deals() < had.deals() and not serves_half(offer, slot) {
         expect not shop.could_serve_half(schedules, at, slot)
       }
@@ -268,8 +268,8 @@ test "however stock falls, each day serves half, and no limit falls as another r
     least = min(most, (demand + 1) / 2)
     expect now.all(slot => slot is :off or slot.deals() >= least or units < least)
 
-    is_lowered = any day in 0..7 { 0 < now[day].deals() < had[day] }
-    expect not is_lowered or every day in 0..7 { now[day].deals() <= had[day] }
+    is_lowered = any weekday in 0..7 { 0 < now[weekday].deals() < had[weekday] }
+    expect not is_lowered or every weekday in 0..7 { now[weekday].deals() <= had[weekday] }
 
     offer.revise(now, :low_stock, 0)
     units = max(units - drop, 0)
@@ -385,7 +385,7 @@ test "while stock covers the flyer, no day gets worse so that another can come b
   offers = List.filled_by(4, at => revised(shop.running[at].offer(), settled[at]))
   schedules = redrafted(shop.stock(cargo), offers)
   for at in 0..4 {
-    expect every day in 0..7 { is_as_good(schedules[at][day], settled[at][day]) }
+    expect every weekday in 0..7 { is_as_good(schedules[at][weekday], settled[at][weekday]) }
   }
 }
 
@@ -402,8 +402,8 @@ test "offers come back together for as many days as stock covers" {
   stock: List<Stocked> = [("flour", weeks_worth), ("rice", weeks_worth), ("oil", [keeps(35)])]
   schedules = redrafted(stock, [replaced(["rice"], "flour"), replaced(["flour", "oil"], "rice")])
   for schedule in schedules {
-    expect every day in 0..7 {
-      schedule[day] == if day < 3 { Slot.deal(10) } else { Slot.substitute(10) }
+    expect every weekday in 0..7 {
+      schedule[weekday] == if weekday < 3 { Slot.deal(10) } else { Slot.substitute(10) }
     }
   }
 }

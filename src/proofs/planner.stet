@@ -55,8 +55,8 @@ proof fn all_are_booked(
   require first.size == offers.size, last.size == offers.size
   require are_rebooked(start, now, offers, first, last)
   require every other in 0..offers.size {
-    every at in 0..7 {
-      offers[other].terms.monday + at < start.first_day or first[other][at] is :off
+    every weekday in 0..7 {
+      offers[other].terms.monday + weekday < start.first_day or first[other][weekday] is :off
     }
   }
 
