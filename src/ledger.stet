@@ -79,6 +79,21 @@ pub spec fn Ledger.allows(
   @has_room(terms, booked, wanted) and (watch is :seven_days or @can_wait(terms, booked, wanted))
 }
 
+// Says that one offer has gone from `booked` to `wanted`, and that this has left no shelf short.
+pub spec fn is_rebooked(
+  before: Ledger,
+  after: Ledger,
+  terms: Terms,
+  booked: Schedule,
+  wanted: Schedule,
+) -> Bool {
+  after.has_shelves_of(before)
+    and (not before.covers_bookings() or after.covers_bookings())
+    and every sku: Text {
+      before.would_book(after.booked(sku), sku, terms, booked, wanted)
+    }
+}
+
 // `shelves` needs every product of the offers that will be booked.
 pub fn Ledger.new(first_day: Day, take shelves: Map<Text, Shelf>) -> Ledger {
   claim result.first_day == first_day

@@ -2,7 +2,7 @@
 // changes.
 import ./days { Day, monday_of }
 import ./offer { Cause, Offer, Schedule, no_days }
-import ./planner
+import ./rationing
 import ./state { State, open_week_count }
 
 fn post(edit state: State, id: Str, offer: Offer, schedule: Schedule, cause: Cause, posted: Day) {
@@ -18,7 +18,7 @@ fn post(edit state: State, id: Str, offer: Offer, schedule: Schedule, cause: Cau
 // Returns a new schedule for each offer, in which only the days after today may differ.
 fn refit(state: State, offers: [Offer], first_due: Day) -> List<Schedule> {
   var ledger = state.empty_ledger(offers.flat_map(offer => offer.terms.skus()), first_due)
-  planner.refit(edit ledger, offers)
+  rationing.refit(edit ledger, offers)
 }
 
 // Offers that have started get stock first.

@@ -1,5 +1,5 @@
 // Lemmas for `refit`.
-part of planner
+part of rationing
 
 proof fn one_schedule_differs(
   offers: [Offer],
