@@ -2,6 +2,7 @@
 //
 // It supposes that every substitute has made way. A day whose deal still doesn't fit gets its
 // substitute again, which may rule out others, until all that are left fit.
+import ./bookings { Bookings }
 import ./ledger { Ledger }
 import ./offer { Offer, Schedule }
 import ./schedule { with_days, without_days }
@@ -96,16 +97,11 @@ fn in_turn(offers: [Offer], hopes: [Hope]) -> List<Hope> {
 
 // Returns none if no deal can come back, or if `tries` reaches `max_tries` first. A deal that needs
 // none of any substitute's goods has nothing to gain from the others, and is left out.
-pub fn find(
-  ledger: Ledger,
-  offers: [Offer],
-  schedules: [Schedule],
-  edit tries: Int,
-  max_tries: Int,
-) -> Comeback? {
+pub fn find(bookings: Bookings, edit tries: Int, max_tries: Int) -> Comeback? {
   claim try_days.calls.size == tries - old tries
-  claim tries == old tries or tries <= max_tries + offers.size
+  claim tries == old tries or tries <= max_tries + bookings.offers.size
 
+  (ledger, offers, schedules) = (bookings.ledger, bookings.offers, bookings.schedules)
   var in_doubt = Set.of(offers.flat_map(offer => substitute_goods(offer))), hopes = List<Hope>()
   for at, offer in offers {
     weekdays =

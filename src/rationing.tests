@@ -1,10 +1,9 @@
-import ./offer { Deal, Good }
+import ./offer { Deal, Good, Terms }
 import ./planner { Stocked, all_week, deal_of, deals, keeps, ledger_of, terms_of }
 import ./shelf { Lot }
 
 fn redrafted(stock: [Stocked], offers: [Offer]) -> List<Schedule> {
-  var ledger = ledger_of(stock)
-  refit(edit ledger, offers)
+  refit(ledger_of(stock), offers).schedules
 }
 
 // A week of `sku`, for which `other` may stand in.

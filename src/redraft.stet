@@ -17,8 +17,8 @@ fn post(edit state: State, id: Str, offer: Offer, schedule: Schedule, cause: Cau
 
 // Returns a new schedule for each offer, in which only the days after today may differ.
 fn refit(state: State, offers: [Offer], first_due: Day) -> List<Schedule> {
-  var ledger = state.empty_ledger(offers.flat_map(offer => offer.terms.skus()), first_due)
-  rationing.refit(edit ledger, offers)
+  ledger = state.empty_ledger(offers.flat_map(offer => offer.terms.skus()), first_due)
+  rationing.refit(ledger, offers).schedules
 }
 
 // Offers that have started get stock first.
