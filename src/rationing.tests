@@ -1,4 +1,4 @@
-import ./offer { Deal, Good, Terms }
+import ./offer { Deal, Good, Schedule, Slot, Terms, is_as_good, no_days }
 import ./planner { Stocked, all_week, deal_of, deals, keeps, ledger_of, terms_of }
 import ./shelf { Lot }
 
