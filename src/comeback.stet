@@ -6,6 +6,7 @@ import ./bookings { Bookings }
 import ./ledger { Ledger }
 import ./offer { Offer, Schedule }
 import ./schedule { with_days, without_days }
+import ./tries { Tries, max_tries }
 
 // The days on which the offer at `at` has its substitute, and may yet get its deal.
 data Hope { at: Size, weekdays: List<Int> }
@@ -63,9 +64,11 @@ fn try_together(
   offers: [Offer],
   schedules: [Schedule],
   edit hopes: [Hope],
+  edit tries: Tries,
 ) -> List<Text> {
-  claim try_days.calls.size == hopes.size
+  claim try_days.calls.size == hopes.size and tries.made == old tries.made + hopes.size
 
+  tries.count_round(hopes.size)
   var covered = List<List<Int>>(), taken = List<Text>()
   for hope in hopes {
     cleared = without_days(schedules[hope.at], hope.weekdays)
@@ -95,11 +98,11 @@ fn in_turn(offers: [Offer], hopes: [Hope]) -> List<Hope> {
   hopes.sorted_by(hope => (not helpers.has(hope.at), hope.at))
 }
 
-// Returns none if no deal can come back, or if `tries` reaches `max_tries` first. A deal that needs
+// Returns none if no deal can come back, or if the tries run out first. A deal that needs
 // none of any substitute's goods has nothing to gain from the others, and is left out.
-pub fn find(bookings: Bookings, edit tries: Int, max_tries: Int) -> Comeback? {
-  claim try_days.calls.size == tries - old tries
-  claim tries == old tries or tries <= max_tries + bookings.offers.size
+pub fn find(bookings: Bookings, edit tries: Tries) -> Comeback? {
+  claim try_days.calls.size == tries.made - old tries.made
+  claim tries.made == old tries.made or tries.made <= max_tries + bookings.offers.size
 
   (ledger, offers, schedules) = (bookings.ledger, bookings.offers, bookings.schedules)
   var in_doubt = Set.of(offers.flat_map(offer => substitute_goods(offer))), hopes = List<Hope>()
@@ -115,19 +118,19 @@ pub fn find(bookings: Bookings, edit tries: Int, max_tries: Int) -> Comeback? {
     spare.rebook(offers[at].terms, schedules[at], without_days(schedules[at], weekdays))
   }
 
-  while not hopes.is_empty() and tries < max_tries {
+  while not hopes.is_empty() and tries.are_left() {
     skus = replace(edit in_doubt, Set())
     if skus.is_empty() {
       hopes = in_turn(offers, hopes)
-      in_doubt.extend(try_together(edit spare, offers, schedules, edit hopes))
-      tries += hopes.size
+      in_doubt.extend(try_together(edit spare, offers, schedules, edit hopes, edit tries))
       if in_doubt.is_empty() { return Comeback(offers, schedules, hopes) }
     } else {
       // Each is tried alone first, so that one that can't come back takes nothing from the others.
       for turn in 0..hopes.size {
         if not needs_any(offers[hopes[turn].at], skus) { continue }
-        in_doubt.extend(try_together(edit spare, offers, schedules, edit hopes[turn..turn + 1]))
-        tries += 1
+        in_doubt.extend(
+          try_together(edit spare, offers, schedules, edit hopes[turn..turn + 1], edit tries)
+        )
       }
     }
 
