@@ -1,5 +1,5 @@
-// The stored data, and the rules that every change to it has to pass.
-part coverage, till
+// The stored data. rules.stet has the rules that every change to it has to pass.
+part coverage, rules, till
 
 import error
 import server/saved_state { Tx }
@@ -14,10 +14,6 @@ import ./shelf { Lot, Offered, Shelf, horizon, lots_to_come, no_offers, supply }
 
 // A clerk has role 0.
 pub const manager_role = 1
-
-const max_products = 20_000
-const max_awaited_flights = 50
-const max_offers_in_flyer = 100
 
 pub const open_week_count = 4
 
@@ -157,141 +153,12 @@ pub State is saved_state.Stored {
   keeps_jobs = true
 
   fn rules(before: State, after: State, edit tx: Tx) {
-    // A new table won't compile until it's listed here.
-    State { today, products, flights, drafts: _, offers, product_lines, offer_lines } = after
-
-    // This projects the shelves afresh, so it holds whatever the planner did, or a route forgot.
-    is_unchanged = today == before.today
-      and products.all_changes(before.products, (_, _, _) => false)
-      and flights.all_changes(before.flights, (_, _, _) => false)
-      and offers.all_changes(before.offers, (_, _, _) => false)
-      and product_lines.all_changes(before.product_lines, (_, _, _) => false)
-      and offer_lines.all_changes(before.offer_lines, (_, _, _) => false)
-    is_covered = is_unchanged or after.covers_its_offers()
-    tx.guard_rule("stock covers every published offer", is_covered)
-
-    has_notices = offers.all_changes(before.offers, (_, was, now) => {
-      earlier = was else return true
-      now is some(offer) and offer.follows(earlier, today)
-    })
-
-    kept_notices = tx.keeps_rule(
-      "an offer is never removed, and changes only by a notice, from today on",
-      has_notices,
-    )
-    proved require kept_notices
-
-    // Otherwise a change could rewrite a day that has passed, by first going back to it.
-    is_right_day = today == before.today or today == day_at(tx.now)
-    tx.guard_rule("the date changes only to the day on the store's clocks", is_right_day)
-
-    // Otherwise its cargo could be put on the shelf twice.
-    only_awaited = flights.all_old_rows(before.flights, flight => flight.status is :expected)
-    kept_flights =
-      tx.keeps_rule("a flight that has landed or been canceled never changes", only_awaited)
-    proved require kept_flights
-
-    adds_no_offer = offers.all_changes(before.offers, (_, was, _) => was is not none)
-    tx.guard_rule("only the manager publishes", adds_no_offer or tx.role >= manager_role)
-    tx.guard_rule(
-      "a new offer leaves the reserve while a flight is awaited",
-      adds_no_offer or (is_covered and after.new_offers_can_wait(before)),
-    )
-
-    // Shoppers are shown a withdrawal's reason, so a second one is the manager's to give too.
-    withdraws_none = offers.all_changes(before.offers, (_, was, now) => {
-      (now?.times_withdrawn() else 0) <= (was?.times_withdrawn() else 0)
-    })
-
-    tx.guard_rule("only the manager withdraws an offer", withdraws_none or tx.role >= manager_role)
-
-    // Otherwise the books would skip a day's sales, and its offers would stay on with no stock.
-    closes_after_noon = products.all_changes(before.products, (_, was, now) => {
-      day = now?.closed_day() else return true
-      was?.closed_day() == day or is_past_noon(day, tx.now)
-    })
-
-    ends_after_noon = product_lines.all_changes(
-      before.product_lines,
-      ((day, _), _, now) => now?.is_final != true or is_past_noon(day, tx.now),
-    )
-      and offer_lines.all_changes(
-        before.offer_lines,
-        ((day, _), _, now) => now?.is_final != true or is_past_noon(day, tx.now),
-      )
-
-    tx.guard_rule(
-      "a day's sales aren't taken as over before its noon",
-      closes_after_noon and ends_after_noon,
-    )
-
-    // Otherwise a sale would be missed, or come off again when its total is next sent.
-    tx.guard_rule(
-      "the products agree with the till",
-      is_unchanged or after.agrees_with_till(before),
-    )
-
-    // Every redraft pays for each lot. A product from before this rule may keep those that it has.
-    has_few_lots = products.all_changes(before.products, (_, was, now) => {
-      (now?.lots.size else 0) <= max(max_lots_in_store, was?.lots.size else 0)
-    })
-
-    tx.guard_rule("a product's lots in the store are limited", has_few_lots)
-
-    // Otherwise the deals that the till reports could take other goods, or be refused.
-    keeps_openings = today != before.today or offers.all_changes(before.offers, (_, was, now) => {
-      (now?.opening_slot(today) else :off) == (was?.opening_slot(today) else :off)
-    })
-
-    tx.guard_rule("what a day opened with stays as it was", keeps_openings)
-
-    guard_prices(before, after, edit tx)
+    guard_stock(before, after, edit tx)
+    guard_published_offers(before, after, edit tx)
+    guard_calendar(before, after, edit tx)
+    guard_flights(before, after, edit tx)
+    guard_managers_work(before, after, edit tx)
+    guard_till(before, after, edit tx)
     guard_quotas(before, after, edit tx)
   }
-}
-
-// Without the second rule, a notice could give a day any price and still pass the first.
-fn guard_prices(before: State, after: State, edit tx: Tx) {
-  keeps_prices = after.offers.all_changes(before.offers, (_, was, now) => {
-    was is none or now?.prices() == was?.prices()
-  })
-
-  tx.guard_rule(
-    "only the manager changes a published price",
-    keeps_prices or tx.role >= manager_role,
-  )
-  tx.guard_rule(
-    "today and later days have an offer's latest prices",
-    after.offers.all_changes(
-      before.offers,
-      (_, _, now) => now?.has_prices_from(after.today) != false,
-    ),
-  )
-}
-
-// These bound the work of projecting the shelves. An honest request can break one, and gets 409.
-fn guard_quotas(before: State, after: State, edit tx: Tx) {
-  tx.guard_rule(
-    "the number of products is limited",
-    after.products.size() <= max_products,
-    message: "The store has too many products.",
-  )
-  tx.guard_rule(
-    "the number of awaited flights is limited",
-    after.flights.all_by(it => it.expected).count() <= max_awaited_flights,
-    message: "Too many flights are awaited. Mark those that have landed or been canceled.",
-  )
-  tx.guard_rule(
-    "a product's incoming lots are limited",
-    after.flights.all_changes(before.flights, (_, _, _) => false)
-      or after.incoming(after.today).all((_, lots) => lots.size <= max_lots),
-    message: "A product would have too many lots on awaited flights.",
-  )
-  tx.guard_rule(
-    "a flyer's offers are limited",
-    after.open_weeks().all(monday => {
-      after.drafts.count_under(monday) + after.offers.count_under(monday) <= max_offers_in_flyer
-    }),
-    message: "That flyer has too many offers.",
-  )
 }

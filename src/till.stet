@@ -106,7 +106,7 @@ fn State.agrees_with_till(self, before: State) -> Bool {
       before.product_lines,
       ((day, sku), _, _) => day != @today or @has_total(sku, in_deals),
     )
-    and (@offer_lines.all_changes(before.offer_lines, (_, _, _) => false)
+    and (is_unchanged(@offer_lines, before.offer_lines)
       or in_deals.sold.all((sku, _) => @has_total(sku, in_deals)))
 }
 
