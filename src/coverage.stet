@@ -1,5 +1,5 @@
-// Works out the shelves and what's on offer from the stored rows, and checks that one covers the
-// other. The planner starts from the same ledgers, so each step here has a claim of its own.
+// Works out the shelves and what's on offer from tomorrow on, and checks that one covers the other.
+// Plans and redrafts start from the same ledgers, so each step here has a claim of its own.
 part of state
 
 type OfferRow = ((Day, Text), Offer)
@@ -167,106 +167,6 @@ pub fn State.ledger(self, other_skus: [Text]) -> Ledger {
   }
 
   ledger
-}
-
-// Returns the units that today's offers take, by SKU.
-fn State.offered_today(self) -> Map<Text, Int> {
-  claim every sku: Text {
-    (result.get(sku) else 0) == promised(@listed_offers(), sku, @today)
-  }
-
-  var offered = Map<Text, Int>()
-  offers = @listed_offers()
-  for done, (_, offer) in offers {
-    invariant every sku: Text {
-      (offered.get(sku) else 0) == promised(offers[..done], sku, @today)
-    }
-
-    slot = offer.slot_on(@today)
-    if slot is :off { continue }
-    skus = offer.terms.skus()
-    for at, sku in skus {
-      invariant every other: Text {
-        (offered.get(other) else 0)
-          == promised(offers[..done], other, @today)
-            + if skus[..at].has(other) { offer.terms.promised_by(slot, other) } else { 0 }
-      }
-
-      offered.get_or_insert(sku, 0) += offer.terms.units(slot, sku)
-    }
-  }
-
-  offered
-}
-
-// The units of a product that these offers promise for today, and that the till has yet to report.
-spec fn State.still_promised(self, offers: [OfferRow], sku: Str) -> Int {
-  offers.sum((((_, id), offer)) => {
-    slot = offer.slot_on(@today)
-    if offer.terms.on_sale(slot) is some(deal) {
-      @offer_line(id).left_of(slot.deals()) * deal.units_of(sku)
-    } else {
-      0
-    }
-  })
-}
-
-// Returns the same for all of today's offers, by SKU.
-fn State.still_offered(self) -> Map<Text, Int> {
-  claim every sku: Text {
-    (result.get(sku) else 0) == @still_promised(@listed_offers(), sku)
-  }
-
-  var offered = Map<Text, Int>()
-  offers = @listed_offers()
-  for done, ((_, id), offer) in offers {
-    invariant every sku: Text {
-      (offered.get(sku) else 0) == @still_promised(offers[..done], sku)
-    }
-
-    slot = offer.slot_on(@today)
-    deal = offer.terms.on_sale(slot) else continue
-    add_deals(edit offered, deal, @offer_line(id).rest(slot.deals()))
-  }
-
-  offered
-}
-
-// Says that while an offer is still selling a product, the shelf has the rest of the day's sales of
-// that and the reserve, in date and unsold.
-spec fn State.stocks_rest_of_day(self, id: Str, offer: Offer) -> Bool {
-  deal = offer.terms.on_sale(offer.slot_on(@today)) else return true
-  @offer_line(id).is_final or every good in deal.goods {
-    @product(good.sku) is some(product)
-      and (product.is_counted_after_closing
-        or product.still_wanted() + product.reserve <= product.on_shelf())
-  }
-}
-
-fn State.covers_today(self) -> Bool {
-  // What today's offers promise is counted as sold, less what the till has accounted for, so no
-  // later offer gets it.
-  claim if result {
-    every sku: Text {
-      if promised(@listed_offers(), sku, @today) > 0 {
-        @product(sku) is some(product)
-          and product.on_offer >= promised(@listed_offers(), sku, @today)
-          and product.rest_on_offer() >= @still_promised(@listed_offers(), sku)
-      }
-    }
-  }
-
-  claim if result {
-    every ((_, id), offer) in @listed_offers() { @stocks_rest_of_day(id, offer) }
-  }
-
-  rests = @still_offered()
-  are_set_aside = @offered_today().all((sku, units) => {
-    product = @known_product(sku)
-    units == 0 or (product.on_offer >= units and product.rest_on_offer() >= (rests.get(sku) else 0))
-  })
-
-  are_set_aside and @listed_offers().all((((_, id), offer)) => @has_stock_today(id, offer))
 }
 
 fn State.covers_later_days(self) -> Bool {

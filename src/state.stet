@@ -1,5 +1,5 @@
 // The stored data. rules.stet has the rules that every change to it has to pass.
-part coverage, rules, till
+part coverage, rules, till, today
 
 import error
 import server/saved_state { Tx }
@@ -95,39 +95,6 @@ pub fn State.open_offers(self) -> List<(Text, Offer)> {
   @open_weeks().flat_map(
     monday => @offers.all().under(monday).to_list().map((((_, id), offer)) => (id, offer))
   )
-}
-
-// Returns whether the store has the goods for whatever the offer may still sell today. Its selling
-// is over once its own line is final, and a product's is once that has been counted at closing.
-pub fn State.has_stock_today(self, id: Str, offer: Offer) -> Bool {
-  claim result == @stocks_rest_of_day(id, offer)
-
-  deal = offer.terms.on_sale(offer.slot_on(@today)) else return true
-  @offer_line(id).is_final or deal.goods.all(good => {
-    product = @known_product(good.sku)
-    product.is_counted_after_closing or product.has_stock_today()
-  })
-}
-
-// Returns whether the offer has no limit today and may still sell, but today's shelf can't make up
-// one more deal.
-pub fn State.has_run_out(self, id: Str, offer: Offer) -> Bool {
-  claim result
-    == (offer.terms.on_sale(offer.slot_on(@today)) is some(deal)
-      and offer.slot_on(@today).deals() >= deal.extra_demand
-      and not @offer_line(id).is_final
-      and any good in deal.goods {
-        @product(good.sku) is some(product)
-          and not product.is_counted_after_closing
-          and product.on_shelf() < deal.units_of(good.sku)
-      })
-
-  slot = offer.slot_on(@today)
-  deal = offer.terms.on_sale(slot) else return false
-  if slot.deals() < deal.extra_demand or @offer_line(id).is_final { return false }
-
-  one_deal = slot.limited_to(1)
-  deal.goods.any(good => @known_product(good.sku).is_out_of(offer.terms.units(one_deal, good.sku)))
 }
 
 // Says that the projection reaches the seventh day after a week's Sunday.

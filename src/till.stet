@@ -5,97 +5,11 @@ pub fn State.product_line(self, sku: Str) -> Line { @product_lines.get((@today, 
 
 pub fn State.offer_line(self, id: Str) -> Line { @offer_lines.get((@today, id)) else no_line }
 
-fn State.this_weeks_offers(self) -> List<OfferRow> {
-  claim every (key, offer) in result { @offers.row(key) == offer }
-  claim every key: (Day, Text) {
-    if @offers.row(key) is not none and key.0 == @today - days_since_monday(@today) {
-      any (listed, _) in result { listed == key }
-    }
-  }
-
-  @offers.all().under(monday_of(@today)).to_list()
-}
-
-// Returns the ids of the offers that today opened with on sale.
-pub fn State.opened_offers(self) -> Set<Text> {
-  opened = @this_weeks_offers().filter(((_, offer)) => offer.opening_slot(@today) is not :off)
-  Set.of(opened.map((((_, id), _)) => id))
-}
-
-// Adds the goods in this many deals to a tally by SKU.
-fn add_deals(edit units: Map<Text, Int>, deal: Deal, count: Size) {
-  claim every sku: Text {
-    (units.get(sku) else 0) == ((old units).get(sku) else 0) + count * deal.units_of(sku)
-  }
-
-  for at, good in deal.goods {
-    invariant every sku: Text {
-      (units.get(sku) else 0)
-        == ((old units).get(sku) else 0)
-          + count * deal.goods[..at].sum(each => if each.sku == sku { each.units } else { 0 })
-    }
-
-    units.get_or_insert(good.sku, 0) += count * good.units
-  }
-}
-
-// The units in today's deals, by SKU: those that have sold, and those that have still to.
-data DealUnits { sold: Map<Text, Int> = Map(), rest: Map<Text, Int> = Map() }
-
-// The units of a product in the deals that were reported of these offers.
-spec fn State.sold_in(self, offers: [OfferRow], sku: Str) -> Int {
-  offers.sum((((_, id), offer)) => {
-    if offer.terms.on_sale(offer.opening_slot(@today)) is some(deal) {
-      @offer_line(id).total * deal.units_of(sku)
-    } else {
-      0
-    }
-  })
-}
-
-fn State.deal_units(self) -> DealUnits {
-  claim every sku: Text {
-    (result.sold.get(sku) else 0) == @sold_in(@this_weeks_offers(), sku)
-  }
-
-  var units = DealUnits {}
-  offers = @this_weeks_offers()
-  for done, ((_, id), offer) in offers {
-    invariant every sku: Text {
-      (units.sold.get(sku) else 0) == @sold_in(offers[..done], sku)
-    }
-
-    (slot, line) = (offer.opening_slot(@today), @offer_line(id))
-    deal = offer.terms.on_sale(slot) else continue
-    add_deals(edit units.sold, deal, line.total)
-    add_deals(edit units.rest, deal, line.rest(slot.deals()))
-  }
-
-  units
-}
-
 fn State.reported(self, sku: Str, in_deals: DealUnits) -> Reported {
   Reported {
     own: @product_line(sku),
     in_deals: InDeals { sold: in_deals.sold.get(sku) else 0, rest: in_deals.rest.get(sku) else 0 },
   }
-}
-
-// Returns the ids of the offers whose deals have reached today's limit, in order. That's all that
-// shoppers may learn of the lines.
-pub fn State.sold_out(self) -> List<Text> {
-  claim every id: Text {
-    result.has(id) == any ((_, listed), offer) in @this_weeks_offers() {
-      listed == id and offer.terms.is_sold_out(offer.slot_on(@today), @offer_line(id).total)
-    }
-  }
-
-  var ids = List<Text>()
-  for ((_, id), offer) in @this_weeks_offers() {
-    if offer.terms.is_sold_out(offer.slot_on(@today), @offer_line(id).total) { ids.push(id) }
-  }
-
-  ids
 }
 
 // Returns whether each product whose row or lines have changed has the total of today's lines.
