@@ -144,7 +144,7 @@ pub fn Product.on(take self, day: Day) -> Product {
 fn Product.left_on_shelf(self) -> Int { max(shelf.stock_on(@lots, @as_of) - @sold, 0) }
 
 // Returns whether the shelf holds the rest of the day's sales, and the reserve too.
-pub fn Product.has_stock_today(self) -> Bool {
+pub fn Product.holds_rest_and_reserve(self) -> Bool {
   claim result == (@still_wanted() + @reserve <= @on_shelf())
 
   @left_on_shelf() >= @still_to_sell() + @reserve

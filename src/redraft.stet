@@ -16,7 +16,7 @@ fn post(edit state: State, id: Str, offer: Offer, schedule: Schedule, cause: Cau
 }
 
 // Returns a new schedule for each offer, in which only the days after today may differ.
-fn refit(state: State, offers: [Offer], first_due: Day) -> List<Schedule> {
+fn new_schedules(state: State, offers: [Offer], first_due: Day) -> List<Schedule> {
   ledger = state.empty_ledger(offers.flat_map(offer => offer.terms.skus()), first_due)
   rationing.refit(ledger, offers).schedules
 }
@@ -30,10 +30,10 @@ fn by_priority(state: State) -> List<(Text, Offer)> {
 // so today's terms stand unless the shelf can't meet what's still to sell, and then they stop.
 pub fn after_change(edit state: State, cause: Cause) {
   offers = by_priority(state)
-  schedules = refit(state, offers.map(((_, offer)) => offer), first_due: state.today)
+  schedules = new_schedules(state, offers.map(((_, offer)) => offer), first_due: state.today)
   for at, (id, offer) in offers {
     var schedule = copy schedules[at]
-    stops = not state.has_stock_today(id, offer) or state.has_run_out(id, offer)
+    stops = state.is_short_today(id, offer) or state.has_run_out(id, offer)
     if stops { schedule[state.today - offer.terms.monday] = :off }
 
     // `opening_slot` knows a stop by its cause, and any change may be the first to find a shelf
@@ -48,7 +48,7 @@ pub fn after_change(edit state: State, cause: Cause) {
 pub fn overnight(edit state: State, cause: Cause) {
   tomorrow = state.today + 1
   offers = by_priority(state)
-  schedules = refit(state, offers.map(((_, offer)) => offer), first_due: tomorrow)
+  schedules = new_schedules(state, offers.map(((_, offer)) => offer), first_due: tomorrow)
   for at, (id, offer) in offers {
     post(edit state, id, offer, schedules[at], cause, posted: tomorrow)
   }

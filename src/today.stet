@@ -35,7 +35,8 @@ fn add_deals(edit units: Map<Text, Int>, deal: Deal, count: Size) {
   }
 }
 
-// The units in today's deals, by SKU: those that have sold, and those that have still to.
+// The units in the deals that today opened with, by SKU, even if they've since been stopped: those
+// that have sold, and those that have still to.
 data DealUnits { sold: Map<Text, Int> = Map(), rest: Map<Text, Int> = Map() }
 
 // The units of a product in the deals that were reported of these offers.
@@ -70,36 +71,6 @@ fn State.deal_units(self) -> DealUnits {
   units
 }
 
-// Returns the units that today's offers take, by SKU.
-fn State.offered_today(self) -> Map<Text, Int> {
-  claim every sku: Text {
-    (result.get(sku) else 0) == promised(@listed_offers(), sku, @today)
-  }
-
-  var offered = Map<Text, Int>()
-  offers = @listed_offers()
-  for done, (_, offer) in offers {
-    invariant every sku: Text {
-      (offered.get(sku) else 0) == promised(offers[..done], sku, @today)
-    }
-
-    slot = offer.slot_on(@today)
-    if slot is :off { continue }
-    skus = offer.terms.skus()
-    for at, sku in skus {
-      invariant every other: Text {
-        (offered.get(other) else 0)
-          == promised(offers[..done], other, @today)
-            + if skus[..at].has(other) { offer.terms.promised_by(slot, other) } else { 0 }
-      }
-
-      offered.get_or_insert(sku, 0) += offer.terms.units(slot, sku)
-    }
-  }
-
-  offered
-}
-
 // The units of a product that these offers promise for today, and that the till has yet to report.
 spec fn State.still_promised(self, offers: [OfferRow], sku: Str) -> Int {
   offers.sum((((_, id), offer)) => {
@@ -112,25 +83,37 @@ spec fn State.still_promised(self, offers: [OfferRow], sku: Str) -> Int {
   })
 }
 
-// Returns the same for all of today's offers, by SKU.
-fn State.still_offered(self) -> Map<Text, Int> {
+// The units in the deals that the flyer now has for today, by SKU: all that it promises, and those
+// that have still to sell.
+data UnitsOnSale { promised: Map<Text, Int> = Map(), rest: Map<Text, Int> = Map() }
+
+fn State.units_on_sale(self) -> UnitsOnSale {
   claim every sku: Text {
-    (result.get(sku) else 0) == @still_promised(@listed_offers(), sku)
+    (result.promised.get(sku) else 0) == promised(@listed_offers(), sku, @today)
   }
 
-  var offered = Map<Text, Int>()
+  claim every sku: Text {
+    (result.rest.get(sku) else 0) == @still_promised(@listed_offers(), sku)
+  }
+
+  var units = UnitsOnSale {}
   offers = @listed_offers()
   for done, ((_, id), offer) in offers {
     invariant every sku: Text {
-      (offered.get(sku) else 0) == @still_promised(offers[..done], sku)
+      (units.promised.get(sku) else 0) == promised(offers[..done], sku, @today)
+    }
+
+    invariant every sku: Text {
+      (units.rest.get(sku) else 0) == @still_promised(offers[..done], sku)
     }
 
     slot = offer.slot_on(@today)
     deal = offer.terms.on_sale(slot) else continue
-    add_deals(edit offered, deal, @offer_line(id).rest(slot.deals()))
+    add_deals(edit units.promised, deal, slot.deals())
+    add_deals(edit units.rest, deal, @offer_line(id).rest(slot.deals()))
   }
 
-  offered
+  units
 }
 
 // Says that while an offer is still selling a product, the shelf has the rest of the day's sales of
@@ -144,15 +127,15 @@ spec fn State.stocks_rest_of_day(self, id: Str, offer: Offer) -> Bool {
   }
 }
 
-// Returns whether the store has the goods for whatever the offer may still sell today. Its selling
-// is over once its own line is final, and a product's is once that has been counted at closing.
-pub fn State.has_stock_today(self, id: Str, offer: Offer) -> Bool {
-  claim result == @stocks_rest_of_day(id, offer)
+// Returns whether the store lacks the goods for what the offer may still sell today. Its selling is
+// over once its own line is final, and a product's is once that has been counted at closing.
+pub fn State.is_short_today(self, id: Str, offer: Offer) -> Bool {
+  claim result == (not @stocks_rest_of_day(id, offer))
 
-  deal = offer.terms.on_sale(offer.slot_on(@today)) else return true
-  @offer_line(id).is_final or deal.goods.all(good => {
+  deal = offer.terms.on_sale(offer.slot_on(@today)) else return false
+  not @offer_line(id).is_final and deal.goods.any(good => {
     product = @known_product(good.sku)
-    product.is_counted_after_closing or product.has_stock_today()
+    not product.is_counted_after_closing and not product.holds_rest_and_reserve()
   })
 }
 
@@ -211,11 +194,11 @@ fn State.covers_today(self) -> Bool {
     every ((_, id), offer) in @listed_offers() { @stocks_rest_of_day(id, offer) }
   }
 
-  rests = @still_offered()
-  are_set_aside = @offered_today().all((sku, units) => {
+  on_sale = @units_on_sale()
+  are_set_aside = on_sale.promised.all((sku, units) => {
     product = @known_product(sku)
-    units == 0 or (product.on_offer >= units and product.rest_on_offer() >= (rests.get(sku) else 0))
+    product.on_offer >= units and product.rest_on_offer() >= (on_sale.rest.get(sku) else 0)
   })
 
-  are_set_aside and @listed_offers().all((((_, id), offer)) => @has_stock_today(id, offer))
+  are_set_aside and not @listed_offers().any((((_, id), offer)) => @is_short_today(id, offer))
 }
