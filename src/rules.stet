@@ -5,8 +5,8 @@ const max_products = 20_000
 const max_awaited_flights = 50
 const max_offers_in_flyer = 100
 
-// This refuses the first row that the change has edited, if there is one. Unlike comparing the two
-// tables, that takes no longer as they grow.
+// Returns whether the change has left every row of a table as it was. This looks only at the rows
+// that were edited, so unlike comparing the two tables, it takes no longer as they grow.
 fn is_unchanged<K: store.SavedKey, V: Equal + Copy + Owned, In: store.Place<V>, By: store.Indexes<K, V>>(
   after: store.Table<K, V, In, By>,
   before: store.Table<K, V, In, By>,
@@ -30,6 +30,18 @@ fn adds_no_offer(before: State, after: State) -> Bool {
   after.offers.all_changes(before.offers, (_, was, _) => was is not none)
 }
 
+fn changes_offers_only_by_notices(before: State, after: State) -> Bool {
+  after.offers.all_changes(before.offers, (_, was, now) => {
+    earlier = was else return true
+    now is some(offer) and offer.follows(earlier, after.today)
+  })
+}
+
+// Otherwise a flight's cargo could be put on the shelf twice.
+fn changes_only_awaited_flights(before: State, after: State) -> Bool {
+  after.flights.all_old_rows(before.flights, flight => flight.status is :expected)
+}
+
 // These project the shelves afresh, so they hold whatever the planner did, or a route forgot.
 fn guard_stock(before: State, after: State, edit tx: Tx) {
   is_covered = changes_only_drafts(before, after) or after.covers_its_offers()
@@ -40,18 +52,8 @@ fn guard_stock(before: State, after: State, edit tx: Tx) {
   )
 }
 
-fn guard_published_offers(before: State, after: State, edit tx: Tx) {
+fn guard_todays_terms(before: State, after: State, edit tx: Tx) {
   (today, offers) = (after.today, after.offers)
-  has_notices = offers.all_changes(before.offers, (_, was, now) => {
-    earlier = was else return true
-    now is some(offer) and offer.follows(earlier, today)
-  })
-
-  kept_notices = tx.keeps_rule(
-    "an offer is never removed, and changes only by a notice, from today on",
-    has_notices,
-  )
-  proved require kept_notices
 
   // Otherwise the deals that the till reports could take other goods, or be refused.
   keeps_openings = today != before.today or offers.all_changes(before.offers, (_, was, now) => {
@@ -92,14 +94,6 @@ fn end_after_noon(
   now: Moment,
 ) -> Bool {
   lines.all_changes(before, ((day, _), _, line) => line?.is_final != true or is_past_noon(day, now))
-}
-
-fn guard_flights(before: State, after: State, edit tx: Tx) {
-  // Otherwise its cargo could be put on the shelf twice.
-  only_awaited = after.flights.all_old_rows(before.flights, flight => flight.status is :expected)
-  kept_flights =
-    tx.keeps_rule("a flight that has landed or been canceled never changes", only_awaited)
-  proved require kept_flights
 }
 
 // All that only the manager may do to the books.

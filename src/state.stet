@@ -121,9 +121,22 @@ pub State is saved_state.Stored {
 
   fn rules(before: State, after: State, edit tx: Tx) {
     guard_stock(before, after, edit tx)
-    guard_published_offers(before, after, edit tx)
+
+    // These two are also proved of every route and job, which works only if they're stated here.
+    kept_notices = tx.keeps_rule(
+      "an offer is never removed, and changes only by a notice, from today on",
+      changes_offers_only_by_notices(before, after),
+    )
+    proved require kept_notices
+
+    kept_flights = tx.keeps_rule(
+      "a flight that has landed or been canceled never changes",
+      changes_only_awaited_flights(before, after),
+    )
+    proved require kept_flights
+
+    guard_todays_terms(before, after, edit tx)
     guard_calendar(before, after, edit tx)
-    guard_flights(before, after, edit tx)
     guard_managers_work(before, after, edit tx)
     guard_till(before, after, edit tx)
     guard_quotas(before, after, edit tx)
