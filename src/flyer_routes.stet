@@ -9,6 +9,7 @@ import ./books
 import ./days { Day, monday_of, week_named }
 import ./flyer { Flyer, NoticeList }
 import ./offer { Offer, Price, Prices, Reason }
+import ./rationing
 import ./redraft
 import ./state { State }
 
@@ -86,7 +87,6 @@ fn checked_prices(current: Prices, form: PriceForm) -> Prices {
   }
 }
 
-// This doesn't redraft the flyer, since even with the same stock that may put some days back.
 fn correct_prices(
   manager: Staff<Text>,
   request: Request,
@@ -94,8 +94,17 @@ fn correct_prices(
   id: Str,
   form: http.Later<PriceForm>,
 ) -> Response {
+  // Even with the same stock, a redraft may put back days that the last one had no tries left for.
+  // So only the turn of the day may cause one here.
+  claim never uses rationing.refit except [books.catch_up]
+
   monday = week_named(week)
   books.write(request, manager, (state, _) => {
+    // No offer's days change in any other way.
+    claim every key: (Day, Text) {
+      state.offers.row(key)?.schedule() == (old state).offers.row(key)?.schedule()
+    }
+
     current = changeable_offer(state, monday, id).prices()
     prices = checked_prices(current, form.read())
     if prices != current { state.correct_prices(monday, id, prices) }

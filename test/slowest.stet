@@ -107,10 +107,8 @@ fn main() {
     panic("the fish isn't back")
   }
 
-  titles = first_titles(api, flyers[2])
   id = call(api, "GET", flyers[2]).at("offers").item(0).at("id").text()
   _ = timed(api, "PATCH", "{flyers[2]}/offers/{id}", `{"price":4,"substitute_price":3}`)
-  if first_titles(api, flyers[2]) != titles { panic("a correction changed an offer's days") }
 
   if exec.stop(server, :term, 10s) is not :exited(0) { panic("the server didn't stop cleanly") }
 }
