@@ -25,7 +25,7 @@ week=$(TZ=America/Iqaluit date -d 'next monday' +%F)
 
 token=$(curl -s 127.0.0.1:8080/login --json '{"name":"mary","password":"a long password"}' | field token)
 api PUT /products/flour '{"name":"Flour, 10 kg","usual_sales":[1,1,1,1,2,2,0],"reserve":5}'
-api PUT /products/flour/stock '{"lots":[{"units":15}]}'
+api PUT /products/flour/stock '{"lots":[{"units":5}]}'
 flight=$(api POST /flights '{"name":"Sunday freighter","due":"'$(date -d "$week -1 day" +%F)'",
   "cargo":[{"sku":"flour","units":100}]}' | field id)
 api POST /flyers/$week/drafts '{"deal":{"title":"Flour","price":24.99,

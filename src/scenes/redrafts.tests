@@ -3,7 +3,7 @@
 import server/scenarios { anonymous, day, hour, wait }
 import ../main { with_server }
 import ./forms {
-  Draft, cargo_of, curry, deal, flight_form, flour, landing_form, march, pilaf, rice,
+  Deal, Draft, cargo_of, curry, deal, flight_form, flour, landing_form, march, pilaf, rice,
 }
 import ./steps {
   Till, approve_plan, days_at, days_of, draft, expect_flight, expect_sundays_flour, flour_days,
@@ -32,6 +32,25 @@ test "a delayed flight gives an offer a later start, and shoppers a notice" with
         + "Mon 8 Mar to Sun 14 Mar: not on offer."
 
     expect notice_count() == 2
+  })
+}
+
+test "README.md's example gives the same notice on any day of the week" with scenarios {
+  today = each(1..8)
+  with_server(() => {
+    wait_until(today, 9h)
+    manager = log_in("mary")
+    product = `{"name":"Flour, 10 kg","usual_sales":[1,1,1,1,2,2,0],"reserve":5}`
+    expect manager.put("/products/flour", product).status() == 200
+    recount(manager, "flour", 5)
+    flight = expect_flight(manager, 7, "flour", 100)
+    publish(manager, Draft { deal: Deal { ..flour, price: 24.99 } })
+    expect on_flyer(0) == days_of("Flour", 8, 14)
+
+    move_flight(manager, flight, 10)
+    expect notice(0)
+      == "The freight flight is delayed, so our offer of Flour has changed. "
+        + "Mon 8 Mar to Wed 10 Mar: not on offer. Thu 11 Mar to Sun 14 Mar: Flour at 24.99."
   })
 }
 
