@@ -1,7 +1,6 @@
 // The bodies that the scenes send. They're written apart from the routes' own types, and a field
 // that's none is left out.
 import json { Json }
-import server/scenarios
 
 // Dates in these tests are days of March 2027.
 pub fn march(day_of_month: Int) -> Text { "2027-03-{day_of_month.zero_pad(2)}" }
